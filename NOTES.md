@@ -1,0 +1,42 @@
+# Notes
+
+## Open questions for the owner
+
+1. **What if a household changes after a closure is confirmed?** We save the change, since a new car or a bad knee is a fact. A closure that no longer works goes *on hold*, and whoever requested it is told. So one household can hold up a closure, and the board can see which.
+2. **What if that closure has already begun?** The road can't be reopened, so the change is refused until the board adds a space or the work ends. The household is told to contact the board.
+3. **Can the entrance itself be resurfaced?** Not while anyone has a car, since no space could be reached. The board can open another gate, and make that the entrance.
+4. **Can people walk through a closed section?** We assume that the sidewalks stay open. Otherwise nobody beyond the work could get to their car.
+5. **May the board see households?** The brief only limits residents. The board can read them, so that it knows whose door to knock on. The contractor gets only counts.
+
+## Rules that always hold
+
+Who may do what:
+
+| | Sees | Does |
+|-|-|-|
+| A newcomer, who has joined but hasn't been let in | Nothing | Nothing |
+| A resident | The streets, the closures, and their own household and moves | Registers and changes their own household |
+| The contractor | The streets, the closures, and counts of homes and cars | Requests, moves, cancels and finishes closures |
+| The board | Everything | All of that, and lists the streets, lets people in, and removes a household that has left |
+
+- Nobody is stranded. On every day of a confirmed closure, each car whose home is cut off has a space. That includes the homes beyond the work.
+- That space is the car's own, is one that the board listed, can be driven to from the entrance that day, and is within the household's walk.
+- Closures that overlap are checked together, even if they're requested at the same moment.
+- A request is never refused for parking if there's a way to park every car.
+- Residents see and change only their own household. Not even the board can edit it.
+- Only the board changes the streets, and only the contractor or the board confirms a closure.
+- With nothing closed, every section can be driven to from the entrance.
+- A closure that has begun is never canceled or put on hold.
+
+## Other rules that people will notice
+
+- A closure is one section, for whole days, from 7 am on the first to 6 pm on the last. Cars move, and spaces change hands, overnight. Days go by the time zone that the board sets.
+- A closure needs a full day's notice, so it starts the day after tomorrow at the earliest. It starts within a year, and lasts up to 60 days.
+- One that has begun can end as early as today, or run longer if every car still has a space. Running longer needs no notice.
+- A section can't have two confirmed closures on the same day.
+- A walk is counted in joins crossed, so the next section is 1. A household that can walk 0 can never be cut off.
+- A section's spare spaces are numbered from 1, and the board marks them on the street.
+- A car gets the nearest space that's free, and keeps it unless it stops working or another car can't do without it. A space for today or tomorrow is never taken away for another car.
+- If closures no longer fit together, the one that was requested first keeps its place. One that's on hold closes nothing, and stays on hold until it's requested again.
+- A household has one account. It's emailed when its moves change, and the board sees whether it has said that it's seen them.
+- A section can't be removed while it has homes, or a closure that hasn't finished.
