@@ -1,0 +1,13 @@
+// The neighborhood's streets, as the board lists them. Everyone who is let in may see all of this.
+import json { Json }
+
+// A form shows the message that follows each `where`.
+pub type SectionName = Text
+  where not it.is_blank() and it.char_count() <= 24, "Enter a name of up to 24 characters."
+
+pub type SpaceCount = Int where 0 <= it <= 500, "Enter a number from 0 to 500."
+
+// `joins` has the ids of the sections that this one leads to. Its spare spaces are numbered from 1.
+pub data Section { name: SectionName, spare_spaces: SpaceCount, joins: List<Text> = [] }
+
+pub Section is Json
