@@ -25,16 +25,15 @@ pub const store_options: saved_state.Options = saved_state.Options {
   members: members.Options {
     token_transport: :cookie,
     names: :confirmed_emails,
-    // So that an admin who leaves can be removed by another. Any admin can then demote or disable
-    // the rest, so say that in your README.
-    top_role: Role.admin.rank(),
+    // So that someone who leaves the board can be removed from it by the others.
+    top_role: Role.board.rank(),
   },
 }
 
 pub State is saved_state.Stored {
   keeps_members = true
   keeps_jobs = true
-  staff_role = Role.staff.rank()  // The lowest rank for an export that takes `Staff`.
+  staff_role = Role.board.rank()  // The lowest rank for an export that takes `Staff`.
 
   // This runs after every change, whichever mutation, job or sign-up made it. If a rule is broken,
   // nothing is saved. To add a rule, copy one of these, and test it in state.tests.
@@ -44,12 +43,12 @@ pub State is saved_state.Stored {
 
     only_own_name = names.all_changes(before.names, (member_id, _, _) => member_id == tx.user_id)
     tx.guard_rule(
-      "only staff can set someone else's name",
-      only_own_name or tx.role >= Role.staff.rank(),
+      "only the board can set someone else's name",
+      only_own_name or tx.role >= Role.board.rank(),
     )
 
-    is_staff = tx.role >= Role.staff.rank()
+    is_board = tx.role >= Role.board.rank()
     same_sections = sections.all_changes(before.sections, (_, _, _) => false)
-    tx.guard_rule("only staff change the streets", is_staff or same_sections)
+    tx.guard_rule("only the board changes the streets", is_board or same_sections)
   }
 }

@@ -10,14 +10,14 @@ fn is_allowed(user_id: Str, role: Int = 0, make_edit: fn(edit State)) -> Bool {
   tx.broken_rule is none  // It's an Error, whose text() is the rule's message, or else its name.
 }
 
-test "only staff can set someone else's name" {
+test "only the board can set someone else's name" {
   expect is_allowed("ann", current => current.names.put("ann", "Ann"))
   expect not is_allowed("bo", current => current.names.put("ann", "Ann"))
-  expect is_allowed("bo", Role.staff.rank(), current => current.names.put("ann", "Ann"))
+  expect is_allowed("bo", Role.board.rank(), current => current.names.put("ann", "Ann"))
 }
 
-test "only staff change the streets" {
+test "only the board changes the streets" {
   elm = Section { name: "Elm", spare_spaces: 2 }
-  expect is_allowed("bo", Role.staff.rank(), current => current.sections.put("elm", elm))
+  expect is_allowed("bo", Role.board.rank(), current => current.sections.put("elm", elm))
   expect not is_allowed("bo", current => current.sections.put("elm", elm))
 }

@@ -2,7 +2,7 @@
 // import that file here.
 import calls { CallError }
 import site
-import ./layout { Layout }
+import ./layout { Doorstep, Layout, SignOut }
 import ./account_screen
 import ./people_screen
 import ./reset_screens
@@ -17,9 +17,22 @@ const config = site.Config {}
 view ErrorPage(error: CallError) at else in Layout {
   // If a session has just ended, the layout is already offering a sign-in.
   if error.kind is :signed_out and not Server.session_ended {
-    <SignInForm/>
+    <Doorstep><SignInForm/></Doorstep>
+  } else if error.code == "newcomer" {
+    <Doorstep><Waiting/></Doorstep>
   } else {
-    <h1>{error.message}</h1>
-    <a href="/">"Go to the start"</a>
+    <Doorstep>
+      <h2>{error.message}</h2>
+      <a href="/">"Go to the start"</a>
+    </Doorstep>
   }
+}
+
+view Waiting() {
+  // The screen that was refused appears as soon as they've been let in.
+  task live { await Server.follow_changes() }
+
+  <h2>"Waiting for the board"</h2>
+  <p>"You've joined. Someone on the board now has to let you in, and then this page will open."</p>
+  <SignOut/>
 }

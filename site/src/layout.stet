@@ -1,20 +1,81 @@
 // What the screens share.
+import avatar { Avatar }
+import icons { Icon }
+import router
+import widgets/dialog
+import widgets/toasts
+import ../../src/account
 import ./sign_in { SignInAgain }
 
-// Goes around every screen.
+// Goes around every screen, including the sign-in form.
 pub view Layout(children: view()) {
   <title>"Repaving"</title>
   if Server.session_ended { <SignInAgain/> }
 
-  // Put any header in here too. An invisible screen keeps its typing and its scroll position.
-  <div class.signed-out={Server.session_ended}>
-    <main class="flow narrow">children()</main>
-  </div>
+  // An invisible screen keeps its typing and its scroll position.
+  <div class.signed-out={Server.session_ended}>children()</div>
+  <dialog.ConfirmDialog/>
+  <toasts.ToastList/>
 
   // The last title wins, and the screen's may be private.
   if Server.session_ended { <title>"Sign in again"</title> }
 }
 
+// Goes around the screens for people who are signed in.
+pub view Shell(children: view()) in Layout {
+  live me = await Server.account.me()
+
+  // Shows what other people have done meanwhile.
+  task live { await Server.follow_changes() }
+
+  <div class="shell">
+    <header>
+      <a class="brand" href="/"><Icon name={icons.traffic_cone}/>"Repaving"</a>
+      <nav>
+        <a href="/" aria-current={current("")}><Icon name={icons.map}/>"Streets"</a>
+        if @me.may.has(:oversee) {
+          <a href="/people" aria-current={current("people")}><Icon name={icons.users}/>"People"</a>
+        }
+      </nav>
+      <div class="row">
+        <a class="account" href="/account" aria-label="Your account">
+          <Avatar name={@me.name}/>
+          <span class="wide-only">{@me.name}</span>
+        </a>
+        <SignOut/>
+      </div>
+    </header>
+    children()
+  </div>
+}
+
+// Marks the link to the part of the app that's open.
+fn current(segment: Str) -> Literal? {
+  if (router.segments().first() else "") == segment { "page" } else { none }
+}
+
+// Goes around a screen that has no navigation, such as the sign-in form.
+pub view Doorstep(children: view()) {
+  <main class="doorstep">
+    <hgroup>
+      <Icon name={icons.traffic_cone}/>
+      <h1>"Repaving without stranding anyone"</h1>
+      <p>"See when your street is cut off, and where your cars can go until it's open again."</p>
+    </hgroup>
+    <div class="card stack">children()</div>
+  </main>
+}
+
+// This waits for unfinished saves itself, and holds even if the tab is closed meanwhile.
+pub view SignOut() {
+  <button class="ghost" on.click={Server.sign_out("/")}>"Sign out"</button>
+}
+
 // An input and its label. If what's typed is refused, Stet puts the reason after the label, inside
 // the div.
-pub view Field(label: Str, ...input) {<div><label>{label} <input .../></label></div>}
+pub view Field(label: Str, hint: Str = "", ...input) {
+  <div class="field">
+    <label>{label} <input .../></label>
+    if not hint.is_empty() { <small class="muted">{hint}</small> }
+  </div>
+}
