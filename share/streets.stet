@@ -11,3 +11,8 @@ pub type SpaceCount = Int where 0 <= it <= 500, "Enter a number from 0 to 500."
 pub data Section { name: SectionName, spare_spaces: SpaceCount, joins: List<Text> = [] }
 
 pub Section is Json
+
+// Sections go by their ids. While there are none, the entrance is "".
+pub data Streets { sections: Map<Text, Section> = Map(), entrance: Text = "" }
+
+pub fn Streets.name_of(self, id: Str) -> Text { @sections.get(id)?.name else "A removed section" }
