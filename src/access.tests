@@ -4,13 +4,14 @@ import server/two_worlds
 import ./account { joined, signed_in }
 import ./main { play }
 import ./people { invited }
+import ./sections { add_section, list_streets }
 
 // This fails if a user can see or change what's another's, or use what's only for staff. It finds
 // each export by itself, so keep it when you replace the example. If the app is meant to share
 // something, list that here.
 test "each route keeps users apart" with scenarios {
   set_time_limit(5m)
-  access_test.run(play, set_up_users, [
+  access_test.run(play_with_streets, set_up_users, [
     :shared("/_calls/account/join"),
     :shared("/_calls/reset/*"),
     :shared("/_calls/sections/list"),
@@ -33,6 +34,13 @@ test "only the board can tell what a resident's email address is" with scenarios
   })
 }
 
+fn play_with_streets(scene: fn()) {
+  play(() => {
+    _ = list_streets()
+    scene()
+  })
+}
+
 // These list what a role may use after `except`, so that a route that's added later is refused too.
 const not_for_newcomers = """
   /_calls/* except /_calls/account/* /_calls/reset/* /_calls/session /_calls/sign_out
@@ -45,10 +53,11 @@ fn set_up_users(name: Str) -> Customer {
   (newcomer, signed_out) = (joined("new-{name}"), joined("old-{name}"))
   expect signed_out.post("/_calls/sign_out", "").status() == 204
   (leaver, leaver_id) = invited("left-{name}", :board)
+  _ = add_section(board, "{name} Street", 2, ["Gate"])
   Customer {
     people: [resident],
     staff: [copy board],  // They may see every user's data.
-    staff_only: ["/_calls/people/*"],
+    staff_only: ["/_calls/people/*", "/_calls/sections/* except /_calls/sections/list"],
     refused: [(signed_out, "/_calls/account/me"), (newcomer, not_for_newcomers)],
     leavers: [(leaver, board.new_call(Server.people.set_disabled(leaver_id, true)))],
   }

@@ -1,10 +1,99 @@
-// The sections of street that the board lists.
-import server/backend { User }
-import ../share/streets { Section }
+// The sections of street that the board lists, and how they join.
+import calls { Edit, Seen }
+import unicode
+import server/backend { Staff, Tx, User }
+import ../share/streets { Section, SectionName, SpaceCount, Streets }
+import ../share/travel
 import ./access
 import ./state { State }
 
-export query list(user: User, db: State) -> List<Section> {
+// More than this wouldn't fit on the map.
+const max_sections = 200
+
+pub data Details { name: SectionName, spare_spaces: SpaceCount = 0, joins: List<Text> = [] }
+
+fn details_of(section: Section) -> Details {
+  Details { name: section.name, spare_spaces: section.spare_spaces, joins: section.joins }
+}
+
+export query list(user: User, db: State) -> Streets {
   access.permit(user, :look_around)
-  db.sections.all().values()
+  db.streets()
+}
+
+// The first section is the entrance.
+export mutation add(_: Staff, edit db: State, edit tx: Tx, details: Details) -> Text {
+  if db.sections.size() >= max_sections {
+    fail calls.invalid("A neighborhood can have up to {max_sections} sections.")
+  }
+
+  id = tx.new_id()
+  if db.sections.size() == 0 { db.entrance = id }
+  save(edit db, id, details)
+  id
+}
+
+export mutation update(_: Staff, edit db: State, id: Text, change: Edit<Details>) -> Details {
+  save(edit db, id, change.over(details_of(find(db, id))))
+  details_of(find(db, id))
+}
+
+export mutation make_entrance(_: Staff, edit db: State, id: Text) {
+  _ = find(db, id)
+  db.entrance = id
+}
+
+export mutation remove(_: Staff, edit db: State, id: Text, seen: Seen<Details>) {
+  section = db.sections.get(id) else return
+  seen.check_unchanged(details_of(section))
+  if id == db.entrance and db.sections.size() > 1 {
+    fail calls.invalid("Make another section the entrance first.")
+  }
+
+  if id == db.entrance { db.entrance = "" }
+  db.sections.remove(id)
+  mirror_joins(edit db, id, [])
+  check_connected(db)
+}
+
+pub fn find(db: State, id: Str) -> Section {
+  db.sections.get(id) else fail calls.not_found("That section is no longer listed.")
+}
+
+fn save(edit db: State, id: Text, details: Details) {
+  check_name_is_free(db, id, details.name)
+  joins = Set.of(details.joins).keys()
+  if joins.has(id) { fail calls.invalid("A section can't join itself.") }
+  if not joins.all(other => db.sections.has(other)) {
+    fail calls.invalid("One of the sections that it joins is no longer listed.")
+  }
+
+  db.sections.put(id, Section { name: details.name, spare_spaces: details.spare_spaces, joins })
+  mirror_joins(edit db, id, joins)
+  check_connected(db)
+}
+
+fn check_name_is_free(db: State, id: Str, name: Str) {
+  for other_id, other in db.sections.all().to_map() {
+    if other_id != id and unicode.name_key(other.name) == unicode.name_key(name) {
+      fail calls.invalid("There's already a section called {other.name}.", field: "name")
+    }
+  }
+}
+
+// A join goes both ways, so this has just the sections in `joins` lead back to `id`.
+fn mirror_joins(edit db: State, id: Text, joins: [Text]) {
+  for other_id, other in db.sections.all().to_map() {
+    if other.joins.has(id) == joins.has(other_id) { continue }
+    var changed = copy other
+    if joins.has(other_id) { changed.joins.push(id) } else { changed.joins.retain(it => it != id) }
+    db.sections.put(other_id, changed)
+  }
+}
+
+fn check_connected(db: State) {
+  streets = db.streets()
+  if travel.cut_off(streets, []).first() is some(id) {
+    fail calls.invalid("That would leave {streets.name_of(id)} with no way to the entrance.")
+  }
 }

@@ -1,7 +1,120 @@
+import calls { Edit, Seen }
 import test_tabs
-import server/scenarios
+import server/scenarios { TestClient }
+import ./account { signed_in }
 import ./main { play }
 import ./people { invited }
+
+// Lists a section that joins those with the given names, and returns its id.
+pub fn add_section(board: TestClient, name: Str, spare_spaces: Int, joins: [Text]) -> Text {
+  ids = joins.map(other => section_id(board, other))
+  board.send(Server.sections.add(Details { name, spare_spaces, joins: ids }))
+}
+
+pub fn section_id(viewer: TestClient, name: Str) -> Text {
+  streets = viewer.send(Server.sections.list())
+  copy (streets.sections.keys().first_where(id => streets.name_of(id) == name)
+    else panic("unlisted"))
+}
+
+pub fn saved_details(viewer: TestClient, name: Str) -> Details {
+  streets = viewer.send(Server.sections.list())
+  details_of(streets.sections.get(section_id(viewer, name)) else panic("unlisted"))
+}
+
+pub fn change_section(board: TestClient, name: Str, change: fn(edit Details)) {
+  saved = saved_details(board, name)
+  var changed = copy saved
+  change(edit changed)
+  _ = board.send(Server.sections.update(section_id(board, name), Edit.of(saved, changed)))
+}
+
+pub fn remove_section(board: TestClient, name: Str) {
+  board.send(Server.sections.remove(section_id(board, name), Seen.of(saved_details(board, name))))
+}
+
+// Most scenes use these streets, in which Elm and Ash are two ways to Oak. The numbers are each
+// section's spare spaces. It returns the board's client.
+//
+//              ┌─ Elm 2 ─┐
+//     Gate 1 ──┤         ├── Oak 1 ── Fir 0
+//              └─ Ash 1 ─┘
+pub fn list_streets() -> TestClient {
+  board = signed_in("admin")
+  _ = add_section(board, "Gate", 1, [])
+  _ = add_section(board, "Elm", 2, ["Gate"])
+  _ = add_section(board, "Ash", 1, ["Gate"])
+  _ = add_section(board, "Oak", 1, ["Elm", "Ash"])
+  _ = add_section(board, "Fir", 0, ["Oak"])
+  board
+}
+
+fn joined_names(board: TestClient, name: Str) -> List<Text> {
+  streets = board.send(Server.sections.list())
+  saved_details(board, name).joins.map(id => streets.name_of(id))
+}
+
+test "a join is added and removed at both of its ends" with scenarios {
+  play(() => {
+    board = list_streets()
+    expect joined_names(board, "Oak") == ["Elm", "Ash", "Fir"]
+    gate = section_id(board, "Gate")
+    change_section(board, "Ash", ash => { ash.joins = [copy gate, copy gate] })
+    expect joined_names(board, "Oak") == ["Elm", "Fir"] and joined_names(board, "Ash") == ["Gate"]
+    remove_section(board, "Ash")
+    expect joined_names(board, "Gate") == ["Elm"]
+  })
+}
+
+test "no change leaves a section with no way to the entrance" with scenarios {
+  play(() => {
+    board = list_streets()
+    expect add_section(board, "Isle", 0, []) fails e
+      and e.message == "That would leave Isle with no way to the entrance."
+    expect remove_section(board, "Oak") fails e and e.message.contains("leave Fir with no way")
+    expect change_section(board, "Fir", fir => fir.joins.clear()) fails e and e.kind is :invalid
+    expect remove_section(board, "Gate") fails e and e.message.contains("the entrance first")
+
+    board.send(Server.sections.make_entrance(section_id(board, "Fir")))
+    remove_section(board, "Gate")
+  })
+}
+
+test "a section can't take another's name, or join itself or a missing section" with scenarios {
+  play(() => {
+    board = list_streets()
+    expect add_section(board, " elm", 0, ["Gate"]) fails e
+      and e.message == "There's already a section called Elm."
+    for id in [section_id(board, "Fir"), "missing"] {
+      expect change_section(board, "Fir", fir => fir.joins.push(id)) fails e and e.kind is :invalid
+    }
+  })
+}
+
+test "an edit from a screen that's out of date doesn't undo a new join" with scenarios {
+  play(() => {
+    board = list_streets()
+    (id, seen) = (section_id(board, "Fir"), saved_details(board, "Fir"))
+    _ = add_section(board, "Yew", 0, ["Fir", "Gate"])
+    stale = Edit.of(seen, Details { ..seen, spare_spaces: 3 })
+    expect board.send(Server.sections.update(id, stale)) fails _
+    expect board.send(Server.sections.remove(id, Seen.of(seen))) fails _
+    expect joined_names(board, "Fir") == ["Oak", "Yew"]
+  })
+}
+
+test "only the board can change the streets" with scenarios {
+  play(() => {
+    _ = list_streets()
+    (ann, _) = invited("ann", each(:resident, :contractor))
+    expect add_section(ann, "Yew", 0, ["Fir"]) fails e and e.kind is :forbidden
+    expect change_section(ann, "Fir", fir => { fir.spare_spaces = 9 }) fails e
+      and e.kind is :forbidden
+    expect remove_section(ann, "Fir") fails e and e.kind is :forbidden
+    expect ann.send(Server.sections.make_entrance(section_id(ann, "Fir"))) fails e
+      and e.kind is :forbidden
+  })
+}
 
 test "a new neighborhood has no streets" with scenarios, test_tabs {
   play(() => {

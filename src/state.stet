@@ -3,7 +3,8 @@
 import server/members
 import server/saved_state
 import server/store
-import ../share/streets { Section }
+import ../share/streets { Section, Streets }
+import ../share/travel
 import ./roles { Role }
 
 // A form shows the message that follows each `where`.
@@ -14,9 +15,14 @@ pub type State {
   // By user id. Show these to others, and not email addresses.
   pub names: store.Table<Text, UserName> = store.Table(),
   pub sections: store.Table<Text, Section> = store.Table(),  // by id
+  pub entrance: Text = "",
 }
 
 pub State is store.Tables
+
+pub fn State.streets(self) -> Streets {
+  Streets { sections: @sections.all().to_map(), entrance: @entrance }
+}
 
 pub const database = saved_state.Database<State>.new()
 
@@ -39,7 +45,7 @@ pub State is saved_state.Stored {
   // nothing is saved. To add a rule, copy one of these, and test it in state.tests.
   fn rules(before: State, after: State, edit tx: saved_state.Tx) {
     // A new table won't compile until it's listed here. Give it a rule, or write `name: _`.
-    State { names, sections } = after
+    State { names, sections, entrance } = after
 
     only_own_name = names.all_changes(before.names, (member_id, _, _) => member_id == tx.user_id)
     tx.guard_rule(
@@ -48,7 +54,29 @@ pub State is saved_state.Stored {
     )
 
     is_board = tx.role >= Role.board.rank()
-    same_sections = sections.all_changes(before.sections, (_, _, _) => false)
-    tx.guard_rule("only the board changes the streets", is_board or same_sections)
+    same_streets =
+      entrance == before.entrance and sections.all_changes(before.sections, (_, _, _) => false)
+    kept_streets = tx.keeps_rule("only the board changes the streets", is_board or same_streets)
+    proved require kept_streets
   }
+
+  // These run after every change too, and on all the rows when a new release starts.
+  fn invariants(before: State, after: State, edit checks: saved_state.Checks) {
+    same_streets = after.entrance == before.entrance
+      and after.sections.all_changes(before.sections, (_, _, _) => false)
+    if not same_streets {
+      streets = after.streets()
+      checks.guard_rule("a join goes both ways", joins_go_both_ways(streets))
+      checks.guard_rule(
+        "every section leads to the entrance",
+        travel.cut_off(streets, []).is_empty(),
+      )
+    }
+  }
+}
+
+fn joins_go_both_ways(streets: Streets) -> Bool {
+  streets.sections.all((id, section) => {
+    section.joins.all(other => streets.sections.get(other)?.joins.has(id) else false)
+  })
 }

@@ -1,9 +1,19 @@
 // These tests break each rule in `State.rules` on purpose. The mutations never do, so nothing else
 // would notice if a rule were weakened or removed. The same works for a rule that you add.
 
-// Returns whether the rules let `user_id` make this edit.
+const board = Role.board.rank()
+
+// The gate leads to Elm.
+fn sample_state() -> State {
+  var sample = State { entrance: "gate" }
+  sample.sections.put("gate", Section { name: "Gate", spare_spaces: 2, joins: ["elm"] })
+  sample.sections.put("elm", Section { name: "Elm", spare_spaces: 0, joins: ["gate"] })
+  sample
+}
+
+// Returns whether the rules let `user_id` make this edit to the sample.
 fn is_allowed(user_id: Str, role: Int = 0, make_edit: fn(edit State)) -> Bool {
-  before = State {}
+  before = sample_state()
   var after = copy before, tx = saved_state.fake_tx(user_id, Moment.epoch(), role)
   make_edit(edit after)
   saved_state.run_rules(before, after, edit tx)
@@ -13,11 +23,19 @@ fn is_allowed(user_id: Str, role: Int = 0, make_edit: fn(edit State)) -> Bool {
 test "only the board can set someone else's name" {
   expect is_allowed("ann", current => current.names.put("ann", "Ann"))
   expect not is_allowed("bo", current => current.names.put("ann", "Ann"))
-  expect is_allowed("bo", Role.board.rank(), current => current.names.put("ann", "Ann"))
+  expect is_allowed("bo", board, current => current.names.put("ann", "Ann"))
 }
 
 test "only the board changes the streets" {
-  elm = Section { name: "Elm", spare_spaces: 2 }
-  expect is_allowed("bo", Role.board.rank(), current => current.sections.put("elm", elm))
-  expect not is_allowed("bo", current => current.sections.put("elm", elm))
+  elm = Section { name: "Elm", spare_spaces: 9, joins: ["gate"] }
+  expect is_allowed("bo", board, current => current.sections.put("elm", elm))
+  other = each(Role.resident, Role.contractor).rank()
+  expect not is_allowed("bo", other, current => current.sections.put("elm", elm))
+  expect not is_allowed("bo", other, current => { current.entrance = "elm" })
+}
+
+test "a join goes both ways, and every section leads to the entrance" {
+  one_way = Section { name: "Elm", spare_spaces: 0 }
+  expect not is_allowed("bo", board, current => current.sections.put(each("elm", "isle"), one_way))
+  expect not is_allowed("bo", board, current => { current.entrance = "missing" })
 }

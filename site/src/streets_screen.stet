@@ -7,11 +7,11 @@ view StreetsScreen() at "/" in Shell {
 
   <main class="flow">
     <h1>"Streets"</h1>
-    if @listed.is_empty() {
+    if @listed.sections.is_empty() {
       <p class="empty">"The board hasn't listed the streets yet."</p>
     }
     <ul class="list">
-      for section in @listed key section.name { <li>{section.name}</li> }
+      for id, section in @listed.sections key id { <li>{section.name}</li> }
     </ul>
   </main>
 }
