@@ -3,7 +3,6 @@
 /* The build works out the page's colors from this one. `stet doc PAGE-PARTS.look` has the other settings, and the classes. */
 @palette { color: #c2410c; gray: warm }
 
-.brand svg { color: var(--primary) }
 .account { display: flex; align-items: center; gap: 0.5rem; color: inherit; text-decoration: none }
 .field { display: grid; gap: 0.25rem; align-content: start }
 

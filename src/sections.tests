@@ -1,5 +1,5 @@
 import calls { Edit, Seen }
-import test_tabs
+import test_tabs { css }
 import server/scenarios { TestClient }
 import ./account { signed_in }
 import ./main { play }
@@ -119,5 +119,14 @@ test "only the board can change the streets" with scenarios {
 test "a new neighborhood has no streets" with scenarios, test_tabs {
   play(() => {
     expect invited("ann").0.open_tab("/").is_visible("The board hasn't listed the streets yet.")
+  })
+}
+
+test "the map shows each section with its spare spaces" with scenarios, test_tabs {
+  play(() => {
+    tab = list_streets().open_tab("/")
+    expect tab.texts(css(".road .name")) == ["Gate", "Elm", "Ash", "Oak", "Fir"]
+    expect tab.texts(css(".road .count")) == ["1", "2", "1", "1"]
+    expect (tab.attribute(css(".joins"), "d") else "").bytes.count(byte => byte == 'M') == 5
   })
 }

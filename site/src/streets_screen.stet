@@ -1,6 +1,7 @@
 // The neighborhood's streets.
 import ../../src/sections
 import ./layout { Shell }
+import ./street_map { StreetMap }
 
 view StreetsScreen() at "/" in Shell {
   live listed = await Server.sections.list()
@@ -9,9 +10,8 @@ view StreetsScreen() at "/" in Shell {
     <h1>"Streets"</h1>
     if @listed.sections.is_empty() {
       <p class="empty">"The board hasn't listed the streets yet."</p>
+    } else {
+      <StreetMap streets={@listed}/>
     }
-    <ul class="list">
-      for id, section in @listed.sections key id { <li>{section.name}</li> }
-    </ul>
   </main>
 }

@@ -1,0 +1,36 @@
+// Where each section goes on the map. The board only says how sections join, so the map is a
+// diagram: the entrance is on the left, and each column is one join further from it.
+import ../../share/streets { Streets }
+import ../../share/travel
+
+// A section sits halfway between the branches that leave it, so rows count in halves.
+pub data Place { column: Int, half_row: Int }
+
+pub fn places(streets: Streets) -> Map<Text, Place> {
+  var layout = Layout { columns: travel.drivable(streets, []) }
+  if streets.sections.has(streets.entrance) { _ = layout.place(streets, streets.entrance) }
+  layout.places
+}
+
+type Layout { columns: Map<Text, Int>, places: Map<Text, Place> = Map(), dead_ends: Int = 0 }
+
+// Places a section and the branches beyond it, and returns its half row. Each dead end gets a row
+// of its own, so no two sections meet.
+fn Layout.place(edit self, streets: Streets, id: Text) -> Int {
+  column = @columns.get(id) else panic("every section leads to the entrance")
+  var branches = List<Int>()
+  for joined in (streets.sections.get(id)?.joins else []) {
+    if @columns.get(joined) == column + 1 and not @places.has(joined) {
+      branches.push(@place(streets, joined))
+    }
+  }
+
+  if branches.is_empty() {
+    branches.push(2 * @dead_ends)
+    @dead_ends += 1
+  }
+
+  half_row = (branches[0] + branches[branches.size - 1]) / 2
+  @places[id] = Place { column, half_row }
+  half_row
+}

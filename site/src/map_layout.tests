@@ -1,0 +1,23 @@
+import ../../share/streets { streets_of }
+
+test "a fork sits between its branches, and a loop's far end is placed once" {
+  placed = places(streets_of("gate-elm gate-ash elm-oak ash-oak"))
+  expect placed.size == 4
+  expect placed.get("gate") == Place { column: 0, half_row: 1 }
+  expect placed.get("elm") == Place { column: 1, half_row: 0 }
+  expect placed.get("ash") == Place { column: 1, half_row: 2 }
+  expect placed.get("oak") == Place { column: 2, half_row: 0 }
+}
+
+test "every section is placed, at least a row from any other in its column" (joins: [(u8, u8)]) {
+  // Section i + 1 joins two earlier ones, so all of them lead to the entrance.
+  var text = "0-0"
+  for i, (a, b) in joins { text.add(" {a % (i + 1)}-{i + 1} {b % (i + 1)}-{i + 1}") }
+  placed = places(streets_of(text))
+  expect placed.size == joins.size + 1
+  for id, a in placed {
+    expect placed.all((other, b) => {
+      other == id or a.column != b.column or (a.half_row - b.half_row).abs() >= 2
+    })
+  }
+}

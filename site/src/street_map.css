@@ -1,0 +1,42 @@
+.map {
+  --lawn: light-dark(#f0f4e8, #1b211a);
+  --worn: light-dark(#a8a29e, #6b6661);
+  --fresh: light-dark(#292524, #050505);
+  --stranded: #f5c242;
+  --sign: #1d5fc2;
+  margin: 0; overflow: hidden; border: 1px solid var(--border); border-radius: var(--radius); background: var(--lawn);
+}
+.frame { position: relative; min-height: 11rem; max-height: min(34rem, 60dvh) }
+svg { display: block; max-width: 100%; max-height: 100%; user-select: none }
+text { font-size: 12px; fill: var(--foreground) }
+
+.joins { fill: none; stroke: var(--worn); stroke-width: 7; stroke-linecap: round; opacity: 0.55 }
+.reach { fill: transparent }
+.surface { fill: var(--worn); transition: fill 0.2s }
+.center-line { stroke: #fff; stroke-width: 1.5; stroke-dasharray: 9 8 }
+.name { font-size: 13.5px; font-weight: 600; text-anchor: middle; paint-order: stroke; stroke: var(--lawn); stroke-width: 4 }
+.gate { fill: var(--success-mark) }
+.gate-label { font-size: 10px; text-anchor: middle; fill: var(--muted-foreground) }
+.spaces rect, .pin rect { fill: var(--sign) }
+.sign, .pin text { font-weight: 700; text-anchor: middle; fill: #fff }
+.pin rect { stroke: #fff; stroke-width: 1.5 }
+
+.repaved .surface { fill: var(--fresh); stroke: var(--worn) }
+.repaved .center-line { stroke: #facc15 }
+.cut_off .surface { fill: var(--stranded) }
+.closed .surface { fill: url(#barricade); stroke: #ea580c; stroke-width: 2 }
+.closed .center-line { display: none }
+.closed .spaces, .cut_off .spaces { opacity: 0.35 }
+.clickable .road { cursor: pointer }
+.clickable .road:hover .surface { stroke: var(--primary); stroke-width: 3 }
+
+figcaption {
+  display: flex; flex-wrap: wrap; gap: 0.25rem 1.25rem; margin: 0; padding: 0.5rem 1rem;
+  border-top: 1px solid var(--border); background: var(--card); color: var(--muted-foreground); font-size: 0.8rem;
+}
+figcaption span { display: flex; align-items: center; gap: 0.4rem }
+.swatch { width: 1.5rem; height: 0.7rem; border-radius: 3px; background: var(--worn) }
+.swatch.repaved { background: var(--fresh); outline: 1px solid var(--worn) }
+.swatch.cut_off { background: var(--stranded) }
+.swatch.closed { background: repeating-linear-gradient(-45deg, #ea580c 0 4px, #fff 4px 8px); outline: 1px solid #ea580c }
+.swatch.parking { width: 1rem; height: 1rem; background: var(--sign); color: #fff; font: 700 0.7rem/1rem var(--font-sans); text-align: center }

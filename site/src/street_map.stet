@@ -1,0 +1,157 @@
+// The map of the streets, which every screen draws with its own closures and pins.
+import extra/zoomable { Zoom, Zoomable }
+import ../../share/streets { Section, Streets }
+import ../../share/travel
+import ./map_layout
+import ./map_layout { Place }
+
+// A label on a section, such as "Your home".
+pub data Pin { section_id: Text, label: Text }
+
+table Look | label: Str {
+  open     | "Open"
+  repaved  | "Repaved"
+  closed   | "Closed"
+  cut_off  | "Cut off"
+}
+
+const road_length = 128
+const column_width = 176
+const half_row_height = 42
+const margin = 48
+
+fn left_of(place: Place) -> Int { margin + place.column * column_width }
+fn middle_of(place: Place) -> Int { margin + place.half_row * half_row_height }
+
+// `taken` has how many of each section's spaces are in use, for those who may see that.
+pub view StreetMap(
+  streets: Streets,
+  closed: [Text] = [],
+  repaved: [Text] = [],
+  taken: Map<Text, Int> = Map(),
+  pins: [Pin] = [],
+  is_clickable: Bool = false,
+  on.pick: Text,
+) {
+  live places = map_layout.places(streets)
+  live cut_off = travel.cut_off(streets, closed)
+  live width = (@places.values().map(left_of).max() else 0) + road_length + margin
+  live height = (@places.values().map(middle_of).max() else 0) + margin
+  var zoom = first_zoom(streets, pins.first()?.section_id else closed.first() else streets.entrance)
+
+  <figure class="map" class.clickable={is_clickable}>
+    <div class="frame" style.height="{@height + 24}px">
+      <Zoomable label="Map of the streets" zoom={edit @zoom} fills={true}>
+        <svg viewBox="0 0 {@width} {@height}" width={@width} height={@height}>
+          <Barricade/>
+          <path class="joins" d={joins_path(streets, @places)}/>
+          for id, section in streets.sections key id {
+            place = @places.get(id) else continue
+            <g transform="translate({left_of(place)} {middle_of(place)})" on.click={on.pick(id)}>
+              <Road
+                section={section}
+                look={look_of(id, closed, @cut_off, repaved)}
+                taken={taken.get(id) else 0}
+                is_entrance={id == streets.entrance}
+              />
+              if pins.first_where(pin => pin.section_id == id) is some(pin) {
+                <PinLabel label={pin.label}/>
+              }
+            </g>
+          }
+        </svg>
+      </Zoomable>
+    </div>
+    <figcaption>
+      for look in Look.all
+          if look is :open or not (if look is :repaved { repaved } else { closed }).is_empty() {
+        <span><i class="swatch {look.name}"></i>{look.label}</span>
+      }
+      <span><i class="swatch parking">"P"</i>"Spare spaces"</span>
+    </figcaption>
+  </figure>
+}
+
+// A wide map is too small to read on a phone, so there it starts zoomed in on what matters.
+fn first_zoom(streets: Streets, focus_id: Str) -> Zoom {
+  places = map_layout.places(streets)
+  focus = places.get(focus_id) else return Zoom()
+  columns = F64((places.values().map(place => place.column).max() else 0) + 1)
+  half_rows = F64((places.values().map(place => place.half_row).max() else 0) + 2)
+  scale = columns * F64(column_width) * 0.7 / F64(max(Window.size().0, 1))
+  if scale <= 1.0 { return Zoom() }
+  Zoom(scale, (F64(focus.column) + 0.5) / columns, F64(focus.half_row + 1) / half_rows)
+}
+
+fn look_of(id: Text, closed: [Text], cut_off: [Text], repaved: [Text]) -> Look {
+  if closed.has(id) { return :closed }
+  if cut_off.has(id) { return :cut_off }
+  if repaved.has(id) { :repaved } else { :open }
+}
+
+// Each join is a curve through the gap beside a column, so it never crosses a section.
+fn joins_path(streets: Streets, places: Map<Text, Place>) -> Text {
+  var path = ""
+  for id, from in places {
+    for joined in (streets.sections.get(id)?.joins else []) {
+      to = places.get(joined) else continue
+      (x, y, to_y) = (left_of(from) + road_length, middle_of(from), middle_of(to))
+      if to.column > from.column {
+        bend = (x + left_of(to)) / 2
+        path.add("M{x} {y}C{bend} {y} {bend} {to_y} {left_of(to)} {to_y}")
+      } else if to.column == from.column and to_y > y {
+        path.add("M{x} {y}C{x + 36} {y} {x + 36} {to_y} {x} {to_y}")
+      }
+    }
+  }
+
+  path
+}
+
+view Road(section: Section, look: Look, taken: Int, is_entrance: Bool) {
+  <g class="road {look.name}" role="img" aria-label="{section.name}: {look.label}">
+    <rect class="reach" x="0" y="-34" width={road_length} height="68"/>
+    <rect class="surface" x="0" y="-11" width={road_length} height="22" rx="6"/>
+    <path class="center-line" d="M10 0H{road_length - 8}"/>
+    <text class="name" x={road_length / 2} y="-18">{section.name}</text>
+    if is_entrance {
+      <path class="gate" d="M-34 -4h16v-7l13 11l-13 11v-7h-16z"/>
+      <text class="gate-label" x="-22" y="28">"Entrance"</text>
+    }
+    if section.spare_spaces > 0 {
+      <g class="spaces">
+        <rect x="14" y="16" width="15" height="15" rx="3"/>
+        <text class="sign" x="21.5" y="28">"P"</text>
+        <text class="count" x="34" y="28">
+          if taken > 0 {
+            "{taken} of {section.spare_spaces} taken"
+          } else {
+            "{section.spare_spaces}"
+          }
+        </text>
+      </g>
+    }
+  </g>
+}
+
+view PinLabel(label: Str) {
+  live width = 18 + 7 * label.char_count()
+
+  <g class="pin">
+    <rect x={(road_length - @width) / 2} y="-10" width={@width} height="20" rx="10"/>
+    <text x={road_length / 2} y="4">{label}</text>
+  </g>
+}
+
+view Barricade() {
+  <pattern
+    id="barricade"
+    width="16"
+    height="16"
+    patternUnits="userSpaceOnUse"
+    patternTransform="rotate(45)"
+  >
+    <rect width="16" height="16" fill="#fff"/>
+    <rect width="8" height="16" fill="#ea580c"/>
+  </pattern>
+}
