@@ -12,6 +12,13 @@ pub data Section { name: SectionName, spare_spaces: SpaceCount, joins: List<Text
 
 pub Section is Json
 
+// What the board's form edits.
+pub data Details { name: SectionName, spare_spaces: SpaceCount = 0, joins: List<Text> = [] }
+
+pub fn Section.details(self) -> Details {
+  Details { name: @name, spare_spaces: @spare_spaces, joins: @joins }
+}
+
 // Sections go by their ids. While there are none, the entrance is "".
 pub data Streets { sections: Map<Text, Section> = Map(), entrance: Text = "" }
 

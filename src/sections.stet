@@ -2,19 +2,13 @@
 import calls { Edit, Seen }
 import unicode
 import server/backend { Staff, Tx, User }
-import ../share/streets { Section, SectionName, SpaceCount, Streets }
+import ../share/streets { Details, Section, Streets }
 import ../share/travel
 import ./access
 import ./state { State }
 
 // More than this wouldn't fit on the map.
 const max_sections = 200
-
-pub data Details { name: SectionName, spare_spaces: SpaceCount = 0, joins: List<Text> = [] }
-
-fn details_of(section: Section) -> Details {
-  Details { name: section.name, spare_spaces: section.spare_spaces, joins: section.joins }
-}
 
 export query list(user: User, db: State) -> Streets {
   access.permit(user, :look_around)
@@ -34,8 +28,8 @@ export mutation add(_: Staff, edit db: State, edit tx: Tx, details: Details) -> 
 }
 
 export mutation update(_: Staff, edit db: State, id: Text, change: Edit<Details>) -> Details {
-  save(edit db, id, change.over(details_of(find(db, id))))
-  details_of(find(db, id))
+  save(edit db, id, change.over(find(db, id).details()))
+  find(db, id).details()
 }
 
 export mutation make_entrance(_: Staff, edit db: State, id: Text) {
@@ -45,7 +39,7 @@ export mutation make_entrance(_: Staff, edit db: State, id: Text) {
 
 export mutation remove(_: Staff, edit db: State, id: Text, seen: Seen<Details>) {
   section = db.sections.get(id) else return
-  seen.check_unchanged(details_of(section))
+  seen.check_unchanged(section.details())
   if id == db.entrance and db.sections.size() > 1 {
     fail calls.invalid("Make another section the entrance first.")
   }

@@ -1,5 +1,5 @@
 import calls { Edit, Seen }
-import test_tabs { css }
+import test_tabs { css, role }
 import server/scenarios { TestClient }
 import ./account { signed_in }
 import ./main { play }
@@ -19,7 +19,7 @@ pub fn section_id(viewer: TestClient, name: Str) -> Text {
 
 pub fn saved_details(viewer: TestClient, name: Str) -> Details {
   streets = viewer.send(Server.sections.list())
-  details_of(streets.sections.get(section_id(viewer, name)) else panic("unlisted"))
+  streets.sections.get(section_id(viewer, name))?.details() else panic("unlisted")
 }
 
 pub fn change_section(board: TestClient, name: Str, change: fn(edit Details)) {
@@ -128,5 +128,48 @@ test "the map shows each section with its spare spaces" with scenarios, test_tab
     expect tab.texts(css(".road .name")) == ["Gate", "Elm", "Ash", "Oak", "Fir"]
     expect tab.texts(css(".road .count")) == ["1", "2", "1", "1"]
     expect (tab.attribute(css(".joins"), "d") else "").bytes.count(byte => byte == 'M') == 5
+  })
+}
+
+test "the board adds two sections, edits one, moves the entrance and removes the other"
+    with scenarios, test_tabs {
+  play(() => {
+    tab = signed_in("admin").open_tab("/")
+    tab.click("Add a section")
+    tab.type("Name", "Gate")
+    tab.type("Spare parking spaces", "3")
+    tab.click("Save")
+
+    tab.click("Add a section")
+    tab.type("Name", "Elm")
+    tab.click("Save")
+    expect tab.is_visible("That would leave Elm with no way to the entrance.")
+    tab.type("Joins", "ga")
+    tab.click(role(:option, "Gate"))
+    tab.click("Save")
+    expect tab.texts(css("tbody td")) == ["Gate Entrance", "Elm", "3", "", "Elm", "Gate", "0", ""]
+
+    tab.click(css(".road .name", text: "Elm"))
+    tab.type("Spare parking spaces", "4")
+    tab.click("Save")
+    expect tab.is_visible("2 sections, with 7 spare spaces")
+
+    tab.click("Change Elm")
+    tab.click("Make it the entrance")
+    tab.click("Change Gate")
+    tab.click("Remove it")
+    tab.click("Remove")
+    expect tab.texts(css("tbody td")) == ["Elm Entrance", "", "4", ""]
+  })
+}
+
+test "a resident is offered no way to change the streets" with scenarios, test_tabs {
+  play(() => {
+    _ = list_streets()
+    tab = invited("ann").0.open_tab("/")
+    tab.click(css(".road .name", text: "Elm"))
+    expect not (tab.is_visible("Add a section")
+      or tab.is_visible("Change Elm")
+      or tab.is_visible("Save"))
   })
 }
