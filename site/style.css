@@ -5,6 +5,7 @@
 
 .account { display: flex; align-items: center; gap: 0.5rem; color: inherit; text-decoration: none }
 .field { display: grid; gap: 0.25rem; align-content: start }
+.car-row { display: grid; grid-template-columns: 1fr auto; gap: 0.5rem; align-items: end }
 
 /* The screens before the door have a barricade's stripes along the top. */
 .doorstep {

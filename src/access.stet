@@ -2,6 +2,9 @@
 // themselves.
 import calls
 import server/backend { User }
+import server/private_rows { Private }
+import ../share/household { Household }
+import ./state { State }
 import ./roles
 import ./roles { Role }
 
@@ -30,4 +33,19 @@ pub fn permit(user: User, action: Action) {
   }
 
   if not is_allowed(user, action) { fail calls.forbidden(refusal(action)) }
+}
+
+// Opens a household's row for that household or the board, and for nobody else.
+pub fn open<T>(user: User, stored: Private<T>) -> read T? {
+  from stored
+
+  claim (result is not none) == (stored.owner == user.id or user.role == Role.board.rank())
+
+  if stored.owner != user.id and not is_allowed(user, :oversee) { return none }
+  stored.read(private_rows.read_as(stored.owner))
+}
+
+pub fn household(db: State, user: User, id: Str) -> Household? {
+  stored = try db.households.get(id)
+  copy try open(user, stored)
 }

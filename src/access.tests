@@ -2,6 +2,7 @@ import server/access_test { Customer }
 import server/scenarios { anonymous }
 import server/two_worlds
 import ./account { joined, signed_in }
+import ./households { resident }
 import ./main { play }
 import ./people { invited }
 import ./sections { add_section, list_streets }
@@ -49,15 +50,19 @@ const not_for_newcomers = """
 // This is called for each of two users, on one server. If the test can't make an export work, it
 // prints a line to add here, and a release waits for that.
 fn set_up_users(name: Str) -> Customer {
-  (board, (resident, _)) = (signed_in("admin"), invited(name))
+  (board, neighbor) = (signed_in("admin"), resident(name, "Fir", 1, 3))
   (newcomer, signed_out) = (joined("new-{name}"), joined("old-{name}"))
   expect signed_out.post("/_calls/sign_out", "").status() == 204
   (leaver, leaver_id) = invited("left-{name}", :board)
   _ = add_section(board, "{name} Street", 2, ["Gate"])
   Customer {
-    people: [resident],
+    people: [neighbor],
     staff: [copy board],  // They may see every user's data.
-    staff_only: ["/_calls/people/*", "/_calls/sections/* except /_calls/sections/list"],
+    staff_only: [
+      "/_calls/people/*",
+      "/_calls/households/remove",
+      "/_calls/sections/* except /_calls/sections/list",
+    ],
     refused: [(signed_out, "/_calls/account/me"), (newcomer, not_for_newcomers)],
     leavers: [(leaver, board.new_call(Server.people.set_disabled(leaver_id, true)))],
   }

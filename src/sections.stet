@@ -44,6 +44,11 @@ export mutation remove(_: Staff, edit db: State, id: Text, seen: Seen<Details>) 
     fail calls.invalid("Make another section the entrance first.")
   }
 
+  homes = db.homes_on(id)
+  if homes > 0 {
+    fail calls.invalid("{homes.with_noun("household lives", "households live")} on {section.name}.")
+  }
+
   if id == db.entrance { db.entrance = "" }
   db.sections.remove(id)
   mirror_joins(edit db, id, [])

@@ -1,8 +1,10 @@
 // What the server saves, and the rules that it follows. Rows are held in memory, and each change is
 // synced to a log on disk before the reply is sent.
 import server/members
+import server/private_rows { Private }
 import server/saved_state
 import server/store
+import ../share/household { Household }
 import ../share/streets { Section, Streets }
 import ../share/travel
 import ./roles { Role }
@@ -16,12 +18,28 @@ pub type State {
   pub names: store.Table<Text, UserName> = store.Table(),
   pub sections: store.Table<Text, Section> = store.Table(),  // by id
   pub entrance: Text = "",
+
+  // By the id of the account that registered it. Only access.stet can look inside one.
+  pub households: store.Table<Text, Private<Household>, store.InMemory, HouseholdIndexes> =
+    store.Table(),
+}
+
+pub data HouseholdIndexes { section: store.Index<Text> }
+
+pub HouseholdIndexes is store.Indexes<Text, Private<Household>> {
+  fn add_keys(edit self, _id: Text, row: Private<Household>) {
+    @section.add(row.read_for_index(@section).section_id)
+  }
 }
 
 pub State is store.Tables
 
 pub fn State.streets(self) -> Streets {
   Streets { sections: @sections.all().to_map(), entrance: @entrance }
+}
+
+pub fn State.homes_on(self, section_id: Text) -> Int {
+  @households.count_by(it => it.section, section_id)
 }
 
 pub const database = saved_state.Database<State>.new()
@@ -45,7 +63,7 @@ pub State is saved_state.Stored {
   // nothing is saved. To add a rule, copy one of these, and test it in state.tests.
   fn rules(before: State, after: State, edit tx: saved_state.Tx) {
     // A new table won't compile until it's listed here. Give it a rule, or write `name: _`.
-    State { names, sections, entrance } = after
+    State { names, sections, entrance, households } = after
 
     only_own_name = names.all_changes(before.names, (member_id, _, _) => member_id == tx.user_id)
     tx.guard_rule(
@@ -58,12 +76,28 @@ pub State is saved_state.Stored {
       entrance == before.entrance and sections.all_changes(before.sections, (_, _, _) => false)
     kept_streets = tx.keeps_rule("only the board changes the streets", is_board or same_streets)
     proved require kept_streets
+
+    only_own_household = households.all_changes(before.households, (id, _, new_row) => {
+      if new_row is some(row) { id == tx.user_id and row.owner == id } else { is_board }
+    })
+
+    kept_households = tx.keeps_rule(
+      "residents change only their own household, and the board can only remove one",
+      only_own_household,
+    )
+    proved require kept_households
   }
 
   // These run after every change too, and on all the rows when a new release starts.
   fn invariants(before: State, after: State, edit checks: saved_state.Checks) {
     same_streets = after.entrance == before.entrance
       and after.sections.all_changes(before.sections, (_, _, _) => false)
+    has_no_homes = after.sections.all_changes(before.sections, (id, _, section) => {
+      section is not none or after.homes_on(id) == 0
+    })
+
+    checks.guard_rule("a section that has homes isn't removed", has_no_homes)
+
     if not same_streets {
       streets = after.streets()
       checks.guard_rule("a join goes both ways", joins_go_both_ways(streets))

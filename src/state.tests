@@ -1,13 +1,21 @@
 // These tests break each rule in `State.rules` on purpose. The mutations never do, so nothing else
 // would notice if a rule were weakened or removed. The same works for a rule that you add.
 
+import ../share/household { Car }
+
 const board = Role.board.rank()
 
-// The gate leads to Elm.
+fn home_of(owner: Str, walk_limit: Int = 1) -> Private<Household> {
+  cars: List<Car> = [Car { id: 1, name: "Van" }]
+  Private(owner, Household { address: "1 Elm", section_id: "elm", walk_limit, cars })
+}
+
+// The gate leads to Elm, where Ann lives.
 fn sample_state() -> State {
   var sample = State { entrance: "gate" }
   sample.sections.put("gate", Section { name: "Gate", spare_spaces: 2, joins: ["elm"] })
   sample.sections.put("elm", Section { name: "Elm", spare_spaces: 0, joins: ["gate"] })
+  sample.households.put("ann", home_of("ann"))
   sample
 }
 
@@ -38,4 +46,22 @@ test "a join goes both ways, and every section leads to the entrance" {
   one_way = Section { name: "Elm", spare_spaces: 0 }
   expect not is_allowed("bo", board, current => current.sections.put(each("elm", "isle"), one_way))
   expect not is_allowed("bo", board, current => { current.entrance = "missing" })
+}
+
+test "residents change only their own household, and the board can only remove one" {
+  expect is_allowed("ann", current => current.households.put("ann", home_of("ann", 2)))
+  expect not is_allowed("ann", current => current.households.put("ann", home_of("bo")))
+  expect not is_allowed("bo", each(0, board), current => {
+    current.households.put("ann", home_of(each("ann", "bo"), 2))
+  })
+
+  expect not is_allowed("bo", current => current.households.remove("ann"))
+  expect is_allowed("bo", board, current => current.households.remove("ann"))
+}
+
+test "a section that has homes isn't removed" {
+  expect not is_allowed("bo", board, current => {
+    current.sections.remove("elm")
+    _ = current.sections.update("gate", gate => gate.joins.clear())
+  })
 }

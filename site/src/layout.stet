@@ -33,6 +33,11 @@ pub view Shell(children: view()) in Layout {
       <a class="brand" href="/"><Icon name={icons.traffic_cone}/>"Repaving"</a>
       <nav>
         <a href="/" aria-current={current("")}><Icon name={icons.map}/>"Streets"</a>
+        if @me.may.has(:keep_household) {
+          <a href="/household" aria-current={current("household")}>
+            <Icon name={icons.car_front}/>"Your cars"
+          </a>
+        }
         if @me.may.has(:oversee) {
           <a href="/people" aria-current={current("people")}><Icon name={icons.users}/>"People"</a>
         }

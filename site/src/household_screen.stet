@@ -1,0 +1,132 @@
+// Where a resident registers their household, and changes it.
+import editing { Draft }
+import icons { Icon }
+import router
+import widgets/toasts
+import ../../share/household { Car, Household, max_cars }
+import ../../share/streets { Streets }
+import ../../share/travel
+import ../../src/households
+import ../../src/sections
+import ./layout { Field, Shell }
+import ./street_map { Pin, StreetMap }
+
+view HouseholdScreen() at "/household" in Shell {
+  live saved = await Server.households.mine()
+  live streets = await Server.sections.list()
+
+  <title>"Your household"</title>
+  <main class="flow">
+    <hgroup>
+      <h1>"Your household"</h1>
+      <p>"Only you and the board can see this. One person registers for the whole household."</p>
+    </hgroup>
+    if @streets.sections.is_empty() {
+      <p class="empty">"You can register once the board has listed the streets."</p>
+    } else {
+      <HouseholdForm saved={@saved} streets={@streets}/>
+    }
+  </main>
+}
+
+view HouseholdForm(saved: Household?, streets: Streets) {
+  var draft =
+    Draft.of(saved).preset((edit new) => if saved is none { _ = new.cars.add().id.set(0) })
+  live pins = walk_pins(streets, @draft.section_id.text(), @draft.walk_limit.value() else 0)
+
+  <form
+    class="stack"
+    edits={edit @draft}
+    key={saved is none}
+    on.submit={
+      if saved is none {
+        await Server.households.register(form)
+      } else {
+        await Server.households.update(form)
+      }
+
+      toasts.show("Your household has been saved.", kind: :success)
+      router.push("/")
+    }
+  >
+    <div class="columns">
+      <div class="card stack">
+        <h2>"Your home"</h2>
+        <Field label="Address" value={edit @draft.address} required autocomplete="street-address"/>
+        <label>
+          "Section"
+          <select value={edit @draft.section_id} required>
+            <option value="">"Choose one, or click it on the map"</option>
+            for id in streets.ids_by_name() {
+              <option value={id}>{streets.name_of(id)}</option>
+            }
+          </select>
+        </label>
+        <Field
+          label="How many sections can you walk?"
+          hint="The next section is 1. Go by whoever finds walking hardest."
+          type="number"
+          min="0"
+          value={edit @draft.walk_limit}
+          required
+        />
+        if @draft.walk_limit.value() == 0 and not @draft.cars.is_empty() {
+          <p class="alert warning">
+            "With 0, no closure that cuts off your home can be confirmed."
+          </p>
+        }
+      </div>
+      <CarFields cars={edit @draft.cars}/>
+    </div>
+    <StreetMap
+      streets={streets}
+      pins={@pins}
+      is_clickable={true}
+      on.pick={@draft.section_id.set(value)}
+    />
+    <footer><button class="primary">"Save"</button></footer>
+  </form>
+}
+
+// Shows how far the limit reaches, which is hard to picture from a number.
+fn walk_pins(streets: Streets, home: Text, walk_limit: Int) -> List<Pin> {
+  var pins = List<Pin>()
+  for section_id, steps in travel.walks_from(streets, home) {
+    if steps > walk_limit { break }
+    pins.push(Pin { section_id, label: if steps == 0 { "Your home" } else { "{steps} away" } })
+  }
+
+  pins
+}
+
+view CarFields(edit cars: Draft<List<Car>>) {
+  <div class="card stack">
+    <h2>"Your cars"</h2>
+    if @cars.is_empty() {
+      <p class="muted">"With no cars, you'll still see when your home is cut off."</p>
+    }
+    for i, car in @cars {
+      <div class="car-row">
+        <Field label="Car {i + 1}" placeholder="Blue Civic" value={edit @cars[i].name} required/>
+        <button
+          type="button"
+          class="ghost icon"
+          aria-label="Remove car {i + 1}"
+          on.click={_ = @cars.remove(i)}
+        >
+          <Icon name={icons.x}/>
+        </button>
+      </div>
+    }
+    <div class="row">
+      <button
+        type="button"
+        disabled={@cars.size >= max_cars}
+        on.click={@cars.add().id.set(Random.below(1 << 50))}
+      >
+        <Icon name={icons.plus}/>
+        "Add a car"
+      </button>
+    </div>
+  </div>
+}
