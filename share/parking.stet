@@ -1,0 +1,20 @@
+// Where a car goes while its home is cut off.
+import json { Json }
+import ./days { Span }
+
+pub data Space { section_id: Text, number: Int }
+pub data Stay { space: Space, days: Span }
+
+pub Space is Json
+pub Stay is Json
+
+// A car has one stay at a time. It's at home on any day that has none.
+pub fn space_on(stays: [Stay], day: Int) -> Space? {
+  claim if result is some(space) {
+    any stay in stays { stay.space == space and stay.days.first <= day <= stay.days.last }
+  } else {
+    every stay in stays { day < stay.days.first or stay.days.last < day }
+  }
+
+  stays.first_where(stay => stay.days.has(day))?.space
+}

@@ -1,0 +1,14 @@
+import ../../share/days { in_march }
+import ../../share/parking { Space }
+
+pub fn work(section_id: Str, first: Int, last: Int) -> Work {
+  Work { section_id, days: in_march(first, last) }
+}
+
+pub fn stay(section_id: Str, number: Int, first: Int, last: Int) -> Stay {
+  Stay { space: Space { section_id, number }, days: in_march(first, last) }
+}
+
+pub fn car(home: Str, walk_limit: Int, stays: List<Stay> = []) -> PlannedCar {
+  PlannedCar { household_id: home, car_id: 0, home, walk_limit, stays }
+}
