@@ -1,0 +1,76 @@
+// One day's spare spaces, and the cars in them. Cars go by their positions in the plan.
+//
+// Giving each car the nearest free space isn't enough, since a good walker could take the only
+// space that a neighbor can reach. So a car that finds none asks others to move, as in the usual
+// search for a maximum matching.
+import ../../share/parking { Space }
+import ../../share/streets { Streets }
+
+pub type Lot {
+  nearby: [List<Text>],  // For each car, the sections within its walk, nearest first.
+  holders: Map<Text, List<Int?>>,  // For each open section, the car in each of its spaces.
+  spaces: Map<Int, Space> = Map(),
+  fixed: Set<Int> = Set(),
+}
+
+pub fn Lot.new(streets: Streets, open: [Text], nearby: [List<Text>]) -> Lot {
+  from nearby
+
+  var holders = Map<Text, List<Int?>>()
+  for id in open { holders[id] = List.filled(streets.sections.get(id)?.spare_spaces else 0, none) }
+  Lot { nearby, holders }
+}
+
+pub fn Lot.space_of(self, car: Int) -> Space? { @spaces.get(car) }
+
+// Puts the car in that space if it's free and the car can use it, and says whether it did.
+pub fn Lot.offer(edit self, car: Int, space: Space) -> Bool {
+  row = @holders.get(space.section_id) else return false
+  if space.number > row.size or row[space.number - 1] is not none { return false }
+  if not @nearby[car].has(space.section_id) { return false }
+  @put(car, space)
+  true
+}
+
+// The car won't be asked to move.
+pub fn Lot.fix(edit self, car: Int) { @fixed.add(car) }
+pub fn Lot.is_fixed(self, car: Int) -> Bool { @fixed.has(car) }
+
+// Finds the car a space if there's any way to. If not, every section that's left in `searched` is
+// full, and one more space in any of them would have been enough.
+pub fn Lot.park(edit self, car: Int, edit searched: Set<Text>) -> Bool {
+  var choices = List<Text>()
+  for id in @nearby[car] {
+    if @holders.has(id) and searched.add(id) { choices.push(id) }
+  }
+
+  for id in choices {
+    free = @holders_in(id).find_where(holder => holder is none) else continue
+    @put(car, Space { section_id: id, number: free + 1 })
+    return true
+  }
+
+  for id in choices {
+    for at, holder in copy @holders_in(id) {
+      if holder is some(other) and not @is_fixed(other) and @park(other, edit searched) {
+        @put(car, Space { section_id: id, number: at + 1 })
+        return true
+      }
+    }
+  }
+
+  false
+}
+
+fn Lot.holders_in(self, id: Str) -> [Int?] { @holders.get(id) else panic("the section is open") }
+
+fn Lot.put(edit self, car: Int, space: Space) {
+  if @space_of(car) is some(left) { @set_holder(left, none) }
+  @set_holder(space, car)
+  @spaces[car] = space
+}
+
+fn Lot.set_holder(edit self, space: Space, holder: Int?) {
+  edit row = @holders.get(space.section_id) else panic("the section is open")
+  row[space.number - 1] = holder
+}

@@ -1,0 +1,95 @@
+// Finds a space for every car that's cut off, a day at a time.
+import ../../share/days { Day, Span }
+import ../../share/parking
+import ../../share/parking { Space, Stay }
+import ../../share/travel
+import ./lot { Lot }
+import ./plan { closed_on, Plan, PlannedCar }
+
+// The first day on which the cars don't fit. As few as possible are `left_over`, and another space
+// in any of the `full_sections` would take one of them.
+pub data Shortage { day: Day, left_over: List<PlannedCar>, full_sections: List<Text> }
+
+// Returns the same cars with their stays from today on. It fails only if they can't all be parked.
+pub fn park(plan: Plan) -> List<PlannedCar> fails Shortage {
+  nearby = nearby_sections(plan)
+  var cars = plan.cars.map(car => PlannedCar { ..car, stays: [] })
+  for day in plan.today..=plan.last_day() {
+    if closed_on(plan.works, day).is_empty() { continue }
+    yesterday = cars.map(car => parking.space_on(car.stays, day - 1))
+    lot = park_on(plan, nearby, day, yesterday)
+    for at in 0..cars.size {
+      if lot.space_of(at) is some(space) { add_day(edit cars[at].stays, space, day) }
+    }
+  }
+
+  cars
+}
+
+// For each car, the sections within its household's walk, nearest first.
+fn nearby_sections(plan: Plan) -> List<List<Text>> {
+  homes = Set.of(plan.cars.map(car => car.home)).keys()
+  walks = Map.of(homes, home => (copy home, travel.walks_from(plan.streets, home)))
+  plan.cars.map(car => {
+    from_home = walks.get(car.home) else panic("each home is listed")
+    from_home.keys().filter(id => from_home.get(id) is some(steps) and steps <= car.walk_limit)
+  })
+}
+
+fn park_on(plan: Plan, nearby: [List<Text>], day: Day, yesterday: [Space?]) -> Lot fails Shortage {
+  from nearby
+
+  open = travel.drivable(plan.streets, closed_on(plan.works, day))
+  var lot = Lot(plan.streets, open.keys(), nearby)
+
+  // Those who can walk least choose first.
+  var displaced =
+    List.filled_by(plan.cars.size, at => at).filter(at => not open.has(plan.cars[at].home))
+  displaced.sort_by(at => plan.cars[at].walk_limit)
+
+  for at in displaced {
+    promised = parking.space_on(plan.cars[at].stays, day) else continue
+
+    // Cars move the evening before, so one may already be in tomorrow's space.
+    if lot.offer(at, promised) and day <= plan.today + 1 { lot.fix(at) }
+  }
+
+  stay_put(edit lot, displaced, yesterday)
+  park_the_rest(edit lot, plan, displaced, day)
+  stay_put(edit lot, displaced, yesterday)
+  lot
+}
+
+// Saves each car a move if yesterday's space is free. That may free another's, so this repeats.
+fn stay_put(edit lot: Lot, displaced: [Int], yesterday: [Space?]) {
+  var has_changed = true
+  while has_changed {
+    has_changed = false
+    for at in displaced {
+      space = yesterday[at] else continue
+      if not lot.is_fixed(at) and lot.offer(at, space) { has_changed = true }
+    }
+  }
+}
+
+fn park_the_rest(edit lot: Lot, plan: Plan, displaced: [Int], day: Day) fails Shortage {
+  var left_over = List<PlannedCar>(), full = Set<Text>()
+  for at in displaced {
+    if lot.space_of(at) is not none { continue }
+    var searched = Set<Text>()
+    if lot.park(at, edit searched) { continue }
+    left_over.push(plan.cars[at])
+    for id in searched { full.add(id) }
+  }
+
+  if not left_over.is_empty() { fail Shortage { day, left_over, full_sections: full.keys() } }
+}
+
+fn add_day(edit stays: List<Stay>, space: Space, day: Day) {
+  if parking.space_on(stays, day - 1) == space {
+    edit latest = stays[stays.size - 1]
+    latest.days = Span { first: latest.days.first, last: day }
+  } else {
+    stays.push(Stay { space, days: Span { first: day, last: day } })
+  }
+}
