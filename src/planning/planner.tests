@@ -1,6 +1,8 @@
+import random
 import ../../share/days { march }
 import ../../share/streets { streets_of }
 import ./plan { car, stay, work, Work }
+import ./safety
 
 // The streets run in a line from the gate to Fir, with Ash as a dead end off the gate.
 fn line(works: List<Work>, cars: List<PlannedCar>, today: Int = 1) -> Plan {
@@ -47,4 +49,95 @@ test "the entrance can only be closed if nobody has a car" {
   expect park(line([work("gate", 10, 10)], [])).is_empty()
   expect park(line([work("gate", 10, 10)], [car("fir", 9)])) fails short
     and short.full_sections.is_empty()
+}
+
+// ## Against a slow, plain model
+
+// Six sections, named "0" to "5". Each joins an earlier one, and one more join may make a loop.
+// Spaces are scarce, so that cars often have to make room for each other.
+fn random_plan(edit rng: random.Rng) -> Plan {
+  var joins = ""
+  for i in 1..6 { joins.add("{rng.below(i)}-{i} ") }
+  joins.add("{rng.below(6)}-{rng.below(6)}")
+  spaces = List.filled_by(6, i => ("{i}", rng.below(3)))
+  cars = List.filled_by(5, _ => car("{1 + rng.below(5)}", 1 + rng.below(3)))
+  Plan { today: march(1), streets: streets_of(joins, spaces), works: [], cars }
+}
+
+// Spreads from one section for a number of rounds. This shares no code with travel.stet.
+fn flood(plan: Plan, start: Text, rounds: Int, closed: [Text]) -> List<Text> {
+  var wet = [copy start].filter(id => not closed.has(id))
+  for _ in 0..rounds {
+    wet = plan.streets.sections.keys().filter(id => {
+      joins = plan.streets.sections.get(id)?.joins else []
+      not closed.has(id) and (wet.has(id) or joins.any(other => wet.has(other)))
+    })
+  }
+
+  wet
+}
+
+fn open_on(plan: Plan, day: Int) -> List<Text> {
+  closed = plan.works.filter(it => it.days.first <= day <= it.days.last).map(it => it.section_id)
+  flood(plan, "0", 6, closed)
+}
+
+// Tries every way to park the cars, and returns the fewest that have to be left over.
+fn fewest_left_over(plan: Plan, open: [Text], cars: [PlannedCar], used: List<Text>) -> Int {
+  first = cars.first() else return 0
+  without_it = fewest_left_over(plan, open, cars[1..], used)
+  if open.has(first.home) { return without_it }
+  var fewest = without_it + 1
+  for id in flood(plan, first.home, first.walk_limit, []) {
+    spare = plan.streets.sections.get(id)?.spare_spaces else 0
+    if open.has(id) and used.count(other => other == id) < spare {
+      fewest = min(fewest, fewest_left_over(plan, open, cars[1..], used + [copy id]))
+    }
+  }
+
+  fewest
+}
+
+fn left_over_on(plan: Plan, day: Int) -> Int {
+  fewest_left_over(plan, open_on(plan, day), plan.cars, [])
+}
+
+// Closures are added one by one, so later ones meet the spaces that were promised for earlier ones.
+test "a closure is refused just when there's no way to park, and a plan is safe" {
+  set_time_limit(2m)
+  var rng = random.new(each(0..500))
+  var plan = random_plan(edit rng)
+  for _ in 0..4 {
+    start = 3 + rng.below(6)
+    var tried = copy plan
+    tried.works.push(work("{1 + rng.below(5)}", start, start + rng.below(6)))
+    short_day =
+      List.filled_by(11, i => march(3 + i)).first_where(day => left_over_on(tried, day) > 0)
+    if short_day is some(day) {
+      expect park(tried) fails short and short.day == day and explains(tried, short)
+    } else {
+      plan = Plan { ..tried, cars: park(tried) }
+      expect safety.strands_nobody(plan) and moves_only_the_cut_off(plan)
+      expect park(plan) == plan.cars
+    }
+  }
+}
+
+// The count is right, and the sections that are named are just those where a space would help.
+fn explains(plan: Plan, short: Shortage) -> Bool {
+  left_over = left_over_on(plan, short.day)
+  short.left_over.size == left_over and plan.streets.sections.keys().all(id => {
+    var roomier = copy plan
+    if edit roomier.streets.sections.get(id) is some(section) { section.spare_spaces += 1 }
+    short.full_sections.has(id) == (left_over_on(roomier, short.day) < left_over)
+  })
+}
+
+fn moves_only_the_cut_off(plan: Plan) -> Bool {
+  List.filled_by(15, i => march(1 + i)).all(day => {
+    open = open_on(plan, day)
+    plan.cars.all(
+      it => it.stays.count(one => one.days.has(day)) == if open.has(it.home) { 0 } else { 1 }
+    )
+  })
 }
