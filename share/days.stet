@@ -6,7 +6,8 @@ import time
 pub type Day = time.DayNumber
 
 // Both ends are included.
-pub data Span { first: Day, last: Day } where first <= last, "The last day can't be before the first."
+pub data Span { first: Day, last: Day }
+  where first <= last, "The last day can't be before the first."
 
 pub Span is Json
 

@@ -11,7 +11,9 @@ pub Stay is Json
 // A car has one stay at a time. It's at home on any day that has none.
 pub fn space_on(stays: [Stay], day: Int) -> Space? {
   claim if result is some(space) {
-    any stay in stays { stay.space == space and stay.days.first <= day <= stay.days.last }
+    any stay in stays {
+      stay.space == space and stay.days.first <= day <= stay.days.last
+    }
   } else {
     every stay in stays { day < stay.days.first or stay.days.last < day }
   }

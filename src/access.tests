@@ -15,6 +15,7 @@ test "each route keeps users apart" with scenarios {
   access_test.run(play_with_streets, set_up_users, [
     :shared("/_calls/account/join"),
     :shared("/_calls/reset/*"),
+    :shared("/_calls/neighborhood/settings"),
     :shared("/_calls/sections/list"),
   ])
 }
@@ -60,6 +61,7 @@ fn set_up_users(name: Str) -> Customer {
     staff: [copy board],  // They may see every user's data.
     staff_only: [
       "/_calls/people/*",
+      "/_calls/neighborhood/* except /_calls/neighborhood/settings",
       "/_calls/households/remove",
       "/_calls/sections/* except /_calls/sections/list",
     ],

@@ -4,6 +4,7 @@ import server/http
 import ./account
 import ./account_mail
 import ./households
+import ./neighborhood
 import ./people
 import ./reset
 import ./sections
@@ -20,6 +21,7 @@ pub fn config() -> http.Config {
 pub fn add(edit router: backend.Router) {
   account.add_routes(edit router)
   households.add_routes(edit router)
+  neighborhood.add_routes(edit router)
   people.add_routes(edit router)
   reset.add_routes(edit router)
   sections.add_routes(edit router)

@@ -1,9 +1,12 @@
 // What the server saves, and the rules that it follows. Rows are held in memory, and each change is
 // synced to a log on disk before the reply is sent.
+import time
+import tzdata
 import server/members
 import server/private_rows { Private }
 import server/saved_state
 import server/store
+import ../share/days { Day }
 import ../share/household { Household }
 import ../share/streets { Section, Streets }
 import ../share/travel
@@ -13,11 +16,15 @@ import ./roles { Role }
 pub type UserName = Text
   where not it.is_blank() and it.char_count() <= 100, "Enter a name of up to 100 characters."
 
+pub type Contact = Text where it.char_count() <= 200, "Keep it to 200 characters."
+
 pub type State {
   // By user id. Show these to others, and not email addresses.
   pub names: store.Table<Text, UserName> = store.Table(),
   pub sections: store.Table<Text, Section> = store.Table(),  // by id
   pub entrance: Text = "",
+  pub time_zone: Text = "",
+  pub board_contact: Contact = "",
 
   // By the id of the account that registered it. Only access.stet can look inside one.
   pub households: store.Table<Text, Private<Household>, store.InMemory, HouseholdIndexes> =
@@ -36,6 +43,11 @@ pub State is store.Tables
 
 pub fn State.streets(self) -> Streets {
   Streets { sections: @sections.all().to_map(), entrance: @entrance }
+}
+
+// This goes by UTC until the board has chosen a time zone.
+pub fn State.today(self, now: Moment) -> Day {
+  (tzdata.load(@time_zone)?.to_local(now).date else time.date(now)).day_number()
 }
 
 pub fn State.homes_on(self, section_id: Text) -> Int {
@@ -63,7 +75,7 @@ pub State is saved_state.Stored {
   // nothing is saved. To add a rule, copy one of these, and test it in state.tests.
   fn rules(before: State, after: State, edit tx: saved_state.Tx) {
     // A new table won't compile until it's listed here. Give it a rule, or write `name: _`.
-    State { names, sections, entrance, households } = after
+    State { names, sections, entrance, time_zone, board_contact, households } = after
 
     only_own_name = names.all_changes(before.names, (member_id, _, _) => member_id == tx.user_id)
     tx.guard_rule(
@@ -76,6 +88,10 @@ pub State is saved_state.Stored {
       entrance == before.entrance and sections.all_changes(before.sections, (_, _, _) => false)
     kept_streets = tx.keeps_rule("only the board changes the streets", is_board or same_streets)
     proved require kept_streets
+
+    same_settings = time_zone == before.time_zone and board_contact == before.board_contact
+    kept_settings = tx.keeps_rule("only the board changes the settings", is_board or same_settings)
+    proved require kept_settings
 
     only_own_household = households.all_changes(before.households, (id, _, new_row) => {
       if new_row is some(row) { id == tx.user_id and row.owner == id } else { is_board }

@@ -1,6 +1,7 @@
 // These tests break each rule in `State.rules` on purpose. The mutations never do, so nothing else
 // would notice if a rule were weakened or removed. The same works for a rule that you add.
 
+import ../share/days { march }
 import ../share/household { Car }
 
 const board = Role.board.rank()
@@ -64,4 +65,16 @@ test "a section that has homes isn't removed" {
     current.sections.remove("elm")
     _ = current.sections.update("gate", gate => gate.joins.clear())
   })
+}
+
+test "only the board changes the settings" {
+  expect is_allowed("bo", board, current => { current.time_zone = "UTC" })
+  expect not is_allowed("bo", current => { current.time_zone = "UTC" })
+  expect not is_allowed("bo", current => { current.board_contact = "Call Bo" })
+}
+
+test "today goes by the neighborhood's time zone" {
+  early = time.parse("2027-03-02T03:00:00Z") else never
+  expect State {}.today(early) == march(2)
+  expect State { time_zone: "America/Denver" }.today(early) == march(1)
 }

@@ -7,6 +7,7 @@ import ./account_screen
 import ./household_screen
 import ./people_screen
 import ./reset_screens
+import ./settings_screen
 import ./sign_in { SignInForm }
 import ./streets_screen
 

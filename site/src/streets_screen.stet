@@ -30,6 +30,7 @@ view StreetsScreen() at "/" in Shell {
     <header>
       <hgroup><h1>"Streets"</h1><p>{summary(@listed)}</p></hgroup>
       if @may_edit {
+        <a class="button" href="/settings">"Settings"</a>
         <button class="primary" on.click={@editing = :new}>"Add a section"</button>
       }
     </header>

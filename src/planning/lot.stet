@@ -7,7 +7,7 @@ import ../../share/parking { Space }
 import ../../share/streets { Streets }
 
 pub type Lot {
-  nearby: [List<Text>],  // For each car, the sections within its walk, nearest first.
+  nearby: [List<Text>],            // For each car, the sections within its walk, nearest first.
   holders: Map<Text, List<Int?>>,  // For each open section, the car in each of its spaces.
   spaces: Map<Int, Space> = Map(),
   fixed: Set<Int> = Set(),
@@ -17,7 +17,10 @@ pub fn Lot.new(streets: Streets, open: [Text], nearby: [List<Text>]) -> Lot {
   from nearby
 
   var holders = Map<Text, List<Int?>>()
-  for id in open { holders[id] = List.filled(streets.sections.get(id)?.spare_spaces else 0, none) }
+  for id in open {
+    holders[id] = List.filled(streets.sections.get(id)?.spare_spaces else 0, none)
+  }
+
   Lot { nearby, holders }
 }
 

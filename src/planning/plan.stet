@@ -20,7 +20,9 @@ pub data Plan { today: Day, streets: Streets, works: List<Work>, cars: List<Plan
 
 pub fn closed_on(works: [Work], day: Int) -> List<Text> {
   claim every id: Text {
-    result.has(id) == any work in works { work.section_id == id and work.days.first <= day <= work.days.last }
+    result.has(id) == any work in works {
+      work.section_id == id and work.days.first <= day <= work.days.last
+    }
   }
 
   works.filter(work => work.days.has(day)).map(work => work.section_id)

@@ -1,0 +1,46 @@
+// The board's settings for the whole neighborhood.
+import editing { Draft }
+import locale
+import router
+import widgets/toasts
+import ../../src/neighborhood
+import ./layout { Field, Shell }
+
+view SettingsScreen() at "/settings" in Shell {
+  live saved = await Server.neighborhood.settings()
+  live zones = await Server.neighborhood.time_zones()
+  var device_zone = locale.zone_name() else ""
+  var draft = Draft.of(@saved).preset((edit new) => {
+    if @saved.time_zone.is_empty() and @zones.has(@device_zone) { new.time_zone.set(@device_zone) }
+  })
+
+  <title>"Settings"</title>
+  <main class="flow narrow">
+    <h1>"Settings"</h1>
+    <form
+      class="card"
+      edits={edit @draft}
+      key={1}
+      on.submit={
+        await Server.neighborhood.update(form)
+        toasts.show("The settings have been saved.", kind: :success)
+        router.push("/")
+      }
+    >
+      <label>
+        "Time zone"
+        <select value={edit @draft.time_zone} required>
+          <option value="">"Choose one"</option>
+          for zone in @zones { <option value={zone}>{zone}</option> }
+        </select>
+      </label>
+      <Field
+        label="How residents can reach the board"
+        hint="It's shown with each household's moves."
+        placeholder="Maria Ortiz, 555-0142"
+        value={edit @draft.board_contact}
+      />
+      <footer><button class="primary">"Save"</button></footer>
+    </form>
+  </main>
+}

@@ -1,0 +1,28 @@
+// The neighborhood's time zone, and how to reach its board.
+import calls { Edit }
+import tzdata
+import server/backend { Staff, User }
+import ./access
+import ./state { Contact, State }
+
+// The time zone is "" until the board has chosen one.
+pub data Settings { time_zone: Text, board_contact: Contact }
+
+fn settings_of(db: State) -> Settings {
+  Settings { time_zone: db.time_zone, board_contact: db.board_contact }
+}
+
+export query settings(user: User, db: State) -> Settings {
+  access.permit(user, :look_around)
+  settings_of(db)
+}
+
+export query time_zones(_: Staff) -> List<Text> { tzdata.names() }
+
+export mutation update(_: Staff, edit db: State, change: Edit<Settings>) -> Settings {
+  Settings { time_zone, board_contact } = change.over(settings_of(db))
+  if tzdata.load(time_zone) is none { fail calls.invalid("Choose a time zone from the list.") }
+  db.time_zone = time_zone
+  db.board_contact = board_contact
+  settings_of(db)
+}
