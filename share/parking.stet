@@ -1,6 +1,6 @@
 // Where a car goes while its home is cut off.
 import json { Json }
-import ./days { Span }
+import ./days { Day, Span }
 
 pub data Space { section_id: Text, number: Int }
 pub data Stay { space: Space, days: Span }
@@ -19,4 +19,12 @@ pub fn space_on(stays: [Stay], day: Int) -> Space? {
   }
 
   stays.first_where(stay => stay.days.has(day))?.space
+}
+
+// Leaves out the days that have passed.
+pub fn from_day(stays: [Stay], today: Day) -> List<Stay> {
+  stays.filter(stay => stay.days.last >= today).map(stay => Stay {
+    space: stay.space,
+    days: Span { first: max(stay.days.first, today), last: stay.days.last },
+  })
 }

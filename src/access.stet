@@ -4,6 +4,7 @@ import calls
 import server/backend { User }
 import server/private_rows { Private }
 import ../share/household { Household }
+import ./planning/plan { Plan, PlannedCar, Work }
 import ./state { State }
 import ./roles
 import ./roles { Role }
@@ -48,4 +49,36 @@ pub fn open<T>(user: User, stored: Private<T>) -> read T? {
 pub fn household(db: State, user: User, id: Str) -> Household? {
   stored = try db.households.get(id)
   copy try open(user, stored)
+}
+
+// Planning has to take in every car, whoever is asking. So this gives where each one lives and how
+// far its people walk, but no address or car's name. Send a user only counts or yes-or-no answers
+// from it, unless they may oversee.
+pub fn current_plan(db: State, now: Moment) -> Plan {
+  var cars = List<PlannedCar>()
+  for row in db.households.all() {
+    (household_id, stored) = (row.key(), row.value())
+    reader = private_rows.read_as(stored.owner)
+    home = stored.read(reader) else panic("the reader is its owner's")
+    for car in home.cars {
+      saved_stays = db.stays.get((household_id, car.id))
+      stays = if saved_stays is some(saved) and saved.read(reader) is some(found) {
+        copy found
+      } else {
+        []
+      }
+
+      cars.push(PlannedCar {
+        household_id,
+        car_id: car.id,
+        home: home.section_id,
+        walk_limit: home.walk_limit,
+        stays,
+      })
+    }
+  }
+
+  confirmed = db.all_closures().filter(closure => closure.is_confirmed)
+  works = confirmed.map(closure => Work { section_id: closure.section_id, days: closure.days })
+  Plan { today: db.today(now), streets: db.streets(), works, cars }
 }

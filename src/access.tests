@@ -2,6 +2,7 @@ import server/access_test { Customer }
 import server/scenarios { anonymous }
 import server/two_worlds
 import ./account { joined, signed_in }
+import ./closures { close }
 import ./households { resident }
 import ./main { play }
 import ./people { invited }
@@ -15,6 +16,7 @@ test "each route keeps users apart" with scenarios {
   access_test.run(play_with_streets, set_up_users, [
     :shared("/_calls/account/join"),
     :shared("/_calls/reset/*"),
+    :shared("/_calls/closures/schedule"),
     :shared("/_calls/neighborhood/settings"),
     :shared("/_calls/sections/list"),
   ])
@@ -56,11 +58,13 @@ fn set_up_users(name: Str) -> Customer {
   expect signed_out.post("/_calls/sign_out", "").status() == 204
   (leaver, leaver_id) = invited("left-{name}", :board)
   _ = add_section(board, "{name} Street", 2, ["Gate"])
+  _ = close(board, "{name} Street", 10, 12)
   Customer {
     people: [neighbor],
     staff: [copy board],  // They may see every user's data.
     staff_only: [
       "/_calls/people/*",
+      "/_calls/closures/* except /_calls/closures/schedule",
       "/_calls/neighborhood/* except /_calls/neighborhood/settings",
       "/_calls/households/remove",
       "/_calls/sections/* except /_calls/sections/list",

@@ -1,8 +1,9 @@
 // The neighborhood's time zone, and how to reach its board.
 import calls { Edit }
 import tzdata
-import server/backend { Staff, User }
+import server/backend { Staff, Tx, User }
 import ./access
+import ./replanning
 import ./state { Contact, State }
 
 // The time zone is "" until the board has chosen one.
@@ -19,10 +20,11 @@ export query settings(user: User, db: State) -> Settings {
 
 export query time_zones(_: Staff) -> List<Text> { tzdata.names() }
 
-export mutation update(_: Staff, edit db: State, change: Edit<Settings>) -> Settings {
+export mutation update(_: Staff, edit db: State, edit tx: Tx, change: Edit<Settings>) -> Settings {
   Settings { time_zone, board_contact } = change.over(settings_of(db))
   if tzdata.load(time_zone) is none { fail calls.invalid("Choose a time zone from the list.") }
   db.time_zone = time_zone
   db.board_contact = board_contact
+  replanning.park_or_refuse(edit db, edit tx)
   settings_of(db)
 }

@@ -5,6 +5,7 @@ import server/backend { Staff, Tx, User }
 import ../share/streets { Details, Section, Streets }
 import ../share/travel
 import ./access
+import ./replanning
 import ./state { State }
 
 // More than this wouldn't fit on the map.
@@ -24,20 +25,29 @@ export mutation add(_: Staff, edit db: State, edit tx: Tx, details: Details) -> 
   id = tx.new_id()
   if db.sections.size() == 0 { db.entrance = id }
   save(edit db, id, details)
+  replanning.park_or_refuse(edit db, edit tx)
   id
 }
 
-export mutation update(_: Staff, edit db: State, id: Text, change: Edit<Details>) -> Details {
+export mutation update(
+  _: Staff,
+  edit db: State,
+  edit tx: Tx,
+  id: Text,
+  change: Edit<Details>,
+) -> Details {
   save(edit db, id, change.over(find(db, id).details()))
+  replanning.park_or_refuse(edit db, edit tx)
   find(db, id).details()
 }
 
-export mutation make_entrance(_: Staff, edit db: State, id: Text) {
+export mutation make_entrance(_: Staff, edit db: State, edit tx: Tx, id: Text) {
   _ = find(db, id)
   db.entrance = id
+  replanning.park_or_refuse(edit db, edit tx)
 }
 
-export mutation remove(_: Staff, edit db: State, id: Text, seen: Seen<Details>) {
+export mutation remove(_: Staff, edit db: State, edit tx: Tx, id: Text, seen: Seen<Details>) {
   section = db.sections.get(id) else return
   seen.check_unchanged(section.details())
   if id == db.entrance and db.sections.size() > 1 {
@@ -53,6 +63,7 @@ export mutation remove(_: Staff, edit db: State, id: Text, seen: Seen<Details>) 
   db.sections.remove(id)
   mirror_joins(edit db, id, [])
   check_connected(db)
+  replanning.park_or_refuse(edit db, edit tx)
 }
 
 pub fn find(db: State, id: Str) -> Section {

@@ -6,10 +6,13 @@ import server/members
 import server/private_rows { Private }
 import server/saved_state
 import server/store
-import ../share/days { Day }
+import ../share/days { Day, Span }
+import ../share/closure { Closure }
+import ../share/parking { Stay }
 import ../share/household { Household }
 import ../share/streets { Section, Streets }
 import ../share/travel
+import ./rules
 import ./roles { Role }
 
 // A form shows the message that follows each `where`.
@@ -17,6 +20,9 @@ pub type UserName = Text
   where not it.is_blank() and it.char_count() <= 100, "Enter a name of up to 100 characters."
 
 pub type Contact = Text where it.char_count() <= 200, "Keep it to 200 characters."
+
+// One that isn't confirmed is on hold, and closes nothing.
+pub data SavedClosure { section_id: Text, days: Span, is_confirmed: Bool, requester_id: Text }
 
 pub type State {
   // By user id. Show these to others, and not email addresses.
@@ -29,6 +35,11 @@ pub type State {
   // By the id of the account that registered it. Only access.stet can look inside one.
   pub households: store.Table<Text, Private<Household>, store.InMemory, HouseholdIndexes> =
     store.Table(),
+
+  pub closures: store.Table<Text, SavedClosure> = store.Table(),  // by id
+
+  // Each car's parking, by its household's id and its own.
+  pub stays: store.Table<(Text, Int), Private<List<Stay>>> = store.Table(),
 }
 
 pub data HouseholdIndexes { section: store.Index<Text> }
@@ -43,6 +54,15 @@ pub State is store.Tables
 
 pub fn State.streets(self) -> Streets {
   Streets { sections: @sections.all().to_map(), entrance: @entrance }
+}
+
+// In the order that they were first requested.
+pub fn State.all_closures(self) -> List<Closure> {
+  @closures.all().map(row => row.value().shown(row.key()))
+}
+
+pub fn SavedClosure.shown(self, id: Str) -> Closure {
+  Closure { id, section_id: @section_id, days: @days, is_confirmed: @is_confirmed }
 }
 
 // This goes by UTC until the board has chosen a time zone.
@@ -75,17 +95,24 @@ pub State is saved_state.Stored {
   // nothing is saved. To add a rule, copy one of these, and test it in state.tests.
   fn rules(before: State, after: State, edit tx: saved_state.Tx) {
     // A new table won't compile until it's listed here. Give it a rule, or write `name: _`.
-    State { names, sections, entrance, time_zone, board_contact, households } = after
+    State {
+      names,
+      sections: _,
+      entrance: _,
+      time_zone,
+      board_contact,
+      households,
+      closures,
+      stays: _,
+    } = after
 
-    only_own_name = names.all_changes(before.names, (member_id, _, _) => member_id == tx.user_id)
-    tx.guard_rule(
-      "only the board can set someone else's name",
-      only_own_name or tx.role >= Role.board.rank(),
-    )
+    tx.guard_rule("nobody is stranded", rules.strands_nobody(before, after, tx.now))
 
     is_board = tx.role >= Role.board.rank()
-    same_streets =
-      entrance == before.entrance and sections.all_changes(before.sections, (_, _, _) => false)
+    only_own_name = names.all_changes(before.names, (member_id, _, _) => member_id == tx.user_id)
+    tx.guard_rule("only the board can set someone else's name", is_board or only_own_name)
+
+    same_streets = rules.has_same_streets(before, after)
     kept_streets = tx.keeps_rule("only the board changes the streets", is_board or same_streets)
     proved require kept_streets
 
@@ -102,31 +129,34 @@ pub State is saved_state.Stored {
       only_own_household,
     )
     proved require kept_households
+
+    is_manager = is_board or tx.role == Role.contractor.rank()
+    same_closures = closures.all_changes(before.closures, (_, _, _) => false)
+    tx.guard_rule("only the contractor and the board change closures", is_manager or same_closures)
+
+    today = after.today(tx.now)
+    has_notice = closures.all_changes(before.closures, (_, old_row, new_row) => {
+      rules.gives_notice(old_row, new_row, today)
+    })
+
+    tx.guard_rule("a closure has a full day's notice", has_notice)
   }
 
   // These run after every change too, and on all the rows when a new release starts.
   fn invariants(before: State, after: State, edit checks: saved_state.Checks) {
-    same_streets = after.entrance == before.entrance
-      and after.sections.all_changes(before.sections, (_, _, _) => false)
     has_no_homes = after.sections.all_changes(before.sections, (id, _, section) => {
       section is not none or after.homes_on(id) == 0
     })
 
     checks.guard_rule("a section that has homes isn't removed", has_no_homes)
 
-    if not same_streets {
+    if not rules.has_same_streets(before, after) {
       streets = after.streets()
-      checks.guard_rule("a join goes both ways", joins_go_both_ways(streets))
+      checks.guard_rule("a join goes both ways", rules.joins_go_both_ways(streets))
       checks.guard_rule(
         "every section leads to the entrance",
         travel.cut_off(streets, []).is_empty(),
       )
     }
   }
-}
-
-fn joins_go_both_ways(streets: Streets) -> Bool {
-  streets.sections.all((id, section) => {
-    section.joins.all(other => streets.sections.get(other)?.joins.has(id) else false)
-  })
 }

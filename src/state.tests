@@ -1,10 +1,12 @@
 // These tests break each rule in `State.rules` on purpose. The mutations never do, so nothing else
 // would notice if a rule were weakened or removed. The same works for a rule that you add.
 
-import ../share/days { march }
+import ../share/days { in_march, march }
 import ../share/household { Car }
+import ../share/parking { Space }
 
 const board = Role.board.rank()
+const contractor = Role.contractor.rank()
 
 fn home_of(owner: Str, walk_limit: Int = 1) -> Private<Household> {
   cars: List<Car> = [Car { id: 1, name: "Van" }]
@@ -22,8 +24,13 @@ fn sample_state() -> State {
 
 // Returns whether the rules let `user_id` make this edit to the sample.
 fn is_allowed(user_id: Str, role: Int = 0, make_edit: fn(edit State)) -> Bool {
-  before = sample_state()
-  var after = copy before, tx = saved_state.fake_tx(user_id, Moment.epoch(), role)
+  is_allowed_from(sample_state(), user_id, role, make_edit)
+}
+
+// It's March 1.
+fn is_allowed_from(before: State, user_id: Str, role: Int, make_edit: fn(edit State)) -> Bool {
+  var after = copy before
+  var tx = saved_state.fake_tx(user_id, days.date(march(1)).start_of_day(), role)
   make_edit(edit after)
   saved_state.run_rules(before, after, edit tx)
   tx.broken_rule is none  // It's an Error, whose text() is the rule's message, or else its name.
@@ -77,4 +84,49 @@ test "today goes by the neighborhood's time zone" {
   early = time.parse("2027-03-02T03:00:00Z") else never
   expect State {}.today(early) == march(2)
   expect State { time_zone: "America/Denver" }.today(early) == march(1)
+}
+
+// Closes Elm for those days of March, and parks Ann's van in that space at the gate.
+fn close_elm(edit current: State, first: Int, last: Int, space: Int = 1) {
+  dates = in_march(first, last)
+  current.closures.put("work", SavedClosure {
+    section_id: "elm",
+    days: dates,
+    is_confirmed: true,
+    requester_id: "con",
+  })
+
+  stays: List<Stay> = [Stay { space: Space { section_id: "gate", number: space }, days: dates }]
+  current.stays.put(("ann", 1), Private("ann", stays))
+}
+
+test "nobody is stranded" {
+  expect is_allowed("con", contractor, current => close_elm(edit current, 5, 6))
+  expect not is_allowed("con", contractor, current => close_elm(edit current, 5, 6, space: 3))
+  expect not is_allowed("con", contractor, current => {
+    close_elm(edit current, 5, 6)
+    current.stays.remove(("ann", 1))
+  })
+}
+
+test "a later change can't strand someone either" {
+  var closed = sample_state()
+  close_elm(edit closed, 5, 6, space: 2)
+  expect not is_allowed_from(
+    closed,
+    "ann",
+    0,
+    current => current.households.put("ann", home_of("ann", 0)),
+  )
+  expect not is_allowed_from(closed, "ann", 0, current => current.stays.remove(("ann", 1)))
+  expect not is_allowed_from(closed, "bo", board, current => { current.entrance = "elm" })
+  expect not is_allowed_from(closed, "bo", board, current => {
+    _ = current.sections.update("gate", gate => { gate.spare_spaces = 1 })
+  })
+}
+
+test "only the contractor and the board change closures, and with a full day's notice" {
+  expect is_allowed("bo", each(contractor, board), current => close_elm(edit current, 3, 6))
+  expect not is_allowed("ann", Role.resident.rank(), current => close_elm(edit current, 3, 6))
+  expect not is_allowed("bo", board, current => close_elm(edit current, 2, 6))
 }

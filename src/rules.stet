@@ -1,0 +1,44 @@
+// The longer tests that `State.rules` and `State.invariants` make of each change.
+import ../share/closure { notice_days }
+import ../share/days { Day }
+import ../share/streets { Streets }
+import ./access
+import ./planning/safety
+import ./state { SavedClosure, State }
+
+pub fn has_same_streets(before: State, after: State) -> Bool {
+  after.entrance == before.entrance
+    and after.sections.all_changes(before.sections, (_, _, _) => false)
+}
+
+pub fn joins_go_both_ways(streets: Streets) -> Bool {
+  streets.sections.all((id, section) => {
+    section.joins.all(other => streets.sections.get(other)?.joins.has(id) else false)
+  })
+}
+
+// A plan that was safe stays so as the days pass, so it's only checked again if it has changed.
+pub fn strands_nobody(before: State, after: State, now: Moment) -> Bool {
+  is_unchanged = has_same_streets(before, after)
+    and after.time_zone == before.time_zone
+    and after.households.all_changes(before.households, (_, _, _) => false)
+    and after.closures.all_changes(before.closures, (_, _, _) => false)
+    and after.stays.all_changes(before.stays, (_, _, _) => false)
+  is_unchanged or safety.strands_nobody(access.current_plan(after, now))
+}
+
+// A closure that's already confirmed for that section and first day needs no more notice.
+pub fn gives_notice(previous: SavedClosure?, next: SavedClosure?, today: Day) -> Bool {
+  closure = next else return true
+  not closure.is_confirmed
+    or closure.days.first >= today + notice_days
+    or begins_alike(previous, next)
+}
+
+fn begins_alike(previous: SavedClosure?, next: SavedClosure?) -> Bool {
+  (some(a), some(b)) = (previous, next) else return false
+  a.is_confirmed
+    and b.is_confirmed
+    and a.section_id == b.section_id
+    and a.days.first == b.days.first
+}
