@@ -1,5 +1,5 @@
-// Requesting a closure, and listing them.
-import calls
+// Requesting, moving and canceling closures.
+import calls { Seen }
 import server/backend { Now, Tx, User }
 import ../share/closure { Closure, max_days_ahead, max_length, notice_days }
 import ../share/days
@@ -28,33 +28,88 @@ export mutation request(
 ) -> Text {
   access.permit(user, :manage_closures)
   closure = Closure { id: tx.new_id(), section_id, days: dates, is_confirmed: true }
-  if objection(db, db.today(tx.now), closure) is some(reason) { fail calls.invalid(reason) }
-  db.closures.insert(closure.id, SavedClosure {
-    section_id,
-    days: dates,
+  confirm(edit db, edit tx, user, closure)
+  closure.id
+}
+
+// Gives a closure new days, or asks again for one that's on hold. If it's refused, it stays as it
+// was.
+export mutation reschedule(
+  user: User,
+  edit db: State,
+  edit tx: Tx,
+  seen: Seen<Closure>,
+  dates: Span,
+) {
+  access.permit(user, :manage_closures)
+  saved = find(db, seen.value.id)
+  seen.check_unchanged(saved)
+  confirm(edit db, edit tx, user, Closure { ..saved, days: dates, is_confirmed: true })
+}
+
+export mutation cancel(user: User, edit db: State, edit tx: Tx, seen: Seen<Closure>) {
+  access.permit(user, :manage_closures)
+  if not db.closures.has(seen.value.id) { return }
+  saved = find(db, seen.value.id)
+  seen.check_unchanged(saved)
+  if saved.phase(db.today(tx.now)) is :under_way | :finished {
+    fail calls.invalid("That closure has begun, so it can't be canceled. It can still end early.")
+  }
+
+  db.closures.remove(saved.id)
+  replanning.park_or_refuse(edit db, edit tx)
+}
+
+pub fn find(db: State, id: Str) -> Closure {
+  db.closures.get(id)?.shown(id) else fail calls.not_found("That closure has been canceled.")
+}
+
+fn confirm(edit db: State, edit tx: Tx, user: User, wanted: Closure) {
+  if objection(db, db.today(tx.now), wanted) is some(reason) { fail calls.invalid(reason) }
+  db.closures.put(wanted.id, SavedClosure {
+    section_id: wanted.section_id,
+    days: wanted.days,
     is_confirmed: true,
     requester_id: user.id,
   })
 
   replanning.park_or_refuse(edit db, edit tx)
-  closure.id
 }
 
 // Says what's wrong with a closure, apart from any shortage of parking.
 pub fn objection(db: State, today: Day, wanted: Closure) -> Text? {
   section = db.sections.get(wanted.section_id) else return "That section is no longer listed."
-  if wanted.days.first < today + notice_days {
-    return "Residents need a full day's notice, so the earliest start is {days.text(today + notice_days)}."
-  }
-
-  if wanted.days.first > today + max_days_ahead { return "A closure has to start within a year." }
-  if wanted.days.length() > max_length { return "A closure can last up to {max_length} days." }
+  saved = db.closures.get(wanted.id)?.shown(wanted.id)
+  if objection_to_days(saved, today, wanted.days) is some(reason) { return reason }
 
   clash = try db.all_closures().first_where(other => {
-    other.is_confirmed
+    other.id != wanted.id
+      and other.is_confirmed
       and other.section_id == wanted.section_id
       and other.days.overlaps(wanted.days)
   })
 
   "{section.name} is already closed {clash.days.text()}."
+}
+
+fn objection_to_days(saved: Closure?, today: Day, wanted: Span) -> Text? {
+  phase = saved?.phase(today)
+  keeps_start =
+    saved is some(closure) and closure.is_confirmed and closure.days.first == wanted.first
+  if phase == :finished {
+    return "That closure has finished. To do more work, request another."
+  }
+
+  if phase == :under_way and not keeps_start {
+    return "That closure has begun, so only its last day can change."
+  }
+
+  if not keeps_start and wanted.first < today + notice_days {
+    return "Residents need a full day's notice, so the earliest start is {days.text(today + notice_days)}."
+  }
+
+  if wanted.last < today { return "The last day can't be before today." }
+  if wanted.first > today + max_days_ahead { return "A closure has to start within a year." }
+  if wanted.length() > max_length { return "A closure can last up to {max_length} days." }
+  none
 }

@@ -5,13 +5,22 @@ import ./households { resident }
 import ./main { play }
 import ./neighborhood { set_time_zone }
 import ./people { invited }
-import ./sections { list_streets, section_id }
+import ./sections { list_streets, remove_section, section_id }
 
 pub fn contractor() -> TestClient { invited("con", :contractor).0 }
 
 // Requests a closure for those days of March, and returns its id.
 pub fn close(client: TestClient, section: Str, first: Int, last: Int) -> Text {
   client.send(Server.closures.request(section_id(client, section), in_march(first, last)))
+}
+
+pub fn as_seen(client: TestClient, id: Str) -> Seen<Closure> {
+  closures = client.send(Server.closures.schedule()).closures
+  Seen.of(closures.first_where(closure => closure.id == id) else panic("unlisted"))
+}
+
+pub fn move_to(client: TestClient, id: Str, first: Int, last: Int) {
+  client.send(Server.closures.reschedule(as_seen(client, id), in_march(first, last)))
 }
 
 // Describes each closure, as in "Oak Confirmed".
@@ -108,5 +117,58 @@ test "only the contractor and the board can request a closure" with scenarios {
     expect anonymous().send(request) fails e and e.kind is :signed_out
     expect invited("ann", each(:newcomer, :resident)).0.send(request) fails e
       and e.kind is :forbidden
+  })
+}
+
+test "moving or canceling a closure frees its days, and a move that's refused changes nothing"
+    with scenarios {
+  play(() => {
+    (_, con) = (list_streets(), contractor())
+    _ = resident("ann", "Oak", 1, 1)
+    (elm, ash) = (close(con, "Elm", 10, 12), close(con, "Ash", 13, 14))
+    expect move_to(con, elm, 11, 13) fails e and e.message.contains("Sat, Mar 13, 1 car")
+    expect as_seen(con, elm).value.days == in_march(10, 12)
+
+    move_to(con, ash, 20, 21)
+    move_to(con, elm, 11, 13)
+    con.send(Server.closures.cancel(as_seen(con, elm)))
+    move_to(con, ash, 11, 13)
+    expect listed(con) == ["Ash Confirmed"]
+  })
+}
+
+test "a closure isn't changed from a screen that's out of date, or by a resident" with scenarios {
+  play(() => {
+    (board, con, (ann, _)) = (list_streets(), contractor(), invited("ann"))
+    oak = close(con, "Oak", 10, 12)
+    stale = as_seen(con, oak)
+    move_to(board, oak, 20, 22)
+    expect con.send(Server.closures.cancel(stale)) fails e and e.code == "changed_elsewhere"
+    expect con.send(Server.closures.reschedule(stale, in_march(10, 13))) fails e
+      and e.code == "changed_elsewhere"
+    expect ann.send(Server.closures.cancel(as_seen(ann, oak))) fails e and e.kind is :forbidden
+    expect move_to(ann, oak, 10, 12) fails e and e.kind is :forbidden
+  })
+}
+
+test "once work has begun it can end early or run longer, and then it's history" with scenarios {
+  play(() => {
+    (board, con) = (list_streets(), contractor())
+    fir = close(con, "Fir", 3, 5)
+    wait(72h)
+    expect listed(con) == ["Fir Under way"]
+    expect con.send(Server.closures.cancel(as_seen(con, fir))) fails e
+      and e.message.contains("has begun")
+    expect move_to(con, fir, 10, 12) fails e and e.message.contains("only its last day")
+    expect move_to(con, fir, 3, 3) fails e and e.message == "The last day can't be before today."
+    expect remove_section(board, "Fir") fails e and e.message.contains("hasn't finished")
+    move_to(con, fir, 3, 9)
+    move_to(con, fir, 3, 4)
+
+    wait(24h)
+    expect listed(con) == ["Fir Finished"]
+    expect move_to(con, fir, 3, 9) fails e and e.message.contains("has finished")
+    remove_section(board, "Fir")
+    expect listed(con).is_empty()
   })
 }

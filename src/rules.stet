@@ -42,3 +42,12 @@ fn begins_alike(previous: SavedClosure?, next: SavedClosure?) -> Bool {
     and a.section_id == b.section_id
     and a.days.first == b.days.first
 }
+
+// Once the road has been torn up, only the last day can change, and not to one that has passed. A
+// closure that has finished goes when its section does.
+pub fn respects_work_begun(previous: SavedClosure?, next: SavedClosure?, today: Day) -> Bool {
+  closure = previous else return true
+  if not closure.is_confirmed or closure.days.first > today { return true }
+  if closure.days.last < today { return next is none }
+  begins_alike(previous, next) and next is some(changed) and changed.days.last >= today
+}

@@ -2,6 +2,7 @@
 import calls { Edit, Seen }
 import unicode
 import server/backend { Staff, Tx, User }
+import ../share/days { Day }
 import ../share/streets { Details, Section, Streets }
 import ../share/travel
 import ./access
@@ -59,6 +60,7 @@ export mutation remove(_: Staff, edit db: State, edit tx: Tx, id: Text, seen: Se
     fail calls.invalid("{homes.with_noun("household lives", "households live")} on {section.name}.")
   }
 
+  forget_closures(edit db, db.today(tx.now), id)
   if id == db.entrance { db.entrance = "" }
   db.sections.remove(id)
   mirror_joins(edit db, id, [])
@@ -66,7 +68,18 @@ export mutation remove(_: Staff, edit db: State, edit tx: Tx, id: Text, seen: Se
   replanning.park_or_refuse(edit db, edit tx)
 }
 
-pub fn find(db: State, id: Str) -> Section {
+fn forget_closures(edit db: State, today: Day, section_id: Str) {
+  for closure in db.all_closures() {
+    if closure.section_id != section_id { continue }
+    if closure.phase(today) != :finished {
+      fail calls.invalid("That section has a closure that hasn't finished.")
+    }
+
+    db.closures.remove(closure.id)
+  }
+}
+
+fn find(db: State, id: Str) -> Section {
   db.sections.get(id) else fail calls.not_found("That section is no longer listed.")
 }
 

@@ -140,15 +140,23 @@ pub State is saved_state.Stored {
     })
 
     tx.guard_rule("a closure has a full day's notice", has_notice)
+
+    keeps_begun = closures.all_changes(before.closures, (_, old_row, new_row) => {
+      rules.respects_work_begun(old_row, new_row, today)
+    })
+
+    tx.guard_rule("a closure that has begun is never canceled or put on hold", keeps_begun)
   }
 
   // These run after every change too, and on all the rows when a new release starts.
   fn invariants(before: State, after: State, edit checks: saved_state.Checks) {
-    has_no_homes = after.sections.all_changes(before.sections, (id, _, section) => {
-      section is not none or after.homes_on(id) == 0
+    is_unused = after.sections.all_changes(before.sections, (id, _, section) => {
+      section is not none
+        or (after.homes_on(id) == 0
+          and after.all_closures().all(closure => closure.section_id != id))
     })
 
-    checks.guard_rule("a section that has homes isn't removed", has_no_homes)
+    checks.guard_rule("a section that has homes or closures isn't removed", is_unused)
 
     if not rules.has_same_streets(before, after) {
       streets = after.streets()

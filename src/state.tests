@@ -130,3 +130,25 @@ test "only the contractor and the board change closures, and with a full day's n
   expect not is_allowed("ann", Role.resident.rank(), current => close_elm(edit current, 3, 6))
   expect not is_allowed("bo", board, current => close_elm(edit current, 2, 6))
 }
+
+test "a closure that has begun is never canceled or put on hold" {
+  var closed = sample_state()
+  close_elm(edit closed, 0, 6)
+  expect is_allowed_from(
+    closed,
+    "con",
+    contractor,
+    current => close_elm(edit current, 0, each(1, 9)),
+  )
+  expect not is_allowed_from(
+    closed,
+    "con",
+    contractor,
+    current => close_elm(edit current, each(-1, 4), 6),
+  )
+  expect not is_allowed_from(closed, "con", contractor, current => close_elm(edit current, 0, 0))
+  expect not is_allowed_from(closed, "con", contractor, current => current.closures.remove("work"))
+  expect not is_allowed_from(closed, "con", contractor, current => {
+    _ = current.closures.update("work", closure => { closure.is_confirmed = false })
+  })
+}
