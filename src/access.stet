@@ -78,7 +78,6 @@ pub fn current_plan(db: State, now: Moment) -> Plan {
     }
   }
 
-  confirmed = db.all_closures().filter(closure => closure.is_confirmed)
-  works = confirmed.map(closure => Work { section_id: closure.section_id, days: closure.days })
+  works = db.all_closures().filter(closure => closure.is_confirmed).map(Work.of)
   Plan { today: db.today(now), streets: db.streets(), works, cars }
 }

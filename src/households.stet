@@ -43,7 +43,7 @@ export mutation remove(staff: Staff, edit db: State, edit tx: Tx, id: Text, seen
   saved = access.household(db, User.of_staff(staff), id) else return
   seen.check_unchanged(saved)
   db.households.remove(id)
-  replanning.park_or_refuse(edit db, edit tx)
+  replanning.park_or_hold(edit db, edit tx)
 }
 
 fn save(edit db: State, edit tx: Tx, user: User, household: Household) {
@@ -60,5 +60,5 @@ fn save(edit db: State, edit tx: Tx, user: User, household: Household) {
   }
 
   db.households.put(user.id, Private(user.id, household))
-  replanning.park_or_refuse(edit db, edit tx)
+  replanning.park_or_hold(edit db, edit tx)
 }

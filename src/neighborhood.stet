@@ -25,6 +25,6 @@ export mutation update(_: Staff, edit db: State, edit tx: Tx, change: Edit<Setti
   if tzdata.load(time_zone) is none { fail calls.invalid("Choose a time zone from the list.") }
   db.time_zone = time_zone
   db.board_contact = board_contact
-  replanning.park_or_refuse(edit db, edit tx)
+  replanning.park_or_hold(edit db, edit tx)
   settings_of(db)
 }

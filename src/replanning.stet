@@ -3,19 +3,58 @@
 import calls
 import server/backend { Tx }
 import server/private_rows { Private }
+import ../share/closure { Closure }
 import ../share/days
 import ../share/parking
 import ./access
-import ./planning/plan { closed_on, Plan, PlannedCar }
+import ./planning/plan { closed_on, Plan, PlannedCar, Work }
 import ./planning/planner
 import ./planning/planner { Shortage }
 import ./state { State }
 
-// Refuses the change unless every car can be parked.
+// For a change to a closure, which is refused unless every car can be parked.
 pub fn park_or_refuse(edit db: State, edit tx: Tx) {
   plan = access.current_plan(db, tx.now)
   cars = planner.park(plan) catch shortage { fail calls.invalid(explain(plan, shortage)) }
   save_stays(edit db, plan, cars)
+}
+
+// For a change to the streets or a household. That's a fact, so the closures give way to it.
+pub fn park_or_hold(edit db: State, edit tx: Tx) {
+  plan = access.current_plan(db, tx.now)
+  cars = planner.park(plan) catch _ {
+    for id in closures_to_hold(plan, db.all_closures()) {
+      _ = db.closures.update(id, closure => { closure.is_confirmed = false })
+    }
+
+    return park_or_refuse(edit db, edit tx)
+  }
+
+  save_stays(edit db, plan, cars)
+}
+
+// Work that has begun stays. Each of the other closures, in the order that they were requested,
+// stays if it fits beside those before it.
+fn closures_to_hold(plan: Plan, closures: [Closure]) -> List<Text> {
+  under_way = closures.filter(closure => closure.phase(plan.today) is :under_way)
+  var kept = Plan { ..plan, works: under_way.map(Work.of) }
+  _ = planner.park(kept) catch shortage {
+    fail calls.invalid(
+      "{explain(kept, shortage)} That work has begun, so this wasn't saved. The board can add spare spaces nearby."
+    )
+  }
+
+  var held = List<Text>()
+  for closure in closures {
+    if closure.phase(plan.today) is not :upcoming { continue }
+    if planner.fits(kept, Work.of(closure)) {
+      kept.works.push(Work.of(closure))
+    } else {
+      held.push(closure.id)
+    }
+  }
+
+  held
 }
 
 // This names no household, since the contractor and residents are shown it.

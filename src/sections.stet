@@ -26,7 +26,7 @@ export mutation add(_: Staff, edit db: State, edit tx: Tx, details: Details) -> 
   id = tx.new_id()
   if db.sections.size() == 0 { db.entrance = id }
   save(edit db, id, details)
-  replanning.park_or_refuse(edit db, edit tx)
+  replanning.park_or_hold(edit db, edit tx)
   id
 }
 
@@ -38,14 +38,14 @@ export mutation update(
   change: Edit<Details>,
 ) -> Details {
   save(edit db, id, change.over(find(db, id).details()))
-  replanning.park_or_refuse(edit db, edit tx)
+  replanning.park_or_hold(edit db, edit tx)
   find(db, id).details()
 }
 
 export mutation make_entrance(_: Staff, edit db: State, edit tx: Tx, id: Text) {
   _ = find(db, id)
   db.entrance = id
-  replanning.park_or_refuse(edit db, edit tx)
+  replanning.park_or_hold(edit db, edit tx)
 }
 
 export mutation remove(_: Staff, edit db: State, edit tx: Tx, id: Text, seen: Seen<Details>) {
@@ -65,7 +65,7 @@ export mutation remove(_: Staff, edit db: State, edit tx: Tx, id: Text, seen: Se
   db.sections.remove(id)
   mirror_joins(edit db, id, [])
   check_connected(db)
-  replanning.park_or_refuse(edit db, edit tx)
+  replanning.park_or_hold(edit db, edit tx)
 }
 
 fn forget_closures(edit db: State, today: Day, section_id: Str) {

@@ -131,8 +131,15 @@ pub State is saved_state.Stored {
     proved require kept_households
 
     is_manager = is_board or tx.role == Role.contractor.rank()
-    same_closures = closures.all_changes(before.closures, (_, _, _) => false)
-    tx.guard_rule("only the contractor and the board change closures", is_manager or same_closures)
+    only_holds = closures.all_changes(before.closures, (_, old_row, new_row) => {
+      old_row is some(closure) and new_row == SavedClosure { ..closure, is_confirmed: false }
+    })
+
+    kept_closures = tx.keeps_rule(
+      "anyone but the contractor and the board can only cause a hold",
+      is_manager or only_holds,
+    )
+    proved require kept_closures
 
     today = after.today(tx.now)
     has_notice = closures.all_changes(before.closures, (_, old_row, new_row) => {

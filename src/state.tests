@@ -131,6 +131,24 @@ test "only the contractor and the board change closures, and with a full day's n
   expect not is_allowed("bo", board, current => close_elm(edit current, 2, 6))
 }
 
+test "a resident's change can put a closure on hold, but not take it off or cancel it" {
+  var closed = sample_state()
+  close_elm(edit closed, 5, 6)
+  var held = copy closed
+  _ = held.closures.update("work", closure => { closure.is_confirmed = false })
+  expect is_allowed_from(closed, "ann", Role.resident.rank(), current => { current = copy held })
+  expect not is_allowed_from(held, "ann", Role.resident.rank(), current => {
+    current = copy closed
+  })
+
+  expect not is_allowed_from(
+    closed,
+    "ann",
+    Role.resident.rank(),
+    current => current.closures.remove("work"),
+  )
+}
+
 test "a closure that has begun is never canceled or put on hold" {
   var closed = sample_state()
   close_elm(edit closed, 0, 6)

@@ -1,10 +1,15 @@
 // The facts that parking is planned from, with the parking that has been promised so far.
+import ../../share/closure { Closure }
 import ../../share/days { Day, Span }
 import ../../share/parking { Stay }
 import ../../share/streets { Streets }
 
 // A confirmed closure.
 pub data Work { section_id: Text, days: Span }
+
+pub fn Work.of(closure: Closure) -> Work {
+  Work { section_id: closure.section_id, days: closure.days }
+}
 
 // Planning needs no names or addresses, so a car has none here.
 pub data PlannedCar {
@@ -35,4 +40,14 @@ pub fn Plan.last_day(self) -> Day {
   var last = @today
   for work in @works { last = max(last, work.days.last) }
   last
+}
+
+// The plan on just those days, as if nothing were closed on any other.
+pub fn Plan.during(self, days: Span) -> Plan {
+  works = @works.filter(work => work.days.overlaps(days)).map(work => Work {
+    section_id: work.section_id,
+    days: Span { first: max(work.days.first, days.first), last: min(work.days.last, days.last) },
+  })
+
+  Plan { ..self, works }
 }

@@ -4,7 +4,7 @@ import ../../share/parking
 import ../../share/parking { Space, Stay }
 import ../../share/travel
 import ./lot { Lot }
-import ./plan { closed_on, Plan, PlannedCar }
+import ./plan { closed_on, Plan, PlannedCar, Work }
 
 // The first day on which the cars don't fit. As few as possible are `left_over`, and another space
 // in any of the `full_sections` would take one of them.
@@ -24,6 +24,14 @@ pub fn park(plan: Plan) -> List<PlannedCar> fails Shortage {
   }
 
   cars
+}
+
+// Whether every car can be parked on the days of one more closure.
+pub fn fits(plan: Plan, work: Work) -> Bool {
+  var tried = plan.during(work.days)
+  tried.works.push(work)
+  _ = park(tried) catch _ { return false }
+  true
 }
 
 // For each car, the sections within its household's walk, nearest first.

@@ -1,7 +1,7 @@
 import random
 import ../../share/days { march }
 import ../../share/streets { streets_of }
-import ./plan { car, stay, work, Work }
+import ./plan { car, stay, work }
 import ./safety
 
 // The streets run in a line from the gate to Fir, with Ash as a dead end off the gate.
