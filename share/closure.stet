@@ -1,5 +1,7 @@
 // A closure, as everyone who is let in may see it.
 import ./days { Day, Span }
+import ./streets { Streets }
+import ./travel
 
 // A closure needs a full day's notice, so that everyone can move the evening before.
 pub const notice_days = 2
@@ -20,4 +22,43 @@ pub data Closure { key id: Text, section_id: Text, days: Span, is_confirmed: Boo
 pub fn Closure.phase(self, today: Day) -> Phase {
   if not @is_confirmed { return :on_hold }
   if today < @days.first { :upcoming } else if today <= @days.last { :under_way } else { :finished }
+}
+
+// A confirmed closure, as planning needs it.
+pub data Work { section_id: Text, days: Span }
+
+pub fn Work.of(closure: Closure) -> Work {
+  Work { section_id: closure.section_id, days: closure.days }
+}
+
+pub fn works_of(closures: [Closure]) -> List<Work> {
+  closures.filter(closure => closure.is_confirmed).map(Work.of)
+}
+
+pub fn closed_on(works: [Work], day: Int) -> List<Text> {
+  claim every id: Text {
+    result.has(id) == any work in works {
+      work.section_id == id and work.days.first <= day <= work.days.last
+    }
+  }
+
+  works.filter(work => work.days.has(day)).map(work => work.section_id)
+}
+
+// The runs of days, from today on, on which nobody can drive to that section.
+pub fn cut_off_spans(
+  streets: Streets,
+  closures: [Closure],
+  section_id: Text,
+  today: Day,
+) -> List<Span> {
+  works = works_of(closures)
+  var spans = List<Span>()
+  for day in today..=(works.map(work => work.days.last).max() else today) {
+    if travel.drivable(streets, closed_on(works, day)).has(section_id) { continue }
+    first = if spans.last()?.last == day - 1 { spans.remove(spans.size - 1).first } else { day }
+    spans.push(Span { first, last: day })
+  }
+
+  spans
 }

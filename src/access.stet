@@ -3,8 +3,12 @@
 import calls
 import server/backend { User }
 import server/private_rows { Private }
+import ../share/closure
+import ../share/days { Day }
 import ../share/household { Household }
-import ./planning/plan { Plan, PlannedCar, Work }
+import ../share/moves { CarStays }
+import ../share/parking
+import ./planning/plan { Plan, PlannedCar }
 import ./state { State }
 import ./roles
 import ./roles { Role }
@@ -51,6 +55,21 @@ pub fn household(db: State, user: User, id: Str) -> Household? {
   copy try open(user, stored)
 }
 
+// A household's cars, each with the stays that aren't over.
+pub fn cars(db: State, user: User, id: Text, today: Day) -> List<CarStays> {
+  home = household(db, user, id) else return []
+  home.cars.map(car => {
+    stored = db.stays.get((copy id, car.id))
+    stays = if stored is some(row) and open(user, row) is some(found) {
+      parking.from_day(found, today)
+    } else {
+      []
+    }
+
+    CarStays { id: car.id, name: car.name, stays }
+  })
+}
+
 // Planning has to take in every car, whoever is asking. So this gives where each one lives and how
 // far its people walk, but no address or car's name. Send a user only counts or yes-or-no answers
 // from it, unless they may oversee.
@@ -78,6 +97,6 @@ pub fn current_plan(db: State, now: Moment) -> Plan {
     }
   }
 
-  works = db.all_closures().filter(closure => closure.is_confirmed).map(Work.of)
+  works = closure.works_of(db.all_closures())
   Plan { today: db.today(now), streets: db.streets(), works, cars }
 }

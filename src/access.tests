@@ -7,6 +7,7 @@ import ./households { resident }
 import ./main { play }
 import ./people { invited }
 import ./sections { add_section, list_streets }
+import ./cars
 
 // This fails if a user can see or change what's another's, or use what's only for staff. It finds
 // each export by itself, so keep it when you replace the example. If the app is meant to share
@@ -59,6 +60,8 @@ fn set_up_users(name: Str) -> Customer {
   (leaver, leaver_id) = invited("left-{name}", :board)
   _ = add_section(board, "{name} Street", 2, ["Gate"])
   _ = close(board, "{name} Street", 10, 12)
+  cars = neighbor.send(Server.cars.mine())?.cars else panic("they've registered")
+  neighbor.send(Server.cars.acknowledge(calls.Seen.of(cars)))
   Customer {
     people: [neighbor],
     staff: [copy board],  // They may see every user's data.

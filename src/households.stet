@@ -43,6 +43,7 @@ export mutation remove(staff: Staff, edit db: State, edit tx: Tx, id: Text, seen
   saved = access.household(db, User.of_staff(staff), id) else return
   seen.check_unchanged(saved)
   db.households.remove(id)
+  db.unseen.remove(id)
   replanning.park_or_hold(edit db, edit tx)
 }
 

@@ -3,11 +3,12 @@
 import calls
 import server/backend { Tx }
 import server/private_rows { Private }
-import ../share/closure { Closure }
+import ../share/closure { closed_on, Closure, Work }
 import ../share/days
 import ../share/parking
+import ../share/parking { Stay }
 import ./access
-import ./planning/plan { closed_on, Plan, PlannedCar, Work }
+import ./planning/plan { Plan, PlannedCar }
 import ./planning/planner
 import ./planning/planner { Shortage }
 import ./state { State }
@@ -67,14 +68,21 @@ pub fn explain(plan: Plan, shortage: Shortage) -> Text {
 fn save_stays(edit db: State, plan: Plan, cars: [PlannedCar]) {
   var obsolete = Set.of(db.stays.all().keys())
   for at, car in cars {
-    if car.stays.is_empty() { continue }
     key = (copy car.household_id, car.car_id)
-    _ = obsolete.swap_remove(key)
-    if car.stays != parking.from_day(plan.cars[at].stays, plan.today) {
-      db.stays.put(key, Private(car.household_id, copy car.stays))
-    }
+    if not car.stays.is_empty() { _ = obsolete.swap_remove(key) }
+    promised = parking.from_day(plan.cars[at].stays, plan.today)
+    if car.stays == promised { continue }
+    db.stays.put(key, Private(car.household_id, copy car.stays))
+    mark_unseen(edit db, car.household_id, promised + car.stays)
   }
 
   // These are over or no longer needed, or their cars have gone.
   for key in obsolete { db.stays.remove(key) }
+}
+
+// A change stops being news after the last day that it's about.
+fn mark_unseen(edit db: State, household_id: Text, stays: [Stay]) {
+  var last = stays.map(stay => stay.days.last).max() else return
+  if db.unseen.get(household_id) is some(earlier) { last = max(last, earlier) }
+  db.unseen.put(household_id, last)
 }

@@ -3,6 +3,7 @@ import server/backend
 import server/http
 import ./account
 import ./account_mail
+import ./cars
 import ./closures
 import ./households
 import ./neighborhood
@@ -21,6 +22,7 @@ pub fn config() -> http.Config {
 // A file's add_routes serves its queries and mutations.
 pub fn add(edit router: backend.Router) {
   account.add_routes(edit router)
+  cars.add_routes(edit router)
   closures.add_routes(edit router)
   households.add_routes(edit router)
   neighborhood.add_routes(edit router)

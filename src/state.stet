@@ -40,6 +40,9 @@ pub type State {
 
   // Each car's parking, by its household's id and its own.
   pub stays: store.Table<(Text, Int), Private<List<Stay>>> = store.Table(),
+
+  // The households that haven't seen a change to their stays, with the last day that it's about.
+  pub unseen: store.Table<Text, Day> = store.Table(),
 }
 
 pub data HouseholdIndexes { section: store.Index<Text> }
@@ -68,6 +71,10 @@ pub fn SavedClosure.shown(self, id: Str) -> Closure {
 // This goes by UTC until the board has chosen a time zone.
 pub fn State.today(self, now: Moment) -> Day {
   (tzdata.load(@time_zone)?.to_local(now).date else time.date(now)).day_number()
+}
+
+pub fn State.has_news(self, household_id: Text, now: Moment) -> Bool {
+  @unseen.get(household_id) is some(last) and last >= @today(now)
 }
 
 pub fn State.homes_on(self, section_id: Text) -> Int {
@@ -104,6 +111,7 @@ pub State is saved_state.Stored {
       households,
       closures,
       stays: _,
+      unseen: _,
     } = after
 
     tx.guard_rule("nobody is stranded", rules.strands_nobody(before, after, tx.now))

@@ -4,6 +4,7 @@ import calls { CallError }
 import site
 import ./layout { Doorstep, Layout, SignOut }
 import ./account_screen
+import ./cars_screen
 import ./household_screen
 import ./people_screen
 import ./reset_screens

@@ -46,7 +46,7 @@ view HouseholdForm(saved: Household?, streets: Streets) {
       }
 
       toasts.show("Your household has been saved.", kind: :success)
-      router.push("/")
+      router.push("/cars")
     }
   >
     <div class="columns">

@@ -34,7 +34,7 @@ pub view Shell(children: view()) in Layout {
       <nav>
         <a href="/" aria-current={current("")}><Icon name={icons.map}/>"Streets"</a>
         if @me.may.has(:keep_household) {
-          <a href="/household" aria-current={current("household")}>
+          <a href="/cars" aria-current={current("cars") else current("household")}>
             <Icon name={icons.car_front}/>"Your cars"
           </a>
         }

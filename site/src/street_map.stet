@@ -47,7 +47,13 @@ pub view StreetMap(
           <path class="joins" d={joins_path(streets, @places)}/>
           for id, section in streets.sections key id {
             place = @places.get(id) else continue
-            <g transform="translate({left_of(place)} {middle_of(place)})" on.click={on.pick(id)}>
+
+            // A click is only a shortcut, since each screen has a control for the keyboard too.
+            <g
+              role="presentation"
+              transform="translate({left_of(place)} {middle_of(place)})"
+              on.click={on.pick(id)}
+            >
               <Road
                 section={section}
                 look={look_of(id, closed, @cut_off, repaved)}

@@ -1,15 +1,8 @@
 // The facts that parking is planned from, with the parking that has been promised so far.
-import ../../share/closure { Closure }
+import ../../share/closure { Work }
 import ../../share/days { Day, Span }
 import ../../share/parking { Stay }
 import ../../share/streets { Streets }
-
-// A confirmed closure.
-pub data Work { section_id: Text, days: Span }
-
-pub fn Work.of(closure: Closure) -> Work {
-  Work { section_id: closure.section_id, days: closure.days }
-}
 
 // Planning needs no names or addresses, so a car has none here.
 pub data PlannedCar {
@@ -22,16 +15,6 @@ pub data PlannedCar {
 
 // Nothing before `today` matters any more.
 pub data Plan { today: Day, streets: Streets, works: List<Work>, cars: List<PlannedCar> }
-
-pub fn closed_on(works: [Work], day: Int) -> List<Text> {
-  claim every id: Text {
-    result.has(id) == any work in works {
-      work.section_id == id and work.days.first <= day <= work.days.last
-    }
-  }
-
-  works.filter(work => work.days.has(day)).map(work => work.section_id)
-}
 
 // The last day on which anything is closed, or today if that's later.
 pub fn Plan.last_day(self) -> Day {

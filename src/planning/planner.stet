@@ -1,10 +1,11 @@
 // Finds a space for every car that's cut off, a day at a time.
+import ../../share/closure { closed_on, Work }
 import ../../share/days { Day, Span }
 import ../../share/parking
 import ../../share/parking { Space, Stay }
 import ../../share/travel
 import ./lot { Lot }
-import ./plan { closed_on, Plan, PlannedCar, Work }
+import ./plan { Plan, PlannedCar }
 
 // The first day on which the cars don't fit. As few as possible are `left_over`, and another space
 // in any of the `full_sections` would take one of them.

@@ -1,10 +1,11 @@
 // What it means for nobody to be stranded, and a check that's proved to say just that. The planner
 // only proposes. `State.rules` asks this check before any change is saved.
+import ../../share/closure { closed_on }
 import ../../share/parking
 import ../../share/parking { Space }
 import ../../share/streets { Streets }
 import ../../share/travel
-import ./plan { closed_on, Plan, PlannedCar }
+import ./plan { Plan, PlannedCar }
 
 // Every space that the car is still to use is one that the board listed, within its household's
 // walk.

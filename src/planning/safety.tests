@@ -1,7 +1,8 @@
 // The proof says that the check follows its spec. These say that the spec is the one in the brief.
+import ../../share/closure { Work }
 import ../../share/days { march }
 import ../../share/streets { streets_of }
-import ./plan { car, stay, work, Work }
+import ./plan { car, stay, work }
 
 // The streets run in a line from the gate to Fir, and Oak is closed on the 10th and 11th.
 fn is_safe(cars: List<PlannedCar>, also: List<Work> = [], today: Int = 1) -> Bool {

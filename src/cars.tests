@@ -1,0 +1,107 @@
+import test_tabs { BrowserTab, css }
+import server/scenarios { TestClient, becomes_true, kill, start, wait }
+import ../share/moves { moves_for }
+import ./closures { as_seen, close, contractor, move_to }
+import ./households { change_household, resident }
+import ./main { play }
+import ./people { invited }
+import ./sections { list_streets }
+
+fn own_cars(client: TestClient) -> OwnCars {
+  client.send(Server.cars.mine()) else panic("unregistered")
+}
+
+// The instructions for all of a household's cars.
+pub fn instructions(client: TestClient) -> List<Text> {
+  schedule = client.send(Server.closures.schedule())
+  moves = own_cars(client).cars.flat_map(car => moves_for(car.stays, schedule.today))
+  moves.map(move => "{move.when(schedule.today)}: {move.what(schedule.streets)}")
+}
+
+fn steps(tab: BrowserTab) -> List<Text> { tab.texts(css(".moves .when, .moves strong")) }
+
+test "a household beyond the work is shown each move, and where that is" with scenarios, test_tabs {
+  play(() => {
+    (_, con) = (list_streets(), contractor())
+    ann = resident("ann", "Fir", 1, 2)
+    _ = (close(con, "Oak", 10, 14), close(con, "Elm", 12, 12), close(con, "Fir", 20, 20))
+    tab = ann.open_tab("/cars")
+    expect tab.texts(css(".lead strong")) == ["Wed, Mar 10 to Sun, Mar 14; Sat, Mar 20"]
+    expect steps(tab) == [
+      "By 7 am on Wed, Mar 10", "Park on Elm, in space 1",
+      "By 7 am on Fri, Mar 12", "Park on Ash, in space 1",
+      "After 6 pm on Sun, Mar 14", "Drive home",
+      "By 7 am on Sat, Mar 20", "Park on Oak, in space 1",
+      "After 6 pm on Sat, Mar 20", "Drive home",
+    ]
+    expect tab.texts(css(".moves small"))[0].ends_with("It's a walk of 2 sections.")
+    expect tab.texts(css(".closed .name")) == ["Oak"]
+      and tab.texts(css(".cut_off .name")) == ["Fir"]
+    expect tab.texts(css("g:has(> .pin) .name, .pin")) == ["Elm", "Your car", "Fir", "Your home"]
+
+    tab.click("Show ann 1 on Fri, Mar 12")
+    expect tab.texts(css(".closed .name")) == ["Elm", "Oak"]
+    expect tab.texts(css("g:has(> .pin) .name, .pin")) == ["Ash", "Your car", "Fir", "Your home"]
+  })
+}
+
+test "an open screen follows a new closure, and asks whether it has been seen"
+    with scenarios, test_tabs {
+  play(() => {
+    (_, con) = (list_streets(), contractor())
+    ann = resident("ann", "Fir", 2, 2)
+    tab = ann.open_tab("/cars")
+    expect tab.has_text(css(".lead"), "nothing to move")
+    _ = close(con, "Oak", 10, 12)
+    expect becomes_true(15s, () => tab.is_visible("Park on Elm, in space 2"))
+    expect tab.is_visible("Your 2 cars")
+    tab.click("I've seen them")
+    expect not own_cars(ann).has_news and not tab.is_visible("I've seen them")
+  })
+}
+
+test "only a change to a household's own moves is news to it" with scenarios {
+  play(() => {
+    (_, con) = (list_streets(), contractor())
+    (ann, elsewhere) = (resident("ann", "Fir", 1, 2), resident("cy", "Gate", 1, 1))
+    oak = close(con, "Oak", 3, 8)
+    seen = Seen.of(own_cars(ann).cars)
+    expect own_cars(ann).has_news and not own_cars(elsewhere).has_news
+    ann.send(Server.cars.acknowledge(seen))
+
+    wait(72h)
+    _ = resident("bo", "Fir", 1, 2)
+    expect not own_cars(ann).has_news
+    move_to(con, oak, 3, 6)
+    expect ann.send(Server.cars.acknowledge(seen)) fails e and e.code == "changed_elsewhere"
+    expect own_cars(ann).has_news
+    wait(120h)
+    expect not own_cars(ann).has_news
+  })
+}
+
+test "moves outlast a restart, follow the days, and go when the closure or the car does"
+    with scenarios {
+  play(() => {
+    (_, con) = (list_streets(), contractor())
+    ann = resident("ann", "Fir", 2, 2)
+    (_, later) = (close(con, "Oak", 3, 5), close(con, "Oak", 20, 21))
+    con.send(Server.closures.cancel(as_seen(con, later)))
+    change_household(ann, it => _ = it.cars.remove(0))
+    kill()
+    start([])
+    wait(72h)
+    expect instructions(ann)
+      == ["Today: Park on Elm, in space 2", "After 6 pm on Fri, Mar 5: Drive home"]
+    wait(48h)
+    expect instructions(ann).is_empty()
+  })
+}
+
+test "a resident who hasn't registered is asked to" with scenarios, test_tabs {
+  play(() => {
+    tab = invited("ann").0.open_tab("/cars")
+    tab.click("Register your household")
+    expect tab.is_visible("You can register once the board has listed the streets.")
+  })
+}
