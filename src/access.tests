@@ -67,6 +67,7 @@ fn set_up_users(name: Str) -> Customer {
     staff: [copy board],  // They may see every user's data.
     staff_only: [
       "/_calls/people/*",
+      "/_calls/outlook/*",
       "/_calls/closures/* except /_calls/closures/schedule",
       "/_calls/neighborhood/* except /_calls/neighborhood/settings",
       "/_calls/households/remove",

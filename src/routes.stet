@@ -7,6 +7,7 @@ import ./cars
 import ./closures
 import ./households
 import ./neighborhood
+import ./outlook
 import ./people
 import ./reset
 import ./sections
@@ -26,6 +27,7 @@ pub fn add(edit router: backend.Router) {
   closures.add_routes(edit router)
   households.add_routes(edit router)
   neighborhood.add_routes(edit router)
+  outlook.add_routes(edit router)
   people.add_routes(edit router)
   reset.add_routes(edit router)
   sections.add_routes(edit router)

@@ -1,0 +1,126 @@
+// What closures do to the neighborhood, for those who plan them. The contractor gets counts, and
+// only the board is told which households they're about.
+import server/backend { Now, User }
+import ../share/closure { closed_on, Closure, Work, works_of }
+import ../share/days { Day, Span }
+import ../share/parking
+import ../share/travel
+import ./access
+import ./closures
+import ./planning/plan { Plan }
+import ./planning/planner
+import ./planning/planner { Shortage }
+import ./replanning
+import ./state { State }
+
+// All of one day's closures together. `homes_beyond` are those of the `homes` that aren't on a
+// closed section themselves, and `taken` has how many spaces are in use on each section.
+pub data Impact {
+  day: Day,
+  closed: List<Text>,
+  homes: Int,
+  homes_beyond: Int,
+  cars: Int,
+  taken: Map<Text, Int>,
+}
+
+// Another space on any of the `full_sections` would help. `later` is the next time that works.
+pub data Shortfall {
+  reason: Text,
+  full_sections: List<Text>,
+  addresses: List<Text>,
+  fits_alone: Bool,
+  later: Span?,
+}
+
+// The impact is that of the first day that's short of spaces, or else of the busiest.
+pub type Preview =
+  | objection(reason: Text)
+  | fits(impact: Impact)
+  | short(impact: Impact, shortfall: Shortfall)
+
+// Says what a request would get, and saves nothing. `id` is for a closure that's being moved.
+export query preview(
+  user: User,
+  db: State,
+  now: Now,
+  id: Text?,
+  section_id: Text,
+  dates: Span,
+) -> Preview {
+  access.permit(user, :manage_closures)
+  wanted = Closure { id: id else "", section_id, days: dates, is_confirmed: true }
+  if closures.objection(db, db.today(now), wanted) is some(reason) { return :objection(reason) }
+
+  others = Plan {
+    ..access.current_plan(db, now),
+    works: works_of(db.all_closures().filter(it => it.id != id)),
+  }
+
+  var plan = copy others
+  plan.works.push(Work.of(wanted))
+  plan.cars = planner.park(plan) catch shortage {
+    return :short(
+      Impact { ..impact_on(db, plan, shortage.day), taken: all_taken(plan, shortage) },
+      Shortfall {
+        reason: replanning.explain(plan, shortage),
+        full_sections: shortage.full_sections,
+        addresses: addresses(db, user, shortage),
+        fits_alone: planner.fits(Plan { ..others, works: [] }, Work.of(wanted)),
+        later: next_days_that_work(db, others, wanted),
+      },
+    )
+  }
+
+  first = max(dates.first, plan.today)
+  impacts = List.filled_by(dates.last - first + 1, i => impact_on(db, plan, first + i))
+  :fits(
+    impacts.min_by(it => (-it.cars, -it.homes, it.day)) else panic("a closure lasts a day or more")
+  )
+}
+
+fn impact_on(db: State, plan: Plan, day: Day) -> Impact {
+  closed = closed_on(plan.works, day)
+  cut_off = travel.cut_off(plan.streets, closed)
+  var taken = Map<Text, Int>()
+  for car in plan.cars {
+    if parking.space_on(car.stays, day) is some(space) {
+      taken.get_or_insert(space.section_id, 0) += 1
+    }
+  }
+
+  Impact {
+    day,
+    closed,
+    homes: cut_off.sum(id => db.homes_on(id)),
+    homes_beyond: cut_off.filter(id => not closed.has(id)).sum(id => db.homes_on(id)),
+    cars: plan.cars.count(car => cut_off.has(car.home)),
+    taken,
+  }
+}
+
+fn all_taken(plan: Plan, shortage: Shortage) -> Map<Text, Int> {
+  Map.of(
+    shortage.full_sections,
+    id => (copy id, Int(plan.streets.sections.get(id)?.spare_spaces else 0)),
+  )
+}
+
+fn addresses(db: State, user: User, shortage: Shortage) -> List<Text> {
+  ids = Set.of(shortage.left_over.map(car => car.household_id)).keys()
+  ids.filter_map(id => access.household(db, user, id)?.address)
+}
+
+// Waiting only helps once another closure has ended, so those are the days to try.
+fn next_days_that_work(db: State, others: Plan, wanted: Closure) -> Span? {
+  starts = others.works.map(work => work.days.last + 1).filter(day => day > wanted.days.first)
+  for first in starts.sorted() {
+    moved = Closure { ..wanted, days: Span { first, last: first + wanted.days.length() - 1 } }
+    if closures.objection(db, others.today, moved) is none
+        and planner.fits(others, Work.of(moved)) {
+      return moved.days
+    }
+  }
+
+  none
+}
