@@ -24,6 +24,8 @@ pub data Streets { sections: Map<Text, Section> = Map(), entrance: Text = "" }
 
 pub fn Streets.name_of(self, id: Str) -> Text { @sections.get(id)?.name else "A removed section" }
 
+pub fn Streets.names(self, ids: [Text]) -> List<Text> { ids.map(id => @name_of(id)) }
+
 pub fn Streets.ids_by_name(self) -> List<Text> {
   @sections.keys().sorted_by(id => @name_of(id).lower_ascii())
 }

@@ -6,6 +6,9 @@
 .account { display: flex; align-items: center; gap: 0.5rem; color: inherit; text-decoration: none }
 .field { display: grid; gap: 0.25rem; align-content: start }
 .car-row { display: grid; grid-template-columns: 1fr auto; gap: 0.5rem; align-items: end }
+.fields { display: grid; grid-template-columns: repeat(auto-fit, minmax(min(100%, 10rem), 1fr)); gap: 1rem; max-width: 46rem }
+.tight { --gap: 0.25rem }
+.stats .names { font-size: 1.15rem }
 .notice { display: flex; flex-wrap: wrap; align-items: center; gap: 0.5rem 1rem }
 .notice > :is(p, div) { flex: 1 1 16rem; margin: 0 }
 @media print { .no-print { display: none !important } }

@@ -14,6 +14,16 @@ pub data Schedule { today: Day, streets: Streets, closures: List<Closure> }
 
 export query schedule(user: User, db: State, now: Now) -> Schedule {
   access.permit(user, :look_around)
+  schedule_of(db, now)
+}
+
+// The same, for the screens that only those who plan closures can use.
+export query schedule_to_change(user: User, db: State, now: Now) -> Schedule {
+  access.permit(user, :manage_closures)
+  schedule_of(db, now)
+}
+
+fn schedule_of(db: State, now: Moment) -> Schedule {
   closures = db.all_closures().sorted_by(closure => closure.days.first)
   Schedule { today: db.today(now), streets: db.streets(), closures }
 }

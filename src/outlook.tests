@@ -1,8 +1,10 @@
-import server/scenarios { TestClient }
+import test_tabs { BrowserTab, css }
+import server/scenarios { TestClient, wait }
 import ../share/days { in_march, march }
-import ./closures { close, contractor, listed }
+import ./closures { as_seen, close, contractor, listed }
 import ./households { resident }
 import ./main { play }
+import ./people { invited }
 import ./sections { list_streets, section_id }
 
 fn try_out(client: TestClient, section: Str, first: Int, last: Int, id: Text? = none) -> Preview {
@@ -46,5 +48,90 @@ test "a closure that's being moved isn't counted twice" with scenarios {
     oak = close(con, "Oak", 10, 12)
     expect try_out(con, "Oak", 11, 13) is :objection(_)
     expect try_out(con, "Oak", 11, 13, id: oak) is :fits(impact) and impact.closed.size == 1
+  })
+}
+
+// ## Through the page
+
+fn choose(tab: BrowserTab, section: Str, first: Int, last: Int) {
+  tab.type("Section", section)
+  tab.type("First day, from 7 am", "2027-03-{first.zero_pad(2)}")
+  tab.type("Last day, until 6 pm", "2027-03-{last.zero_pad(2)}")
+}
+
+test "the contractor sees who a closure cuts off, and requests it" with scenarios, test_tabs {
+  play(() => {
+    (_, con) = (list_streets(), contractor())
+    _ = (resident("ann", "Fir", 2, 2), resident("bo", "Oak", 1, 1), resident("cy", "Oak", 0, 1))
+    tab = con.open_tab("/closures/new")
+    choose(tab, "Oak", 10, 9)
+    expect tab.is_visible("Enter a first day, and a last day that isn't before it.")
+    choose(tab, "Oak", 2, 4)
+    expect tab.has_text(css(".alert"), "the earliest start is Wed, Mar 3")
+    choose(tab, "Oak", 10, 12)
+    expect tab.texts(css(".stats dd")) == ["Oak", "3", "1", "3"]
+    expect tab.texts(css(".road .count")) == ["1", "2 of 2 taken", "1 of 1 taken", "1"]
+    expect not tab.screen().contains("ann")
+
+    tab.set_network(:lost_reply(1))
+    tab.click("Request this closure")
+    wait(45s)
+    expect con.send(Server.closures.schedule()).closures.map(it => it.days) == [in_march(10, 12)]
+  })
+}
+
+test "the contractor is told why a closure is short, and takes the days that are offered"
+    with scenarios, test_tabs {
+  play(() => {
+    (_, con) = (list_streets(), contractor())
+    _ = (resident("ann", "Fir", 4, 2), close(con, "Elm", 10, 12))
+    tab = con.open_tab("/closures/new")
+    choose(tab, "Oak", 20, 21)
+    expect tab.texts(css(".alert p")) == [
+      "This can't be confirmed. With Oak closed on Sat, Mar 20, 1 car would have no space within walking distance.",
+      "More spare spaces would help on Elm or Ash.",
+      "Other days won't help, since it doesn't fit even by itself.",
+    ]
+
+    choose(tab, "Ash", 11, 12)
+    expect tab.is_visible("No open section is within their walk.")
+      and not tab.is_visible("Request this closure")
+    tab.click("Try Sat, Mar 13 to Sun, Mar 14")
+    tab.click("Request this closure")
+    expect listed(con) == ["Elm Confirmed", "Ash Confirmed"]
+  })
+}
+
+test "a request that's overtaken by another is refused, with the reason" with scenarios, test_tabs {
+  play(() => {
+    (board, con) = (list_streets(), contractor())
+    _ = resident("ann", "Oak", 1, 1)
+    tab = con.open_tab("/closures/new")
+    choose(tab, "Ash", 10, 12)
+    tab.set_network(:late_request(2s))
+    tab.click("Request this closure")
+    _ = close(board, "Elm", 12, 13)
+    wait(10s)
+    expect tab.has_text(css(".form-error"), "With Elm and Ash closed on Fri, Mar 12, 1 car")
+    expect listed(con) == ["Elm Confirmed"]
+  })
+}
+
+test "the contractor postpones a closure, and then cancels it" with scenarios, test_tabs {
+  play(() => {
+    (_, con) = (list_streets(), contractor())
+    id = close(con, "Oak", 10, 12)
+    tab = con.open_tab("/closures/{id}")
+    tab.type("First day, from 7 am", "2027-03-17")
+    tab.click("Save the new days")
+    expect as_seen(con, id).value.days == in_march(17, 19)
+
+    expect invited("ann").0
+      .open_tab("/closures/{id}")
+      .is_visible("Only the contractor and the board can plan closures.")
+    tab.visit("/closures/{id}")
+    tab.click("Cancel the closure")
+    tab.click("Cancel it")
+    expect listed(con).is_empty()
   })
 }

@@ -61,7 +61,7 @@ fn closures_to_hold(plan: Plan, closures: [Closure]) -> List<Text> {
 // This names no household, since the contractor and residents are shown it.
 pub fn explain(plan: Plan, shortage: Shortage) -> Text {
   cars = shortage.left_over.size.with_noun("car", "cars")
-  closed = closed_on(plan.works, shortage.day).map(id => plan.streets.name_of(id)).join(" and ")
+  closed = plan.streets.names(closed_on(plan.works, shortage.day)).join(" and ")
   "With {closed} closed on {days.text(shortage.day)}, {cars} would have no space within walking distance."
 }
 

@@ -5,6 +5,7 @@ import site
 import ./layout { Doorstep, Layout, SignOut }
 import ./account_screen
 import ./cars_screen
+import ./closure_screens
 import ./household_screen
 import ./people_screen
 import ./reset_screens

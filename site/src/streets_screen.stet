@@ -65,7 +65,7 @@ fn rows_of(streets: Streets) -> List<Row> {
     id,
     name: section.name,
     spare_spaces: section.spare_spaces,
-    joins: section.joins.map(other => streets.name_of(other)).join(", "),
+    joins: streets.names(section.joins).join(", "),
   })
 }
 
