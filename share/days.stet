@@ -5,6 +5,8 @@ import time
 // A count of days since 1970, so that the next day is `day + 1`.
 pub type Day = time.DayNumber
 
+pub const last_possible: Day = 2_932_896  // December 31, 9999
+
 // Both ends are included.
 pub data Span { first: Day, last: Day }
   where first <= last, "The last day can't be before the first."

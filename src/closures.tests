@@ -1,4 +1,5 @@
 import tasks
+import test_tabs { css }
 import server/scenarios { TestClient, anonymous, wait }
 import ../share/days { in_march }
 import ./households { resident }
@@ -170,5 +171,60 @@ test "once work has begun it can end early or run longer, and then it's history"
     expect move_to(con, fir, 3, 9) fails e and e.message.contains("has finished")
     remove_section(board, "Fir")
     expect listed(con).is_empty()
+  })
+}
+
+// ## Through the page
+
+test "the schedule shows what's closed on each day, and what has been repaved"
+    with scenarios, test_tabs {
+  play(() => {
+    (_, con) = (list_streets(), contractor())
+    _ = (close(con, "Ash", 12, 33), close(con, "Elm", 10, 12), close(con, "Fir", 3, 3))
+    ann = resident("ann", "Oak", 0, 1)
+    wait(72h)
+    tab = ann.open_tab("/")
+    expect tab.is_visible("Today is Thu, Mar 4 · 1 of 5 sections repaved")
+    expect tab.texts(css("tbody td")) == [
+      "Fir", "Wed, Mar 3", "None", "Finished",
+      "Elm", "Wed, Mar 10 to Fri, Mar 12", "None", "Confirmed",
+      "Ash", "Fri, Mar 12 to Fri, Apr 2", "None", "Confirmed",
+    ]
+    expect tab.is_visible("The streets on Wed, Mar 10")
+      and tab.texts(css(".closed .name")) == ["Elm"]
+    expect tab.count(css(".stats, .row-link")) == 0 and not tab.is_visible("Request a closure")
+
+    // Each bar runs from under its first day to under its last, or to the edge.
+    bars = tab.bounding_boxes(css(".bar"))
+    expect bars.size == 2
+    expect tab.texts(css(".timeline .label")) == ["Elm", "Ash"]
+    for (day, in_elm, in_ash) in [
+      ("Tue, Mar 9", false, false), ("Wed, Mar 10", true, false), ("Fri, Mar 12", true, true),
+      ("Sat, Mar 13", false, true), ("Wed, Mar 31", false, true),
+    ] {
+      column = tab.bounding_box("Show {day}")
+      expect bars[0].overlaps(column) == in_elm and bars[1].overlaps(column) == in_ash
+    }
+
+    tab.click("Show Fri, Mar 12")
+    expect tab.texts(css(".cut_off .name")) == ["Oak", "Fir"]
+    tab.click("Later weeks")
+    expect tab.is_visible("The streets on Thu, Apr 1")
+      and tab.texts(css(".repaved .name")) == ["Elm", "Fir"]
+  })
+}
+
+test "the contractor's schedule has each day's figures, but not a closure that's on hold"
+    with scenarios, test_tabs {
+  play(() => {
+    (_, con) = (list_streets(), contractor())
+    _ = (close(con, "Oak", 10, 12), close(con, "Gate", 12, 13), resident("ann", "Fir", 2, 2))
+    tab = con.open_tab("/?day=2027-03-12")
+    expect tab.texts(css(".stats dd")) == ["Oak", "1", "1", "2"] and tab.is_visible("2 of 2 taken")
+    expect tab.texts(css("tbody td:nth-child(n+3)"))
+      == ["Fir", "Confirmed", "Elm, Ash, Oak, Fir", "On hold"]
+    tab.click("Show Sat, Mar 13")
+    expect tab.texts(css(".stats dd")) == ["Nothing", "0", "0", "0"]
+      and tab.count(css(".closed")) == 0
   })
 }

@@ -79,6 +79,11 @@ export query preview(
   )
 }
 
+export query on_day(user: User, db: State, now: Now, day: Day) -> Impact {
+  access.permit(user, :manage_closures)
+  impact_on(db, access.current_plan(db, now), day)
+}
+
 fn impact_on(db: State, plan: Plan, day: Day) -> Impact {
   closed = closed_on(plan.works, day)
   cut_off = travel.cut_off(plan.streets, closed)

@@ -118,13 +118,15 @@ test "only the board can change the streets" with scenarios {
 
 test "a new neighborhood has no streets" with scenarios, test_tabs {
   play(() => {
-    expect invited("ann").0.open_tab("/").is_visible("The board hasn't listed the streets yet.")
+    expect invited("ann").0
+      .open_tab("/streets")
+      .is_visible("The board hasn't listed the streets yet.")
   })
 }
 
 test "the map shows each section with its spare spaces" with scenarios, test_tabs {
   play(() => {
-    tab = list_streets().open_tab("/")
+    tab = list_streets().open_tab("/streets")
     expect tab.texts(css(".road .name")) == ["Gate", "Elm", "Ash", "Oak", "Fir"]
     expect tab.texts(css(".road .count")) == ["1", "2", "1", "1"]
     expect (tab.attribute(css(".joins"), "d") else "").bytes.count(byte => byte == 'M') == 5
@@ -134,7 +136,7 @@ test "the map shows each section with its spare spaces" with scenarios, test_tab
 test "the board adds two sections, edits one, moves the entrance and removes the other"
     with scenarios, test_tabs {
   play(() => {
-    tab = signed_in("admin").open_tab("/")
+    tab = signed_in("admin").open_tab("/streets")
     tab.click("Add a section")
     tab.type("Name", "Gate")
     tab.type("Spare parking spaces", "3")
@@ -166,7 +168,7 @@ test "the board adds two sections, edits one, moves the entrance and removes the
 test "a resident is offered no way to change the streets" with scenarios, test_tabs {
   play(() => {
     _ = list_streets()
-    tab = invited("ann").0.open_tab("/")
+    tab = invited("ann").0.open_tab("/streets")
     tab.click(css(".road .name", text: "Elm"))
     expect not (tab.is_visible("Add a section")
       or tab.is_visible("Change Elm")

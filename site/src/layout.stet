@@ -32,12 +32,20 @@ pub view Shell(children: view()) in Layout {
     <header>
       <a class="brand" href="/"><Icon name={icons.traffic_cone}/>"Repaving"</a>
       <nav>
-        <a href="/" aria-current={current("")}><Icon name={icons.map}/>"Streets"</a>
+        <a href="/" aria-current={current("") else current("closures")}>
+          <Icon name={icons.calendar_range}/>
+          "Schedule"
+        </a>
         if @me.may.has(:keep_household) {
           <a href="/cars" aria-current={current("cars") else current("household")}>
-            <Icon name={icons.car_front}/>"Your cars"
+            <Icon name={icons.car_front}/>
+            "Your cars"
           </a>
         }
+        <a href="/streets" aria-current={current("streets") else current("settings")}>
+          <Icon name={icons.map}/>
+          "Streets"
+        </a>
         if @me.may.has(:oversee) {
           <a href="/people" aria-current={current("people")}><Icon name={icons.users}/>"People"</a>
         }

@@ -19,7 +19,7 @@ Row is fields.Fields
 // Which section the dialog is open for.
 type Editing = new | saved(id: Text)
 
-view StreetsScreen() at "/" in Shell {
+view StreetsScreen() at "/streets" in Shell {
   live listed = await Server.sections.list()
   live me = await Server.account.me()
   live may_edit = @me.may.has(:oversee)
