@@ -7,7 +7,7 @@ import ./households { resident }
 import ./main { play }
 import ./people { invited }
 import ./sections { add_section, list_streets }
-import ./cars
+import ./cars { acknowledge_moves }
 
 // This fails if a user can see or change what's another's, or use what's only for staff. It finds
 // each export by itself, so keep it when you replace the example. If the app is meant to share
@@ -60,13 +60,13 @@ fn set_up_users(name: Str) -> Customer {
   (leaver, leaver_id) = invited("left-{name}", :board)
   _ = add_section(board, "{name} Street", 2, ["Gate"])
   _ = close(board, "{name} Street", 10, 12)
-  cars = neighbor.send(Server.cars.mine())?.cars else panic("they've registered")
-  neighbor.send(Server.cars.acknowledge(calls.Seen.of(cars)))
+  acknowledge_moves(neighbor)
   Customer {
     people: [neighbor],
     staff: [copy board],  // They may see every user's data.
     staff_only: [
       "/_calls/people/*",
+      "/_calls/roster/*",
       "/_calls/outlook/*",
       "/_calls/closures/* except /_calls/closures/schedule",
       "/_calls/neighborhood/* except /_calls/neighborhood/settings",

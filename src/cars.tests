@@ -11,6 +11,10 @@ fn own_cars(client: TestClient) -> OwnCars {
   client.send(Server.cars.mine()) else panic("unregistered")
 }
 
+pub fn acknowledge_moves(client: TestClient) {
+  client.send(Server.cars.acknowledge(Seen.of(own_cars(client).cars)))
+}
+
 // The instructions for all of a household's cars.
 pub fn instructions(client: TestClient) -> List<Text> {
   schedule = client.send(Server.closures.schedule())

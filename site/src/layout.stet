@@ -47,6 +47,9 @@ pub view Shell(children: view()) in Layout {
           "Streets"
         </a>
         if @me.may.has(:oversee) {
+          <a href="/households" aria-current={current("households")}>
+            <Icon name={icons.house}/>"Households"
+          </a>
           <a href="/people" aria-current={current("people")}><Icon name={icons.users}/>"People"</a>
         }
       </nav>

@@ -1,0 +1,50 @@
+// Each space that has been promised, so that the board can tell whose car should be in it.
+import fields
+import time
+import extra/data_table { DataTable }
+import ../../share/days
+import ../../share/streets { Streets }
+import ../../src/roster { Entry }
+
+data Row {
+  id: Text,
+  section: Text,
+  number: Int,
+  first: time.Date,
+  dates: Text,
+  car: Text,
+  address: Text,
+}
+
+Row is fields.Fields
+
+fn rows_of(entry: Entry, streets: Streets) -> List<Row> {
+  entry.cars.flat_map(car => car.stays.map(stay => Row {
+    id: "{entry.id} {car.id} {stay.days.first}",
+    section: streets.name_of(stay.space.section_id),
+    number: stay.space.number,
+    first: days.date(stay.days.first),
+    dates: stay.days.text(),
+    car: car.name,
+    address: entry.household.address,
+  }))
+}
+
+pub view ParkingTable(entries: List<Entry>, streets: Streets) {
+  live rows = entries.flat_map(entry => rows_of(entry, streets))
+  live columns = [
+    data_table.column("car", "Car"),
+    data_table.column("address", "From"),
+    data_table.column("first", "Days"),
+    data_table.column("section", "Parks on", filter: true),
+    data_table.column("number", "Space"),
+  ]
+  live table =
+    data_table.table(@rows, row => row.id, @columns, default_sort: "first,section,number")
+
+  <DataTable table={@table} label="Who parks where" empty="No car has to move." class="parking">
+    view cell(row, field) {
+      if field == "first" { "{row.dates}" } else { "{@table.cell_text(row, field)}" }
+    }
+  </DataTable>
+}
