@@ -9,6 +9,8 @@
 .fields { display: grid; grid-template-columns: repeat(auto-fit, minmax(min(100%, 10rem), 1fr)); gap: 1rem; max-width: 46rem }
 .tight { --gap: 0.25rem }
 .stats .names { font-size: 1.15rem }
+.reminders { --gap: 0.5rem }
+.reminders:empty { display: none }
 .notice { display: flex; flex-wrap: wrap; align-items: center; gap: 0.5rem 1rem }
 .notice > :is(p, div) { flex: 1 1 16rem; margin: 0 }
 @media print { .no-print { display: none !important } }

@@ -109,3 +109,16 @@ test "a resident who hasn't registered is asked to" with scenarios, test_tabs {
     expect tab.is_visible("You can register once the board has listed the streets.")
   })
 }
+
+test "the schedule tells a resident their next move, or that it's off" with scenarios, test_tabs {
+  play(() => {
+    (_, con) = (list_streets(), contractor())
+    ann = resident("ann", "Fir", 1, 2)
+    closures = [close(con, "Fir", 20, 20), close(con, "Oak", 10, 12)]
+    tab = ann.open_tab("/")
+    expect tab.texts(css(".reminders p"))
+      == ["ann 1: Park on Elm, in space 1. By 7 am on Wed, Mar 10."]
+    for id in closures { con.send(Server.closures.cancel(as_seen(con, id))) }
+    expect becomes_true(15s, () => tab.is_visible("Your cars no longer have to move."))
+  })
+}

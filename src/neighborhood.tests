@@ -1,6 +1,6 @@
-import test_tabs
-import server/scenarios { TestClient }
-import ./account { signed_in }
+import test_tabs { css }
+import server/scenarios { TestClient, becomes_true }
+import ./account { joined, signed_in }
 import ./main { play }
 import ./people { invited }
 
@@ -21,5 +21,16 @@ test "the board sets the time zone, and how to reach it" with scenarios, test_ta
 
     expect set_time_zone(board, "Mars/Olympus") fails e and e.kind is :invalid
     expect set_time_zone(invited("ann").0, "UTC") fails e and e.kind is :forbidden
+  })
+}
+
+test "a new board is shown what to do first" with scenarios, test_tabs {
+  play(() => {
+    (board, _) = (signed_in("admin"), joined("ann"))
+    tab = board.open_tab("/")
+    expect tab.texts(css(".reminders a")) == ["List the streets", "Set the time zone", "See who"]
+    expect tab.is_visible("1 person is waiting to be let in.")
+    set_time_zone(board, "UTC")
+    expect becomes_true(15s, () => not tab.is_visible("Set the time zone"))
   })
 }

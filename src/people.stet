@@ -31,6 +31,7 @@ pub data Person {
   name: Text,
   email: Text,
   role: Role,
+  is_waiting: Bool,
   is_invited: Bool,
   is_disabled: Bool,
   may_change: Bool,
@@ -44,6 +45,7 @@ export query list(staff: Staff) -> List<Person> {
     name: account.name_of(database.state(), member.id),
     email: member.name,
     role: roles.with_rank(member.role),
+    is_waiting: roles.with_rank(member.role) is :newcomer and not member.disabled,
     is_invited: member.invited,
     is_disabled: member.disabled,
     may_change: member.id != staff.id,

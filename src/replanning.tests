@@ -1,6 +1,7 @@
 // What happens to confirmed closures when the facts change.
 import tasks
-import server/scenarios { wait }
+import test_tabs { css }
+import server/scenarios { becomes_true, wait }
 import ../share/days { in_march }
 import ../share/household { Car }
 import ./closures { close, contractor, listed, move_to }
@@ -81,5 +82,22 @@ test "if a household registers as a closure is requested, it's never left strand
 
       expect household_of(bo) == home and not listed(con).has("Oak Confirmed")
     })
+  })
+}
+
+test "the contractor is shown a hold, and requests the closure again once it fits"
+    with scenarios, test_tabs {
+  play(() => {
+    (board, con) = (list_streets(), contractor())
+    _ = (close(con, "Oak", 10, 12), resident("ann", "Fir", 4, 2))
+    tab = con.open_tab("/")
+    expect tab.has_text(css(".reminders"), "Oak is on hold.")
+    tab.click("See why")
+    expect tab.is_visible("More spare spaces would help on Elm or Ash.")
+
+    change_section(board, "Ash", ash => { ash.spare_spaces = 2 })
+    expect becomes_true(15s, () => tab.is_visible("Request it again"))
+    tab.click("Request it again")
+    expect listed(con) == ["Oak Confirmed"] and tab.count(css(".reminders p")) == 0
   })
 }

@@ -10,7 +10,7 @@ import ./layout { Field, Shell }
 
 view PeopleScreen() at "/people" in Shell {
   live everyone = await Server.people.list()
-  live newcomers = @everyone.filter(person => person.role is :newcomer and not person.is_disabled)
+  live newcomers = @everyone.filter(person => person.is_waiting)
   live columns = [
     data_table.column("name", "Name"),
     data_table.column("email", "Email"),

@@ -11,6 +11,7 @@ import ../../src/outlook
 import ./closure_form { Figures }
 import ./closure_table { ClosureTable }
 import ./layout { Shell }
+import ./reminders { BoardReminders, HeldClosures, NextMove }
 import ./street_map { Pin, StreetMap }
 import ./timeline { Timeline }
 
@@ -31,6 +32,13 @@ view ScheduleScreen(edit day: time.Date? = none) at "/" in Shell {
         <a class="button primary" href="/closures/new">"Request a closure"</a>
       }
     </header>
+    <div class="stack reminders">
+      if @me.may.has(:oversee) { <BoardReminders has_streets={@has_streets}/> }
+      if @may_manage { <HeldClosures schedule={@schedule}/> }
+      if @has_streets and @me.may.has(:keep_household) {
+        <NextMove own={@own} schedule={@schedule}/>
+      }
+    </div>
     if @has_streets {
       <Timeline schedule={@schedule} chosen={@shown_day} on.choose={@day = days.date(value)}/>
       <h2>"The streets on {days.text(@shown_day)}"</h2>
@@ -41,7 +49,7 @@ view ScheduleScreen(edit day: time.Date? = none) at "/" in Shell {
       }
       <h2>"All closures"</h2>
       <ClosureTable schedule={@schedule} may_manage={@may_manage}/>
-    } else {
+    } else if not @me.may.has(:oversee) {
       <p class="empty">"The board hasn't listed the streets yet."</p>
     }
   </main>

@@ -1,0 +1,64 @@
+// What needs someone's attention, at the top of the schedule.
+import ../../share/moves { Move, moves_for }
+import ../../src/cars { OwnCars }
+import ../../src/closures { Schedule }
+import ../../src/neighborhood
+import ../../src/people
+
+view Reminder(tone: Literal = "", to: Href, link: Str, children: view()) {
+  <div class="alert notice {tone}"><p>children()</p><a class="button" href={to}>{link}</a></div>
+}
+
+pub view BoardReminders(has_streets: Bool) {
+  live settings = Server.neighborhood.settings()
+  live everyone = Server.people.list()
+  live waiting = @everyone?.count(person => person.is_waiting) else 0
+
+  if not has_streets {
+    <Reminder to="/streets" link="List the streets">
+      "Begin by listing the sections, how they join, and their spare spaces."
+    </Reminder>
+  }
+  if @settings?.time_zone == "" {
+    <Reminder to="/settings" link="Set the time zone">
+      "Days go by UTC until you set the time zone."
+    </Reminder>
+  }
+  if @waiting > 0 {
+    <Reminder to="/people" link="See who">
+      "{@waiting.with_noun("person is", "people are")} waiting to be let in."
+    </Reminder>
+  }
+}
+
+pub view HeldClosures(schedule: Schedule) {
+  for closure in schedule.closures if not closure.is_confirmed {
+    <Reminder tone="danger" to="/closures/{closure.id}" link="See why">
+      <strong>"{schedule.streets.name_of(closure.section_id)} is on hold."</strong>
+      " A change left a car with no space, so the work for {closure.days.text()} can't go ahead."
+    </Reminder>
+  }
+}
+
+pub view NextMove(own: OwnCars?, schedule: Schedule) {
+  if own is none {
+    <Reminder to="/household" link="Register your household">
+      "Register your home and your cars, so that they get a space when you're cut off."
+    </Reminder>
+  } else if own is some(known) and first_move(known, schedule) is some((name, move)) {
+    <Reminder tone="warning" to="/cars" link="See all your moves">
+      <strong>"{name}: {move.what(schedule.streets)}."</strong>
+      " {move.when(schedule.today)}."
+    </Reminder>
+  } else if own?.has_news == true {
+    <Reminder to="/cars" link="See your cars">"Your cars no longer have to move."</Reminder>
+  }
+}
+
+// The earliest move of any car, with that car's name.
+fn first_move(own: OwnCars, schedule: Schedule) -> (Text, Move)? {
+  firsts = own.cars.filter_map(
+    car => (copy car.name, copy try moves_for(car.stays, schedule.today).first())
+  )
+  copy try firsts.min_by(it => it.1.day)
+}
