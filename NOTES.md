@@ -38,5 +38,5 @@ Who may do what:
 - A section's spare spaces are numbered from 1, and the board marks them on the street.
 - A car gets the nearest space that's free, and keeps it unless it stops working or another car can't do without it. A space for today or tomorrow is never taken away for another car.
 - If closures no longer fit together, the one that was requested first keeps its place. One that's on hold closes nothing, and stays on hold until it's requested again.
-- A household has one account. It's emailed when its moves change, and the board sees whether it has said that it's seen them.
+- A household has one account. It's emailed when its moves change, and at noon on each day that it has a car to move in the evening. The board sees whether it has said that it's seen its moves.
 - A section can't be removed while it has homes, or a closure that hasn't finished.

@@ -2,12 +2,13 @@
 // themselves.
 import calls
 import server/backend { User }
-import server/private_rows { Private }
+import server/private_rows { Private, Reader }
 import ../share/closure
 import ../share/days { Day }
 import ../share/household { Household }
 import ../share/moves { CarStays }
 import ../share/parking
+import ../share/parking { Stay }
 import ./planning/plan { Plan, PlannedCar }
 import ./state { State }
 import ./roles
@@ -57,17 +58,29 @@ pub fn household(db: State, user: User, id: Str) -> Household? {
 
 // A household's cars, each with the stays that aren't over.
 pub fn cars(db: State, user: User, id: Text, today: Day) -> List<CarStays> {
-  home = household(db, user, id) else return []
-  home.cars.map(car => {
-    stored = db.stays.get((copy id, car.id))
-    stays = if stored is some(row) and open(user, row) is some(found) {
-      parking.from_day(found, today)
-    } else {
-      []
-    }
+  claim if id != user.id and user.role != Role.board.rank() { result.is_empty() }
 
-    CarStays { id: car.id, name: car.name, stays }
+  if id != user.id and not is_allowed(user, :oversee) { return [] }
+  cars_to_mail(db, id, today)
+}
+
+// The same with no user, for mail that goes to that household itself.
+pub fn cars_to_mail(db: State, id: Text, today: Day) -> List<CarStays> {
+  stored = db.households.get(id) else return []
+  reader = private_rows.read_as(id)
+  home = stored.read(reader) else return []
+  home.cars.map(car => {
+    CarStays {
+      id: car.id,
+      name: car.name,
+      stays: parking.from_day(stays_of(db, reader, car.id), today),
+    }
   })
+}
+
+fn stays_of(db: State, reader: Reader, car_id: Int) -> List<Stay> {
+  stored = db.stays.get((copy reader.owner, car_id)) else return []
+  copy (stored.read(reader) else panic("stays are saved under their owner"))
 }
 
 // Planning has to take in every car, whoever is asking. So this gives where each one lives and how
@@ -80,19 +93,12 @@ pub fn current_plan(db: State, now: Moment) -> Plan {
     reader = private_rows.read_as(stored.owner)
     home = stored.read(reader) else panic("the reader is its owner's")
     for car in home.cars {
-      saved_stays = db.stays.get((household_id, car.id))
-      stays = if saved_stays is some(saved) and saved.read(reader) is some(found) {
-        copy found
-      } else {
-        []
-      }
-
       cars.push(PlannedCar {
         household_id,
         car_id: car.id,
         home: home.section_id,
         walk_limit: home.walk_limit,
-        stays,
+        stays: stays_of(db, reader, car.id),
       })
     }
   }

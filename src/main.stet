@@ -13,12 +13,14 @@ import server/http
 import server/private_rows
 import server/saved_state
 import ./access
+import ./notices
 import ./people
 import ./routes
 import ./state { database }
 
 // No other code can look inside a household's rows.
-claim never uses private_rows.read_as except [access.open, access.current_plan]
+claim never uses private_rows.read_as except [access.open, access.current_plan, access.cars_to_mail]
+claim never uses access.cars_to_mail except [access.cars, notices.send_all]
 
 fn main() {
   system.private_file_modes()  // so that this machine's other users can't read what it saves

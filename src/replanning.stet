@@ -8,6 +8,7 @@ import ../share/days
 import ../share/parking
 import ../share/parking { Stay }
 import ./access
+import ./notices
 import ./planning/plan { Plan, PlannedCar }
 import ./planning/planner
 import ./planning/planner { Shortage }
@@ -17,7 +18,7 @@ import ./state { State }
 pub fn park_or_refuse(edit db: State, edit tx: Tx) {
   plan = access.current_plan(db, tx.now)
   cars = planner.park(plan) catch shortage { fail calls.invalid(explain(plan, shortage)) }
-  save_stays(edit db, plan, cars)
+  save_stays(edit db, edit tx, plan, cars)
 }
 
 // For a change to the streets or a household. That's a fact, so the closures give way to it.
@@ -26,12 +27,13 @@ pub fn park_or_hold(edit db: State, edit tx: Tx) {
   cars = planner.park(plan) catch _ {
     for id in closures_to_hold(plan, db.all_closures()) {
       _ = db.closures.update(id, closure => { closure.is_confirmed = false })
+      notices.queue(edit tx, :on_hold(id))
     }
 
     return park_or_refuse(edit db, edit tx)
   }
 
-  save_stays(edit db, plan, cars)
+  save_stays(edit db, edit tx, plan, cars)
 }
 
 // Work that has begun stays. Each of the other closures, in the order that they were requested,
@@ -65,8 +67,8 @@ pub fn explain(plan: Plan, shortage: Shortage) -> Text {
   "With {closed} closed on {days.text(shortage.day)}, {cars} would have no space within walking distance."
 }
 
-fn save_stays(edit db: State, plan: Plan, cars: [PlannedCar]) {
-  var obsolete = Set.of(db.stays.all().keys())
+fn save_stays(edit db: State, edit tx: Tx, plan: Plan, cars: [PlannedCar]) {
+  var obsolete = Set.of(db.stays.all().keys()), changed = Set<Text>()
   for at, car in cars {
     key = (copy car.household_id, car.car_id)
     if not car.stays.is_empty() { _ = obsolete.swap_remove(key) }
@@ -74,7 +76,10 @@ fn save_stays(edit db: State, plan: Plan, cars: [PlannedCar]) {
     if car.stays == promised { continue }
     db.stays.put(key, Private(car.household_id, copy car.stays))
     mark_unseen(edit db, car.household_id, promised + car.stays)
+    changed.add(car.household_id)
   }
+
+  for id in changed { notices.queue(edit tx, :moves_changed(id)) }
 
   // These are over or no longer needed, or their cars have gone.
   for key in obsolete { db.stays.remove(key) }

@@ -1,12 +1,14 @@
 // The server's routes.
 import server/backend
 import server/http
+import server/jobs
 import ./account
 import ./account_mail
 import ./cars
 import ./closures
 import ./households
 import ./neighborhood
+import ./notices
 import ./outlook
 import ./people
 import ./reset
@@ -36,6 +38,8 @@ pub fn add(edit router: backend.Router) {
   backend.add_sign_out(edit router, database)
   router.background(() => account_mail.send_codes(database))
   router.background(() => account_mail.send_links(database))
+  router.background(() => notices.send_all())
+  router.background(() => jobs.every(database, "reminders", 1h, notices.remind))
 }
 
 // Says who sent each request.

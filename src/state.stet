@@ -1,7 +1,7 @@
 // What the server saves, and the rules that it follows. Rows are held in memory, and each change is
 // synced to a log on disk before the reply is sent.
-import time
 import tzdata
+import zone
 import server/members
 import server/private_rows { Private }
 import server/saved_state
@@ -43,6 +43,7 @@ pub type State {
 
   // The households that haven't seen a change to their stays, with the last day that it's about.
   pub unseen: store.Table<Text, Day> = store.Table(),
+  pub reminded_on: Day = 0,
 }
 
 pub data HouseholdIndexes { section: store.Index<Text> }
@@ -69,9 +70,11 @@ pub fn SavedClosure.shown(self, id: Str) -> Closure {
 }
 
 // This goes by UTC until the board has chosen a time zone.
-pub fn State.today(self, now: Moment) -> Day {
-  (tzdata.load(@time_zone)?.to_local(now).date else time.date(now)).day_number()
+pub fn State.local_time(self, now: Moment) -> zone.LocalTime {
+  (tzdata.load(@time_zone) else zone.Zone.new_utc()).to_local(now)
 }
+
+pub fn State.today(self, now: Moment) -> Day { @local_time(now).date.day_number() }
 
 pub fn State.has_news(self, household_id: Text, now: Moment) -> Bool {
   @unseen.get(household_id) is some(last) and last >= @today(now)
@@ -112,6 +115,7 @@ pub State is saved_state.Stored {
       closures,
       stays: _,
       unseen: _,
+      reminded_on: _,
     } = after
 
     tx.guard_rule("nobody is stranded", rules.strands_nobody(before, after, tx.now))

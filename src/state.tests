@@ -1,6 +1,7 @@
 // These tests break each rule in `State.rules` on purpose. The mutations never do, so nothing else
 // would notice if a rule were weakened or removed. The same works for a rule that you add.
 
+import time
 import ../share/days { in_march, march }
 import ../share/household { Car }
 import ../share/parking { Space }
