@@ -1,17 +1,21 @@
+import calls { Edit, Seen }
 import server/access_test { Customer }
-import server/scenarios { anonymous }
+import server/scenarios { TestClient, anonymous }
 import server/two_worlds
+import ../share/days { in_march }
+import ../share/household { Car }
 import ./account { joined, signed_in }
-import ./closures { close }
-import ./households { resident }
-import ./main { play }
-import ./people { invited }
-import ./sections { add_section, list_streets }
 import ./cars { acknowledge_moves }
+import ./closures { close, contractor }
+import ./households { household_of, resident }
+import ./main { play }
+import ./neighborhood
+import ./people { invited }
+import ./sections { add_section, list_streets, section_id }
+import ./outlook
 
-// This fails if a user can see or change what's another's, or use what's only for staff. It finds
-// each export by itself, so keep it when you replace the example. If the app is meant to share
-// something, list that here.
+// This fails if a resident can see or change what's another's, or if a role can use what isn't for
+// it. It finds each export by itself. What's meant for everyone is listed here.
 test "each route keeps users apart" with scenarios {
   set_time_limit(5m)
   access_test.run(play_with_streets, set_up_users, [
@@ -23,20 +27,74 @@ test "each route keeps users apart" with scenarios {
   ])
 }
 
-// The test above lets a `:shared` route send anything. This one plays a scene twice, changing only
-// a secret, and fails if any route then sends an outsider something different. Copy it for each
-// thing that your app hides, such as a private title or a bid.
+// The first test lets a `:shared` route send anything. These play a scene twice, changing only a
+// secret, and fail if any route then sends an outsider something different.
 test "only the board can tell what a resident's email address is" with scenarios {
   set_time_limit(5m)
-  two_worlds.run(play, worlds => {
-    (admin, (bo, _)) = (signed_in("admin"), invited("bo"))
+  two_worlds.run(play_with_streets, worlds => {
+    (board, bo) = (signed_in("admin"), resident("bo", "Fir", 1, 2))
     _ = worlds.secretly_either(
-      owner: admin,
+      owner: board,
       outsiders: [bo, anonymous()],
-      () => admin.post_call(Server.people.invite("Ann", "ann@example.com", :resident)),
-      () => admin.post_call(Server.people.invite("Ann", "amy@example.com", :resident)),
+      () => board.post_call(Server.people.invite("Ann", "ann@example.com", :resident)),
+      () => board.post_call(Server.people.invite("Ann", "amy@example.com", :resident)),
     )
+
+    try_writes(bo, like: household_of(bo))
   })
+}
+
+test "with nothing closed, a neighbor can't tell that a household has registered" with scenarios {
+  set_time_limit(5m)
+  two_worlds.run(play_with_streets, worlds => {
+    ((ann, _), bo) = (invited("ann"), resident("bo", "Fir", 1, 2))
+    registering = Server.households.register(on_fir(bo, "4 Fir Close", "Red Mini"))
+    _ = worlds.secretly(owner: ann, outsiders: [bo, anonymous()], () => ann.post_call(registering))
+    try_writes(bo, like: household_of(bo))
+  })
+}
+
+test "during a closure, neither a neighbor nor the contractor learns an address or a car"
+    with scenarios {
+  set_time_limit(5m)
+  two_worlds.run(play_with_streets, worlds => {
+    ((ann, _), bo, con) = (invited("ann"), resident("bo", "Fir", 1, 2), contractor())
+    _ = close(con, "Oak", 10, 12)
+    (one, other) = (on_fir(bo, "4 Fir Close", "Red Mini"), on_fir(bo, "9 Fir Close", "Gray Van"))
+    _ = worlds.secretly_either(
+      owner: ann,
+      outsiders: [bo, con, anonymous()],
+      () => ann.post_call(Server.households.register(one)),
+      () => ann.post_call(Server.households.register(other)),
+    )
+
+    // Closing the gate leaves everyone with no space, and the board would be told who.
+    _ = con.post_call(Server.outlook.preview(none, section_id(con, "Gate"), in_march(20, 20)))
+    for outsider in [copy bo, con] { try_writes(outsider, like: household_of(bo)) }
+  })
+}
+
+fn on_fir(viewer: TestClient, address: Str, car: Str) -> Household {
+  Household {
+    address,
+    section_id: section_id(viewer, "Fir"),
+    walk_limit: 2,
+    cars: [Car { id: 0, name: car }],
+  }
+}
+
+// two_worlds can't make up arguments for these by itself.
+fn try_writes(outsider: TestClient, like: Household) {
+  settings = outsider.send(Server.neighborhood.settings())
+  cars = outsider.send(Server.cars.mine())?.cars else []
+  _ = outsider.post_call(Server.cars.acknowledge(Seen.of(cars)))
+  _ = outsider.post_call(Server.households.update(Edit.of(like, Household {
+    ..like,
+    walk_limit: 3,
+  })))
+
+  _ = outsider.post_call(Server.closures.request(section_id(outsider, "Gate"), in_march(20, 20)))
+  _ = outsider.post_call(Server.neighborhood.update(Edit.of(settings, settings)))
 }
 
 fn play_with_streets(scene: fn()) {
@@ -51,29 +109,40 @@ const not_for_newcomers = """
   /_calls/* except /_calls/account/* /_calls/reset/* /_calls/session /_calls/sign_out
   """
 
+const not_for_contractors = """
+  /_calls/* except /_calls/account/* /_calls/reset/* /_calls/session /_calls/sign_out
+  /_calls/closures/* /_calls/outlook/* /_calls/sections/list /_calls/neighborhood/settings
+  /_calls/cars/mine
+  """
+
 // This is called for each of two users, on one server. If the test can't make an export work, it
 // prints a line to add here, and a release waits for that.
 fn set_up_users(name: Str) -> Customer {
-  (board, neighbor) = (signed_in("admin"), resident(name, "Fir", 1, 3))
+  (board, (builder, _)) = (signed_in("admin"), invited("con-{name}", :contractor))
   (newcomer, signed_out) = (joined("new-{name}"), joined("old-{name}"))
   expect signed_out.post("/_calls/sign_out", "").status() == 204
   (leaver, leaver_id) = invited("left-{name}", :board)
-  _ = add_section(board, "{name} Street", 2, ["Gate"])
-  _ = close(board, "{name} Street", 10, 12)
+  _ = add_section(board, "{name} Street", 0, ["Elm"])
+  _ = close(builder, "{name} Street", 10, 12)
+  neighbor = resident(name, "{name} Street", 1, 1)
   acknowledge_moves(neighbor)
   Customer {
     people: [neighbor],
-    staff: [copy board],  // They may see every user's data.
+    staff: [copy board, copy builder],
     staff_only: [
+      "/_calls/closures/* except /_calls/closures/schedule",
+      "/_calls/households/remove",
+      "/_calls/neighborhood/* except /_calls/neighborhood/settings",
+      "/_calls/outlook/*",
       "/_calls/people/*",
       "/_calls/roster/*",
-      "/_calls/outlook/*",
-      "/_calls/closures/* except /_calls/closures/schedule",
-      "/_calls/neighborhood/* except /_calls/neighborhood/settings",
-      "/_calls/households/remove",
       "/_calls/sections/* except /_calls/sections/list",
     ],
-    refused: [(signed_out, "/_calls/account/me"), (newcomer, not_for_newcomers)],
+    refused: [
+      (signed_out, "/_calls/account/me"),
+      (newcomer, not_for_newcomers),
+      (builder, not_for_contractors),
+    ],
     leavers: [(leaver, board.new_call(Server.people.set_disabled(leaver_id, true)))],
   }
 }
