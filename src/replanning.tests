@@ -1,10 +1,15 @@
 // What happens to confirmed closures when the facts change.
+import calls { Seen }
+import random
 import tasks
 import test_tabs { css }
-import server/scenarios { becomes_true, wait }
-import ../share/days { in_march }
+import server/scenarios { TestClient, becomes_true, wait }
+import ../share/days { in_march, march }
 import ../share/household { Car }
-import ./closures { close, contractor, listed, move_to }
+import ../share/parking { Space }
+import ../share/travel
+import ./cars
+import ./closures { Schedule, close, contractor, listed, move_to }
 import ./households { change_household, household_of, resident }
 import ./main { play }
 import ./people { invited }
@@ -100,4 +105,74 @@ test "the contractor is shown a hold, and requests the closure again once it fit
     tab.click("Request it again")
     expect listed(con) == ["Oak Confirmed"] and tab.count(css(".reminders p")) == 0
   })
+}
+
+// ## At random
+
+const section_names: List<Text> = ["Gate", "Elm", "Ash", "Oak", "Fir"]
+
+// Everyone does things at random. A step may be refused, but never by `State.rules`, whose 500
+// would mean that a mutation had let something through.
+test "whatever people do, each car that's cut off is shown a space of its own" with scenarios {
+  set_time_limit(5m)
+  seed = each(0..12)
+  play(() => {
+    var rng = random.new(seed), today = 1
+    board = list_streets()
+    residents = ["Elm", "Oak", "Fir"].map(home => resident(home.lower_ascii(), home, 1, 2))
+    for _ in 0..50 {
+      if rng.below(5) == 0 {
+        wait(24h)
+        today += 1
+      }
+
+      act(edit rng, board, residents, today) catch refusal { expect refusal.kind is :invalid }
+      check_what_residents_see(residents)
+    }
+  })
+}
+
+fn act(edit rng: random.Rng, board: TestClient, residents: [TestClient], today: Int) {
+  (section, amount) = (section_names[rng.below(5)], rng.below(4))
+  (first, id) = (today + rng.below(5), section_id(board, section))
+  someone = residents[rng.below(residents.size)]
+  closures = board.send(Server.closures.schedule()).closures
+  chosen = closures.get(rng.below(closures.size + 1))
+  match (rng.below(9), chosen) {
+    (0, _) => change_household(someone, it => { it.walk_limit = amount })
+    (1, _) => change_household(someone, it => { it.section_id = id })
+    (2, _) => change_household(someone, it => {
+      it.cars = List.filled_by(amount, i => Car { id: i, name: "Car" })
+    })
+    (3, _) => change_section(board, section, it => { it.spare_spaces = amount + 1 })
+    (4, some(closure)) => board.send(Server.closures.cancel(Seen.of(closure)))
+    (5, some(closure)) => move_to(board, closure.id, first, first + amount)
+    (6, some(closure)) => {
+      start = closure.days.first - march(0)
+      move_to(board, closure.id, start, start + 2 * amount)
+    }
+    else => _ = close(board, section, first, first + amount)
+  }
+}
+
+// This goes by the replies that the residents get, and not by what the server's own rule reads.
+fn check_what_residents_see(residents: [TestClient]) {
+  Schedule { today, streets, closures } = residents[0].send(Server.closures.schedule())
+  everyone = residents.filter_map(client => client.send(Server.cars.mine()))
+  for day in today..today + 12 {
+    active = closures.filter(it => it.is_confirmed and it.days.has(day))
+    open = travel.drivable(streets, active.map(it => it.section_id))
+    var taken = Set<Space>()
+    for own in everyone {
+      walks = travel.walks_from(streets, own.household.section_id)
+      for car in own.cars {
+        stays = car.stays.filter(stay => stay.days.has(day))
+        expect stays.size == if open.has(own.household.section_id) { 0 } else { 1 }
+        space = stays.first()?.space else continue
+        expect taken.add(space) and open.has(space.section_id)
+        expect 1 <= space.number <= (streets.sections.get(space.section_id)?.spare_spaces else 0)
+        expect walks.get(space.section_id) is some(steps) and steps <= own.household.walk_limit
+      }
+    }
+  }
 }
