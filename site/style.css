@@ -7,10 +7,12 @@
 .field { display: grid; gap: 0.25rem; align-content: start }
 .car-row { display: grid; grid-template-columns: 1fr auto; gap: 0.5rem; align-items: end }
 .fields { display: grid; grid-template-columns: repeat(auto-fit, minmax(min(100%, 10rem), 1fr)); gap: 1rem; max-width: 46rem }
+.line { display: block }
 .tight { --gap: 0.25rem }
 .stats .names { font-size: 1.15rem }
 .reminders { --gap: 0.5rem }
 .reminders:empty { display: none }
+.alert, .notice p, form.full { max-width: none }
 .notice { display: flex; flex-wrap: wrap; align-items: center; gap: 0.5rem 1rem }
 .notice > :is(p, div) { flex: 1 1 16rem; margin: 0 }
 @media print { .no-print { display: none !important } }

@@ -1,5 +1,5 @@
 .lead { font-size: 1.15rem }
-.cars { display: grid; grid-template-columns: repeat(auto-fill, minmax(min(100%, 20rem), 1fr)); gap: 1rem; align-items: start }
+.cars { display: grid; grid-template-columns: repeat(auto-fill, minmax(min(100%, 26rem), 1fr)); gap: 1rem; align-items: start }
 
 /* A car's moves hang from a line, like the stops on a route. */
 .moves { margin: 0; padding: 0; list-style: none }
@@ -12,4 +12,4 @@
 }
 .moves li.home::before { content: "⌂" / ""; border-radius: 50%; background: #15803d }
 .moves li:not(:last-child)::after { content: ""; position: absolute; inset: 0 auto 0 calc(0.7rem - 1px); width: 2px; background: var(--border) }
-.moves strong { font-size: 1.05rem }
+.moves strong { font-size: 1.05rem; text-wrap: balance }

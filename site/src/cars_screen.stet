@@ -84,8 +84,8 @@ view Itinerary(own: OwnCars, schedule: Schedule) {
     if @spans.is_empty() {
       "No confirmed closure cuts off your home, so there's nothing to move."
     } else {
-      "You can't drive to your home on "
-      <strong>{@spans.map(span => span.text()).join("; ")}</strong> "."
+      "Your home is cut off: "
+      <strong>{@spans.map(span => span.text()).join("; ")}</strong>
     }
   </p>
   if not @spans.is_empty() {
@@ -110,13 +110,14 @@ view Itinerary(own: OwnCars, schedule: Schedule) {
 }
 
 fn pins_on(own: OwnCars, day: Day) -> List<Pin> {
-  var pins: List<Pin> = [Pin { section_id: own.household.section_id, label: "Your home" }]
+  var pins = List<Pin>()
   parked_on = own.cars.filter_map(car => parking.space_on(car.stays, day)?.section_id)
   for section_id in Set.of(parked_on) {
     count = parked_on.count(id => id == section_id)
     pins.push(Pin { section_id, label: if count == 1 { "Your car" } else { "Your {count} cars" } })
   }
 
+  pins.push(Pin { section_id: own.household.section_id, label: "Your home" })
   pins
 }
 

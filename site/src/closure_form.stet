@@ -32,7 +32,7 @@ pub view ClosureForm(
     @first = date
   }
 
-  <form class="stack" on.submit={if @wanted is some(work) { await on.save(work) }}>
+  <form class="stack full" on.submit={if @wanted is some(work) { await on.save(work) }}>
     <div class="fields">
       <label>
         "Section"

@@ -35,7 +35,7 @@ view HouseholdForm(saved: Household?, streets: Streets) {
   live pins = walk_pins(streets, @draft.section_id.text(), @draft.walk_limit.value() else 0)
 
   <form
-    class="stack"
+    class="stack full"
     edits={edit @draft}
     key={saved is none}
     on.submit={

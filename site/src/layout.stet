@@ -4,6 +4,7 @@ import icons { Icon }
 import router
 import widgets/dialog
 import widgets/toasts
+import ../../src/access { Action }
 import ../../src/account
 import ./sign_in { SignInAgain }
 
@@ -31,28 +32,7 @@ pub view Shell(children: view()) in Layout {
   <div class="shell">
     <header>
       <a class="brand" href="/"><Icon name={icons.traffic_cone}/>"Repaving"</a>
-      <nav>
-        <a href="/" aria-current={current("") else current("closures")}>
-          <Icon name={icons.calendar_range}/>
-          "Schedule"
-        </a>
-        if @me.may.has(:keep_household) {
-          <a href="/cars" aria-current={current("cars") else current("household")}>
-            <Icon name={icons.car_front}/>
-            "Your cars"
-          </a>
-        }
-        <a href="/streets" aria-current={current("streets") else current("settings")}>
-          <Icon name={icons.map}/>
-          "Streets"
-        </a>
-        if @me.may.has(:oversee) {
-          <a href="/households" aria-current={current("households")}>
-            <Icon name={icons.house}/>"Households"
-          </a>
-          <a href="/people" aria-current={current("people")}><Icon name={icons.users}/>"People"</a>
-        }
-      </nav>
+      if @me.may.has(:look_around) { <Navigation may={@me.may}/> }
       <div class="row">
         <a class="account" href="/account" aria-label="Your account">
           <Avatar name={@me.name}/>
@@ -63,6 +43,31 @@ pub view Shell(children: view()) in Layout {
     </header>
     children()
   </div>
+}
+
+view Navigation(may: [Action]) {
+  <nav>
+    <a href="/" aria-current={current("") else current("closures")}>
+      <Icon name={icons.calendar_range}/>
+      "Schedule"
+    </a>
+    if may.has(:keep_household) {
+      <a href="/cars" aria-current={current("cars") else current("household")}>
+        <Icon name={icons.car_front}/>
+        "Your cars"
+      </a>
+    }
+    <a href="/streets" aria-current={current("streets") else current("settings")}>
+      <Icon name={icons.map}/>
+      "Streets"
+    </a>
+    if may.has(:oversee) {
+      <a href="/households" aria-current={current("households")}>
+        <Icon name={icons.house}/>"Households"
+      </a>
+      <a href="/people" aria-current={current("people")}><Icon name={icons.users}/>"People"</a>
+    }
+  </nav>
 }
 
 // Marks the link to the part of the app that's open.

@@ -18,8 +18,10 @@ type Layout { columns: Map<Text, Int>, places: Map<Text, Place> = Map(), dead_en
 // of its own, so no two sections meet.
 fn Layout.place(edit self, streets: Streets, id: Text) -> Int {
   column = @columns.get(id) else panic("every section leads to the entrance")
+
+  // A branch that closes a loop goes last, where it's nearest to the loop's other side.
   var branches = List<Int>()
-  for joined in (streets.sections.get(id)?.joins else []) {
+  for joined in joins_of(streets, id).sorted_by(other => @count_ways_in(streets, other)) {
     if @columns.get(joined) == column + 1 and not @places.has(joined) {
       branches.push(@place(streets, joined))
     }
@@ -34,3 +36,10 @@ fn Layout.place(edit self, streets: Streets, id: Text) -> Int {
   @places[id] = Place { column, half_row }
   half_row
 }
+
+fn Layout.count_ways_in(self, streets: Streets, id: Text) -> Int {
+  column = @columns.get(id) else 0
+  joins_of(streets, id).count(other => @columns.get(other) == column - 1)
+}
+
+fn joins_of(streets: Streets, id: Str) -> List<Text> { streets.sections.get(id)?.joins else [] }

@@ -1,5 +1,5 @@
 // What needs someone's attention, at the top of the schedule.
-import ../../share/moves { Move, moves_for }
+import ../../share/moves { moves_for }
 import ../../src/cars { OwnCars }
 import ../../src/closures { Schedule }
 import ../../src/neighborhood
@@ -40,25 +40,24 @@ pub view HeldClosures(schedule: Schedule) {
   }
 }
 
-pub view NextMove(own: OwnCars?, schedule: Schedule) {
+pub view NextMoves(own: OwnCars?, schedule: Schedule) {
+  live moving = own?.cars.filter(car => not car.stays.is_empty()) else []
+
   if own is none {
     <Reminder to="/household" link="Register your household">
       "Register your home and your cars, so that they get a space when you're cut off."
     </Reminder>
-  } else if own is some(known) and first_move(known, schedule) is some((name, move)) {
+  } else if not @moving.is_empty() {
     <Reminder tone="warning" to="/cars" link="See all your moves">
-      <strong>"{name}: {move.what(schedule.streets)}."</strong>
-      " {move.when(schedule.today)}."
+      for car in @moving {
+        move = moves_for(car.stays, schedule.today).first() else continue
+        <span class="line">
+          <strong>"{car.name}: {move.what(schedule.streets)}."</strong>
+          " {move.when(schedule.today)}."
+        </span>
+      }
     </Reminder>
   } else if own?.has_news == true {
     <Reminder to="/cars" link="See your cars">"Your cars no longer have to move."</Reminder>
   }
-}
-
-// The earliest move of any car, with that car's name.
-fn first_move(own: OwnCars, schedule: Schedule) -> (Text, Move)? {
-  firsts = own.cars.filter_map(
-    car => (copy car.name, copy try moves_for(car.stays, schedule.today).first())
-  )
-  copy try firsts.min_by(it => it.1.day)
 }

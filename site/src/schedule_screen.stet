@@ -11,7 +11,7 @@ import ../../src/outlook
 import ./closure_form { Figures }
 import ./closure_table { ClosureTable }
 import ./layout { Shell }
-import ./reminders { BoardReminders, HeldClosures, NextMove }
+import ./reminders { BoardReminders, HeldClosures, NextMoves }
 import ./street_map { Pin, StreetMap }
 import ./timeline { Timeline }
 
@@ -36,7 +36,7 @@ view ScheduleScreen(edit day: time.Date? = none) at "/" in Shell {
       if @me.may.has(:oversee) { <BoardReminders has_streets={@has_streets}/> }
       if @may_manage { <HeldClosures schedule={@schedule}/> }
       if @has_streets and @me.may.has(:keep_household) {
-        <NextMove own={@own} schedule={@schedule}/>
+        <NextMoves own={@own} schedule={@schedule}/>
       }
     </div>
     if @has_streets {

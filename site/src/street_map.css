@@ -4,9 +4,10 @@
   --fresh: light-dark(#292524, #050505);
   --stranded: #f5c242;
   --sign: #1d5fc2;
-  margin: 0; overflow: hidden; border: 1px solid var(--border); border-radius: var(--radius); background: var(--lawn);
+  margin-inline: 0; overflow: hidden; border: 1px solid var(--border); border-radius: var(--radius); background: var(--lawn);
 }
 .frame { position: relative; min-height: 11rem; max-height: min(34rem, 60dvh) }
+@media (max-width: 640px) { .frame { max-height: 288px } }
 svg { display: block; max-width: 100%; max-height: 100%; user-select: none }
 text { font-size: 12px; fill: var(--foreground) }
 

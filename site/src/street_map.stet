@@ -16,14 +16,25 @@ table Look | label: Str {
 }
 
 const road_length = 128
-const column_width = 176
+const column_width = 188
 const half_row_height = 42
 const margin = 48
+
+// These agree with street_map.css.
+const phone_width = 640
+const phone_frame_height = 288.0
 
 fn left_of(place: Place) -> Int { margin + place.column * column_width }
 fn middle_of(place: Place) -> Int { margin + place.half_row * half_row_height }
 
-// `taken` has how many of each section's spaces are in use, for those who may see that.
+fn size_of(places: Map<Text, Place>) -> (Int, Int) {
+  (right, bottom) =
+    (places.values().map(left_of).max() else 0, places.values().map(middle_of).max() else 0)
+  (right + road_length + margin, bottom + margin)
+}
+
+// `taken` has how many of each section's spaces are in use, for those who may see that. On a phone,
+// the map opens at the first of the `pins`.
 pub view StreetMap(
   streets: Streets,
   closed: [Text] = [],
@@ -35,14 +46,13 @@ pub view StreetMap(
 ) {
   live places = map_layout.places(streets)
   live cut_off = travel.cut_off(streets, closed)
-  live width = (@places.values().map(left_of).max() else 0) + road_length + margin
-  live height = (@places.values().map(middle_of).max() else 0) + margin
+  live size = size_of(@places)
   var zoom = first_zoom(streets, pins.first()?.section_id else closed.first() else streets.entrance)
 
   <figure class="map" class.clickable={is_clickable}>
-    <div class="frame" style.height="{@height + 24}px">
+    <div class="frame" style.height="{@size.1 + 24}px">
       <Zoomable label="Map of the streets" zoom={edit @zoom} fills={true}>
-        <svg viewBox="0 0 {@width} {@height}" width={@width} height={@height}>
+        <svg viewBox="0 0 {@size.0} {@size.1}" width={@size.0} height={@size.1}>
           <Barricade/>
           <path class="joins" d={joins_path(streets, @places)}/>
           for id, section in streets.sections key id {
@@ -82,11 +92,22 @@ pub view StreetMap(
 fn first_zoom(streets: Streets, focus_id: Str) -> Zoom {
   places = map_layout.places(streets)
   focus = places.get(focus_id) else return Zoom()
-  columns = F64((places.values().map(place => place.column).max() else 0) + 1)
-  half_rows = F64((places.values().map(place => place.half_row).max() else 0) + 2)
-  scale = columns * F64(column_width) * 0.7 / F64(max(Window.size().0, 1))
-  if scale <= 1.0 { return Zoom() }
-  Zoom(scale, (F64(focus.column) + 0.5) / columns, F64(focus.half_row + 1) / half_rows)
+  (width, height) = size_of(places)
+
+  // The frame's size, in the map's units at a scale that can be read.
+  (across, down) = (F64(Window.size().0 - 32) / 0.8, phone_frame_height / 0.8)
+  if Window.size().0 > phone_width or F64(width) <= across { return Zoom() }
+  Zoom(
+    F64(width) / across,
+    center_on(left_of(focus), width, across),
+    center_on(middle_of(focus), height, down),
+  )
+}
+
+// Returns the fraction of the map to put in the middle, so that the frame doesn't pass its edges.
+fn center_on(point: Int, whole: Int, frame: F64) -> F64 {
+  half = min(frame / F64(whole), 1.0) / 2.0
+  min(max(F64(point) / F64(whole), half), 1.0 - half)
 }
 
 fn look_of(id: Text, closed: [Text], cut_off: [Text], repaved: [Text]) -> Look {
