@@ -107,6 +107,23 @@ test "the contractor is shown a hold, and requests the closure again once it fit
   })
 }
 
+test "the board sees the hold that its edit causes, and so do the homes that it's about"
+    with scenarios, test_tabs {
+  play(() => {
+    (board, con) = (list_streets(), contractor())
+    (ann, bo, _) =
+      (resident("ann", "Fir", 3, 2), resident("bo", "Ash", 1, 1), close(con, "Oak", 10, 12))
+    tab = board.open_tab("/streets")
+    tab.click("Change Elm")
+    tab.click("Edit")
+    tab.type("Spare parking spaces", "1")
+    tab.click("Save")
+    expect tab.is_visible("Oak is on hold.")
+    expect ann.open_tab("/cars").screen().contains("The closure of Oak is on hold")
+    expect not bo.open_tab("/cars").screen().contains("on hold")
+  })
+}
+
 // ## At random
 
 const section_names: List<Text> = ["Gate", "Elm", "Ash", "Oak", "Fir"]

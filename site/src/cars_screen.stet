@@ -88,6 +88,7 @@ view Itinerary(own: OwnCars, schedule: Schedule) {
       <strong>{@spans.map(span => span.text()).join("; ")}</strong>
     }
   </p>
+  <Holds schedule={schedule} home={own.household.section_id}/>
   if not @spans.is_empty() {
     <div class="cars">
       for car in own.cars {
@@ -107,6 +108,16 @@ view Itinerary(own: OwnCars, schedule: Schedule) {
     closed={closure.closed_on(closure.works_of(schedule.closures), @day)}
     pins={pins_on(own, @day)}
   />
+}
+
+view Holds(schedule: Schedule, home: Text) {
+  for held in schedule.closures if not held.is_confirmed {
+    if travel.cut_off(schedule.streets, [copy held.section_id]).has(home) {
+      <p class="alert">
+        "The closure of {schedule.streets.name_of(held.section_id)} is on hold until every car has a space. You'll get new moves if it goes ahead."
+      </p>
+    }
+  }
 }
 
 fn pins_on(own: OwnCars, day: Day) -> List<Pin> {

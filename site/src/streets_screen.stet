@@ -7,8 +7,10 @@ import widgets/dialog
 import widgets/menus
 import ../../share/streets { Details, Streets }
 import ../../src/account
+import ../../src/closures
 import ../../src/sections
 import ./layout { Shell }
+import ./reminders { HeldClosures }
 import ./section_dialog { SectionDialog }
 import ./street_map { StreetMap }
 
@@ -20,7 +22,8 @@ Row is fields.Fields
 type Editing = new | saved(id: Text)
 
 view StreetsScreen() at "/streets" in Shell {
-  live listed = await Server.sections.list()
+  live schedule = await Server.closures.schedule()
+  live listed = @schedule.streets
   live me = await Server.account.me()
   live may_edit = @me.may.has(:oversee)
   var editing: Editing? = none
@@ -34,6 +37,9 @@ view StreetsScreen() at "/streets" in Shell {
         <button class="primary" on.click={@editing = :new}>"Add a section"</button>
       }
     </header>
+
+    // An edit here can put a closure on hold, which the board should see at once.
+    if @may_edit { <HeldClosures schedule={@schedule}/> }
     if not @listed.sections.is_empty() {
       <StreetMap
         streets={@listed}
