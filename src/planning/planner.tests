@@ -141,3 +141,21 @@ fn moves_only_the_cut_off(plan: Plan) -> Bool {
     )
   })
 }
+
+// ## At full size
+
+// Twenty dead ends of ten sections each leave the gate, with ten cars on every section. One section
+// after another is closed for three days, so that two closures overlap for most of a year.
+test "2,000 cars on 200 sections are parked through a year of closures" {
+  set_time_limit(5m)
+  var joins = "", spaces = List<(Text, Int)>(), cars = List<PlannedCar>(), works = List<Work>()
+  for i in 0..200 {
+    joins.add(if i % 10 == 0 { "gate-{i} " } else { "{i - 1}-{i} " })
+    spaces.push(("{i}", 8))
+    cars.append(List.filled_by(10, _ => car("{i}", 15 + i % 5)))
+    works.push(work("{i * 37 % 200}", 3 + i * 7 / 4, 5 + i * 7 / 4))
+  }
+
+  plan = Plan { today: march(1), streets: streets_of(joins, spaces), works, cars }
+  expect safety.strands_nobody(Plan { ..plan, cars: park(plan) })
+}
