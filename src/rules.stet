@@ -17,6 +17,12 @@ pub fn joins_go_both_ways(streets: Streets) -> Bool {
   })
 }
 
+// A household's row is private, so the homes are counted by their index.
+pub fn has_no_strays(db: State) -> Bool {
+  db.sections.all().keys().sum(id => db.homes_on(id)) == db.households.size()
+    and db.all_closures().all(closure => db.sections.has(closure.section_id))
+}
+
 // A plan that was safe stays so as the days pass, so it's only checked again if it has changed.
 pub fn strands_nobody(before: State, after: State, now: Moment) -> Bool {
   is_unchanged = has_same_streets(before, after)

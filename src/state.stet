@@ -169,13 +169,7 @@ pub State is saved_state.Stored {
 
   // These run after every change too, and on all the rows when a new release starts.
   fn invariants(before: State, after: State, edit checks: saved_state.Checks) {
-    is_unused = after.sections.all_changes(before.sections, (id, _, section) => {
-      section is not none
-        or (after.homes_on(id) == 0
-          and after.all_closures().all(closure => closure.section_id != id))
-    })
-
-    checks.guard_rule("a section that has homes or closures isn't removed", is_unused)
+    checks.guard_rule("every home and closure is on a listed section", rules.has_no_strays(after))
 
     if not rules.has_same_streets(before, after) {
       streets = after.streets()

@@ -68,7 +68,17 @@ test "residents change only their own household, and the board can only remove o
   expect is_allowed("bo", board, current => current.households.remove("ann"))
 }
 
-test "a section that has homes isn't removed" {
+test "every home and closure is on a listed section" {
+  lost = Household { address: "1 Yew", section_id: "yew", walk_limit: 1, cars: [] }
+  expect not is_allowed("bo", current => current.households.put("bo", Private("bo", lost)))
+  closure = SavedClosure {
+    section_id: "yew",
+    days: in_march(5, 6),
+    is_confirmed: true,
+    requester_id: "bo",
+  }
+
+  expect not is_allowed("bo", board, current => current.closures.put("work", closure))
   expect not is_allowed("bo", board, current => {
     current.sections.remove("elm")
     _ = current.sections.update("gate", gate => gate.joins.clear())
