@@ -41,6 +41,7 @@ pub fn Lot.is_fixed(self, car: Int) -> Bool { @fixed.has(car) }
 
 // Finds the car a space if there's any way to. If not, every section that's left in `searched` is
 // full, and one more space in any of them would have been enough.
+// allow(may-not-terminate): a call only goes deeper if it has added a section to `searched`.
 pub fn Lot.park(edit self, car: Int, edit searched: Set<Text>) -> Bool {
   var choices = List<Text>()
   for id in @nearby[car] {

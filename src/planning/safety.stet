@@ -1,6 +1,6 @@
 // What it means for nobody to be stranded, and a check that's proved to say just that. The planner
 // only proposes. `State.rules` asks this check before any change is saved.
-import ../../share/closure { closed_on }
+import ../../share/closure { closed_on, Work }
 import ../../share/parking
 import ../../share/parking { Space }
 import ../../share/streets { Streets }
@@ -58,6 +58,14 @@ pub fn strands_nobody(plan: Plan) -> Bool {
   }
 
   true
+}
+
+// The harm that the rule is there to prevent: no car is where the crew is working, whether it's at
+// home or in a space that we sent it to.
+pub proof fn no_car_is_paved_in(plan: Plan, work: Work, car: PlannedCar, day: Int) {
+  require strands_nobody(plan) and plan.works.has(work) and plan.cars.has(car)
+  require plan.today <= day and work.days.first <= day <= work.days.last
+  claim (parking.space_on(car.stays, day)?.section_id else car.home) != work.section_id
 }
 
 fn check_spaces(plan: Plan, car: PlannedCar) -> Bool {
