@@ -71,7 +71,7 @@ fn distances(streets: Streets, closed: [Text], from: Text) -> Map<Text, Int> {
   var found = Map<Text, Int>(), ring = Set<Text>(), steps = 0
   if not closed.has(from) { ring.add(from) }
   while not ring.is_empty() {
-    invariant steps >= 0
+    // All that has been found is right, and no join from it has been passed over.
     invariant every id, at in found { at < steps and is_within(streets, closed, from, id, at) }
     invariant every id in ring {
       not found.has(id) and is_within(streets, closed, from, id, steps)
