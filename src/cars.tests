@@ -71,6 +71,7 @@ test "only a change to a household's own moves is news to it" with scenarios {
     oak = close(con, "Oak", 3, 8)
     seen = Seen.of(own_cars(ann).cars)
     expect own_cars(ann).has_news and not own_cars(elsewhere).has_news
+    expect con.send(Server.cars.acknowledge(seen)) fails e and e.kind is :forbidden
     ann.send(Server.cars.acknowledge(seen))
 
     wait(72h)

@@ -93,6 +93,8 @@ test "the contractor is told why a closure is short, and takes the days that are
       "Other days won't help, since it doesn't fit even by itself.",
     ]
 
+    expect tab.texts(css(".road .count")) == ["1", "2 of 2 taken", "1 of 1 taken", "1"]
+
     choose(tab, "Ash", 11, 12)
     expect tab.is_visible("No open section is within their walk.")
       and not tab.is_visible("Request this closure")

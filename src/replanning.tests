@@ -35,6 +35,17 @@ test "a household that can't be parked puts just that closure on hold, until it 
   })
 }
 
+test "a closure that's on hold doesn't stop a new request for the same days" with scenarios {
+  play(() => {
+    (_, con) = (list_streets(), contractor())
+    (held, ann) = (close(con, "Oak", 10, 12), resident("ann", "Fir", 1, 1))
+    change_household(ann, it => { it.walk_limit = 2 })
+    _ = close(con, "Oak", 11, 12)
+    expect listed(con) == ["Oak On hold", "Oak Confirmed"]
+    expect move_to(con, held, 10, 12) fails e and e.message.contains("Oak is already closed")
+  })
+}
+
 test "of two closures that no longer fit together, the first to be requested stays" with scenarios {
   play(() => {
     (_, con) = (list_streets(), contractor())

@@ -15,6 +15,7 @@ test "the board sees who has to move, who knows it, and who hasn't registered"
       (resident("ann", "Fir", 1, 2), resident("bo", "Oak", 2, 1), resident("cy", "Gate", 0, 3))
     _ = close(con, "Oak", 10, 12)
     acknowledge_moves(ann)
+    board.send(Server.people.set_disabled(invited("gone").1, true))
 
     tab = board.open_tab("/households")
     expect tab.is_visible("3 households, with 3 cars")
