@@ -6,8 +6,8 @@ import ./access
 import ./replanning
 import ./state { Contact, State }
 
-// The time zone is "" until the board has chosen one.
-pub data Settings { time_zone: Text, board_contact: Contact }
+// The time zone is none until the board has chosen one.
+pub data Settings { time_zone: Text?, board_contact: Contact }
 
 fn settings_of(db: State) -> Settings {
   Settings { time_zone: db.time_zone, board_contact: db.board_contact }
@@ -22,7 +22,10 @@ export query time_zones(_: Staff) -> List<Text> { tzdata.names() }
 
 export mutation update(_: Staff, edit db: State, edit tx: Tx, change: Edit<Settings>) -> Settings {
   Settings { time_zone, board_contact } = change.over(settings_of(db))
-  if tzdata.load(time_zone) is none { fail calls.invalid("Choose a time zone from the list.") }
+  if tzdata.load(time_zone else "") is none {
+    fail calls.invalid("Choose a time zone from the list.")
+  }
+
   db.time_zone = time_zone
   db.board_contact = board_contact
   replanning.park_or_hold(edit db, edit tx)

@@ -1,4 +1,4 @@
-import test_tabs { css }
+import test_tabs { css, role }
 import server/scenarios { TestClient, becomes_true }
 import ./account { joined, signed_in }
 import ./main { play }
@@ -13,7 +13,8 @@ test "the board sets the time zone, and how to reach it" with scenarios, test_ta
   play(() => {
     board = signed_in("admin")
     tab = board.open_tab("/settings")
-    tab.type("Time zone", "America/Denver")
+    tab.type("Time zone", "denv")
+    tab.click(role(:option, "America/Denver"))
     tab.type("How residents can reach the board", "Maria, 555-0142")
     tab.click("Save")
     expect board.send(Server.neighborhood.settings())

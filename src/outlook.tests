@@ -73,6 +73,10 @@ test "the contractor sees who a closure cuts off, and requests it" with scenario
     expect tab.texts(css(".road .count")) == ["1", "2 of 2 taken", "1 of 1 taken", "1"]
     expect not tab.screen().contains("ann")
 
+    // The map is inside the form, but its buttons don't send it.
+    tab.click("Zoom in")
+    expect listed(con).is_empty()
+
     tab.set_network(:lost_reply(1))
     tab.click("Request this closure")
     wait(45s)

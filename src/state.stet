@@ -29,7 +29,7 @@ pub type State {
   pub names: store.Table<Text, UserName> = store.Table(),
   pub sections: store.Table<Text, Section> = store.Table(),  // by id
   pub entrance: Text = "",
-  pub time_zone: Text = "",
+  pub time_zone: Text? = none,
   pub board_contact: Contact = "",
 
   // By the id of the account that registered it. Only access.stet can look inside one.
@@ -71,7 +71,7 @@ pub fn SavedClosure.shown(self, id: Str) -> Closure {
 
 // This goes by UTC until the board has chosen a time zone.
 pub fn State.local_time(self, now: Moment) -> zone.LocalTime {
-  (tzdata.load(@time_zone) else zone.Zone.new_utc()).to_local(now)
+  (tzdata.load(@time_zone else "") else zone.Zone.new_utc()).to_local(now)
 }
 
 pub fn State.today(self, now: Moment) -> Day { @local_time(now).date.day_number() }

@@ -14,11 +14,10 @@ import ./street_map { StreetMap }
 pub view ClosureForm(
   schedule: Schedule,
   saved: Closure? = none,
-  initial_section: Text,
   initial_days: Span,
   on.save: Work,
 ) {
-  var section_id = initial_section
+  var section_id = saved?.section_id else ""
   var first: time.Date? = days.date(initial_days.first)
   var last: time.Date? = days.date(initial_days.last)
   live wanted = work_of(@section_id, @first, @last)

@@ -9,7 +9,7 @@ import ../../src/closures { Schedule }
 import ./closure_form { ClosureForm }
 import ./layout { Shell }
 
-view NewClosure(section: Text = "") at "/closures/new" in Shell {
+view NewClosure() at "/closures/new" in Shell {
   live schedule = await Server.closures.schedule_to_change()
   live earliest = @schedule.today + notice_days
 
@@ -21,7 +21,6 @@ view NewClosure(section: Text = "") at "/closures/new" in Shell {
     </hgroup>
     <ClosureForm
       schedule={@schedule}
-      initial_section={section}
       initial_days={Span { first: @earliest, last: @earliest + 2 }}
       on.save={
         _ = await Server.closures.request(value.section_id, value.days)
@@ -82,7 +81,6 @@ view ClosureEditor(schedule: Schedule, saved: Closure) {
       key={saved.days.text()}
       schedule={schedule}
       saved={saved}
-      initial_section={saved.section_id}
       initial_days={saved.days}
       on.save={
         await Server.closures.reschedule(@decision.seen, value.days)

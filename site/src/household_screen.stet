@@ -78,13 +78,14 @@ view HouseholdForm(saved: Household?, streets: Streets) {
       </div>
       <CarFields cars={edit @draft.cars}/>
     </div>
+    <div class="row"><button class="primary">"Save"</button></div>
+    <h2>"Where you could be asked to park"</h2>
     <StreetMap
       streets={streets}
       pins={@pins}
       is_clickable={true}
       on.pick={@draft.section_id.set(value)}
     />
-    <footer><button class="primary">"Save"</button></footer>
   </form>
 }
 

@@ -19,7 +19,7 @@ pub view BoardReminders(has_streets: Bool) {
       "Begin by listing the sections, how they join, and their spare spaces."
     </Reminder>
   }
-  if @settings?.time_zone == "" {
+  if @settings is some(settings) and settings.time_zone is none {
     <Reminder to="/settings" link="Set the time zone">
       "Days go by UTC until you set the time zone."
     </Reminder>

@@ -70,7 +70,9 @@ fn repaved_by(closures: [Closure], day: Day) -> List<Text> {
 
 fn progress(schedule: Schedule) -> Text {
   (done, all) = (repaved_by(schedule.closures, schedule.today).size, schedule.streets.sections.size)
-  "Today is {days.text(schedule.today)} · {done} of {all.with_noun("section", "sections")} repaved"
+  today = "Today is {days.text(schedule.today)}"
+  if all == 0 { return today }
+  "{today} · {done} of {all.with_noun("section", "sections")} repaved"
 }
 
 // The map, with the counts that only those who plan closures may see.

@@ -2,6 +2,8 @@
 import editing { Draft }
 import locale
 import router
+import text_search
+import widgets/combobox
 import widgets/toasts
 import ../../src/neighborhood
 import ./layout { Field, Shell }
@@ -11,8 +13,11 @@ view SettingsScreen() at "/settings" in Shell {
   live zones = await Server.neighborhood.time_zones()
   var device_zone = locale.zone_name() else ""
   var draft = Draft.of(@saved).preset((edit new) => {
-    if @saved.time_zone.is_empty() and @zones.has(@device_zone) { new.time_zone.set(@device_zone) }
+    if @saved.time_zone is none and @zones.has(@device_zone) { new.time_zone.set(@device_zone) }
   })
+
+  var search = ""
+  live matches = @zones.filter(zone => text_search.contains(option_for(zone).label, @search))
 
   <title>"Settings"</title>
   <main class="flow narrow">
@@ -27,13 +32,18 @@ view SettingsScreen() at "/settings" in Shell {
         router.push("/")
       }
     >
-      <label>
-        "Time zone"
-        <select value={edit @draft.time_zone} required>
-          <option value="">"Choose one"</option>
-          for zone in @zones { <option value={zone}>{zone}</option> }
-        </select>
-      </label>
+      <div class="field">
+        <label for="time-zone">"Time zone"</label>
+        <combobox.SelectField
+          id="time-zone"
+          value={edit @draft.time_zone}
+          options={@matches.map(option_for)}
+          saved={@draft.time_zone.value().map(option_for)}
+          on.search={@search = value}
+          placeholder="Type a city, such as Denver"
+          required
+        />
+      </div>
       <Field
         label="How residents can reach the board"
         hint="It's shown with each household's moves."
@@ -43,4 +53,8 @@ view SettingsScreen() at "/settings" in Shell {
       <footer><button class="primary">"Save"</button></footer>
     </form>
   </main>
+}
+
+fn option_for(zone: Text) -> combobox.Option {
+  combobox.Option { value: zone, label: zone.replace("_", " ") }
 }
