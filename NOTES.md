@@ -3,7 +3,7 @@
 ## Open questions for the owner
 
 1. **What if a household changes after a closure is confirmed?** We save the change, since a new car or a bad knee is a fact. A closure that no longer works goes *on hold*, and whoever requested it is told. So one household can hold up a closure, and the board can see which.
-2. **What if that closure has already begun?** The road can't be reopened, so the change is refused until the board adds a space or the work ends. The household is told to contact the board.
+2. **What if that closure has already begun?** The road can't be reopened, so the change is refused until the board adds a space or the work ends. The household is told that the board can add one.
 3. **Can the entrance itself be resurfaced?** Not while anyone has a car, since no space could be reached. The board can open another gate, and make that the entrance.
 4. **Can people walk through a closed section?** We assume that the sidewalks stay open. Otherwise nobody beyond the work could get to their car.
 5. **May the board see households?** The brief only limits residents. The board can read them, so that it knows whose door to knock on. The contractor gets only counts.
@@ -22,7 +22,7 @@ Who may do what:
 - Nobody is stranded. On every day of a confirmed closure, each car whose home is cut off has a space. That includes the homes beyond the work.
 - That space is the car's own, is one that the board listed, can be driven to from the entrance that day, and is within the household's walk.
 - Closures that overlap are checked together, even if they're requested at the same moment.
-- A request is never refused for parking if there's a way to park every car.
+- A request is never refused for parking if there's a way to park every car, without taking away a space for today or tomorrow.
 - Residents see and change only their own household. Not even the board can edit it.
 - Only the board changes the streets, and only the contractor or the board confirms a closure.
 - With nothing closed, every section can be driven to from the entrance.
@@ -36,7 +36,9 @@ Who may do what:
 - A section can't have two confirmed closures on the same day.
 - A walk is counted in joins crossed, so the next section is 1. A household that can walk 0 can never be cut off.
 - A section's spare spaces are numbered from 1, and the board marks them on the street.
-- A car gets the nearest space that's free, and keeps it unless it stops working or another car can't do without it. A space for today or tomorrow is never taken away for another car.
+- A car gets the nearest space that's free, and keeps it unless it stops working, it's needed to fit another car in, or a change saves the car a move. A space for today or tomorrow is never taken away for another car.
 - If closures no longer fit together, the one that was requested first keeps its place. One that's on hold closes nothing, and stays on hold until it's requested again.
 - A household has one account. It's emailed when its moves change, and at noon on each day that it has a car to move in the evening. The board sees whether it has said that it's seen its moves.
+- A household has up to 8 cars and walks up to 20 sections. There are up to 200 sections, each with its own name and up to 500 spare spaces.
+- Disabling an account doesn't remove its household, whose cars are still parked until the board removes it.
 - A section can't be removed while it has homes, or a closure that hasn't finished.
