@@ -38,7 +38,7 @@ export mutation request(
 ) -> Text {
   access.permit(user, :manage_closures)
   closure = Closure { id: tx.new_id(), section_id, days: dates, is_confirmed: true }
-  confirm(edit db, edit tx, user, closure)
+  confirm(edit db, edit tx, closure)
   closure.id
 }
 
@@ -54,7 +54,7 @@ export mutation reschedule(
   access.permit(user, :manage_closures)
   saved = find(db, seen.value.id)
   seen.check_unchanged(saved)
-  confirm(edit db, edit tx, user, Closure { ..saved, days: dates, is_confirmed: true })
+  confirm(edit db, edit tx, Closure { ..saved, days: dates, is_confirmed: true })
 }
 
 export mutation cancel(user: User, edit db: State, edit tx: Tx, seen: Seen<Closure>) {
@@ -74,15 +74,19 @@ pub fn find(db: State, id: Str) -> Closure {
   db.closures.get(id)?.shown(id) else fail calls.not_found("That closure has been canceled.")
 }
 
-fn confirm(edit db: State, edit tx: Tx, user: User, wanted: Closure) {
+fn confirm(edit db: State, edit tx: Tx, wanted: Closure) {
   if objection(db, db.today(tx.now), wanted) is some(reason) { fail calls.invalid(reason) }
-  db.closures.put(wanted.id, SavedClosure {
+  earlier = db.closures.get(wanted.id)
+  var closure = SavedClosure {
     section_id: wanted.section_id,
     days: wanted.days,
     is_confirmed: true,
-    requester_id: user.id,
-  })
+    requester_id: earlier?.requester_id else tx.user_id,
+    rescheduler_ids: earlier?.rescheduler_ids else [],
+  }
 
+  if not closure.requesters().has(tx.user_id) { closure.rescheduler_ids.push(tx.user_id) }
+  db.closures.put(wanted.id, closure)
   replanning.park_or_refuse(edit db, edit tx)
 }
 

@@ -1,5 +1,5 @@
-// The mail that tells a household of its moves, and a requester that their closure is on hold.
-// A job holds only an id, and its words are chosen as it's sent, so they're never out of date.
+// The mail that tells a household of its moves, and a closure's requesters that it's on hold.
+// A job holds only ids, and its words are chosen as it's sent, so they're never out of date.
 import error
 import json { Json }
 import smtp
@@ -17,7 +17,8 @@ import ./state { database, State }
 pub type Notice =
   | moves_changed(household_id: Text)
   | move_tonight(household_id: Text)
-  | on_hold(closure_id: Text)
+  | on_hold(closure_id: Text)  // Only an earlier release queues this, for the one requester.
+  | held(closure_id: Text, user_id: Text)
 
 pub Notice is Json { is_saved = true }
 
@@ -62,7 +63,8 @@ fn write(db: State, now: Moment, site_url: Href, notice: Notice) -> Letter? {
   match notice {
     :moves_changed(id) => about_moves(db, now, site_url, id, "Where to park during the repaving")
     :move_tonight(id) => about_moves(db, now, site_url, id, "Please move your car this evening")
-    :on_hold(id) => about_hold(db, site_url, id)
+    :on_hold(id) => about_hold(db, site_url, id, try db.closures.get(id)?.requester_id)
+    :held(id, user_id) => about_hold(db, site_url, id, user_id)
   }
 }
 
@@ -86,13 +88,13 @@ fn describe(db: State, car: CarStays, today: Day) -> Text {
   }
 }
 
-fn about_hold(db: State, site_url: Href, id: Text) -> Letter? {
+fn about_hold(db: State, site_url: Href, id: Text, user_id: Text) -> Letter? {
   closure = try db.closures.get(id)
   if closure.is_confirmed { return none }
   name = db.streets().name_of(closure.section_id)
   link: Href = "{site_url}/closures/{id}"
   Letter {
-    user_id: closure.requester_id,
+    user_id,
     subject: "A closure is on hold",
     text: "Please don't close {name} for {closure.days.text()}. A change has left a car with no space. See what would help:\n{link}\n",
   }

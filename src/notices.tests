@@ -1,5 +1,5 @@
 import server/scenarios { Checkpoint, checkpoint, kill, last_as_reply, start, wait }
-import ./closures { as_seen, close, contractor }
+import ./closures { as_seen, close, contractor, move_to }
 import ./households { change_household, resident }
 import ./main { play }
 import ./people { id_of }
@@ -39,6 +39,23 @@ test "whoever requested a closure is mailed if it goes on hold" with scenarios {
     [mailed] = mail_to("con", since) else panic("there's one mail")
     expect mailed.contains("Please don't close Oak for Wed, Mar 10 to Fri, Mar 12.")
     expect mailed.contains("/closures/{oak}") and not mailed.contains("ann")
+  })
+}
+
+test "a hold is mailed once to whoever requested the closure, and to whoever changed its days"
+    with scenarios {
+  play(() => {
+    (board, con) = (list_streets(), contractor())
+    (first, second) = each((copy con, copy board), (copy board, copy con))
+    (ann, elm) = (resident("ann", "Elm", 1, 1), close(first, "Elm", 10, 12))
+    move_to(second, elm, 10, 13)
+    move_to(each(first, second), elm, 10, 14)
+    since = checkpoint()
+    change_household(ann, it => { it.walk_limit = 0 })
+    for name in ["con", "admin"] {
+      [mailed] = mail_to(name, since) else panic("{name} gets one mail")
+      expect mailed.contains("Please don't close Elm for Wed, Mar 10 to Sun, Mar 14.")
+    }
   })
 }
 

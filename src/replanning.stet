@@ -12,7 +12,7 @@ import ./notices
 import ./planning/plan { Plan, PlannedCar }
 import ./planning/planner
 import ./planning/planner { Shortage }
-import ./state { State }
+import ./state { SavedClosure, State }
 
 // For a change to a closure, which is refused unless every car can be parked.
 pub fn park_or_refuse(edit db: State, edit tx: Tx) {
@@ -25,15 +25,17 @@ pub fn park_or_refuse(edit db: State, edit tx: Tx) {
 pub fn park_or_hold(edit db: State, edit tx: Tx) {
   plan = access.current_plan(db, tx.now)
   cars = planner.park(plan) catch _ {
-    for id in closures_to_hold(plan, db.all_closures()) {
-      _ = db.closures.update(id, closure => { closure.is_confirmed = false })
-      notices.queue(edit tx, :on_hold(id))
-    }
-
+    for id in closures_to_hold(plan, db.all_closures()) { hold(edit db, edit tx, id) }
     return park_or_refuse(edit db, edit tx)
   }
 
   save_stays(edit db, edit tx, plan, cars)
+}
+
+fn hold(edit db: State, edit tx: Tx, id: Text) {
+  closure = db.closures.get(id) else panic("only a saved closure is held")
+  db.closures.put(id, SavedClosure { ..closure, is_confirmed: false })
+  for user_id in closure.requesters() { notices.queue(edit tx, :held(id, user_id)) }
 }
 
 // Work that has begun stays. Each of the other closures, in the order that they were requested,

@@ -22,7 +22,16 @@ pub type UserName = Text
 pub type Contact = Text where it.char_count() <= 200, "Keep it to 200 characters."
 
 // One that isn't confirmed is on hold, and closes nothing.
-pub data SavedClosure { section_id: Text, days: Span, is_confirmed: Bool, requester_id: Text }
+pub data SavedClosure {
+  section_id: Text,
+  days: Span,
+  is_confirmed: Bool,
+  requester_id: Text,
+  rescheduler_ids: List<Text> = [],  // The others who have changed its days, or asked for it again.
+}
+
+// Any of them may have booked the crew, so each is told of a hold.
+pub fn SavedClosure.requesters(self) -> List<Text> { [copy @requester_id] + @rescheduler_ids }
 
 pub type State {
   // By user id. Show these to others, and not email addresses.
