@@ -1,5 +1,6 @@
 // These tests break each rule in `State.rules` on purpose. The mutations never do, so nothing else
 // would notice if a rule were weakened or removed. The same works for a rule that you add.
+// Each refusal names its rule, so that no rule can pass because another one caught the change.
 
 import time
 import ../share/days { in_march, march }
@@ -8,6 +9,7 @@ import ../share/parking { Space }
 
 const board = Role.board.rank()
 const contractor = Role.contractor.rank()
+const resident = Role.resident.rank()
 
 fn home_of(owner: Str, walk_limit: Int = 1) -> Private<Household> {
   cars: List<Car> = [Car { id: 1, name: "Van" }]
@@ -23,54 +25,58 @@ fn sample_state() -> State {
   sample
 }
 
-// Returns whether the rules let `user_id` make this edit to the sample.
-fn is_allowed(user_id: Str, role: Int = 0, make_edit: fn(edit State)) -> Bool {
-  is_allowed_from(sample_state(), user_id, role, make_edit)
-}
-
+// Returns "allowed" if `user_id` may make this edit, and otherwise the first rule that it breaks.
 // It's March 1.
-fn is_allowed_from(before: State, user_id: Str, role: Int, make_edit: fn(edit State)) -> Bool {
+fn verdict(before: State, user_id: Str, role: Int, make_edit: fn(edit State)) -> Text {
   var after = copy before
   var tx = saved_state.fake_tx(user_id, days.date(march(1)).start_of_day(), role)
   make_edit(edit after)
   saved_state.run_rules(before, after, edit tx)
-  tx.broken_rule is none  // It's an Error, whose text() is the rule's message, or else its name.
+  tx.broken_rule?.text() else "allowed"
 }
 
 test "only the board can set someone else's name" {
-  expect is_allowed("ann", current => current.names.put("ann", "Ann"))
-  expect not is_allowed("bo", current => current.names.put("ann", "Ann"))
-  expect is_allowed("bo", board, current => current.names.put("ann", "Ann"))
+  sample = sample_state()
+  expect verdict(sample, "ann", resident, db => db.names.put("ann", "Ann")) == "allowed"
+  expect verdict(sample, "bo", board, db => db.names.put("ann", "Ann")) == "allowed"
+  expect verdict(sample, "bo", resident, db => db.names.put("ann", "Ann"))
+    == "only the board can set someone else's name"
 }
 
 test "only the board changes the streets" {
+  (sample, rule) = (sample_state(), "only the board changes the streets")
   elm = Section { name: "Elm", spare_spaces: 9, joins: ["gate"] }
-  expect is_allowed("bo", board, current => current.sections.put("elm", elm))
-  other = each(Role.resident, Role.contractor).rank()
-  expect not is_allowed("bo", other, current => current.sections.put("elm", elm))
-  expect not is_allowed("bo", other, current => { current.entrance = "elm" })
+  expect verdict(sample, "bo", board, db => db.sections.put("elm", elm)) == "allowed"
+  other = each(resident, contractor)
+  expect verdict(sample, "bo", other, db => db.sections.put("elm", elm)) == rule
+  expect verdict(sample, "bo", other, db => { db.entrance = "elm" }) == rule
 }
 
 test "a join goes both ways, and every section leads to the entrance" {
-  one_way = Section { name: "Elm", spare_spaces: 0 }
-  expect not is_allowed("bo", board, current => current.sections.put(each("elm", "isle"), one_way))
-  expect not is_allowed("bo", board, current => { current.entrance = "missing" })
+  (sample, rule) = (sample_state(), "every section leads to the entrance")
+  unjoined = Section { name: "Elm", spare_spaces: 0 }
+  expect verdict(sample, "bo", board, db => db.sections.put("elm", unjoined))
+    == "a join goes both ways"
+  expect verdict(sample, "bo", board, db => db.sections.put("isle", unjoined)) == rule
+  expect verdict(sample, "bo", board, db => { db.entrance = "missing" }) == rule
 }
 
 test "residents change only their own household, and the board can only remove one" {
-  expect is_allowed("ann", current => current.households.put("ann", home_of("ann", 2)))
-  expect not is_allowed("ann", current => current.households.put("ann", home_of("bo")))
-  expect not is_allowed("bo", each(0, board), current => {
-    current.households.put("ann", home_of(each("ann", "bo"), 2))
-  })
-
-  expect not is_allowed("bo", current => current.households.remove("ann"))
-  expect is_allowed("bo", board, current => current.households.remove("ann"))
+  sample = sample_state()
+  rule = "residents change only their own household, and the board can only remove one"
+  expect verdict(sample, "ann", resident, db => db.households.put("ann", home_of("ann", 2)))
+    == "allowed"
+  expect verdict(sample, "ann", resident, db => db.households.put("ann", home_of("bo"))) == rule
+  (role, changed) = (each(resident, board), home_of(each("ann", "bo"), 2))
+  expect verdict(sample, "bo", role, db => db.households.put("ann", changed)) == rule
+  expect verdict(sample, "bo", resident, db => db.households.remove("ann")) == rule
+  expect verdict(sample, "bo", board, db => db.households.remove("ann")) == "allowed"
 }
 
 test "every home and closure is on a listed section" {
+  (sample, rule) = (sample_state(), "every home and closure is on a listed section")
   lost = Household { address: "1 Yew", section_id: "yew", walk_limit: 1, cars: [] }
-  expect not is_allowed("bo", current => current.households.put("bo", Private("bo", lost)))
+  expect verdict(sample, "bo", resident, db => db.households.put("bo", Private("bo", lost))) == rule
   closure = SavedClosure {
     section_id: "yew",
     days: in_march(5, 6),
@@ -78,17 +84,18 @@ test "every home and closure is on a listed section" {
     requester_id: "bo",
   }
 
-  expect not is_allowed("bo", board, current => current.closures.put("work", closure))
-  expect not is_allowed("bo", board, current => {
-    current.sections.remove("elm")
-    _ = current.sections.update("gate", gate => gate.joins.clear())
+  expect verdict(sample, "bo", board, db => db.closures.put("work", closure)) == rule
+  expect rule == verdict(sample, "bo", board, db => {
+    db.sections.remove("elm")
+    _ = db.sections.update("gate", gate => gate.joins.clear())
   })
 }
 
 test "only the board changes the settings" {
-  expect is_allowed("bo", board, current => { current.time_zone = "UTC" })
-  expect not is_allowed("bo", current => { current.time_zone = "UTC" })
-  expect not is_allowed("bo", current => { current.board_contact = "Call Bo" })
+  (sample, rule) = (sample_state(), "only the board changes the settings")
+  expect verdict(sample, "bo", board, db => { db.time_zone = "UTC" }) == "allowed"
+  expect verdict(sample, "bo", resident, db => { db.time_zone = "UTC" }) == rule
+  expect verdict(sample, "bo", resident, db => { db.board_contact = "Call Bo" }) == rule
 }
 
 test "today goes by the neighborhood's time zone" {
@@ -98,86 +105,84 @@ test "today goes by the neighborhood's time zone" {
 }
 
 // Closes Elm for those days of March, and parks Ann's van in that space at the gate.
-fn close_elm(edit current: State, first: Int, last: Int, space: Int = 1) {
+fn close_elm(edit db: State, first: Int, last: Int, space: Int = 1) {
   dates = in_march(first, last)
-  current.closures.put("work", SavedClosure {
+  db.closures.put("work", SavedClosure {
     section_id: "elm",
     days: dates,
     is_confirmed: true,
     requester_id: "con",
   })
 
-  stays: List<Stay> = [Stay { space: Space { section_id: "gate", number: space }, days: dates }]
-  current.stays.put(("ann", 1), Private("ann", stays))
+  park_van(edit db, [Stay { space: Space { section_id: "gate", number: space }, days: dates }])
+}
+
+fn park_van(edit db: State, stays: List<Stay>) { db.stays.put(("ann", 1), Private("ann", stays)) }
+
+fn with_elm_closed(first: Int, last: Int, space: Int = 1) -> State {
+  var closed = sample_state()
+  close_elm(edit closed, first, last, space: space)
+  closed
+}
+
+fn hold_elm(edit db: State) {
+  _ = db.closures.update("work", closure => { closure.is_confirmed = false })
+  park_van(edit db, [])
+}
+
+fn cancel_elm(edit db: State) {
+  db.closures.remove("work")
+  park_van(edit db, [])
 }
 
 test "nobody is stranded" {
-  expect is_allowed("con", contractor, current => close_elm(edit current, 5, 6))
-  expect not is_allowed("con", contractor, current => close_elm(edit current, 5, 6, space: 3))
-  expect not is_allowed("con", contractor, current => {
-    close_elm(edit current, 5, 6)
-    current.stays.remove(("ann", 1))
+  (sample, rule) = (sample_state(), "nobody is stranded")
+  expect verdict(sample, "con", contractor, db => close_elm(edit db, 5, 6)) == "allowed"
+  expect verdict(sample, "con", contractor, db => close_elm(edit db, 5, 6, space: 3)) == rule
+  expect rule == verdict(sample, "con", contractor, db => {
+    close_elm(edit db, 5, 6)
+    db.stays.remove(("ann", 1))
   })
 }
 
 test "a later change can't strand someone either" {
-  var closed = sample_state()
-  close_elm(edit closed, 5, 6, space: 2)
-  expect not is_allowed_from(
-    closed,
-    "ann",
-    0,
-    current => current.households.put("ann", home_of("ann", 0)),
-  )
-  expect not is_allowed_from(closed, "ann", 0, current => current.stays.remove(("ann", 1)))
-  expect not is_allowed_from(closed, "bo", board, current => { current.entrance = "elm" })
-  expect not is_allowed_from(closed, "bo", board, current => {
-    _ = current.sections.update("gate", gate => { gate.spare_spaces = 1 })
+  (closed, rule) = (with_elm_closed(5, 6, space: 2), "nobody is stranded")
+  expect verdict(closed, "ann", resident, db => db.households.put("ann", home_of("ann", 0))) == rule
+  expect verdict(closed, "ann", resident, db => db.stays.remove(("ann", 1))) == rule
+  expect verdict(closed, "bo", board, db => { db.entrance = "elm" }) == rule
+  expect rule == verdict(closed, "bo", board, db => {
+    _ = db.sections.update("gate", gate => { gate.spare_spaces = 1 })
   })
 }
 
+const only_holds = "anyone but the contractor and the board can only cause a hold"
+
 test "only the contractor and the board change closures, and with a full day's notice" {
-  expect is_allowed("bo", each(contractor, board), current => close_elm(edit current, 3, 6))
-  expect not is_allowed("ann", Role.resident.rank(), current => close_elm(edit current, 3, 6))
-  expect not is_allowed("bo", board, current => close_elm(edit current, 2, 6))
+  sample = sample_state()
+  expect verdict(sample, "con", each(contractor, board), db => close_elm(edit db, 3, 6))
+    == "allowed"
+  expect verdict(sample, "con", resident, db => close_elm(edit db, 3, 6)) == only_holds
+  expect verdict(sample, "con", board, db => close_elm(edit db, 2, 6))
+    == "a closure has a full day's notice"
 }
 
 test "a resident's change can put a closure on hold, but not take it off or cancel it" {
-  var closed = sample_state()
-  close_elm(edit closed, 5, 6)
+  closed = with_elm_closed(5, 6)
   var held = copy closed
-  _ = held.closures.update("work", closure => { closure.is_confirmed = false })
-  expect is_allowed_from(closed, "ann", Role.resident.rank(), current => { current = copy held })
-  expect not is_allowed_from(held, "ann", Role.resident.rank(), current => {
-    current = copy closed
-  })
-
-  expect not is_allowed_from(
-    closed,
-    "ann",
-    Role.resident.rank(),
-    current => current.closures.remove("work"),
-  )
+  hold_elm(edit held)
+  expect verdict(closed, "ann", resident, db => hold_elm(edit db)) == "allowed"
+  expect verdict(held, "ann", resident, db => close_elm(edit db, 5, 6)) == only_holds
+  expect verdict(closed, "ann", resident, db => cancel_elm(edit db)) == only_holds
 }
 
 test "a closure that has begun is never canceled or put on hold" {
-  var closed = sample_state()
-  close_elm(edit closed, 0, 6)
-  expect is_allowed_from(
-    closed,
-    "con",
-    contractor,
-    current => close_elm(edit current, 0, each(1, 9)),
-  )
-  expect not is_allowed_from(
-    closed,
-    "con",
-    contractor,
-    current => close_elm(edit current, each(-1, 4), 6),
-  )
-  expect not is_allowed_from(closed, "con", contractor, current => close_elm(edit current, 0, 0))
-  expect not is_allowed_from(closed, "con", contractor, current => current.closures.remove("work"))
-  expect not is_allowed_from(closed, "con", contractor, current => {
-    _ = current.closures.update("work", closure => { closure.is_confirmed = false })
-  })
+  closed = with_elm_closed(0, 6)
+  rule = "a closure that has begun is never canceled or put on hold"
+  expect verdict(closed, "con", contractor, db => close_elm(edit db, 0, each(1, 9))) == "allowed"
+  expect verdict(closed, "con", contractor, db => close_elm(edit db, -1, 6))
+    == "a closure has a full day's notice"
+  expect verdict(closed, "con", contractor, db => close_elm(edit db, 4, 6)) == rule
+  expect verdict(closed, "con", contractor, db => close_elm(edit db, 0, 0)) == rule
+  expect verdict(closed, "con", contractor, db => cancel_elm(edit db)) == rule
+  expect verdict(closed, "con", contractor, db => hold_elm(edit db)) == rule
 }
