@@ -87,6 +87,8 @@ fn stays_of(db: State, reader: Reader, car_id: Int) -> List<Stay> {
 // far its people walk, but no address or car's name. Send a user only counts or yes-or-no answers
 // from it, unless they may oversee.
 pub fn current_plan(db: State, now: Moment) -> Plan {
+  claim result.today == db.today(now)
+
   var cars = List<PlannedCar>()
   for row in db.households.all() {
     (household_id, stored) = (row.key(), row.value())

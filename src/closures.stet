@@ -38,6 +38,7 @@ export mutation request(
 ) -> Text {
   access.permit(user, :manage_closures)
   closure = Closure { id: tx.new_id(), section_id, days: dates, is_confirmed: true }
+  if db.closures.has(closure.id) { panic("a new id isn't in use") }
   confirm(edit db, edit tx, closure)
   closure.id
 }

@@ -9,6 +9,7 @@ import ../share/parking
 import ../share/parking { Stay }
 import ./access
 import ./notices
+import ./notices { Notice }
 import ./planning/plan { Plan, PlannedCar }
 import ./planning/planner
 import ./planning/planner { Shortage }
@@ -23,24 +24,49 @@ pub fn park_or_refuse(edit db: State, edit tx: Tx) {
 
 // For a change to the streets or a household. That's a fact, so the closures give way to it.
 pub fn park_or_hold(edit db: State, edit tx: Tx) {
+  claim if succeeds {
+    every id: Text {
+      db.closures.row(id) == (old db).closures.row(id)
+        or ((old db).closures.row(id) is some(closure)
+          and closure.days.first > (old db).today(tx.now)
+          and db.closures.row(id) == SavedClosure { ..closure, is_confirmed: false })
+    }
+  }
+
   plan = access.current_plan(db, tx.now)
   cars = planner.park(plan) catch _ {
-    for id in closures_to_hold(plan, db.all_closures()) { hold(edit db, edit tx, id) }
+    hold(edit db, edit tx, closures_to_hold(plan, db.all_closures()))
     return park_or_refuse(edit db, edit tx)
   }
 
   save_stays(edit db, edit tx, plan, cars)
 }
 
-fn hold(edit db: State, edit tx: Tx, id: Text) {
-  closure = db.closures.get(id) else panic("only a saved closure is held")
-  db.closures.put(id, SavedClosure { ..closure, is_confirmed: false })
-  for user_id in closure.requesters() { notices.queue(edit tx, :held(id, user_id)) }
+fn hold(edit db: State, edit tx: Tx, ids: [Text]) {
+  claim if succeeds {
+    every id in ids {
+      (old db).closures.row(id) is some(closure) and every user_id in closure.requesters() {
+        notices.queue(notice: Notice.held(id, user_id)) called
+      }
+    }
+  }
+
+  for id in ids {
+    closure = db.closures.get(id) else panic("only a saved closure is held")
+    db.closures.put(id, SavedClosure { ..closure, is_confirmed: false })
+    for user_id in closure.requesters() { notices.queue(edit tx, :held(id, user_id)) }
+  }
 }
 
 // Work that has begun stays. Each of the other closures, in the order that they were requested,
 // stays if it fits beside those before it.
 fn closures_to_hold(plan: Plan, closures: [Closure]) -> List<Text> {
+  claim if succeeds {
+    every id in result {
+      any closure in closures { closure.id == id and closure.phase(plan.today) is :upcoming }
+    }
+  }
+
   under_way = closures.filter(closure => closure.phase(plan.today) is :under_way)
   var kept = Plan { ..plan, works: under_way.map(Work.of) }
   _ = planner.park(kept) catch shortage {

@@ -57,3 +57,21 @@ pub fn respects_work_begun(previous: SavedClosure?, next: SavedClosure?, today: 
   if closure.days.last < today { return next is none }
   begins_alike(previous, next) and next is some(changed) and changed.days.last >= today
 }
+
+// These are the people who are told of a hold. Nobody drops off the list, and whoever confirms the
+// closure or changes its days is on it.
+pub fn remembers_requesters(previous: SavedClosure?, next: SavedClosure?, user_id: Text) -> Bool {
+  closure = next else return true
+  if closure.is_confirmed and not closure.requesters().has(user_id) { return false }
+  earlier = previous else return true
+  earlier.requesters().all(id => closure.requesters().has(id))
+}
+
+pub fn clashes(db: State, id: Str, closure: SavedClosure) -> Bool {
+  closure.is_confirmed and db.all_closures().any(other => {
+    other.id != id
+      and other.is_confirmed
+      and other.section_id == closure.section_id
+      and max(other.days.first, closure.days.first) <= min(other.days.last, closure.days.last)
+  })
+}

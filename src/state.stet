@@ -71,6 +71,17 @@ pub fn State.streets(self) -> Streets {
 
 // In the order that they were first requested.
 pub fn State.all_closures(self) -> List<Closure> {
+  claim every closure in result {
+    @closures.row(closure.id) is some(saved)
+      and closure.section_id == saved.section_id
+      and closure.days == saved.days
+      and closure.is_confirmed == saved.is_confirmed
+  }
+
+  claim every id: Text {
+    if @closures.row(id) is some(saved) { result.has(saved.shown(id)) }
+  }
+
   @closures.all().map(row => row.value().shown(row.key()))
 }
 
@@ -167,18 +178,34 @@ pub State is saved_state.Stored {
       rules.gives_notice(old_row, new_row, today)
     })
 
-    tx.guard_rule("a closure has a full day's notice", has_notice)
+    kept_notice = tx.keeps_rule("a closure has a full day's notice", has_notice)
+    proved require kept_notice
 
     keeps_begun = closures.all_changes(before.closures, (_, old_row, new_row) => {
       rules.respects_work_begun(old_row, new_row, today)
     })
 
-    tx.guard_rule("a closure that has begun is never canceled or put on hold", keeps_begun)
+    kept_begun =
+      tx.keeps_rule("a closure that has begun is never canceled or put on hold", keeps_begun)
+    proved require kept_begun
+
+    knows_requesters = closures.all_changes(before.closures, (_, old_row, new_row) => {
+      rules.remembers_requesters(old_row, new_row, tx.user_id)
+    })
+
+    kept_requesters = tx.keeps_rule("a closure remembers all who asked for it", knows_requesters)
+    proved require kept_requesters
   }
 
   // These run after every change too, and on all the rows when a new release starts.
   fn invariants(before: State, after: State, edit checks: saved_state.Checks) {
     checks.guard_rule("every home and closure is on a listed section", rules.has_no_strays(after))
+
+    is_closed_once = after.closures.all_changes(before.closures, (id, _, new_row) => {
+      new_row is not some(closure) or not rules.clashes(after, id, closure)
+    })
+
+    checks.guard_rule("a section has one confirmed closure at a time", is_closed_once)
 
     if not rules.has_same_streets(before, after) {
       streets = after.streets()

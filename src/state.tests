@@ -186,3 +186,30 @@ test "a closure that has begun is never canceled or put on hold" {
   expect verdict(closed, "con", contractor, db => cancel_elm(edit db)) == rule
   expect verdict(closed, "con", contractor, db => hold_elm(edit db)) == rule
 }
+
+test "a closure remembers all who asked for it" {
+  (closed, rule) = (with_elm_closed(5, 6), "a closure remembers all who asked for it")
+  expect verdict(closed, "bo", board, db => close_elm(edit db, 5, 7)) == rule
+  expect rule == verdict(closed, "bo", board, db => {
+    close_elm(edit db, 5, 7)
+    _ = db.closures.update("work", closure => { closure.requester_id = "bo" })
+  })
+
+  expect "allowed" == verdict(closed, "bo", board, db => {
+    close_elm(edit db, 5, 7)
+    _ = db.closures.update("work", closure => closure.rescheduler_ids.push("bo"))
+  })
+}
+
+test "a section has one confirmed closure at a time" {
+  (closed, is_confirmed) = (with_elm_closed(5, 6), each(true, false))
+  again = SavedClosure {
+    section_id: "elm",
+    days: in_march(6, 6),
+    is_confirmed,
+    requester_id: "con",
+  }
+
+  expect verdict(closed, "con", contractor, db => db.closures.put("again", again))
+    == if is_confirmed { "a section has one confirmed closure at a time" } else { "allowed" }
+}
