@@ -7,6 +7,7 @@
 3. **Can the entrance itself be resurfaced?** Not while anyone has a car, since no space could be reached. The board can open another gate, and make that the entrance.
 4. **Can people walk through a closed section?** We assume that the sidewalks stay open. Otherwise nobody beyond the work could get to their car.
 5. **May the board see households?** The brief only limits residents. The board can read them, so that it knows whose door to knock on. The contractor gets only counts.
+6. **Which closure gives way if it takes tomorrow's space to keep the first?** Putting a later closure on hold would free its spaces, but cars may be in them already. So the spaces are kept, and the closure that needs one goes on hold even if it was requested first. If it has begun, the change is refused.
 
 ## Rules that always hold
 
@@ -22,6 +23,7 @@ Who may do what:
 - Nobody is stranded. On every day of a confirmed closure, each car whose home is cut off has a space. That includes the homes beyond the work.
 - That space is the car's own, is one that the board listed, can be driven to from the entrance that day, and is within the household's walk.
 - Closures that overlap are checked together, even if they're requested at the same moment.
+- A space for today or tomorrow is never taken away for another car. While the car can still use it, no change gives it to another, and the car only gives it up if it's no longer cut off. Once it has, a later change may give the space out again.
 - A request is never refused for parking if there's a way to park every car, without taking away a space for today or tomorrow.
 - Residents see and change only their own household. Not even the board can edit it.
 - Only the board changes the streets, and only the contractor or the board confirms a closure.
@@ -36,8 +38,8 @@ Who may do what:
 - A section can't have two confirmed closures on the same day.
 - A walk is counted in joins crossed, so the next section is 1. A household that can walk 0 can never be cut off.
 - A section's spare spaces are numbered from 1, and the board marks them on the street.
-- A car gets the nearest space that's free, and keeps it unless it stops working, it's needed to fit another car in, or a change saves the car a move. A space for today or tomorrow is never taken away for another car.
-- If closures no longer fit together, the one that was requested first keeps its place. One that's on hold closes nothing, and stays on hold until it's requested again.
+- A car gets the nearest space that's free, and keeps it unless it stops working, it's needed to fit another car in, or a change saves the car a move.
+- If closures no longer fit together, the one that was requested first keeps its place, unless that would take away a space for today or tomorrow. One that's on hold closes nothing, and stays on hold until it's requested again.
 - A household has one account. It's emailed when its moves change, and at noon on each day that it has a car to move in the evening. The board sees whether it has said that it's seen its moves.
 - A household has up to 8 cars and walks up to 20 sections. There are up to 200 sections, each with its own name and up to 500 spare spaces.
 - Disabling an account doesn't remove its household, whose cars are still parked until the board removes it.

@@ -66,7 +66,7 @@ export query preview(
         reason: replanning.explain(plan, shortage),
         full_sections: shortage.full_sections,
         addresses: addresses(db, user, shortage),
-        fits_alone: planner.fits(Plan { ..others, works: [] }, Work.of(wanted)),
+        fits_alone: planner.fits(others.afresh(), Work.of(wanted)),
         later: next_days_that_work(db, others, wanted),
       },
     )

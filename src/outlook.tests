@@ -42,6 +42,16 @@ test "a preview that's short offers the next days that work, and tells only the 
   })
 }
 
+test "a closure that's only short for another's promised space fits by itself" with scenarios {
+  play(() => {
+    (_, con) = (list_streets(), contractor())
+    _ = (resident("ann", "Ash", 2, 1), resident("bo", "Fir", 1, 1))
+    (fir, _) = (close(con, "Fir", 3, 3), close(con, "Ash", 4, 5))
+    wait(48h)
+    expect try_out(con, "Fir", 3, 4, id: fir) is :short(_, shortfall) and shortfall.fits_alone
+  })
+}
+
 test "a closure that's being moved isn't counted twice" with scenarios {
   play(() => {
     (_, con) = (list_streets(), contractor())

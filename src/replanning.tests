@@ -8,7 +8,7 @@ import ../share/days { in_march, march }
 import ../share/household { Car }
 import ../share/parking { Space }
 import ../share/travel
-import ./cars
+import ./cars { instructions }
 import ./closures { Schedule, close, contractor, listed, move_to }
 import ./households { change_household, household_of, resident }
 import ./main { play }
@@ -83,6 +83,27 @@ test "while work is under way, a change that would strand a car is refused" with
     change_section(board, "Elm", elm => { elm.spare_spaces = 3 })
     change_household(ann, it => it.cars.push(fourth))
     expect listed(con) == ["Oak Under way"]
+  })
+}
+
+test "a closure isn't put on hold to give another car a space that was promised for tomorrow"
+    with scenarios {
+  play(() => {
+    (_, con) = (list_streets(), contractor())
+    (ann, _, _) = (resident("ann", "Ash", 2, 1), close(con, "Fir", 3, 4), close(con, "Ash", 3, 4))
+    promised = instructions(ann)
+    expect promised.has("By 7 am on Wed, Mar 3: Park on Oak, in space 1")
+
+    // Bo can only use the space on Oak. By 8 pm on the 2nd, Ann's car is in it.
+    is_the_evening_before = each(true, false)
+    if is_the_evening_before { wait(35h) }
+    bo = resident("bo", "Fir", 1, 1)
+    if is_the_evening_before {
+      expect listed(con) == ["Fir On hold", "Ash Confirmed"]
+      expect instructions(ann) == promised and instructions(bo).is_empty()
+    } else {
+      expect listed(con) == ["Fir Confirmed", "Ash On hold"]
+    }
   })
 }
 

@@ -35,6 +35,10 @@ pub fn Lot.offer(edit self, car: Int, space: Space) -> Bool {
   true
 }
 
+pub fn Lot.remove(edit self, car: Int) {
+  if @spaces.swap_remove(car) is some(left) { @set_holder(left, none) }
+}
+
 // The car won't be asked to move.
 pub fn Lot.fix(edit self, car: Int) { @fixed.add(car) }
 pub fn Lot.is_fixed(self, car: Int) -> Bool { @fixed.has(car) }

@@ -34,3 +34,8 @@ pub fn Plan.during(self, days: Span) -> Plan {
 
   Plan { ..self, works }
 }
+
+// The same streets and cars, with nothing closed and no space promised.
+pub fn Plan.afresh(self) -> Plan {
+  Plan { ..self, works: [], cars: @cars.map(car => PlannedCar { ..car, stays: [] }) }
+}

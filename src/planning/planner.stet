@@ -52,20 +52,23 @@ fn park_on(plan: Plan, nearby: [List<Text>], day: Day, yesterday: [Space?]) -> L
   var lot = Lot(plan.streets, open.keys(), nearby)
 
   // Those who can walk least choose first.
-  var displaced =
-    List.filled_by(plan.cars.size, at => at).filter(at => not open.has(plan.cars[at].home))
+  everyone = List.filled_by(plan.cars.size, at => at)
+  var displaced = everyone.filter(at => not open.has(plan.cars[at].home))
   displaced.sort_by(at => plan.cars[at].walk_limit)
 
-  for at in displaced {
+  // Cars move the evening before, so one may already be in tomorrow's space, even if this plan no
+  // longer cuts it off.
+  is_firm = day <= plan.today + 1
+  at_home = everyone.filter(at => is_firm and open.has(plan.cars[at].home))
+  for at in displaced + at_home {
     promised = parking.space_on(plan.cars[at].stays, day) else continue
-
-    // Cars move the evening before, so one may already be in tomorrow's space.
-    if lot.offer(at, promised) and day <= plan.today + 1 { lot.fix(at) }
+    if lot.offer(at, promised) and is_firm { lot.fix(at) }
   }
 
   stay_put(edit lot, displaced, yesterday)
   park_the_rest(edit lot, plan, displaced, day)
   stay_put(edit lot, displaced, yesterday)
+  for at in at_home { lot.remove(at) }
   lot
 }
 

@@ -25,6 +25,13 @@ test "a good walker makes room for a neighbor, unless their car may already be t
   expect park(line(works, cars, today: each(9, 10))) fails Shortage { .. }
 }
 
+test "a car that's no longer cut off may still be in tomorrow's space, so nobody else is sent there" {
+  cars: List<PlannedCar> = [car("ash", 2, [stay("elm", 1, 10, 11)]), car("oak", 2)]
+  works: List<Work> = [work("oak", 10, 11)]
+  expect stays(line(works, cars, today: 8)) == [[], [stay("elm", 1, 10, 11)]]
+  expect stays(line(works, cars, today: each(9, 10))) == [[], [stay("gate", 1, 10, 11)]]
+}
+
 test "closures that fit apart can be short of spaces together" {
   cars: List<PlannedCar> = [car("oak", 2), car("oak", 2), car("ash", 1)]
   _ = park(line([work("oak", 10, 12), work("ash", 13, 14)], cars))
@@ -98,8 +105,31 @@ fn fewest_left_over(plan: Plan, open: [Text], cars: [PlannedCar], used: List<Tex
   fewest
 }
 
+fn spaces_on(one: PlannedCar, day: Int) -> List<Space> {
+  one.stays.filter(it => it.days.first <= day <= it.days.last).map(it => it.space)
+}
+
+// The space that the car was promised for today or tomorrow, if it can still use it.
+fn firm_space(plan: Plan, one: PlannedCar, day: Int) -> Space? {
+  if day > plan.today + 1 { return none }
+  copy try spaces_on(one, day).first_where(space => {
+    open_on(plan, day).has(space.section_id)
+      and flood(plan, one.home, one.walk_limit, []).has(space.section_id)
+      and space.number <= (plan.streets.sections.get(space.section_id)?.spare_spaces else 0)
+  })
+}
+
 fn left_over_on(plan: Plan, day: Int) -> Int {
-  fewest_left_over(plan, open_on(plan, day), plan.cars, [])
+  used = plan.cars.filter_map(it => firm_space(plan, it, day)?.section_id)
+  others = plan.cars.filter(it => firm_space(plan, it, day) is none)
+  fewest_left_over(plan, open_on(plan, day), others, used)
+}
+
+// These are more than any closure here reaches.
+fn days_ahead(plan: Plan) -> List<Int> { List.filled_by(15, i => plan.today + i) }
+
+fn first_short_day(plan: Plan) -> Int? {
+  days_ahead(plan).first_where(day => left_over_on(plan, day) > 0)
 }
 
 // Closures are added one by one, so later ones meet the spaces that were promised for earlier ones.
@@ -111,9 +141,7 @@ test "a closure is refused just when there's no way to park, and a plan is safe"
     start = 3 + rng.below(6)
     var tried = copy plan
     tried.works.push(work("{1 + rng.below(5)}", start, start + rng.below(6)))
-    short_day =
-      List.filled_by(11, i => march(3 + i)).first_where(day => left_over_on(tried, day) > 0)
-    if short_day is some(day) {
+    if first_short_day(tried) is some(day) {
       expect park(tried) fails short and short.day == day and explains(tried, short)
     } else {
       plan = Plan { ..tried, cars: park(tried) }
@@ -123,18 +151,80 @@ test "a closure is refused just when there's no way to park, and a plan is safe"
   }
 }
 
+// The days pass, and anything may change, often while cars are in their spaces.
+test "once work has begun, today's and tomorrow's spaces are kept, and nothing else is a reason to refuse" {
+  set_time_limit(2m)
+  var refused_for_a_promise = 0
+  for seed in 0..300 {
+    var rng = random.new(seed)
+    var plan = random_plan(edit rng)
+    for _ in 0..16 {
+      var tried = copy plan
+      change_at_random(edit tried, edit rng)
+      if first_short_day(tried) is some(day) {
+        expect park(tried) fails short and short.day == day and explains(tried, short)
+        if first_short_day(Plan { ..tried.afresh(), works: tried.works }) is none {
+          refused_for_a_promise += 1
+        }
+      } else {
+        plan = Plan { ..tried, cars: park(tried) }
+        expect safety.strands_nobody(plan) and moves_only_the_cut_off(plan)
+        expect keeps_firm_spaces(tried, plan.cars)
+      }
+    }
+  }
+
+  // Otherwise these cases would say nothing about the spaces that can't be taken away.
+  expect refused_for_a_promise >= 5
+}
+
+fn change_at_random(edit plan: Plan, edit rng: random.Rng) {
+  (section, at) = ("{1 + rng.below(5)}", rng.below(plan.cars.size))
+  first = plan.today + rng.below(3)
+  closure = Work { section_id: section, days: Span { first, last: first + rng.below(5) } }
+  match rng.below(9) {
+    0 => plan.today += 1
+    1 => plan.cars[at].walk_limit = rng.below(4)
+    2 => plan.cars[at].home = section
+    3 | 4 => plan.cars[at] = car(section, 1 + rng.below(2))
+    5 => if edit plan.streets.sections.get(section) is some(it) { it.spare_spaces = rng.below(3) }
+    6 if not plan.works.is_empty() => plan.works[0] = closure
+    else => plan.works.push(closure)
+  }
+}
+
+// No other car is sent to such a space, and the car keeps it unless it can stay home.
+fn keeps_firm_spaces(plan: Plan, parked: [PlannedCar]) -> Bool {
+  for day in plan.today..plan.today + 2 {
+    for at, promised in plan.cars {
+      space = firm_space(plan, promised, day) else continue
+      is_cut_off = not open_on(plan, day).has(promised.home)
+      for other_at, other in parked {
+        if spaces_on(other, day).has(space) != (other_at == at and is_cut_off) { return false }
+      }
+    }
+  }
+
+  true
+}
+
 // The count is right, and the sections that are named are just those where a space would help.
 fn explains(plan: Plan, short: Shortage) -> Bool {
   left_over = left_over_on(plan, short.day)
   short.left_over.size == left_over and plan.streets.sections.keys().all(id => {
+    // The space that's added is a new one, and doesn't bring back a promise that has lapsed.
     var roomier = copy plan
+    for edit one in roomier.cars {
+      if firm_space(plan, one, short.day) is none { one.stays.clear() }
+    }
+
     if edit roomier.streets.sections.get(id) is some(section) { section.spare_spaces += 1 }
     short.full_sections.has(id) == (left_over_on(roomier, short.day) < left_over)
   })
 }
 
 fn moves_only_the_cut_off(plan: Plan) -> Bool {
-  List.filled_by(15, i => march(1 + i)).all(day => {
+  days_ahead(plan).all(day => {
     open = open_on(plan, day)
     plan.cars.all(
       it => it.stays.count(one => one.days.has(day)) == if open.has(it.home) { 0 } else { 1 }
