@@ -8,7 +8,14 @@ pub data Stay { space: Space, days: Span }
 pub Space is Json
 pub Stay is Json
 
-// A car has one stay at a time. It's at home on any day that has none.
+// Each stay ends before the next begins, so a car has one at a time.
+pub spec fn are_in_order(stays: [Stay]) -> Bool {
+  every j in 0..stays.size {
+    every i in 0..j { stays[i].days.last < stays[j].days.first }
+  }
+}
+
+// A car is at home on any day that has no stay.
 pub fn space_on(stays: [Stay], day: Int) -> Space? {
   claim if result is some(space) {
     any stay in stays {

@@ -1,8 +1,9 @@
 // What it means for nobody to be stranded, and a check that's proved to say just that. The planner
 // only proposes. `State.rules` asks this check before any change is saved.
 import ../../share/closure { closed_on, Work }
+import ../../share/days { Day }
 import ../../share/parking
-import ../../share/parking { Space }
+import ../../share/parking { Space, Stay }
 import ../../share/streets { Streets }
 import ../../share/travel
 import ./plan { Plan, PlannedCar }
@@ -19,11 +20,13 @@ spec fn has_usable_spaces(plan: Plan, car: PlannedCar) -> Bool {
   }
 }
 
-// Whether it's in a space or at home, every car can be driven in and out.
+// Whether it's in a space or at home, every car can be driven in and out. It only leaves home if
+// that's cut off.
 spec fn can_all_drive(streets: Streets, closed: [Text], cars: [PlannedCar], day: Int) -> Bool {
   every car in cars {
     if parking.space_on(car.stays, day) is some(space) {
       travel.can_drive_to(streets, closed, space.section_id)
+        and not travel.can_drive_to(streets, closed, car.home)
     } else {
       travel.can_drive_to(streets, closed, car.home)
     }
@@ -39,33 +42,61 @@ spec fn shares_no_space(cars: [PlannedCar], day: Int) -> Bool {
   }
 }
 
-// All of a day's closures are taken together.
+// All of a day's closures are taken together. With nothing closed, every car is at home.
 spec fn is_safe_on(plan: Plan, day: Int) -> Bool {
   closed = closed_on(plan.works, day)
-  closed.is_empty()
-    or (can_all_drive(plan.streets, closed, plan.cars, day) and shares_no_space(plan.cars, day))
+  if closed.is_empty() {
+    return every car in plan.cars { parking.space_on(car.stays, day) is none }
+  }
+
+  can_all_drive(plan.streets, closed, plan.cars, day) and shares_no_space(plan.cars, day)
+}
+
+pub spec fn is_safe(plan: Plan) -> Bool {
+  (every car in plan.cars {
+    parking.are_in_order(car.stays) and has_usable_spaces(plan, car)
+  })
+    and every day: Int {
+      if day >= plan.today { is_safe_on(plan, day) }
+    }
 }
 
 pub fn strands_nobody(plan: Plan) -> Bool {
-  claim result
-    == ((every car in plan.cars { has_usable_spaces(plan, car) }) and every day: Int {
-      if day >= plan.today { is_safe_on(plan, day) }
-    })
+  claim result == is_safe(plan)
 
-  if not plan.cars.all(car => check_spaces(plan, car)) { return false }
-  for day in plan.today..=plan.last_day() {
+  if not plan.cars.all(car => check_order(car.stays) and check_spaces(plan, car)) { return false }
+  last_day = plan.last_day()
+  for day in plan.today..=last_day {
     if not check_day(plan, day) { return false }
   }
 
-  true
+  check_days_after(plan, last_day)
+}
+
+// This is why a plan that hasn't changed needn't be checked again.
+pub proof fn stays_safe_as_days_pass(plan: Plan, later: Day) {
+  require is_safe(plan) and plan.today <= later
+  claim is_safe(Plan { ..plan, today: later })
 }
 
 // The harm that the rule is there to prevent: no car is where the crew is working, whether it's at
 // home or in a space that we sent it to.
 pub proof fn no_car_is_paved_in(plan: Plan, work: Work, car: PlannedCar, day: Int) {
-  require strands_nobody(plan) and plan.works.has(work) and plan.cars.has(car)
+  require is_safe(plan) and plan.works.has(work) and plan.cars.has(car)
   require plan.today <= day and work.days.first <= day <= work.days.last
   claim (parking.space_on(car.stays, day)?.section_id else car.home) != work.section_id
+}
+
+fn check_order(stays: [Stay]) -> Bool {
+  claim result == parking.are_in_order(stays)
+
+  for at, stay in stays {
+    invariant parking.are_in_order(stays[..at])
+
+    if at > 0 and stay.days.first <= stays[at - 1].days.last { return false }
+  }
+
+  true
 }
 
 fn check_spaces(plan: Plan, car: PlannedCar) -> Bool {
@@ -81,14 +112,43 @@ fn check_spaces(plan: Plan, car: PlannedCar) -> Bool {
   })
 }
 
+// Once nothing is closed any more, no stay may be left.
+fn check_days_after(plan: Plan, last_day: Int) -> Bool {
+  proved require every work in plan.works { work.days.last <= last_day }
+  claim result == every day: Int {
+    if day > last_day { is_safe_on(plan, day) }
+  }
+
+  prove every day: Int {
+    if day > last_day { closed_on(plan.works, day).is_empty() }
+  } by {
+    prove closed_on(plan.works, day).first() is none
+  }
+
+  for car in plan.cars {
+    late = car.stays.first_where(stay => stay.days.last > last_day) else continue
+    prove not is_safe_on(plan, late.days.last)
+    return false
+  }
+
+  true
+}
+
 fn check_day(plan: Plan, day: Int) -> Bool {
   claim result == is_safe_on(plan, day)
 
   closed = closed_on(plan.works, day)
-  if closed.is_empty() { return true }
+  if closed.is_empty() {
+    return plan.cars.all(car => parking.space_on(car.stays, day) is none)
+  }
+
   open = travel.drivable(plan.streets, closed)
-  plan.cars.all(car => open.has(parking.space_on(car.stays, day)?.section_id else car.home))
-    and check_sharing(plan.cars, day)
+  all_can_drive = plan.cars.all(car => match parking.space_on(car.stays, day) {
+    some(space) => open.has(space.section_id) and not open.has(car.home)
+    none => open.has(car.home)
+  })
+
+  all_can_drive and check_sharing(plan.cars, day)
 }
 
 fn check_sharing(cars: [PlannedCar], day: Int) -> Bool {

@@ -5,36 +5,49 @@ import ../../share/streets { streets_of }
 import ./plan { car, stay, work }
 
 // The streets run in a line from the gate to Fir, and Oak is closed on the 10th and 11th.
-fn is_safe(cars: List<PlannedCar>, also: List<Work> = [], today: Int = 1) -> Bool {
+fn passes(cars: List<PlannedCar>, also: List<Work> = [], today: Int = 1) -> Bool {
   streets = streets_of("gate-elm elm-oak oak-fir", [("gate", 1), ("elm", 2), ("fir", 5)])
   strands_nobody(Plan { today: march(today), streets, works: also + [work("oak", 10, 11)], cars })
 }
 
 test "a car on the closed section or beyond it needs a space on every day" {
   home = each("oak", "fir")
-  expect is_safe([car(home, 2, [stay("elm", 1, 10, 11)]), car("elm", 0)])
-  expect not is_safe([car(home, 2)])
-  expect not is_safe([car(home, 2, [each(stay("elm", 1, 10, 10), stay("elm", 1, 11, 11))])])
+  expect passes([car(home, 2, [stay("elm", 1, 10, 11)]), car("elm", 0)])
+  expect not passes([car(home, 2)])
+  expect not passes([car(home, 2, [each(stay("elm", 1, 10, 10), stay("elm", 1, 11, 11))])])
 }
 
 test "the space has to be listed, reachable and within the walk" {
-  expect not is_safe([car("oak", 2, [stay("elm", each(0, 3), 10, 11)])])
-  expect not is_safe([car("oak", 2, [stay("fir", 1, 10, 11)])])
-  expect not is_safe([car("fir", 2, [stay("gate", 1, 10, 11)])])
-  expect is_safe([car("fir", 3, [stay("gate", 1, 10, 11)])])
+  expect not passes([car("oak", 2, [stay("elm", each(0, 3), 10, 11)])])
+  expect not passes([car("oak", 2, [stay("fir", 1, 10, 11)])])
+  expect not passes([car("fir", 2, [stay("gate", 1, 10, 11)])])
+  expect passes([car("fir", 3, [stay("gate", 1, 10, 11)])])
 }
 
 test "two cars can't share a space for even a day" {
   first = car("oak", 2, [stay("elm", 1, 10, 11)])
-  expect is_safe([copy first, car("oak", 2, [stay("elm", 2, 10, 11)])])
-  expect not is_safe([first, car("oak", 2, [stay("elm", 2, 10, 10), stay("elm", 1, 11, 11)])])
+  expect passes([copy first, car("oak", 2, [stay("elm", 2, 10, 11)])])
+  expect not passes([first, car("oak", 2, [stay("elm", 2, 10, 10), stay("elm", 1, 11, 11)])])
 }
 
 test "another closure can cut off the space" {
   parked = car("oak", 2, [stay("elm", 1, 10, 11)])
-  expect not is_safe([copy parked], also: [work("elm", 11, 11)])
+  expect not passes([copy parked], also: [work("elm", 11, 11)])
+}
+
+test "a car has one stay at a time, and they're in order" {
+  (first, second) = (stay("elm", 1, 10, 10), stay("elm", 2, 11, 11))
+  expect passes([car("oak", 2, [copy first, copy second])])
+  expect not passes([car("oak", 2, [copy second, first])])
+  expect not passes([car("oak", 2, [stay("elm", 1, 10, 11), second])])
+}
+
+test "a car is only sent to a space while its home is cut off" {
+  expect not passes([car("elm", 2, [stay("gate", 1, 10, 11)])])
+  expect not passes([car("oak", 2, [each(stay("elm", 1, 9, 11), stay("elm", 1, 10, 12))])])
+  expect not passes([car("oak", 2, [stay("elm", 1, 10, 11), stay("elm", 1, 400, 400)])])
 }
 
 test "days that have passed don't count" {
-  expect is_safe([car("oak", 2)], today: 12) and not is_safe([car("oak", 2)], today: 11)
+  expect passes([car("oak", 2)], today: 12) and not passes([car("oak", 2)], today: 11)
 }
