@@ -30,6 +30,14 @@ pub fn space_on(stays: [Stay], day: Int) -> Space? {
 
 // Leaves out the days that have passed.
 pub fn from_day(stays: [Stay], today: Day) -> List<Stay> {
+  claim every stay in result { today <= stay.days.first }
+  claim if are_in_order(stays) { are_in_order(result) }
+  claim if are_in_order(stays) {
+    every day: Int {
+      if day >= today { space_on(result, day) == space_on(stays, day) }
+    }
+  }
+
   stays.filter(stay => stay.days.last >= today).map(stay => Stay {
     space: stay.space,
     days: Span { first: max(stay.days.first, today), last: stay.days.last },
