@@ -32,6 +32,12 @@ pub fn Work.of(closure: Closure) -> Work {
 }
 
 pub fn works_of(closures: [Closure]) -> List<Work> {
+  claim every work: Work {
+    result.has(work) == any closure in closures {
+      closure.is_confirmed and closure.section_id == work.section_id and closure.days == work.days
+    }
+  }
+
   closures.filter(closure => closure.is_confirmed).map(Work.of)
 }
 

@@ -66,6 +66,9 @@ pub HouseholdIndexes is store.Indexes<Text, Private<Household>> {
 pub State is store.Tables
 
 pub fn State.streets(self) -> Streets {
+  claim result.entrance == @entrance
+  claim every id: Text { result.sections.get(id) == @sections.row(id) }
+
   Streets { sections: @sections.all().to_map(), entrance: @entrance }
 }
 
@@ -133,12 +136,10 @@ pub State is saved_state.Stored {
       board_contact,
       households,
       closures,
-      stays: _,
+      stays,
       unseen: _,
       reminded_on: _,
     } = after
-
-    tx.guard_rule("nobody is stranded", rules.strands_nobody(before, after, tx.now))
 
     is_board = tx.role >= Role.board.rank()
     only_own_name = names.all_changes(before.names, (member_id, _, _) => member_id == tx.user_id)
@@ -195,6 +196,17 @@ pub State is saved_state.Stored {
 
     kept_requesters = tx.keeps_rule("a closure remembers all who asked for it", knows_requesters)
     proved require kept_requesters
+
+    has_own_stays = stays.all_changes(before.stays, (key, _, new_row) => {
+      new_row is not some(row) or row.owner == key.0
+    })
+
+    kept_stays = tx.keeps_rule("a car's stays belong to its household", has_own_stays)
+    proved require kept_stays
+
+    // The rest look inside private rows, which they can't if one has the wrong owner.
+    if tx.broken_rule is not none { return }
+    tx.guard_rule("nobody is stranded", rules.strands_nobody(before, after, tx.now))
   }
 
   // These run after every change too, and on all the rows when a new release starts.

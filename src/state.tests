@@ -150,9 +150,26 @@ test "a later change can't strand someone either" {
   expect verdict(closed, "ann", resident, db => db.households.put("ann", home_of("ann", 0))) == rule
   expect verdict(closed, "ann", resident, db => db.stays.remove(("ann", 1))) == rule
   expect verdict(closed, "bo", board, db => { db.entrance = "elm" }) == rule
+  expect rule == verdict(closed, "con", contractor, db => {
+    _ = db.closures.update("work", closure => { closure.days = in_march(5, 7) })
+  })
+
   expect rule == verdict(closed, "bo", board, db => {
     _ = db.sections.update("gate", gate => { gate.spare_spaces = 1 })
   })
+}
+
+test "a time zone can't bring back a day on which a car had no space" {
+  var finished = with_elm_closed(0, 0)
+  finished.stays.remove(("ann", 1))
+  expect verdict(finished, "bo", board, db => { db.time_zone = "Europe/Paris" }) == "allowed"
+  expect verdict(finished, "bo", board, db => { db.time_zone = "America/Denver" })
+    == "nobody is stranded"
+}
+
+test "a car's stays belong to its household" {
+  expect verdict(sample_state(), "bo", board, db => db.stays.put(("ann", 1), Private("bo", [])))
+    == "a car's stays belong to its household"
 }
 
 const only_holds = "anyone but the contractor and the board can only cause a hold"
