@@ -105,6 +105,13 @@ pub fn cars_to_mail(db: State, id: Text, today: Day) -> List<CarStays> {
   })
 }
 
+// So that `State.rules` can compare a car's stays with those that it had before a change.
+pub fn stays_for_rules(db: State, car: PlannedCar) -> List<Stay> {
+  claim result == saved_stays(db, car.household_id, car.car_id)
+
+  stays_of(db, private_rows.read_as(car.household_id), car.car_id)
+}
+
 fn stays_of(db: State, reader: Reader, car_id: Int) -> List<Stay> {
   claim result == saved_stays(db, reader.owner, car_id)
 

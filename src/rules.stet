@@ -3,6 +3,7 @@ import ../share/closure { notice_days }
 import ../share/days { Day }
 import ../share/streets { Streets }
 import ./access
+import ./planning/promises
 import ./planning/safety
 import ./state { SavedClosure, State }
 
@@ -31,6 +32,12 @@ pub fn strands_nobody(before: State, after: State, now: Moment) -> Bool {
     and after.closures.all_changes(before.closures, (_, _, _) => false)
     and after.stays.all_changes(before.stays, (_, _, _) => false)
   is_unchanged or safety.strands_nobody(access.current_plan(after, now))
+}
+
+pub fn keeps_promises(before: State, after: State, now: Moment) -> Bool {
+  if after.stays.all_changes(before.stays, (_, _, _) => false) { return true }
+  plan = access.current_plan(after, now)
+  promises.are_kept(plan, plan.cars.map(car => access.stays_for_rules(before, car)))
 }
 
 // A closure that's already confirmed for that section and first day needs no more notice.

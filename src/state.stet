@@ -207,6 +207,10 @@ pub State is saved_state.Stored {
     // The rest look inside private rows, which they can't if one has the wrong owner.
     if tx.broken_rule is not none { return }
     tx.guard_rule("nobody is stranded", rules.strands_nobody(before, after, tx.now))
+    tx.guard_rule(
+      "a space for today or tomorrow isn't taken away",
+      rules.keeps_promises(before, after, tx.now),
+    )
   }
 
   // These run after every change too, and on all the rows when a new release starts.

@@ -167,6 +167,13 @@ test "a time zone can't bring back a day on which a car had no space" {
     == "nobody is stranded"
 }
 
+test "a space for today or tomorrow isn't taken away" {
+  day = each(1, 2, 3)
+  closed = with_elm_closed(day, day)
+  expect verdict(closed, "con", contractor, db => close_elm(edit db, day, day, space: 2))
+    == if day == 3 { "allowed" } else { "a space for today or tomorrow isn't taken away" }
+}
+
 test "a car's stays belong to its household" {
   expect verdict(sample_state(), "bo", board, db => db.stays.put(("ann", 1), Private("bo", [])))
     == "a car's stays belong to its household"

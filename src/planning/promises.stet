@@ -1,0 +1,75 @@
+// What it means that a space for today or tomorrow is never taken away for another car, and a check
+// that's proved to say just that. `State.rules` asks it before any change is saved.
+import ../../share/closure { closed_on }
+import ../../share/parking
+import ../../share/parking { Space, Stay }
+import ../../share/travel
+import ./plan { Plan, PlannedCar }
+import ./safety
+
+pub spec fn is_cut_off(plan: Plan, car: PlannedCar, day: Int) -> Bool {
+  not travel.can_drive_to(plan.streets, closed_on(plan.works, day), car.home)
+}
+
+// The space is listed, can be driven to that day, and is within the household's walk.
+pub spec fn can_use(plan: Plan, car: PlannedCar, space: Space, day: Int) -> Bool {
+  plan.streets.sections.get(space.section_id) is some(section)
+    and 1 <= space.number <= section.spare_spaces
+    and travel.can_drive_to(plan.streets, closed_on(plan.works, day), space.section_id)
+    and travel.can_walk(plan.streets, car.home, space.section_id, car.walk_limit)
+}
+
+// While the car can still use the space that it had, it keeps it. If it can stay home after all,
+// it may give the space up, but not to another car, since it may be there already.
+spec fn is_kept(plan: Plan, car: PlannedCar, earlier: [Stay], day: Int) -> Bool {
+  space = parking.space_on(earlier, day) else return true
+  if parking.space_on(car.stays, day) == space or not can_use(plan, car, space, day) { return true }
+  not is_cut_off(plan, car, day)
+    and every other in plan.cars { parking.space_on(other.stays, day) != space }
+}
+
+// `earlier` has the stays that each of the plan's cars had before the change.
+pub fn are_kept(plan: Plan, earlier: [List<Stay>]) -> Bool {
+  require earlier.size == plan.cars.size
+  claim result == every at, car in plan.cars {
+    is_kept(plan, car, earlier[at], plan.today) and is_kept(plan, car, earlier[at], plan.today + 1)
+  }
+
+  check_day(plan, earlier, plan.today) and check_day(plan, earlier, plan.today + 1)
+}
+
+// The harm that the rule is there to prevent: arriving at a space to find the car that we had sent
+// there before.
+pub proof fn nobody_else_is_sent_there(plan: Plan, earlier: [List<Stay>], at: Int, day: Int) {
+  require earlier.size == plan.cars.size and 0 <= at < plan.cars.size
+  require safety.is_safe(plan) and are_kept(plan, earlier) and plan.today <= day <= plan.today + 1
+  claim if parking.space_on(earlier[at], day) is some(space)
+      and can_use(plan, plan.cars[at], space, day) {
+    every other_at, other in plan.cars {
+      other_at == at or parking.space_on(other.stays, day) != space
+    }
+  }
+}
+
+fn check_day(plan: Plan, earlier: [List<Stay>], day: Int) -> Bool {
+  proved require earlier.size == plan.cars.size
+  claim result == every at, car in plan.cars { is_kept(plan, car, earlier[at], day) }
+
+  open = travel.drivable(plan.streets, closed_on(plan.works, day))
+  for at, car in plan.cars {
+    space = parking.space_on(earlier[at], day) else continue
+    if parking.space_on(car.stays, day) == space { continue }
+    if not open.has(space.section_id) or not is_listed_nearby(plan, car, space) { continue }
+    is_taken = plan.cars.any(other => parking.space_on(other.stays, day) == space)
+    if is_taken or not open.has(car.home) { return false }
+  }
+
+  true
+}
+
+fn is_listed_nearby(plan: Plan, car: PlannedCar, space: Space) -> Bool {
+  section = plan.streets.sections.get(space.section_id) else return false
+  1 <= space.number <= section.spare_spaces
+    and travel.walks_from(plan.streets, car.home).get(space.section_id) is some(steps)
+    and steps <= car.walk_limit
+}
