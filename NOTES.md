@@ -26,6 +26,7 @@ Who may do what:
 - A space for today or tomorrow is never taken away for another car. While the car can still use it, no change gives it to another, and the car only gives it up if it's no longer cut off. Once it has, a later change may give the space out again.
 - A request is never refused for parking if there's a way to park every car, without taking away a space for today or tomorrow.
 - Residents see and change only their own household. Not even the board can edit it.
+- A change to where a car has to be is news to its household, and only that household can say that it has seen it. Removing a car isn't news.
 - Only the board changes the streets, and only the contractor or the board confirms a closure.
 - With nothing closed, every section can be driven to from the entrance.
 - A closure that has begun is never canceled or put on hold.

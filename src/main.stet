@@ -20,8 +20,13 @@ import ./routes
 import ./state { database }
 
 // No other code can look inside a household's rows.
-claim never uses private_rows.read_as
-  except [access.open, access.current_plan, access.cars_to_mail, access.stays_for_rules]
+claim never uses private_rows.read_as except [
+  access.open,
+  access.current_plan,
+  access.cars_to_mail,
+  access.stays_for_rules,
+]
+
 claim never uses access.stays_for_rules except [state.State.rules]
 claim never uses access.cars_to_mail except [access.cars, notices.send_all]
 

@@ -96,8 +96,21 @@ pub fn explain(plan: Plan, shortage: Shortage) -> Text {
 }
 
 fn save_stays(edit db: State, edit tx: Tx, plan: Plan, cars: [PlannedCar]) {
+  require cars.size == plan.cars.size
+  claim if succeeds {
+    every at, car in cars {
+      car.stays == parking.from_day(plan.cars[at].stays, plan.today)
+        or notices.queue(notice: Notice.moves_changed(car.household_id)) called
+    }
+  }
+
   var obsolete = Set.of(db.stays.all().keys()), changed = Set<Text>()
   for at, car in cars {
+    invariant every i in 0..at {
+      cars[i].stays == parking.from_day(plan.cars[i].stays, plan.today)
+        or changed.has(cars[i].household_id)
+    }
+
     key = (copy car.household_id, car.car_id)
     if not car.stays.is_empty() { _ = obsolete.swap_remove(key) }
     promised = parking.from_day(plan.cars[at].stays, plan.today)

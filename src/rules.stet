@@ -1,6 +1,8 @@
 // The longer tests that `State.rules` and `State.invariants` make of each change.
 import ../share/closure { notice_days }
 import ../share/days { Day }
+import ../share/parking
+import ../share/parking { Stay }
 import ../share/streets { Streets }
 import ./access
 import ./planning/promises
@@ -38,6 +40,35 @@ pub fn keeps_promises(before: State, after: State, now: Moment) -> Bool {
   if after.stays.all_changes(before.stays, (_, _, _) => false) { return true }
   plan = access.current_plan(after, now)
   promises.are_kept(plan, plan.cars.map(car => access.stays_for_rules(before, car)))
+}
+
+pub fn is_still_news(old_last: Day?, new_last: Day?) -> Bool {
+  earlier = old_last else return true
+  new_last is some(last) and last >= earlier
+}
+
+// A car that has been removed has no moves, and its household needn't be told so.
+pub fn makes_changes_news(before: State, after: State, now: Moment) -> Bool {
+  if after.stays.all_changes(before.stays, (_, _, _) => false) { return true }
+  plan = access.current_plan(after, now)
+  plan.cars.all(car => {
+    news_until = after.unseen.get(car.household_id)
+    covers_changes(news_until, access.stays_for_rules(before, car), car.stays, plan.today)
+  })
+}
+
+// Whether the news lasts through each day on which the car's place has changed.
+fn covers_changes(news_until: Day?, earlier: [Stay], later: [Stay], today: Day) -> Bool {
+  claim if result and parking.are_in_order(earlier) and parking.are_in_order(later) {
+    every day: Int {
+      if day >= today and parking.space_on(earlier, day) != parking.space_on(later, day) {
+        news_until is some(last) and day <= last
+      }
+    }
+  }
+
+  first_quiet_day = if news_until is some(last) { max(today, last + 1) } else { today }
+  parking.from_day(earlier, first_quiet_day) == parking.from_day(later, first_quiet_day)
 }
 
 // A closure that's already confirmed for that section and first day needs no more notice.

@@ -137,8 +137,8 @@ pub State is saved_state.Stored {
       households,
       closures,
       stays,
-      unseen: _,
-      reminded_on: _,
+      unseen,
+      reminded_on,
     } = after
 
     is_board = tx.role >= Role.board.rank()
@@ -204,6 +204,17 @@ pub State is saved_state.Stored {
     kept_stays = tx.keeps_rule("a car's stays belong to its household", has_own_stays)
     proved require kept_stays
 
+    only_own_news = unseen.all_changes(before.unseen, (id, old_last, new_last) => {
+      id == tx.user_id or not households.has(id) or rules.is_still_news(old_last, new_last)
+    })
+
+    kept_news = tx.keeps_rule("only a household can say that it has seen its moves", only_own_news)
+    proved require kept_news
+
+    by_the_job = reminded_on == before.reminded_on or (tx.user_id == "" and reminded_on == today)
+    kept_reminders = tx.keeps_rule("no user can mark the day's reminders as sent", by_the_job)
+    proved require kept_reminders
+
     // The rest look inside private rows, which they can't if one has the wrong owner.
     if tx.broken_rule is not none { return }
     tx.guard_rule("nobody is stranded", rules.strands_nobody(before, after, tx.now))
@@ -211,6 +222,8 @@ pub State is saved_state.Stored {
       "a space for today or tomorrow isn't taken away",
       rules.keeps_promises(before, after, tx.now),
     )
+
+    tx.guard_rule("a change of moves is news", rules.makes_changes_news(before, after, tx.now))
   }
 
   // These run after every change too, and on all the rows when a new release starts.

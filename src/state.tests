@@ -117,7 +117,10 @@ fn close_elm(edit db: State, first: Int, last: Int, space: Int = 1) {
   park_van(edit db, [Stay { space: Space { section_id: "gate", number: space }, days: dates }])
 }
 
-fn park_van(edit db: State, stays: List<Stay>) { db.stays.put(("ann", 1), Private("ann", stays)) }
+fn park_van(edit db: State, stays: List<Stay>) {
+  db.stays.put(("ann", 1), Private("ann", stays))
+  db.unseen.put("ann", march(31))
+}
 
 fn with_elm_closed(first: Int, last: Int, space: Int = 1) -> State {
   var closed = sample_state()
@@ -236,4 +239,45 @@ test "a section has one confirmed closure at a time" {
 
   expect verdict(closed, "con", contractor, db => db.closures.put("again", again))
     == if is_confirmed { "a section has one confirmed closure at a time" } else { "allowed" }
+}
+
+test "only a household can say that it has seen its moves" {
+  (closed, rule) = (with_elm_closed(5, 6), "only a household can say that it has seen its moves")
+  expect verdict(closed, "ann", resident, db => db.unseen.remove("ann")) == "allowed"
+  role = each(resident, contractor, board)
+  expect verdict(closed, "bo", role, db => db.unseen.remove("ann")) == rule
+  expect verdict(closed, "bo", role, db => db.unseen.put("ann", march(30))) == rule
+  expect "allowed" == verdict(closed, "bo", board, db => {
+    db.households.remove("ann")
+    db.unseen.remove("ann")
+  })
+}
+
+test "a change of moves is news, until the last day that it's about" {
+  var seen = with_elm_closed(5, 6)
+  seen.unseen.remove("ann")
+  (change, news_until) = (each("another space", "canceled", "a day shorter"), each(0, 5, 6))
+  expected = if news_until == 6 { "allowed" } else { "a change of moves is news" }
+  expect expected == verdict(seen, "con", contractor, db => {
+    match change {
+      "another space" => close_elm(edit db, 5, 6, space: 2)
+      "canceled" => cancel_elm(edit db)
+      else => close_elm(edit db, 5, 5)
+    }
+
+    if news_until == 0 { db.unseen.remove("ann") } else { db.unseen.put("ann", march(news_until)) }
+  })
+}
+
+test "forgetting the stays that are over isn't news" {
+  var seen = with_elm_closed(-3, 0)
+  seen.unseen.remove("ann")
+  expect verdict(seen, "con", contractor, db => db.stays.remove(("ann", 1))) == "allowed"
+}
+
+test "no user can mark the day's reminders as sent" {
+  (sample, rule) = (sample_state(), "no user can mark the day's reminders as sent")
+  expect verdict(sample, "", 0, db => { db.reminded_on = march(1) }) == "allowed"
+  expect verdict(sample, "", 0, db => { db.reminded_on = march(2) }) == rule
+  expect verdict(sample, "bo", board, db => { db.reminded_on = march(1) }) == rule
 }
