@@ -35,13 +35,17 @@ pub fn drivable(streets: Streets, closed: [Text]) -> Map<Text, Int> {
   found
 }
 
-// The length of the shortest walk to each section, nearest first.
-pub fn walks_from(streets: Streets, home: Text) -> Map<Text, Int> {
-  claim every id: Text {
+pub spec fn are_walks_from(streets: Streets, home: Text, walks: Map<Text, Int>) -> Bool {
+  every id: Text {
     every limit: Int {
-      can_walk(streets, home, id, limit) == (result.get(id) is some(steps) and steps <= limit)
+      can_walk(streets, home, id, limit) == (walks.get(id) is some(steps) and steps <= limit)
     }
   }
+}
+
+// The length of the shortest walk to each section, nearest first.
+pub fn walks_from(streets: Streets, home: Text) -> Map<Text, Int> {
+  claim are_walks_from(streets, home, result)
 
   distances(streets, [], home)
 }

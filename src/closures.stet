@@ -7,6 +7,7 @@ import ../share/days { Day, Span }
 import ../share/streets { Streets }
 import ./access
 import ./replanning
+import ./roles { Role }
 import ./state { SavedClosure, State }
 
 // The closures are in order of their first days.
@@ -36,6 +37,26 @@ export mutation request(
   section_id: Text,
   dates: Span,
 ) -> Text {
+  spec today = (old db).today((old tx).now)
+  spec is_fair = (user.role == Role.contractor.rank() or user.role == Role.board.rank())
+    and (old db).sections.row(section_id) is not none
+    and today + 2 <= dates.first <= today + 365
+    and dates.last < dates.first + 60
+    and every id: Text {
+      if (old db).closures.row(id) is some(other)
+          and other.is_confirmed
+          and other.section_id == section_id {
+        other.days.last < dates.first or dates.last < other.days.first
+      }
+    }
+
+  // A failure leaves the closure in `db`, though nothing is saved.
+  claim if is_fair and fails { replanning.lacks_room(db, tx.now) }
+  claim if succeeds {
+    db.closures.row(result)
+      == SavedClosure { section_id, days: dates, is_confirmed: true, requester_id: tx.user_id }
+  }
+
   access.permit(user, :manage_closures)
   closure = Closure { id: tx.new_id(), section_id, days: dates, is_confirmed: true }
   if db.closures.has(closure.id) { panic("a new id isn't in use") }

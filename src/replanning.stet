@@ -13,10 +13,32 @@ import ./notices { Notice }
 import ./planning/plan { Plan, PlannedCar }
 import ./planning/planner
 import ./planning/planner { Shortage }
+import ./planning/room
 import ./state { SavedClosure, State }
+
+// There's a day on which no way of parking the registered cars would do.
+pub spec fn lacks_room(db: State, now: Moment) -> Bool {
+  any plan: Plan {
+    plan.today == db.today(now) and access.is_plan_of(plan, db) and not room.has_room(plan)
+  }
+}
+
+// Each car's stays go under its own household, and no news is taken back.
+spec fn keeps_owners_and_news(before: State, after: State) -> Bool {
+  (every key: (Text, Int) {
+    if after.stays.row(key) is some(row) { row.owner == key.0 or before.stays.row(key) == row }
+  })
+    and every id: Text {
+      if before.unseen.row(id) is some(earlier) {
+        after.unseen.row(id) is some(last) and last >= earlier
+      }
+    }
+}
 
 // For a change to a closure, which is refused unless every car can be parked.
 pub fn park_or_refuse(edit db: State, edit tx: Tx) {
+  claim if fails { lacks_room(db, tx.now) } else { keeps_owners_and_news(old db, db) }
+
   plan = access.current_plan(db, tx.now)
   cars = planner.park(plan) catch shortage { fail calls.invalid(explain(plan, shortage)) }
   save_stays(edit db, edit tx, plan, cars)
@@ -24,6 +46,8 @@ pub fn park_or_refuse(edit db: State, edit tx: Tx) {
 
 // For a change to the streets or a household. That's a fact, so the closures give way to it.
 pub fn park_or_hold(edit db: State, edit tx: Tx) {
+  claim lacks_room(old db, tx.now) or (succeeds and identical(db.closures, (old db).closures))
+  claim if succeeds { keeps_owners_and_news(old db, db) }
   claim if succeeds {
     every id: Text {
       db.closures.row(id) == (old db).closures.row(id)
@@ -97,6 +121,7 @@ pub fn explain(plan: Plan, shortage: Shortage) -> Text {
 
 fn save_stays(edit db: State, edit tx: Tx, plan: Plan, cars: [PlannedCar]) {
   require cars.size == plan.cars.size
+  claim keeps_owners_and_news(old db, db)
   claim if succeeds {
     every at, car in cars {
       car.stays == parking.from_day(plan.cars[at].stays, plan.today)

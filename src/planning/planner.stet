@@ -6,6 +6,7 @@ import ../../share/parking { Space, Stay }
 import ../../share/travel
 import ./lot { Lot }
 import ./plan { Plan, PlannedCar }
+import ./room
 
 // The first day on which the cars don't fit. As few as possible are `left_over`, and another space
 // in any of the `full_sections` would take one of them.
@@ -13,12 +14,21 @@ pub data Shortage { day: Day, left_over: List<PlannedCar>, full_sections: List<T
 
 // Returns the same cars with their stays from today on. It fails only if they can't all be parked.
 pub fn park(plan: Plan) -> List<PlannedCar> fails Shortage {
+  claim if room.has_room(plan) { succeeds }
+
   nearby = nearby_sections(plan)
   var cars = plan.cars.map(car => PlannedCar { ..car, stays: [] })
   for day in plan.today..=plan.last_day() {
     if closed_on(plan.works, day).is_empty() { continue }
     yesterday = cars.map(car => parking.space_on(car.stays, day - 1))
-    lot = park_on(plan, nearby, day, yesterday)
+    lot = park_on(plan, nearby, day, yesterday) catch shortage {
+      if not room.is_short(plan, nearby, day, shortage.full_sections) {
+        panic("the planner only gives up on cars that can't be parked")
+      }
+
+      fail shortage
+    }
+
     for at in 0..cars.size {
       if lot.space_of(at) is some(space) { add_day(edit cars[at].stays, space, day) }
     }
@@ -37,12 +47,30 @@ pub fn fits(plan: Plan, work: Work) -> Bool {
 
 // For each car, the sections within its household's walk, nearest first.
 fn nearby_sections(plan: Plan) -> List<List<Text>> {
-  homes = Set.of(plan.cars.map(car => car.home)).keys()
-  walks = Map.of(homes, home => (copy home, travel.walks_from(plan.streets, home)))
-  plan.cars.map(car => {
-    from_home = walks.get(car.home) else panic("each home is listed")
-    from_home.keys().filter(id => from_home.get(id) is some(steps) and steps <= car.walk_limit)
-  })
+  claim room.are_walks(plan, result)
+
+  var walks = Map<Text, Map<Text, Int>>(), nearby = List<List<Text>>()
+  for at, car in plan.cars {
+    invariant every home, from_home in walks {
+      travel.are_walks_from(plan.streets, home, from_home)
+    }
+
+    invariant nearby.size == at
+      and every i in 0..at { room.is_walk_of(plan, plan.cars[i], nearby[i]) }
+
+    if not walks.has(car.home) { walks[car.home] = travel.walks_from(plan.streets, car.home) }
+    from_home = walks.get(car.home) else panic("it has been added")
+    nearby.push(within_walk(plan, car, from_home))
+  }
+
+  nearby
+}
+
+fn within_walk(plan: Plan, car: PlannedCar, from_home: Map<Text, Int>) -> List<Text> {
+  proved require travel.are_walks_from(plan.streets, car.home, from_home)
+  claim room.is_walk_of(plan, car, result)
+
+  from_home.keys().filter(id => from_home.get(id) is some(steps) and steps <= car.walk_limit)
 }
 
 fn park_on(plan: Plan, nearby: [List<Text>], day: Day, yesterday: [Space?]) -> Lot fails Shortage {

@@ -2,6 +2,7 @@ import random
 import ../../share/days { march }
 import ../../share/streets { streets_of }
 import ./plan { car, stay, work }
+import ./promises
 import ./safety
 
 // The streets run in a line from the gate to Fir, with Ash as a dead end off the gate.
@@ -230,6 +231,41 @@ fn moves_only_the_cut_off(plan: Plan) -> Bool {
       it => it.stays.count(one => one.days.has(day)) == if open.has(it.home) { 0 } else { 1 }
     )
   })
+}
+
+// ## Too large for the model
+
+// A plan that's made has to pass the proved checks, and the planner panics if it can't back up a
+// refusal with room.is_short. So every answer here is known to be right.
+test "in a crowded neighborhood of 30 sections, every plan and every refusal passes its check" {
+  set_time_limit(2m)
+  var made = 0, refused = 0
+  for seed in 0..20 {
+    var rng = random.new(seed), joins = ""
+    for i in 1..30 { joins.add("{max(0, i - 1 - rng.below(4))}-{i} ") }
+    for _ in 0..8 { joins.add("{rng.below(30)}-{rng.below(30)} ") }
+    streets = streets_of(joins, List.filled_by(30, i => ("{i}", rng.below(4))))
+    cars = List.filled_by(60, _ => car("{1 + rng.below(29)}", 1 + rng.below(4)))
+    var plan = Plan { today: march(1), streets, works: [], cars }
+    for _ in 0..40 {
+      plan.today += rng.below(5) / 4
+      var tried = copy plan
+      first = plan.today + rng.below(3)
+      dates = Span { first, last: first + rng.below(5) }
+      tried.works.push(Work { section_id: "{1 + rng.below(29)}", days: dates })
+      parked = park(tried) catch _ {
+        refused += 1
+        continue
+      }
+
+      made += 1
+      plan = Plan { ..tried, cars: parked }
+      expect safety.strands_nobody(plan)
+      expect promises.are_kept(plan, tried.cars.map(it => it.stays))
+    }
+  }
+
+  expect made >= 200 and refused >= 200
 }
 
 // ## At full size

@@ -1,0 +1,176 @@
+// What it means that there's a way to park every car, and a check that's proved to pass only if
+// there's none. The planner asks it before giving up, so a slip there can't refuse a fair request.
+import ../../share/closure { closed_on }
+import ../../share/parking
+import ../../share/parking { Space }
+import ../../share/travel
+import ./plan { Plan, PlannedCar }
+import ./promises { can_use, is_cut_off }
+import ./safety
+
+// The car was promised that space for today or tomorrow, and can still use it.
+spec fn is_firm(plan: Plan, car: PlannedCar, space: Space, day: Int) -> Bool {
+  day <= plan.today + 1
+    and parking.space_on(car.stays, day) == space
+    and can_use(plan, car, space, day)
+}
+
+// `spaces` gives each car that's cut off one that it can use. It's nobody else's, and not one that
+// another car was promised for today or tomorrow.
+pub spec fn is_way_to_park(plan: Plan, day: Int, spaces: [Space?]) -> Bool {
+  spaces.size == plan.cars.size and every at, car in plan.cars {
+    if is_cut_off(plan, car, day) {
+      spaces[at] is some(space) and can_use(plan, car, space, day) and every i, other in plan.cars {
+        i == at or (spaces[i] != space and not is_firm(plan, other, space, day))
+      }
+    }
+  }
+}
+
+pub spec fn has_room_on(plan: Plan, day: Int) -> Bool {
+  any spaces: List<Space?> { is_way_to_park(plan, day, spaces) }
+}
+
+pub spec fn has_room(plan: Plan) -> Bool {
+  every day: Int {
+    if day >= plan.today and not closed_on(plan.works, day).is_empty() { has_room_on(plan, day) }
+  }
+}
+
+// So a way to park asks no more than the rule that nobody is stranded does.
+pub proof fn a_safe_plan_has_room(plan: Plan, day: Int) {
+  require safety.is_safe(plan) and day >= plan.today and not closed_on(plan.works, day).is_empty()
+  claim is_way_to_park(plan, day, plan.cars.map(car => parking.space_on(car.stays, day)))
+}
+
+// These are just the sections within the household's walk.
+pub spec fn is_walk_of(plan: Plan, car: PlannedCar, sections: [Text]) -> Bool {
+  every id: Text {
+    sections.has(id) == travel.can_walk(plan.streets, car.home, id, car.walk_limit)
+  }
+}
+
+pub spec fn are_walks(plan: Plan, nearby: [List<Text>]) -> Bool {
+  nearby.size == plan.cars.size and every at, car in plan.cars { is_walk_of(plan, car, nearby[at]) }
+}
+
+// Whether more cars depend on those sections than there are spaces left in them.
+pub fn is_short(plan: Plan, nearby: [List<Text>], day: Int, sections: [Text]) -> Bool {
+  proved require are_walks(plan, nearby)
+  claim if result { not has_room_on(plan, day) }
+
+  open = travel.drivable(plan.streets, closed_on(plan.works, day))
+  firm = firm_spaces(plan, nearby, day, open)
+  stuck = stuck_cars(plan, nearby, day, open, firm, Set.of(sections))
+  free = spaces_left(plan, sections, firm)
+  if stuck.size <= free.size { return false }
+
+  // Any way to park would give each of those cars a different one of those spaces.
+  prove every spaces: List<Space?> { not is_way_to_park(plan, day, spaces) } by {
+    if is_way_to_park(plan, day, spaces) {
+      prove every at in stuck { spaces[at] is some(space) and free.has(space) }
+      pigeonhole(stuck, at => spaces[at] else Space { section_id: "", number: 0 }, free)
+    }
+  }
+
+  true
+}
+
+spec fn is_open_on(plan: Plan, day: Int, open: Map<Text, Int>) -> Bool {
+  every id: Text {
+    open.has(id) == travel.can_drive_to(plan.streets, closed_on(plan.works, day), id)
+  }
+}
+
+spec fn are_firm(plan: Plan, day: Int, firm: [Space?]) -> Bool {
+  firm.size == plan.cars.size and every at, car in plan.cars {
+    every space: Space { (firm[at] == space) == is_firm(plan, car, space, day) }
+  }
+}
+
+fn firm_spaces(plan: Plan, nearby: [List<Text>], day: Int, open: Map<Text, Int>) -> List<Space?> {
+  proved require are_walks(plan, nearby) and is_open_on(plan, day, open)
+  claim are_firm(plan, day, result)
+
+  List.filled_by(plan.cars.size, at => {
+    space = try parking.space_on(plan.cars[at].stays, day)
+    section = try plan.streets.sections.get(space.section_id)
+    is_usable = 1 <= space.number <= section.spare_spaces
+      and open.has(space.section_id)
+      and nearby[at].has(space.section_id)
+    if day <= plan.today + 1 and is_usable { space } else { none }
+  })
+}
+
+// The positions of the cars that still need a space, and can only use one in those sections.
+fn stuck_cars(
+  plan: Plan,
+  nearby: [List<Text>],
+  day: Int,
+  open: Map<Text, Int>,
+  firm: [Space?],
+  sections: Set<Text>,
+) -> List<Int> {
+  proved require are_walks(plan, nearby) and is_open_on(plan, day, open)
+  proved require firm.size == plan.cars.size
+  claim result.all_distinct(at => at)
+  claim every at in result {
+    0 <= at < plan.cars.size
+      and is_cut_off(plan, plan.cars[at], day)
+      and firm[at] is none
+      and every space: Space {
+        if can_use(plan, plan.cars[at], space, day) { sections.has(space.section_id) }
+      }
+  }
+
+  var stuck = List<Int>()
+  for at, car in plan.cars {
+    invariant every earlier in stuck { earlier < at }
+
+    if open.has(car.home) or firm[at] is not none { continue }
+    if nearby[at].all(id => sections.has(id) or not open.has(id)) { stuck.push(at) }
+  }
+
+  stuck
+}
+
+spec fn is_listed(plan: Plan, space: Space) -> Bool {
+  plan.streets.sections.get(space.section_id) is some(section)
+    and 1 <= space.number <= section.spare_spaces
+}
+
+fn spaces_left(plan: Plan, sections: [Text], firm: [Space?]) -> List<Space> {
+  claim every space: Space {
+    if sections.has(space.section_id) and is_listed(plan, space) and not firm.has(space) {
+      result.has(space)
+    }
+  }
+
+  var listed = List<Space>()
+  for at, id in sections {
+    invariant every space: Space {
+      if sections[..at].has(space.section_id) and is_listed(plan, space) { listed.has(space) }
+    }
+
+    listed.append(spaces_in(plan, id))
+  }
+
+  taken = Set.of(firm)
+  listed.filter(space => not taken.has(space))
+}
+
+fn spaces_in(plan: Plan, section_id: Text) -> List<Space> {
+  claim every space: Space {
+    if space.section_id == section_id and is_listed(plan, space) { result.has(space) }
+  }
+
+  section = plan.streets.sections.get(section_id) else return []
+  spaces = List.filled_by(section.spare_spaces, i => Space { section_id, number: i + 1 })
+  prove every space: Space {
+    if space.section_id == section_id and is_listed(plan, space) {
+      spaces[space.number - 1] == space
+    }
+  }
+
+  spaces
+}
