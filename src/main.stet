@@ -15,7 +15,10 @@ import server/saved_state
 import ./access
 import ./guarantees
 import ./notices
+import ./outlook
 import ./people
+import ./privacy
+import ./replanning
 import ./routes
 import ./state { database }
 
@@ -25,6 +28,11 @@ claim never uses private_rows.read_as except [
   access.current_plan,
   access.cars_to_mail,
   access.stays_for_rules,
+]
+
+claim never uses access.current_plan except [
+  replanning.park_or_refuse, replanning.park_or_hold, outlook.preview, outlook.on_day,
+  notices.remind, state.State.rules,
 ]
 
 claim never uses access.stays_for_rules except [state.State.rules]
