@@ -7,7 +7,7 @@ import ./main { play }
 import ./people { invited }
 import ./sections { list_streets }
 
-fn own_cars(client: TestClient) -> OwnCars {
+pub fn own_cars(client: TestClient) -> OwnCars {
   client.send(Server.cars.mine()) else panic("unregistered")
 }
 

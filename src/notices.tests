@@ -1,12 +1,14 @@
 import server/scenarios { Checkpoint, checkpoint, kill, last_as_reply, start, wait }
+import ../share/days { in_march }
 import ./closures { as_seen, close, contractor, move_to }
 import ./households { change_household, resident }
 import ./main { play }
 import ./people { id_of }
 import ./sections { list_streets }
+import ./state { SavedClosure }
 
 // The text of each mail that they've been sent.
-fn mail_to(name: Str, since: Checkpoint) -> List<Text> {
+pub fn mail_to(name: Str, since: Checkpoint) -> List<Text> {
   wait(1m)
   since.outgoing_calls("MAIL {name}@example.com").map(call => call.body.replace("\r\n", "\n"))
 }
@@ -57,6 +59,19 @@ test "a hold is mailed once to whoever requested the closure, and to whoever cha
       expect mailed.contains("Please don't close Elm for Wed, Mar 10 to Sun, Mar 14.")
     }
   })
+}
+
+test "a hold that an earlier release queued still goes to the requester" {
+  var db = State {}
+  held = SavedClosure {
+    section_id: "elm",
+    days: in_march(5, 6),
+    is_confirmed: false,
+    requester_id: "con",
+  }
+
+  db.closures.put("work", held)
+  expect write(db, Clock.now(), "https://app.example", :on_hold("work"))?.user_id == "con"
 }
 
 test "a household is reminded once on each day that it has to move, even after a restart"

@@ -3,15 +3,19 @@ import calls { Seen }
 import random
 import tasks
 import test_tabs { css }
-import server/scenarios { TestClient, becomes_true, wait }
+import time
+import server/scenarios { TestClient, becomes_true, checkpoint, wait }
+import ../share/closure { cut_off_spans }
 import ../share/days { in_march, march }
 import ../share/household { Car }
 import ../share/parking { Space }
 import ../share/travel
-import ./cars { instructions }
+import ./cars { acknowledge_moves, instructions, own_cars }
 import ./closures { Schedule, close, contractor, listed, move_to }
 import ./households { change_household, household_of, resident }
 import ./main { play }
+import ./neighborhood { set_time_zone }
+import ./notices { mail_to }
 import ./people { invited }
 import ./sections { change_section, list_streets, section_id }
 
@@ -160,33 +164,106 @@ test "the board sees the hold that its edit causes, and so do the homes that it'
 
 const section_names: List<Text> = ["Gate", "Elm", "Ash", "Oak", "Fir"]
 
+const home_names: List<Text> = ["Elm", "Oak", "Fir"]
+
+fn settle_residents() -> List<TestClient> {
+  home_names.map(home => resident(home.lower_ascii(), home, 1, 2))
+}
+
 // Everyone does things at random. A step may be refused, but never by `State.rules`, whose 500
 // would mean that a mutation had let something through.
 test "whatever people do, each car that's cut off is shown a space of its own" with scenarios {
   set_time_limit(5m)
   seed = each(0..12)
   play(() => {
-    var rng = random.new(seed), today = 1
-    board = list_streets()
-    residents = ["Elm", "Oak", "Fir"].map(home => resident(home.lower_ascii(), home, 1, 2))
+    var rng = random.new(seed)
+    (board, residents) = (list_streets(), settle_residents())
     for _ in 0..50 {
-      if rng.below(5) == 0 {
-        wait(24h)
-        today += 1
-      }
-
-      act(edit rng, board, residents, today) catch refusal { expect refusal.kind is :invalid }
+      if rng.below(5) == 0 { wait(24h) }
+      act(edit rng, board, board, residents) catch refusal { expect refusal.kind is :invalid }
       check_what_residents_see(residents)
     }
   })
 }
 
-fn act(edit rng: random.Rng, board: TestClient, residents: [TestClient], today: Int) {
+test "so it is while the board changes the joins, the entrance and the time zone" with scenarios {
+  set_time_limit(5m)
+  seed = each(100..106)
+  play(() => {
+    var rng = random.new(seed)
+    (board, residents) = (list_streets(), settle_residents())
+    for _ in 0..50 {
+      if rng.below(4) == 0 { wait(17h) }
+      act(edit rng, board, board, residents) catch refusal { expect refusal.kind is :invalid }
+      rearrange(edit rng, board) catch refusal { expect refusal.kind is :invalid }
+      check_what_residents_see(residents)
+    }
+  })
+}
+
+fn rearrange(edit rng: random.Rng, board: TestClient) {
+  (section, id) = (section_names[rng.below(5)], section_id(board, section_names[rng.below(5)]))
+  match rng.below(6) {
+    0 => change_section(board, section, it => it.joins.push(id))
+    1 => change_section(board, section, it => it.joins.retain(other => other != id))
+    2 => board.send(Server.sections.make_entrance(id))
+
+    // These are 25 hours apart, so the date goes back as well as forward.
+    3 => set_time_zone(board, ["Pacific/Kiritimati", "Pacific/Pago_Pago"][rng.below(2)])
+    else => {}
+  }
+}
+
+// Each step is taken in the morning, so that no reminder is among its mail.
+test "whatever people do, just those whose moves change or whose closure is held are told"
+    with scenarios {
+  set_time_limit(5m)
+  seed = each(200..206)
+  play(() => {
+    var rng = random.new(seed), requesters = Set<(Text, Text)>()
+    (board, con, residents) = (list_streets(), contractor(), settle_residents())
+    for step in 0..40 {
+      if step == 0 or rng.below(5) == 0 { wait_until_next_morning() }
+      (name, manager) = if rng.below(2) == 0 { ("con", copy con) } else { ("admin", copy board) }
+      (since, cars_before) = (checkpoint(), residents.map(client => own_cars(client).cars))
+      before = con.send(Server.closures.schedule()).closures
+      act(edit rng, board, manager, residents) catch refusal { expect refusal.kind is :invalid }
+
+      changed = con.send(Server.closures.schedule()).closures.filter(it => not before.has(it))
+      for asker in ["con", "admin"] {
+        held = changed.count(it => not it.is_confirmed and requesters.has((copy it.id, asker)))
+        expect mail_to(asker, since).size == held
+      }
+
+      for it in changed {
+        if it.is_confirmed { requesters.add((copy it.id, name)) }
+      }
+
+      for at, client in residents {
+        own = own_cars(client)
+        has_changed = own.cars.any(car => {
+          car.stays != (cars_before[at].first_where(it => it.id == car.id)?.stays else [])
+        })
+
+        expect own.has_news == has_changed
+        expect mail_to(home_names[at].lower_ascii(), since).size == Int(has_changed)
+        acknowledge_moves(client)
+      }
+    }
+  })
+}
+
+fn wait_until_next_morning() {
+  wait(time.date(Clock.now()).start_of_day() + 25h - Clock.now())
+}
+
+// The manager is whoever asks for closures.
+fn act(edit rng: random.Rng, board: TestClient, manager: TestClient, residents: [TestClient]) {
+  schedule = board.send(Server.closures.schedule())
   (section, amount) = (section_names[rng.below(5)], rng.below(4))
-  (first, id) = (today + rng.below(5), section_id(board, section))
+  (first, id) = (schedule.today - march(0) + rng.below(5), section_id(board, section))
   someone = residents[rng.below(residents.size)]
-  closures = board.send(Server.closures.schedule()).closures
-  chosen = closures.get(rng.below(closures.size + 1))
+  chosen = schedule.closures.get(rng.below(schedule.closures.size + 1))
   match (rng.below(9), chosen) {
     (0, _) => change_household(someone, it => { it.walk_limit = amount })
     (1, _) => change_household(someone, it => { it.section_id = id })
@@ -194,13 +271,13 @@ fn act(edit rng: random.Rng, board: TestClient, residents: [TestClient], today: 
       it.cars = List.filled_by(amount, i => Car { id: i, name: "Car" })
     })
     (3, _) => change_section(board, section, it => { it.spare_spaces = amount + 1 })
-    (4, some(closure)) => board.send(Server.closures.cancel(Seen.of(closure)))
-    (5, some(closure)) => move_to(board, closure.id, first, first + amount)
+    (4, some(closure)) => manager.send(Server.closures.cancel(Seen.of(closure)))
+    (5, some(closure)) => move_to(manager, closure.id, first, first + amount)
     (6, some(closure)) => {
       start = closure.days.first - march(0)
-      move_to(board, closure.id, start, start + 2 * amount)
+      move_to(manager, closure.id, start, start + 2 * amount)
     }
-    else => _ = close(board, section, first, first + amount)
+    else => _ = close(manager, section, first, first + amount)
   }
 }
 
@@ -208,11 +285,13 @@ fn act(edit rng: random.Rng, board: TestClient, residents: [TestClient], today: 
 fn check_what_residents_see(residents: [TestClient]) {
   Schedule { today, streets, closures } = residents[0].send(Server.closures.schedule())
   everyone = residents.filter_map(client => client.send(Server.cars.mine()))
+  cut_off = everyone.map(own => cut_off_spans(streets, closures, own.household.section_id, today))
   for day in today..today + 12 {
     active = closures.filter(it => it.is_confirmed and it.days.has(day))
     open = travel.drivable(streets, active.map(it => it.section_id))
     var taken = Set<Space>()
-    for own in everyone {
+    for at, own in everyone {
+      expect cut_off[at].any(span => span.has(day)) == not open.has(own.household.section_id)
       walks = travel.walks_from(streets, own.household.section_id)
       for car in own.cars {
         stays = car.stays.filter(stay => stay.days.has(day))
