@@ -1,5 +1,4 @@
 // The longer tests that `State.rules` and `State.invariants` make of each change.
-import ../share/closure { notice_days }
 import ../share/days { Day }
 import ../share/parking
 import ../share/parking { Stay }
@@ -71,11 +70,12 @@ fn covers_changes(news_until: Day?, earlier: [Stay], later: [Stay], today: Day) 
   parking.from_day(earlier, first_quiet_day) == parking.from_day(later, first_quiet_day)
 }
 
-// A closure that's already confirmed for that section and first day needs no more notice.
+// A closure that's already confirmed for that section and first day needs no more notice. This
+// doesn't use `notice_days`, or a slip there would change the rule along with the code.
 pub fn gives_notice(previous: SavedClosure?, next: SavedClosure?, today: Day) -> Bool {
   closure = next else return true
   not closure.is_confirmed
-    or closure.days.first >= today + notice_days
+    or closure.days.first > today + 1
     or begins_alike(previous, next)
 }
 
