@@ -8,6 +8,7 @@
 4. **Can people walk through a closed section?** We assume that the sidewalks stay open. Otherwise nobody beyond the work could get to their car.
 5. **May the board see households?** The brief only limits residents. The board can read them, so that it knows whose door to knock on. The contractor gets only counts.
 6. **Which closure gives way if it takes tomorrow's space to keep the first?** Putting a later closure on hold would free its spaces, but cars may be in them already. So the spaces are kept, and the closure that needs one goes on hold even if it was requested first. If it has begun, the change is refused.
+7. **Should the contractor always be mailed?** A hold goes only to those who requested the closure or changed its days, and not to a disabled account. Nobody is mailed when the board cancels or moves the contractor's closure. In those cases the crew only learns of it from the schedule.
 
 ## Rules that always hold
 
@@ -30,6 +31,7 @@ Who may do what:
 - Only the board changes the streets, and only the contractor or the board confirms a closure.
 - With nothing closed, every section can be driven to from the entrance.
 - A closure that has begun is never canceled or put on hold.
+- A hold is mailed to whoever requested the closure, and to everyone who has changed its days or asked for it again.
 
 ## Other rules that people will notice
 

@@ -10,27 +10,44 @@ Sign in with that address, which is on the board, and list the streets. Others c
 
 ## How sure we are
 
-**Checked on every change, by a check that's proved.** Nothing is saved unless, on every day of every confirmed closure from today on, each car can be driven to where it's parked, no two cars have the same space, and each space is a listed one within its household's walk. The check is proved to say exactly that, and to leave no car on a section that's being worked on. The searches of the streets that it uses are proved too. Gathering the saved cars and closures for it, and working out today's date, are only tested.
+Every proof takes Stet's store and sign-in on trust, and takes today's date as given. Working that out from the time zone is only tested.
 
-**Proved for every mutation.**
+**Checked on every change, by checks that are proved.** The planner only proposes, and nothing is saved unless all of this holds from today on.
+- Nobody is stranded. On each day of a closure, each car can be driven to where it's parked, no two have the same space, and each space is a listed one within its household's walk. A car has one stay at a time, and only while its home is cut off.
+- A car keeps its space for today or tomorrow while it can still use it. If it can stay home after all, that change doesn't give the space to another car.
+- If a car's place changes, that's news to its household through the last day that changed.
+
+The checks are proved to be given every registered car, confirmed closure and listed section, and no others. A change that leaves alone the tables that a check reads skips it, and noticing that is only tested.
+
+**Proved, from those checks to the moves.** A household is sent each of its own cars with that car's stays. If it follows the moves that are listed for them, each car is where the check had it on every day. So it's never where the crew is working, and never in another car's space. This stops at the list of moves. Putting them into words, and on the page or in the mail, is only tested.
+
+**Checked on every refusal, by a check that's proved.** The planner can only give up after counting more cars than spaces among some sections, which is proved to leave no way to park them without taking away a space for today or tomorrow. So a request with fair dates is refused, or a closure put on hold, only if there's no way. If the planner gave up too soon, or proposed something unsafe, the call would fail with a 500 and save nothing. That it does neither is only tested: against a model that tries every way, on 800 small neighborhoods, 300 of them with work under way, and against the checks on larger ones.
+
+**Proved for every mutation and job.**
 - Only the board changes the streets and the settings.
-- A household is only ever registered or edited by its own account, and only removed by the board.
+- A household is only ever registered or edited by its own account, and only removed by the board. While it's registered, nobody else can mark its moves as seen.
 - Anyone but the contractor and the board can do nothing to a closure but cause it to go on hold.
+- A closure is confirmed with a full day's notice, and one that's under way is never canceled or put on hold.
+- A closure remembers everyone who requested it or changed its days.
+- A car's stays are saved under its own household, and no user can mark the day's reminders as sent.
 
-**Proved about reading.** The functions that give a user a household's details or its moves give them only to that household and the board. The compiler checks that the only other ways into those rows are planning, which gets no addresses or cars' names, and the mail. Which section a household is on is also in an index, from which homes are counted.
+**Proved about replanning.** When it puts a closure on hold, it queues a mail to each of those who asked for it. When it changes a car's stays, it queues one to that household. Writing and sending them is only tested.
 
-**Checked on every change, and tested.** A closure has a full day's notice, one that has begun isn't canceled or put on hold, and every section leads to the entrance.
+**Proved about reading.** No other household's details, stays or news make any difference to the six queries that a resident uses, or to their refusals. src/privacy.stet lists those, and a new one has to be added there. The functions that give a user a household's details or its moves give them only to that household and the board. The compiler checks that the only other ways into those rows are the mail, and planning, previews and the rules, which get no addresses or cars' names. Which section a household is on is also in an index, from which homes are counted.
+
+**Checked on every change, and tested.** Joins go both ways, every section leads to the entrance, every home and closure is on a listed section, and a section has one confirmed closure at a time. Only the board sets someone else's name.
 
 **Only tested.**
-- A closure is refused for parking only if there's no way to park, and just the cars that are cut off have to move. The planner is compared with a model that tries every way, on 500 small neighborhoods.
-- Of two requests at once that don't fit together, one is confirmed. Which closures go on hold.
-- No reply or mail gives one household's details to another, or an address or a car's name to the contractor. Counts, space numbers and holds do say a little: on a section with one home, the contractor can work out its cars and its walk, and a resident who is given space 3 can guess that others have 1 and 2.
-- Everything on the page, and the mail.
+- Of two requests at once that don't fit together, one is confirmed. Which closures go on hold, and that a car gets the nearest space.
+- A fair change to a closure's days is accepted, and dates too far off, or a household with too many cars or the same car twice, are refused.
+- No mail or mutation gives one household's details to another, and nothing gives an address or a car's name to the contractor. Counts, space numbers and holds do say a little: on a section with one home, the contractor can work out its cars and its walk, and a resident who is given space 3 can guess that others have 1 and 2.
+- Previews, reminders, and everything on the page.
 
 ## Finding your way
 
-- src/planning/ has the planner, and the check in safety.stet. share/travel.stet says what can be reached.
+- src/planning/ has the planner, and its checks in safety.stet, promises.stet and room.stet. share/travel.stet says what can be reached.
 - src/state.stet has the data and its rules, and src/access.stet says who may see and do what. src/replanning.stet is where each change ends.
+- src/guarantees.stet and src/privacy.stet have only proofs.
 - site/src/ has the screens, starting from app.stet.
 
 The page uses Stet's look, tables, dialogs, menus, toasts, comboboxes and zoomable frame. The timeline is drawn by hand, since it's a chart of bars across days, which extra/data_table doesn't draw. One section is chosen with a plain select and not a combobox, since the list is usually short and the map can be clicked too. Run `stet accept` after changing a saved type.
