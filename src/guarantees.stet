@@ -42,6 +42,8 @@ pub proof fn moves_strand_nobody(db: State, plan: Plan, told: Told, closure_id: 
   is_planned(db, plan, told, day)
   prove plan.works.has(Work { section_id: closure.section_id, days: closure.days })
   prove closed_on(plan.works, day).has(closure.section_id)
+  prove safety.is_safe_on(plan, day)
+  prove travel.can_drive_to(plan.streets, closed_on(plan.works, day), section_id)
 }
 
 // No two cars are ever told to be in the same space, whether or not anything is closed that day.

@@ -74,9 +74,7 @@ fn covers_changes(news_until: Day?, earlier: [Stay], later: [Stay], today: Day) 
 // doesn't use `notice_days`, or a slip there would change the rule along with the code.
 pub fn gives_notice(previous: SavedClosure?, next: SavedClosure?, today: Day) -> Bool {
   closure = next else return true
-  not closure.is_confirmed
-    or closure.days.first > today + 1
-    or begins_alike(previous, next)
+  not closure.is_confirmed or closure.days.first > today + 1 or begins_alike(previous, next)
 }
 
 fn begins_alike(previous: SavedClosure?, next: SavedClosure?) -> Bool {

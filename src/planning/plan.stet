@@ -18,6 +18,7 @@ pub data Plan { today: Day, streets: Streets, works: List<Work>, cars: List<Plan
 
 // The last day on which anything is closed, or today if that's later.
 pub fn Plan.last_day(self) -> Day {
+  claim result >= @today
   claim every work in @works { work.days.last <= result }
 
   var last = @today

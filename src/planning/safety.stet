@@ -43,7 +43,7 @@ spec fn shares_no_space(cars: [PlannedCar], day: Int) -> Bool {
 }
 
 // All of a day's closures are taken together. With nothing closed, every car is at home.
-spec fn is_safe_on(plan: Plan, day: Int) -> Bool {
+pub spec fn is_safe_on(plan: Plan, day: Int) -> Bool {
   closed = closed_on(plan.works, day)
   if closed.is_empty() {
     return every car in plan.cars { parking.space_on(car.stays, day) is none }
@@ -66,11 +66,7 @@ pub fn strands_nobody(plan: Plan) -> Bool {
 
   if not plan.cars.all(car => check_order(car.stays) and check_spaces(plan, car)) { return false }
   last_day = plan.last_day()
-  for day in plan.today..=last_day {
-    if not check_day(plan, day) { return false }
-  }
-
-  check_days_after(plan, last_day)
+  check_days_through(plan, last_day) and check_days_after(plan, last_day)
 }
 
 // This is why a plan that hasn't changed needn't be checked again.
@@ -110,6 +106,16 @@ fn check_spaces(plan: Plan, car: PlannedCar) -> Bool {
     is_near = walks.get(section_id) is some(steps) and steps <= car.walk_limit
     stay.days.last < plan.today or (is_listed and is_near)
   })
+}
+
+fn check_days_through(plan: Plan, last_day: Day) -> Bool {
+  claim result == every day in plan.today..=last_day { is_safe_on(plan, day) }
+
+  for day in plan.today..=last_day {
+    if not check_day(plan, day) { return false }
+  }
+
+  true
 }
 
 // Once nothing is closed any more, no stay may be left.
