@@ -17,7 +17,7 @@ Every proof takes Stet's store and sign-in on trust, and takes today's date as g
 - A car keeps its space for today or tomorrow while it can still use it. If it can stay home after all, that change doesn't give the space to another car.
 - If a car's place changes, that's news to its household through the last day that changed.
 
-The checks are proved to be given every registered car, confirmed closure and listed section, and no others. A change that leaves alone the tables that a check reads skips it, and noticing that is only tested.
+The plan that they read is proved to have every registered car, confirmed closure and listed section, and no others. The few lines of src/rules.stet that hand it to them, or skip them if a change has left their tables alone, are only tested.
 
 **Proved, from those checks to the moves.** A household is sent each of its own cars with that car's stays. If it follows the moves that are listed for them, each car is where the check had it on every day. So it's never where the crew is working, and never in another car's space. This stops at the list of moves. Putting them into words, and on the page or in the mail, is only tested.
 
