@@ -32,6 +32,17 @@ test "a household is mailed its own moves once for each change, and nobody else 
   })
 }
 
+test "the mail says by when a car has to leave a space that's paved the next morning"
+    with scenarios {
+  play(() => {
+    (_, con) = (list_streets(), contractor())
+    (_, _, since) = (resident("ann", "Fir", 1, 2), close(con, "Elm", 13, 14), checkpoint())
+    _ = close(con, "Oak", 10, 12)
+    mailed = mail_to("ann", since).last() else panic("there's a mail")
+    expect mailed.contains("Park on Elm") and mailed.contains("7 am on Sat, Mar 13")
+  })
+}
+
 test "whoever requested a closure is mailed if it goes on hold" with scenarios {
   play(() => {
     (_, con) = (list_streets(), contractor())
