@@ -1,5 +1,7 @@
 import server/scenarios { Checkpoint, checkpoint, kill, last_as_reply, start, wait }
-import ../share/days { in_march }
+import ../share/days
+import ../share/days { in_march, march, Span }
+import ../share/parking { Space, Stay }
 import ./closures { as_seen, close, contractor, move_to }
 import ./households { change_household, resident }
 import ./main { play }
@@ -104,4 +106,49 @@ test "a household is reminded once on each day that it has to move, even after a
 
     expect mail_to("bo", since).is_empty()
   })
+}
+
+// ## As a resident reads it
+
+// A car's space on each day from March 1, or 0 for a day at home.
+type Place = Int where 0 <= it <= 2
+type Places = List<Place> where it.size <= 8
+
+test "whoever does just what the mail says, however early or late, is in the right place each day" (
+  places: Places,
+) {
+  var stays = List<Stay>()
+  for at, number in places {
+    if number == 0 { continue }
+    is_longer = at > 0 and places[at - 1] == number
+    first = if is_longer { stays.remove(stays.size - 1).days.first } else { march(at + 1) }
+    space = Space { section_id: "elm", number }
+    stays.push(Stay { space, days: Span { first, last: march(at + 1) } })
+  }
+
+  mailed = describe(State {}, CarStays { id: 0, name: "Van", stays }, march(1))
+  for day in 1..=10 {
+    expected = if places.get(day - 1) is some(n) and n > 0 { "space {n}" } else { "home" }
+    expect places_allowed(mailed, day).all(place => place.ends_with(expected))
+  }
+}
+
+// Where the car could be at noon on that day of March. A move may be made at once, unless its line
+// says from when, and may be put off, unless its line says by when.
+fn places_allowed(mailed: Str, day: Int) -> List<Text> {
+  var allowed: List<Text> = ["home"]
+  for line in mailed.lines()[1..] {
+    is_due = line.lower_ascii().contains("today")
+      or day_in(line, "7 am") is some(deadline) and deadline <= day
+    if is_due { allowed.clear() }
+    if (day_in(line, "6 pm") else 0) < day { allowed.push(line) }
+  }
+
+  allowed
+}
+
+fn day_in(line: Str, hour: Str) -> Int? {
+  List
+    .filled_by(10, i => i + 1)
+    .last_where(day => line.contains("{hour} on {days.text(march(day))}"))
 }
