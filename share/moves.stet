@@ -7,23 +7,17 @@ import ./streets { Streets }
 
 pub data CarStays { key id: Int, name: Text, stays: List<Stay> }
 
-// A car has to be in its space by the morning of `day`. One that goes home leaves on the evening of
-// `day`.
+// A move is made in the night before `day`. One that has no space goes home.
 pub data Move { day: Day, to: Space? }
-
-// The first day that the car spends where the move takes it.
-spec fn arrival(move: Move) -> Int {
-  if move.to is none { move.day + 1 } else { move.day }
-}
 
 // Where the car is on that day if it starts at home, and its household makes each move in turn.
 pub spec fn followed_to(moves: [Move], day: Int) -> Space? {
   latest = moves.last() else return none
-  if arrival(latest) <= day { latest.to } else { followed_to(moves[..moves.size - 1], day) }
+  if latest.day <= day { latest.to } else { followed_to(moves[..moves.size - 1], day) }
 }
 
 pub spec fn are_in_turn(moves: [Move]) -> Bool {
-  every i in 1..moves.size { arrival(moves[i - 1]) < arrival(moves[i]) }
+  every i in 1..moves.size { moves[i - 1].day < moves[i].day }
 }
 
 // The moves that are still to come, after the space that the car is in today, if any.
@@ -49,21 +43,22 @@ pub fn moves_for(stays: [Stay], today: Day) -> List<Move> {
     }
 
     invariant if parking.are_in_order(stays) and at < coming.size and moves.last() is some(latest) {
-      arrival(latest) < coming[at].days.first
+      latest.day < coming[at].days.first
     }
 
     moves.push(Move { day: stay.days.first, to: stay.space })
     if parking.space_on(coming, stay.days.last + 1) is none {
-      moves.push(Move { day: stay.days.last, to: none })
+      moves.push(Move { day: stay.days.last + 1, to: none })
     }
   }
 
   moves
 }
 
+// Any earlier or later, the space may be another car's, or the crew may be working there.
 pub fn Move.when(self, today: Day) -> Text {
-  if @to is none { return "After 6 pm on {days.text(@day)}" }
-  if @day == today { "Today" } else { "By 7 am on {days.text(@day)}" }
+  if @day == today { return "From 7 am today" }
+  "Between 6 pm on {days.text(@day - 1)} and 7 am on {days.text(@day)}"
 }
 
 pub fn Move.what(self, streets: Streets) -> Text {

@@ -32,11 +32,16 @@ test "a household beyond the work is shown each move, and where that is" with sc
     tab = ann.open_tab("/cars")
     expect tab.texts(css(".lead strong")) == ["Wed, Mar 10 to Sun, Mar 14; Sat, Mar 20"]
     expect steps(tab) == [
-      "By 7 am on Wed, Mar 10", "Park on Elm, in space 1",
-      "By 7 am on Fri, Mar 12", "Park on Ash, in space 1",
-      "After 6 pm on Sun, Mar 14", "Drive home",
-      "By 7 am on Sat, Mar 20", "Park on Oak, in space 1",
-      "After 6 pm on Sat, Mar 20", "Drive home",
+      "Between 6 pm on Tue, Mar 9 and 7 am on Wed, Mar 10",
+      "Park on Elm, in space 1",
+      "Between 6 pm on Thu, Mar 11 and 7 am on Fri, Mar 12",
+      "Park on Ash, in space 1",
+      "Between 6 pm on Sun, Mar 14 and 7 am on Mon, Mar 15",
+      "Drive home",
+      "Between 6 pm on Fri, Mar 19 and 7 am on Sat, Mar 20",
+      "Park on Oak, in space 1",
+      "Between 6 pm on Sat, Mar 20 and 7 am on Sun, Mar 21",
+      "Drive home",
     ]
     expect tab.texts(css(".moves small"))[0].ends_with("It's a walk of 2 sections.")
     expect tab.texts(css(".closed .name")) == ["Oak"]
@@ -96,8 +101,10 @@ test "moves outlast a restart, follow the days, and go when the closure or the c
     kill()
     start([])
     wait(72h)
-    expect instructions(ann)
-      == ["Today: Park on Elm, in space 2", "After 6 pm on Fri, Mar 5: Drive home"]
+    expect instructions(ann) == [
+      "From 7 am today: Park on Elm, in space 2",
+      "Between 6 pm on Fri, Mar 5 and 7 am on Sat, Mar 6: Drive home",
+    ]
     wait(48h)
     expect instructions(ann).is_empty()
   })
@@ -118,7 +125,7 @@ test "the schedule tells a resident their next move, or that it's off" with scen
     closures = [close(con, "Fir", 20, 20), close(con, "Oak", 10, 12)]
     tab = ann.open_tab("/")
     expect tab.texts(css(".reminders p"))
-      == ["ann 1: Park on Elm, in space 1. By 7 am on Wed, Mar 10."]
+      == ["ann 1: Park on Elm, in space 1. Between 6 pm on Tue, Mar 9 and 7 am on Wed, Mar 10."]
     for id in closures { con.send(Server.closures.cancel(as_seen(con, id))) }
     expect becomes_true(15s, () => tab.is_visible("Your cars no longer have to move."))
   })

@@ -23,7 +23,7 @@ test "a household is mailed its own moves once for each change, and nobody else 
     oak = close(con, "Oak", 10, 12)
     [first] = mail_to("ann", since) else panic("there's one mail")
     expect first.contains(
-      "ann 2\n- By 7 am on Wed, Mar 10: Park on Elm, in space 2\n- After 6 pm on Fri, Mar 12: Drive home"
+      "ann 2\n- Between 6 pm on Tue, Mar 9 and 7 am on Wed, Mar 10: Park on Elm, in space 2\n- Between 6 pm on Fri, Mar 12 and 7 am on Sat, Mar 13: Drive home"
     )
     expect first.contains("https://app.example/cars")
 

@@ -96,7 +96,9 @@ test "a closure isn't put on hold to give another car a space that was promised 
     (_, con) = (list_streets(), contractor())
     (ann, _, _) = (resident("ann", "Ash", 2, 1), close(con, "Fir", 3, 4), close(con, "Ash", 3, 4))
     promised = instructions(ann)
-    expect promised.has("By 7 am on Wed, Mar 3: Park on Oak, in space 1")
+    expect promised.has(
+      "Between 6 pm on Tue, Mar 2 and 7 am on Wed, Mar 3: Park on Oak, in space 1"
+    )
 
     // Bo can only use the space on Oak. By 8 pm on the 2nd, Ann's car is in it.
     is_the_evening_before = each(true, false)

@@ -142,7 +142,7 @@ view CarCard(car: CarStays, home: Text, schedule: Schedule, shown_day: Day, on.s
         <li class.home={move.to is none}>
           <span class="when">{move.when(schedule.today)}</span>
           <strong>{move.what(schedule.streets)}</strong>
-          <small class="muted">{advice(move, @walks, schedule.today)}</small>
+          <small class="muted">{advice(move, @walks)}</small>
           if move.to is not none and move.day != shown_day {
             <button
               class="link small no-print"
@@ -158,8 +158,7 @@ view CarCard(car: CarStays, home: Text, schedule: Schedule, shown_day: Day, on.s
   </div>
 }
 
-fn advice(move: Move, walks: Map<Text, Int>, today: Day) -> Text {
+fn advice(move: Move, walks: Map<Text, Int>) -> Text {
   space = move.to else return "Someone else may need the space by morning."
-  walk = "It's a walk of {(walks.get(space.section_id) else 0).with_noun("section", "sections")}."
-  if move.day == today { walk } else { "Move it the evening before, after 6 pm. {walk}" }
+  "It's a walk of {(walks.get(space.section_id) else 0).with_noun("section", "sections")}."
 }
