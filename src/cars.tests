@@ -130,3 +130,13 @@ test "the schedule tells a resident their next move, or that it's off" with scen
     expect becomes_true(15s, () => tab.is_visible("Your cars no longer have to move."))
   })
 }
+
+test "on the evening that its space is about to be paved, the schedule says where the car goes"
+    with scenarios, test_tabs {
+  play(() => {
+    (_, con) = (list_streets(), contractor())
+    (ann, _, _) = (resident("ann", "Fir", 1, 2), close(con, "Oak", 3, 6), close(con, "Elm", 4, 5))
+    wait(58h)
+    expect ann.open_tab("/").has_text(css(".reminders"), "Park on Ash")
+  })
+}
