@@ -1,5 +1,7 @@
 import test_tabs { BrowserTab, css }
 import server/scenarios { TestClient, becomes_true, kill, start, wait }
+import ../share/days
+import ../share/days { march }
 import ../share/moves { moves_for }
 import ./closures { as_seen, close, contractor, move_to }
 import ./households { change_household, resident }
@@ -138,5 +140,26 @@ test "on the evening that its space is about to be paved, the schedule says wher
     (ann, _, _) = (resident("ann", "Fir", 1, 2), close(con, "Oak", 3, 6), close(con, "Elm", 4, 5))
     wait(58h)
     expect ann.open_tab("/").has_text(css(".reminders"), "Park on Ash")
+  })
+}
+
+test "on every day, the schedule has the next change of place, with its deadline"
+    with scenarios, test_tabs {
+  set_time_limit(2m)
+  play(() => {
+    (_, con) = (list_streets(), contractor())
+    ann = resident("ann", "Fir", 1, 2)
+    _ = (close(con, "Oak", 3, 6), close(con, "Elm", 5, 5), close(con, "Fir", 8, 8))
+    places = ["home", "home", "Elm", "Elm", "Ash", "Ash", "home", "Oak", "home"]
+    for at in 0..places.size - 1 {
+      next = at + (places[at..].find_where(place => place != places[at]) else panic("it goes home"))
+      tab = ann.open_tab("/")
+      expect tab.texts(css(".reminders .line")).any(line => {
+        line.contains(places[next]) and line.contains("7 am on {days.text(march(next + 1))}")
+      })
+
+      tab.close()
+      wait(24h)
+    }
   })
 }
