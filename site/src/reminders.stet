@@ -1,5 +1,6 @@
 // What needs someone's attention, at the top of the schedule.
-import ../../share/moves { moves_for }
+import ../../share/days { Day }
+import ../../share/moves { Move, moves_for }
 import ../../src/cars { OwnCars }
 import ../../src/closures { Schedule }
 import ../../src/neighborhood
@@ -50,14 +51,21 @@ pub view NextMoves(own: OwnCars?, schedule: Schedule) {
   } else if not @moving.is_empty() {
     <Reminder tone="warning" to="/cars" link="See all your moves">
       for car in @moving {
-        move = moves_for(car.stays, schedule.today).first() else continue
-        <span class="line">
-          <strong>"{car.name}: {move.what(schedule.streets)}."</strong>
-          " {move.when(schedule.today)}."
-        </span>
+        for move in through_next(moves_for(car.stays, schedule.today), schedule.today) key move.day {
+          <span class="line">
+            <strong>"{car.name}: {move.what(schedule.streets)}."</strong>
+            " {move.when(schedule.today)}."
+          </span>
+        }
       }
     </Reminder>
   } else if own?.has_news == true {
     <Reminder to="/cars" link="See your cars">"Your cars no longer have to move."</Reminder>
   }
+}
+
+// Today's place may be news, but it isn't the next move.
+fn through_next(moves: [Move], today: Day) -> List<Move> {
+  next_day = moves.first_where(move => move.day > today)?.day else today
+  moves.filter(move => move.day <= next_day)
 }
