@@ -1,13 +1,14 @@
 import test_tabs { BrowserTab, css }
-import server/scenarios { TestClient, becomes_true, kill, start, wait }
+import server/scenarios { TestClient, becomes_true, checkpoint, kill, start, wait }
 import ../share/days
 import ../share/days { march }
 import ../share/moves { moves_for }
 import ./closures { as_seen, close, contractor, move_to }
 import ./households { change_household, resident }
 import ./main { play }
+import ./notices { mail_to }
 import ./people { invited }
-import ./sections { list_streets }
+import ./sections { change_section, list_streets, section_id }
 
 pub fn own_cars(client: TestClient) -> OwnCars {
   client.send(Server.cars.mine()) else panic("unregistered")
@@ -161,5 +162,29 @@ test "on every day, the schedule has the next change of place, with its deadline
       tab.close()
       wait(24h)
     }
+  })
+}
+
+test "a car that's already out is called home when its stay is called off"
+    with scenarios, test_tabs {
+  play(() => {
+    (board, con) = (list_streets(), contractor())
+    (ann, oak, _) = (resident("ann", "Fir", 1, 2), close(con, "Oak", 3, 3), close(con, "Elm", 4, 5))
+    if each(false, true) { _ = close(con, "Fir", 20, 20) }
+
+    // By 8 pm on the 2nd, the car is on Elm, which closes on the 4th.
+    wait(35h)
+    since = checkpoint()
+    if each(false, true) {
+      con.send(Server.closures.cancel(as_seen(con, oak)))
+    } else {
+      wait(16h)
+      change_section(board, "Fir", fir => fir.joins.push(section_id(board, "Ash")))
+    }
+
+    mailed = mail_to("ann", since).last() else panic("there's a mail")
+    expect mailed.contains("ann 1\n- From 7 am today: Park at home")
+    expect steps(ann.open_tab("/cars"))[..2] == ["From 7 am today", "Park at home"]
+    expect ann.open_tab("/").has_text(css(".reminders"), "home")
   })
 }
