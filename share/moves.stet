@@ -10,10 +10,11 @@ pub data CarStays { key id: Int, name: Text, stays: List<Stay> }
 // A move is made in the night before `day`. One that has no space goes home.
 pub data Move { day: Day, to: Space? }
 
-// Where the car is on that day if it starts at home, and its household makes each move in turn.
-pub spec fn followed_to(moves: [Move], day: Int) -> Space? {
-  latest = moves.last() else return none
-  if latest.day <= day { latest.to } else { followed_to(moves[..moves.size - 1], day) }
+// Where the car is on that day if its household makes each move in turn. It can start anywhere,
+// since it may have been moved for a stay that has been called off.
+pub spec fn followed_to(start: Space?, moves: [Move], day: Int) -> Space? {
+  latest = moves.last() else return start
+  if latest.day <= day { latest.to } else { followed_to(start, moves[..moves.size - 1], day) }
 }
 
 pub spec fn are_in_turn(moves: [Move]) -> Bool {
@@ -23,8 +24,12 @@ pub spec fn are_in_turn(moves: [Move]) -> Bool {
 // The moves that are still to come, after the space that the car is in today, if any.
 pub fn moves_for(stays: [Stay], today: Day) -> List<Move> {
   claim if parking.are_in_order(stays) {
-    are_in_turn(result) and every day: Int {
-      if day >= today { followed_to(result, day) == parking.space_on(stays, day) }
+    are_in_turn(result) and every start: Space? {
+      every day: Int {
+        if day >= today {
+          followed_to(start, result, day) == parking.space_on(stays, day)
+        }
+      }
     }
   }
 
@@ -35,9 +40,11 @@ pub fn moves_for(stays: [Stay], today: Day) -> List<Move> {
   for at, stay in coming {
     // The moves so far are right until the next stay begins.
     invariant if parking.are_in_order(stays) {
-      are_in_turn(moves) and every day: Int {
-        if at == coming.size or day < coming[at].days.first {
-          followed_to(moves, day) == parking.space_on(coming, day)
+      are_in_turn(moves) and every start: Space? {
+        every day: Int {
+          if day >= today and (at == coming.size or day < coming[at].days.first) {
+            followed_to(start, moves, day) == parking.space_on(coming, day)
+          }
         }
       }
     }

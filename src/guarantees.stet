@@ -3,6 +3,7 @@
 import ../share/closure { closed_on, Work }
 import ../share/moves { CarStays, followed_to, Move, moves_for }
 import ../share/parking
+import ../share/parking { Space }
 import ../share/travel
 import ./access
 import ./planning/plan { Plan }
@@ -10,7 +11,14 @@ import ./planning/safety
 import ./state { State }
 
 // The cars that a household is sent, one of them, and the moves that are listed for that one.
-pub data Told { household_id: Text, cars: List<CarStays>, car: CarStays, moves: List<Move> }
+// `start` is wherever it happens to be parked as they're told.
+pub data Told {
+  household_id: Text,
+  cars: List<CarStays>,
+  car: CarStays,
+  start: Space?,
+  moves: List<Move>,
+}
 
 // The plan is the saved one, it has passed the check, and the car is one that `access` gives.
 spec fn comes_from(told: Told, plan: Plan, db: State) -> Bool {
@@ -29,7 +37,7 @@ pub proof fn moves_strand_nobody(db: State, plan: Plan, told: Told, closure_id: 
 
   spec home = access.saved_household(db, told.household_id) else never
   spec closure = db.closures.row(closure_id) else never
-  spec place = followed_to(told.moves, day)
+  spec place = followed_to(told.start, told.moves, day)
   spec section_id = place?.section_id else home.section_id
   claim section_id != closure.section_id
   claim travel.can_drive_to(plan.streets, closed_on(plan.works, day), section_id)
@@ -53,8 +61,8 @@ pub proof fn moves_never_meet(db: State, plan: Plan, one: Told, other: Told, day
   require other.moves == moves_for(other.car.stays, plan.today)
   require one.household_id != other.household_id or one.car.id != other.car.id
 
-  claim followed_to(one.moves, day) is none
-    or followed_to(one.moves, day) != followed_to(other.moves, day)
+  claim followed_to(one.start, one.moves, day) is none
+    or followed_to(one.start, one.moves, day) != followed_to(other.start, other.moves, day)
 
   is_planned(db, plan, one, day)
   is_planned(db, plan, other, day)
@@ -70,7 +78,7 @@ proof fn is_planned(db: State, plan: Plan, told: Told, day: Int) {
       and planned.car_id == told.car.id
       and planned.home == home.section_id
       and planned.walk_limit == home.walk_limit
-      and parking.space_on(planned.stays, day) == followed_to(told.moves, day)
+      and parking.space_on(planned.stays, day) == followed_to(told.start, told.moves, day)
   }
 
   prove access.has_cars_of(plan.cars, db, told.household_id)

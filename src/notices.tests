@@ -136,7 +136,7 @@ test "whoever does just what the mail says, however early or late, is in the rig
 // Where the car could be at noon on that day of March. A move may be made at once, unless its line
 // says from when, and may be put off, unless its line says by when.
 fn places_allowed(mailed: Str, day: Int) -> List<Text> {
-  var allowed: List<Text> = ["home"]
+  var allowed: List<Text> = ["wherever an earlier mail sent it"]
   for line in mailed.lines()[1..] {
     is_due = line.lower_ascii().contains("today")
       or day_in(line, "7 am") is some(deadline) and deadline <= day
