@@ -21,7 +21,7 @@ pub spec fn are_in_turn(moves: [Move]) -> Bool {
   every i in 1..moves.size { moves[i - 1].day < moves[i].day }
 }
 
-// The moves that are still to come, after the space that the car is in today, if any.
+// Today's place, even if that's home, and then the moves that are still to come.
 pub fn moves_for(stays: [Stay], today: Day) -> List<Move> {
   claim if parking.are_in_order(stays) {
     are_in_turn(result) and every start: Space? {
@@ -37,6 +37,7 @@ pub fn moves_for(stays: [Stay], today: Day) -> List<Move> {
 
   coming = parking.from_day(stays, today)
   var moves = List<Move>()
+  if coming.first()?.days.first != today { moves.push(Move { day: today, to: none }) }
   for at, stay in coming {
     // The moves so far are right until the next stay begins.
     invariant if parking.are_in_order(stays) {
@@ -69,6 +70,6 @@ pub fn Move.when(self, today: Day) -> Text {
 }
 
 pub fn Move.what(self, streets: Streets) -> Text {
-  space = @to else return "Drive home"
+  space = @to else return "Park at home"
   "Park on {streets.name_of(space.section_id)}, in space {space.number}"
 }

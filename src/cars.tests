@@ -35,16 +35,18 @@ test "a household beyond the work is shown each move, and where that is" with sc
     tab = ann.open_tab("/cars")
     expect tab.texts(css(".lead strong")) == ["Wed, Mar 10 to Sun, Mar 14; Sat, Mar 20"]
     expect steps(tab) == [
+      "From 7 am today",
+      "Park at home",
       "Between 6 pm on Tue, Mar 9 and 7 am on Wed, Mar 10",
       "Park on Elm, in space 1",
       "Between 6 pm on Thu, Mar 11 and 7 am on Fri, Mar 12",
       "Park on Ash, in space 1",
       "Between 6 pm on Sun, Mar 14 and 7 am on Mon, Mar 15",
-      "Drive home",
+      "Park at home",
       "Between 6 pm on Fri, Mar 19 and 7 am on Sat, Mar 20",
       "Park on Oak, in space 1",
       "Between 6 pm on Sat, Mar 20 and 7 am on Sun, Mar 21",
-      "Drive home",
+      "Park at home",
     ]
     expect tab.texts(css(".moves small"))[0].ends_with("It's a walk of 2 sections.")
     expect tab.texts(css(".closed .name")) == ["Oak"]
@@ -63,7 +65,7 @@ test "an open screen follows a new closure, and asks whether it has been seen"
     (_, con) = (list_streets(), contractor())
     ann = resident("ann", "Fir", 2, 2)
     tab = ann.open_tab("/cars")
-    expect tab.has_text(css(".lead"), "nothing to move")
+    expect tab.has_text(css(".lead"), "No confirmed closure cuts off your home.")
     _ = close(con, "Oak", 10, 12)
     expect becomes_true(15s, () => tab.is_visible("Park on Elm, in space 2"))
     expect tab.is_visible("Your 2 cars")
@@ -106,10 +108,10 @@ test "moves outlast a restart, follow the days, and go when the closure or the c
     wait(72h)
     expect instructions(ann) == [
       "From 7 am today: Park on Elm, in space 2",
-      "Between 6 pm on Fri, Mar 5 and 7 am on Sat, Mar 6: Drive home",
+      "Between 6 pm on Fri, Mar 5 and 7 am on Sat, Mar 6: Park at home",
     ]
     wait(48h)
-    expect instructions(ann).is_empty()
+    expect instructions(ann) == ["From 7 am today: Park at home"]
   })
 }
 
@@ -127,10 +129,17 @@ test "the schedule tells a resident their next move, or that it's off" with scen
     ann = resident("ann", "Fir", 1, 2)
     closures = [close(con, "Fir", 20, 20), close(con, "Oak", 10, 12)]
     tab = ann.open_tab("/")
-    expect tab.texts(css(".reminders p"))
-      == ["ann 1: Park on Elm, in space 1. Between 6 pm on Tue, Mar 9 and 7 am on Wed, Mar 10."]
+    expect tab.texts(css(".reminders .line")) == [
+      "ann 1: Park at home. From 7 am today.",
+      "ann 1: Park on Elm, in space 1. Between 6 pm on Tue, Mar 9 and 7 am on Wed, Mar 10.",
+    ]
     for id in closures { con.send(Server.closures.cancel(as_seen(con, id))) }
-    expect becomes_true(15s, () => tab.is_visible("Your cars no longer have to move."))
+    expect becomes_true(
+      15s,
+      () => tab.is_visible(
+        "Your moves are off. If a car is in a spare space, please drive it home."
+      ),
+    )
   })
 }
 

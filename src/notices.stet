@@ -73,19 +73,17 @@ fn about_moves(db: State, now: Moment, site_url: Href, id: Text, subject: Str) -
   today = db.today(now)
   cars = access.cars_to_mail(db, id, today).map(car => describe(db, car, today))
   link: Href = "{site_url}/cars"
-  closing =
-    "This replaces any earlier mail. See it on a map, and tell the board that you've seen it:"
+  closing = """
+    This replaces any earlier mail. If a car is in a space that's no longer listed, please move it.
+    See it on a map, and tell the board that you've seen it:
+    """
   Letter { user_id: id, subject, text: "{cars.join("\n\n")}\n\n{closing}\n{link}\n" }
 }
 
 fn describe(db: State, car: CarStays, today: Day) -> Text {
   streets = db.streets()
   lines = moves_for(car.stays, today).map(move => "- {move.when(today)}: {move.what(streets)}")
-  if lines.is_empty() {
-    "{car.name} doesn't have to move."
-  } else {
-    "{car.name}\n{lines.join("\n")}"
-  }
+  "{car.name}\n{lines.join("\n")}"
 }
 
 fn about_hold(db: State, site_url: Href, id: Text, user_id: Text) -> Letter? {

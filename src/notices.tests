@@ -23,13 +23,13 @@ test "a household is mailed its own moves once for each change, and nobody else 
     oak = close(con, "Oak", 10, 12)
     [first] = mail_to("ann", since) else panic("there's one mail")
     expect first.contains(
-      "ann 2\n- Between 6 pm on Tue, Mar 9 and 7 am on Wed, Mar 10: Park on Elm, in space 2\n- Between 6 pm on Fri, Mar 12 and 7 am on Sat, Mar 13: Drive home"
+      "ann 2\n- From 7 am today: Park at home\n- Between 6 pm on Tue, Mar 9 and 7 am on Wed, Mar 10: Park on Elm, in space 2\n- Between 6 pm on Fri, Mar 12 and 7 am on Sat, Mar 13: Park at home"
     )
     expect first.contains("https://app.example/cars")
 
     con.send(Server.closures.cancel(as_seen(con, oak)))
     [_, second] = mail_to("ann", since) else panic("there are two mails")
-    expect second.contains("ann 1 doesn't have to move.")
+    expect second.contains("ann 1\n- From 7 am today: Park at home\n\n")
     expect mail_to("bo", since).is_empty() and mail_to("con", since).is_empty()
   })
 }

@@ -106,7 +106,8 @@ test "a closure isn't put on hold to give another car a space that was promised 
     bo = resident("bo", "Fir", 1, 1)
     if is_the_evening_before {
       expect listed(con) == ["Fir On hold", "Ash Confirmed"]
-      expect instructions(ann) == promised and instructions(bo).is_empty()
+      expect instructions(ann) == promised
+      expect instructions(bo) == ["From 7 am today: Park at home"]
     } else {
       expect listed(con) == ["Fir Confirmed", "Ash On hold"]
     }

@@ -62,7 +62,9 @@ view News(cars: List<CarStays>) {
   live decision = calls.deciding_on(cars)
 
   <div class="alert warning notice no-print">
-    <p>"Your moves are new or have changed. Let the board know that you've seen them."</p>
+    <p>
+      "Your moves are new or have changed. If a car is in a space that's no longer listed, please move it. Let the board know that you've seen them."
+    </p>
     <button class="primary" on.click={await Server.cars.acknowledge(@decision.seen)}>
       "I've seen them"
     </button>
@@ -82,26 +84,24 @@ view Itinerary(own: OwnCars, schedule: Schedule) {
 
   <p class="lead">
     if @spans.is_empty() {
-      "No confirmed closure cuts off your home, so there's nothing to move."
+      "No confirmed closure cuts off your home."
     } else {
       "Your home is cut off: "
       <strong>{@spans.map(span => span.text()).join("; ")}</strong>
     }
   </p>
   <Holds schedule={schedule} home={own.household.section_id}/>
-  if not @spans.is_empty() {
-    <div class="cars">
-      for car in own.cars {
-        <CarCard
-          car={car}
-          home={own.household.section_id}
-          schedule={schedule}
-          shown_day={@day}
-          on.show={@picked = value}
-        />
-      }
-    </div>
-  }
+  <div class="cars">
+    for car in own.cars {
+      <CarCard
+        car={car}
+        home={own.household.section_id}
+        schedule={schedule}
+        shown_day={@day}
+        on.show={@picked = value}
+      />
+    }
+  </div>
   <h2>"The streets on {days.text(@day)}"</h2>
   <StreetMap
     streets={schedule.streets}
@@ -142,7 +142,9 @@ view CarCard(car: CarStays, home: Text, schedule: Schedule, shown_day: Day, on.s
         <li class.home={move.to is none}>
           <span class="when">{move.when(schedule.today)}</span>
           <strong>{move.what(schedule.streets)}</strong>
-          <small class="muted">{advice(move, @walks)}</small>
+          if move.to is not none or move.day > schedule.today {
+            <small class="muted">{advice(move, @walks)}</small>
+          }
           if move.to is not none and move.day != shown_day {
             <button
               class="link small no-print"

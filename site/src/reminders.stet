@@ -51,7 +51,8 @@ pub view NextMoves(own: OwnCars?, schedule: Schedule) {
   } else if not @moving.is_empty() {
     <Reminder tone="warning" to="/cars" link="See all your moves">
       for car in @moving {
-        for move in through_next(moves_for(car.stays, schedule.today), schedule.today) key move.day {
+        for move in through_next(moves_for(car.stays, schedule.today), schedule.today)
+            key move.day {
           <span class="line">
             <strong>"{car.name}: {move.what(schedule.streets)}."</strong>
             " {move.when(schedule.today)}."
@@ -60,7 +61,9 @@ pub view NextMoves(own: OwnCars?, schedule: Schedule) {
       }
     </Reminder>
   } else if own?.has_news == true {
-    <Reminder to="/cars" link="See your cars">"Your cars no longer have to move."</Reminder>
+    <Reminder to="/cars" link="See your cars">
+      "Your moves are off. If a car is in a spare space, please drive it home."
+    </Reminder>
   }
 }
 
