@@ -1,4 +1,4 @@
-import server/scenarios { Checkpoint, checkpoint, kill, last_as_reply, start, wait }
+import server/scenarios { Checkpoint, checkpoint, kill, last_as_reply, set_peer, start, wait }
 import ../share/days
 import ../share/days { in_march, march, Span }
 import ../share/parking { Space, Stay }
@@ -105,6 +105,25 @@ test "a household is reminded once on each day that it has to move, even after a
     }
 
     expect mail_to("bo", since).is_empty()
+  })
+}
+
+test "a reminder that's held up until the morning doesn't put the move off until the evening"
+    with scenarios {
+  play(() => {
+    (_, con) = (list_streets(), contractor())
+    _ = (resident("ann", "Fir", 1, 2), close(con, "Oak", 3, 6))
+
+    // The relay is down from 11 am on the 2nd to 5 am on the 3rd.
+    wait(26h)
+    set_peer("smtp", :down)
+    wait(18h)
+    since = checkpoint()
+    set_peer("smtp", :ok)
+    wait(30m)
+    [mailed] = since.outgoing_calls("MAIL ann@example.com") else panic("there's one mail")
+    expect mailed.body.contains("From 7 am today: Park on Elm")
+    expect not mailed.header("Subject").contains("this evening")
   })
 }
 
