@@ -127,6 +127,29 @@ test "a reminder that's held up until the morning doesn't put the move off until
   })
 }
 
+test "however late a reminder is sent, it says \"this evening\" just if it lists a move for then"
+    with scenarios {
+  (days_late, is_canceled) = (each(0..3), each(false, true))
+  play(() => {
+    (_, con) = (list_streets(), contractor())
+    (_, oak) = (resident("ann", "Fir", 1, 2), close(con, "Oak", 3, 4))
+    wait(26h)
+    set_peer("smtp", :down)
+    wait(3h)
+    if is_canceled { con.send(Server.closures.cancel(as_seen(con, oak))) }
+    wait(24h * days_late)
+    since = checkpoint()
+    set_peer("smtp", :ok)
+    wait(30m)
+    mails = since.outgoing_calls("MAIL ann@example.com")
+    expect not mails.is_empty()
+    for mailed in mails {
+      expect mailed.header("Subject").contains("this evening")
+        == mailed.body.contains("6 pm on {days.text(march(2 + days_late))}")
+    }
+  })
+}
+
 // ## As a resident reads it
 
 // A car's space on each day from March 1, or 0 for a day at home.
