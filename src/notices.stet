@@ -8,6 +8,7 @@ import server/jobs
 import server/mail
 import ../share/days { Day }
 import ../share/moves { CarStays, moves_for }
+import ../share/parking { Stay }
 import ./access
 import ./mail_settings
 import ./mail_settings { Mailer }
@@ -39,11 +40,12 @@ pub fn remind(edit db: State, edit tx: Tx) {
   today = db.today(tx.now)
   if db.reminded_on == today or db.local_time(tx.now).time.hour < reminder_hour { return }
   db.reminded_on = today
-  moving = access.current_plan(db, tx.now).cars.filter(car => {
-    car.stays.any(stay => stay.days.first == today + 1 or stay.days.last == today)
-  })
-
+  moving = access.current_plan(db, tx.now).cars.filter(car => moves_tonight(car.stays, today))
   for id in Set.of(moving.map(car => car.household_id)) { queue(edit tx, :move_tonight(id)) }
+}
+
+fn moves_tonight(stays: [Stay], today: Day) -> Bool {
+  moves_for(stays, today).any(move => move.day == today + 1)
 }
 
 // Sends the notices until the server stops. account_mail.stet logs what's wrong with the settings.
@@ -61,23 +63,29 @@ data Letter { user_id: Text, subject: Text, text: Text }
 // Returns none if the notice no longer applies.
 fn write(db: State, now: Moment, site_url: Href, notice: Notice) -> Letter? {
   match notice {
-    :moves_changed(id) => about_moves(db, now, site_url, id, "Where to park during the repaving")
-    :move_tonight(id) => about_moves(db, now, site_url, id, "Please move your car this evening")
+    :moves_changed(id) | :move_tonight(id) => about_moves(db, now, site_url, id)
     :on_hold(id) => about_hold(db, site_url, id, try db.closures.get(id)?.requester_id)
     :held(id, user_id) => about_hold(db, site_url, id, user_id)
   }
 }
 
-fn about_moves(db: State, now: Moment, site_url: Href, id: Text, subject: Str) -> Letter? {
+fn about_moves(db: State, now: Moment, site_url: Href, id: Text) -> Letter? {
   if not db.households.has(id) { return none }
   today = db.today(now)
-  cars = access.cars_to_mail(db, id, today).map(car => describe(db, car, today))
+  cars = access.cars_to_mail(db, id, today)
+  subject = if cars.any(car => moves_tonight(car.stays, today)) {
+    "Please move your car this evening"
+  } else {
+    "Where to park during the repaving"
+  }
+
+  listed = cars.map(car => describe(db, car, today)).join("\n\n")
   link: Href = "{site_url}/cars"
   closing = """
     This replaces any earlier mail. If a car is in a space that's no longer listed, please move it.
     See it on a map, and tell the board that you've seen it:
     """
-  Letter { user_id: id, subject, text: "{cars.join("\n\n")}\n\n{closing}\n{link}\n" }
+  Letter { user_id: id, subject, text: "{listed}\n\n{closing}\n{link}\n" }
 }
 
 fn describe(db: State, car: CarStays, today: Day) -> Text {
