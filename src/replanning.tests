@@ -90,6 +90,19 @@ test "while work is under way, a change that would strand a car is refused" with
   })
 }
 
+test "a household that can't walk past the work isn't sent to the board for a space"
+    with scenarios {
+  play(() => {
+    (_, con) = (list_streets(), contractor())
+    (ann, _) = (resident("ann", "Fir", 1, 2), close(con, "Oak", 3, 6))
+    wait(48h)
+    expect change_household(ann, it => { it.walk_limit = 1 }) fails e
+      and e.message.ends_with(
+        "No open section is within that walk, so try again once it has ended."
+      )
+  })
+}
+
 test "a closure isn't put on hold to give another car a space that was promised for tomorrow"
     with scenarios {
   play(() => {
