@@ -1,5 +1,5 @@
 // What happens to confirmed closures when the facts change.
-import calls { Seen }
+import calls { Edit, Seen }
 import random
 import tasks
 import test_tabs { css }
@@ -7,7 +7,7 @@ import time
 import server/scenarios { TestClient, becomes_true, checkpoint, wait }
 import ../share/closure { cut_off_spans }
 import ../share/days { in_march, march }
-import ../share/household { Car }
+import ../share/household { Car, Household }
 import ../share/parking { Space }
 import ../share/travel
 import ./cars { acknowledge_moves, instructions, own_cars }
@@ -100,6 +100,25 @@ test "a household that can't walk past the work isn't sent to the board for a sp
       and e.message.ends_with(
         "No open section is within that walk, so try again once it has ended."
       )
+  })
+}
+
+test "a refusal offers spare spaces just if they'd get the change accepted" with scenarios {
+  (closed, home, walk_limit) = (each("Oak", "Fir"), each("Oak", "Fir"), each(0..=2))
+  play(() => {
+    (board, con) = (list_streets(), contractor())
+    (ann, _) = (resident("ann", "Gate", 8, 1), close(con, closed, 3, 6))
+    wait(48h)
+    saved = household_of(ann)
+    moved = Household { ..saved, section_id: section_id(ann, home), walk_limit }
+    moving = Server.households.update(Edit.of(saved, moved))
+    refusal = ann.post_call(moving)
+    if refusal.status() == 200 { return }
+    for name in section_names {
+      change_section(board, name, it => { it.spare_spaces = 8 })
+    }
+
+    expect refusal.contains("can add spare spaces") == (ann.post_call(moving).status() == 200)
   })
 }
 
