@@ -3,7 +3,7 @@
 ## Open questions for the owner
 
 1. **What if a household changes after a closure is confirmed?** We save the change, since a new car or a bad knee is a fact. A closure that no longer works goes *on hold*, and whoever requested it is told, as is anyone who has changed its days. So one household can hold up a closure, and the board can see which.
-2. **What if that closure has already begun?** The road can't be reopened, so the change is refused until the board adds a space or the work ends. The household is told that the board can add one.
+2. **What if that closure has already begun?** The road can't be reopened, so the change is refused until the board adds a space or the work ends. The household is told which of those would help.
 3. **Can the entrance itself be resurfaced?** Not while anyone has a car, since no space could be reached. The board can open another gate, and make that the entrance.
 4. **Can people walk through a closed section?** We assume that the sidewalks stay open. Otherwise nobody beyond the work could get to their car.
 5. **May the board see households?** The brief only limits residents. The board can read them, so that it knows whose door to knock on. The contractor gets only counts.

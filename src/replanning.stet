@@ -94,8 +94,14 @@ fn closures_to_hold(plan: Plan, closures: [Closure]) -> List<Text> {
   under_way = closures.filter(closure => closure.phase(plan.today) is :under_way)
   var kept = Plan { ..plan, works: under_way.map(Work.of) }
   _ = planner.park(kept) catch shortage {
+    advice = if shortage.full_sections.is_empty() {
+      "No open section is within that walk, so try again once it has ended."
+    } else {
+      "The board can add spare spaces nearby."
+    }
+
     fail calls.invalid(
-      "{explain(kept, shortage)} That work has begun, so this wasn't saved. The board can add spare spaces nearby."
+      "{explain(kept, shortage)} That work has begun, so this wasn't saved. {advice}"
     )
   }
 
