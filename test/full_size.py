@@ -84,9 +84,30 @@ def run():
     for i in range(199):
         board.send("closures/request", section_id=ids[i * 37 % 199], dates=days(3 + i * 7 // 4, 3))
 
+    def preview(what, section_id, dates):
+        return timed(what, board, "outlook/preview", id=None, section_id=section_id, dates=dates)
+
+    def change_household(what, client, **changes):
+        saved = client.send("households/mine")
+        timed(what, client, "households/update", change=dict(was=saved, now=saved | changes))
+
+    timed("every household", board, "roster/list")
+    assert "fits" in preview("a preview that fits", ids[19], days(2, 60))
+    assert "short" in preview("a preview of closing the entrance", gate, days(2, 60))
+    change_household("a new address", residents[18], address="1 New Way")
+    assert count_holds() == 0
+
+    # This household is at a dead end, so eight of its street's closures are too far to walk past.
+    change_household("a shorter walk", residents[18], walk_limit=2)
+    assert count_holds() == 8
+    assert "short" in preview("a preview that's short for one household", ids[0], days(5, 3))
+
     # With the entrance at the dead end that has 500 spaces, everyone is beyond its ten closures.
     timed("a new entrance", board, "sections/make_entrance", id=ids[189])
-    assert count_holds() == 10
+    assert count_holds() == 18
+    assert "short" in preview("a preview that's short for hundreds", ids[188], days(2, 60))
+    timed("a request that's short for hundreds", board, "closures/request",
+          expected=400, section_id=ids[188], dates=days(2, 60))
 
 
 too_slow = []
