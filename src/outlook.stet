@@ -9,7 +9,7 @@ import ./access
 import ./closures
 import ./planning/plan { Plan }
 import ./planning/planner
-import ./planning/planner { Shortage }
+import ./planning/planner { Shortage, Trial }
 import ./replanning
 import ./state { State }
 
@@ -60,14 +60,16 @@ export query preview(
   var plan = copy others
   plan.works.push(Work.of(wanted))
   plan.cars = planner.park(plan) catch shortage {
+    var alone = Trial(others.afresh())
+    fits_alone = alone.add(Work.of(wanted))
     return :short(
       Impact { ..impact_on(db, plan, shortage.day), taken: all_taken(plan, shortage) },
       Shortfall {
         reason: replanning.explain(plan, shortage),
         full_sections: shortage.full_sections,
         addresses: addresses(db, user, shortage),
-        fits_alone: planner.fits(others.afresh(), Work.of(wanted)),
-        later: next_days_that_work(db, others, wanted),
+        fits_alone,
+        later: if fits_alone { next_days_that_work(db, others, wanted) } else { none },
       },
     )
   }
@@ -119,10 +121,10 @@ fn addresses(db: State, user: User, shortage: Shortage) -> List<Text> {
 // Waiting only helps once another closure has ended, so those are the days to try.
 fn next_days_that_work(db: State, others: Plan, wanted: Closure) -> Span? {
   starts = others.works.map(work => work.days.last + 1).filter(day => day > wanted.days.first)
+  var trial = Trial(others)
   for first in starts.sorted() {
     moved = Closure { ..wanted, days: Span { first, last: first + wanted.days.length() - 1 } }
-    if closures.objection(db, others.today, moved) is none
-        and planner.fits(others, Work.of(moved)) {
+    if closures.objection(db, others.today, moved) is none and trial.add(Work.of(moved)) {
       return moved.days
     }
   }

@@ -12,7 +12,7 @@ import ./notices
 import ./notices { Notice }
 import ./planning/plan { Plan, PlannedCar }
 import ./planning/planner
-import ./planning/planner { Shortage }
+import ./planning/planner { Shortage, Trial }
 import ./planning/room
 import ./state { SavedClosure, State }
 
@@ -92,8 +92,8 @@ fn closures_to_hold(plan: Plan, closures: [Closure]) -> List<Text> {
   }
 
   under_way = closures.filter(closure => closure.phase(plan.today) is :under_way)
-  var kept = Plan { ..plan, works: under_way.map(Work.of) }
-  _ = planner.park(kept) catch shortage {
+  begun = Plan { ..plan, works: under_way.map(Work.of) }
+  _ = planner.park(begun) catch shortage {
     advice = if shortage.full_sections.is_empty() {
       "No open section is within that walk, so try again once it has ended."
     } else {
@@ -101,18 +101,14 @@ fn closures_to_hold(plan: Plan, closures: [Closure]) -> List<Text> {
     }
 
     fail calls.invalid(
-      "{explain(kept, shortage)} That work has begun, so this wasn't saved. {advice}"
+      "{explain(begun, shortage)} That work has begun, so this wasn't saved. {advice}"
     )
   }
 
-  var held = List<Text>()
+  var kept = Trial(begun), held = List<Text>()
   for closure in closures {
     if closure.phase(plan.today) is not :upcoming { continue }
-    if planner.fits(kept, Work.of(closure)) {
-      kept.works.push(Work.of(closure))
-    } else {
-      held.push(closure.id)
-    }
+    if not kept.add(Work.of(closure)) { held.push(closure.id) }
   }
 
   held

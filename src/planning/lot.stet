@@ -44,12 +44,13 @@ pub fn Lot.fix(edit self, car: Int) { @fixed.add(car) }
 pub fn Lot.is_fixed(self, car: Int) -> Bool { @fixed.has(car) }
 
 // Finds the car a space if there's any way to. If not, every section that's left in `searched` is
-// full, and one more space in any of them would have been enough.
+// full, and one more space in any of them would have been enough. No later search can free a space
+// in those either, so pass them as `full`.
 // allow(may-not-terminate): a call only goes deeper if it has added a section to `searched`.
-pub fn Lot.park(edit self, car: Int, edit searched: Set<Text>) -> Bool {
+pub fn Lot.park(edit self, car: Int, full: Set<Text>, edit searched: Set<Text>) -> Bool {
   var choices = List<Text>()
   for id in @nearby[car] {
-    if @holders.has(id) and searched.add(id) { choices.push(id) }
+    if @holders.has(id) and not full.has(id) and searched.add(id) { choices.push(id) }
   }
 
   for id in choices {
@@ -60,7 +61,7 @@ pub fn Lot.park(edit self, car: Int, edit searched: Set<Text>) -> Bool {
 
   for id in choices {
     for at, holder in copy @holders_in(id) {
-      if holder is some(other) and not @is_fixed(other) and @park(other, edit searched) {
+      if holder is some(other) and not @is_fixed(other) and @park(other, full, edit searched) {
         @put(car, Space { section_id: id, number: at + 1 })
         return true
       }

@@ -1,6 +1,6 @@
 // The facts that parking is planned from, with the parking that has been promised so far.
 import ../../share/closure { Work }
-import ../../share/days { Day, Span }
+import ../../share/days { Day }
 import ../../share/parking { Stay }
 import ../../share/streets { Streets }
 
@@ -24,16 +24,6 @@ pub fn Plan.last_day(self) -> Day {
   var last = @today
   for work in @works { last = max(last, work.days.last) }
   last
-}
-
-// The plan on just those days, as if nothing were closed on any other.
-pub fn Plan.during(self, days: Span) -> Plan {
-  works = @works.filter(work => work.days.overlaps(days)).map(work => Work {
-    section_id: work.section_id,
-    days: Span { first: max(work.days.first, days.first), last: min(work.days.last, days.last) },
-  })
-
-  Plan { ..self, works }
 }
 
 // The same streets and cars, with nothing closed and no space promised.

@@ -21,14 +21,7 @@ pub fn park(plan: Plan) -> List<PlannedCar> fails Shortage {
   for day in plan.today..=plan.last_day() {
     if closed_on(plan.works, day).is_empty() { continue }
     yesterday = cars.map(car => parking.space_on(car.stays, day - 1))
-    lot = park_on(plan, nearby, day, yesterday) catch shortage {
-      if not room.is_short(plan, nearby, day, shortage.full_sections) {
-        panic("the planner only gives up on cars that can't be parked")
-      }
-
-      fail shortage
-    }
-
+    lot = park_or_give_up(plan, nearby, day, yesterday)
     for at in 0..cars.size {
       if lot.space_of(at) is some(space) { add_day(edit cars[at].stays, space, day) }
     }
@@ -37,11 +30,27 @@ pub fn park(plan: Plan) -> List<PlannedCar> fails Shortage {
   cars
 }
 
-// Whether every car can be parked on the days of one more closure.
-pub fn fits(plan: Plan, work: Work) -> Bool {
-  var tried = plan.during(work.days)
-  tried.works.push(work)
-  _ = park(tried) catch _ { return false }
+// A plan on which to try many closures. The walks take longer to work out than a closure does to
+// try, so they're kept.
+pub type Trial { plan: Plan, nearby: List<List<Text>> }
+  claim room.are_walks(@plan, @nearby)
+
+pub fn Trial.new(take plan: Plan) -> Trial {
+  nearby = nearby_sections(plan)
+  Trial { plan, nearby }
+}
+
+// Adds one more closure if every car can be parked on its days, and says whether it did.
+pub fn Trial.add(edit self, work: Work) -> Bool {
+  @plan.works.push(work)
+  nowhere: List<Space?> = List.filled(@plan.cars.size, none)
+  for day in max(@plan.today, work.days.first)..=work.days.last {
+    _ = park_or_give_up(@plan, @nearby, day, nowhere) catch _ {
+      _ = @plan.works.pop()
+      return false
+    }
+  }
+
   true
 }
 
@@ -71,6 +80,22 @@ fn within_walk(plan: Plan, car: PlannedCar, from_home: Map<Text, Int>) -> List<T
   claim room.is_walk_of(plan, car, result)
 
   from_home.keys().filter(id => from_home.get(id) is some(steps) and steps <= car.walk_limit)
+}
+
+fn park_or_give_up(plan: Plan, nearby: [List<Text>], day: Day, yesterday: [Space?]) -> Lot
+    fails Shortage {
+  from nearby
+
+  proved require room.are_walks(plan, nearby)
+  claim if room.has_room_on(plan, day) { succeeds }
+
+  park_on(plan, nearby, day, yesterday) catch shortage {
+    if not room.is_short(plan, nearby, day, shortage.full_sections) {
+      panic("the planner only gives up on cars that can't be parked")
+    }
+
+    fail shortage
+  }
 }
 
 fn park_on(plan: Plan, nearby: [List<Text>], day: Day, yesterday: [Space?]) -> Lot fails Shortage {
@@ -117,7 +142,7 @@ fn park_the_rest(edit lot: Lot, plan: Plan, displaced: [Int], day: Day) fails Sh
   for at in displaced {
     if lot.space_of(at) is not none { continue }
     var searched = Set<Text>()
-    if lot.park(at, edit searched) { continue }
+    if lot.park(at, full, edit searched) { continue }
     left_over.push(plan.cars[at])
     for id in searched { full.add(id) }
   }

@@ -179,6 +179,27 @@ test "once work has begun, today's and tomorrow's spaces are kept, and nothing e
   expect refused_for_a_promise >= 5
 }
 
+test "a trial keeps just the closures that the model has room for, even around promised spaces" {
+  set_time_limit(2m)
+  var rng = random.new(each(0..200))
+  var plan = random_plan(edit rng)
+  for _ in 0..8 {
+    var tried = copy plan
+    change_at_random(edit tried, edit rng)
+    plan = Plan { ..tried, cars: park(tried) catch _ { continue } }
+  }
+
+  var trial = Trial(plan)
+  for _ in 0..4 {
+    start = plan.today - march(0) + rng.below(4)
+    closure = work("{1 + rng.below(5)}", start, start + rng.below(4))
+    plan.works.push(closure)
+    has_room = first_short_day(plan) is none
+    expect trial.add(closure) == has_room
+    if not has_room { _ = plan.works.pop() }
+  }
+}
+
 fn change_at_random(edit plan: Plan, edit rng: random.Rng) {
   (section, at) = ("{1 + rng.below(5)}", rng.below(plan.cars.size))
   first = plan.today + rng.below(3)
