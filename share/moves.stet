@@ -63,9 +63,10 @@ pub fn moves_for(stays: [Stay], today: Day) -> List<Move> {
   moves
 }
 
-// Any earlier or later, the space may be another car's, or the crew may be working there.
+// Any earlier or later, the space may be another car's, or the crew may be working there. This
+// never says "today", since a mail or a printout is read later.
 pub fn Move.when(self, today: Day) -> Text {
-  if @day == today { return "From 7 am today" }
+  if @day == today { return "From 7 am on {days.text(@day)}" }
   "Between 6 pm on {days.text(@day - 1)} and 7 am on {days.text(@day)}"
 }
 

@@ -35,7 +35,7 @@ test "a household beyond the work is shown each move, and where that is" with sc
     tab = ann.open_tab("/cars")
     expect tab.texts(css(".lead strong")) == ["Wed, Mar 10 to Sun, Mar 14; Sat, Mar 20"]
     expect steps(tab) == [
-      "From 7 am today",
+      "From 7 am on Mon, Mar 1",
       "Park at home",
       "Between 6 pm on Tue, Mar 9 and 7 am on Wed, Mar 10",
       "Park on Elm, in space 1",
@@ -107,11 +107,11 @@ test "moves outlast a restart, follow the days, and go when the closure or the c
     start([])
     wait(72h)
     expect instructions(ann) == [
-      "From 7 am today: Park on Elm, in space 2",
+      "From 7 am on Thu, Mar 4: Park on Elm, in space 2",
       "Between 6 pm on Fri, Mar 5 and 7 am on Sat, Mar 6: Park at home",
     ]
     wait(48h)
-    expect instructions(ann) == ["From 7 am today: Park at home"]
+    expect instructions(ann) == ["From 7 am on Sat, Mar 6: Park at home"]
   })
 }
 
@@ -130,7 +130,7 @@ test "the schedule tells a resident their next move, or that it's off" with scen
     closures = [close(con, "Fir", 20, 20), close(con, "Oak", 10, 12)]
     tab = ann.open_tab("/")
     expect tab.texts(css(".reminders .line")) == [
-      "ann 1: Park at home. From 7 am today.",
+      "ann 1: Park at home. From 7 am on Mon, Mar 1.",
       "ann 1: Park on Elm, in space 1. Between 6 pm on Tue, Mar 9 and 7 am on Wed, Mar 10.",
     ]
     for id in closures { con.send(Server.closures.cancel(as_seen(con, id))) }
@@ -192,8 +192,9 @@ test "a car that's already out is called home when its stay is called off"
     }
 
     mailed = mail_to("ann", since).last() else panic("there's a mail")
-    expect mailed.contains("ann 1\n- From 7 am today: Park at home")
-    expect steps(ann.open_tab("/cars"))[..2] == ["From 7 am today", "Park at home"]
+    from_today = "From 7 am on {days.text(ann.send(Server.closures.schedule()).today)}"
+    expect mailed.contains("ann 1\n- {from_today}: Park at home")
+    expect steps(ann.open_tab("/cars"))[..2] == [from_today, "Park at home"]
     expect ann.open_tab("/").has_text(css(".reminders"), "home")
   })
 }

@@ -23,13 +23,13 @@ test "a household is mailed its own moves once for each change, and nobody else 
     oak = close(con, "Oak", 10, 12)
     [first] = mail_to("ann", since) else panic("there's one mail")
     expect first.contains(
-      "ann 2\n- From 7 am today: Park at home\n- Between 6 pm on Tue, Mar 9 and 7 am on Wed, Mar 10: Park on Elm, in space 2\n- Between 6 pm on Fri, Mar 12 and 7 am on Sat, Mar 13: Park at home"
+      "ann 2\n- From 7 am on Mon, Mar 1: Park at home\n- Between 6 pm on Tue, Mar 9 and 7 am on Wed, Mar 10: Park on Elm, in space 2\n- Between 6 pm on Fri, Mar 12 and 7 am on Sat, Mar 13: Park at home"
     )
     expect first.contains("https://app.example/cars")
 
     con.send(Server.closures.cancel(as_seen(con, oak)))
     [_, second] = mail_to("ann", since) else panic("there are two mails")
-    expect second.contains("ann 1\n- From 7 am today: Park at home\n\n")
+    expect second.contains("ann 1\n- From 7 am on Mon, Mar 1: Park at home\n\n")
     expect mail_to("bo", since).is_empty() and mail_to("con", since).is_empty()
   })
 }
@@ -122,7 +122,7 @@ test "a reminder that's held up until the morning doesn't put the move off until
     set_peer("smtp", :ok)
     wait(30m)
     [mailed] = since.outgoing_calls("MAIL ann@example.com") else panic("there's one mail")
-    expect mailed.body.contains("From 7 am today: Park on Elm")
+    expect mailed.body.contains("From 7 am on Wed, Mar 3: Park on Elm")
     expect not mailed.header("Subject").contains("this evening")
   })
 }
@@ -180,9 +180,7 @@ test "whoever does just what the mail says, however early or late, is in the rig
 fn places_allowed(mailed: Str, day: Int) -> List<Text> {
   var allowed: List<Text> = ["wherever an earlier mail sent it"]
   for line in mailed.lines()[1..] {
-    is_due = line.lower_ascii().contains("today")
-      or day_in(line, "7 am") is some(deadline) and deadline <= day
-    if is_due { allowed.clear() }
+    if day_in(line, "7 am") is some(deadline) and deadline <= day { allowed.clear() }
     if (day_in(line, "6 pm") else 0) < day { allowed.push(line) }
   }
 

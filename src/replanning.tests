@@ -139,7 +139,7 @@ test "a closure isn't put on hold to give another car a space that was promised 
     if is_the_evening_before {
       expect listed(con) == ["Fir On hold", "Ash Confirmed"]
       expect instructions(ann) == promised
-      expect instructions(bo) == ["From 7 am today: Park at home"]
+      expect instructions(bo) == ["From 7 am on Tue, Mar 2: Park at home"]
     } else {
       expect listed(con) == ["Fir Confirmed", "Ash On hold"]
     }
