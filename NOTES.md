@@ -2,13 +2,17 @@
 
 ## Open questions for the owner
 
-1. **What if a household changes after a closure is confirmed?** We save the change, since a new car or a bad knee is a fact. A closure that no longer works goes *on hold*, and whoever requested it is told, as is anyone who has changed its days. So one household can hold up a closure, and the board can see which.
-2. **What if that closure has already begun?** The road can't be reopened, so the change is refused until the board adds a space or the work ends. The household is told which of those would help.
+1. **What if a household changes after a closure is confirmed?** We save the change, since a new car or a bad knee is a fact. A closure that no longer works goes *on hold*, and whoever requested it is told, as is anyone who has changed its days. So one household can hold up every closure, and putting its details right doesn't lift the holds. A slip on the day before costs that start, since asking again needs notice. The board is shown who would be left without a space, which may be a neighbor and not the household that changed.
+2. **What if that closure has already begun?** The road can't be reopened, so the change is refused until the board adds a space or the work ends. The household is told which of those would help. Meanwhile, later closures are checked against its old details, or without it if it couldn't register. Should we save the change for the days after that work?
 3. **Can the entrance itself be resurfaced?** Not while anyone has a car, since no space could be reached. The board can open another gate, and make that the entrance.
 4. **Can people walk through a closed section?** We assume that the sidewalks stay open. Otherwise nobody beyond the work could get to their car.
 5. **May the board see households?** The brief only limits residents. The board can read them, so that it knows whose door to knock on. The contractor gets only counts.
 6. **Which closure gives way if it takes tomorrow's space to keep the first?** Putting a later closure on hold would free its spaces, but cars may be in them already. So the spaces are kept, and the closure that needs one goes on hold even if it was requested first. If it has begun, the change is refused.
-7. **Should the contractor always be mailed?** A hold goes only to those who requested the closure or changed its days, and not to a disabled account. Nobody is mailed when the board cancels or moves the contractor's closure. In those cases the crew only learns of it from the schedule.
+7. **Should the contractor always be mailed?** A hold goes only to those who requested the closure or changed its days, and not to a disabled account. Nobody is mailed when the board cancels or moves the contractor's closure. In those cases the crew only learns of it from the schedule, while residents are told to park at home. Any mail is given up if the relay refuses it, or is down for three days, and only the log says so.
+8. **Should running longer need notice?** It needs none, since the road may not be fit to open. So at 11:45 pm on its last day a closure can be extended, cutting off at 7 am a home that had no moves, or cars that have just been driven home. They're only mailed. We could refuse an extension after noon, or have the board knock on doors.
+9. **How long is a space kept for a car that has been called home?** Only for the change that calls it home. If a closure is canceled at 8 pm on the evening before, the next change can send a neighbor to a space that the first car hasn't left. Keeping it through tomorrow would avoid that, but could refuse an extension for a space that's empty.
+10. **Should a closure wait for households that can't be told?** It doesn't. No parking is planned for a resident who hasn't registered, and a disabled account's cars get spaces but no mail. The board can see both on its list of households, but the contractor is told that nobody is stranded.
+11. **When has a closure begun?** At midnight, so it can't be called off for rain at 5 am, and then counts as repaved. That goes by the time zone as it's set now, so a board that sets the date back can cancel work on its first day.
 
 ## Rules that always hold
 
@@ -39,6 +43,7 @@ Who may do what:
 - A closure needs a full day's notice, so it starts the day after tomorrow at the earliest. It starts within a year, and lasts up to 60 days.
 - One that has begun can end as early as today, or run longer if every car still has a space. Running longer needs no notice.
 - A section can't have two confirmed closures on the same day.
+- A car's moves begin with where it belongs today, even if that's at home, so one that's already out is called back. Each later move has the night in which to make it.
 - A walk is counted in joins crossed, so the next section is 1. A household that can walk 0 can never be cut off.
 - A section's spare spaces are numbered from 1, and the board marks them on the street.
 - A car gets the nearest space that's free, and keeps it unless it stops working, it's needed to fit another car in, or a change saves the car a move.

@@ -4,6 +4,7 @@ A street closure planner for a private neighborhood. The board lists the streets
 
     ADMIN_EMAIL=you@example.com ADMIN_PASSWORD=… stet run --watch    # http://127.0.0.1:8081
     stet test     # needs Node 22.15 or later, and Chromium for the screens that have a map
+    stet test --scripts    # also runs the built server, and needs Python 3 on Linux
     stet prove
 
 Sign in with that address, which is on the board, and list the streets. Others create an account and wait for the board to let them in, or are invited. `stet run` prints the mail that it would send. Anyone on the board can demote or disable the others.
@@ -14,20 +15,20 @@ Every proof takes Stet's store and sign-in on trust, and takes today's date as g
 
 **Checked on every change, by checks that are proved.** The planner only proposes, and nothing is saved unless all of this holds from today on.
 - Nobody is stranded. On each day of a closure, each car can be driven to where it's parked, no two have the same space, and each space is a listed one within its household's walk. A car has one stay at a time, and only while its home is cut off.
-- A car keeps its space for today or tomorrow while it can still use it. If it can stay home after all, that change doesn't give the space to another car.
+- A car keeps its space for today or tomorrow while it can still use it. If it can stay home after all, that change doesn't give the space to another car, though the next may.
 - If a car's place changes, that's news to its household through the last day that changed.
 
 The plan that they read is proved to have every registered car, confirmed closure and listed section, and no others. The few lines of src/rules.stet that hand it to them, or skip them if a change has left their tables alone, are only tested.
 
-**Proved, from those checks to the moves.** A household is sent each of its own cars with that car's stays. If it follows the moves that are listed for them, each car is where the check had it on every day. So it's never where the crew is working, and never in another car's space. This stops at the list of moves. Putting them into words, and on the page or in the mail, is only tested.
+**Proved, from those checks to the moves.** A household is sent each of its own cars with that car's stays. If it follows the moves that are listed for them, each car is where the check had it on every day, wherever it was to begin with. So it's never where the crew is working, and never in another car's space. This stops at the list of moves, and takes a household to act on a change in time, however late it comes. Putting them into words, and on the page or in the mail, is only tested.
 
-**Checked on every refusal, by a check that's proved.** The planner can only give up after counting more cars than spaces among some sections, which is proved to leave no way to park them without taking away a space for today or tomorrow. So a request with fair dates is refused, or a closure put on hold, only if there's no way. If the planner gave up too soon, or proposed something unsafe, the call would fail with a 500 and save nothing. That it does neither is only tested: against a model that tries every way, on 800 small neighborhoods, 300 of them with work under way, and against the checks on larger ones.
+**Checked on every refusal, by a check that's proved.** The planner can only give up after counting more cars than spaces among some sections, which is proved to leave no way to park them without taking away a space for today or tomorrow. So a request with fair dates is refused for parking only if there's no way, and nothing goes on hold while all the closures fit together. If the planner gave up too soon, or proposed something unsafe, the call would fail with a 500 and save nothing. That it does neither is only tested: against a model that tries every way, on 800 small neighborhoods, 300 of them with work under way, and against the checks on larger ones.
 
 **Proved for every mutation and job.**
 - Only the board changes the streets and the settings.
 - A household is only ever registered or edited by its own account, and only removed by the board. While it's registered, nobody else can mark its moves as seen.
 - Anyone but the contractor and the board can do nothing to a closure but cause it to go on hold.
-- A closure is confirmed with a full day's notice, and one that's under way is never canceled or put on hold.
+- A closure starts with a full day's notice, and one that's under way is never canceled or put on hold. Running longer needs no notice.
 - A closure remembers everyone who requested it or changed its days.
 - A car's stays are saved under its own household, and no user can mark the day's reminders as sent.
 
@@ -42,6 +43,7 @@ The plan that they read is proved to have every registered car, confirmed closur
 - A fair change to a closure's days is accepted, and dates too far off, or a household with too many cars or the same car twice, are refused.
 - No mail or mutation gives one household's details to another, and nothing gives an address or a car's name to the contractor. Counts, space numbers and holds do say a little: on a section with one home, the contractor can work out its cars and its walk, and a resident who is given space 3 can guess that others have 1 and 2.
 - Previews, reminders, and everything on the page.
+- Speed. With 200 sections, 1,990 cars and a year of closures, the slowest call in test/full_size.py takes about half a second. The server refuses one that computes for ten.
 
 ## Finding your way
 
