@@ -127,10 +127,9 @@ test "a closure isn't put on hold to give another car a space that was promised 
   play(() => {
     (_, con) = (list_streets(), contractor())
     (ann, _, _) = (resident("ann", "Ash", 2, 1), close(con, "Fir", 3, 4), close(con, "Ash", 3, 4))
-    promised = instructions(ann)
-    expect promised.has(
-      "Between 6 pm on Tue, Mar 2 and 7 am on Wed, Mar 3: Park on Oak, in space 1"
-    )
+    promised = own_cars(ann).cars
+    expect instructions(ann)
+      .has("Between 6 pm on Tue, Mar 2 and 7 am on Wed, Mar 3: Park on Oak, in space 1")
 
     // Bo can only use the space on Oak. By 8 pm on the 2nd, Ann's car is in it.
     is_the_evening_before = each(true, false)
@@ -138,7 +137,7 @@ test "a closure isn't put on hold to give another car a space that was promised 
     bo = resident("bo", "Fir", 1, 1)
     if is_the_evening_before {
       expect listed(con) == ["Fir On hold", "Ash Confirmed"]
-      expect instructions(ann) == promised
+      expect own_cars(ann).cars == promised
       expect instructions(bo) == ["From 7 am on Tue, Mar 2: Park at home"]
     } else {
       expect listed(con) == ["Fir Confirmed", "Ash On hold"]
