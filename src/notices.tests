@@ -5,7 +5,7 @@ import ../share/parking { Space, Stay }
 import ./closures { as_seen, close, contractor, move_to }
 import ./households { change_household, resident }
 import ./main { play }
-import ./people { id_of }
+import ./people { id_of, invited }
 import ./sections { list_streets }
 import ./state { SavedClosure }
 
@@ -70,6 +70,48 @@ test "a hold is mailed once to whoever requested the closure, and to whoever cha
     for name in ["con", "admin"] {
       [mailed] = mail_to(name, since) else panic("{name} gets one mail")
       expect mailed.contains("Please don't close Elm for Wed, Mar 10 to Sun, Mar 14.")
+    }
+  })
+}
+
+test "each enabled contractor is mailed when someone else requests, moves or cancels a closure"
+    with scenarios {
+  play(() => {
+    (board, con, _) = (list_streets(), contractor(), invited("dee", :contractor))
+    board.send(Server.people.set_disabled(invited("eve", :contractor).1, true))
+    since = checkpoint()
+    fir = close(con, "Fir", 10, 12)
+    [requested] = mail_to("dee", since) else panic("there's one mail")
+    expect requested.contains("Fir is on for Wed, Mar 10 to Fri, Mar 12.")
+    expect mail_to("con", since).is_empty()
+
+    before_moving = checkpoint()
+    move_to(board, fir, 15, 16)
+    wait(1m)
+    board.send(Server.closures.cancel(as_seen(board, fir)))
+    for name in ["con", "dee"] {
+      [moved, canceled] = mail_to(name, before_moving) else panic("{name} gets two mails")
+      expect moved.contains("Fir is on for Mon, Mar 15 to Tue, Mar 16.")
+      expect moved.contains("Those days replace Wed, Mar 10 to Fri, Mar 12.")
+      expect canceled.contains("Fir is off for Mon, Mar 15 to Tue, Mar 16.")
+    }
+
+    expect mail_to("eve", since).is_empty() and mail_to("admin", since).is_empty()
+  })
+}
+
+test "the contractor is mailed a hold on a closure that the board requested" with scenarios {
+  play(() => {
+    (board, _, ann) = (list_streets(), contractor(), resident("ann", "Fir", 1, 1))
+    _ = close(board, "Fir", 10, 12)
+    wait(1m)
+    since = checkpoint()
+    change_household(ann, it => { it.walk_limit = 0 })
+    for name in ["con", "admin"] {
+      [mailed] = mail_to(name, since) else panic("{name} gets one mail")
+      expect mailed.contains("Fir is on hold.")
+      expect mailed.contains("Please don't close Fir for Wed, Mar 10 to Fri, Mar 12.")
+      expect not mailed.contains("ann's house") and not mailed.contains("ann 1")
     }
   })
 }
