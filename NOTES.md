@@ -8,7 +8,6 @@
 4. **Can people walk through a closed section?** We assume that the sidewalks stay open. Otherwise nobody beyond the work could get to their car.
 5. **May the board see households?** The brief only limits residents. The board can read them, so that it knows whose door to knock on. The contractor gets only counts.
 6. **Which closure gives way if it takes tomorrow's space to keep the first?** Putting a later closure on hold would free its spaces, but cars may be in them already. So the spaces are kept, and the closure that needs one goes on hold even if it was requested first. If it has begun, the change is refused.
-7. **Should the contractor always be mailed?** A hold goes only to those who requested the closure or changed its days, and not to a disabled account. Nobody is mailed when the board cancels or moves the contractor's closure. In those cases the crew only learns of it from the schedule, while residents are told to park at home. Any mail is given up if the relay refuses it, or is down for three days, and only the log says so.
 8. **Should running longer need notice?** It needs none, since the road may not be fit to open. So at 11:45 pm on its last day a closure can be extended, cutting off at 7 am a home that had no moves, or cars that have just been driven home. They're only mailed. We could refuse an extension after noon, or have the board knock on doors.
 9. **How long is a space kept for a car that has been called home?** Only for the change that calls it home. If a closure is canceled at 8 pm on the evening before, the next change can send a neighbor to a space that the first car hasn't left. Keeping it through tomorrow would avoid that, but could refuse an extension for a space that's empty.
 10. **Should a closure wait for households that can't be told?** It doesn't. No parking is planned for a resident who hasn't registered, and a disabled account's cars get spaces but no mail. The board can see both on its list of households, but the contractor is told that nobody is stranded.
@@ -35,7 +34,8 @@ Who may do what:
 - Only the board changes the streets, and only the contractor or the board confirms a closure.
 - With nothing closed, every section can be driven to from the entrance.
 - A closure that has begun is never canceled or put on hold.
-- A hold is mailed to whoever requested the closure, and to everyone who has changed its days or asked for it again.
+- Every enabled contractor is mailed each change to a closure that they didn't make: a request, new days, a cancel or a hold. The mail gives no address or car.
+- A hold is also mailed to whoever requested the closure, and to everyone who has changed its days or asked for it again. Nobody gets it twice.
 
 ## Other rules that people will notice
 
@@ -49,6 +49,8 @@ Who may do what:
 - A car gets the nearest space that's free, and keeps it unless it stops working, it's needed to fit another car in, or a change saves the car a move.
 - If closures no longer fit together, the one that was requested first keeps its place, unless that would take away a space for today or tomorrow. One that's on hold closes nothing, and stays on hold until it's requested again.
 - A household has one account. It's emailed when its moves change, and at noon on each day that it has a car to move in the evening. The board sees whether it has said that it's seen its moves.
+- The crew's mail names the section and the days, and says whether the work is on, off or on hold. It says how the closure stands when it's sent, so one that was held up isn't out of date. If other days or another closure of that section take its place, it says so.
+- A disabled account gets no mail. Any mail is given up if the relay refuses it, or is down for three days, and only the log says so.
 - A household has up to 8 cars and walks up to 20 sections. There are up to 200 sections, each with its own name and up to 500 spare spaces.
 - Disabling an account doesn't remove its household, whose cars are still parked until the board removes it.
 - A section can't be removed while it has homes, or a closure that hasn't finished.

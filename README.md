@@ -32,7 +32,7 @@ The plan that they read is proved to have every registered car, confirmed closur
 - A closure remembers everyone who requested it or changed its days.
 - A car's stays are saved under its own household, and no user can mark the day's reminders as sent.
 
-**Proved about replanning.** When it puts a closure on hold, it queues a mail to each of those who asked for it. When it changes a car's stays, it queues one to that household. Writing and sending them is only tested.
+**Proved about mail.** A change to a closure queues a mail to each enabled contractor who didn't make it. A hold queues one to all of them, and to each of those who asked for the closure. Replanning queues one to each household whose stays it changes. Writing and sending them is only tested, as is that nobody gets two and nobody else gets one.
 
 **Proved about reading.** No other household's details, stays or news make any difference to the six queries that a resident uses, or to their refusals. src/privacy.stet lists those, and a new one has to be added there. The functions that give a user a household's details or its moves give them only to that household and the board. The compiler checks that the only other ways into those rows are the mail, and planning, previews and the rules, which get no addresses or cars' names. Which section a household is on is also in an index, from which homes are counted.
 
@@ -48,7 +48,7 @@ The plan that they read is proved to have every registered car, confirmed closur
 ## Finding your way
 
 - src/planning/ has the planner, and its checks in safety.stet, promises.stet and room.stet. share/travel.stet says what can be reached.
-- src/state.stet has the data and its rules, and src/access.stet says who may see and do what. src/replanning.stet is where each change ends.
+- src/state.stet has the data and its rules, and src/access.stet says who may see and do what. src/replanning.stet is where each change ends, and src/announcing.stet then tells the crew.
 - src/guarantees.stet and src/privacy.stet have only proofs.
 - site/src/ has the screens, starting from app.stet.
 

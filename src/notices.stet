@@ -1,12 +1,14 @@
-// The mail that tells a household of its moves, and a closure's requesters that it's on hold.
-// A job holds only ids, and its words are chosen as it's sent, so they're never out of date.
+// The mail that tells a household of its moves, the crew of each change to a closure, and a
+// closure's requesters that it's on hold. Jobs run in any order, so a mail's words are chosen as
+// it's sent, and are never out of date.
 import error
 import json { Json }
 import smtp
 import server/backend { Tx }
 import server/jobs
 import server/mail
-import ../share/days { Day }
+import ../share/closure { works_of }
+import ../share/days { Day, Span }
 import ../share/moves { CarStays, moves_for }
 import ../share/parking { Stay }
 import ./access
@@ -20,8 +22,14 @@ pub type Notice =
   | move_tonight(household_id: Text)
   | on_hold(closure_id: Text)  // Only an earlier release queues this, for the one requester.
   | held(closure_id: Text, user_id: Text)
+  | closure_changed(earlier: Booking, user_id: Text)
 
 pub Notice is Json { is_saved = true }
+
+// A closure as the crew last knew it. Both it and its section may be gone when the mail is sent.
+pub data Booking { closure_id: Text, section_id: Text, section_name: Text, days: Span }
+
+pub Booking is Json
 
 data Notices {}
 
@@ -66,6 +74,7 @@ fn write(db: State, now: Moment, site_url: Href, notice: Notice) -> Letter? {
     :moves_changed(id) | :move_tonight(id) => about_moves(db, now, site_url, id)
     :on_hold(id) => about_hold(db, site_url, id, try db.closures.get(id)?.requester_id)
     :held(id, user_id) => about_hold(db, site_url, id, user_id)
+    :closure_changed(earlier, user_id) => about_change(db, site_url, earlier, user_id)
   }
 }
 
@@ -98,12 +107,50 @@ fn about_hold(db: State, site_url: Href, id: Text, user_id: Text) -> Letter? {
   closure = try db.closures.get(id)
   if closure.is_confirmed { return none }
   name = db.streets().name_of(closure.section_id)
+  others = still_on(db, closure.section_id, closure.days)
   link: Href = "{site_url}/closures/{id}"
   Letter {
     user_id,
     subject: "A closure is on hold",
-    text: "Please don't close {name} for {closure.days.text()}. A change has left a car with no space. See what would help:\n{link}\n",
+    text: "The closure of {name} is on hold. Please don't close {name} for {closure.days.text()}. A change has left a car with no space.{others} See what would help:\n{link}\n",
   }
+}
+
+fn about_change(db: State, site_url: Href, earlier: Booking, user_id: Text) -> Letter? {
+  id = earlier.closure_id
+  closure = db.closures.get(id) else return about_cancel(db, site_url, earlier, user_id)
+  if not closure.is_confirmed { return about_hold(db, site_url, id, user_id) }
+  name = db.streets().name_of(closure.section_id)
+  replaced = if closure.days == earlier.days {
+    ""
+  } else {
+    " Those days replace {earlier.days.text()}."
+  }
+
+  link: Href = "{site_url}/closures/{id}"
+  Letter {
+    user_id,
+    subject: "A closure is on",
+    text: "The closure of {name} is on for {closure.days.text()}.{replaced} See it here:\n{link}\n",
+  }
+}
+
+fn about_cancel(db: State, site_url: Href, earlier: Booking, user_id: Text) -> Letter {
+  others = still_on(db, earlier.section_id, earlier.days)
+  link: Href = "{site_url}/"
+  Letter {
+    user_id,
+    subject: "A closure is off",
+    text: "The closure of {earlier.section_name} is off for {earlier.days.text()}.{others} See the schedule:\n{link}\n",
+  }
+}
+
+// A closure that's off or on hold may have been replaced, and the crew mustn't stay away from that.
+fn still_on(db: State, section_id: Text, dates: Span) -> Text {
+  works_of(db.all_closures())
+    .filter(work => work.section_id == section_id and work.days.overlaps(dates))
+    .map(work => " Another closure of it still goes ahead, for {work.days.text()}.")
+    .join("")
 }
 
 // If this fails, it's called again later.

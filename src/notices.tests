@@ -6,7 +6,7 @@ import ./closures { as_seen, close, contractor, move_to }
 import ./households { change_household, resident }
 import ./main { play }
 import ./people { id_of, invited }
-import ./sections { list_streets }
+import ./sections { list_streets, remove_section }
 import ./state { SavedClosure }
 
 // The text of each mail that they've been sent.
@@ -113,6 +113,34 @@ test "the contractor is mailed a hold on a closure that the board requested" wit
       expect mailed.contains("Please don't close Fir for Wed, Mar 10 to Fri, Mar 12.")
       expect not mailed.contains("ann's house") and not mailed.contains("ann 1")
     }
+  })
+}
+
+test "a mail that calls work off names another closure of that section that stands" with scenarios {
+  play(() => {
+    (board, con) = (list_streets(), contractor())
+    (held, ann) = (close(con, "Oak", 10, 12), resident("ann", "Fir", 1, 1))
+    change_household(ann, it => { it.walk_limit = 2 })
+    _ = (close(con, "Oak", 11, 12), close(con, "Oak", 20, 21), close(con, "Fir", 10, 12))
+    wait(1m)
+    since = checkpoint()
+    board.send(Server.closures.cancel(as_seen(board, held)))
+    [mailed] = mail_to("con", since) else panic("there's one mail")
+    expect mailed.starts_with(
+      "The closure of Oak is off for Wed, Mar 10 to Fri, Mar 12. Another closure of it still goes ahead, for Thu, Mar 11 to Fri, Mar 12. See"
+    )
+  })
+}
+
+test "the crew isn't mailed if the same days are saved again, or a repaved section is removed"
+    with scenarios {
+  play(() => {
+    (board, con) = (list_streets(), contractor())
+    (fir, since) = (close(con, "Fir", 3, 3), checkpoint())
+    move_to(board, fir, 3, 3)
+    wait(72h)
+    remove_section(board, "Fir")
+    expect mail_to("con", since).is_empty()
   })
 }
 

@@ -59,26 +59,17 @@ pub fn park_or_hold(edit db: State, edit tx: Tx) {
 
   plan = access.current_plan(db, tx.now)
   cars = planner.park(plan) catch _ {
-    hold(edit db, edit tx, closures_to_hold(plan, db.all_closures()))
+    hold(edit db, closures_to_hold(plan, db.all_closures()))
     return park_or_refuse(edit db, edit tx)
   }
 
   save_stays(edit db, edit tx, plan, cars)
 }
 
-fn hold(edit db: State, edit tx: Tx, ids: [Text]) {
-  claim if succeeds {
-    every id in ids {
-      (old db).closures.row(id) is some(closure) and every user_id in closure.requesters() {
-        notices.queue(notice: Notice.held(id, user_id)) called
-      }
-    }
-  }
-
+fn hold(edit db: State, ids: [Text]) {
   for id in ids {
     closure = db.closures.get(id) else panic("only a saved closure is held")
     db.closures.put(id, SavedClosure { ..closure, is_confirmed: false })
-    for user_id in closure.requesters() { notices.queue(edit tx, :held(id, user_id)) }
   }
 }
 

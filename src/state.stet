@@ -12,6 +12,7 @@ import ../share/parking { Stay }
 import ../share/household { Household }
 import ../share/streets { Section, Streets }
 import ../share/travel
+import ./announcing
 import ./rules
 import ./roles { Role }
 
@@ -123,6 +124,10 @@ pub State is saved_state.Stored {
   keeps_members = true
   keeps_jobs = true
   staff_role = Role.board.rank()  // The lowest rank for an export that takes `Staff`.
+
+  fn add_to_change(before: State, edit after: State, edit tx: saved_state.Tx) {
+    announcing.announce(before, after, edit tx)
+  }
 
   // This runs after every change, whichever mutation, job or sign-up made it. If a rule is broken,
   // nothing is saved. To add a rule, copy one of these, and test it in state.tests.
