@@ -2,9 +2,11 @@ import tasks
 import test_tabs { css }
 import server/scenarios { TestClient, anonymous, wait }
 import ../share/days { in_march }
+import ./cars { instructions }
 import ./households { resident }
-import ./main { play }
+import ./main { play, wait_until }
 import ./neighborhood { set_time_zone }
+import ./outlook { try_out }
 import ./people { invited }
 import ./sections { list_streets, remove_section, section_id }
 
@@ -171,6 +173,65 @@ test "once work has begun it can end early or run longer, and then it's history"
     expect move_to(con, fir, 3, 9) fails e and e.message.contains("has finished")
     remove_section(board, "Fir")
     expect listed(con).is_empty()
+  })
+}
+
+test "a closure can run longer until 6 pm on its last day, when its cars are called home"
+    with scenarios {
+  is_late = each(false, true)
+  play(() => {
+    (_, con) = (list_streets(), contractor())
+    (ann, elm) = (resident("ann", "Elm", 1, 1), close(con, "Elm", 3, 5))
+    if is_late {
+      wait_until(5, 18)
+      :objection(reason) = try_out(con, "Elm", 3, 6, id: elm) else panic("the preview objects")
+      expect reason.ends_with("More work is a new request.")
+      expect move_to(con, elm, 3, 6) fails e and e.message == reason
+    } else {
+      wait_until(5, 17, minute: 59)
+      expect try_out(con, "Elm", 3, 6, id: elm) is :fits(_)
+      move_to(con, elm, 3, 6)
+    }
+
+    night = if is_late {
+      "Fri, Mar 5 and 7 am on Sat, Mar 6"
+    } else {
+      "Sat, Mar 6 and 7 am on Sun, Mar 7"
+    }
+
+    expect instructions(ann) == [
+      "From 7 am on Fri, Mar 5: Park on Gate, in space 1",
+      "Between 6 pm on {night}: Park at home",
+    ]
+  })
+}
+
+test "running longer can't newly cut off a car tomorrow, but can once the other closure has moved"
+    with scenarios {
+  play(() => {
+    (_, con, ann) = (list_streets(), contractor(), resident("ann", "Fir", 1, 3))
+    (elm, ash) = (close(con, "Elm", 3, 5), close(con, "Ash", 6, 7))
+    wait_until(5, 10)
+    :objection(reason) = try_out(con, "Elm", 3, 6, id: elm) else panic("the preview objects")
+    expect reason.contains("Ash") and not reason.contains("Fir")
+    expect move_to(con, elm, 3, 6) fails e and e.message == reason
+    move_to(con, ash, 8, 9)
+    move_to(con, elm, 3, 6)
+    expect instructions(ann) == ["From 7 am on Fri, Mar 5: Park at home"]
+  })
+}
+
+test "with a day's notice, running longer can cut off another car" with scenarios {
+  play(() => {
+    (_, con, ann) = (list_streets(), contractor(), resident("ann", "Fir", 1, 3))
+    (elm, _) = (close(con, "Elm", 3, 5), close(con, "Ash", 6, 7))
+    wait_until(4, 10)
+    move_to(con, elm, 3, 6)
+    expect instructions(ann) == [
+      "From 7 am on Thu, Mar 4: Park at home",
+      "Between 6 pm on Fri, Mar 5 and 7 am on Sat, Mar 6: Park on Gate, in space 1",
+      "Between 6 pm on Sat, Mar 6 and 7 am on Sun, Mar 7: Park at home",
+    ]
   })
 }
 

@@ -1,5 +1,7 @@
 // Scenes run the real main on a simulated network, disk and clock.
 import server/scenarios
+import ../share/days
+import ../share/days { march }
 import ./account { joined }  // so that stet eval has it
 
 // Starts the server and runs a scene. Put any settings that the server needs here, as in "LIMIT=5".
@@ -13,4 +15,9 @@ pub fn play(scene: fn()) {
   ]
 
   scenarios.run(main, settings: settings, scene)
+}
+
+// Waits until that time on that day of March, in UTC.
+pub fn wait_until(day: Int, hour: Int, minute: Int = 0) {
+  scenarios.wait(days.date(march(day)).start_of_day() + 1h * hour + 1m * minute - Clock.now())
 }
