@@ -161,11 +161,11 @@ pub spec fn is_plan_of(plan: Plan, db: State) -> Bool {
 // far its people walk, but no address or car's name. Send a user only counts or yes-or-no answers
 // from it, unless they may oversee.
 pub fn current_plan(db: State, now: Moment) -> Plan {
-  claim result.today == db.today(now)
+  claim result.today == db.today(now) and result.is_evening == db.is_evening(now)
   claim is_plan_of(result, db)
 
   works = closure.works_of(db.all_closures())
-  Plan { today: db.today(now), streets: db.streets(), works, cars: all_cars(db) }
+  Plan { today: db.today(now), is_evening: db.is_evening(now), streets: db.streets(), works, cars: all_cars(db) }
 }
 
 spec fn car_count(db: State, id: Text) -> Int { saved_household(db, id)?.cars.size else 0 }

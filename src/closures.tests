@@ -2,7 +2,8 @@ import tasks
 import test_tabs { css }
 import server/scenarios { TestClient, anonymous, wait }
 import ../share/days { in_march }
-import ./cars { instructions }
+import ../share/travel
+import ./cars { instructions, own_cars }
 import ./households { resident }
 import ./main { play, wait_until }
 import ./neighborhood { set_time_zone }
@@ -232,6 +233,46 @@ test "with a day's notice, running longer can cut off another car" with scenario
       "Between 6 pm on Fri, Mar 5 and 7 am on Sat, Mar 6: Park on Gate, in space 1",
       "Between 6 pm on Sat, Mar 6 and 7 am on Sun, Mar 7: Park at home",
     ]
+  })
+}
+
+// This goes by the moves that a household has. There are spaces enough for any closure here.
+test "running longer is refused just from 6 pm, or if a car that's at home tonight would be cut off"
+    with scenarios {
+  set_time_limit(3m)
+  (running, starting, home) = (each("Elm", "Oak"), each("Ash", "Fir"), each("Elm", "Ash", "Oak"))
+  (hour, cars) = each((17, 0), (17, 1), (18, 1))
+  play(() => {
+    (_, con, ann) = (list_streets(), contractor(), resident("ann", home, cars, 3))
+    (id, _) = (close(con, running, 3, 3), close(con, starting, 4, 4))
+    wait_until(3, hour)
+    streets = con.send(Server.sections.list())
+    closed = [section_id(con, running), section_id(con, starting)]
+    is_trapped = own_cars(ann).cars.any(car => car.stays.is_empty())
+      and travel.cut_off(streets, closed).has(section_id(con, home))
+
+    preview = try_out(con, running, 3, 4, id: id)
+    if hour == 18 or is_trapped {
+      expect move_to(con, id, 3, 4) fails e
+        and preview is :objection(reason)
+        and reason == e.message
+    } else {
+      expect preview is :fits(_)
+      move_to(con, id, 3, 4)
+    }
+  })
+}
+
+test "a closure can still end early in the evening" with scenarios {
+  play(() => {
+    (_, con, ann) = (list_streets(), contractor(), resident("ann", "Elm", 1, 1))
+    elm = close(con, "Elm", 3, 5)
+    wait_until(4, 20)
+    move_to(con, elm, 3, 6)
+    move_to(con, elm, 3, 4)
+    expect instructions(ann).last()
+      == "Between 6 pm on Thu, Mar 4 and 7 am on Fri, Mar 5: Park at home"
+    expect move_to(con, elm, 3, 5) fails e and e.message.contains("new request")
   })
 }
 

@@ -1,9 +1,12 @@
 // The longer tests that `State.rules` and `State.invariants` make of each change.
+import ../share/closure { works_of }
 import ../share/days { Day }
 import ../share/parking
 import ../share/parking { Stay }
 import ../share/streets { Streets }
 import ./access
+import ./planning/overrun
+import ./planning/plan { Plan }
 import ./planning/promises
 import ./planning/safety
 import ./state { SavedClosure, State }
@@ -39,6 +42,13 @@ pub fn keeps_promises(before: State, after: State, now: Moment) -> Bool {
   if after.stays.all_changes(before.stays, (_, _, _) => false) { return true }
   plan = access.current_plan(after, now)
   promises.are_kept(plan, plan.cars.map(car => access.stays_for_rules(before, car)))
+}
+
+// This is about the closures alone, so both days' cars and streets are those after the change.
+pub fn traps_no_car(before: State, after: State, now: Moment) -> Bool {
+  if after.closures.all_changes(before.closures, (_, _, _) => false) { return true }
+  plan = access.current_plan(after, now)
+  not overrun.traps_a_car(Plan { ..plan, works: works_of(before.all_closures()) }, plan.works)
 }
 
 pub fn is_still_news(old_last: Day?, new_last: Day?) -> Bool {
@@ -92,6 +102,12 @@ pub fn respects_work_begun(previous: SavedClosure?, next: SavedClosure?, today: 
   if not closure.is_confirmed or closure.days.first > today { return true }
   if closure.days.last < today { return next is none }
   begins_alike(previous, next) and next is some(changed) and changed.days.last >= today
+}
+
+// The closure was to end today, and no longer does.
+pub fn runs_past(previous: SavedClosure?, next: SavedClosure?, today: Day) -> Bool {
+  (some(a), some(b)) = (previous, next) else return false
+  a.is_confirmed and a.days.last == today and b.days.last > today
 }
 
 // These are the people who are told of a hold. Nobody drops off the list, and whoever confirms the

@@ -100,6 +100,9 @@ pub fn State.local_time(self, now: Moment) -> zone.LocalTime {
 
 pub fn State.today(self, now: Moment) -> Day { @local_time(now).date.day_number() }
 
+// From 6 pm the day's work is over, and cars move for tomorrow.
+pub fn State.is_evening(self, now: Moment) -> Bool { @local_time(now).time.hour >= 18 }
+
 pub fn State.has_news(self, household_id: Text, now: Moment) -> Bool {
   @unseen.get(household_id) is some(last) and last >= @today(now)
 }
@@ -195,6 +198,14 @@ pub State is saved_state.Stored {
       tx.keeps_rule("a closure that has begun is never canceled or put on hold", keeps_begun)
     proved require kept_begun
 
+    ends_in_time = not after.is_evening(tx.now)
+      or closures.all_changes(before.closures, (_, old_row, new_row) => {
+        not rules.runs_past(old_row, new_row, today)
+      })
+
+    kept_end = tx.keeps_rule("from 6 pm on its last day, a closure can't run longer", ends_in_time)
+    proved require kept_end
+
     knows_requesters = closures.all_changes(before.closures, (_, old_row, new_row) => {
       rules.remembers_requesters(old_row, new_row, tx.user_id)
     })
@@ -228,6 +239,7 @@ pub State is saved_state.Stored {
       rules.keeps_promises(before, after, tx.now),
     )
 
+    tx.guard_rule("no car is trapped overnight", rules.traps_no_car(before, after, tx.now))
     tx.guard_rule("a change of moves is news", rules.makes_changes_news(before, after, tx.now))
   }
 

@@ -26,10 +26,16 @@ fn sample_state() -> State {
 }
 
 // Returns "allowed" if `user_id` may make this edit, and otherwise the first rule that it breaks.
-// It's March 1.
-fn verdict(before: State, user_id: Str, role: Int, make_edit: fn(edit State)) -> Text {
+// It's that hour on March 1.
+fn verdict(
+  before: State,
+  user_id: Str,
+  role: Int,
+  make_edit: fn(edit State),
+  hour: Int = 0,
+) -> Text {
   var after = copy before
-  var tx = saved_state.fake_tx(user_id, days.date(march(1)).start_of_day(), role)
+  var tx = saved_state.fake_tx(user_id, days.date(march(1)).start_of_day() + 1h * hour, role)
   make_edit(edit after)
   saved_state.run_rules(before, after, edit tx)
   tx.broken_rule?.text() else "allowed"
@@ -102,6 +108,15 @@ test "today goes by the neighborhood's time zone" {
   early = time.parse("2027-03-02T03:00:00Z") else never
   expect State {}.today(early) == march(2)
   expect State { time_zone: "America/Denver" }.today(early) == march(1)
+}
+
+test "the evening begins at 6 pm in the neighborhood's time zone" {
+  six = time.parse("2027-03-02T01:00:00Z") else never
+  denver = State { time_zone: "America/Denver" }
+  expect denver.is_evening(six) and denver.is_evening(six + 6h - 1ms)
+  expect not (denver.is_evening(six - 1ms)
+    or denver.is_evening(six + 6h)
+    or State {}.is_evening(six))
 }
 
 // Closes Elm for those days of March, and parks Ann's van in that space at the gate.
@@ -212,6 +227,47 @@ test "a closure that has begun is never canceled or put on hold" {
   expect verdict(closed, "con", contractor, db => close_elm(edit db, 0, 0)) == rule
   expect verdict(closed, "con", contractor, db => cancel_elm(edit db)) == rule
   expect verdict(closed, "con", contractor, db => hold_elm(edit db)) == rule
+}
+
+test "from 6 pm on its last day, a closure can't run longer" {
+  (last, hour) = (each(1, 2), each(17, 18))
+  expect verdict(
+    with_elm_closed(0, last),
+    "con",
+    contractor,
+    db => close_elm(edit db, 0, 3),
+    hour: hour,
+  )
+    == if last == 1 and hour == 18 {
+      "from 6 pm on its last day, a closure can't run longer"
+    } else {
+      "allowed"
+    }
+}
+
+test "no car is trapped overnight" {
+  // Ash and Oak are two ways to Elm. Oak is closed tomorrow, and Ash until today.
+  var looped = sample_state()
+  looped.sections.put("gate", Section { name: "Gate", spare_spaces: 2, joins: ["ash", "oak"] })
+  looped.sections.put("elm", Section { name: "Elm", spare_spaces: 0, joins: ["ash", "oak"] })
+  looped.households.put("ann", home_of("ann", 2))
+  oak_day = each(2, 3)
+  for (id, dates) in [("ash", in_march(0, 1)), ("oak", in_march(oak_day, oak_day))] {
+    looped.sections.put(id, Section { name: id, spare_spaces: 0, joins: ["gate", "elm"] })
+    looped.closures.put(id, SavedClosure {
+      section_id: id,
+      days: dates,
+      is_confirmed: true,
+      requester_id: "con",
+    })
+  }
+
+  expected = if oak_day == 2 { "no car is trapped overnight" } else { "allowed" }
+  expect expected == verdict(looped, "con", contractor, db => {
+    _ = db.closures.update("ash", closure => { closure.days = in_march(0, 3) })
+    space = Space { section_id: "gate", number: 1 }
+    park_van(edit db, [Stay { space, days: in_march(oak_day, oak_day) }])
+  })
 }
 
 test "a closure remembers all who asked for it" {

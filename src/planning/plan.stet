@@ -13,8 +13,14 @@ pub data PlannedCar {
   stays: List<Stay> = [],
 }
 
-// Nothing before `today` matters any more.
-pub data Plan { today: Day, streets: Streets, works: List<Work>, cars: List<PlannedCar> }
+// Nothing before `today` matters any more. In the evening, cars may have moved for tomorrow.
+pub data Plan {
+  today: Day,
+  is_evening: Bool = false,
+  streets: Streets,
+  works: List<Work>,
+  cars: List<PlannedCar>,
+}
 
 // The last day on which anything is closed, or today if that's later.
 pub fn Plan.last_day(self) -> Day {
