@@ -8,7 +8,6 @@
 4. **Can people walk through a closed section?** We assume that the sidewalks stay open. Otherwise nobody beyond the work could get to their car.
 5. **May the board see households?** The brief only limits residents. The board can read them, so that it knows whose door to knock on. The contractor gets only counts.
 6. **Which closure gives way if it takes tomorrow's space to keep the first?** Putting a later closure on hold would free its spaces, but cars may be in them already. So the spaces are kept, and the closure that needs one goes on hold even if it was requested first. If it has begun, the change is refused.
-8. **Should running longer need notice?** It needs none, since the road may not be fit to open. So at 11:45 pm on its last day a closure can be extended, cutting off at 7 am a home that had no moves, or cars that have just been driven home. They're only mailed. We could refuse an extension after noon, or have the board knock on doors.
 9. **How long is a space kept for a car that has been called home?** Only for the change that calls it home. If a closure is canceled at 8 pm on the evening before, the next change can send a neighbor to a space that the first car hasn't left. Keeping it through tomorrow would avoid that, but could refuse an extension for a space that's empty.
 10. **Should a closure wait for households that can't be told?** It doesn't. No parking is planned for a resident who hasn't registered, and a disabled account's cars get spaces but no mail. The board can see both on its list of households, but the contractor is told that nobody is stranded.
 11. **When has a closure begun?** At midnight, so it can't be called off for rain at 5 am, and then counts as repaved. That goes by the time zone as it's set now, so a board that sets the date back can cancel work on its first day.
@@ -34,6 +33,7 @@ Who may do what:
 - Only the board changes the streets, and only the contractor or the board confirms a closure.
 - With nothing closed, every section can be driven to from the entrance.
 - A closure that has begun is never canceled or put on hold.
+- Running longer never newly cuts off, for tomorrow, a car that may already be at home.
 - Every enabled contractor is mailed each change to a closure that they didn't make: a request, new days, a cancel or a hold. The mail gives no address or car.
 - A hold is also mailed to whoever requested the closure, and to everyone who has changed its days or asked for it again. Nobody gets it twice.
 
@@ -41,7 +41,8 @@ Who may do what:
 
 - A closure is one section, for whole days, from 7 am on the first to 6 pm on the last. Cars move, and spaces change hands, overnight. Days go by the time zone that the board sets.
 - A closure needs a full day's notice, so it starts the day after tomorrow at the earliest. It starts within a year, and lasts up to 60 days.
-- One that has begun can end as early as today, or run longer if every car still has a space. Running longer needs no notice.
+- One that has begun can end as early as today, or run longer if every car still has a space. From 6 pm on its last day it can't run longer, and more work is a new request.
+- Before then, running longer is refused if it would cut off a car tomorrow that's neither cut off today nor already due to be tomorrow. The refusal names the closures that start tomorrow, so that they can be moved first. The preview gives the same answers.
 - A section can't have two confirmed closures on the same day.
 - A car's moves begin with where it belongs today, even if that's at home, so one that's already out is called back. Each later move has the night in which to make it.
 - A walk is counted in joins crossed, so the next section is 1. A household that can walk 0 can never be cut off.

@@ -11,11 +11,12 @@ Sign in with that address, which is on the board, and list the streets. Others c
 
 ## How sure we are
 
-Every proof takes Stet's store and sign-in on trust, and takes today's date as given. Working that out from the time zone is only tested.
+Every proof takes Stet's store and sign-in on trust, and takes today's date, and whether it's 6 pm yet, as given. Working those out from the time zone is only tested.
 
 **Checked on every change, by checks that are proved.** The planner only proposes, and nothing is saved unless all of this holds from today on.
 - Nobody is stranded. On each day of a closure, each car can be driven to where it's parked, no two have the same space, and each space is a listed one within its household's walk. A car has one stay at a time, and only while its home is cut off.
 - A car keeps its space for today or tomorrow while it can still use it. If it can stay home after all, that change doesn't give the space to another car, though the next may.
+- No change to the closures newly cuts off a car tomorrow, unless it's cut off today and it isn't yet 6 pm. So a car whose moves have it at home tonight isn't shut in by running longer. A change to the streets or a household can still cut one off at once.
 - If a car's place changes, that's news to its household through the last day that changed.
 
 The plan that they read is proved to have every registered car, confirmed closure and listed section, and no others. The few lines of src/rules.stet that hand it to them, or skip them if a change has left their tables alone, are only tested.
@@ -28,7 +29,7 @@ The plan that they read is proved to have every registered car, confirmed closur
 - Only the board changes the streets and the settings.
 - A household is only ever registered or edited by its own account, and only removed by the board. While it's registered, nobody else can mark its moves as seen.
 - Anyone but the contractor and the board can do nothing to a closure but cause it to go on hold.
-- A closure starts with a full day's notice, and one that's under way is never canceled or put on hold. Running longer needs no notice.
+- A closure starts with a full day's notice, and one that's under way is never canceled or put on hold. From 6 pm on its last day, it can't run longer.
 - A closure remembers everyone who requested it or changed its days.
 - A car's stays are saved under its own household, and no user can mark the day's reminders as sent.
 
@@ -47,7 +48,7 @@ The plan that they read is proved to have every registered car, confirmed closur
 
 ## Finding your way
 
-- src/planning/ has the planner, and its checks in safety.stet, promises.stet and room.stet. share/travel.stet says what can be reached.
+- src/planning/ has the planner, and its checks in safety.stet, promises.stet, overrun.stet and room.stet. share/travel.stet says what can be reached.
 - src/state.stet has the data and its rules, and src/access.stet says who may see and do what. src/replanning.stet is where each change ends, and src/announcing.stet then tells the crew.
 - src/guarantees.stet and src/privacy.stet have only proofs.
 - site/src/ has the screens, starting from app.stet.

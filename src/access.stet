@@ -165,7 +165,13 @@ pub fn current_plan(db: State, now: Moment) -> Plan {
   claim is_plan_of(result, db)
 
   works = closure.works_of(db.all_closures())
-  Plan { today: db.today(now), is_evening: db.is_evening(now), streets: db.streets(), works, cars: all_cars(db) }
+  Plan {
+    today: db.today(now),
+    is_evening: db.is_evening(now),
+    streets: db.streets(),
+    works,
+    cars: all_cars(db),
+  }
 }
 
 spec fn car_count(db: State, id: Text) -> Int { saved_household(db, id)?.cars.size else 0 }

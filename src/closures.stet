@@ -1,7 +1,7 @@
 // Requesting, moving and canceling closures.
 import calls { Seen }
 import server/backend { Now, Tx, User }
-import ../share/closure { Closure, max_days_ahead, max_length, notice_days }
+import ../share/closure { Closure, max_days_ahead, max_length, notice_days, works_of }
 import ../share/days
 import ../share/days { Day, Span }
 import ../share/streets { Streets }
@@ -97,7 +97,7 @@ pub fn find(db: State, id: Str) -> Closure {
 }
 
 fn confirm(edit db: State, edit tx: Tx, wanted: Closure) {
-  if objection(db, db.today(tx.now), wanted) is some(reason) { fail calls.invalid(reason) }
+  if objection(db, tx.now, wanted) is some(reason) { fail calls.invalid(reason) }
   earlier = db.closures.get(wanted.id)
   var closure = SavedClosure {
     section_id: wanted.section_id,
@@ -113,19 +113,37 @@ fn confirm(edit db: State, edit tx: Tx, wanted: Closure) {
 }
 
 // Says what's wrong with a closure, apart from any shortage of parking.
-pub fn objection(db: State, today: Day, wanted: Closure) -> Text? {
+pub fn objection(db: State, now: Moment, wanted: Closure) -> Text? {
   section = db.sections.get(wanted.section_id) else return "That section is no longer listed."
-  saved = db.closures.get(wanted.id)?.shown(wanted.id)
+  (saved, today) = (db.closures.get(wanted.id)?.shown(wanted.id), db.today(now))
   if objection_to_days(saved, today, wanted.days) is some(reason) { return reason }
+  is_ending = saved is some(closure) and closure.is_confirmed and closure.days.last == today
+  is_overrun = is_ending and wanted.days.last > today
+  if is_overrun and db.is_evening(now) {
+    return "That closure ended at 6 pm, so it can't run longer. More work is a new request."
+  }
 
-  clash = try db.all_closures().first_where(other => {
+  clash = db.all_closures().first_where(other => {
     other.id != wanted.id
       and other.is_confirmed
       and other.section_id == wanted.section_id
       and other.days.overlaps(wanted.days)
   })
 
-  "{section.name} is already closed {clash.days.text()}."
+  if clash is some(other) {
+    return "{section.name} is already closed {other.days.text()}."
+  }
+
+  if is_overrun { objection_to_overrun(db, now, wanted) } else { none }
+}
+
+// Running past today is the only change that can newly close a section tomorrow.
+fn objection_to_overrun(db: State, now: Moment, wanted: Closure) -> Text? {
+  works = works_of(db.all_closures().map(it => if it.id == wanted.id { wanted } else { it }))
+  if not replanning.would_trap_a_car(db, now, works) { return none }
+  starting = works.filter(work => work.days.first == db.today(now) + 1)
+  names = db.streets().names(starting.map(work => work.section_id)).join(" and ")
+  "Running longer would cut off a car tomorrow with no notice. The work on {names} starts tomorrow, so move that first."
 }
 
 fn objection_to_days(saved: Closure?, today: Day, wanted: Span) -> Text? {

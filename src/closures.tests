@@ -263,6 +263,18 @@ test "running longer is refused just from 6 pm, or if a car that's at home tonig
   })
 }
 
+test "a refusal to run longer names each closure that starts tomorrow, and no other"
+    with scenarios {
+  play(() => {
+    (_, con, _) = (list_streets(), contractor(), resident("ann", "Oak", 1, 3))
+    (elm, _, _) = (close(con, "Elm", 3, 5), close(con, "Ash", 6, 7), close(con, "Fir", 6, 6))
+    _ = close(con, "Oak", 7, 7)
+    wait_until(5, 10)
+    expect move_to(con, elm, 3, 6) fails e
+      and e.message.ends_with("The work on Ash and Fir starts tomorrow, so move that first.")
+  })
+}
+
 test "a closure can still end early in the evening" with scenarios {
   play(() => {
     (_, con, ann) = (list_streets(), contractor(), resident("ann", "Elm", 1, 1))

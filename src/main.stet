@@ -31,8 +31,8 @@ claim never uses private_rows.read_as except [
 ]
 
 claim never uses access.current_plan except [
-  replanning.park_or_refuse, replanning.park_or_hold, outlook.preview, outlook.on_day,
-  notices.remind, state.State.rules,
+  replanning.park_or_refuse, replanning.park_or_hold, replanning.would_trap_a_car,
+  outlook.preview, outlook.on_day, notices.remind, state.State.rules,
 ]
 
 claim never uses access.stays_for_rules except [state.State.rules]

@@ -50,7 +50,7 @@ export query preview(
 ) -> Preview {
   access.permit(user, :manage_closures)
   wanted = Closure { id: id else "", section_id, days: dates, is_confirmed: true }
-  if closures.objection(db, db.today(now), wanted) is some(reason) { return :objection(reason) }
+  if closures.objection(db, now, wanted) is some(reason) { return :objection(reason) }
 
   others = Plan {
     ..access.current_plan(db, now),
@@ -69,7 +69,7 @@ export query preview(
         full_sections: shortage.full_sections,
         addresses: addresses(db, user, shortage),
         fits_alone,
-        later: if fits_alone { next_days_that_work(db, others, wanted) } else { none },
+        later: if fits_alone { next_days_that_work(db, now, others, wanted) } else { none },
       },
     )
   }
@@ -119,12 +119,12 @@ fn addresses(db: State, user: User, shortage: Shortage) -> List<Text> {
 }
 
 // Waiting only helps once another closure has ended, so those are the days to try.
-fn next_days_that_work(db: State, others: Plan, wanted: Closure) -> Span? {
+fn next_days_that_work(db: State, now: Moment, others: Plan, wanted: Closure) -> Span? {
   starts = others.works.map(work => work.days.last + 1).filter(day => day > wanted.days.first)
   var trial = Trial(others)
   for first in starts.sorted() {
     moved = Closure { ..wanted, days: Span { first, last: first + wanted.days.length() - 1 } }
-    if closures.objection(db, others.today, moved) is none and trial.add(Work.of(moved)) {
+    if closures.objection(db, now, moved) is none and trial.add(Work.of(moved)) {
       return moved.days
     }
   }

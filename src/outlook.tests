@@ -7,7 +7,13 @@ import ./main { play }
 import ./people { invited }
 import ./sections { list_streets, section_id }
 
-pub fn try_out(client: TestClient, section: Str, first: Int, last: Int, id: Text? = none) -> Preview {
+pub fn try_out(
+  client: TestClient,
+  section: Str,
+  first: Int,
+  last: Int,
+  id: Text? = none,
+) -> Preview {
   client.send(Server.outlook.preview(id, section_id(client, section), in_march(first, last)))
 }
 

@@ -10,6 +10,7 @@ import ../share/parking { Stay }
 import ./access
 import ./notices
 import ./notices { Notice }
+import ./planning/overrun
 import ./planning/plan { Plan, PlannedCar }
 import ./planning/planner
 import ./planning/planner { Shortage, Trial }
@@ -33,6 +34,10 @@ spec fn keeps_owners_and_news(before: State, after: State) -> Bool {
         after.unseen.row(id) is some(last) and last >= earlier
       }
     }
+}
+
+pub fn would_trap_a_car(db: State, now: Moment, works: [Work]) -> Bool {
+  overrun.traps_a_car(access.current_plan(db, now), works)
 }
 
 // For a change to a closure, which is refused unless every car can be parked.
