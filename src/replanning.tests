@@ -4,7 +4,7 @@ import random
 import tasks
 import test_tabs { css }
 import time
-import server/scenarios { TestClient, becomes_true, checkpoint, set_peer, wait }
+import server/scenarios { TestClient, becomes_true, checkpoint, kill, set_peer, start, wait }
 import ../share/closure { cut_off_spans }
 import ../share/days { in_march, march }
 import ../share/household { Car, Household }
@@ -14,7 +14,7 @@ import ../share/travel
 import ./cars { acknowledge_moves, instructions, own_cars }
 import ./closures { Schedule, as_seen, close, contractor, listed, move_to }
 import ./households { change_household, household_of, resident }
-import ./main { play }
+import ./main { play, wait_until }
 import ./neighborhood { set_time_zone }
 import ./notices { mail_to }
 import ./people { invited }
@@ -143,6 +143,58 @@ test "a closure isn't put on hold to give another car a space that was promised 
     } else {
       expect listed(con) == ["Fir Confirmed", "Ash On hold"]
     }
+  })
+}
+
+// Fir and Ash are closed from the 3rd to the 5th, until Fir is canceled at that hour on the 2nd.
+// Its car had the space on Oak. It returns the contractor, and the household on Fir.
+fn cancel_fir_at(hour: Int) -> (TestClient, TestClient) {
+  (_, con) = (list_streets(), contractor())
+  (ann, bo) = (resident("ann", "Fir", 1, 1), resident("bo", "Ash", 1, 1))
+  (fir, _) = (close(con, "Fir", 3, 5), close(con, "Ash", 3, 5))
+  expect sections_for(ann) == ["Oak"] and sections_for(bo) == ["Gate"]
+  wait_until(2, hour)
+  con.send(Server.closures.cancel(as_seen(con, fir)))
+  expect instructions(ann) == ["From 7 am on Tue, Mar 2: Park at home"]
+  (con, ann)
+}
+
+// The section of each stay that the household's cars have.
+fn sections_for(client: TestClient) -> List<Text> {
+  stays = own_cars(client).cars.flat_map(car => car.stays)
+  client.send(Server.sections.list()).names(stays.map(stay => stay.space.section_id))
+}
+
+test "from 6 pm, a neighbor isn't sent to the space of a car that has been called home"
+    with scenarios {
+  hour = each(17, 18, 20)
+  play(() => {
+    (con, _) = cancel_fir_at(hour)
+    wait_until(2, 20, minute: 5)
+    kill()
+    start([])
+    cy = resident("cy", "Ash", 1, 1)
+    if hour == 17 {
+      expect listed(con) == ["Ash Confirmed"] and sections_for(cy) == ["Oak"]
+    } else {
+      expect listed(con) == ["Ash On hold"] and sections_for(cy).is_empty()
+    }
+  })
+}
+
+test "that space is kept through the day that the car had it for, and no longer" with scenarios {
+  play(() => {
+    (con, _) = cancel_fir_at(20)
+    (cy, _) = invited("cy")
+    cars: List<Car> = [Car { id: 0, name: "Van" }]
+    home = Household { address: "2 Ash", section_id: section_id(cy, "Ash"), walk_limit: 1, cars }
+    wait_until(3, 8)
+    expect cy.send(Server.households.register(home)) fails e
+      and e.message.contains("That work has begun")
+    wait_until(4, 8)
+    cy.send(Server.households.register(home))
+    expect instructions(cy)[0] == "From 7 am on Thu, Mar 4: Park on Oak, in space 1"
+    expect listed(con) == ["Ash Under way"]
   })
 }
 
@@ -369,8 +421,8 @@ fn act(edit rng: random.Rng, board: TestClient, manager: TestClient, residents: 
     (4, some(closure)) => manager.send(Server.closures.cancel(Seen.of(closure)))
     (5, some(closure)) => move_to(manager, closure.id, first, first + amount)
     (6, some(closure)) => {
-      start = closure.days.first - march(0)
-      move_to(manager, closure.id, start, start + 2 * amount)
+      begins = closure.days.first - march(0)
+      move_to(manager, closure.id, begins, begins + 2 * amount)
     }
     else => _ = close(manager, section, first, first + amount)
   }
