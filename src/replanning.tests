@@ -8,10 +8,11 @@ import server/scenarios { TestClient, becomes_true, checkpoint, kill, set_peer, 
 import ../share/closure { cut_off_spans }
 import ../share/days { in_march, march }
 import ../share/household { Car, Household }
+import ../share/parking
 import ../share/parking { Space }
 import ../share/streets { Streets }
 import ../share/travel
-import ./cars { acknowledge_moves, instructions, own_cars }
+import ./cars { OwnCars, acknowledge_moves, instructions, own_cars }
 import ./closures { Schedule, as_seen, close, contractor, listed, move_to }
 import ./households { change_household, household_of, resident }
 import ./main { play, wait_until }
@@ -299,6 +300,66 @@ fn rearrange(edit rng: random.Rng, board: TestClient) {
     3 => set_time_zone(board, ["Pacific/Kiritimati", "Pacific/Pago_Pago"][rng.below(2)])
     else => {}
   }
+}
+
+// A space that a car was told to be in, for a day whose moves had begun.
+data Sighting { resident: Int, car_id: Int, day: Int, space: Space }
+
+// The scene begins on the evening before three closures, with few spaces. It keeps its own record
+// of where each car may be, from what the residents are shown.
+test "however many changes follow, no car is sent to a space that another may be in"
+    with scenarios {
+  set_time_limit(5m)
+  seed = each(300..312)
+  play(() => {
+    var rng = random.new(seed), sightings = Set<Sighting>()
+    (board, residents) = (list_streets(), settle_residents())
+    change_section(board, "Gate", gate => { gate.spare_spaces = 2 })
+    _ = (close(board, "Fir", 3, 5), close(board, "Elm", 3, 4), close(board, "Oak", 4, 5))
+    wait_until(2, 18)
+    for _ in 0..30 {
+      if rng.below(5) == 0 { wait(7h) }
+      is_evening = Clock.now() - time.date(Clock.now()).start_of_day() >= 18h
+      today = time.date(Clock.now()).day_number()
+      for day in today..=today + Int(is_evening) {
+        for seen in places_on(residents.map(own_cars), day) { sightings.add(seen) }
+      }
+
+      // Moving house often calls one car home and cuts off another.
+      {
+        if rng.below(2) == 0 {
+          id = section_id(board, section_names[rng.below(5)])
+          change_household(residents[rng.below(3)], it => { it.section_id = id })
+        } else {
+          act(edit rng, board, board, residents)
+        }
+      } catch refusal {
+        expect refusal.kind is :invalid
+      }
+
+      (everyone, streets) = (residents.map(own_cars), board.send(Server.sections.list()))
+      for seen in sightings.keys() {
+        home = everyone[seen.resident].household
+        is_gone = seen.day < today or not home.cars.any(car => car.id == seen.car_id)
+        is_taken = places_on(everyone, seen.day).any(it => it.space == seen.space and it != seen)
+        walk = travel.walks_from(streets, home.section_id).get(seen.space.section_id) else never
+        expect is_gone or not is_taken or walk > home.walk_limit
+        if is_gone or is_taken { _ = sightings.swap_remove(seen) }
+      }
+    }
+  })
+}
+
+fn places_on(everyone: [OwnCars], day: Int) -> List<Sighting> {
+  var places = List<Sighting>()
+  for at, own in everyone {
+    for car in own.cars {
+      space = parking.space_on(car.stays, day) else continue
+      places.push(Sighting { resident: at, car_id: car.id, day, space })
+    }
+  }
+
+  places
 }
 
 // Each step is taken in the morning, so that no reminder is among its mail.
