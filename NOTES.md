@@ -8,7 +8,6 @@
 4. **Can people walk through a closed section?** We assume that the sidewalks stay open. Otherwise nobody beyond the work could get to their car.
 5. **May the board see households?** The brief only limits residents. The board can read them, so that it knows whose door to knock on. The contractor gets only counts.
 6. **Which closure gives way if it takes tomorrow's space to keep the first?** Putting a later closure on hold would free its spaces, but cars may be in them already. So the spaces are kept, and the closure that needs one goes on hold even if it was requested first. If it has begun, the change is refused.
-9. **How long is a space kept for a car that has been called home?** Only for the change that calls it home. If a closure is canceled at 8 pm on the evening before, the next change can send a neighbor to a space that the first car hasn't left. Keeping it through tomorrow would avoid that, but could refuse an extension for a space that's empty.
 10. **Should a closure wait for households that can't be told?** It doesn't. No parking is planned for a resident who hasn't registered, and a disabled account's cars get spaces but no mail. The board can see both on its list of households, but the contractor is told that nobody is stranded.
 11. **When has a closure begun?** At midnight, so it can't be called off for rain at 5 am, and then counts as repaved. That goes by the time zone as it's set now, so a board that sets the date back can cancel work on its first day.
 
@@ -26,7 +25,8 @@ Who may do what:
 - Nobody is stranded. On every day of a confirmed closure, each car whose home is cut off has a space. That includes the homes beyond the work.
 - That space is the car's own, is one that the board listed, can be driven to from the entrance that day, and is within the household's walk.
 - Closures that overlap are checked together, even if they're requested at the same moment.
-- A space for today or tomorrow is never taken away for another car. While the car can still use it, no change gives it to another, and the car only gives it up if it's no longer cut off. Once it has, a later change may give the space out again.
+- A space for today or tomorrow is never taken away for another car. While the car can still use it, no change gives it to another, and the car only gives it up if it's no longer cut off. Before 6 pm, a later change may then give tomorrow's space out again.
+- A space that a car may already be in is never given to another car. From 6 pm on the evening before a day, a space that a car has for that day goes to no other car for that day, however many changes follow. That lasts while the car is registered and could use the space.
 - A request is never refused for parking if there's a way to park every car, without taking away a space for today or tomorrow.
 - Residents see and change only their own household. Not even the board can edit it.
 - A change to where a car has to be is news to its household, and only that household can say that it has seen it. Removing a car isn't news.
@@ -48,6 +48,7 @@ Who may do what:
 - A walk is counted in joins crossed, so the next section is 1. A household that can walk 0 can never be cut off.
 - A section's spare spaces are numbered from 1, and the board marks them on the street.
 - A car gets the nearest space that's free, and keeps it unless it stops working, it's needed to fit another car in, or a change saves the car a move.
+- A car that's called out of a space that it may be in is still told to park at home, and the space is reserved for it. If it's cut off again that day, it goes back there. If it can't use the space for a while, and then can, the space is still reserved unless another car has been given it. A closure that doesn't fit without that space goes on hold, or the change is refused.
 - If closures no longer fit together, the one that was requested first keeps its place, unless that would take away a space for today or tomorrow. One that's on hold closes nothing, and stays on hold until it's requested again.
 - A household has one account. It's emailed when its moves change, and at noon on each day that it has a car to move in the evening. The board sees whether it has said that it's seen its moves.
 - The crew's mail names the section and the days, and says whether the work is on, off or on hold. It says how the closure stands when it's sent, so one that was held up isn't out of date. If other days or another closure of that section take its place, it says so.

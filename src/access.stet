@@ -10,7 +10,7 @@ import ../share/household { Car, Household }
 import ../share/moves { CarStays }
 import ../share/parking
 import ../share/parking { Stay }
-import ./planning/plan { Plan, PlannedCar }
+import ./planning/plan { Plan, PlannedCar, Reservation }
 import ./state { State }
 import ./roles
 import ./roles { Role }
@@ -67,6 +67,11 @@ pub spec fn saved_stays(db: State, id: Text, car_id: Int) -> [Stay] {
   stored.read(private_rows.read_as(id)) else []
 }
 
+pub spec fn saved_reservations(db: State, id: Text, car_id: Int) -> [Reservation] {
+  stored = db.reserved.row((id, car_id)) else return []
+  stored.read(private_rows.read_as(id)) else []
+}
+
 // These are all of that household's cars, each with its own stays from today on.
 pub spec fn are_cars_of(cars: [CarStays], db: State, id: Text, today: Day) -> Bool {
   home = saved_household(db, id) else return cars.is_empty()
@@ -119,12 +124,20 @@ fn stays_of(db: State, reader: Reader, car_id: Int) -> List<Stay> {
   copy (stored.read(reader) else panic("stays are saved under their owner"))
 }
 
+fn reservations_of(db: State, reader: Reader, car_id: Int) -> List<Reservation> {
+  claim result == saved_reservations(db, reader.owner, car_id)
+
+  stored = db.reserved.get((copy reader.owner, car_id)) else return []
+  copy (stored.read(reader) else panic("reservations are saved under their owner"))
+}
+
 spec fn is_planned_as(planned: PlannedCar, db: State, id: Text, home: Household, car: Car) -> Bool {
   planned.household_id == id
     and planned.car_id == car.id
     and planned.home == home.section_id
     and planned.walk_limit == home.walk_limit
     and planned.stays == saved_stays(db, id, car.id)
+    and planned.reserved == saved_reservations(db, id, car.id)
 }
 
 pub spec fn has_cars_of(cars: [PlannedCar], db: State, id: Text) -> Bool {
@@ -207,5 +220,6 @@ fn planned_cars(db: State, id: Text) -> List<PlannedCar> {
     home: home.section_id,
     walk_limit: home.walk_limit,
     stays: stays_of(db, reader, car.id),
+    reserved: reservations_of(db, reader, car.id),
   })
 }

@@ -13,6 +13,7 @@ import ./cars
 import ./closures
 import ./households
 import ./neighborhood
+import ./planning/plan { Reservation }
 import ./sections
 import ./state { State }
 
@@ -22,6 +23,7 @@ pub type Query = me | own_cars | own_household | schedule | settings | streets
 pub type Secret =
   | household(row: Private<Household>?)
   | stays(car_id: Int, row: Private<List<Stay>>?)
+  | reserved(car_id: Int, row: Private<List<Reservation>>?)
   | news(last: Day?)
 
 type Reply =
@@ -75,6 +77,8 @@ fn plant(edit db: State, id: Text, secret: Secret) {
     :household(none) => db.households.remove(id)
     :stays(car_id, some(row)) => db.stays.put((id, car_id), row)
     :stays(car_id, none) => db.stays.remove((id, car_id))
+    :reserved(car_id, some(row)) => db.reserved.put((id, car_id), row)
+    :reserved(car_id, none) => db.reserved.remove((id, car_id))
     :news(some(last)) => db.unseen.put(id, last)
     :news(none) => db.unseen.remove(id)
   }

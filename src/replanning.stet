@@ -24,11 +24,16 @@ pub spec fn lacks_room(db: State, now: Moment) -> Bool {
   }
 }
 
-// Each car's stays go under its own household, and no news is taken back.
+// Each car's stays and reservations go under its own household, and no news is taken back.
 spec fn keeps_owners_and_news(before: State, after: State) -> Bool {
   (every key: (Text, Int) {
     if after.stays.row(key) is some(row) { row.owner == key.0 or before.stays.row(key) == row }
   })
+    and (every key: (Text, Int) {
+      if after.reserved.row(key) is some(row) {
+        row.owner == key.0 or before.reserved.row(key) == row
+      }
+    })
     and every id: Text {
       if before.unseen.row(id) is some(earlier) {
         after.unseen.row(id) is some(last) and last >= earlier
@@ -147,6 +152,19 @@ fn save_stays(edit db: State, edit tx: Tx, plan: Plan, cars: [PlannedCar]) {
 
   // These are over or no longer needed, or their cars have gone.
   for key in obsolete { db.stays.remove(key) }
+  save_reservations(edit db, cars)
+}
+
+fn save_reservations(edit db: State, cars: [PlannedCar]) {
+  var obsolete = Set.of(db.reserved.all().keys())
+  for car in cars {
+    if car.reserved.is_empty() { continue }
+    key = (copy car.household_id, car.car_id)
+    _ = obsolete.swap_remove(key)
+    db.reserved.put(key, Private(car.household_id, copy car.reserved))
+  }
+
+  for key in obsolete { db.reserved.remove(key) }
 }
 
 // A change stops being news after the last day that it's about.

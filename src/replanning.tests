@@ -199,6 +199,19 @@ test "that space is kept through the day that the car had it for, and no longer"
   })
 }
 
+test "a reserved space is free again once its car is no longer registered" with scenarios {
+  play(() => {
+    (con, ann) = cancel_fir_at(20)
+    cars = household_of(ann).cars
+    change_household(ann, it => it.cars.clear())
+    if each(false, true) {
+      change_household(ann, it => { it.cars = cars })
+    }
+
+    expect sections_for(resident("cy", "Ash", 1, 1)) == ["Oak"] and listed(con) == ["Ash Confirmed"]
+  })
+}
+
 test "if a household registers as a closure is requested, it's never left stranded" with scenarios {
   play(() => {
     (_, con, (bo, _)) = (list_streets(), contractor(), invited("bo"))

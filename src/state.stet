@@ -13,6 +13,7 @@ import ../share/household { Household }
 import ../share/streets { Section, Streets }
 import ../share/travel
 import ./announcing
+import ./planning/plan { Reservation }
 import ./rules
 import ./roles { Role }
 
@@ -50,6 +51,9 @@ pub type State {
 
   // Each car's parking, by its household's id and its own.
   pub stays: store.Table<(Text, Int), Private<List<Stay>>> = store.Table(),
+
+  // The spaces that a car may still be in, though its stays have changed. The keys are the same.
+  pub reserved: store.Table<(Text, Int), Private<List<Reservation>>> = store.Table(),
 
   // The households that haven't seen a change to their stays, with the last day that it's about.
   pub unseen: store.Table<Text, Day> = store.Table(),
@@ -145,6 +149,7 @@ pub State is saved_state.Stored {
       households,
       closures,
       stays,
+      reserved,
       unseen,
       reminded_on,
     } = after
@@ -219,6 +224,14 @@ pub State is saved_state.Stored {
 
     kept_stays = tx.keeps_rule("a car's stays belong to its household", has_own_stays)
     proved require kept_stays
+
+    has_own_reservations = reserved.all_changes(before.reserved, (key, _, new_row) => {
+      new_row is not some(row) or row.owner == key.0
+    })
+
+    kept_reservations =
+      tx.keeps_rule("a car's reservations belong to its household", has_own_reservations)
+    proved require kept_reservations
 
     only_own_news = unseen.all_changes(before.unseen, (id, old_last, new_last) => {
       id == tx.user_id or not households.has(id) or rules.is_still_news(old_last, new_last)

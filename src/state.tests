@@ -197,6 +197,11 @@ test "a car's stays belong to its household" {
     == "a car's stays belong to its household"
 }
 
+test "a car's reservations belong to its household" {
+  expect verdict(sample_state(), "bo", board, db => db.reserved.put(("ann", 1), Private("bo", [])))
+    == "a car's reservations belong to its household"
+}
+
 const only_holds = "anyone but the contractor and the board can only cause a hold"
 
 test "only the contractor and the board change closures, and with a full day's notice" {

@@ -28,11 +28,21 @@ pub fn Lot.space_of(self, car: Int) -> Space? { @spaces.get(car) }
 
 // Puts the car in that space if it's free and the car can use it, and says whether it did.
 pub fn Lot.offer(edit self, car: Int, space: Space) -> Bool {
-  row = @holders.get(space.section_id) else return false
-  if space.number > row.size or row[space.number - 1] is not none { return false }
-  if not @nearby[car].has(space.section_id) { return false }
+  if not @is_free_for(car, space) { return false }
   @put(car, space)
   true
+}
+
+// Keeps that space from every other car, if this one can use it. It's put there unless it has one.
+pub fn Lot.reserve(edit self, car: Int, space: Space) {
+  if not @is_free_for(car, space) { return }
+  if @space_of(car) is none { @put(car, space) } else { @set_holder(space, car) }
+  @fix(car)
+}
+
+fn Lot.is_free_for(self, car: Int, space: Space) -> Bool {
+  row = @holders.get(space.section_id) else return false
+  space.number <= row.size and row[space.number - 1] is none and @nearby[car].has(space.section_id)
 }
 
 pub fn Lot.remove(edit self, car: Int) {

@@ -1,8 +1,11 @@
 // The facts that parking is planned from, with the parking that has been promised so far.
 import ../../share/closure { Work }
 import ../../share/days { Day }
-import ../../share/parking { Stay }
+import ../../share/parking { Space, Stay }
 import ../../share/streets { Streets }
+
+// A space that a car was called out of after it may have moved in. It's not among the car's moves.
+pub data Reservation { space: Space, day: Day }
 
 // Planning needs no names or addresses, so a car has none here.
 pub data PlannedCar {
@@ -11,6 +14,7 @@ pub data PlannedCar {
   home: Text,
   walk_limit: Int,
   stays: List<Stay> = [],
+  reserved: List<Reservation> = [],
 }
 
 // Nothing before `today` matters any more. In the evening, cars may have moved for tomorrow.
@@ -34,5 +38,5 @@ pub fn Plan.last_day(self) -> Day {
 
 // The same streets and cars, with nothing closed and no space promised.
 pub fn Plan.afresh(self) -> Plan {
-  Plan { ..self, works: [], cars: @cars.map(car => PlannedCar { ..car, stays: [] }) }
+  Plan { ..self, works: [], cars: @cars.map(car => PlannedCar { ..car, stays: [], reserved: [] }) }
 }

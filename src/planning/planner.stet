@@ -5,19 +5,20 @@ import ../../share/parking
 import ../../share/parking { Space, Stay }
 import ../../share/travel
 import ./lot { Lot }
-import ./plan { Plan, PlannedCar }
+import ./plan { Plan, PlannedCar, Reservation }
 import ./room
 
 // The first day on which the cars don't fit. As few as possible are `left_over`, and another space
 // in any of the `full_sections` would take one of them.
 pub data Shortage { day: Day, left_over: List<PlannedCar>, full_sections: List<Text> }
 
-// Returns the same cars with their stays from today on. It fails only if they can't all be parked.
+// Returns the same cars with their stays and reservations from today on. It fails only if they
+// can't all be parked.
 pub fn park(plan: Plan) -> List<PlannedCar> fails Shortage {
   claim if room.has_room(plan) { succeeds }
 
   nearby = nearby_sections(plan)
-  var cars = plan.cars.map(car => PlannedCar { ..car, stays: [] })
+  var cars = plan.cars.map(car => PlannedCar { ..car, stays: [], reserved: [] })
   for day in plan.today..=plan.last_day() {
     if closed_on(plan.works, day).is_empty() { continue }
     yesterday = cars.map(car => parking.space_on(car.stays, day - 1))
@@ -27,7 +28,30 @@ pub fn park(plan: Plan) -> List<PlannedCar> fails Shortage {
     }
   }
 
+  reserve(edit cars, plan)
   cars
+}
+
+// A car may be in any space that it has had for a day whose moves have begun. That's remembered
+// until the space goes to another car, which it only can while this one can't use it.
+fn reserve(edit cars: List<PlannedCar>, plan: Plan) {
+  for day in plan.today..=plan.today + 1 {
+    has_begun = day == plan.today or plan.is_evening
+    taken = Set.of(cars.filter_map(car => parking.space_on(car.stays, day)))
+    for at, earlier in plan.cars {
+      place = parking.space_on(cars[at].stays, day)
+      var spaces = Set.of(earlier.reserved.filter(it => it.day == day).map(it => it.space))
+      if has_begun and parking.space_on(earlier.stays, day) is some(space) and space != place {
+        spaces.add(space)
+      }
+
+      for space in spaces {
+        if space == place or not taken.has(space) {
+          cars[at].reserved.push(Reservation { space, day })
+        }
+      }
+    }
+  }
 }
 
 // A plan on which to try many closures. The walks take longer to work out than a closure does to
@@ -116,6 +140,12 @@ fn park_on(plan: Plan, nearby: [List<Text>], day: Day, yesterday: [Space?]) -> L
   for at in displaced + at_home {
     promised = parking.space_on(plan.cars[at].stays, day) else continue
     if lot.offer(at, promised) and is_firm { lot.fix(at) }
+  }
+
+  for at, car in plan.cars {
+    for kept in car.reserved {
+      if is_firm and kept.day == day { lot.reserve(at, kept.space) }
+    }
   }
 
   stay_put(edit lot, displaced, yesterday)

@@ -33,6 +33,41 @@ test "a car that's no longer cut off may still be in tomorrow's space, so nobody
   expect stays(line(works, cars, today: each(9, 10))) == [[], [stay("gate", 1, 10, 11)]]
 }
 
+// The car on Ash had the space on Elm for the 10th and 11th, and is called home on that day.
+fn called_home(today: Int, is_evening: Bool) -> PlannedCar {
+  cars: List<PlannedCar> = [car("ash", 2, [stay("elm", 1, 10, 11)])]
+  park(Plan { ..line([], cars, today: today), is_evening })[0]
+}
+
+fn days_reserved(parked: PlannedCar) -> List<Int> { parked.reserved.map(it => it.day - march(0)) }
+
+test "a space is reserved just for the days whose moves had begun" {
+  expect days_reserved(called_home(8, true)).is_empty()
+  expect days_reserved(called_home(9, false)).is_empty()
+  expect days_reserved(called_home(9, true)) == [10]
+    and days_reserved(called_home(10, false)) == [10]
+  expect days_reserved(called_home(10, true)) == [10, 11]
+  expect days_reserved(park(line([], [called_home(10, true)], today: 11))[0]) == [11]
+}
+
+test "a car that's cut off again goes back to its reserved space, even if a nearer one is free" {
+  plan = line([work("ash", 10, 10)], [called_home(9, true)], today: 9)
+  expect stays(plan) == [[stay("elm", 1, 10, 10)]]
+}
+
+test "a reserved space only goes to another car while its own can't walk to it" {
+  works: List<Work> = [work("oak", 10, 10)]
+  var limping = called_home(9, true)
+  limping.walk_limit = 1
+  taken = park(line(works, [copy limping, car("oak", 1)], today: 9))
+  expect taken[0].reserved.is_empty() and taken[1].stays == [stay("elm", 1, 10, 10)]
+
+  // If nobody has taken it by the time that the walk is put right, the car may still be there.
+  var mended = park(line(works, [limping], today: 9))[0]
+  mended.walk_limit = 2
+  expect park(line(works, [mended, car("oak", 1)], today: 9)) fails Shortage { .. }
+}
+
 test "closures that fit apart can be short of spaces together" {
   cars: List<PlannedCar> = [car("oak", 2), car("oak", 2), car("ash", 1)]
   _ = park(line([work("oak", 10, 12), work("ash", 13, 14)], cars))
@@ -110,10 +145,11 @@ fn spaces_on(one: PlannedCar, day: Int) -> List<Space> {
   one.stays.filter(it => it.days.first <= day <= it.days.last).map(it => it.space)
 }
 
-// The space that the car was promised for today or tomorrow, if it can still use it.
-fn firm_space(plan: Plan, one: PlannedCar, day: Int) -> Space? {
-  if day > plan.today + 1 { return none }
-  copy try spaces_on(one, day).first_where(space => {
+// The spaces that the car has or may be in for today or tomorrow, if it can still use them.
+fn firm_spaces(plan: Plan, one: PlannedCar, day: Int) -> List<Space> {
+  if day > plan.today + 1 { return [] }
+  reserved = one.reserved.filter(it => it.day == day).map(it => it.space)
+  Set.of(spaces_on(one, day) + reserved).keys().filter(space => {
     open_on(plan, day).has(space.section_id)
       and flood(plan, one.home, one.walk_limit, []).has(space.section_id)
       and space.number <= (plan.streets.sections.get(space.section_id)?.spare_spaces else 0)
@@ -121,8 +157,8 @@ fn firm_space(plan: Plan, one: PlannedCar, day: Int) -> Space? {
 }
 
 fn left_over_on(plan: Plan, day: Int) -> Int {
-  used = plan.cars.filter_map(it => firm_space(plan, it, day)?.section_id)
-  others = plan.cars.filter(it => firm_space(plan, it, day) is none)
+  used = plan.cars.flat_map(it => firm_spaces(plan, it, day)).map(it => it.section_id)
+  others = plan.cars.filter(it => firm_spaces(plan, it, day).is_empty())
   fewest_left_over(plan, open_on(plan, day), others, used)
 }
 
@@ -155,7 +191,7 @@ test "a closure is refused just when there's no way to park, and a plan is safe"
 // The days pass, and anything may change, often while cars are in their spaces.
 test "once work has begun, today's and tomorrow's spaces are kept, and nothing else is a reason to refuse" {
   set_time_limit(2m)
-  var refused_for_a_promise = 0
+  var refused_for_a_promise = 0, with_reservations = 0
   for seed in 0..300 {
     var rng = random.new(seed)
     var plan = random_plan(edit rng)
@@ -171,12 +207,13 @@ test "once work has begun, today's and tomorrow's spaces are kept, and nothing e
         plan = Plan { ..tried, cars: park(tried) }
         expect safety.strands_nobody(plan) and moves_only_the_cut_off(plan)
         expect keeps_firm_spaces(tried, plan.cars)
+        if plan.cars.any(it => not it.reserved.is_empty()) { with_reservations += 1 }
       }
     }
   }
 
   // Otherwise these cases would say nothing about the spaces that can't be taken away.
-  expect refused_for_a_promise >= 5
+  expect refused_for_a_promise >= 5 and with_reservations >= 100
 }
 
 test "a trial keeps just the closures that the model has room for, even around promised spaces" {
@@ -204,8 +241,9 @@ fn change_at_random(edit plan: Plan, edit rng: random.Rng) {
   (section, at) = ("{1 + rng.below(5)}", rng.below(plan.cars.size))
   first = plan.today + rng.below(3)
   closure = Work { section_id: section, days: Span { first, last: first + rng.below(5) } }
+  if rng.below(4) == 0 { plan.is_evening = true }
   match rng.below(9) {
-    0 => plan.today += 1
+    0 => (plan.today, plan.is_evening) = (plan.today + 1, false)
     1 => plan.cars[at].walk_limit = rng.below(4)
     2 => plan.cars[at].home = section
     3 | 4 => plan.cars[at] = car(section, 1 + rng.below(2))
@@ -215,14 +253,16 @@ fn change_at_random(edit plan: Plan, edit rng: random.Rng) {
   }
 }
 
-// No other car is sent to such a space, and the car keeps it unless it can stay home.
+// No other car is sent to such a space, and the car gets the first unless it can stay home.
 fn keeps_firm_spaces(plan: Plan, parked: [PlannedCar]) -> Bool {
   for day in plan.today..plan.today + 2 {
     for at, promised in plan.cars {
-      space = firm_space(plan, promised, day) else continue
       is_cut_off = not open_on(plan, day).has(promised.home)
-      for other_at, other in parked {
-        if spaces_on(other, day).has(space) != (other_at == at and is_cut_off) { return false }
+      for rank, space in firm_spaces(plan, promised, day) {
+        for other_at, other in parked {
+          is_due = other_at == at and is_cut_off and rank == 0
+          if spaces_on(other, day).has(space) != is_due { return false }
+        }
       }
     }
   }
@@ -237,7 +277,9 @@ fn explains(plan: Plan, short: Shortage) -> Bool {
     // The space that's added is a new one, and doesn't bring back a promise that has lapsed.
     var roomier = copy plan
     for edit one in roomier.cars {
-      if firm_space(plan, one, short.day) is none { one.stays.clear() }
+      firm = firm_spaces(plan, one, short.day)
+      one.stays.retain(it => firm.has(it.space))
+      one.reserved.retain(it => firm.has(it.space))
     }
 
     if edit roomier.streets.sections.get(id) is some(section) { section.spare_spaces += 1 }

@@ -19,6 +19,10 @@ pub spec fn can_use(plan: Plan, car: PlannedCar, space: Space, day: Int) -> Bool
     and travel.can_walk(plan.streets, car.home, space.section_id, car.walk_limit)
 }
 
+pub spec fn is_reserved(car: PlannedCar, space: Space, day: Int) -> Bool {
+  any kept in car.reserved { kept.space == space and kept.day == day }
+}
+
 // While the car can still use the space that it had, it keeps it. If it can stay home after all,
 // it may give the space up, but not to another car, since it may be there already.
 spec fn is_kept(plan: Plan, car: PlannedCar, earlier: [Stay], day: Int) -> Bool {

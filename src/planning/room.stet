@@ -5,13 +5,13 @@ import ../../share/parking
 import ../../share/parking { Space }
 import ../../share/travel
 import ./plan { Plan, PlannedCar }
-import ./promises { can_use, is_cut_off }
+import ./promises { can_use, is_cut_off, is_reserved }
 import ./safety
 
-// The car was promised that space for today or tomorrow, and can still use it.
+// The car has that space for today or tomorrow, or has it reserved, and can still use it.
 spec fn is_firm(plan: Plan, car: PlannedCar, space: Space, day: Int) -> Bool {
   day <= plan.today + 1
-    and parking.space_on(car.stays, day) == space
+    and (parking.space_on(car.stays, day) == space or is_reserved(car, space, day))
     and can_use(plan, car, space, day)
 }
 
@@ -37,9 +37,17 @@ pub spec fn has_room(plan: Plan) -> Bool {
   }
 }
 
-// So a way to park asks no more than the rule that nobody is stranded does.
+// So a way to park asks no more than that nobody is stranded, or sent to another's reserved space.
 pub proof fn a_safe_plan_has_room(plan: Plan, day: Int) {
   require safety.is_safe(plan) and day >= plan.today and not closed_on(plan.works, day).is_empty()
+  require every at, car in plan.cars {
+    every i, other in plan.cars {
+      if i != at and parking.space_on(car.stays, day) is some(space) {
+        not (is_reserved(other, space, day) and can_use(plan, other, space, day))
+      }
+    }
+  }
+
   claim is_way_to_park(plan, day, plan.cars.map(car => parking.space_on(car.stays, day)))
 }
 
@@ -62,7 +70,7 @@ pub fn is_short(plan: Plan, nearby: [List<Text>], day: Int, sections: [Text]) ->
   open = travel.drivable(plan.streets, closed_on(plan.works, day))
   firm = firm_spaces(plan, nearby, day, open)
   stuck = stuck_cars(plan, nearby, day, open, firm, Set.of(sections))
-  free = spaces_left(plan, sections, firm)
+  free = spaces_left(plan, sections, firm.flat_map(spaces => spaces))
   if stuck.size <= free.size { return false }
 
   // Any way to park would give each of those cars a different one of those spaces.
@@ -82,24 +90,39 @@ spec fn is_open_on(plan: Plan, day: Int, open: Map<Text, Int>) -> Bool {
   }
 }
 
-spec fn are_firm(plan: Plan, day: Int, firm: [Space?]) -> Bool {
+spec fn are_firm(plan: Plan, day: Int, firm: [List<Space>]) -> Bool {
   firm.size == plan.cars.size and every at, car in plan.cars {
-    every space: Space { (firm[at] == space) == is_firm(plan, car, space, day) }
+    every space: Space { firm[at].has(space) == is_firm(plan, car, space, day) }
   }
 }
 
-fn firm_spaces(plan: Plan, nearby: [List<Text>], day: Int, open: Map<Text, Int>) -> List<Space?> {
+fn firm_spaces(
+  plan: Plan,
+  nearby: [List<Text>],
+  day: Int,
+  open: Map<Text, Int>,
+) -> List<List<Space>> {
   proved require are_walks(plan, nearby) and is_open_on(plan, day, open)
   claim are_firm(plan, day, result)
 
   List.filled_by(plan.cars.size, at => {
-    space = try parking.space_on(plan.cars[at].stays, day)
-    section = try plan.streets.sections.get(space.section_id)
-    is_usable = 1 <= space.number <= section.spare_spaces
-      and open.has(space.section_id)
-      and nearby[at].has(space.section_id)
-    if day <= plan.today + 1 and is_usable { space } else { none }
+    promised_spaces(plan.cars[at], day).filter(space => {
+      day <= plan.today + 1
+        and 1 <= space.number <= (plan.streets.sections.get(space.section_id)?.spare_spaces else 0)
+        and open.has(space.section_id)
+        and nearby[at].has(space.section_id)
+    })
   })
+}
+
+fn promised_spaces(car: PlannedCar, day: Int) -> List<Space> {
+  claim every space: Space {
+    result.has(space) == (parking.space_on(car.stays, day) == space or is_reserved(car, space, day))
+  }
+
+  var spaces = car.reserved.filter(kept => kept.day == day).map(kept => kept.space)
+  if parking.space_on(car.stays, day) is some(space) { spaces.push(space) }
+  spaces
 }
 
 // The positions of the cars that still need a space, and can only use one in those sections.
@@ -108,7 +131,7 @@ fn stuck_cars(
   nearby: [List<Text>],
   day: Int,
   open: Map<Text, Int>,
-  firm: [Space?],
+  firm: [List<Space>],
   sections: Set<Text>,
 ) -> List<Int> {
   proved require are_walks(plan, nearby) and is_open_on(plan, day, open)
@@ -117,7 +140,7 @@ fn stuck_cars(
   claim every at in result {
     0 <= at < plan.cars.size
       and is_cut_off(plan, plan.cars[at], day)
-      and firm[at] is none
+      and firm[at].is_empty()
       and every space: Space {
         if can_use(plan, plan.cars[at], space, day) { sections.has(space.section_id) }
       }
@@ -127,7 +150,7 @@ fn stuck_cars(
   for at, car in plan.cars {
     invariant every earlier in stuck { earlier < at }
 
-    if open.has(car.home) or firm[at] is not none { continue }
+    if open.has(car.home) or not firm[at].is_empty() { continue }
     if nearby[at].all(id => sections.has(id) or not open.has(id)) { stuck.push(at) }
   }
 
@@ -139,7 +162,7 @@ spec fn is_listed(plan: Plan, space: Space) -> Bool {
     and 1 <= space.number <= section.spare_spaces
 }
 
-fn spaces_left(plan: Plan, sections: [Text], firm: [Space?]) -> List<Space> {
+fn spaces_left(plan: Plan, sections: [Text], firm: [Space]) -> List<Space> {
   claim every space: Space {
     if sections.has(space.section_id) and is_listed(plan, space) and not firm.has(space) {
       result.has(space)
