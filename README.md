@@ -15,7 +15,8 @@ Every proof takes Stet's store and sign-in on trust, and takes today's date, and
 
 **Checked on every change, by checks that are proved.** The planner only proposes, and nothing is saved unless all of this holds from today on.
 - Nobody is stranded. On each day of a closure, each car can be driven to where it's parked, no two have the same space, and each space is a listed one within its household's walk. A car has one stay at a time, and only while its home is cut off.
-- A car keeps its space for today or tomorrow while it can still use it. If it can stay home after all, that change doesn't give the space to another car, though the next may.
+- A car keeps its space for today or tomorrow while it can still use it. If it can stay home after all, that change doesn't give the space to another car.
+- From 6 pm on the evening before a day, the space that a car has for that day goes to no other car, however many changes follow, while the car is registered and can use it. No other space is reserved for it.
 - No change to the closures newly cuts off a car tomorrow, unless it's cut off today and it isn't yet 6 pm. So a car whose moves have it at home tonight isn't shut in by running longer. A change to the streets or a household can still cut one off at once.
 - If a car's place changes, that's news to its household through the last day that changed.
 
@@ -23,7 +24,7 @@ The plan that they read is proved to have every registered car, confirmed closur
 
 **Proved, from those checks to the moves.** A household is sent each of its own cars with that car's stays. If it follows the moves that are listed for them, each car is where the check had it on every day, wherever it was to begin with. So it's never where the crew is working, and never in another car's space. This stops at the list of moves, and takes a household to act on a change in time, however late it comes. Putting them into words, and on the page or in the mail, is only tested.
 
-**Checked on every refusal, by a check that's proved.** The planner can only give up after counting more cars than spaces among some sections, which is proved to leave no way to park them without taking away a space for today or tomorrow. So a request with fair dates is refused for parking only if there's no way, and nothing goes on hold while all the closures fit together. If the planner gave up too soon, or proposed something unsafe, the call would fail with a 500 and save nothing. That it does neither is only tested: against a model that tries every way, on 800 small neighborhoods, 300 of them with work under way, and against the checks on larger ones.
+**Checked on every refusal, by a check that's proved.** The planner can only give up after counting more cars than spaces among some sections, which is proved to leave no way to park them without taking away a space that a car has, or has reserved, for today or tomorrow. So a request with fair dates is refused for parking only if there's no way, and nothing goes on hold while all the closures fit together. If the planner gave up too soon, or proposed something unsafe, the call would fail with a 500 and save nothing. That it does neither is only tested: against a model that tries every way, on 800 small neighborhoods, 300 of them with work under way, and against the checks on larger ones.
 
 **Proved for every mutation and job.**
 - Only the board changes the streets and the settings.
@@ -31,11 +32,11 @@ The plan that they read is proved to have every registered car, confirmed closur
 - Anyone but the contractor and the board can do nothing to a closure but cause it to go on hold.
 - A closure starts with a full day's notice, and one that's under way is never canceled or put on hold. From 6 pm on its last day, it can't run longer.
 - A closure remembers everyone who requested it or changed its days.
-- A car's stays are saved under its own household, and no user can mark the day's reminders as sent.
+- A car's stays and reserved spaces are saved under its own household, and no user can mark the day's reminders as sent.
 
 **Proved about mail.** A change to a closure queues a mail to each enabled contractor who didn't make it. A hold queues one to all of them, and to each of those who asked for the closure. Replanning queues one to each household whose stays it changes. Writing and sending them is only tested, as is that nobody gets two and nobody else gets one.
 
-**Proved about reading.** No other household's details, stays or news make any difference to the six queries that a resident uses, or to their refusals. src/privacy.stet lists those, and a new one has to be added there. The functions that give a user a household's details or its moves give them only to that household and the board. The compiler checks that the only other ways into those rows are the mail, and planning, previews and the rules, which get no addresses or cars' names. Which section a household is on is also in an index, from which homes are counted.
+**Proved about reading.** No other household's details, stays, reserved spaces or news make any difference to the six queries that a resident uses, or to their refusals. src/privacy.stet lists those, and a new one has to be added there. The functions that give a user a household's details or its moves give them only to that household and the board. The compiler checks that the only other ways into those rows are the mail, and planning, previews and the rules, which get no addresses or cars' names. Which section a household is on is also in an index, from which homes are counted.
 
 **Checked on every change, and tested.** Joins go both ways, every section leads to the entrance, every home and closure is on a listed section, and a section has one confirmed closure at a time. Only the board sets someone else's name.
 
@@ -48,7 +49,7 @@ The plan that they read is proved to have every registered car, confirmed closur
 
 ## Finding your way
 
-- src/planning/ has the planner, and its checks in safety.stet, promises.stet, overrun.stet and room.stet. share/travel.stet says what can be reached.
+- src/planning/ has the planner, and its checks in safety.stet, promises.stet, reservations.stet, overrun.stet and room.stet. share/travel.stet says what can be reached.
 - src/state.stet has the data and its rules, and src/access.stet says who may see and do what. src/replanning.stet is where each change ends, and src/announcing.stet then tells the crew.
 - src/guarantees.stet and src/privacy.stet have only proofs.
 - site/src/ has the screens, starting from app.stet.

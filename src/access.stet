@@ -110,11 +110,17 @@ pub fn cars_to_mail(db: State, id: Text, today: Day) -> List<CarStays> {
   })
 }
 
-// So that `State.rules` can compare a car's stays with those that it had before a change.
-pub fn stays_for_rules(db: State, car: PlannedCar) -> List<Stay> {
-  claim result == saved_stays(db, car.household_id, car.car_id)
+// So that `State.rules` can compare a car's parking with what it had before a change.
+pub fn car_for_rules(db: State, car: PlannedCar) -> PlannedCar {
+  claim result.stays == saved_stays(db, car.household_id, car.car_id)
+  claim result.reserved == saved_reservations(db, car.household_id, car.car_id)
 
-  stays_of(db, private_rows.read_as(car.household_id), car.car_id)
+  reader = private_rows.read_as(car.household_id)
+  PlannedCar {
+    ..car,
+    stays: stays_of(db, reader, car.car_id),
+    reserved: reservations_of(db, reader, car.car_id),
+  }
 }
 
 fn stays_of(db: State, reader: Reader, car_id: Int) -> List<Stay> {

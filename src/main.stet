@@ -27,7 +27,7 @@ claim never uses private_rows.read_as except [
   access.open,
   access.current_plan,
   access.cars_to_mail,
-  access.stays_for_rules,
+  access.car_for_rules,
 ]
 
 claim never uses access.current_plan except [
@@ -35,7 +35,7 @@ claim never uses access.current_plan except [
   outlook.preview, outlook.on_day, notices.remind, state.State.rules,
 ]
 
-claim never uses access.stays_for_rules except [state.State.rules]
+claim never uses access.car_for_rules except [state.State.rules]
 claim never uses access.cars_to_mail except [access.cars, notices.send_all]
 
 fn main() {

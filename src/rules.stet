@@ -8,6 +8,7 @@ import ./access
 import ./planning/overrun
 import ./planning/plan { Plan }
 import ./planning/promises
+import ./planning/reservations
 import ./planning/safety
 import ./state { SavedClosure, State }
 
@@ -41,10 +42,18 @@ pub fn strands_nobody(before: State, after: State, now: Moment) -> Bool {
 pub fn keeps_promises(before: State, after: State, now: Moment) -> Bool {
   if after.stays.all_changes(before.stays, (_, _, _) => false) { return true }
   plan = access.current_plan(after, now)
-  promises.are_kept(plan, plan.cars.map(car => access.stays_for_rules(before, car)))
+  promises.are_kept(plan, plan.cars.map(car => access.car_for_rules(before, car).stays))
 }
 
-// This is about the closures alone, so both days' cars and streets are those after the change.
+pub fn respects_reservations(before: State, after: State, now: Moment) -> Bool {
+  is_unchanged = after.stays.all_changes(before.stays, (_, _, _) => false)
+    and after.reserved.all_changes(before.reserved, (_, _, _) => false)
+  if is_unchanged { return true }
+  plan = access.current_plan(after, now)
+  reservations.are_respected(plan, plan.cars.map(car => access.car_for_rules(before, car)))
+}
+
+// This is about the closures alone, so the cars and the streets are those after the change.
 pub fn traps_no_car(before: State, after: State, now: Moment) -> Bool {
   if after.closures.all_changes(before.closures, (_, _, _) => false) { return true }
   plan = access.current_plan(after, now)
@@ -62,7 +71,7 @@ pub fn makes_changes_news(before: State, after: State, now: Moment) -> Bool {
   plan = access.current_plan(after, now)
   plan.cars.all(car => {
     news_until = after.unseen.get(car.household_id)
-    covers_changes(news_until, access.stays_for_rules(before, car), car.stays, plan.today)
+    covers_changes(news_until, access.car_for_rules(before, car).stays, car.stays, plan.today)
   })
 }
 

@@ -252,6 +252,11 @@ pub State is saved_state.Stored {
       rules.keeps_promises(before, after, tx.now),
     )
 
+    tx.guard_rule(
+      "a space that a car may be in is kept for it",
+      rules.respects_reservations(before, after, tx.now),
+    )
+
     tx.guard_rule("no car is trapped overnight", rules.traps_no_car(before, after, tx.now))
     tx.guard_rule("a change of moves is news", rules.makes_changes_news(before, after, tx.now))
   }

@@ -192,6 +192,47 @@ test "a space for today or tomorrow isn't taken away" {
     == if day == 3 { "allowed" } else { "a space for today or tomorrow isn't taken away" }
 }
 
+const may_be_in_it = "a space that a car may be in is kept for it"
+
+fn reserve_for_van(edit db: State, number: Int, day: Int) {
+  space = Space { section_id: "gate", number }
+  db.reserved.put(("ann", 1), Private("ann", [Reservation { space, day: march(day) }]))
+}
+
+test "a car that's called home has its space reserved just if it may be in it" {
+  (hour, is_reserved) = (each(17, 18), each(false, true))
+  expected = if is_reserved == (hour == 18) { "allowed" } else { may_be_in_it }
+  expect expected == verdict(with_elm_closed(2, 3), "con", contractor, db => {
+    cancel_elm(edit db)
+    if is_reserved { reserve_for_van(edit db, 1, 2) }
+  }, hour: hour)
+}
+
+test "a later change can't forget a reserved space, or give it to another car" {
+  // Ann has moved to the gate, and Bo is about to register on Elm.
+  var moved = with_elm_closed(1, 1)
+  cars: List<Car> = [Car { id: 1, name: "Van" }]
+  moved.households.put("ann", Private("ann", Household {
+    address: "1 Gate",
+    section_id: "gate",
+    walk_limit: 0,
+    cars,
+  }))
+
+  park_van(edit moved, [])
+  reserve_for_van(edit moved, 1, 1)
+  expect verdict(moved, "bo", board, db => db.reserved.remove(("ann", 1))) == may_be_in_it
+
+  number = each(1, 2)
+  expected = if number == 1 { may_be_in_it } else { "allowed" }
+  expect expected == verdict(moved, "bo", resident, db => {
+    db.households.put("bo", home_of("bo"))
+    space = Space { section_id: "gate", number }
+    db.stays.put(("bo", 1), Private("bo", [Stay { space, days: in_march(1, 1) }]))
+    db.unseen.put("bo", march(1))
+  })
+}
+
 test "a car's stays belong to its household" {
   expect verdict(sample_state(), "bo", board, db => db.stays.put(("ann", 1), Private("bo", [])))
     == "a car's stays belong to its household"

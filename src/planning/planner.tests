@@ -3,6 +3,7 @@ import ../../share/days { march }
 import ../../share/streets { streets_of }
 import ./plan { car, stay, work }
 import ./promises
+import ./reservations
 import ./safety
 
 // The streets run in a line from the gate to Fir, with Ash as a dead end off the gate.
@@ -206,7 +207,7 @@ test "once work has begun, today's and tomorrow's spaces are kept, and nothing e
       } else {
         plan = Plan { ..tried, cars: park(tried) }
         expect safety.strands_nobody(plan) and moves_only_the_cut_off(plan)
-        expect keeps_firm_spaces(tried, plan.cars)
+        expect keeps_firm_spaces(tried, plan.cars) and reservations.are_respected(plan, tried.cars)
         if plan.cars.any(it => not it.reserved.is_empty()) { with_reservations += 1 }
       }
     }

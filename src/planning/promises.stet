@@ -71,7 +71,7 @@ fn check_day(plan: Plan, earlier: [List<Stay>], day: Int) -> Bool {
   true
 }
 
-fn is_listed_nearby(plan: Plan, car: PlannedCar, space: Space) -> Bool {
+pub fn is_listed_nearby(plan: Plan, car: PlannedCar, space: Space) -> Bool {
   section = plan.streets.sections.get(space.section_id) else return false
   1 <= space.number <= section.spare_spaces
     and travel.walks_from(plan.streets, car.home).get(space.section_id) is some(steps)
