@@ -1,8 +1,10 @@
 import test_tabs { css, role }
 import server/scenarios { TestClient, becomes_true }
 import ./account { joined, signed_in }
-import ./main { play }
+import ./closures { close, contractor, listed }
+import ./main { play, wait_until }
 import ./people { invited }
+import ./sections { list_streets }
 
 pub fn set_time_zone(board: TestClient, time_zone: Str) {
   saved = board.send(Server.neighborhood.settings())
@@ -22,6 +24,19 @@ test "the board sets the time zone, and how to reach it" with scenarios, test_ta
 
     expect set_time_zone(board, "Mars/Olympus") fails e and e.kind is :invalid
     expect set_time_zone(invited("ann").0, "UTC") fails e and e.kind is :forbidden
+  })
+}
+
+test "a time zone is refused if a closure that has begun wouldn't have" with scenarios {
+  play(() => {
+    (board, con) = (list_streets(), contractor())
+    _ = close(con, "Fir", 3, 5)
+    wait_until(3, 8)
+    expect set_time_zone(board, "Pacific/Pago_Pago") fails e
+      and e.kind is :invalid
+      and e.message.contains("closure of Fir")
+    set_time_zone(board, "America/Denver")
+    expect listed(con) == ["Fir Under way"]
   })
 }
 
