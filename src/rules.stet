@@ -113,6 +113,18 @@ pub fn respects_work_begun(previous: SavedClosure?, next: SavedClosure?, today: 
   begins_alike(previous, next) and next is some(changed) and changed.days.last >= today
 }
 
+// Each closure that had begun by the one date has by the other.
+pub fn keeps_work_begun(db: State, earlier_today: Day, today: Day) -> Bool {
+  claim result == every id: Text {
+    if db.closures.row(id) is some(saved) and saved.is_confirmed and saved.days.first <= earlier_today {
+      saved.days.first <= today
+    }
+  }
+
+  earlier_today <= today
+    or not db.all_closures().any(it => it.is_confirmed and today < it.days.first <= earlier_today)
+}
+
 // The closure was to end today, and no longer does.
 pub fn runs_past(previous: SavedClosure?, next: SavedClosure?, today: Day) -> Bool {
   (some(a), some(b)) = (previous, next) else return false

@@ -203,6 +203,10 @@ pub State is saved_state.Stored {
       tx.keeps_rule("a closure that has begun is never canceled or put on hold", keeps_begun)
     proved require kept_begun
 
+    stays_begun = rules.keeps_work_begun(before, before.today(tx.now), today)
+    kept_start = tx.keeps_rule("no change of the date undoes a closure's start", stays_begun)
+    proved require kept_start
+
     ends_in_time = not after.is_evening(tx.now)
       or closures.all_changes(before.closures, (_, old_row, new_row) => {
         not rules.runs_past(old_row, new_row, today)

@@ -185,6 +185,20 @@ test "a time zone can't bring back a day on which a car had no space" {
     == "nobody is stranded"
 }
 
+test "no change of the date undoes a closure's start" {
+  (first, is_held) = (each(0, 1, 2), each(false, true))
+  var closed = with_elm_closed(first, 6)
+  if is_held { hold_elm(edit closed) }
+
+  // It's still February 28 in Denver.
+  expect verdict(closed, "bo", board, db => { db.time_zone = "America/Denver" })
+    == if first == 1 and not is_held {
+      "no change of the date undoes a closure's start"
+    } else {
+      "allowed"
+    }
+}
+
 test "a space for today or tomorrow isn't taken away" {
   day = each(1, 2, 3)
   closed = with_elm_closed(day, day)
