@@ -9,7 +9,6 @@
 5. **May the board see households?** The brief only limits residents. The board can read them, so that it knows whose door to knock on. The contractor gets only counts.
 6. **Which closure gives way if it takes tomorrow's space to keep the first?** Putting a later closure on hold would free its spaces, but cars may be in them already. So the spaces are kept, and the closure that needs one goes on hold even if it was requested first. If it has begun, the change is refused.
 10. **Should a closure wait for households that can't be told?** It doesn't. No parking is planned for a resident who hasn't registered, and a disabled account's cars get spaces but no mail. The board can see both on its list of households, but the contractor is told that nobody is stranded.
-11. **When has a closure begun?** At midnight, so it can't be called off for rain at 5 am, and then counts as repaved. That goes by the time zone as it's set now, so a board that sets the date back can cancel work on its first day.
 
 ## Rules that always hold
 
@@ -32,7 +31,7 @@ Who may do what:
 - A change to where a car has to be is news to its household, and only that household can say that it has seen it. Removing a car isn't news.
 - Only the board changes the streets, and only the contractor or the board confirms a closure.
 - With nothing closed, every section can be driven to from the entrance.
-- A closure that has begun is never canceled or put on hold.
+- A closure that has begun is never canceled or put on hold. A time zone by which it wouldn't have begun is refused, and the refusal names it.
 - Running longer never newly cuts off, for tomorrow, a car that may already be at home.
 - Every enabled contractor is mailed each change to a closure that they didn't make: a request, new days, a cancel or a hold. The mail gives no address or car.
 - A hold is also mailed to whoever requested the closure, and to everyone who has changed its days or asked for it again. Nobody gets it twice.
@@ -40,6 +39,7 @@ Who may do what:
 ## Other rules that people will notice
 
 - A closure is one section, for whole days, from 7 am on the first to 6 pm on the last. Cars move, and spaces change hands, overnight. Days go by the time zone that the board sets.
+- Work begins at midnight on its first day, so it can't be called off for rain at 5 am, and then counts as repaved.
 - A closure needs a full day's notice, so it starts the day after tomorrow at the earliest. It starts within a year, and lasts up to 60 days.
 - One that has begun can end as early as today, or run longer if every car still has a space. From 6 pm on its last day it can't run longer, and more work is a new request.
 - Before then, running longer is refused if it would cut off a car tomorrow that's neither cut off today nor already due to be tomorrow. The refusal names the closures that start tomorrow, so that they can be moved first. The preview gives the same answers.

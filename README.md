@@ -30,7 +30,7 @@ The plan that they read is proved to have every registered car, confirmed closur
 - Only the board changes the streets and the settings.
 - A household is only ever registered or edited by its own account, and only removed by the board. While it's registered, nobody else can mark its moves as seen.
 - Anyone but the contractor and the board can do nothing to a closure but cause it to go on hold.
-- A closure starts with a full day's notice, and one that's under way is never canceled or put on hold. From 6 pm on its last day, it can't run longer.
+- A closure starts with a full day's notice, and one that's under way is never canceled or put on hold. No time zone undoes its start. From 6 pm on its last day, it can't run longer.
 - A closure remembers everyone who requested it or changed its days.
 - A car's stays and reserved spaces are saved under its own household, and no user can mark the day's reminders as sent.
 

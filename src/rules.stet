@@ -116,7 +116,9 @@ pub fn respects_work_begun(previous: SavedClosure?, next: SavedClosure?, today: 
 // Each closure that had begun by the one date has by the other.
 pub fn keeps_work_begun(db: State, earlier_today: Day, today: Day) -> Bool {
   claim result == every id: Text {
-    if db.closures.row(id) is some(saved) and saved.is_confirmed and saved.days.first <= earlier_today {
+    if db.closures.row(id) is some(saved)
+        and saved.is_confirmed
+        and saved.days.first <= earlier_today {
       saved.days.first <= today
     }
   }
