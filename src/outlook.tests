@@ -100,6 +100,24 @@ test "the contractor sees who a closure cuts off, and requests it" with scenario
   })
 }
 
+test "the preview counts the residents who haven't registered, and the request still goes through"
+    with scenarios, test_tabs {
+  play(() => {
+    (_, con) = (list_streets(), contractor())
+    _ = (resident("ann", "Oak", 1, 2), invited("bodil"), invited("cyrus"))
+    tab = con.open_tab("/closures/new")
+    choose(tab, "Elm", 10, 12)
+    expect tab.texts(css(".alert p")) == [
+      "Every registered car that's cut off has a space within its household's walk.",
+      "2 residents haven't registered, so no parking is planned for them.",
+    ]
+
+    expect not tab.screen().contains("bodil") and not tab.screen().contains("cyrus")
+    tab.click("Request this closure")
+    expect listed(con) == ["Elm Confirmed"]
+  })
+}
+
 test "the contractor is told why a closure is short, and takes the days that are offered"
     with scenarios, test_tabs {
   play(() => {
