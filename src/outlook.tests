@@ -4,7 +4,8 @@ import ../share/days { in_march, march }
 import ./closures { as_seen, close, contractor, listed }
 import ./households { resident }
 import ./main { play }
-import ./people { invited }
+import ./people { id_of, invited }
+import ./roles { Role }
 import ./sections { list_streets, section_id }
 
 pub fn try_out(
@@ -115,6 +116,41 @@ test "the preview counts the residents who haven't registered, and the request s
     expect not tab.screen().contains("bodil") and not tab.screen().contains("cyrus")
     tab.click("Request this closure")
     expect listed(con) == ["Elm Confirmed"]
+  })
+}
+
+// One account is put through each role, and is disabled and enabled again.
+test "the preview says that nobody is stranded just if every enabled resident has registered"
+    with scenarios, test_tabs {
+  set_time_limit(3m)
+  has_registered = each(false, true)
+  play(() => {
+    (board, con) = (list_streets(), contractor())
+    _ = if has_registered { resident("bo", "Fir", 0, 1) } else { invited("bo").0 }
+    id = id_of(board, "bo")
+    for role in Role.all {
+      for is_disabled in [true, false] {
+        board.send(Server.people.set_role(id, role))
+        board.send(Server.people.set_disabled(id, is_disabled))
+        tab = con.open_tab("/closures/new")
+        choose(tab, "Elm", 10, 12)
+        is_missing = role is :resident and not is_disabled and not has_registered
+        expect tab.screen().contains("Nobody is stranded") == not is_missing
+        expect tab.screen().contains("1 resident hasn't registered") == is_missing
+        tab.close()
+      }
+    }
+  })
+}
+
+test "a preview that's short counts those who haven't registered too" with scenarios, test_tabs {
+  play(() => {
+    (_, con) = (list_streets(), contractor())
+    _ = (resident("ann", "Fir", 1, 0), invited("bo"))
+    tab = con.open_tab("/closures/new")
+    choose(tab, "Fir", 10, 12)
+    expect tab.screen().contains("This can't be confirmed.")
+    expect tab.is_visible("1 resident hasn't registered, so no parking is planned for them.")
   })
 }
 
