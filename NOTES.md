@@ -8,7 +8,6 @@
 4. **Can people walk through a closed section?** We assume that the sidewalks stay open. Otherwise nobody beyond the work could get to their car.
 5. **May the board see households?** The brief only limits residents. The board can read them, so that it knows whose door to knock on. The contractor gets only counts.
 6. **Which closure gives way if it takes tomorrow's space to keep the first?** Putting a later closure on hold would free its spaces, but cars may be in them already. So the spaces are kept, and the closure that needs one goes on hold even if it was requested first. If it has begun, the change is refused.
-10. **Should a closure wait for households that can't be told?** It doesn't. No parking is planned for a resident who hasn't registered, and a disabled account's cars get spaces but no mail. The board can see both on its list of households, but the contractor is told that nobody is stranded.
 
 ## Rules that always hold
 
@@ -54,5 +53,6 @@ Who may do what:
 - The crew's mail names the section and the days, and says whether the work is on, off or on hold. It says how the closure stands when it's sent, so one that was held up isn't out of date. If other days or another closure of that section take its place, it says so.
 - A disabled account gets no mail. Any mail is given up if the relay refuses it, or is down for three days, and only the log says so.
 - A household has up to 8 cars and walks up to 20 sections. There are up to 200 sections, each with its own name and up to 500 spare spaces.
-- Disabling an account doesn't remove its household, whose cars are still parked until the board removes it.
+- Closures don't wait for anyone. No parking is planned for a resident who hasn't registered. The preview gives the number of those whose accounts are enabled, with no names, and then doesn't say that nobody is stranded. As on the board's list, that includes a resident who has only been invited, but nobody on the board.
+- Disabling an account doesn't remove its household, whose cars still get spaces until the board removes it.
 - A section can't be removed while it has homes, or a closure that hasn't finished.

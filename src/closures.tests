@@ -190,7 +190,7 @@ test "a closure can run longer until 6 pm on its last day, when its cars are cal
       expect move_to(con, elm, 3, 6) fails e and e.message == reason
     } else {
       wait_until(5, 17, minute: 59)
-      expect try_out(con, "Elm", 3, 6, id: elm) is :fits(_)
+      expect try_out(con, "Elm", 3, 6, id: elm) is :fits(_, _)
       move_to(con, elm, 3, 6)
     }
 
@@ -257,7 +257,7 @@ test "running longer is refused just from 6 pm, or if a car that's at home tonig
         and preview is :objection(reason)
         and reason == e.message
     } else {
-      expect preview is :fits(_)
+      expect preview is :fits(_, _)
       move_to(con, id, 3, 4)
     }
   })

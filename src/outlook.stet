@@ -1,6 +1,7 @@
 // What closures do to the neighborhood, for those who plan them. The contractor gets counts, and
 // only the board is told which households they're about.
 import server/backend { Now, User }
+import server/http
 import ../share/closure { closed_on, Closure, Work, works_of }
 import ../share/days { Day, Span }
 import ../share/parking
@@ -11,7 +12,8 @@ import ./planning/plan { Plan }
 import ./planning/planner
 import ./planning/planner { Shortage, Trial }
 import ./replanning
-import ./state { State }
+import ./roles { Role }
+import ./state { database, State }
 
 // All of one day's closures together. `homes_beyond` are those of the `homes` that aren't on a
 // closed section themselves, and `taken` has how many spaces are in use on each section.
@@ -33,16 +35,17 @@ pub data Shortfall {
   later: Span?,
 }
 
-// The impact is that of the first day that's short of spaces, or else of the busiest.
+// The impact is that of the first day that's short of spaces, or else of the busiest. It leaves
+// out the residents who are `unregistered`, for whom no parking is planned.
 pub type Preview =
   | objection(reason: Text)
-  | fits(impact: Impact)
-  | short(impact: Impact, shortfall: Shortfall)
+  | fits(impact: Impact, unregistered: Int)
+  | short(impact: Impact, shortfall: Shortfall, unregistered: Int)
 
 // Says what a request would get, and saves nothing. `id` is for a closure that's being moved.
 export query preview(
   user: User,
-  db: State,
+  request: http.Request,
   now: Now,
   id: Text?,
   section_id: Text,
@@ -50,11 +53,19 @@ export query preview(
 ) -> Preview {
   access.permit(user, :manage_closures)
   wanted = Closure { id: id else "", section_id, days: dates, is_confirmed: true }
+  everyone = database.members().list().items
+  residents = everyone.filter(it => it.role == Role.resident.rank() and not it.disabled)
+  database.read(request, db => {
+    preview_of(db, user, now, wanted, residents.count(member => not db.households.has(member.id)))
+  })
+}
+
+fn preview_of(db: State, user: User, now: Moment, wanted: Closure, unregistered: Int) -> Preview {
   if closures.objection(db, now, wanted) is some(reason) { return :objection(reason) }
 
   others = Plan {
     ..access.current_plan(db, now),
-    works: works_of(db.all_closures().filter(it => it.id != id)),
+    works: works_of(db.all_closures().filter(it => it.id != wanted.id)),
   }
 
   var plan = copy others
@@ -71,13 +82,15 @@ export query preview(
         fits_alone,
         later: if fits_alone { next_days_that_work(db, now, others, wanted) } else { none },
       },
+      unregistered,
     )
   }
 
-  first = max(dates.first, plan.today)
-  impacts = List.filled_by(dates.last - first + 1, i => impact_on(db, plan, first + i))
+  first = max(wanted.days.first, plan.today)
+  impacts = List.filled_by(wanted.days.last - first + 1, i => impact_on(db, plan, first + i))
   :fits(
-    impacts.min_by(it => (-it.cars, -it.homes, it.day)) else panic("a closure lasts a day or more")
+    impacts.min_by(it => (-it.cars, -it.homes, it.day)) else panic("a closure lasts a day or more"),
+    unregistered,
   )
 }
 

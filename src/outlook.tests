@@ -23,7 +23,7 @@ test "a preview counts the homes and cars on the busiest day, and saves nothing"
     (_, con) = (list_streets(), contractor())
     _ = (resident("ann", "Fir", 2, 2), resident("bo", "Oak", 0, 0), resident("cy", "Ash", 1, 1))
     _ = (resident("di", "Gate", 3, 1), close(con, "Ash", 12, 12))
-    :fits(impact) = try_out(con, "Oak", 10, 13) else panic("it fits")
+    :fits(impact, _) = try_out(con, "Oak", 10, 13) else panic("it fits")
     expect (impact.day, impact.homes, impact.homes_beyond, impact.cars) == (march(12), 3, 1, 3)
     expect impact.taken.get(section_id(con, "Elm")) == 2
       and impact.taken.get(section_id(con, "Gate")) == 1
@@ -41,10 +41,10 @@ test "a preview that's short offers the next days that work, and tells only the 
       close(con, "Elm", 15, 16),
       close(con, "Fir", 30, 30),
     )
-    :short(impact, shortfall) = try_out(con, "Ash", 9, 11) else panic("it's short")
+    :short(impact, shortfall, _) = try_out(con, "Ash", 9, 11) else panic("it's short")
     expect impact.day == march(10) and shortfall.later == in_march(17, 19) and shortfall.fits_alone
     expect shortfall.addresses.is_empty()
-    expect try_out(board, "Ash", 9, 11) is :short(_, for_board)
+    expect try_out(board, "Ash", 9, 11) is :short(_, for_board, _)
       and for_board.addresses == ["ann's house"]
   })
 }
@@ -55,7 +55,7 @@ test "a closure that's only short for another's promised space fits by itself" w
     _ = (resident("ann", "Ash", 2, 1), resident("bo", "Fir", 1, 1))
     (fir, _) = (close(con, "Fir", 3, 3), close(con, "Ash", 4, 5))
     wait(48h)
-    expect try_out(con, "Fir", 3, 4, id: fir) is :short(_, shortfall) and shortfall.fits_alone
+    expect try_out(con, "Fir", 3, 4, id: fir) is :short(_, shortfall, _) and shortfall.fits_alone
   })
 }
 
@@ -64,7 +64,7 @@ test "a closure that's being moved isn't counted twice" with scenarios {
     (_, con) = (list_streets(), contractor())
     oak = close(con, "Oak", 10, 12)
     expect try_out(con, "Oak", 11, 13) is :objection(_)
-    expect try_out(con, "Oak", 11, 13, id: oak) is :fits(impact) and impact.closed.size == 1
+    expect try_out(con, "Oak", 11, 13, id: oak) is :fits(impact, _) and impact.closed.size == 1
   })
 }
 
@@ -108,7 +108,7 @@ test "the preview counts the residents who haven't registered, and the request s
     _ = (resident("ann", "Oak", 1, 2), invited("bodil"), invited("cyrus"))
     tab = con.open_tab("/closures/new")
     choose(tab, "Elm", 10, 12)
-    expect tab.texts(css(".alert p")) == [
+    expect tab.texts(css(".alert p, p.alert")) == [
       "Every registered car that's cut off has a space within its household's walk.",
       "2 residents haven't registered, so no parking is planned for them.",
     ]

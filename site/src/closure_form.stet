@@ -87,7 +87,7 @@ fn work_of(section_id: Text, first: time.Date?, last: time.Date?) -> Work? {
 view Outlook(streets: Streets, saved: Closure?, work: Work, on.pick: Text, on.postpone: Span) {
   live latest = Server.outlook.preview(saved?.id, work.section_id, work.days)
   live preview = calls.keep_previous(@latest)
-  live impact = if @preview.value is some(:fits(found) | :short(found, _)) {
+  live impact = if @preview.value is some(:fits(found, _) | :short(found, _, _)) {
     some(copy found)
   } else {
     none
@@ -97,15 +97,19 @@ view Outlook(streets: Streets, saved: Closure?, work: Work, on.pick: Text, on.po
     match @preview.value {
       none => <p class="alert">"Checking the parking…"</p>
       some(:objection(reason)) => <p class="alert danger">{reason}</p>
-      some(:short(_, shortfall)) => <Short
+      some(:short(_, shortfall, _)) => <Short
         streets={streets}
         shortfall={shortfall}
         on.postpone={on.postpone(value)}
       />
-      some(:fits(_)) => <div class="alert success notice">
+      some(:fits(_, unregistered)) => <div class="alert success notice">
         <p>
-          <strong>"Nobody is stranded."</strong>
-          " Every car that's cut off has a space within its household's walk."
+          if unregistered == 0 {
+            <strong>"Nobody is stranded."</strong>
+            " Every car that's cut off has a space within its household's walk."
+          } else {
+            "Every registered car that's cut off has a space within its household's walk."
+          }
         </p>
         if saved is none {
           <button class="primary">"Request this closure"</button>
@@ -115,6 +119,11 @@ view Outlook(streets: Streets, saved: Closure?, work: Work, on.pick: Text, on.po
           <button class="primary">"Save the new days"</button>
         }
       </div>
+    }
+    if @preview.value is some(:fits(_, count) | :short(_, _, count)) and count > 0 {
+      <p class="alert warning">
+        "{count.with_noun("resident hasn't", "residents haven't")} registered, so no parking is planned for them."
+      </p>
     }
   </div>
   if @impact is some(impact) { <Figures streets={streets} impact={impact}/> }
