@@ -3,7 +3,7 @@ import server/scenarios { TestClient, becomes_true, checkpoint, kill, start, wai
 import ../share/days
 import ../share/days { march }
 import ../share/moves { moves_for }
-import ./closures { as_seen, close, contractor, move_to }
+import ./closures { as_seen, close, contractor, listed, move_to }
 import ./households { change_household, resident }
 import ./main { play }
 import ./notices { mail_to }
@@ -196,5 +196,20 @@ test "a car that's already out is called home when its stay is called off"
     expect mailed.contains("ann 1\n- {from_today}: Park at home")
     expect steps(ann.open_tab("/cars"))[..2] == [from_today, "Park at home"]
     expect ann.open_tab("/").has_text(css(".reminders"), "home")
+  })
+}
+
+test "a home that two closures cut off together is shown that one is on hold"
+    with scenarios, test_tabs {
+  play(() => {
+    (_, con) = (list_streets(), contractor())
+    (ann, _, _) = (resident("ann", "Oak", 1, 2), invited("bo"), invited("cy"))
+    _ = (close(con, "Elm", 10, 12), close(con, "Ash", 10, 12))
+    expect listed(con) == ["Elm Confirmed", "Ash Confirmed"]
+    change_household(ann, it => { it.walk_limit = 1 })
+    expect listed(con) == ["Elm Confirmed", "Ash On hold"]
+    expect ann.open_tab("/cars").texts(css("p.alert")) == [
+      "The closure of Ash is on hold until every car has a space. You'll get new moves if it goes ahead.",
+    ]
   })
 }
