@@ -68,3 +68,15 @@ pub fn cut_off_spans(
 
   spans
 }
+
+// The closures that are on hold, and that would cut off that section.
+pub fn holds_for(
+  streets: Streets,
+  closures: [Closure],
+  section_id: Text,
+  _today: Day,
+) -> List<Closure> {
+  closures.filter(it => {
+    not it.is_confirmed and travel.cut_off(streets, [copy it.section_id]).has(section_id)
+  })
+}

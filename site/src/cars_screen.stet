@@ -111,12 +111,10 @@ view Itinerary(own: OwnCars, schedule: Schedule) {
 }
 
 view Holds(schedule: Schedule, home: Text) {
-  for held in schedule.closures if not held.is_confirmed {
-    if travel.cut_off(schedule.streets, [copy held.section_id]).has(home) {
-      <p class="alert">
-        "The closure of {schedule.streets.name_of(held.section_id)} is on hold until every car has a space. You'll get new moves if it goes ahead."
-      </p>
-    }
+  for held in closure.holds_for(schedule.streets, schedule.closures, home, schedule.today) {
+    <p class="alert">
+      "The closure of {schedule.streets.name_of(held.section_id)} is on hold until every car has a space. You'll get new moves if it goes ahead."
+    </p>
   }
 }
 
