@@ -49,6 +49,7 @@ Who may do what:
 - A car gets the nearest space that's free, and keeps it unless it stops working, it's needed to fit another car in, or a change saves the car a move.
 - A car that's called out of a space that it may be in is still told to park at home, and the space is reserved for it. If it's cut off again that day, it goes back there. If it can't use the space for a while, and then can, the space is still reserved unless another car has been given it. A closure that doesn't fit without that space goes on hold, or the change is refused.
 - If closures no longer fit together, the one that was requested first keeps its place, unless that would take away a space for today or tomorrow. One that's on hold closes nothing, and stays on hold until it's requested again.
+- A household's page of cars shows each hold that would cut off its home, alone or with confirmed closures. If it would take several holds together, it shows enough of them that the rest could all go ahead.
 - A household has one account. It's emailed when its moves change, and at noon on each day that it has a car to move in the evening. The board sees whether it has said that it's seen its moves.
 - The crew's mail names the section and the days, and says whether the work is on, off or on hold. It says how the closure stands when it's sent, so one that was held up isn't out of date. If other days or another closure of that section take its place, it says so.
 - A disabled account gets no mail. Any mail is given up if the relay refuses it, or is down for three days, and only the log says so.

@@ -69,14 +69,45 @@ pub fn cut_off_spans(
   spans
 }
 
-// The closures that are on hold, and that would cut off that section.
+// The closures that are on hold, and that would cut off that section, alone or with others.
 pub fn holds_for(
   streets: Streets,
   closures: [Closure],
   section_id: Text,
-  _today: Day,
+  today: Day,
 ) -> List<Closure> {
-  closures.filter(it => {
-    not it.is_confirmed and travel.cut_off(streets, [copy it.section_id]).has(section_id)
-  })
+  (works, held) = (works_of(closures), closures.filter(it => not it.is_confirmed))
+  var harmless = held.filter(it => not cuts_off(streets, [], [copy it], section_id))
+  for day in today..=(held.map(it => it.days.last).max() else today) {
+    (closed, due) = (closed_on(works, day), harmless.filter(it => it.days.has(day)))
+    if due.is_empty() or cuts_off(streets, closed, [], section_id) { continue }
+    var rest = due
+    while cuts_off(streets, closed, rest, section_id) {
+      group = just_enough(streets, closed, rest, section_id)
+      rest.retain(it => not group.has(it))
+      harmless.retain(it => not group.has(it))
+    }
+  }
+
+  held.filter(it => not harmless.has(it))
+}
+
+// Leaves out each of those holds that the section would be cut off without.
+fn just_enough(
+  streets: Streets,
+  closed: [Text],
+  held: [Closure],
+  section_id: Text,
+) -> List<Closure> {
+  var group: List<Closure> = copy held
+  for spare in held {
+    fewer = group.filter(it => it.id != spare.id)
+    if cuts_off(streets, closed, fewer, section_id) { group = fewer }
+  }
+
+  group
+}
+
+fn cuts_off(streets: Streets, closed: [Text], held: [Closure], section_id: Text) -> Bool {
+  not travel.drivable(streets, closed + held.map(it => it.section_id)).has(section_id)
 }

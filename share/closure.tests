@@ -61,3 +61,19 @@ test "the holds that a home is shown are about it, and explain each day that it'
       == would_cut_off_oak(confirmed, day)
   }
 }
+
+test "on a ring of 200 sections, a year of 60-day holds is explained" {
+  ring = streets_of(List.filled_by(200, i => "{i}-{(i + 1) % 200}").join(" "))
+  closures = List.filled_by(199, i => Closure {
+    id: "{i}",
+    section_id: "{1 + i * 37 % 199}",
+    days: in_march(3 + i * 7 / 4, 62 + i * 7 / 4),
+    is_confirmed: false,
+  })
+
+  shown = holds_for(ring, closures, "100", march(1))
+  others = closures.filter(it => not shown.has(it)).map(Work.of)
+  for day in march(1)..march(420) {
+    expect travel.drivable(ring, closed_on(others, day)).has("100")
+  }
+}
