@@ -2,12 +2,7 @@
 
 ## Open questions for the owner
 
-1. **What if a household changes after a closure is confirmed?** We save the change, since a new car or a bad knee is a fact. A closure that no longer works goes *on hold*, and whoever requested it is told, as is anyone who has changed its days. So one household can hold up every closure, and putting its details right doesn't lift the holds. A slip on the day before costs that start, since asking again needs notice. The board is shown who would be left without a space, which may be a neighbor and not the household that changed.
-2. **What if that closure has already begun?** The road can't be reopened, so the change is refused until the board adds a space or the work ends. The household is told which of those would help. Meanwhile, later closures are checked against its old details, or without it if it couldn't register. Should we save the change for the days after that work?
-3. **Can the entrance itself be resurfaced?** Not while anyone has a car, since no space could be reached. The board can open another gate, and make that the entrance.
-4. **Can people walk through a closed section?** We assume that the sidewalks stay open. Otherwise nobody beyond the work could get to their car.
-5. **May the board see households?** The brief only limits residents. The board can read them, so that it knows whose door to knock on. The contractor gets only counts.
-6. **Which closure gives way if it takes tomorrow's space to keep the first?** Putting a later closure on hold would free its spaces, but cars may be in them already. So the spaces are kept, and the closure that needs one goes on hold even if it was requested first. If it has begun, the change is refused.
+**Should the time zone be able to turn the clock back past 6 pm?** "From 6 pm" goes by the zone as it's set now, and a zone is only refused if it would undo a closure's start. So a board that sets an earlier zone in the evening, or just after midnight, can extend a closure whose cars were called home, or free a space for tomorrow that wasn't yet reserved. That's right if the old zone was wrong, and could catch a car out if it wasn't.
 
 ## Rules that always hold
 
@@ -37,6 +32,11 @@ Who may do what:
 
 ## Other rules that people will notice
 
+- A change to a household is saved even if closures are confirmed, since a new car or a bad knee is a fact. A closure that no longer works goes on hold, so one household can hold up every closure. The board is shown who would be left without a space, which may be a neighbor and not the household that changed.
+- If that closure has begun, the change is refused, and the household is told whether a spare space or only the end of the work would help. A refused change isn't remembered, so later closures are checked against the old details.
+- The entrance can't be closed while anyone has a car. The board can open another gate, and make that the entrance.
+- Sidewalks stay open, so people can walk through a closed section.
+- The board reads every household, so that it knows whose door to knock on.
 - A closure is one section, for whole days, from 7 am on the first to 6 pm on the last. Cars move, and spaces change hands, overnight. Days go by the time zone that the board sets.
 - Work begins at midnight on its first day, so it can't be called off for rain at 5 am, and then counts as repaved.
 - A closure needs a full day's notice, so it starts the day after tomorrow at the earliest. It starts within a year, and lasts up to 60 days.
@@ -48,7 +48,8 @@ Who may do what:
 - A section's spare spaces are numbered from 1, and the board marks them on the street.
 - A car gets the nearest space that's free, and keeps it unless it stops working, it's needed to fit another car in, or a change saves the car a move.
 - A car that's called out of a space that it may be in is still told to park at home, and the space is reserved for it. If it's cut off again that day, it goes back there. If it can't use the space for a while, and then can, the space is still reserved unless another car has been given it. A closure that doesn't fit without that space goes on hold, or the change is refused.
-- If closures no longer fit together, the one that was requested first keeps its place, unless that would take away a space for today or tomorrow. One that's on hold closes nothing, and stays on hold until it's requested again.
+- If closures no longer fit together, the one that was requested first keeps its place, unless that would take away a space for today or tomorrow. Then the closure that needs that space goes on hold, or if it has begun, the change is refused.
+- A closure that's on hold closes nothing. It stays on hold until it's requested again, with the usual notice, even if what caused the hold is put right.
 - A household's page of cars shows each hold that would cut off its home, alone or with confirmed closures. If it would take several holds together, it shows enough of them that the rest could all go ahead.
 - A household has one account. It's emailed when its moves change, and at noon on each day that it has a car to move in the evening. The board sees whether it has said that it's seen its moves.
 - The crew's mail names the section and the days, and says whether the work is on, off or on hold. It says how the closure stands when it's sent, so one that was held up isn't out of date. If other days or another closure of that section take its place, it says so.

@@ -1,6 +1,6 @@
 # Repaving Without Stranding Anyone
 
-A street closure planner for a private neighborhood. The board lists the streets, residents register their cars, and the contractor requests closures. A closure is confirmed only if every car that it cuts off gets a space of its own within walking distance. Each household is shown, and mailed, when and where to move. NOTES.md has the rules and the open questions.
+A street closure planner for a private neighborhood. The board lists the streets, residents register their cars, and the contractor requests closures. A closure is confirmed only if every car that it cuts off gets a space of its own within walking distance. Each household is shown, and mailed, when and where to move, and the crew is mailed when a closure changes. NOTES.md has the rules, and one open question.
 
     ADMIN_EMAIL=you@example.com ADMIN_PASSWORD=… stet run --watch    # http://127.0.0.1:8081
     stet test     # needs Node 22.15 or later, and Chromium for the screens that have a map
@@ -42,9 +42,9 @@ The plan that they read is proved to have every registered car, confirmed closur
 
 **Only tested.**
 - Of two requests at once that don't fit together, one is confirmed. Which closures go on hold, and that a car gets the nearest space.
-- A fair change to a closure's days is accepted, and dates too far off, or a household with too many cars or the same car twice, are refused.
+- A fair change to a closure's days or to the time zone is accepted, and dates too far off, or a household with too many cars or the same car twice, are refused.
 - No mail or mutation gives one household's details to another, and nothing gives an address or a car's name to the contractor. Counts, space numbers and holds do say a little: on a section with one home, the contractor can work out its cars and its walk, and a resident who is given space 3 can guess that others have 1 and 2.
-- Previews, reminders, and everything on the page.
+- Previews and their count of who hasn't registered, reminders, which holds a household is shown, and everything on the page.
 - Speed. With 200 sections, 1,990 cars and a year of closures, the slowest call in test/full_size.py takes about half a second. The server refuses one that computes for ten.
 
 ## Finding your way
