@@ -275,6 +275,20 @@ test "a refusal to run longer names each closure that starts tomorrow, and no ot
   })
 }
 
+test "turning the clock back doesn't let a closure run longer once its cars are called home"
+    with scenarios {
+  (day, hour) = each((5, 23), (6, 1))
+  play(() => {
+    (board, con, _) = (list_streets(), contractor(), resident("ann", "Elm", 1, 1))
+    elm = close(con, "Elm", 3, 5)
+    wait_until(day, hour)
+
+    // It's early afternoon on the 5th there.
+    set_time_zone(board, "Pacific/Pago_Pago")
+    expect move_to(con, elm, 3, 6) fails e and e.message.ends_with("More work is a new request.")
+  })
+}
+
 test "a closure can still end early in the evening" with scenarios {
   play(() => {
     (_, con, ann) = (list_streets(), contractor(), resident("ann", "Elm", 1, 1))

@@ -199,6 +199,18 @@ test "that space is kept through the day that the car had it for, and no longer"
   })
 }
 
+test "turning the clock back doesn't free a space that a car may have moved to" with scenarios {
+  play(() => {
+    (board, con) = (list_streets(), contractor())
+    _ = (resident("ann", "Fir", 1, 1), resident("bo", "Ash", 1, 1))
+    (fir, _) = (close(con, "Fir", 3, 5), close(con, "Ash", 3, 5))
+    wait_until(2, 20)
+    set_time_zone(board, "America/Denver")
+    con.send(Server.closures.cancel(as_seen(con, fir)))
+    expect sections_for(resident("cy", "Ash", 1, 1)).is_empty() and listed(con) == ["Ash On hold"]
+  })
+}
+
 test "a reserved space is free again once its car is no longer registered" with scenarios {
   play(() => {
     (con, ann) = cancel_fir_at(20)
