@@ -104,8 +104,12 @@ pub fn State.local_time(self, now: Moment) -> zone.LocalTime {
 
 pub fn State.today(self, now: Moment) -> Day { @local_time(now).date.day_number() }
 
-// From 6 pm the day's work is over, and cars move for tomorrow.
-pub fn State.is_evening(self, now: Moment) -> Bool { @local_time(now).time.hour >= 18 }
+// The last day that has reached 6 pm, when its work is over and cars move for the next.
+pub fn State.last_evening(self, now: Moment) -> Int {
+  if @local_time(now).time.hour >= 18 { @today(now) } else { @today(now) - 1 }
+}
+
+pub fn State.is_evening(self, now: Moment) -> Bool { @last_evening(now) >= @today(now) }
 
 pub fn State.has_news(self, household_id: Text, now: Moment) -> Bool {
   @unseen.get(household_id) is some(last) and last >= @today(now)
@@ -206,6 +210,10 @@ pub State is saved_state.Stored {
     stays_begun = rules.keeps_work_begun(before, before.today(tx.now), today)
     kept_start = tx.keeps_rule("no change of the date undoes a closure's start", stays_begun)
     proved require kept_start
+
+    stays_evening = after.last_evening(tx.now) >= before.last_evening(tx.now)
+    kept_evening = tx.keeps_rule("no change takes back an evening that has begun", stays_evening)
+    proved require kept_evening
 
     ends_in_time = not after.is_evening(tx.now)
       or closures.all_changes(before.closures, (_, old_row, new_row) => {
