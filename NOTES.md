@@ -2,7 +2,7 @@
 
 ## Open questions for the owner
 
-**Should the time zone be able to turn the clock back past 6 pm?** "From 6 pm" goes by the zone as it's set now, and a zone is only refused if it would undo a closure's start. So a board that sets an earlier zone in the evening, or just after midnight, can extend a closure whose cars were called home, or free a space for tomorrow that wasn't yet reserved. That's right if the old zone was wrong, and could catch a car out if it wasn't.
+None.
 
 ## Rules that always hold
 
@@ -38,6 +38,7 @@ Who may do what:
 - Sidewalks stay open, so people can walk through a closed section.
 - The board reads every household, so that it knows whose door to knock on.
 - A closure is one section, for whole days, from 7 am on the first to 6 pm on the last. Cars move, and spaces change hands, overnight. Days go by the time zone that the board sets.
+- Once a day has reached 6 pm, a new time zone doesn't take that back, since cars may have moved. So after the board turns the clock back in the evening, the rules that apply from 6 pm go on applying for the rest of that day.
 - Work begins at midnight on its first day, so it can't be called off for rain at 5 am, and then counts as repaved.
 - A closure needs a full day's notice, so it starts the day after tomorrow at the earliest. It starts within a year, and lasts up to 60 days.
 - One that has begun can end as early as today, or run longer if every car still has a space. From 6 pm on its last day it can't run longer, and more work is a new request.

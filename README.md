@@ -1,6 +1,6 @@
 # Repaving Without Stranding Anyone
 
-A street closure planner for a private neighborhood. The board lists the streets, residents register their cars, and the contractor requests closures. A closure is confirmed only if every car that it cuts off gets a space of its own within walking distance. Each household is shown, and mailed, when and where to move, and the crew is mailed when a closure changes. NOTES.md has the rules, and one open question.
+A street closure planner for a private neighborhood. The board lists the streets, residents register their cars, and the contractor requests closures. A closure is confirmed only if every car that it cuts off gets a space of its own within walking distance. Each household is shown, and mailed, when and where to move, and the crew is mailed when a closure changes. NOTES.md has the rules.
 
     ADMIN_EMAIL=you@example.com ADMIN_PASSWORD=… stet run --watch    # http://127.0.0.1:8081
     stet test     # needs Node 22.15 or later, and Chromium for the screens that have a map
@@ -30,7 +30,8 @@ The plan that they read is proved to have every registered car, confirmed closur
 - Only the board changes the streets and the settings.
 - A household is only ever registered or edited by its own account, and only removed by the board. While it's registered, nobody else can mark its moves as seen.
 - Anyone but the contractor and the board can do nothing to a closure but cause it to go on hold.
-- A closure starts with a full day's notice, and one that's under way is never canceled or put on hold. No time zone undoes its start. From 6 pm on its last day, it can't run longer.
+- A closure starts with a full day's notice, and one that's under way is never canceled or put on hold. From 6 pm on its last day, it can't run longer.
+- No time zone undoes a closure's start, or an evening that has begun.
 - A closure remembers everyone who requested it or changed its days.
 - A car's stays and reserved spaces are saved under its own household, and no user can mark the day's reminders as sent.
 

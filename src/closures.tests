@@ -289,6 +289,21 @@ test "turning the clock back doesn't let a closure run longer once its cars are 
   })
 }
 
+test "6 pm goes by the neighborhood's time zone" with scenarios {
+  play(() => {
+    (board, con) = (list_streets(), contractor())
+    elm = close(con, "Elm", 3, 5)
+    wait_until(4, 20)
+    set_time_zone(board, "America/Denver")
+
+    // These are 5:59 pm on the 5th and 6 pm on the 6th, in Denver.
+    wait_until(6, 0, minute: 59)
+    move_to(con, elm, 3, 6)
+    wait_until(7, 1)
+    expect move_to(con, elm, 3, 7) fails e and e.message.ends_with("More work is a new request.")
+  })
+}
+
 test "a closure can still end early in the evening" with scenarios {
   play(() => {
     (_, con, ann) = (list_streets(), contractor(), resident("ann", "Elm", 1, 1))

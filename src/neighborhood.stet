@@ -28,6 +28,7 @@ export mutation update(_: Staff, edit db: State, edit tx: Tx, change: Edit<Setti
   }
 
   earlier_today = db.today(tx.now)
+  db.evening_reached = db.last_evening(tx.now)
   db.time_zone = time_zone
   check_work_stays_begun(db, earlier_today, db.today(tx.now))
   db.board_contact = board_contact

@@ -43,6 +43,9 @@ pub type State {
   pub time_zone: Text? = none,
   pub board_contact: Contact = "",
 
+  // The last day that had reached 6 pm when the time zone was set. Cars may have moved by then.
+  pub evening_reached: Int = 0,
+
   // By the id of the account that registered it. Only access.stet can look inside one.
   pub households: store.Table<Text, Private<Household>, store.InMemory, HouseholdIndexes> =
     store.Table(),
@@ -106,7 +109,8 @@ pub fn State.today(self, now: Moment) -> Day { @local_time(now).date.day_number(
 
 // The last day that has reached 6 pm, when its work is over and cars move for the next.
 pub fn State.last_evening(self, now: Moment) -> Int {
-  if @local_time(now).time.hour >= 18 { @today(now) } else { @today(now) - 1 }
+  by_the_clock = if @local_time(now).time.hour >= 18 { @today(now) } else { @today(now) - 1 }
+  max(by_the_clock, @evening_reached)
 }
 
 pub fn State.is_evening(self, now: Moment) -> Bool { @last_evening(now) >= @today(now) }
@@ -150,6 +154,7 @@ pub State is saved_state.Stored {
       entrance: _,
       time_zone,
       board_contact,
+      evening_reached,
       households,
       closures,
       stays,
@@ -166,7 +171,9 @@ pub State is saved_state.Stored {
     kept_streets = tx.keeps_rule("only the board changes the streets", is_board or same_streets)
     proved require kept_streets
 
-    same_settings = time_zone == before.time_zone and board_contact == before.board_contact
+    same_settings = time_zone == before.time_zone
+      and board_contact == before.board_contact
+      and evening_reached == before.evening_reached
     kept_settings = tx.keeps_rule("only the board changes the settings", is_board or same_settings)
     proved require kept_settings
 

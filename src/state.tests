@@ -102,6 +102,7 @@ test "only the board changes the settings" {
   expect verdict(sample, "bo", board, db => { db.time_zone = "UTC" }) == "allowed"
   expect verdict(sample, "bo", resident, db => { db.time_zone = "UTC" }) == rule
   expect verdict(sample, "bo", resident, db => { db.board_contact = "Call Bo" }) == rule
+  expect verdict(sample, "bo", resident, db => { db.evening_reached = march(9) }) == rule
 }
 
 test "today goes by the neighborhood's time zone" {
@@ -177,12 +178,23 @@ test "a later change can't strand someone either" {
   })
 }
 
+// This turns the clock back from midnight on March 1 to 5 pm on February 28.
+fn move_to_denver(edit db: State) {
+  (db.time_zone, db.evening_reached) = ("America/Denver", march(0))
+}
+
+test "no change takes back an evening that has begun" {
+  sample = sample_state()
+  expect verdict(sample, "bo", board, db => move_to_denver(edit db)) == "allowed"
+  expect verdict(sample, "bo", board, db => { db.time_zone = "America/Denver" })
+    == "no change takes back an evening that has begun"
+}
+
 test "a time zone can't bring back a day on which a car had no space" {
   var finished = with_elm_closed(0, 0)
   finished.stays.remove(("ann", 1))
   expect verdict(finished, "bo", board, db => { db.time_zone = "Europe/Paris" }) == "allowed"
-  expect verdict(finished, "bo", board, db => { db.time_zone = "America/Denver" })
-    == "nobody is stranded"
+  expect verdict(finished, "bo", board, db => move_to_denver(edit db)) == "nobody is stranded"
 }
 
 test "no change of the date undoes a closure's start" {
@@ -190,8 +202,7 @@ test "no change of the date undoes a closure's start" {
   var closed = with_elm_closed(first, 6)
   if is_held { hold_elm(edit closed) }
 
-  // It's still February 28 in Denver.
-  expect verdict(closed, "bo", board, db => { db.time_zone = "America/Denver" })
+  expect verdict(closed, "bo", board, db => move_to_denver(edit db))
     == if first == 1 and not is_held {
       "no change of the date undoes a closure's start"
     } else {
