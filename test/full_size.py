@@ -81,6 +81,7 @@ def run():
         details = dict(name=f"Section {i}", spare_spaces=500 if i == 189 else 8, joins=joins)
         ids.append(board.send("sections/add", details=details))
     residents = [resident(board, i, ids[i // 2], 15 + i // 2 % 5) for i in range(398)]
+    board.send("people/invite", name="The crew", email="crew@example.com", role="contractor")
     for i in range(199):
         board.send("closures/request", section_id=ids[i * 37 % 199], dates=days(3 + i * 7 // 4, 3))
 
@@ -95,6 +96,13 @@ def run():
     assert "fits" in preview("a preview that fits", ids[19], days(2, 60))
     assert "short" in preview("a preview of closing the entrance", gate, days(2, 60))
     change_household("a new address", residents[18], address="1 New Way")
+    settings = board.send("neighborhood/settings")
+    timed("a time zone", board, "neighborhood/update",
+          change=dict(was=settings, now=settings | dict(time_zone="UTC")))
+    board.send("closures/request", section_id=ids[19], dates=days(330, 30))
+    longer = next(it for it in board.send("closures/schedule")["closures"] if it["days"] == days(330, 30))
+    timed("a longer closure", board, "closures/reschedule", seen=longer, dates=days(330, 40))
+    timed("a cancel", board, "closures/cancel", seen=longer | dict(days=days(330, 40)))
     assert count_holds() == 0
 
     # This household is at a dead end, so eight of its street's closures are too far to walk past.

@@ -1,6 +1,7 @@
 import random
 import ../../share/days { march }
 import ../../share/streets { streets_of }
+import ./overrun
 import ./plan { car, stay, work }
 import ./promises
 import ./reservations
@@ -348,4 +349,31 @@ test "2,000 cars on 200 sections are parked through a year of closures" {
 
   plan = Plan { today: march(1), streets: streets_of(joins, spaces), works, cars }
   expect safety.strands_nobody(Plan { ..plan, cars: park(plan) })
+}
+
+test "when 2,000 cars are called home in the evening, each one's space is reserved" {
+  set_time_limit(5m)
+  var joins = "gate-lane ", spaces = List<(Text, Int)>()
+  for i in 0..99 {
+    joins.add("gate-lot{i} lane-home{i} ")
+    spaces.push(("lot{i}", 21))
+  }
+
+  cars = List.filled_by(2000, i => car("home{i % 99}", 3))
+  var plan = Plan {
+    today: march(3),
+    is_evening: true,
+    streets: streets_of(joins, spaces),
+    works: [work("lane", 3, 5)],
+    cars,
+  }
+
+  parked = park(plan)
+  (plan.works, plan.cars) = ([], copy parked)
+  plan.cars = park(plan)
+  expect plan.cars.all(it => it.stays.is_empty() and days_reserved(it) == [3, 4])
+  expect reservations.are_respected(plan, parked)
+  expect overrun.traps_a_car(plan, [work("lane", 3, 5)])
+  expect park(Plan { ..plan, works: [work("lane", 3, 5)] }).map(it => it.stays)
+    == parked.map(it => it.stays)
 }
