@@ -11,7 +11,7 @@ Sign in with that address, which is on the board, and list the streets. Others c
 
 ## How sure we are
 
-Every proof takes Stet's store and sign-in on trust, and takes today's date, and whether it's 6 pm yet, as given. Working those out from the time zone is only tested.
+Every proof takes Stet's store and sign-in on trust, and takes as given both today's date and whether it's 6 pm yet. Working those out from the time zone is only tested.
 
 **Checked on every change, by checks that are proved.** The planner only proposes, and nothing is saved unless all of this holds from today on.
 - Nobody is stranded. On each day of a closure, each car can be driven to where it's parked, no two have the same space, and each space is a listed one within its household's walk. A car has one stay at a time, and only while its home is cut off.
@@ -35,7 +35,7 @@ The plan that they read is proved to have every registered car, confirmed closur
 - A closure remembers everyone who requested it or changed its days.
 - A car's stays and reserved spaces are saved under its own household, and no user can mark the day's reminders as sent.
 
-**Proved about mail.** A change to a closure queues a mail to each enabled contractor who didn't make it. A hold queues one to all of them, and to each of those who asked for the closure. Replanning queues one to each household whose stays it changes. Writing and sending them is only tested, as is that nobody gets two and nobody else gets one.
+**Proved about mail.** A request, new days or a cancel queues a mail to each enabled contractor who didn't make it. A hold queues one to all of them, and to each of those who asked for the closure. Replanning queues one to each household whose stays it changes. Writing and sending them is only tested, as is the line of src/state.stet that has each change announced, and that nobody gets two and nobody else gets one.
 
 **Proved about reading.** No other household's details, stays, reserved spaces or news make any difference to the six queries that a resident uses, or to their refusals. src/privacy.stet lists those, and a new one has to be added there. The functions that give a user a household's details or its moves give them only to that household and the board. The compiler checks that the only other ways into those rows are the mail, and planning, previews and the rules, which get no addresses or cars' names. Which section a household is on is also in an index, from which homes are counted.
 
