@@ -2,7 +2,8 @@
 
 ## Open questions for the owner
 
-None.
+- **Should a neighbor be moved to spare someone a ride?** Not once the neighbor has been given its space: a car with no free space within its walk rides, if it can. Cars that are being placed in the same change do make room for each other first.
+- **Should a ride go on once a space within the walk is free?** The days of a ride that a household has been told of stay, unless one space is free for that whole stay. Any other day is a ride only if nothing within the walk is free that day, even if that costs a move.
 
 ## Rules that always hold
 
@@ -11,20 +12,23 @@ Who may do what:
 | | Sees | Does |
 |-|-|-|
 | A newcomer, who has joined but hasn't been let in | Nothing | Nothing |
-| A resident | The streets, the closures, and their own household and moves | Registers and changes their own household |
-| The contractor | The streets, the closures, and counts of homes and cars | Requests, moves, cancels and finishes closures |
-| The board | Everything | All of that, and lists the streets, lets people in, and removes a household that has left |
+| A resident | The streets and lots, the closures, and their own household and moves | Registers and changes their own household, which includes agreeing to rides |
+| The contractor | The streets and lots, the closures, and counts of homes, cars and rides | Requests, moves, cancels and finishes closures |
+| The board | Everything | All of that, and lists the streets and lots, lets people in, and removes a household that has left |
 
 - Nobody is stranded. On every day of a confirmed closure, each car whose home is cut off has a space. That includes the homes beyond the work.
-- That space is the car's own, is one that the board listed, can be driven to from the entrance that day, and is within the household's walk.
+- That space is the car's own, and is one that the board listed. It's on a section that can be driven to from the entrance that day, or in a lot that's lent that day.
+- No car is parked beyond its household's walk unless that household has agreed to rides, and the space is in a lot that has a shuttle. Such a stay is a ride.
+- Every rule here about spaces covers those in lots too.
 - Closures that overlap are checked together, even if they're requested at the same moment.
 - A space for today or tomorrow is never taken away for another car. While the car can still use it, no change gives it to another, and the car only gives it up if it's no longer cut off. Before 6 pm, a later change may then give tomorrow's space out again.
 - A space that a car may already be in is never given to another car. From 6 pm on the evening before a day, a space that a car has for that day goes to no other car for that day, however many changes follow. That lasts while the car is registered and could use the space.
-- A request is never refused for parking if there's a way to park every car, without taking away a space for today or tomorrow.
-- Residents see and change only their own household. Not even the board can edit it.
+- A request is never refused for parking if the streets, lots and rides leave a way to park every car, without taking away a space for today or tomorrow.
+- Residents see and change only their own household. Not even the board can edit it, or agree to rides for it. None has agreed to begin with.
+- Only that household and the board are told who takes rides. The contractor gets counts.
 - A change to where a car has to be is news to its household, and only that household can say that it has seen it. Removing a car isn't news.
-- Only the board changes the streets, and only the contractor or the board confirms a closure.
-- With nothing closed, every section can be driven to from the entrance.
+- Only the board changes the streets and the lots, and only the contractor or the board confirms a closure.
+- With nothing closed, every section can be driven to from the entrance. A lot is never a way in.
 - A closure that has begun is never canceled or put on hold. A time zone by which it wouldn't have begun is refused, and the refusal names it.
 - Running longer never newly cuts off, for tomorrow, a car that may already be at home.
 - Every enabled contractor is mailed each change to a closure that they didn't make: a request, new days, a cancel or a hold. The mail gives no address or car.
@@ -34,7 +38,9 @@ Who may do what:
 
 - A change to a household is saved even if closures are confirmed, since a new car or a bad knee is a fact. A closure that no longer works goes on hold, so one household can hold up every closure. The board is shown who would be left without a space, which may be a neighbor and not the household that changed.
 - If that closure has begun, the change is refused, and the household is told whether a spare space or only the end of the work would help. A refused change isn't remembered, so later closures are checked against the old details.
-- The entrance can't be closed while anyone has a car. The board can open another gate, and make that the entrance.
+- Changing or removing a lot, or withdrawing from rides, works in the same way.
+- A lot is reached from the public road, so no closure cuts it off. The entrance can be closed on days when every car can be parked in one.
+- There are up to 20 lots. Each has a name that no section or other lot has, 1 to 500 spaces, and the first and last days that it's lent. It's beside one section, or has a shuttle, or both. It stays listed after its last day, until the board removes it.
 - Sidewalks stay open, so people can walk through a closed section.
 - The board reads every household, so that it knows whose door to knock on.
 - A closure is one section, for whole days, from 7 am on the first to 6 pm on the last. Cars move, and spaces change hands, overnight. Days go by the time zone that the board sets.
@@ -45,9 +51,15 @@ Who may do what:
 - Before then, running longer is refused if it would cut off a car tomorrow that's neither cut off today nor already due to be tomorrow. The refusal names the closures that start tomorrow, so that they can be moved first. The preview gives the same answers.
 - A section can't have two confirmed closures on the same day.
 - A car's moves begin with where it belongs today, even if that's at home, so one that's already out is called back. Each later move has the night in which to make it.
-- A walk is counted in joins crossed, so the next section is 1. A household that can walk 0 can never be cut off.
-- A section's spare spaces are numbered from 1, and the board marks them on the street.
-- A car gets the nearest space that's free, and keeps it unless it stops working, it's needed to fit another car in, or a change saves the car a move.
+- A walk is counted in joins crossed, so the next section is 1. The walk to a lot is the walk to the section beside it, plus 1. A household that can walk 0 can only be cut off if it takes rides.
+- The spaces on a section or in a lot are numbered from 1, and the board marks them.
+- A car gets the nearest space that's free within its walk, and keeps it unless it stops working, it's needed to fit another car in, or a change saves the car a move. On a tie, a street comes first, and then lots in order of name.
+- A ride is the last resort, and goes to lots in order of name. A car is never given one just to save a move. To fit another car in, neighbors are moved within their walks before any is given a ride.
+- A ride that starts after tomorrow is given up whenever a space within the walk is free for that whole stay.
+- Moves name the lot and the space, and say if it's a ride. If a stay becomes a ride or stops being one, as when a lot is put beside another section, that's mailed as a change.
+- The preview counts the most cars in lots, and the most rides, on any one of the closure's days. Each car with a ride counts as one. If it's short, it counts those of the first day that's short, and offers the earliest later days that fit. It says that other days won't help only if the closure wouldn't fit by itself on any day.
+- What's left, for the board and the contractor, has each section with no confirmed closure, past or to come. For a chosen day, it gives the fewest cars that would lack a space with only that section closed and nothing promised, and the same if everyone took rides. Only the board sees whom to ask: households whose agreeing would close that gap, at most one for each car of it. Other households might do as well.
+- Riders, for the board alone, has each household with a ride on a chosen day, with its address, lots and spaces. Days that have passed aren't kept.
 - A car that's called out of a space that it may be in is still told to park at home, and the space is reserved for it. If it's cut off again that day, it goes back there. If it can't use the space for a while, and then can, the space is still reserved unless another car has been given it. A closure that doesn't fit without that space goes on hold, or the change is refused.
 - If closures no longer fit together, the one that was requested first keeps its place, unless that would take away a space for today or tomorrow. Then the closure that needs that space goes on hold, or if it has begun, the change is refused.
 - A closure that's on hold closes nothing. It stays on hold until it's requested again, with the usual notice, even if what caused the hold is put right.
@@ -58,4 +70,4 @@ Who may do what:
 - A household has up to 8 cars and walks up to 20 sections. There are up to 200 sections, each with its own name and up to 500 spare spaces.
 - Closures don't wait for anyone. No parking is planned for a resident who hasn't registered. The preview gives the number of those whose accounts are enabled, with no names, and then doesn't say that nobody is stranded. As on the board's list, that includes a resident who has only been invited, but nobody on the board.
 - Disabling an account doesn't remove its household, whose cars still get spaces until the board removes it.
-- A section can't be removed while it has homes, or a closure that hasn't finished.
+- A section can't be removed while it has homes, a lot beside it, or a closure that hasn't finished.
