@@ -72,5 +72,5 @@ pub fn Move.when(self, today: Day) -> Text {
 
 pub fn Move.what(self, streets: Streets) -> Text {
   space = @to else return "Park at home"
-  "Park on {streets.name_of(space.section_id)}, in space {space.number}"
+  "Park on {streets.name_of(space.place_id)}, in space {space.number}"
 }

@@ -1,7 +1,7 @@
 import ./days { in_march, march }
 
 fn stay_on(number: Int, first: Int, last: Int) -> Stay {
-  Stay { space: Space { section_id: "elm", number }, days: in_march(first, last) }
+  Stay { space: Space { place_id: "elm", number }, days: in_march(first, last) }
 }
 
 test "a car goes straight on to its next space, but home if there's even a day between" {

@@ -1,11 +1,14 @@
 // Where a car goes while its home is cut off.
 import json { Json }
+import server/store
 import ./days { Day, Span }
 
-pub data Space { section_id: Text, number: Int }
+// A place is anywhere that has spaces.
+pub data Space { place_id: Text, number: Int }
 pub data Stay { space: Space, days: Span }
 
 pub Space is Json
+pub Space is store.Row { place_id as "section_id" }
 pub Stay is Json
 
 // Each stay ends before the next begins, so a car has one at a time.

@@ -38,7 +38,7 @@ pub proof fn moves_strand_nobody(db: State, plan: Plan, told: Told, closure_id: 
   spec home = access.saved_household(db, told.household_id) else never
   spec closure = db.closures.row(closure_id) else never
   spec place = followed_to(told.start, told.moves, day)
-  spec section_id = place?.section_id else home.section_id
+  spec section_id = place?.place_id else home.section_id
   claim section_id != closure.section_id
   claim travel.can_drive_to(plan.streets, closed_on(plan.works, day), section_id)
   claim if place is some(space) {

@@ -234,7 +234,7 @@ test "whoever does just what the mail says, however early or late, is in the rig
     if number == 0 { continue }
     is_longer = at > 0 and places[at - 1] == number
     first = if is_longer { stays.remove(stays.size - 1).days.first } else { march(at + 1) }
-    space = Space { section_id: "elm", number }
+    space = Space { place_id: "elm", number }
     stays.push(Stay { space, days: Span { first, last: march(at + 1) } })
   }
 

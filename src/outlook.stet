@@ -26,10 +26,10 @@ pub data Impact {
   taken: Map<Text, Int>,
 }
 
-// Another space on any of the `full_sections` would help. `later` is the next time that works.
+// Another space on any of the `full_places` would help. `later` is the next time that works.
 pub data Shortfall {
   reason: Text,
-  full_sections: List<Text>,
+  full_places: List<Text>,
   addresses: List<Text>,
   fits_alone: Bool,
   later: Span?,
@@ -77,7 +77,7 @@ fn preview_of(db: State, user: User, now: Moment, wanted: Closure, unregistered:
       Impact { ..impact_on(db, plan, shortage.day), taken: all_taken(plan, shortage) },
       Shortfall {
         reason: replanning.explain(plan, shortage),
-        full_sections: shortage.full_sections,
+        full_places: shortage.full_places,
         addresses: addresses(db, user, shortage),
         fits_alone,
         later: if fits_alone { next_days_that_work(db, now, others, wanted) } else { none },
@@ -105,7 +105,7 @@ fn impact_on(db: State, plan: Plan, day: Day) -> Impact {
   var taken = Map<Text, Int>()
   for car in plan.cars {
     if parking.space_on(car.stays, day) is some(space) {
-      taken.get_or_insert(space.section_id, 0) += 1
+      taken.get_or_insert(space.place_id, 0) += 1
     }
   }
 
@@ -121,7 +121,7 @@ fn impact_on(db: State, plan: Plan, day: Day) -> Impact {
 
 fn all_taken(plan: Plan, shortage: Shortage) -> Map<Text, Int> {
   Map.of(
-    shortage.full_sections,
+    shortage.full_places,
     id => (copy id, Int(plan.streets.sections.get(id)?.spare_spaces else 0)),
   )
 }

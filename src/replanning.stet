@@ -95,7 +95,7 @@ fn closures_to_hold(plan: Plan, closures: [Closure]) -> List<Text> {
   under_way = closures.filter(closure => closure.phase(plan.today) is :under_way)
   begun = Plan { ..plan, works: under_way.map(Work.of) }
   _ = planner.park(begun) catch shortage {
-    advice = if shortage.full_sections.is_empty() {
+    advice = if shortage.full_places.is_empty() {
       "No open section is within that walk, so try again once it has ended."
     } else {
       "The board can add spare spaces nearby."

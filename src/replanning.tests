@@ -163,7 +163,7 @@ fn cancel_fir_at(hour: Int) -> (TestClient, TestClient) {
 // The section of each stay that the household's cars have.
 fn sections_for(client: TestClient) -> List<Text> {
   stays = own_cars(client).cars.flat_map(car => car.stays)
-  client.send(Server.sections.list()).names(stays.map(stay => stay.space.section_id))
+  client.send(Server.sections.list()).names(stays.map(stay => stay.space.place_id))
 }
 
 test "from 6 pm, a neighbor isn't sent to the space of a car that has been called home"
@@ -367,7 +367,7 @@ test "however many changes follow, no car is sent to a space that another may be
         home = everyone[seen.resident].household
         is_gone = seen.day < today or not home.cars.any(car => car.id == seen.car_id)
         is_taken = places_on(everyone, seen.day).any(it => it.space == seen.space and it != seen)
-        walk = travel.walks_from(streets, home.section_id).get(seen.space.section_id) else never
+        walk = travel.walks_from(streets, home.section_id).get(seen.space.place_id) else never
         expect is_gone or not is_taken or walk > home.walk_limit
         if is_gone or is_taken { _ = sightings.swap_remove(seen) }
       }
@@ -530,9 +530,9 @@ fn check_what_residents_see(residents: [TestClient]) {
         stays = car.stays.filter(stay => stay.days.has(day))
         expect stays.size == if open.has(own.household.section_id) { 0 } else { 1 }
         space = stays.first()?.space else continue
-        expect taken.add(space) and open.has(space.section_id)
-        expect 1 <= space.number <= (streets.sections.get(space.section_id)?.spare_spaces else 0)
-        expect walks.get(space.section_id) is some(steps) and steps <= own.household.walk_limit
+        expect taken.add(space) and open.has(space.place_id)
+        expect 1 <= space.number <= (streets.sections.get(space.place_id)?.spare_spaces else 0)
+        expect walks.get(space.place_id) is some(steps) and steps <= own.household.walk_limit
       }
     }
   }

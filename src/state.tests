@@ -130,7 +130,7 @@ fn close_elm(edit db: State, first: Int, last: Int, space: Int = 1) {
     requester_id: "con",
   })
 
-  park_van(edit db, [Stay { space: Space { section_id: "gate", number: space }, days: dates }])
+  park_van(edit db, [Stay { space: Space { place_id: "gate", number: space }, days: dates }])
 }
 
 fn park_van(edit db: State, stays: List<Stay>) {
@@ -220,7 +220,7 @@ test "a space for today or tomorrow isn't taken away" {
 const may_be_in_it = "a space that a car may be in is kept for it"
 
 fn reserve_for_van(edit db: State, number: Int, day: Int) {
-  space = Space { section_id: "gate", number }
+  space = Space { place_id: "gate", number }
   db.reserved.put(("ann", 1), Private("ann", [Reservation { space, day: march(day) }]))
 }
 
@@ -252,7 +252,7 @@ test "a later change can't forget a reserved space, or give it to another car" {
   expected = if number == 1 { may_be_in_it } else { "allowed" }
   expect expected == verdict(moved, "bo", resident, db => {
     db.households.put("bo", home_of("bo"))
-    space = Space { section_id: "gate", number }
+    space = Space { place_id: "gate", number }
     db.stays.put(("bo", 1), Private("bo", [Stay { space, days: in_march(1, 1) }]))
     db.unseen.put("bo", march(1))
   })
@@ -336,7 +336,7 @@ test "no car is trapped overnight" {
   expected = if oak_day == 2 { "no car is trapped overnight" } else { "allowed" }
   expect expected == verdict(looped, "con", contractor, db => {
     _ = db.closures.update("ash", closure => { closure.days = in_march(0, 3) })
-    space = Space { section_id: "gate", number: 1 }
+    space = Space { place_id: "gate", number: 1 }
     park_van(edit db, [Stay { space, days: in_march(oak_day, oak_day) }])
   })
 }

@@ -120,7 +120,7 @@ view Holds(schedule: Schedule, home: Text) {
 
 fn pins_on(own: OwnCars, day: Day) -> List<Pin> {
   var pins = List<Pin>()
-  parked_on = own.cars.filter_map(car => parking.space_on(car.stays, day)?.section_id)
+  parked_on = own.cars.filter_map(car => parking.space_on(car.stays, day)?.place_id)
   for section_id in Set.of(parked_on) {
     count = parked_on.count(id => id == section_id)
     pins.push(Pin { section_id, label: if count == 1 { "Your car" } else { "Your {count} cars" } })
@@ -160,5 +160,5 @@ view CarCard(car: CarStays, home: Text, schedule: Schedule, shown_day: Day, on.s
 
 fn advice(move: Move, walks: Map<Text, Int>) -> Text {
   space = move.to else return "Someone else may need the space by morning."
-  "It's a walk of {(walks.get(space.section_id) else 0).with_noun("section", "sections")}."
+  "It's a walk of {(walks.get(space.place_id) else 0).with_noun("section", "sections")}."
 }

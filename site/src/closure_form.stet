@@ -143,11 +143,11 @@ view Short(streets: Streets, shortfall: Shortfall, on.postpone: Span) {
       if not shortfall.addresses.is_empty() {
         <p>"Left without a space: {shortfall.addresses.join("; ")}."</p>
       }
-      if shortfall.full_sections.is_empty() {
+      if shortfall.full_places.is_empty() {
         <p>"No open section is within their walk."</p>
       } else {
         <p>
-          "More spare spaces would help on {streets.names(shortfall.full_sections).join(" or ")}."
+          "More spare spaces would help on {streets.names(shortfall.full_places).join(" or ")}."
         </p>
       }
       if not shortfall.fits_alone {

@@ -21,7 +21,7 @@ Row is fields.Fields
 fn rows_of(entry: Entry, streets: Streets) -> List<Row> {
   entry.cars.flat_map(car => car.stays.map(stay => Row {
     id: "{entry.id} {car.id} {stay.days.first}",
-    section: streets.name_of(stay.space.section_id),
+    section: streets.name_of(stay.space.place_id),
     number: stay.space.number,
     first: days.date(stay.days.first),
     dates: stay.days.text(),

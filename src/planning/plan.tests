@@ -5,8 +5,8 @@ pub fn work(section_id: Str, first: Int, last: Int) -> Work {
   Work { section_id, days: in_march(first, last) }
 }
 
-pub fn stay(section_id: Str, number: Int, first: Int, last: Int) -> Stay {
-  Stay { space: Space { section_id, number }, days: in_march(first, last) }
+pub fn stay(place_id: Str, number: Int, first: Int, last: Int) -> Stay {
+  Stay { space: Space { place_id, number }, days: in_march(first, last) }
 }
 
 pub fn car(home: Str, walk_limit: Int, stays: List<Stay> = []) -> PlannedCar {

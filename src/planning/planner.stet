@@ -4,13 +4,13 @@ import ../../share/days { Day, Span }
 import ../../share/parking
 import ../../share/parking { Space, Stay }
 import ../../share/travel
-import ./lot { Lot }
+import ./allotment { Allotment }
 import ./plan { Plan, PlannedCar, Reservation }
 import ./room
 
 // The first day on which the cars don't fit. As few as possible are `left_over`, and another space
-// in any of the `full_sections` would take one of them.
-pub data Shortage { day: Day, left_over: List<PlannedCar>, full_sections: List<Text> }
+// in any of the `full_places` would take one of them.
+pub data Shortage { day: Day, left_over: List<PlannedCar>, full_places: List<Text> }
 
 // Returns the same cars with their stays and reservations from today on. It fails only if they
 // can't all be parked.
@@ -22,9 +22,9 @@ pub fn park(plan: Plan) -> List<PlannedCar> fails Shortage {
   for day in plan.today..=plan.last_day() {
     if closed_on(plan.works, day).is_empty() { continue }
     yesterday = cars.map(car => parking.space_on(car.stays, day - 1))
-    lot = park_or_give_up(plan, nearby, day, yesterday)
+    allotment = park_or_give_up(plan, nearby, day, yesterday)
     for at in 0..cars.size {
-      if lot.space_of(at) is some(space) { add_day(edit cars[at].stays, space, day) }
+      if allotment.space_of(at) is some(space) { add_day(edit cars[at].stays, space, day) }
     }
   }
 
@@ -106,7 +106,7 @@ fn within_walk(plan: Plan, car: PlannedCar, from_home: Map<Text, Int>) -> List<T
   from_home.keys().filter(id => from_home.get(id) is some(steps) and steps <= car.walk_limit)
 }
 
-fn park_or_give_up(plan: Plan, nearby: [List<Text>], day: Day, yesterday: [Space?]) -> Lot
+fn park_or_give_up(plan: Plan, nearby: [List<Text>], day: Day, yesterday: [Space?]) -> Allotment
     fails Shortage {
   from nearby
 
@@ -114,7 +114,7 @@ fn park_or_give_up(plan: Plan, nearby: [List<Text>], day: Day, yesterday: [Space
   claim if room.has_room_on(plan, day) { succeeds }
 
   park_on(plan, nearby, day, yesterday) catch shortage {
-    if not room.is_short(plan, nearby, day, shortage.full_sections) {
+    if not room.is_short(plan, nearby, day, shortage.full_places) {
       panic("the planner only gives up on cars that can't be parked")
     }
 
@@ -122,11 +122,12 @@ fn park_or_give_up(plan: Plan, nearby: [List<Text>], day: Day, yesterday: [Space
   }
 }
 
-fn park_on(plan: Plan, nearby: [List<Text>], day: Day, yesterday: [Space?]) -> Lot fails Shortage {
+fn park_on(plan: Plan, nearby: [List<Text>], day: Day, yesterday: [Space?]) -> Allotment
+    fails Shortage {
   from nearby
 
   open = travel.drivable(plan.streets, closed_on(plan.works, day))
-  var lot = Lot(plan.streets, open.keys(), nearby)
+  var allotment = Allotment(plan.streets, open.keys(), nearby)
 
   // Those who can walk least choose first.
   everyone = List.filled_by(plan.cars.size, at => at)
@@ -139,45 +140,45 @@ fn park_on(plan: Plan, nearby: [List<Text>], day: Day, yesterday: [Space?]) -> L
   at_home = everyone.filter(at => is_firm and open.has(plan.cars[at].home))
   for at in displaced + at_home {
     promised = parking.space_on(plan.cars[at].stays, day) else continue
-    if lot.offer(at, promised) and is_firm { lot.fix(at) }
+    if allotment.offer(at, promised) and is_firm { allotment.fix(at) }
   }
 
   for at, car in plan.cars {
     for kept in car.reserved {
-      if is_firm and kept.day == day { lot.reserve(at, kept.space) }
+      if is_firm and kept.day == day { allotment.reserve(at, kept.space) }
     }
   }
 
-  stay_put(edit lot, displaced, yesterday)
-  park_the_rest(edit lot, plan, displaced, day)
-  stay_put(edit lot, displaced, yesterday)
-  for at in at_home { lot.remove(at) }
-  lot
+  stay_put(edit allotment, displaced, yesterday)
+  park_the_rest(edit allotment, plan, displaced, day)
+  stay_put(edit allotment, displaced, yesterday)
+  for at in at_home { allotment.remove(at) }
+  allotment
 }
 
 // Saves each car a move if yesterday's space is free. That may free another's, so this repeats.
-fn stay_put(edit lot: Lot, displaced: [Int], yesterday: [Space?]) {
+fn stay_put(edit allotment: Allotment, displaced: [Int], yesterday: [Space?]) {
   var has_changed = true
   while has_changed {
     has_changed = false
     for at in displaced {
       space = yesterday[at] else continue
-      if not lot.is_fixed(at) and lot.offer(at, space) { has_changed = true }
+      if not allotment.is_fixed(at) and allotment.offer(at, space) { has_changed = true }
     }
   }
 }
 
-fn park_the_rest(edit lot: Lot, plan: Plan, displaced: [Int], day: Day) fails Shortage {
+fn park_the_rest(edit allotment: Allotment, plan: Plan, displaced: [Int], day: Day) fails Shortage {
   var left_over = List<PlannedCar>(), full = Set<Text>()
   for at in displaced {
-    if lot.space_of(at) is not none { continue }
+    if allotment.space_of(at) is not none { continue }
     var searched = Set<Text>()
-    if lot.park(at, full, edit searched) { continue }
+    if allotment.park(at, full, edit searched) { continue }
     left_over.push(plan.cars[at])
     for id in searched { full.add(id) }
   }
 
-  if not left_over.is_empty() { fail Shortage { day, left_over, full_sections: full.keys() } }
+  if not left_over.is_empty() { fail Shortage { day, left_over, full_places: full.keys() } }
 }
 
 fn add_day(edit stays: List<Stay>, space: Space, day: Day) {

@@ -76,7 +76,7 @@ test "closures that fit apart can be short of spaces together" {
   expect park(line([work("oak", 10, 12), work("ash", 12, 14)], cars)) fails short
     and short.day == march(12)
     and short.left_over.size == 1
-    and short.full_sections.sorted() == ["elm", "gate"]
+    and short.full_places.sorted() == ["elm", "gate"]
 }
 
 test "a car moves on when its space is cut off, and not once that closure is canceled" {
@@ -93,7 +93,7 @@ test "a promised space is kept, even if a nearer one is free" {
 test "the entrance can only be closed if nobody has a car" {
   expect park(line([work("gate", 10, 10)], [])).is_empty()
   expect park(line([work("gate", 10, 10)], [car("fir", 9)])) fails short
-    and short.full_sections.is_empty()
+    and short.full_places.is_empty()
 }
 
 // ## Against a slow, plain model
@@ -152,14 +152,14 @@ fn firm_spaces(plan: Plan, one: PlannedCar, day: Int) -> List<Space> {
   if day > plan.today + 1 { return [] }
   reserved = one.reserved.filter(it => it.day == day).map(it => it.space)
   Set.of(spaces_on(one, day) + reserved).keys().filter(space => {
-    open_on(plan, day).has(space.section_id)
-      and flood(plan, one.home, one.walk_limit, []).has(space.section_id)
-      and space.number <= (plan.streets.sections.get(space.section_id)?.spare_spaces else 0)
+    open_on(plan, day).has(space.place_id)
+      and flood(plan, one.home, one.walk_limit, []).has(space.place_id)
+      and space.number <= (plan.streets.sections.get(space.place_id)?.spare_spaces else 0)
   })
 }
 
 fn left_over_on(plan: Plan, day: Int) -> Int {
-  used = plan.cars.flat_map(it => firm_spaces(plan, it, day)).map(it => it.section_id)
+  used = plan.cars.flat_map(it => firm_spaces(plan, it, day)).map(it => it.place_id)
   others = plan.cars.filter(it => firm_spaces(plan, it, day).is_empty())
   fewest_left_over(plan, open_on(plan, day), others, used)
 }
@@ -285,7 +285,7 @@ fn explains(plan: Plan, short: Shortage) -> Bool {
     }
 
     if edit roomier.streets.sections.get(id) is some(section) { section.spare_spaces += 1 }
-    short.full_sections.has(id) == (left_over_on(roomier, short.day) < left_over)
+    short.full_places.has(id) == (left_over_on(roomier, short.day) < left_over)
   })
 }
 

@@ -13,10 +13,10 @@ pub spec fn is_cut_off(plan: Plan, car: PlannedCar, day: Int) -> Bool {
 
 // The space is listed, can be driven to that day, and is within the household's walk.
 pub spec fn can_use(plan: Plan, car: PlannedCar, space: Space, day: Int) -> Bool {
-  plan.streets.sections.get(space.section_id) is some(section)
+  plan.streets.sections.get(space.place_id) is some(section)
     and 1 <= space.number <= section.spare_spaces
-    and travel.can_drive_to(plan.streets, closed_on(plan.works, day), space.section_id)
-    and travel.can_walk(plan.streets, car.home, space.section_id, car.walk_limit)
+    and travel.can_drive_to(plan.streets, closed_on(plan.works, day), space.place_id)
+    and travel.can_walk(plan.streets, car.home, space.place_id, car.walk_limit)
 }
 
 pub spec fn is_reserved(car: PlannedCar, space: Space, day: Int) -> Bool {
@@ -63,7 +63,7 @@ fn check_day(plan: Plan, earlier: [List<Stay>], day: Int) -> Bool {
   for at, car in plan.cars {
     space = parking.space_on(earlier[at], day) else continue
     if parking.space_on(car.stays, day) == space { continue }
-    if not open.has(space.section_id) or not is_listed_nearby(plan, car, space) { continue }
+    if not open.has(space.place_id) or not is_listed_nearby(plan, car, space) { continue }
     is_taken = plan.cars.any(other => parking.space_on(other.stays, day) == space)
     if is_taken or not open.has(car.home) { return false }
   }
@@ -72,8 +72,8 @@ fn check_day(plan: Plan, earlier: [List<Stay>], day: Int) -> Bool {
 }
 
 pub fn is_listed_nearby(plan: Plan, car: PlannedCar, space: Space) -> Bool {
-  section = plan.streets.sections.get(space.section_id) else return false
+  section = plan.streets.sections.get(space.place_id) else return false
   1 <= space.number <= section.spare_spaces
-    and travel.walks_from(plan.streets, car.home).get(space.section_id) is some(steps)
+    and travel.walks_from(plan.streets, car.home).get(space.place_id) is some(steps)
     and steps <= car.walk_limit
 }

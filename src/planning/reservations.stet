@@ -106,7 +106,7 @@ fn check_car(
   (before, after) = (possible_spaces(plan, earlier, day), possible_spaces(plan, car, day))
   car.reserved.all(kept => kept.day != day or before.has(kept.space)) and before.all(space => {
     if parking.space_on(car.stays, day) != space and taken.has(space) {
-      not open.has(space.section_id) or not promises.is_listed_nearby(plan, car, space)
+      not open.has(space.place_id) or not promises.is_listed_nearby(plan, car, space)
     } else {
       after.has(space)
     }

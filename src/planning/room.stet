@@ -77,7 +77,7 @@ pub fn is_short(plan: Plan, nearby: [List<Text>], day: Int, sections: [Text]) ->
   prove every spaces: List<Space?> { not is_way_to_park(plan, day, spaces) } by {
     if is_way_to_park(plan, day, spaces) {
       prove every at in stuck { spaces[at] is some(space) and free.has(space) }
-      pigeonhole(stuck, at => spaces[at] else Space { section_id: "", number: 0 }, free)
+      pigeonhole(stuck, at => spaces[at] else Space { place_id: "", number: 0 }, free)
     }
   }
 
@@ -108,9 +108,9 @@ fn firm_spaces(
   List.filled_by(plan.cars.size, at => {
     promised_spaces(plan.cars[at], day).filter(space => {
       day <= plan.today + 1
-        and 1 <= space.number <= (plan.streets.sections.get(space.section_id)?.spare_spaces else 0)
-        and open.has(space.section_id)
-        and nearby[at].has(space.section_id)
+        and 1 <= space.number <= (plan.streets.sections.get(space.place_id)?.spare_spaces else 0)
+        and open.has(space.place_id)
+        and nearby[at].has(space.place_id)
     })
   })
 }
@@ -142,7 +142,7 @@ fn stuck_cars(
       and is_cut_off(plan, plan.cars[at], day)
       and firm[at].is_empty()
       and every space: Space {
-        if can_use(plan, plan.cars[at], space, day) { sections.has(space.section_id) }
+        if can_use(plan, plan.cars[at], space, day) { sections.has(space.place_id) }
       }
   }
 
@@ -158,13 +158,13 @@ fn stuck_cars(
 }
 
 spec fn is_listed(plan: Plan, space: Space) -> Bool {
-  plan.streets.sections.get(space.section_id) is some(section)
+  plan.streets.sections.get(space.place_id) is some(section)
     and 1 <= space.number <= section.spare_spaces
 }
 
 fn spaces_left(plan: Plan, sections: [Text], firm: [Space]) -> List<Space> {
   claim every space: Space {
-    if sections.has(space.section_id) and is_listed(plan, space) and not firm.has(space) {
+    if sections.has(space.place_id) and is_listed(plan, space) and not firm.has(space) {
       result.has(space)
     }
   }
@@ -172,7 +172,7 @@ fn spaces_left(plan: Plan, sections: [Text], firm: [Space]) -> List<Space> {
   var listed = List<Space>()
   for at, id in sections {
     invariant every space: Space {
-      if sections[..at].has(space.section_id) and is_listed(plan, space) { listed.has(space) }
+      if sections[..at].has(space.place_id) and is_listed(plan, space) { listed.has(space) }
     }
 
     listed.append(spaces_in(plan, id))
@@ -182,17 +182,15 @@ fn spaces_left(plan: Plan, sections: [Text], firm: [Space]) -> List<Space> {
   listed.filter(space => not taken.has(space))
 }
 
-fn spaces_in(plan: Plan, section_id: Text) -> List<Space> {
+fn spaces_in(plan: Plan, place_id: Text) -> List<Space> {
   claim every space: Space {
-    if space.section_id == section_id and is_listed(plan, space) { result.has(space) }
+    if space.place_id == place_id and is_listed(plan, space) { result.has(space) }
   }
 
-  section = plan.streets.sections.get(section_id) else return []
-  spaces = List.filled_by(section.spare_spaces, i => Space { section_id, number: i + 1 })
+  section = plan.streets.sections.get(place_id) else return []
+  spaces = List.filled_by(section.spare_spaces, i => Space { place_id, number: i + 1 })
   prove every space: Space {
-    if space.section_id == section_id and is_listed(plan, space) {
-      spaces[space.number - 1] == space
-    }
+    if space.place_id == place_id and is_listed(plan, space) { spaces[space.number - 1] == space }
   }
 
   spaces

@@ -6,14 +6,14 @@
 import ../../share/parking { Space }
 import ../../share/streets { Streets }
 
-pub type Lot {
+pub type Allotment {
   nearby: [List<Text>],            // For each car, the sections within its walk, nearest first.
   holders: Map<Text, List<Int?>>,  // For each open section, the car in each of its spaces.
   spaces: Map<Int, Space> = Map(),
   fixed: Set<Int> = Set(),
 }
 
-pub fn Lot.new(streets: Streets, open: [Text], nearby: [List<Text>]) -> Lot {
+pub fn Allotment.new(streets: Streets, open: [Text], nearby: [List<Text>]) -> Allotment {
   from nearby
 
   var holders = Map<Text, List<Int?>>()
@@ -21,43 +21,43 @@ pub fn Lot.new(streets: Streets, open: [Text], nearby: [List<Text>]) -> Lot {
     holders[id] = List.filled(streets.sections.get(id)?.spare_spaces else 0, none)
   }
 
-  Lot { nearby, holders }
+  Allotment { nearby, holders }
 }
 
-pub fn Lot.space_of(self, car: Int) -> Space? { @spaces.get(car) }
+pub fn Allotment.space_of(self, car: Int) -> Space? { @spaces.get(car) }
 
 // Puts the car in that space if it's free and the car can use it, and says whether it did.
-pub fn Lot.offer(edit self, car: Int, space: Space) -> Bool {
+pub fn Allotment.offer(edit self, car: Int, space: Space) -> Bool {
   if not @is_free_for(car, space) { return false }
   @put(car, space)
   true
 }
 
 // Keeps that space from every other car, if this one can use it. It's put there unless it has one.
-pub fn Lot.reserve(edit self, car: Int, space: Space) {
+pub fn Allotment.reserve(edit self, car: Int, space: Space) {
   if not @is_free_for(car, space) { return }
   if @space_of(car) is none { @put(car, space) } else { @set_holder(space, car) }
   @fix(car)
 }
 
-fn Lot.is_free_for(self, car: Int, space: Space) -> Bool {
-  row = @holders.get(space.section_id) else return false
-  space.number <= row.size and row[space.number - 1] is none and @nearby[car].has(space.section_id)
+fn Allotment.is_free_for(self, car: Int, space: Space) -> Bool {
+  row = @holders.get(space.place_id) else return false
+  space.number <= row.size and row[space.number - 1] is none and @nearby[car].has(space.place_id)
 }
 
-pub fn Lot.remove(edit self, car: Int) {
+pub fn Allotment.remove(edit self, car: Int) {
   if @spaces.swap_remove(car) is some(left) { @set_holder(left, none) }
 }
 
 // The car won't be asked to move.
-pub fn Lot.fix(edit self, car: Int) { @fixed.add(car) }
-pub fn Lot.is_fixed(self, car: Int) -> Bool { @fixed.has(car) }
+pub fn Allotment.fix(edit self, car: Int) { @fixed.add(car) }
+pub fn Allotment.is_fixed(self, car: Int) -> Bool { @fixed.has(car) }
 
 // Finds the car a space if there's any way to. If not, every section that's left in `searched` is
 // full, and one more space in any of them would have been enough. No later search can free a space
 // in those either, so pass them as `full`.
 // allow(may-not-terminate): a call only goes deeper if it has added a section to `searched`.
-pub fn Lot.park(edit self, car: Int, full: Set<Text>, edit searched: Set<Text>) -> Bool {
+pub fn Allotment.park(edit self, car: Int, full: Set<Text>, edit searched: Set<Text>) -> Bool {
   var choices = List<Text>()
   for id in @nearby[car] {
     if @holders.has(id) and not full.has(id) and searched.add(id) { choices.push(id) }
@@ -65,14 +65,14 @@ pub fn Lot.park(edit self, car: Int, full: Set<Text>, edit searched: Set<Text>) 
 
   for id in choices {
     free = @holders_in(id).find_where(holder => holder is none) else continue
-    @put(car, Space { section_id: id, number: free + 1 })
+    @put(car, Space { place_id: id, number: free + 1 })
     return true
   }
 
   for id in choices {
     for at, holder in copy @holders_in(id) {
       if holder is some(other) and not @is_fixed(other) and @park(other, full, edit searched) {
-        @put(car, Space { section_id: id, number: at + 1 })
+        @put(car, Space { place_id: id, number: at + 1 })
         return true
       }
     }
@@ -81,15 +81,17 @@ pub fn Lot.park(edit self, car: Int, full: Set<Text>, edit searched: Set<Text>) 
   false
 }
 
-fn Lot.holders_in(self, id: Str) -> [Int?] { @holders.get(id) else panic("the section is open") }
+fn Allotment.holders_in(self, id: Str) -> [Int?] {
+  @holders.get(id) else panic("the section is open")
+}
 
-fn Lot.put(edit self, car: Int, space: Space) {
+fn Allotment.put(edit self, car: Int, space: Space) {
   if @space_of(car) is some(left) { @set_holder(left, none) }
   @set_holder(space, car)
   @spaces[car] = space
 }
 
-fn Lot.set_holder(edit self, space: Space, holder: Int?) {
-  edit row = @holders.get(space.section_id) else panic("the section is open")
+fn Allotment.set_holder(edit self, space: Space, holder: Int?) {
+  edit row = @holders.get(space.place_id) else panic("the section is open")
   row[space.number - 1] = holder
 }
