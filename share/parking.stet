@@ -3,7 +3,7 @@ import json { Json }
 import server/store
 import ./days { Day, Span }
 
-// A place is anywhere that has spaces.
+// A place is a section or a lot.
 pub data Space { place_id: Text, number: Int }
 pub data Stay { space: Space, days: Span }
 

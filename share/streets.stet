@@ -1,5 +1,6 @@
 // The neighborhood's streets, as the board lists them. Everyone who is let in may see all of this.
 import json { Json }
+import ./lot { Lot }
 
 // A form shows the message that follows each `where`.
 pub type SectionName = Text
@@ -19,10 +20,17 @@ pub fn Section.details(self) -> Details {
   Details { name: @name, spare_spaces: @spare_spaces, joins: @joins }
 }
 
-// Sections go by their ids. While there are none, the entrance is "".
-pub data Streets { sections: Map<Text, Section> = Map(), entrance: Text = "" }
+// Sections and lots go by their ids, which differ. While there's no section, the entrance is "".
+pub data Streets {
+  sections: Map<Text, Section> = Map(),
+  entrance: Text = "",
+  lots: Map<Text, Lot> = Map(),
+}
 
-pub fn Streets.name_of(self, id: Str) -> Text { @sections.get(id)?.name else "A removed section" }
+pub fn Streets.name_of(self, id: Str) -> Text {
+  if @lots.get(id) is some(lot) { return lot.name }
+  @sections.get(id)?.name else "A removed section"
+}
 
 pub fn Streets.names(self, ids: [Text]) -> List<Text> { ids.map(id => @name_of(id)) }
 

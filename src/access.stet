@@ -158,11 +158,12 @@ pub spec fn is_registered(planned: PlannedCar, db: State) -> Bool {
     and any car in home.cars { is_planned_as(planned, db, planned.household_id, home, car) }
 }
 
-// The plan has the saved streets, and just the cars that are registered and the closures that are
-// confirmed. The count rules out listing a car twice.
+// The plan has the saved streets and lots, and just the cars that are registered and the closures
+// that are confirmed. The count rules out listing a car twice.
 pub spec fn is_plan_of(plan: Plan, db: State) -> Bool {
   plan.streets.entrance == db.entrance
     and (every id: Text { plan.streets.sections.get(id) == db.sections.row(id) })
+    and (every id: Text { plan.streets.lots.get(id) == db.lots.row(id) })
     and (every id: Text { has_cars_of(plan.cars, db, id) })
     and (every planned in plan.cars { is_registered(planned, db) })
     and plan.cars.size == db.households.entries().sum(row => car_count(db, row.0))

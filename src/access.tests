@@ -132,6 +132,7 @@ fn set_up_users(name: Str) -> Customer {
     staff_only: [
       "/_calls/closures/* except /_calls/closures/schedule",
       "/_calls/households/remove",
+      "/_calls/lots/*",
       "/_calls/neighborhood/* except /_calls/neighborhood/settings",
       "/_calls/outlook/*",
       "/_calls/people/*",

@@ -7,6 +7,7 @@ import ./account_mail
 import ./cars
 import ./closures
 import ./households
+import ./lots
 import ./neighborhood
 import ./notices
 import ./outlook
@@ -29,6 +30,7 @@ pub fn add(edit router: backend.Router) {
   cars.add_routes(edit router)
   closures.add_routes(edit router)
   households.add_routes(edit router)
+  lots.add_routes(edit router)
   neighborhood.add_routes(edit router)
   outlook.add_routes(edit router)
   people.add_routes(edit router)

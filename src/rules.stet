@@ -15,6 +15,13 @@ import ./state { SavedClosure, State }
 pub fn has_same_streets(before: State, after: State) -> Bool {
   after.entrance == before.entrance
     and after.sections.all_changes(before.sections, (_, _, _) => false)
+    and after.lots.all_changes(before.lots, (_, _, _) => false)
+}
+
+pub fn has_sound_lots(streets: Streets) -> Bool {
+  streets.lots.all((id, lot) => {
+    not streets.sections.has(id) and (lot.beside is not some(near) or streets.sections.has(near))
+  })
 }
 
 pub fn joins_go_both_ways(streets: Streets) -> Bool {

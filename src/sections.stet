@@ -60,6 +60,10 @@ export mutation remove(_: Staff, edit db: State, edit tx: Tx, id: Text, seen: Se
     fail calls.invalid("{homes.with_noun("household lives", "households live")} on {section.name}.")
   }
 
+  if db.lots.all().values().first_where(lot => lot.beside == id) is some(lot) {
+    fail calls.invalid("The lot {lot.name} is beside {section.name}.")
+  }
+
   forget_closures(edit db, db.today(tx.now), id)
   if id == db.entrance { db.entrance = "" }
   db.sections.remove(id)
@@ -96,10 +100,14 @@ fn save(edit db: State, id: Text, details: Details) {
   check_connected(db)
 }
 
-fn check_name_is_free(db: State, id: Str, name: Str) {
-  for other_id, other in db.sections.all().to_map() {
-    if other_id != id and unicode.name_key(other.name) == unicode.name_key(name) {
-      fail calls.invalid("There's already a section called {other.name}.", field: "name")
+// Moves give a place by its name alone, so sections and lots can't share one.
+pub fn check_name_is_free(db: State, id: Str, name: Str) {
+  streets = db.streets()
+  for other_id in streets.sections.keys() + streets.lots.keys() {
+    other_name = streets.name_of(other_id)
+    if other_id != id and unicode.name_key(other_name) == unicode.name_key(name) {
+      kind = if streets.lots.has(other_id) { "lot" } else { "section" }
+      fail calls.invalid("There's already a {kind} called {other_name}.", field: "name")
     }
   }
 }

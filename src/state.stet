@@ -10,6 +10,7 @@ import ../share/days { Day, Span }
 import ../share/closure { Closure }
 import ../share/parking { Stay }
 import ../share/household { Household }
+import ../share/lot { Lot }
 import ../share/streets { Section, Streets }
 import ../share/travel
 import ./announcing
@@ -40,6 +41,7 @@ pub type State {
   pub names: store.Table<Text, UserName> = store.Table(),
   pub sections: store.Table<Text, Section> = store.Table(),  // by id
   pub entrance: Text = "",
+  pub lots: store.Table<Text, Lot> = store.Table(),  // by id
   pub time_zone: Text? = none,
   pub board_contact: Contact = "",
 
@@ -76,8 +78,9 @@ pub State is store.Tables
 pub fn State.streets(self) -> Streets {
   claim result.entrance == @entrance
   claim every id: Text { result.sections.get(id) == @sections.row(id) }
+  claim every id: Text { result.lots.get(id) == @lots.row(id) }
 
-  Streets { sections: @sections.all().to_map(), entrance: @entrance }
+  Streets { sections: @sections.all().to_map(), entrance: @entrance, lots: @lots.all().to_map() }
 }
 
 // In the order that they were first requested.
@@ -152,6 +155,7 @@ pub State is saved_state.Stored {
       names,
       sections: _,
       entrance: _,
+      lots: _,
       time_zone,
       board_contact,
       evening_reached,
@@ -292,6 +296,10 @@ pub State is saved_state.Stored {
 
     if not rules.has_same_streets(before, after) {
       streets = after.streets()
+      checks.guard_rule(
+        "a lot is no section, and is only beside a listed one",
+        rules.has_sound_lots(streets),
+      )
       checks.guard_rule("a join goes both ways", rules.joins_go_both_ways(streets))
       checks.guard_rule(
         "every section leads to the entrance",

@@ -56,6 +56,19 @@ test "only the board changes the streets" {
   other = each(resident, contractor)
   expect verdict(sample, "bo", other, db => db.sections.put("elm", elm)) == rule
   expect verdict(sample, "bo", other, db => { db.entrance = "elm" }) == rule
+  expect verdict(sample, "bo", board, db => db.lots.put("church", church())) == "allowed"
+  expect verdict(sample, "bo", other, db => db.lots.put("church", church())) == rule
+}
+
+fn church(beside: Text? = none) -> Lot {
+  Lot { name: "Church", spaces: 1, lent: in_march(5, 6), beside, has_shuttle: true }
+}
+
+test "a lot is no section, and is only beside a listed one" {
+  (sample, rule) = (sample_state(), "a lot is no section, and is only beside a listed one")
+  expect verdict(sample, "bo", board, db => db.lots.put("church", church("elm"))) == "allowed"
+  expect verdict(sample, "bo", board, db => db.lots.put("church", church("yew"))) == rule
+  expect verdict(sample, "bo", board, db => db.lots.put("elm", church())) == rule
 }
 
 test "a join goes both ways, and every section leads to the entrance" {
