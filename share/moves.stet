@@ -72,5 +72,6 @@ pub fn Move.when(self, today: Day) -> Text {
 
 pub fn Move.what(self, streets: Streets) -> Text {
   space = @to else return "Park at home"
-  "Park on {streets.name_of(space.place_id)}, in space {space.number}"
+  preposition = if streets.lots.has(space.place_id) { "at" } else { "on" }
+  "Park {preposition} {streets.name_of(space.place_id)}, in space {space.number}"
 }

@@ -37,3 +37,9 @@ pub fn Streets.names(self, ids: [Text]) -> List<Text> { ids.map(id => @name_of(i
 pub fn Streets.ids_by_name(self) -> List<Text> {
   @sections.keys().sorted_by(id => @name_of(id).lower_ascii())
 }
+
+pub fn Streets.lot_ids_by_name(self) -> List<Text> {
+  claim every id: Text { result.has(id) == @lots.has(id) }
+
+  @lots.keys().sorted_by(id => @name_of(id).trim().lower_ascii())
+}

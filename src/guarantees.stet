@@ -4,6 +4,7 @@ import ../share/closure { closed_on, Work }
 import ../share/moves { CarStays, followed_to, Move, moves_for }
 import ../share/parking
 import ../share/parking { Space }
+import ../share/places
 import ../share/travel
 import ./access
 import ./planning/plan { Plan }
@@ -38,20 +39,21 @@ pub proof fn moves_strand_nobody(db: State, plan: Plan, told: Told, closure_id: 
   spec home = access.saved_household(db, told.household_id) else never
   spec closure = db.closures.row(closure_id) else never
   spec place = followed_to(told.start, told.moves, day)
-  spec section_id = place?.place_id else home.section_id
-  claim section_id != closure.section_id
-  claim travel.can_drive_to(plan.streets, closed_on(plan.works, day), section_id)
+  spec closed = closed_on(plan.works, day)
   claim if place is some(space) {
-    db.sections.row(section_id) is some(section)
-      and 1 <= space.number <= section.spare_spaces
-      and travel.can_walk(plan.streets, home.section_id, section_id, home.walk_limit)
+    (db.lots.row(space.place_id) is not none or space.place_id != closure.section_id)
+      and places.can_drive_into(plan.streets, closed, space.place_id, day)
+      and places.is_listed(plan.streets, space)
+      and places.is_in_walk(plan.streets, home.section_id, space.place_id, home.walk_limit)
+  } else {
+    home.section_id != closure.section_id
+      and travel.can_drive_to(plan.streets, closed, home.section_id)
   }
 
   is_planned(db, plan, told, day)
   prove plan.works.has(Work { section_id: closure.section_id, days: closure.days })
   prove closed_on(plan.works, day).has(closure.section_id)
   prove safety.is_safe_on(plan, day)
-  prove travel.can_drive_to(plan.streets, closed_on(plan.works, day), section_id)
 }
 
 // No two cars are ever told to be in the same space, whether or not anything is closed that day.

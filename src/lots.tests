@@ -1,8 +1,10 @@
 import server/scenarios { TestClient, kill, start }
 import ../share/days
 import ../share/days { march }
-import ./closures { contractor }
-import ./main { play }
+import ./cars { instructions }
+import ./closures { close, contractor, listed }
+import ./households { resident }
+import ./main { play, wait_until }
 import ./people { invited }
 import ./sections { add_section, change_section, list_streets, remove_section, section_id }
 
@@ -144,5 +146,61 @@ test "a screen that's out of date neither undoes a change to a lot nor removes i
     expect board.send(Server.lots.update(id, stale)) fails e and e.code == "changed_elsewhere"
     expect board.send(Server.lots.remove(id, Seen.of(seen))) fails e
       and e.code == "changed_elsewhere"
+  })
+}
+
+// ## Parking in them
+
+// The words of each move that takes one of the household's cars away from home.
+pub fn parks(client: TestClient) -> List<Text> {
+  instructions(client)
+    .map(it => copy (it.cut_text(": ").1 else ""))
+    .filter(it => it != "Park at home")
+}
+
+test "the entrance can be closed while a lot is lent" with scenarios {
+  play(() => {
+    (_, con, ann) = (list_streets_and_church(), contractor(), resident("ann", "Elm", 1, 2))
+    expect close(con, "Gate", 19, 21) fails e
+      and e.message.starts_with("With Gate closed on Sun, Mar 21, 1 car")
+    _ = close(con, "Gate", 10, 12)
+    expect instructions(ann)[1..] == [
+      "Between 6 pm on Tue, Mar 9 and 7 am on Wed, Mar 10: Park at Church, in space 1",
+      "Between 6 pm on Fri, Mar 12 and 7 am on Sat, Mar 13: Park at home",
+    ]
+  })
+}
+
+test "a lot beside a home doesn't save it from being cut off, and a street wins a tie"
+    with scenarios {
+  play(() => {
+    (board, con) = (list_streets_and_church(), contractor())
+    add_school(board)
+    ann = resident("ann", "Fir", 1, 1)
+    _ = (close(con, "Oak", 10, 12), close(con, "Fir", 15, 16))
+    expect parks(ann) == ["Park at School, in space 1", "Park on Oak, in space 1"]
+  })
+}
+
+test "a change to a lot puts a closure on hold, or is refused if that has begun" with scenarios {
+  (has_begun, change) = (each(false, true), each("remove", "shrink", "shorten", "move"))
+  play(() => {
+    (board, con, _) = (list_streets_and_church(), contractor(), resident("ann", "Elm", 2, 2))
+    (_, fir) = (close(con, "Gate", 10, 12), section_id(con, "Fir"))
+    if has_begun { wait_until(10, 9) }
+    {
+      match change {
+        "remove" => remove_lot(board, "Church")
+        "shrink" => change_lot(board, "Church", it => { it.spaces = 1 })
+        "shorten" => change_lot(board, "Church", it => { it.last_day = days.date(march(11)) })
+        else => change_lot(board, "Church", it => { it.beside = fir })
+      }
+    } catch refusal {
+      expect has_begun and refusal.message.contains("That work has begun")
+    }
+
+    expect listed(con) == [if has_begun { "Gate Under way" } else { "Gate On hold" }]
+    expect (board.send(Server.sections.list()).lots.values().first()?.details() == church(board))
+      == has_begun
   })
 }

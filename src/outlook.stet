@@ -5,6 +5,7 @@ import server/http
 import ../share/closure { closed_on, Closure, Work, works_of }
 import ../share/days { Day, Span }
 import ../share/parking
+import ../share/places
 import ../share/travel
 import ./access
 import ./closures
@@ -16,7 +17,7 @@ import ./roles { Role }
 import ./state { database, State }
 
 // All of one day's closures together. `homes_beyond` are those of the `homes` that aren't on a
-// closed section themselves, and `taken` has how many spaces are in use on each section.
+// closed section themselves, and `taken` has how many spaces are in use in each place.
 pub data Impact {
   day: Day,
   closed: List<Text>,
@@ -26,7 +27,7 @@ pub data Impact {
   taken: Map<Text, Int>,
 }
 
-// Another space on any of the `full_places` would help. `later` is the next time that works.
+// Another space in any of the `full_places` would help. `later` is the next time that works.
 pub data Shortfall {
   reason: Text,
   full_places: List<Text>,
@@ -122,7 +123,7 @@ fn impact_on(db: State, plan: Plan, day: Day) -> Impact {
 fn all_taken(plan: Plan, shortage: Shortage) -> Map<Text, Int> {
   Map.of(
     shortage.full_places,
-    id => (copy id, Int(plan.streets.sections.get(id)?.spare_spaces else 0)),
+    id => (copy id, places.space_count(plan.streets, id)),
   )
 }
 

@@ -1,14 +1,15 @@
-// One day's spare spaces, and the cars in them. Cars go by their positions in the plan.
+// One day's spaces, and the cars in them. Cars go by their positions in the plan.
 //
 // Giving each car the nearest free space isn't enough, since a good walker could take the only
 // space that a neighbor can reach. So a car that finds none asks others to move, as in the usual
 // search for a maximum matching.
 import ../../share/parking { Space }
+import ../../share/places
 import ../../share/streets { Streets }
 
 pub type Allotment {
-  nearby: [List<Text>],            // For each car, the sections within its walk, nearest first.
-  holders: Map<Text, List<Int?>>,  // For each open section, the car in each of its spaces.
+  nearby: [List<Text>],            // For each car, the places within its walk, nearest first.
+  holders: Map<Text, List<Int?>>,  // For each open place, the car in each of its spaces.
   spaces: Map<Int, Space> = Map(),
   fixed: Set<Int> = Set(),
 }
@@ -18,7 +19,7 @@ pub fn Allotment.new(streets: Streets, open: [Text], nearby: [List<Text>]) -> Al
 
   var holders = Map<Text, List<Int?>>()
   for id in open {
-    holders[id] = List.filled(streets.sections.get(id)?.spare_spaces else 0, none)
+    holders[id] = List.filled(places.space_count(streets, id), none)
   }
 
   Allotment { nearby, holders }
@@ -53,10 +54,10 @@ pub fn Allotment.remove(edit self, car: Int) {
 pub fn Allotment.fix(edit self, car: Int) { @fixed.add(car) }
 pub fn Allotment.is_fixed(self, car: Int) -> Bool { @fixed.has(car) }
 
-// Finds the car a space if there's any way to. If not, every section that's left in `searched` is
+// Finds the car a space if there's any way to. If not, every place that's left in `searched` is
 // full, and one more space in any of them would have been enough. No later search can free a space
 // in those either, so pass them as `full`.
-// allow(may-not-terminate): a call only goes deeper if it has added a section to `searched`.
+// allow(may-not-terminate): a call only goes deeper if it has added a place to `searched`.
 pub fn Allotment.park(edit self, car: Int, full: Set<Text>, edit searched: Set<Text>) -> Bool {
   var choices = List<Text>()
   for id in @nearby[car] {
@@ -82,7 +83,7 @@ pub fn Allotment.park(edit self, car: Int, full: Set<Text>, edit searched: Set<T
 }
 
 fn Allotment.holders_in(self, id: Str) -> [Int?] {
-  @holders.get(id) else panic("the section is open")
+  @holders.get(id) else panic("the place is open")
 }
 
 fn Allotment.put(edit self, car: Int, space: Space) {
@@ -92,6 +93,6 @@ fn Allotment.put(edit self, car: Int, space: Space) {
 }
 
 fn Allotment.set_holder(edit self, space: Space, holder: Int?) {
-  edit row = @holders.get(space.place_id) else panic("the section is open")
+  edit row = @holders.get(space.place_id) else panic("the place is open")
   row[space.number - 1] = holder
 }

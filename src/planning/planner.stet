@@ -3,6 +3,7 @@ import ../../share/closure { closed_on, Work }
 import ../../share/days { Day, Span }
 import ../../share/parking
 import ../../share/parking { Space, Stay }
+import ../../share/places
 import ../../share/travel
 import ./allotment { Allotment }
 import ./plan { Plan, PlannedCar, Reservation }
@@ -17,7 +18,7 @@ pub data Shortage { day: Day, left_over: List<PlannedCar>, full_places: List<Tex
 pub fn park(plan: Plan) -> List<PlannedCar> fails Shortage {
   claim if room.has_room(plan) { succeeds }
 
-  nearby = nearby_sections(plan)
+  nearby = nearby_places(plan)
   var cars = plan.cars.map(car => PlannedCar { ..car, stays: [], reserved: [] })
   for day in plan.today..=plan.last_day() {
     if closed_on(plan.works, day).is_empty() { continue }
@@ -60,7 +61,7 @@ pub type Trial { plan: Plan, nearby: List<List<Text>> }
   claim room.are_walks(@plan, @nearby)
 
 pub fn Trial.new(take plan: Plan) -> Trial {
-  nearby = nearby_sections(plan)
+  nearby = nearby_places(plan)
   Trial { plan, nearby }
 }
 
@@ -78,20 +79,20 @@ pub fn Trial.add(edit self, work: Work) -> Bool {
   true
 }
 
-// For each car, the sections within its household's walk, nearest first.
-fn nearby_sections(plan: Plan) -> List<List<Text>> {
+// For each car, the places within its household's walk, nearest first.
+fn nearby_places(plan: Plan) -> List<List<Text>> {
   claim room.are_walks(plan, result)
 
   var walks = Map<Text, Map<Text, Int>>(), nearby = List<List<Text>>()
   for at, car in plan.cars {
     invariant every home, from_home in walks {
-      travel.are_walks_from(plan.streets, home, from_home)
+      places.are_walks_from(plan.streets, home, from_home)
     }
 
     invariant nearby.size == at
       and every i in 0..at { room.is_walk_of(plan, plan.cars[i], nearby[i]) }
 
-    if not walks.has(car.home) { walks[car.home] = travel.walks_from(plan.streets, car.home) }
+    if not walks.has(car.home) { walks[car.home] = places.walks_from(plan.streets, car.home) }
     from_home = walks.get(car.home) else panic("it has been added")
     nearby.push(within_walk(plan, car, from_home))
   }
@@ -100,7 +101,7 @@ fn nearby_sections(plan: Plan) -> List<List<Text>> {
 }
 
 fn within_walk(plan: Plan, car: PlannedCar, from_home: Map<Text, Int>) -> List<Text> {
-  proved require travel.are_walks_from(plan.streets, car.home, from_home)
+  proved require places.are_walks_from(plan.streets, car.home, from_home)
   claim room.is_walk_of(plan, car, result)
 
   from_home.keys().filter(id => from_home.get(id) is some(steps) and steps <= car.walk_limit)
@@ -127,7 +128,8 @@ fn park_on(plan: Plan, nearby: [List<Text>], day: Day, yesterday: [Space?]) -> A
   from nearby
 
   open = travel.drivable(plan.streets, closed_on(plan.works, day))
-  var allotment = Allotment(plan.streets, open.keys(), nearby)
+  lent = plan.streets.lots.keys().filter(id => places.is_open(plan.streets, open, id, day))
+  var allotment = Allotment(plan.streets, open.keys() + lent, nearby)
 
   // Those who can walk least choose first.
   everyone = List.filled_by(plan.cars.size, at => at)

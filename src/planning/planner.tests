@@ -1,5 +1,7 @@
 import random
-import ../../share/days { march }
+import ../../share/days { in_march, march }
+import ../../share/lot { Lot }
+import ../../share/places { lend }
 import ../../share/streets { streets_of }
 import ./overrun
 import ./plan { car, stay, work }
@@ -90,23 +92,66 @@ test "a promised space is kept, even if a nearer one is free" {
   expect stays(line([work("oak", 10, 12)], [car("oak", 2, [copy promised])])) == [[promised]]
 }
 
-test "the entrance can only be closed if nobody has a car" {
+test "with no lot, the entrance can only be closed if nobody has a car" {
   expect park(line([work("gate", 10, 10)], [])).is_empty()
   expect park(line([work("gate", 10, 10)], [car("fir", 9)])) fails short
     and short.full_places.is_empty()
+}
+
+test "a lot takes cars on just the days that it's lent, even with the entrance closed" {
+  var plan = line([work("gate", 8, 20)], [car("elm", 2)])
+  lend(edit plan.streets, "church", 1, beside: "gate")
+  expect stays(plan) == [[stay("church", 1, 8, 20)]]
+  expect park(Plan { ..plan, cars: [car("elm", 1)] }) fails Shortage { .. }
+  day = each(7, 21)
+  plan.works.push(work("gate", day, day))
+  expect park(plan) fails short and short.day == march(day)
+}
+
+test "a car takes the nearest space, a street's on a tie, and then lots by name" {
+  var plan = line([work("oak", 10, 10)], List.filled(5, car("oak", 2)))
+  for (name, beside) in [("annex", "elm"), ("school", "oak"), ("church", "oak")] {
+    lend(edit plan.streets, name, 1, beside: beside)
+  }
+
+  expect stays(plan).map(it => it[0].space.place_id) == ["elm", "church", "school", "gate", "annex"]
 }
 
 // ## Against a slow, plain model
 
 // Six sections, named "0" to "5". Each joins an earlier one, and one more join may make a loop.
 // Spaces are scarce, so that cars often have to make room for each other.
-fn random_plan(edit rng: random.Rng) -> Plan {
+fn random_plan(edit rng: random.Rng, has_lots: Bool) -> Plan {
   var joins = ""
   for i in 1..6 { joins.add("{rng.below(i)}-{i} ") }
   joins.add("{rng.below(6)}-{rng.below(6)}")
   spaces = List.filled_by(6, i => ("{i}", rng.below(3)))
   cars = List.filled_by(5, _ => car("{1 + rng.below(5)}", 1 + rng.below(3)))
-  Plan { today: march(1), streets: streets_of(joins, spaces), works: [], cars }
+  var plan = Plan { today: march(1), streets: streets_of(joins, spaces), works: [], cars }
+  if has_lots {
+    for name in lot_names { plan.streets.lots[name] = random_lot(edit rng, name) }
+  }
+
+  plan
+}
+
+const lot_names: List<Text> = ["church", "school"]
+
+fn random_lot(edit rng: random.Rng, name: Text) -> Lot {
+  (first, beside) = (1 + rng.below(5), if rng.below(3) > 0 { some("{rng.below(6)}") } else { none })
+  has_shuttle = beside is none or rng.below(3) > 0
+  Lot {
+    name,
+    spaces: 1 + rng.below(2),
+    lent: in_march(first, first + rng.below(12)),
+    beside,
+    has_shuttle,
+  }
+}
+
+// It's only worth closing the entrance if there are lots.
+fn random_section(edit rng: random.Rng, plan: Plan) -> Text {
+  if plan.streets.lots.is_empty() { "{1 + rng.below(5)}" } else { "{rng.below(6)}" }
 }
 
 // Spreads from one section for a number of rounds. This shares no code with travel.stet.
@@ -124,7 +169,20 @@ fn flood(plan: Plan, start: Text, rounds: Int, closed: [Text]) -> List<Text> {
 
 fn open_on(plan: Plan, day: Int) -> List<Text> {
   closed = plan.works.filter(it => it.days.first <= day <= it.days.last).map(it => it.section_id)
-  flood(plan, "0", 6, closed)
+  lent = plan.streets.lots.values().filter(lot => lot.lent.first <= day <= lot.lent.last)
+  flood(plan, "0", 6, closed) + lent.map(lot => lot.name)
+}
+
+fn size_of(plan: Plan, id: Text) -> Int {
+  if plan.streets.lots.get(id) is some(lot) { return lot.spaces }
+  plan.streets.sections.get(id)?.spare_spaces else 0
+}
+
+fn walkable(plan: Plan, one: PlannedCar) -> List<Text> {
+  if one.walk_limit == 0 { return [copy one.home] }
+  a_step_short = flood(plan, one.home, one.walk_limit - 1, [])
+  lots = plan.streets.lots.values().filter(lot => a_step_short.any(id => lot.beside == id))
+  flood(plan, one.home, one.walk_limit, []) + lots.map(lot => lot.name)
 }
 
 // Tries every way to park the cars, and returns the fewest that have to be left over.
@@ -133,9 +191,8 @@ fn fewest_left_over(plan: Plan, open: [Text], cars: [PlannedCar], used: List<Tex
   without_it = fewest_left_over(plan, open, cars[1..], used)
   if open.has(first.home) { return without_it }
   var fewest = without_it + 1
-  for id in flood(plan, first.home, first.walk_limit, []) {
-    spare = plan.streets.sections.get(id)?.spare_spaces else 0
-    if open.has(id) and used.count(other => other == id) < spare {
+  for id in walkable(plan, first) {
+    if open.has(id) and used.count(other => other == id) < size_of(plan, id) {
       fewest = min(fewest, fewest_left_over(plan, open, cars[1..], used + [copy id]))
     }
   }
@@ -153,8 +210,8 @@ fn firm_spaces(plan: Plan, one: PlannedCar, day: Int) -> List<Space> {
   reserved = one.reserved.filter(it => it.day == day).map(it => it.space)
   Set.of(spaces_on(one, day) + reserved).keys().filter(space => {
     open_on(plan, day).has(space.place_id)
-      and flood(plan, one.home, one.walk_limit, []).has(space.place_id)
-      and space.number <= (plan.streets.sections.get(space.place_id)?.spare_spaces else 0)
+      and walkable(plan, one).has(space.place_id)
+      and space.number <= size_of(plan, space.place_id)
   })
 }
 
@@ -175,11 +232,11 @@ fn first_short_day(plan: Plan) -> Int? {
 test "a closure is refused just when there's no way to park, and a plan is safe" {
   set_time_limit(2m)
   var rng = random.new(each(0..500))
-  var plan = random_plan(edit rng)
+  var plan = random_plan(edit rng, each(false, true))
   for _ in 0..4 {
     start = 3 + rng.below(6)
     var tried = copy plan
-    tried.works.push(work("{1 + rng.below(5)}", start, start + rng.below(6)))
+    tried.works.push(work(random_section(edit rng, plan), start, start + rng.below(6)))
     if first_short_day(tried) is some(day) {
       expect park(tried) fails short and short.day == day and explains(tried, short)
     } else {
@@ -193,10 +250,11 @@ test "a closure is refused just when there's no way to park, and a plan is safe"
 // The days pass, and anything may change, often while cars are in their spaces.
 test "once work has begun, today's and tomorrow's spaces are kept, and nothing else is a reason to refuse" {
   set_time_limit(2m)
+  has_lots = each(false, true)
   var refused_for_a_promise = 0, with_reservations = 0
   for seed in 0..300 {
     var rng = random.new(seed)
-    var plan = random_plan(edit rng)
+    var plan = random_plan(edit rng, has_lots)
     for _ in 0..16 {
       var tried = copy plan
       change_at_random(edit tried, edit rng)
@@ -221,7 +279,7 @@ test "once work has begun, today's and tomorrow's spaces are kept, and nothing e
 test "a trial keeps just the closures that the model has room for, even around promised spaces" {
   set_time_limit(2m)
   var rng = random.new(each(0..200))
-  var plan = random_plan(edit rng)
+  var plan = random_plan(edit rng, each(false, true))
   for _ in 0..8 {
     var tried = copy plan
     change_at_random(edit tried, edit rng)
@@ -231,7 +289,7 @@ test "a trial keeps just the closures that the model has room for, even around p
   var trial = Trial(plan)
   for _ in 0..4 {
     start = plan.today - march(0) + rng.below(4)
-    closure = work("{1 + rng.below(5)}", start, start + rng.below(4))
+    closure = work(random_section(edit rng, plan), start, start + rng.below(4))
     plan.works.push(closure)
     has_room = first_short_day(plan) is none
     expect trial.add(closure) == has_room
@@ -240,17 +298,18 @@ test "a trial keeps just the closures that the model has room for, even around p
 }
 
 fn change_at_random(edit plan: Plan, edit rng: random.Rng) {
-  (section, at) = ("{1 + rng.below(5)}", rng.below(plan.cars.size))
+  (section, at) = (random_section(edit rng, plan), rng.below(plan.cars.size))
   first = plan.today + rng.below(3)
   closure = Work { section_id: section, days: Span { first, last: first + rng.below(5) } }
   if rng.below(4) == 0 { plan.is_evening = true }
-  match rng.below(9) {
+  match rng.below(if plan.streets.lots.is_empty() { 9 } else { 11 }) {
     0 => (plan.today, plan.is_evening) = (plan.today + 1, false)
     1 => plan.cars[at].walk_limit = rng.below(4)
     2 => plan.cars[at].home = section
     3 | 4 => plan.cars[at] = car(section, 1 + rng.below(2))
     5 => if edit plan.streets.sections.get(section) is some(it) { it.spare_spaces = rng.below(3) }
     6 if not plan.works.is_empty() => plan.works[0] = closure
+    9 | 10 => plan.streets.lots[lot_names[at % 2]] = random_lot(edit rng, lot_names[at % 2])
     else => plan.works.push(closure)
   }
 }
@@ -272,10 +331,11 @@ fn keeps_firm_spaces(plan: Plan, parked: [PlannedCar]) -> Bool {
   true
 }
 
-// The count is right, and the sections that are named are just those where a space would help.
+// The count is right, and the places that are named are just those where a space would help.
 fn explains(plan: Plan, short: Shortage) -> Bool {
   left_over = left_over_on(plan, short.day)
-  short.left_over.size == left_over and plan.streets.sections.keys().all(id => {
+  ids = plan.streets.sections.keys() + plan.streets.lots.keys()
+  short.left_over.size == left_over and ids.all(id => {
     // The space that's added is a new one, and doesn't bring back a promise that has lapsed.
     var roomier = copy plan
     for edit one in roomier.cars {
@@ -285,6 +345,7 @@ fn explains(plan: Plan, short: Shortage) -> Bool {
     }
 
     if edit roomier.streets.sections.get(id) is some(section) { section.spare_spaces += 1 }
+    if edit roomier.streets.lots.get(id) is some(lot) { lot.spaces += 1 }
     short.full_places.has(id) == (left_over_on(roomier, short.day) < left_over)
   })
 }

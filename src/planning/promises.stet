@@ -3,6 +3,7 @@
 import ../../share/closure { closed_on }
 import ../../share/parking
 import ../../share/parking { Space, Stay }
+import ../../share/places
 import ../../share/travel
 import ./plan { Plan, PlannedCar }
 import ./safety
@@ -13,10 +14,9 @@ pub spec fn is_cut_off(plan: Plan, car: PlannedCar, day: Int) -> Bool {
 
 // The space is listed, can be driven to that day, and is within the household's walk.
 pub spec fn can_use(plan: Plan, car: PlannedCar, space: Space, day: Int) -> Bool {
-  plan.streets.sections.get(space.place_id) is some(section)
-    and 1 <= space.number <= section.spare_spaces
-    and travel.can_drive_to(plan.streets, closed_on(plan.works, day), space.place_id)
-    and travel.can_walk(plan.streets, car.home, space.place_id, car.walk_limit)
+  places.is_listed(plan.streets, space)
+    and places.can_drive_into(plan.streets, closed_on(plan.works, day), space.place_id, day)
+    and places.is_in_walk(plan.streets, car.home, space.place_id, car.walk_limit)
 }
 
 pub spec fn is_reserved(car: PlannedCar, space: Space, day: Int) -> Bool {
@@ -63,7 +63,7 @@ fn check_day(plan: Plan, earlier: [List<Stay>], day: Int) -> Bool {
   for at, car in plan.cars {
     space = parking.space_on(earlier[at], day) else continue
     if parking.space_on(car.stays, day) == space { continue }
-    if not open.has(space.place_id) or not is_listed_nearby(plan, car, space) { continue }
+    if not is_usable(plan, car, space, day, open) { continue }
     is_taken = plan.cars.any(other => parking.space_on(other.stays, day) == space)
     if is_taken or not open.has(car.home) { return false }
   }
@@ -71,9 +71,25 @@ fn check_day(plan: Plan, earlier: [List<Stay>], day: Int) -> Bool {
   true
 }
 
-pub fn is_listed_nearby(plan: Plan, car: PlannedCar, space: Space) -> Bool {
-  section = plan.streets.sections.get(space.place_id) else return false
-  1 <= space.number <= section.spare_spaces
-    and travel.walks_from(plan.streets, car.home).get(space.place_id) is some(steps)
+pub spec fn is_open_on(plan: Plan, day: Int, open: Map<Text, Int>) -> Bool {
+  every id: Text {
+    open.has(id) == travel.can_drive_to(plan.streets, closed_on(plan.works, day), id)
+  }
+}
+
+pub fn is_usable(
+  plan: Plan,
+  car: PlannedCar,
+  space: Space,
+  day: Int,
+  open: Map<Text, Int>,
+) -> Bool {
+  proved require is_open_on(plan, day, open)
+  claim result == can_use(plan, car, space, day)
+
+  streets = plan.streets
+  places.has_space(streets, space)
+    and places.is_open(streets, open, space.place_id, day)
+    and places.walk_to(streets, travel.walks_from(streets, car.home), space.place_id) is some(steps)
     and steps <= car.walk_limit
 }

@@ -93,10 +93,7 @@ fn check_car(
   open: Map<Text, Int>,
   taken: Set<Space?>,
 ) -> Bool {
-  proved require every id: Text {
-    open.has(id) == travel.can_drive_to(plan.streets, closed_on(plan.works, day), id)
-  }
-
+  proved require promises.is_open_on(plan, day, open)
   proved require every space: Space {
     taken.has(space) == any other in plan.cars { parking.space_on(other.stays, day) == space }
   }
@@ -106,7 +103,7 @@ fn check_car(
   (before, after) = (possible_spaces(plan, earlier, day), possible_spaces(plan, car, day))
   car.reserved.all(kept => kept.day != day or before.has(kept.space)) and before.all(space => {
     if parking.space_on(car.stays, day) != space and taken.has(space) {
-      not open.has(space.place_id) or not promises.is_listed_nearby(plan, car, space)
+      not promises.is_usable(plan, car, space, day, open)
     } else {
       after.has(space)
     }

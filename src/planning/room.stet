@@ -3,9 +3,10 @@
 import ../../share/closure { closed_on }
 import ../../share/parking
 import ../../share/parking { Space }
+import ../../share/places
 import ../../share/travel
 import ./plan { Plan, PlannedCar }
-import ./promises { can_use, is_cut_off, is_reserved }
+import ./promises { can_use, is_cut_off, is_open_on, is_reserved }
 import ./safety
 
 // The car has that space for today or tomorrow, or has it reserved, and can still use it.
@@ -51,10 +52,10 @@ pub proof fn a_safe_plan_has_room(plan: Plan, day: Int) {
   claim is_way_to_park(plan, day, plan.cars.map(car => parking.space_on(car.stays, day)))
 }
 
-// These are just the sections within the household's walk.
-pub spec fn is_walk_of(plan: Plan, car: PlannedCar, sections: [Text]) -> Bool {
+// These are just the places within the household's walk.
+pub spec fn is_walk_of(plan: Plan, car: PlannedCar, ids: [Text]) -> Bool {
   every id: Text {
-    sections.has(id) == travel.can_walk(plan.streets, car.home, id, car.walk_limit)
+    ids.has(id) == places.is_in_walk(plan.streets, car.home, id, car.walk_limit)
   }
 }
 
@@ -62,15 +63,15 @@ pub spec fn are_walks(plan: Plan, nearby: [List<Text>]) -> Bool {
   nearby.size == plan.cars.size and every at, car in plan.cars { is_walk_of(plan, car, nearby[at]) }
 }
 
-// Whether more cars depend on those sections than there are spaces left in them.
-pub fn is_short(plan: Plan, nearby: [List<Text>], day: Int, sections: [Text]) -> Bool {
+// Whether more cars depend on those places than there are spaces left in them.
+pub fn is_short(plan: Plan, nearby: [List<Text>], day: Int, full: [Text]) -> Bool {
   proved require are_walks(plan, nearby)
   claim if result { not has_room_on(plan, day) }
 
   open = travel.drivable(plan.streets, closed_on(plan.works, day))
   firm = firm_spaces(plan, nearby, day, open)
-  stuck = stuck_cars(plan, nearby, day, open, firm, Set.of(sections))
-  free = spaces_left(plan, sections, firm.flat_map(spaces => spaces))
+  stuck = stuck_cars(plan, nearby, day, open, firm, Set.of(full))
+  free = spaces_left(plan, full, firm.flat_map(spaces => spaces))
   if stuck.size <= free.size { return false }
 
   // Any way to park would give each of those cars a different one of those spaces.
@@ -82,12 +83,6 @@ pub fn is_short(plan: Plan, nearby: [List<Text>], day: Int, sections: [Text]) ->
   }
 
   true
-}
-
-spec fn is_open_on(plan: Plan, day: Int, open: Map<Text, Int>) -> Bool {
-  every id: Text {
-    open.has(id) == travel.can_drive_to(plan.streets, closed_on(plan.works, day), id)
-  }
 }
 
 spec fn are_firm(plan: Plan, day: Int, firm: [List<Space>]) -> Bool {
@@ -108,8 +103,8 @@ fn firm_spaces(
   List.filled_by(plan.cars.size, at => {
     promised_spaces(plan.cars[at], day).filter(space => {
       day <= plan.today + 1
-        and 1 <= space.number <= (plan.streets.sections.get(space.place_id)?.spare_spaces else 0)
-        and open.has(space.place_id)
+        and places.has_space(plan.streets, space)
+        and places.is_open(plan.streets, open, space.place_id, day)
         and nearby[at].has(space.place_id)
     })
   })
@@ -125,14 +120,14 @@ fn promised_spaces(car: PlannedCar, day: Int) -> List<Space> {
   spaces
 }
 
-// The positions of the cars that still need a space, and can only use one in those sections.
+// The positions of the cars that still need a space, and can only use one in those places.
 fn stuck_cars(
   plan: Plan,
   nearby: [List<Text>],
   day: Int,
   open: Map<Text, Int>,
   firm: [List<Space>],
-  sections: Set<Text>,
+  full: Set<Text>,
 ) -> List<Int> {
   proved require are_walks(plan, nearby) and is_open_on(plan, day, open)
   proved require firm.size == plan.cars.size
@@ -142,7 +137,7 @@ fn stuck_cars(
       and is_cut_off(plan, plan.cars[at], day)
       and firm[at].is_empty()
       and every space: Space {
-        if can_use(plan, plan.cars[at], space, day) { sections.has(space.place_id) }
+        if can_use(plan, plan.cars[at], space, day) { full.has(space.place_id) }
       }
   }
 
@@ -151,28 +146,23 @@ fn stuck_cars(
     invariant every earlier in stuck { earlier < at }
 
     if open.has(car.home) or not firm[at].is_empty() { continue }
-    if nearby[at].all(id => sections.has(id) or not open.has(id)) { stuck.push(at) }
+    if nearby[at].all(id => full.has(id) or not places.is_open(plan.streets, open, id, day)) { stuck.push(at) }
   }
 
   stuck
 }
 
-spec fn is_listed(plan: Plan, space: Space) -> Bool {
-  plan.streets.sections.get(space.place_id) is some(section)
-    and 1 <= space.number <= section.spare_spaces
-}
-
-fn spaces_left(plan: Plan, sections: [Text], firm: [Space]) -> List<Space> {
+fn spaces_left(plan: Plan, full: [Text], firm: [Space]) -> List<Space> {
   claim every space: Space {
-    if sections.has(space.place_id) and is_listed(plan, space) and not firm.has(space) {
+    if full.has(space.place_id) and places.is_listed(plan.streets, space) and not firm.has(space) {
       result.has(space)
     }
   }
 
   var listed = List<Space>()
-  for at, id in sections {
+  for at, id in full {
     invariant every space: Space {
-      if sections[..at].has(space.place_id) and is_listed(plan, space) { listed.has(space) }
+      if full[..at].has(space.place_id) and places.is_listed(plan.streets, space) { listed.has(space) }
     }
 
     listed.append(spaces_in(plan, id))
@@ -184,13 +174,12 @@ fn spaces_left(plan: Plan, sections: [Text], firm: [Space]) -> List<Space> {
 
 fn spaces_in(plan: Plan, place_id: Text) -> List<Space> {
   claim every space: Space {
-    if space.place_id == place_id and is_listed(plan, space) { result.has(space) }
+    if space.place_id == place_id and places.is_listed(plan.streets, space) { result.has(space) }
   }
 
-  section = plan.streets.sections.get(place_id) else return []
-  spaces = List.filled_by(section.spare_spaces, i => Space { place_id, number: i + 1 })
+  spaces = List.filled_by(places.space_count(plan.streets, place_id), i => Space { place_id, number: i + 1 })
   prove every space: Space {
-    if space.place_id == place_id and is_listed(plan, space) { spaces[space.number - 1] == space }
+    if space.place_id == place_id and places.is_listed(plan.streets, space) { spaces[space.number - 1] == space }
   }
 
   spaces

@@ -4,6 +4,7 @@ import ../../share/closure { closed_on, Work }
 import ../../share/days { Day }
 import ../../share/parking
 import ../../share/parking { Space, Stay }
+import ../../share/places
 import ../../share/streets { Streets }
 import ../../share/travel
 import ./plan { Plan, PlannedCar }
@@ -13,9 +14,8 @@ import ./plan { Plan, PlannedCar }
 spec fn has_usable_spaces(plan: Plan, car: PlannedCar) -> Bool {
   every stay in car.stays {
     if stay.days.last >= plan.today {
-      plan.streets.sections.get(stay.space.place_id) is some(section)
-        and 1 <= stay.space.number <= section.spare_spaces
-        and travel.can_walk(plan.streets, car.home, stay.space.place_id, car.walk_limit)
+      places.is_listed(plan.streets, stay.space)
+        and places.is_in_walk(plan.streets, car.home, stay.space.place_id, car.walk_limit)
     }
   }
 }
@@ -25,7 +25,7 @@ spec fn has_usable_spaces(plan: Plan, car: PlannedCar) -> Bool {
 spec fn can_all_drive(streets: Streets, closed: [Text], cars: [PlannedCar], day: Int) -> Bool {
   every car in cars {
     if parking.space_on(car.stays, day) is some(space) {
-      travel.can_drive_to(streets, closed, space.place_id)
+      places.can_drive_into(streets, closed, space.place_id, day)
         and not travel.can_drive_to(streets, closed, car.home)
     } else {
       travel.can_drive_to(streets, closed, car.home)
@@ -80,7 +80,11 @@ pub proof fn stays_safe_as_days_pass(plan: Plan, later: Day) {
 pub proof fn no_car_is_paved_in(plan: Plan, work: Work, car: PlannedCar, day: Int) {
   require is_safe(plan) and plan.works.has(work) and plan.cars.has(car)
   require plan.today <= day and work.days.first <= day <= work.days.last
-  claim (parking.space_on(car.stays, day)?.place_id else car.home) != work.section_id
+  claim if parking.space_on(car.stays, day) is some(space) {
+    plan.streets.lots.has(space.place_id) or space.place_id != work.section_id
+  } else {
+    car.home != work.section_id
+  }
 }
 
 fn check_order(stays: [Stay]) -> Bool {
@@ -101,10 +105,9 @@ fn check_spaces(plan: Plan, car: PlannedCar) -> Bool {
   if car.stays.is_empty() { return true }
   walks = travel.walks_from(plan.streets, car.home)
   car.stays.all(stay => {
-    Space { place_id, number } = stay.space
-    is_listed = 1 <= number <= (plan.streets.sections.get(place_id)?.spare_spaces else 0)
-    is_near = walks.get(place_id) is some(steps) and steps <= car.walk_limit
-    stay.days.last < plan.today or (is_listed and is_near)
+    is_near = places.walk_to(plan.streets, walks, stay.space.place_id) is some(steps)
+      and steps <= car.walk_limit
+    stay.days.last < plan.today or (places.has_space(plan.streets, stay.space) and is_near)
   })
 }
 
@@ -150,7 +153,8 @@ fn check_day(plan: Plan, day: Int) -> Bool {
 
   open = travel.drivable(plan.streets, closed)
   all_can_drive = plan.cars.all(car => match parking.space_on(car.stays, day) {
-    some(space) => open.has(space.place_id) and not open.has(car.home)
+    some(space) =>
+      places.is_open(plan.streets, open, space.place_id, day) and not open.has(car.home)
     none => open.has(car.home)
   })
 

@@ -1,6 +1,7 @@
 // The proof says that the check follows its spec. These say that the spec is the one in the brief.
 import ../../share/closure { Work }
 import ../../share/days { march }
+import ../../share/places { lend }
 import ../../share/streets { streets_of }
 import ./plan { car, stay, work }
 
@@ -50,4 +51,18 @@ test "a car is only sent to a space while its home is cut off" {
 
 test "days that have passed don't count" {
   expect passes([car("oak", 2)], today: 12) and not passes([car("oak", 2)], today: 11)
+}
+
+// The entrance is closed on that day, and a car from Elm is sent to that space in Church.
+fn passes_in_lot(day: Int, number: Int, walk_limit: Int, beside: Text? = "gate") -> Bool {
+  var streets = streets_of("gate-elm")
+  lend(edit streets, "church", 3, beside: beside)
+  cars: List<PlannedCar> = [car("elm", walk_limit, [stay("church", number, day, day)])]
+  strands_nobody(Plan { today: march(1), streets, works: [work("gate", day, day)], cars })
+}
+
+test "a space in a lot has to be listed, lent that day and within the walk" {
+  expect passes_in_lot(each(8, 20), 3, 2) and not passes_in_lot(each(7, 21), 3, 2)
+  expect not passes_in_lot(10, each(0, 4), 2)
+  expect not passes_in_lot(10, 1, 1) and not passes_in_lot(10, 1, 20, beside: none)
 }
