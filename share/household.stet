@@ -14,8 +14,13 @@ pub type WalkLimit = Int where 0 <= it <= 20, "Enter a number from 0 to 20."
 // A car's id is only unique within its household.
 pub data Car { key id: Int, name: CarName }
 
-// `walk_limit` is how many joins they can cross on foot.
-pub data Household { address: Address, section_id: Text, walk_limit: WalkLimit, cars: List<Car> }
+pub data Household {
+  address: Address,
+  section_id: Text,
+  walk_limit: WalkLimit,  // How many joins they can cross on foot.
+  cars: List<Car>,
+  takes_rides: Bool = false,  // They've agreed to park in any lot that has a shuttle.
+}
 
 // The whole row is the resident's to see and set. Keep anything that isn't in another table.
 pub Household is Json

@@ -8,7 +8,7 @@ import ./streets { Streets }
 pub data CarStays { key id: Int, name: Text, stays: List<Stay> }
 
 // A move is made in the night before `day`. One that has no space goes home.
-pub data Move { day: Day, to: Space? }
+pub data Move { day: Day, to: Space?, is_ride: Bool = false }
 
 // Where the car is on that day if its household makes each move in turn. It can start anywhere,
 // since it may have been moved for a stay that has been called off.
@@ -34,6 +34,13 @@ pub fn moves_for(stays: [Stay], today: Day) -> List<Move> {
   }
 
   claim every move in result { move.day >= today }
+  claim every move in result {
+    if move.to is some(space) {
+      any stay in stays { stay.space == space and stay.days.has(move.day) and stay.is_ride == move.is_ride }
+    } else {
+      not move.is_ride
+    }
+  }
 
   coming = parking.from_day(stays, today)
   var moves = List<Move>()
@@ -54,7 +61,7 @@ pub fn moves_for(stays: [Stay], today: Day) -> List<Move> {
       latest.day < coming[at].days.first
     }
 
-    moves.push(Move { day: stay.days.first, to: stay.space })
+    moves.push(Move { day: stay.days.first, to: stay.space, is_ride: stay.is_ride })
     if parking.space_on(coming, stay.days.last + 1) is none {
       moves.push(Move { day: stay.days.last + 1, to: none })
     }
@@ -73,5 +80,6 @@ pub fn Move.when(self, today: Day) -> Text {
 pub fn Move.what(self, streets: Streets) -> Text {
   space = @to else return "Park at home"
   preposition = if streets.lots.has(space.place_id) { "at" } else { "on" }
-  "Park {preposition} {streets.name_of(space.place_id)}, in space {space.number}"
+  ride = if @is_ride { ", with a ride on the shuttle" } else { "" }
+  "Park {preposition} {streets.name_of(space.place_id)}, in space {space.number}{ride}"
 }

@@ -5,7 +5,9 @@ import ./days { Day, Span }
 
 // A place is a section or a lot.
 pub data Space { place_id: Text, number: Int }
-pub data Stay { space: Space, days: Span }
+
+// A stay that's beyond the household's walk is a ride.
+pub data Stay { space: Space, days: Span, is_ride: Bool = false }
 
 pub Space is Json
 pub Space is store.Row { place_id as "section_id" }
@@ -42,7 +44,7 @@ pub fn from_day(stays: [Stay], today: Day) -> List<Stay> {
   }
 
   stays.filter(stay => stay.days.last >= today).map(stay => Stay {
-    space: stay.space,
+    ..stay,
     days: Span { first: max(stay.days.first, today), last: stay.days.last },
   })
 }

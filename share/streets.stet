@@ -43,3 +43,10 @@ pub fn Streets.lot_ids_by_name(self) -> List<Text> {
 
   @lots.keys().sorted_by(id => @name_of(id).trim().lower_ascii())
 }
+
+// The ids of the lots that have a shuttle, by name.
+pub fn Streets.shuttled_lots(self) -> List<Text> {
+  @lot_ids_by_name().filter(id => @has_shuttle(id))
+}
+
+pub fn Streets.has_shuttle(self, id: Text) -> Bool { @lots.get(id)?.has_shuttle == true }

@@ -142,6 +142,7 @@ spec fn is_planned_as(planned: PlannedCar, db: State, id: Text, home: Household,
     and planned.car_id == car.id
     and planned.home == home.section_id
     and planned.walk_limit == home.walk_limit
+    and planned.takes_rides == home.takes_rides
     and planned.stays == saved_stays(db, id, car.id)
     and planned.reserved == saved_reservations(db, id, car.id)
 }
@@ -177,9 +178,9 @@ pub spec fn is_plan_of(plan: Plan, db: State) -> Bool {
     }
 }
 
-// Planning has to take in every car, whoever is asking. So this gives where each one lives and how
-// far its people walk, but no address or car's name. Send a user only counts or yes-or-no answers
-// from it, unless they may oversee.
+// Planning has to take in every car, whoever is asking. So this gives where each one lives, how far
+// its people walk and whether they take rides, but no address or car's name. Send a user only counts
+// or yes-or-no answers from it, unless they may oversee.
 pub fn current_plan(db: State, now: Moment) -> Plan {
   claim result.today == db.today(now) and result.is_evening == db.is_evening(now)
   claim is_plan_of(result, db)
@@ -226,6 +227,7 @@ fn planned_cars(db: State, id: Text) -> List<PlannedCar> {
     car_id: car.id,
     home: home.section_id,
     walk_limit: home.walk_limit,
+    takes_rides: home.takes_rides,
     stays: stays_of(db, reader, car.id),
     reserved: reservations_of(db, reader, car.id),
   })

@@ -30,7 +30,8 @@ spec fn comes_from(told: Told, plan: Plan, db: State) -> Bool {
 }
 
 // On every day of a saved closure, a car that follows its moves is out of the crew's way and can
-// be driven out. If it's not at home, it's in a listed space within its household's walk.
+// be driven out. If it's not at home, it's in a listed space. That's within its household's walk,
+// unless they've agreed to rides and it's in a lot that has a shuttle.
 pub proof fn moves_strand_nobody(db: State, plan: Plan, told: Told, closure_id: Text, day: Int) {
   require comes_from(told, plan, db) and plan.today <= day
   require told.moves == moves_for(told.car.stays, plan.today)
@@ -44,7 +45,8 @@ pub proof fn moves_strand_nobody(db: State, plan: Plan, told: Told, closure_id: 
     (db.lots.row(space.place_id) is not none or space.place_id != closure.section_id)
       and places.can_drive_into(plan.streets, closed, space.place_id, day)
       and places.is_listed(plan.streets, space)
-      and places.is_in_walk(plan.streets, home.section_id, space.place_id, home.walk_limit)
+      and (places.is_in_walk(plan.streets, home.section_id, space.place_id, home.walk_limit)
+        or (home.takes_rides and db.lots.row(space.place_id)?.has_shuttle == true))
   } else {
     home.section_id != closure.section_id
       and travel.can_drive_to(plan.streets, closed, home.section_id)
@@ -80,6 +82,7 @@ proof fn is_planned(db: State, plan: Plan, told: Told, day: Int) {
       and planned.car_id == told.car.id
       and planned.home == home.section_id
       and planned.walk_limit == home.walk_limit
+      and planned.takes_rides == home.takes_rides
       and parking.space_on(planned.stays, day) == followed_to(told.start, told.moves, day)
   }
 

@@ -1,10 +1,12 @@
-import server/scenarios { TestClient, kill, start }
+import tasks
+import server/scenarios { TestClient, checkpoint, kill, start }
 import ../share/days
-import ../share/days { march }
-import ./cars { instructions }
-import ./closures { close, contractor, listed }
-import ./households { resident }
+import ../share/days { in_march, march }
+import ./cars { acknowledge_moves, instructions, own_cars }
+import ./closures { as_seen, close, contractor, listed, move_to }
+import ./households { change_household, household_of, resident }
 import ./main { play, wait_until }
+import ./notices { mail_to }
 import ./people { invited }
 import ./sections { add_section, change_section, list_streets, remove_section, section_id }
 
@@ -202,5 +204,137 @@ test "a change to a lot puts a closure on hold, or is refused if that has begun"
     expect listed(con) == [if has_begun { "Gate Under way" } else { "Gate On hold" }]
     expect (board.send(Server.sections.list()).lots.values().first()?.details() == church(board))
       == has_begun
+  })
+}
+
+// ## Rides
+
+const ride_to_church = "Park at Church, in space 1, with a ride on the shuttle"
+
+test "a household that walks 0 can be cut off once it agrees to rides, until it withdraws"
+    with scenarios {
+  withdraws_on = each(2, 11)
+  play(() => {
+    (_, con, ann) = (list_streets_and_church(), contractor(), resident("ann", "Fir", 1, 0))
+    expect close(con, "Fir", 10, 12) fails e and e.message.contains("1 car would have no space")
+    change_household(ann, it => { it.takes_rides = true })
+    (since, _) = (checkpoint(), close(con, "Fir", 10, 12))
+    [mailed] = mail_to("ann", since) else panic("there's one mail")
+    expect parks(ann) == [ride_to_church] and mailed.contains("Mar 10: {ride_to_church}\n")
+
+    wait_until(withdraws_on, 9)
+    if withdraws_on == 2 {
+      change_household(ann, it => { it.takes_rides = false })
+      [held] = mail_to("con", since) else panic("there's one mail")
+      expect listed(con) == ["Fir On hold"] and held.contains("Fir is on hold.")
+      expect not held.contains("ride") and not held.contains("ann")
+    } else {
+      expect change_household(ann, it => { it.takes_rides = false }) fails e
+        and e.message.contains("That work has begun")
+      expect household_of(ann).takes_rides and parks(ann) == [ride_to_church]
+    }
+  })
+}
+
+test "a space for tomorrow isn't taken away, even from a car that could ride" with scenarios {
+  has_agreed = each(false, true)
+  play(() => {
+    (_, con) = (list_streets_and_church(), contractor())
+    (ann, _) = (resident("ann", "Fir", 1, 1, takes_rides: true), close(con, "Fir", 10, 12))
+    wait_until(9, 10)
+    bo = resident("bo", "Fir", 1, 1, takes_rides: has_agreed)
+    if has_agreed {
+      expect listed(con) == ["Fir Confirmed"] and parks(bo) == [ride_to_church]
+      expect parks(ann) == ["Park on Oak, in space 1"]
+    } else {
+      expect listed(con) == ["Fir On hold"]
+    }
+  })
+}
+
+// Ann rides to Church until its last day. It returns the board, and the id of Oak's closure.
+fn close_oak_then_fir() -> (TestClient, Text) {
+  (board, ann) = (list_streets_and_church(), resident("ann", "Fir", 1, 1, takes_rides: true))
+  (oak, _) = (close(board, "Oak", 18, 20), close(board, "Fir", 21, 22))
+  expect instructions(ann)[1..3] == [
+    "Between 6 pm on Wed, Mar 17 and 7 am on Thu, Mar 18: {ride_to_church}",
+    "Between 6 pm on Sat, Mar 20 and 7 am on Sun, Mar 21: Park on Oak, in space 1",
+  ]
+  (board, oak)
+}
+
+test "a closure that needs a ride can't outlast the lot" with scenarios {
+  play(() => {
+    (board, oak) = close_oak_then_fir()
+    expect move_to(board, oak, 18, 21) fails e and e.message.contains("Sun, Mar 21, 1 car")
+    wait_until(2, 9)
+    change_lot(board, "Church", it => { it.last_day = days.date(march(19)) })
+    expect listed(board) == ["Oak On hold", "Fir Confirmed"]
+  })
+}
+
+test "neither a lot nor its shuttle can be taken from work that has begun" with scenarios {
+  play(() => {
+    (board, _) = close_oak_then_fir()
+    wait_until(18, 9)
+    expect remove_lot(board, "Church") fails e and e.message.contains("That work has begun")
+    expect change_lot(board, "Church", it => { it.has_shuttle = false }) fails e
+      and e.message.contains("That work has begun")
+    expect resident("bo", "Fir", 3, 0, takes_rides: true) fails e
+      and e.message.ends_with("The board can ask for more spaces in a lot.")
+  })
+}
+
+test "from 6 pm, nobody is sent to the space in a lot that a car was called home from"
+    with scenarios {
+  hour = each(17, 20)
+  play(() => {
+    (board, con) = (list_streets_and_church(), contractor())
+    change_lot(board, "Church", it => { it.spaces = 1 })
+    ann = resident("ann", "Fir", 1, 0, takes_rides: true)
+    (fir, _) = (close(con, "Fir", 10, 12), close(con, "Ash", 10, 12))
+    wait_until(9, hour)
+    con.send(Server.closures.cancel(as_seen(con, fir)))
+    kill()
+    start([])
+    bo = resident("bo", "Ash", 1, 0, takes_rides: true)
+    expect parks(ann).is_empty()
+    if hour == 20 {
+      expect listed(con) == ["Ash On hold"] and parks(bo).is_empty()
+    } else {
+      expect listed(con) == ["Ash Confirmed"] and parks(bo) == [ride_to_church]
+    }
+  })
+}
+
+test "a walk that becomes a ride is news, though the space is the same" with scenarios {
+  play(() => {
+    (board, ann) = (list_streets_and_church(), resident("ann", "Elm", 1, 2, takes_rides: true))
+    _ = close(board, "Gate", 10, 12)
+    expect parks(ann) == ["Park at Church, in space 1"]
+    acknowledge_moves(ann)
+    wait_until(2, 9)
+    since = checkpoint()
+    change_lot(board, "Church", it => { it.beside = none })
+    [mailed] = mail_to("ann", since) else panic("there's one mail")
+    expect mailed.contains(ride_to_church) and own_cars(ann).has_news
+  })
+}
+
+test "of two closures that are requested at once and need the same ride, one is confirmed"
+    with scenarios {
+  play(() => {
+    (board, con) = (list_streets_and_church(), contractor())
+    _ = (
+      resident("ann", "Fir", 2, 0, takes_rides: true),
+      resident("bo", "Ash", 2, 0, takes_rides: true),
+    )
+    requests =
+      ["Fir", "Ash"].map(name => Server.closures.request(section_id(con, name), in_march(10, 12)))
+    simulate(only: [], () => {
+      callers = [copy board, copy con]
+      replies = tasks.map_index(2, i => callers[i].post_call(requests[i]))
+      expect replies.count(reply => reply.status() == 200) == 1 and listed(con).size == 1
+    })
   })
 }

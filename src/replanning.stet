@@ -1,5 +1,5 @@
-// Brings everyone's parking up to date. Each mutation that changes the streets, a household or a
-// closure ends here, in the same transaction, so two of them can never count on the same space.
+// Brings everyone's parking up to date. Each mutation that changes the streets, a lot, a household
+// or a closure ends here, in the same transaction, so two of them can never count on the same space.
 import calls
 import server/backend { Tx }
 import server/private_rows { Private }
@@ -54,7 +54,7 @@ pub fn park_or_refuse(edit db: State, edit tx: Tx) {
   save_stays(edit db, edit tx, plan, cars)
 }
 
-// For a change to the streets or a household. That's a fact, so the closures give way to it.
+// For a change to the streets, a lot or a household. That's a fact, so the closures give way to it.
 pub fn park_or_hold(edit db: State, edit tx: Tx) {
   claim lacks_room(old db, tx.now) or (succeeds and identical(db.closures, (old db).closures))
   claim if succeeds { keeps_owners_and_news(old db, db) }
@@ -97,6 +97,8 @@ fn closures_to_hold(plan: Plan, closures: [Closure]) -> List<Text> {
   _ = planner.park(begun) catch shortage {
     advice = if shortage.full_places.is_empty() {
       "No open section is within that walk, so try again once it has ended."
+    } else if shortage.full_places.all(id => plan.streets.lots.has(id)) {
+      "The board can ask for more spaces in a lot."
     } else {
       "The board can add spare spaces nearby."
     }

@@ -13,6 +13,7 @@ pub data PlannedCar {
   car_id: Int,
   home: Text,
   walk_limit: Int,
+  takes_rides: Bool = false,
   stays: List<Stay> = [],
   reserved: List<Reservation> = [],
 }

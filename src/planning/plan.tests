@@ -12,3 +12,12 @@ pub fn stay(place_id: Str, number: Int, first: Int, last: Int) -> Stay {
 pub fn car(home: Str, walk_limit: Int, stays: List<Stay> = []) -> PlannedCar {
   PlannedCar { household_id: home, car_id: 0, home, walk_limit, stays }
 }
+
+pub fn ride(lot_id: Str, number: Int, first: Int, last: Int) -> Stay {
+  Stay { ..stay(lot_id, number, first, last), is_ride: true }
+}
+
+// A car whose household has agreed to rides.
+pub fn rider(home: Str, walk_limit: Int, stays: List<Stay> = []) -> PlannedCar {
+  PlannedCar { ..car(home, walk_limit, stays), takes_rides: true }
+}

@@ -7,6 +7,7 @@ import ../../share/places
 import ../../share/travel
 import ./allotment { Allotment }
 import ./plan { Plan, PlannedCar, Reservation }
+import ./reach { are_reaches, Reach, reaches_of }
 import ./room
 
 // The first day on which the cars don't fit. As few as possible are `left_over`, and another space
@@ -18,14 +19,15 @@ pub data Shortage { day: Day, left_over: List<PlannedCar>, full_places: List<Tex
 pub fn park(plan: Plan) -> List<PlannedCar> fails Shortage {
   claim if room.has_room(plan) { succeeds }
 
-  nearby = nearby_places(plan)
+  reaches = reaches_of(plan)
   var cars = plan.cars.map(car => PlannedCar { ..car, stays: [], reserved: [] })
   for day in plan.today..=plan.last_day() {
     if closed_on(plan.works, day).is_empty() { continue }
     yesterday = cars.map(car => parking.space_on(car.stays, day - 1))
-    allotment = park_or_give_up(plan, nearby, day, yesterday)
+    allotment = park_or_give_up(plan, reaches, day, yesterday)
     for at in 0..cars.size {
-      if allotment.space_of(at) is some(space) { add_day(edit cars[at].stays, space, day) }
+      space = allotment.space_of(at) else continue
+      add_day(edit cars[at].stays, space, day, allotment.has_ride(at))
     }
   }
 
@@ -57,12 +59,12 @@ fn reserve(edit cars: List<PlannedCar>, plan: Plan) {
 
 // A plan on which to try many closures. The walks take longer to work out than a closure does to
 // try, so they're kept.
-pub type Trial { plan: Plan, nearby: List<List<Text>> }
-  claim room.are_walks(@plan, @nearby)
+pub type Trial { plan: Plan, reaches: List<Reach> }
+  claim are_reaches(@plan, @reaches)
 
 pub fn Trial.new(take plan: Plan) -> Trial {
-  nearby = nearby_places(plan)
-  Trial { plan, nearby }
+  reaches = reaches_of(plan)
+  Trial { plan, reaches }
 }
 
 // Adds one more closure if every car can be parked on its days, and says whether it did.
@@ -70,7 +72,7 @@ pub fn Trial.add(edit self, work: Work) -> Bool {
   @plan.works.push(work)
   nowhere: List<Space?> = List.filled(@plan.cars.size, none)
   for day in max(@plan.today, work.days.first)..=work.days.last {
-    _ = park_or_give_up(@plan, @nearby, day, nowhere) catch _ {
+    _ = park_or_give_up(@plan, @reaches, day, nowhere) catch _ {
       _ = @plan.works.pop()
       return false
     }
@@ -79,43 +81,15 @@ pub fn Trial.add(edit self, work: Work) -> Bool {
   true
 }
 
-// For each car, the places within its household's walk, nearest first.
-fn nearby_places(plan: Plan) -> List<List<Text>> {
-  claim room.are_walks(plan, result)
-
-  var walks = Map<Text, Map<Text, Int>>(), nearby = List<List<Text>>()
-  for at, car in plan.cars {
-    invariant every home, from_home in walks {
-      places.are_walks_from(plan.streets, home, from_home)
-    }
-
-    invariant nearby.size == at
-      and every i in 0..at { room.is_walk_of(plan, plan.cars[i], nearby[i]) }
-
-    if not walks.has(car.home) { walks[car.home] = places.walks_from(plan.streets, car.home) }
-    from_home = walks.get(car.home) else panic("it has been added")
-    nearby.push(within_walk(plan, car, from_home))
-  }
-
-  nearby
-}
-
-fn within_walk(plan: Plan, car: PlannedCar, from_home: Map<Text, Int>) -> List<Text> {
-  proved require places.are_walks_from(plan.streets, car.home, from_home)
-  claim room.is_walk_of(plan, car, result)
-
-  from_home.keys().filter(id => from_home.get(id) is some(steps) and steps <= car.walk_limit)
-}
-
-fn park_or_give_up(plan: Plan, nearby: [List<Text>], day: Day, yesterday: [Space?]) -> Allotment
+fn park_or_give_up(plan: Plan, reaches: [Reach], day: Day, yesterday: [Space?]) -> Allotment
     fails Shortage {
-  from nearby
+  from reaches
 
-  proved require room.are_walks(plan, nearby)
+  proved require are_reaches(plan, reaches)
   claim if room.has_room_on(plan, day) { succeeds }
 
-  park_on(plan, nearby, day, yesterday) catch shortage {
-    if not room.is_short(plan, nearby, day, shortage.full_places) {
+  park_on(plan, reaches, day, yesterday) catch shortage {
+    if not room.is_short(plan, reaches, day, shortage.full_places) {
       panic("the planner only gives up on cars that can't be parked")
     }
 
@@ -123,13 +97,13 @@ fn park_or_give_up(plan: Plan, nearby: [List<Text>], day: Day, yesterday: [Space
   }
 }
 
-fn park_on(plan: Plan, nearby: [List<Text>], day: Day, yesterday: [Space?]) -> Allotment
+fn park_on(plan: Plan, reaches: [Reach], day: Day, yesterday: [Space?]) -> Allotment
     fails Shortage {
-  from nearby
+  from reaches
 
   open = travel.drivable(plan.streets, closed_on(plan.works, day))
   lent = plan.streets.lots.keys().filter(id => places.is_open(plan.streets, open, id, day))
-  var allotment = Allotment(plan.streets, open.keys() + lent, nearby)
+  var allotment = Allotment(plan.streets, open.keys() + lent, reaches)
 
   // Those who can walk least choose first.
   everyone = List.filled_by(plan.cars.size, at => at)
@@ -151,43 +125,60 @@ fn park_on(plan: Plan, nearby: [List<Text>], day: Day, yesterday: [Space?]) -> A
     }
   }
 
+  not_told_to_ride = displaced.filter(at => not allotment.has_ride(at))
   stay_put(edit allotment, displaced, yesterday)
   park_the_rest(edit allotment, plan, displaced, day)
   stay_put(edit allotment, displaced, yesterday)
+  while spare_rides(edit allotment, not_told_to_ride) {
+    stay_put(edit allotment, displaced, yesterday)
+  }
+
   for at in at_home { allotment.remove(at) }
   allotment
 }
 
-// Saves each car a move if yesterday's space is free. That may free another's, so this repeats.
+// Saves each car a move if yesterday's space is free, unless that would turn a walk into a ride. It
+// may free another's, so this repeats.
 fn stay_put(edit allotment: Allotment, displaced: [Int], yesterday: [Space?]) {
   var has_changed = true
   while has_changed {
     has_changed = false
     for at in displaced {
       space = yesterday[at] else continue
+      is_on_foot = allotment.space_of(at) is not none and not allotment.has_ride(at)
+      if is_on_foot and allotment.is_ride(at, space) { continue }
       if not allotment.is_fixed(at) and allotment.offer(at, space) { has_changed = true }
     }
   }
 }
 
-fn park_the_rest(edit allotment: Allotment, plan: Plan, displaced: [Int], day: Day) fails Shortage {
-  var left_over = List<PlannedCar>(), full = Set<Text>()
-  for at in displaced {
-    if allotment.space_of(at) is not none { continue }
-    var searched = Set<Text>()
-    if allotment.park(at, full, edit searched) { continue }
-    left_over.push(plan.cars[at])
-    for id in searched { full.add(id) }
+// A ride doesn't go on into another day if a space within the walk is free then. Says whether any
+// of those cars was spared one.
+fn spare_rides(edit allotment: Allotment, cars: [Int]) -> Bool {
+  var has_changed = false
+  for at in cars {
+    if allotment.has_ride(at) and allotment.bring_within_walk(at) { has_changed = true }
   }
 
-  if not left_over.is_empty() { fail Shortage { day, left_over, full_places: full.keys() } }
+  has_changed
 }
 
-fn add_day(edit stays: List<Stay>, space: Space, day: Day) {
+fn park_the_rest(edit allotment: Allotment, plan: Plan, displaced: [Int], day: Day) fails Shortage {
+  var left_over = List<PlannedCar>()
+  for at in displaced {
+    if allotment.space_of(at) is none and not allotment.park(at) { left_over.push(plan.cars[at]) }
+  }
+
+  if not left_over.is_empty() {
+    fail Shortage { day, left_over, full_places: allotment.full_places() }
+  }
+}
+
+fn add_day(edit stays: List<Stay>, space: Space, day: Day, is_ride: Bool) {
   if parking.space_on(stays, day - 1) == space {
     edit latest = stays[stays.size - 1]
     latest.days = Span { first: latest.days.first, last: day }
   } else {
-    stays.push(Stay { space, days: Span { first: day, last: day } })
+    stays.push(Stay { space, days: Span { first: day, last: day }, is_ride })
   }
 }

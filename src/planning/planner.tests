@@ -4,7 +4,7 @@ import ../../share/lot { Lot }
 import ../../share/places { lend }
 import ../../share/streets { streets_of }
 import ./overrun
-import ./plan { car, stay, work }
+import ./plan { car, ride, rider, stay, work }
 import ./promises
 import ./reservations
 import ./safety
@@ -117,6 +117,55 @@ test "a car takes the nearest space, a street's on a tie, and then lots by name"
   expect stays(plan).map(it => it[0].space.place_id) == ["elm", "church", "school", "gate", "annex"]
 }
 
+// ## Rides
+
+// The same streets, with two lots that only have a shuttle. Each has two spaces.
+fn with_shuttles(works: List<Work>, cars: List<PlannedCar>, today: Int = 1) -> Plan {
+  var plan = line(works, cars, today: today)
+  for name in ["school", "church"] { lend(edit plan.streets, name, 2) }
+  plan
+}
+
+test "a car rides once nothing within its walk is free, and to lots in order of name" {
+  plan = with_shuttles([work("oak", 10, 11)], List.filled(4, rider("oak", 1)))
+  expect stays(plan).flat_map(it => it) == [
+    stay("elm", 1, 10, 11), ride("church", 1, 10, 11), ride("church", 2, 10, 11),
+    ride("school", 1, 10, 11),
+  ]
+}
+
+test "to spare a ride, a neighbor makes room, unless it has been given its space already" {
+  works: List<Work> = [work("ash", 10, 10), work("oak", 10, 10)]
+  var plan = with_shuttles(works, [car("ash", 2), rider("fir", 2)])
+  plan.streets.sections["ash"].joins.push("elm")
+  plan.streets.sections["elm"].joins.push("ash")
+  plan.streets.sections["ash"].joins.reverse()
+  expect stays(plan) == [[stay("gate", 1, 10, 10)], [stay("elm", 1, 10, 10)]]
+  plan.cars[0].stays = [stay("elm", 1, 10, 10)]
+  expect stays(plan) == [[stay("elm", 1, 10, 10)], [ride("church", 1, 10, 10)]]
+}
+
+test "to fit a car in, a neighbor is moved within its walk before another is given a ride" {
+  cars: List<PlannedCar> = [
+    rider("oak", 1, [stay("elm", 1, 10, 10)]),
+    car("oak", 2, [stay("elm", 2, 10, 10)]),
+    car("oak", 1),
+  ]
+  var plan = with_shuttles([work("oak", 10, 10)], cars)
+  plan.streets.sections["elm"].spare_spaces = 2
+  expect stays(plan).flat_map(it => it)
+    == [stay("elm", 1, 10, 10), stay("gate", 1, 10, 10), stay("elm", 2, 10, 10)]
+}
+
+test "a ride doesn't go on once a space within the walk is free, even to save a move" {
+  plan = with_shuttles([work("oak", 10, 12), work("fir", 13, 14)], [rider("fir", 1)])
+  var roomy = copy plan
+  roomy.streets.sections["oak"].spare_spaces = 1
+  expect stays(plan) == [[ride("church", 1, 10, 14)]]
+  expect stays(roomy) == [[ride("church", 1, 10, 12), stay("oak", 1, 13, 14)]]
+  expect stays(Plan { ..roomy, cars: park(roomy) }) == stays(roomy)
+}
+
 // ## Against a slow, plain model
 
 // Six sections, named "0" to "5". Each joins an earlier one, and one more join may make a loop.
@@ -130,6 +179,9 @@ fn random_plan(edit rng: random.Rng, has_lots: Bool) -> Plan {
   var plan = Plan { today: march(1), streets: streets_of(joins, spaces), works: [], cars }
   if has_lots {
     for name in lot_names { plan.streets.lots[name] = random_lot(edit rng, name) }
+    for edit one in plan.cars {
+      (one.takes_rides, one.walk_limit) = (rng.below(3) > 0, rng.below(4))
+    }
   }
 
   plan
@@ -185,13 +237,18 @@ fn walkable(plan: Plan, one: PlannedCar) -> List<Text> {
   flood(plan, one.home, one.walk_limit, []) + lots.map(lot => lot.name)
 }
 
+fn usable(plan: Plan, one: PlannedCar) -> List<Text> {
+  shuttled = plan.streets.lots.values().filter(lot => lot.has_shuttle and one.takes_rides)
+  Set.of(walkable(plan, one) + shuttled.map(lot => lot.name)).keys()
+}
+
 // Tries every way to park the cars, and returns the fewest that have to be left over.
 fn fewest_left_over(plan: Plan, open: [Text], cars: [PlannedCar], used: List<Text>) -> Int {
   first = cars.first() else return 0
   without_it = fewest_left_over(plan, open, cars[1..], used)
   if open.has(first.home) { return without_it }
   var fewest = without_it + 1
-  for id in walkable(plan, first) {
+  for id in usable(plan, first) {
     if open.has(id) and used.count(other => other == id) < size_of(plan, id) {
       fewest = min(fewest, fewest_left_over(plan, open, cars[1..], used + [copy id]))
     }
@@ -210,7 +267,7 @@ fn firm_spaces(plan: Plan, one: PlannedCar, day: Int) -> List<Space> {
   reserved = one.reserved.filter(it => it.day == day).map(it => it.space)
   Set.of(spaces_on(one, day) + reserved).keys().filter(space => {
     open_on(plan, day).has(space.place_id)
-      and walkable(plan, one).has(space.place_id)
+      and usable(plan, one).has(space.place_id)
       and space.number <= size_of(plan, space.place_id)
   })
 }
@@ -242,7 +299,7 @@ test "a closure is refused just when there's no way to park, and a plan is safe"
     } else {
       plan = Plan { ..tried, cars: park(tried) }
       expect safety.strands_nobody(plan) and moves_only_the_cut_off(plan)
-      expect park(plan) == plan.cars
+      expect park(plan) == plan.cars and rides_are_the_last_resort(tried, plan)
     }
   }
 }
@@ -267,6 +324,7 @@ test "once work has begun, today's and tomorrow's spaces are kept, and nothing e
         plan = Plan { ..tried, cars: park(tried) }
         expect safety.strands_nobody(plan) and moves_only_the_cut_off(plan)
         expect keeps_firm_spaces(tried, plan.cars) and reservations.are_respected(plan, tried.cars)
+        expect rides_are_the_last_resort(tried, plan)
         if plan.cars.any(it => not it.reserved.is_empty()) { with_reservations += 1 }
       }
     }
@@ -302,7 +360,7 @@ fn change_at_random(edit plan: Plan, edit rng: random.Rng) {
   first = plan.today + rng.below(3)
   closure = Work { section_id: section, days: Span { first, last: first + rng.below(5) } }
   if rng.below(4) == 0 { plan.is_evening = true }
-  match rng.below(if plan.streets.lots.is_empty() { 9 } else { 11 }) {
+  match rng.below(if plan.streets.lots.is_empty() { 9 } else { 12 }) {
     0 => (plan.today, plan.is_evening) = (plan.today + 1, false)
     1 => plan.cars[at].walk_limit = rng.below(4)
     2 => plan.cars[at].home = section
@@ -310,6 +368,7 @@ fn change_at_random(edit plan: Plan, edit rng: random.Rng) {
     5 => if edit plan.streets.sections.get(section) is some(it) { it.spare_spaces = rng.below(3) }
     6 if not plan.works.is_empty() => plan.works[0] = closure
     9 | 10 => plan.streets.lots[lot_names[at % 2]] = random_lot(edit rng, lot_names[at % 2])
+    11 => plan.cars[at].takes_rides = not plan.cars[at].takes_rides
     else => plan.works.push(closure)
   }
 }
@@ -348,6 +407,37 @@ fn explains(plan: Plan, short: Shortage) -> Bool {
     if edit roomier.streets.lots.get(id) is some(lot) { lot.spaces += 1 }
     short.full_places.has(id) == (left_over_on(roomier, short.day) < left_over)
   })
+}
+
+// The spaces within the car's walk that are open that day, and that no car has or may be in.
+fn free_on_foot(before: Plan, after: Plan, one: PlannedCar, day: Int) -> List<Space> {
+  taken = after.cars.flat_map(it => spaces_on(it, day))
+    + before.cars.flat_map(it => firm_spaces(before, it, day))
+  walkable(after, one)
+    .filter(id => open_on(after, day).has(id))
+    .flat_map(place_id => List.filled_by(size_of(after, place_id), i => Space {
+      place_id,
+      number: i + 1,
+    }))
+    .filter(space => not taken.has(space))
+}
+
+// No car is given a ride for a day that it didn't have one for, if it could walk to one that's
+// free.
+fn rides_are_the_last_resort(before: Plan, after: Plan) -> Bool {
+  for at, one in after.cars {
+    for trip in one.stays {
+      if trip.is_ride == walkable(after, one).has(trip.space.place_id) { return false }
+      if not trip.is_ride { continue }
+      for day in trip.days.first..=trip.days.last {
+        had = spaces_on(before.cars[at], day) + firm_spaces(before, before.cars[at], day)
+        is_new = had.all(space => walkable(after, one).has(space.place_id))
+        if is_new and not free_on_foot(before, after, one, day).is_empty() { return false }
+      }
+    }
+  }
+
+  true
 }
 
 fn moves_only_the_cut_off(plan: Plan) -> Bool {

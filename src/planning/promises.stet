@@ -6,17 +6,18 @@ import ../../share/parking { Space, Stay }
 import ../../share/places
 import ../../share/travel
 import ./plan { Plan, PlannedCar }
+import ./reach { can_ride_to, can_walk_to }
 import ./safety
 
 pub spec fn is_cut_off(plan: Plan, car: PlannedCar, day: Int) -> Bool {
   not travel.can_drive_to(plan.streets, closed_on(plan.works, day), car.home)
 }
 
-// The space is listed, can be driven to that day, and is within the household's walk.
+// The space is listed, can be driven to that day, and the household can walk or ride to it.
 pub spec fn can_use(plan: Plan, car: PlannedCar, space: Space, day: Int) -> Bool {
   places.is_listed(plan.streets, space)
     and places.can_drive_into(plan.streets, closed_on(plan.works, day), space.place_id, day)
-    and places.is_in_walk(plan.streets, car.home, space.place_id, car.walk_limit)
+    and (can_walk_to(plan, car, space.place_id) or can_ride_to(plan, car, space.place_id))
 }
 
 pub spec fn is_reserved(car: PlannedCar, space: Space, day: Int) -> Bool {
@@ -87,9 +88,12 @@ pub fn is_usable(
   proved require is_open_on(plan, day, open)
   claim result == can_use(plan, car, space, day)
 
-  streets = plan.streets
-  places.has_space(streets, space)
-    and places.is_open(streets, open, space.place_id, day)
-    and places.walk_to(streets, travel.walks_from(streets, car.home), space.place_id) is some(steps)
+  (streets, id) = (plan.streets, space.place_id)
+  if not places.has_space(streets, space) or not places.is_open(streets, open, id, day) {
+    return false
+  }
+
+  if car.takes_rides and streets.has_shuttle(id) { return true }
+  places.walk_to(streets, travel.walks_from(streets, car.home), id) is some(steps)
     and steps <= car.walk_limit
 }

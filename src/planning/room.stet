@@ -7,6 +7,7 @@ import ../../share/places
 import ../../share/travel
 import ./plan { Plan, PlannedCar }
 import ./promises { can_use, is_cut_off, is_open_on, is_reserved }
+import ./reach { are_reaches, Reach }
 import ./safety
 
 // The car has that space for today or tomorrow, or has it reserved, and can still use it.
@@ -52,25 +53,14 @@ pub proof fn a_safe_plan_has_room(plan: Plan, day: Int) {
   claim is_way_to_park(plan, day, plan.cars.map(car => parking.space_on(car.stays, day)))
 }
 
-// These are just the places within the household's walk.
-pub spec fn is_walk_of(plan: Plan, car: PlannedCar, ids: [Text]) -> Bool {
-  every id: Text {
-    ids.has(id) == places.is_in_walk(plan.streets, car.home, id, car.walk_limit)
-  }
-}
-
-pub spec fn are_walks(plan: Plan, nearby: [List<Text>]) -> Bool {
-  nearby.size == plan.cars.size and every at, car in plan.cars { is_walk_of(plan, car, nearby[at]) }
-}
-
 // Whether more cars depend on those places than there are spaces left in them.
-pub fn is_short(plan: Plan, nearby: [List<Text>], day: Int, full: [Text]) -> Bool {
-  proved require are_walks(plan, nearby)
+pub fn is_short(plan: Plan, reaches: [Reach], day: Int, full: [Text]) -> Bool {
+  proved require are_reaches(plan, reaches)
   claim if result { not has_room_on(plan, day) }
 
   open = travel.drivable(plan.streets, closed_on(plan.works, day))
-  firm = firm_spaces(plan, nearby, day, open)
-  stuck = stuck_cars(plan, nearby, day, open, firm, Set.of(full))
+  firm = firm_spaces(plan, reaches, day, open)
+  stuck = stuck_cars(plan, reaches, day, open, firm, Set.of(full))
   free = spaces_left(plan, full, firm.flat_map(spaces => spaces))
   if stuck.size <= free.size { return false }
 
@@ -93,11 +83,11 @@ spec fn are_firm(plan: Plan, day: Int, firm: [List<Space>]) -> Bool {
 
 fn firm_spaces(
   plan: Plan,
-  nearby: [List<Text>],
+  reaches: [Reach],
   day: Int,
   open: Map<Text, Int>,
 ) -> List<List<Space>> {
-  proved require are_walks(plan, nearby) and is_open_on(plan, day, open)
+  proved require are_reaches(plan, reaches) and is_open_on(plan, day, open)
   claim are_firm(plan, day, result)
 
   List.filled_by(plan.cars.size, at => {
@@ -105,7 +95,7 @@ fn firm_spaces(
       day <= plan.today + 1
         and places.has_space(plan.streets, space)
         and places.is_open(plan.streets, open, space.place_id, day)
-        and nearby[at].has(space.place_id)
+        and reaches[at].has(space.place_id)
     })
   })
 }
@@ -123,13 +113,13 @@ fn promised_spaces(car: PlannedCar, day: Int) -> List<Space> {
 // The positions of the cars that still need a space, and can only use one in those places.
 fn stuck_cars(
   plan: Plan,
-  nearby: [List<Text>],
+  reaches: [Reach],
   day: Int,
   open: Map<Text, Int>,
   firm: [List<Space>],
   full: Set<Text>,
 ) -> List<Int> {
-  proved require are_walks(plan, nearby) and is_open_on(plan, day, open)
+  proved require are_reaches(plan, reaches) and is_open_on(plan, day, open)
   proved require firm.size == plan.cars.size
   claim result.all_distinct(at => at)
   claim every at in result {
@@ -146,7 +136,7 @@ fn stuck_cars(
     invariant every earlier in stuck { earlier < at }
 
     if open.has(car.home) or not firm[at].is_empty() { continue }
-    if nearby[at].all(id => full.has(id) or not places.is_open(plan.streets, open, id, day)) { stuck.push(at) }
+    if (reaches[at].walks + reaches[at].rides).all(id => full.has(id) or not places.is_open(plan.streets, open, id, day)) { stuck.push(at) }
   }
 
   stuck

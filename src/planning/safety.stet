@@ -8,14 +8,16 @@ import ../../share/places
 import ../../share/streets { Streets }
 import ../../share/travel
 import ./plan { Plan, PlannedCar }
+import ./reach { can_ride_to, can_walk_to }
 
-// Every space that the car is still to use is one that the board listed, within its household's
-// walk.
+// Every space that the car is still to use is one that the board listed. It's called a ride just if
+// it's beyond the household's walk, and then it has to be one that they can take.
 spec fn has_usable_spaces(plan: Plan, car: PlannedCar) -> Bool {
   every stay in car.stays {
     if stay.days.last >= plan.today {
       places.is_listed(plan.streets, stay.space)
-        and places.is_in_walk(plan.streets, car.home, stay.space.place_id, car.walk_limit)
+        and stay.is_ride == not can_walk_to(plan, car, stay.space.place_id)
+        and (not stay.is_ride or can_ride_to(plan, car, stay.space.place_id))
     }
   }
 }
@@ -87,6 +89,20 @@ pub proof fn no_car_is_paved_in(plan: Plan, work: Work, car: PlannedCar, day: In
   }
 }
 
+// Another harm: a car is left further off than its people can walk, with no way to get back to it.
+pub proof fn nobody_is_left_too_far(plan: Plan, car: PlannedCar, space: Space, day: Int) {
+  require is_safe(plan) and plan.cars.has(car) and plan.today <= day
+  require parking.space_on(car.stays, day) == space
+  claim if plan.streets.lots.get(space.place_id) is some(lot) {
+    lot.lent.first <= day <= lot.lent.last
+      and ((car.takes_rides and lot.has_shuttle)
+        or (lot.beside is some(id)
+          and travel.can_walk(plan.streets, car.home, id, car.walk_limit - 1)))
+  } else {
+    travel.can_walk(plan.streets, car.home, space.place_id, car.walk_limit)
+  }
+}
+
 fn check_order(stays: [Stay]) -> Bool {
   claim result == parking.are_in_order(stays)
 
@@ -107,7 +123,9 @@ fn check_spaces(plan: Plan, car: PlannedCar) -> Bool {
   car.stays.all(stay => {
     is_near = places.walk_to(plan.streets, walks, stay.space.place_id) is some(steps)
       and steps <= car.walk_limit
-    stay.days.last < plan.today or (places.has_space(plan.streets, stay.space) and is_near)
+    can_ride = car.takes_rides and plan.streets.has_shuttle(stay.space.place_id)
+    is_in_reach = if stay.is_ride { can_ride and not is_near } else { is_near }
+    stay.days.last < plan.today or (places.has_space(plan.streets, stay.space) and is_in_reach)
   })
 }
 

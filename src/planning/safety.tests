@@ -3,7 +3,7 @@ import ../../share/closure { Work }
 import ../../share/days { march }
 import ../../share/places { lend }
 import ../../share/streets { streets_of }
-import ./plan { car, stay, work }
+import ./plan { car, ride, rider, stay, work }
 
 // The streets run in a line from the gate to Fir, and Oak is closed on the 10th and 11th.
 fn passes(cars: List<PlannedCar>, also: List<Work> = [], today: Int = 1) -> Bool {
@@ -65,4 +65,25 @@ test "a space in a lot has to be listed, lent that day and within the walk" {
   expect passes_in_lot(each(8, 20), 3, 2) and not passes_in_lot(each(7, 21), 3, 2)
   expect not passes_in_lot(10, each(0, 4), 2)
   expect not passes_in_lot(10, 1, 1) and not passes_in_lot(10, 1, 20, beside: none)
+}
+
+// Oak is closed on that day. Church has a shuttle, Mall has none, and both are beside the gate.
+fn passes_on(day: Int, parked: PlannedCar) -> Bool {
+  var streets = streets_of("gate-elm elm-oak", [("gate", 1)])
+  lend(edit streets, "church", 1, beside: "gate")
+  lend(edit streets, "mall", 1, beside: "gate", has_shuttle: false)
+  strands_nobody(Plan { today: march(1), streets, works: [work("oak", day, day)], cars: [parked] })
+}
+
+test "a ride needs a household that has agreed, and a lot that has a shuttle and is lent" {
+  expect passes_on(10, rider("oak", 0, [ride("church", 1, 10, 10)]))
+  expect not passes_on(10, car("oak", 0, [ride("church", 1, 10, 10)]))
+  expect not passes_on(10, rider("oak", 0, [ride(each("mall", "gate"), 1, 10, 10)]))
+  expect not passes_on(21, rider("oak", 0, [ride("church", 1, 21, 21)]))
+}
+
+test "a stay is called a ride just if it's beyond the walk" {
+  walk_limit = each(2, 3)
+  expect passes_on(10, rider("oak", walk_limit, [ride("church", 1, 10, 10)])) == (walk_limit == 2)
+  expect passes_on(10, rider("oak", walk_limit, [stay("church", 1, 10, 10)])) == (walk_limit == 3)
 }
