@@ -236,6 +236,25 @@ test "a household that walks 0 can be cut off once it agrees to rides, until it 
   })
 }
 
+test "a car rides to make room for a neighbor's, and walks again once that has gone"
+    with scenarios {
+  play(() => {
+    (_, con) = (list_streets_and_church(), contractor())
+    (ann, _) = (resident("ann", "Fir", 1, 1, takes_rides: true), close(con, "Fir", 10, 12))
+    on_oak = "Park on Oak, in space 1"
+    expect parks(ann) == [on_oak]
+    wait_until(2, 9)
+    (since, bo) = (checkpoint(), resident("bo", "Fir", 1, 1))
+    [first] = mail_to("ann", since) else panic("there's one mail")
+    expect parks(bo) == [on_oak] and first.contains(ride_to_church)
+    expect not mail_to("bo", since).any(it => it.contains("ride") or it.contains("Church"))
+
+    change_household(bo, it => it.cars.clear())
+    [_, second] = mail_to("ann", since) else panic("there are two mails")
+    expect second.contains(on_oak) and not second.contains("ride") and parks(ann) == [on_oak]
+  })
+}
+
 test "a space for tomorrow isn't taken away, even from a car that could ride" with scenarios {
   has_agreed = each(false, true)
   play(() => {

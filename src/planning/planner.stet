@@ -8,6 +8,7 @@ import ../../share/travel
 import ./allotment { Allotment }
 import ./plan { Plan, PlannedCar, Reservation }
 import ./reach { are_reaches, Reach, reaches_of }
+import ./rides
 import ./room
 
 // The first day on which the cars don't fit. As few as possible are `left_over`, and another space
@@ -20,6 +21,24 @@ pub fn park(plan: Plan) -> List<PlannedCar> fails Shortage {
   claim if room.has_room(plan) { succeeds }
 
   reaches = reaches_of(plan)
+  var cars = park_each_day(plan, reaches)
+
+  // This ends, since planning again adds no ride.
+  while rides.give_up_needless(plan, reaches, edit cars) { cars = park_again(plan, cars) }
+  cars
+}
+
+// Giving up a ride may let some cars save a move. If that were left to the next change, they'd be
+// mailed again.
+fn park_again(plan: Plan, take cars: List<PlannedCar>) -> List<PlannedCar> {
+  again = Plan { ..plan, cars }
+  park_each_day(again, reaches_of(again)) catch _ { panic("every car has a space already") }
+}
+
+fn park_each_day(plan: Plan, reaches: [Reach]) -> List<PlannedCar> fails Shortage {
+  proved require are_reaches(plan, reaches)
+  claim if room.has_room(plan) { succeeds }
+
   var cars = plan.cars.map(car => PlannedCar { ..car, stays: [], reserved: [] })
   for day in plan.today..=plan.last_day() {
     if closed_on(plan.works, day).is_empty() { continue }

@@ -166,6 +166,30 @@ test "a ride doesn't go on once a space within the walk is free, even to save a 
   expect stays(Plan { ..roomy, cars: park(roomy) }) == stays(roomy)
 }
 
+test "a ride is given up for a space that's free for the whole stay, unless it starts by tomorrow" {
+  (works, cars): (List<Work>, List<PlannedCar>) =
+    ([work("oak", 10, 14)], [rider("oak", 1, [ride("church", 2, 10, 14)])])
+  expect stays(with_shuttles(works, cars, today: 8)) == [[stay("elm", 1, 10, 14)]]
+  expect stays(with_shuttles(works, cars, today: each(9, 10))) == [[ride("church", 2, 10, 14)]]
+
+  // On one of the days, that space is cut off or is a neighbor's.
+  blocked = with_shuttles(
+    works + [work(each("elm", "ash"), 12, 12)],
+    cars + [car("ash", 2, [stay("elm", 1, 12, 12)])],
+  )
+  expect stays(blocked)[0] == [ride("church", 2, 10, 14)]
+}
+
+test "a space that one rider leaves can spare another its ride" {
+  cars: List<PlannedCar> = [
+    rider("fir", 1, [ride("church", 1, 10, 10)]),
+    rider("oak", 1, [ride("school", 1, 10, 10)]),
+  ]
+  var plan = with_shuttles([work("oak", 10, 10)], cars)
+  lend(edit plan.streets, "school", 1, beside: "fir")
+  expect stays(plan) == [[stay("school", 1, 10, 10)], [stay("elm", 1, 10, 10)]]
+}
+
 // ## Against a slow, plain model
 
 // Six sections, named "0" to "5". Each joins an earlier one, and one more join may make a loop.
@@ -334,6 +358,32 @@ test "once work has begun, today's and tomorrow's spaces are kept, and nothing e
   expect refused_for_a_promise >= 5 and with_reservations >= 100
 }
 
+// Closures are far enough off for rides to be given up, and spaces come free as cars move away.
+test "whatever changes, a ride is the last resort, and planning again changes nothing" {
+  set_time_limit(2m)
+  var given_up = 0
+  for seed in 0..400 {
+    var rng = random.new(seed)
+    var plan = random_plan(edit rng, true)
+    for edit one in plan.cars { (one.takes_rides, one.walk_limit) = (true, 1 + rng.below(2)) }
+    for _ in 0..16 {
+      var tried = Plan { ..plan, today: march(4) }
+      change_at_random(edit tried, edit rng)
+      tried.today = march(1)
+      plan = Plan { ..tried, cars: park(tried) catch _ { continue } }
+      expect safety.strands_nobody(plan) and rides_are_the_last_resort(tried, plan)
+      expect park(plan) == plan.cars
+      for at, one in plan.cars {
+        given_up += one.stays.count(it => {
+          not it.is_ride and tried.cars[at].stays.any(was => was.is_ride and was.days == it.days)
+        })
+      }
+    }
+  }
+
+  expect given_up >= 30
+}
+
 test "a trial keeps just the closures that the model has room for, even around promised spaces" {
   set_time_limit(2m)
   var rng = random.new(each(0..200))
@@ -423,17 +473,22 @@ fn free_on_foot(before: Plan, after: Plan, one: PlannedCar, day: Int) -> List<Sp
 }
 
 // No car is given a ride for a day that it didn't have one for, if it could walk to one that's
-// free.
+// free. Nor does it keep one that starts after tomorrow, if such a space is free throughout.
 fn rides_are_the_last_resort(before: Plan, after: Plan) -> Bool {
   for at, one in after.cars {
     for trip in one.stays {
       if trip.is_ride == walkable(after, one).has(trip.space.place_id) { return false }
       if not trip.is_ride { continue }
+      var always_free = free_on_foot(before, after, one, trip.days.first)
       for day in trip.days.first..=trip.days.last {
+        free = free_on_foot(before, after, one, day)
+        always_free.retain(space => free.has(space))
         had = spaces_on(before.cars[at], day) + firm_spaces(before, before.cars[at], day)
         is_new = had.all(space => walkable(after, one).has(space.place_id))
-        if is_new and not free_on_foot(before, after, one, day).is_empty() { return false }
+        if is_new and not free.is_empty() { return false }
       }
+
+      if trip.days.first > after.today + 1 and not always_free.is_empty() { return false }
     }
   }
 
