@@ -2,9 +2,9 @@
 // only the board is told which households they're about.
 import server/backend { Now, User }
 import server/http
-import ../share/closure { closed_on, Closure, Work, works_of }
+import ../share/closure { closed_on, Closure, max_days_ahead, notice_days, Work, works_of }
 import ../share/days { Day, Span }
-import ../share/parking
+import ../share/parking { Stay }
 import ../share/places
 import ../share/travel
 import ./access
@@ -17,17 +17,21 @@ import ./roles { Role }
 import ./state { database, State }
 
 // All of one day's closures together. `homes_beyond` are those of the `homes` that aren't on a
-// closed section themselves, and `taken` has how many spaces are in use in each place.
+// closed section themselves, and `taken` has how many spaces are in use in each place. Of the
+// `cars`, some are `in_lots`, and some of those have `rides`.
 pub data Impact {
   day: Day,
   closed: List<Text>,
   homes: Int,
   homes_beyond: Int,
   cars: Int,
+  in_lots: Int,
+  rides: Int,
   taken: Map<Text, Int>,
 }
 
-// Another space in any of the `full_places` would help. `later` is the next time that works.
+// Another space in any of the `full_places` would help. `later` is the next time that works,
+// and `fits_alone` says that on some day it would work with nothing else closed.
 pub data Shortfall {
   reason: Text,
   full_places: List<Text>,
@@ -36,8 +40,9 @@ pub data Shortfall {
   later: Span?,
 }
 
-// The impact is that of the first day that's short of spaces, or else of the busiest. It leaves
-// out the residents who are `unregistered`, for whom no parking is planned.
+// The impact is that of the first day that's short of spaces, or else of the busiest, with the
+// most cars in lots and the most rides that any day has. It leaves out the residents who are
+// `unregistered`, for whom no parking is planned.
 pub type Preview =
   | objection(reason: Text)
   | fits(impact: Impact, unregistered: Int)
@@ -72,10 +77,12 @@ fn preview_of(db: State, user: User, now: Moment, wanted: Closure, unregistered:
   var plan = copy others
   plan.works.push(Work.of(wanted))
   plan.cars = planner.park(plan) catch shortage {
-    var alone = Trial(others.afresh())
-    fits_alone = alone.add(Work.of(wanted))
+    fits_alone = fits_alone_some_day(others, wanted)
     return :short(
-      Impact { ..impact_on(db, plan, shortage.day), taken: all_taken(plan, shortage) },
+      Impact {
+        ..impact_of(db, plan, shortage.day, shortage.parked),
+        taken: all_taken(plan, shortage),
+      },
       Shortfall {
         reason: replanning.explain(plan, shortage),
         full_places: shortage.full_places,
@@ -89,8 +96,11 @@ fn preview_of(db: State, user: User, now: Moment, wanted: Closure, unregistered:
 
   first = max(wanted.days.first, plan.today)
   impacts = List.filled_by(wanted.days.last - first + 1, i => impact_on(db, plan, first + i))
+  busiest =
+    impacts.min_by(it => (-it.cars, -it.homes, it.day)) else panic("a closure lasts a day or more")
+  in_lots = impacts.map(it => it.in_lots).max() else 0
   :fits(
-    impacts.min_by(it => (-it.cars, -it.homes, it.day)) else panic("a closure lasts a day or more"),
+    Impact { ..busiest, in_lots, rides: impacts.map(it => it.rides).max() else 0 },
     unregistered,
   )
 }
@@ -101,30 +111,29 @@ export query on_day(user: User, db: State, now: Now, day: Day) -> Impact {
 }
 
 fn impact_on(db: State, plan: Plan, day: Day) -> Impact {
+  parked = plan.cars.filter_map(car => copy try car.stays.first_where(stay => stay.days.has(day)))
+  impact_of(db, plan, day, parked)
+}
+
+fn impact_of(db: State, plan: Plan, day: Day, parked: [Stay]) -> Impact {
   closed = closed_on(plan.works, day)
   cut_off = travel.cut_off(plan.streets, closed)
   var taken = Map<Text, Int>()
-  for car in plan.cars {
-    if parking.space_on(car.stays, day) is some(space) {
-      taken.get_or_insert(space.place_id, 0) += 1
-    }
-  }
-
+  for stay in parked { taken.get_or_insert(stay.space.place_id, 0) += 1 }
   Impact {
     day,
     closed,
     homes: cut_off.sum(id => db.homes_on(id)),
     homes_beyond: cut_off.filter(id => not closed.has(id)).sum(id => db.homes_on(id)),
     cars: plan.cars.count(car => cut_off.has(car.home)),
+    in_lots: parked.count(stay => plan.streets.lots.has(stay.space.place_id)),
+    rides: parked.count(stay => stay.is_ride),
     taken,
   }
 }
 
 fn all_taken(plan: Plan, shortage: Shortage) -> Map<Text, Int> {
-  Map.of(
-    shortage.full_places,
-    id => (copy id, places.space_count(plan.streets, id)),
-  )
+  Map.of(shortage.full_places, id => (copy id, places.space_count(plan.streets, id)))
 }
 
 fn addresses(db: State, user: User, shortage: Shortage) -> List<Text> {
@@ -132,15 +141,33 @@ fn addresses(db: State, user: User, shortage: Shortage) -> List<Text> {
   ids.filter_map(id => access.household(db, user, id)?.address)
 }
 
-// Waiting only helps once another closure has ended, so those are the days to try.
-fn next_days_that_work(db: State, now: Moment, others: Plan, wanted: Closure) -> Span? {
-  starts = others.works.map(work => work.days.last + 1).filter(day => day > wanted.days.first)
-  var trial = Trial(others)
-  for first in starts.sorted() {
-    moved = Closure { ..wanted, days: Span { first, last: first + wanted.days.length() - 1 } }
-    if closures.objection(db, now, moved) is none and trial.add(Work.of(moved)) {
-      return moved.days
+// With nothing else closed, days only differ in their lots. So the best is one on which a lot is
+// first lent, or the first that can be had.
+fn fits_alone_some_day(others: Plan, wanted: Closure) -> Bool {
+  var alone = Trial(others.afresh())
+  earliest = others.today + notice_days
+  lent_from = others.streets.lots.values().map(lot => max(lot.lent.first, earliest))
+  for day in Set.of(lent_from + [max(wanted.days.first, others.today)]) {
+    if alone.add(Work { section_id: wanted.section_id, days: Span { first: day, last: day } }) {
+      return true
     }
+  }
+
+  false
+}
+
+// Waiting only helps once another closure has ended, a lot is lent, or the spaces that are promised
+// can change hands. So those are the days to try.
+fn next_days_that_work(db: State, now: Moment, others: Plan, wanted: Closure) -> Span? {
+  starts = others.works.map(work => work.days.last + 1)
+    + others.streets.lots.values().map(lot => Int(lot.lent.first))
+    + [others.today + notice_days]
+  var trial = Trial(others), ruled_out_through = wanted.days.first
+  for first in starts.sorted() {
+    if first <= ruled_out_through or first > others.today + max_days_ahead { continue }
+    moved = Closure { ..wanted, days: Span { first, last: first + wanted.days.length() - 1 } }
+    if closures.objection(db, now, moved) is not none { continue }
+    ruled_out_through = trial.add_unless_short(Work.of(moved)) else return moved.days
   }
 
   none

@@ -1,8 +1,11 @@
+import random
 import test_tabs { BrowserTab, css }
 import server/scenarios { TestClient, wait }
+import ../share/days
 import ../share/days { in_march, march }
 import ./closures { as_seen, close, contractor, listed }
 import ./households { resident }
+import ./lots { add_lot, change_lot, list_streets_and_church }
 import ./main { play }
 import ./people { id_of, invited }
 import ./roles { Role }
@@ -65,6 +68,82 @@ test "a closure that's being moved isn't counted twice" with scenarios {
     oak = close(con, "Oak", 10, 12)
     expect try_out(con, "Oak", 11, 13) is :objection(_)
     expect try_out(con, "Oak", 11, 13, id: oak) is :fits(impact, _) and impact.closed.size == 1
+  })
+}
+
+test "a preview offers the days on which a lot is first lent, and never says that earlier ones won't help"
+    with scenarios {
+  play(() => {
+    (_, con, _) = (list_streets_and_church(), contractor(), resident("ann", "Elm", 1, 2))
+    expect try_out(con, "Gate", 3, 5) is :short(_, early, _) and early.later == in_march(8, 10)
+    expect try_out(con, "Gate", 19, 21) is :short(_, late, _)
+      and late.later is none
+      and late.fits_alone
+    expect try_out(con, "Gate", 10, 12) is :fits(impact, _)
+      and (impact.in_lots, impact.rides) == (1, 0)
+
+    _ = resident("bo", "Fir", 1, 1)
+    expect try_out(con, "Gate", 3, 5) is :short(_, hopeless, _) and not hopeless.fits_alone
+  })
+}
+
+test "a lot that's lent in the far future isn't offered" with scenarios {
+  play(() => {
+    (board, _) = (list_streets_and_church(), resident("ann", "Elm", 1, 2))
+    end = days.date(days.last_possible)
+    change_lot(board, "Church", it => { (it.first_day, it.last_day) = (end, end) })
+    expect try_out(board, "Gate", 3, 5) is :short(_, shortfall, _) and shortfall.later is none
+  })
+}
+
+test "a preview counts a ride that isn't on the busiest day, and those of a day that's short"
+    with scenarios {
+  play(() => {
+    (_, con) = (list_streets_and_church(), contractor())
+    _ = (resident("ann", "Fir", 1, 1, takes_rides: true), resident("bo", "Elm", 1, 1))
+    _ = (close(con, "Elm", 10, 10), close(con, "Oak", 12, 12))
+    expect try_out(con, "Fir", 10, 12) is :fits(impact, _)
+      and (impact.day, impact.in_lots, impact.rides) == (march(10), 1, 1)
+
+    // Only Bo, who hasn't agreed to rides, is left without a space.
+    expect try_out(con, "Gate", 15, 15) is :short(short, _, _)
+      and (short.cars, short.in_lots, short.rides) == (2, 1, 1)
+  })
+}
+
+test "the days that are offered are the earliest later ones whose preview fits" with scenarios {
+  set_time_limit(3m)
+  seed = each(0..8)
+  play(() => {
+    var rng = random.new(seed)
+    board = list_streets()
+    _ = (
+      resident("ann", "Fir", 3, 1, takes_rides: true),
+      resident("bo", "Ash", 2, 0, takes_rides: true),
+    )
+    for i in 0..4 {
+      (first, length) = (march(3 + rng.below(12)), rng.below(8))
+      add_lot(board, it => {
+        (it.name, it.spaces) = ("Lot {i}", 2)
+        (it.first_day, it.last_day) = (days.date(first), days.date(first + length))
+      })
+    }
+
+    for _ in 0..6 {
+      first = 3 + rng.below(15)
+      _ = close(board, ["Ash", "Fir"][rng.below(2)], first, first + rng.below(2)) catch _ {
+        continue
+      }
+    }
+
+    length = rng.below(3)
+    previews = List.filled_by(22, i => try_out(board, "Fir", 3 + i, 3 + i + length))
+    for at, preview in previews {
+      :short(_, shortfall, _) = preview else continue
+      gap = previews[at..].find_where(it => it is :fits(_, _))
+      expect shortfall.later == gap.map(n => in_march(3 + at + n, 3 + at + n + length))
+      expect shortfall.fits_alone or not previews.any(it => it is :fits(_, _))
+    }
   })
 }
 
@@ -209,5 +288,25 @@ test "the contractor postpones a closure, and then cancels it" with scenarios, t
     tab.click("Cancel the closure")
     tab.click("Cancel it")
     expect listed(con).is_empty()
+  })
+}
+
+test "the contractor is shown the cars in lots and the rides, and not whose they are"
+    with scenarios, test_tabs {
+  play(() => {
+    (_, con) = (list_streets_and_church(), contractor())
+    _ = (resident("ann", "Elm", 1, 2), resident("bodil", "Fir", 2, 0, takes_rides: true))
+    tab = con.open_tab("/closures/new")
+    choose(tab, "Gate", 3, 5)
+    expect not tab.screen().contains("Other days won't help")
+    tab.click("Try Mon, Mar 8 to Wed, Mar 10")
+    expect tab.texts(css(".stats dt"))[3..] == ["Cars to park", "Cars in lots", "Rides"]
+    expect tab.texts(css(".stats dd"))[3..] == ["3", "3", "2"]
+    expect tab.has_text(css(".alert"), "walk, or a ride that they've agreed to.")
+    expect not tab.screen().contains("bodil")
+
+    _ = resident("cy", "Gate", 1, 1)
+    choose(tab, "Gate", 10, 12)
+    expect tab.is_visible("More spaces would help at Church.")
   })
 }

@@ -102,13 +102,14 @@ view Outlook(streets: Streets, saved: Closure?, work: Work, on.pick: Text, on.po
         shortfall={shortfall}
         on.postpone={on.postpone(value)}
       />
-      some(:fits(_, unregistered)) => <div class="alert success notice">
+      some(:fits(found, unregistered)) => <div class="alert success notice">
+        ending = if found.rides > 0 { ", or a ride that they've agreed to." } else { "." }
         <p>
           if unregistered == 0 {
             <strong>"Nobody is stranded."</strong>
-            " Every car that's cut off has a space within its household's walk."
+            " Every car that's cut off has a space within its household's walk{ending}"
           } else {
-            "Every registered car that's cut off has a space within its household's walk."
+            "Every registered car that's cut off has a space within its household's walk{ending}"
           }
         </p>
         if saved is none {
@@ -137,18 +138,21 @@ view Outlook(streets: Streets, saved: Closure?, work: Work, on.pick: Text, on.po
 }
 
 view Short(streets: Streets, shortfall: Shortfall, on.postpone: Span) {
+  live sections = shortfall.full_places.filter(id => not streets.lots.has(id))
+  live lots = shortfall.full_places.filter(id => streets.lots.has(id))
+
   <div class="alert danger notice">
     <div class="stack tight">
       <p><strong>"This can't be confirmed."</strong> " {shortfall.reason}"</p>
       if not shortfall.addresses.is_empty() {
         <p>"Left without a space: {shortfall.addresses.join("; ")}."</p>
       }
-      if shortfall.full_places.is_empty() {
-        <p>"No open section is within their walk."</p>
-      } else {
-        <p>
-          "More spare spaces would help on {streets.names(shortfall.full_places).join(" or ")}."
-        </p>
+      if shortfall.full_places.is_empty() { <p>"No open section is within their walk."</p> }
+      if not @sections.is_empty() {
+        <p>"More spare spaces would help on {streets.names(@sections).join(" or ")}."</p>
+      }
+      if not @lots.is_empty() {
+        <p>"More spaces would help at {streets.names(@lots).join(" or ")}."</p>
       }
       if not shortfall.fits_alone {
         <p>"Other days won't help, since it doesn't fit even by itself."</p>
@@ -171,5 +175,9 @@ pub view Figures(streets: Streets, impact: Impact) {
     <div><dt>"Homes cut off"</dt><dd>"{impact.homes}"</dd></div>
     <div><dt>"Of those, beyond the work"</dt><dd>"{impact.homes_beyond}"</dd></div>
     <div><dt>"Cars to park"</dt><dd>"{impact.cars}"</dd></div>
+    if not streets.lots.is_empty() {
+      <div><dt>"Cars in lots"</dt><dd>"{impact.in_lots}"</dd></div>
+      <div><dt>"Rides"</dt><dd>"{impact.rides}"</dd></div>
+    }
   </dl>
 }

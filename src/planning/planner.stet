@@ -12,8 +12,13 @@ import ./rides
 import ./room
 
 // The first day on which the cars don't fit. As few as possible are `left_over`, and another space
-// in any of the `full_places` would take one of them.
-pub data Shortage { day: Day, left_over: List<PlannedCar>, full_places: List<Text> }
+// in any of the `full_places` would take one of them. `parked` is where the others would be.
+pub data Shortage {
+  day: Day,
+  left_over: List<PlannedCar>,
+  full_places: List<Text>,
+  parked: List<Stay>,
+}
 
 // Returns the same cars with their stays and reservations from today on. It fails only if they
 // can't all be parked.
@@ -87,17 +92,24 @@ pub fn Trial.new(take plan: Plan) -> Trial {
 }
 
 // Adds one more closure if every car can be parked on its days, and says whether it did.
-pub fn Trial.add(edit self, work: Work) -> Bool {
+pub fn Trial.add(edit self, work: Work) -> Bool { @add_unless_short(work) is none }
+
+// The same, but it returns the first day that's short, or none if the closure was added.
+pub fn Trial.add_unless_short(edit self, work: Work) -> Day? {
   @plan.works.push(work)
-  nowhere: List<Space?> = List.filled(@plan.cars.size, none)
+
+  // Starting from the day before's spaces only saves time.
+  var yesterday: List<Space?> = List.filled(@plan.cars.size, none)
   for day in max(@plan.today, work.days.first)..=work.days.last {
-    _ = park_or_give_up(@plan, @reaches, day, nowhere) catch _ {
+    allotment = park_or_give_up(@plan, @reaches, day, yesterday) catch _ {
       _ = @plan.works.pop()
-      return false
+      return day
     }
+
+    yesterday = List.filled_by(yesterday.size, at => allotment.space_of(at))
   }
 
-  true
+  none
 }
 
 fn park_or_give_up(plan: Plan, reaches: [Reach], day: Day, yesterday: [Space?]) -> Allotment
@@ -188,9 +200,14 @@ fn park_the_rest(edit allotment: Allotment, plan: Plan, displaced: [Int], day: D
     if allotment.space_of(at) is none and not allotment.park(at) { left_over.push(plan.cars[at]) }
   }
 
-  if not left_over.is_empty() {
-    fail Shortage { day, left_over, full_places: allotment.full_places() }
-  }
+  if left_over.is_empty() { return }
+  parked = displaced.filter_map(at => Stay {
+    space: try allotment.space_of(at),
+    days: Span { first: day, last: day },
+    is_ride: allotment.has_ride(at),
+  })
+
+  fail Shortage { day, left_over, full_places: allotment.full_places(), parked }
 }
 
 fn add_day(edit stays: List<Stay>, space: Space, day: Day, is_ride: Bool) {
