@@ -26,6 +26,8 @@ pub fn date(day: Day) -> time.Date { time.Date.from_day_number(day) }
 // As in "Mon, Mar 1". Everything is planned within about a year, so that's left out.
 pub fn text(day: Day) -> Text { "{weekday(day)}, {month_and_day(day)}" }
 
+pub fn with_year(day: Day) -> Text { "{month_and_day(day)}, {date(day).year}" }
+
 pub fn month_and_day(day: Day) -> Text {
   "{time.month_names[date(day).month - 1].first_bytes(3)} {date(day).day}"
 }

@@ -1,4 +1,5 @@
 import tasks
+import test_tabs { css }
 import server/scenarios { TestClient, checkpoint, kill, start }
 import ../share/days
 import ../share/days { in_march, march }
@@ -148,6 +149,41 @@ test "a screen that's out of date neither undoes a change to a lot nor removes i
     expect board.send(Server.lots.update(id, stale)) fails e and e.code == "changed_elsewhere"
     expect board.send(Server.lots.remove(id, Seen.of(seen))) fails e
       and e.code == "changed_elsewhere"
+  })
+}
+
+test "the board adds a lot, edits it and removes it, and a resident only sees it"
+    with scenarios, test_tabs {
+  play(() => {
+    board = list_streets()
+    tab = board.open_tab("/streets")
+    expect tab.is_visible("No lot has been borrowed.")
+    tab.click("Add a lot")
+    tab.type("Name", "Church")
+    tab.type("Spaces", "3")
+    tab.type("First day lent", "2027-03-08")
+    tab.type("Last day lent", "2027-03-20")
+    tab.click("Save")
+    expect tab.is_visible("A lot has to be beside a section, or have a shuttle.")
+    tab.type("Beside", "Gate")
+    tab.click("It has a shuttle")
+    tab.click("Save")
+    expect saved_lot(board, "Church").1 == church(board)
+
+    seen = invited("ann").0.open_tab("/streets")
+    expect seen.texts(css(".lots tbody td"))
+      == ["Church", "Mar 8, 2027 to Mar 20, 2027", "Gate", "Yes", "3", ""]
+    expect not seen.is_visible("Add a lot") and not seen.is_visible("Change Church")
+
+    tab.click("Change Church")
+    tab.click("Edit")
+    tab.type("Beside", "No section")
+    tab.click("Save")
+    expect saved_lot(board, "Church").1 == LotDetails { ..church(board), beside: none }
+    tab.click("Change Church")
+    tab.click("Remove it")
+    tab.click("Remove")
+    expect tab.is_visible("No lot has been borrowed.")
   })
 }
 

@@ -1,4 +1,4 @@
-// The neighborhood's streets, which the board can edit.
+// The neighborhood's streets and lots, which the board can edit.
 import calls
 import fields
 import icons { Icon }
@@ -10,6 +10,7 @@ import ../../src/account
 import ../../src/closures
 import ../../src/sections
 import ./layout { Shell }
+import ./lot_list { LotList }
 import ./reminders { HeldClosures }
 import ./section_dialog { SectionDialog }
 import ./street_map { StreetMap }
@@ -54,6 +55,7 @@ view StreetsScreen() at "/streets" in Shell {
     } else {
       <p class="empty">"The board hasn't listed the streets yet."</p>
     }
+    <LotList streets={@listed} may_edit={@may_edit}/>
   </main>
   if @editing is some(editing) {
     id = if editing is :saved(saved_id) { some(copy saved_id) } else { none }
