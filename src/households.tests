@@ -7,7 +7,13 @@ import ./people { id_of, invited }
 import ./sections { list_streets, remove_section, section_id }
 
 // Lets a resident in and registers them, with cars named "ann 1", "ann 2" and so on.
-pub fn resident(name: Str, section: Str, cars: Int, walk_limit: Int, takes_rides: Bool = false) -> TestClient {
+pub fn resident(
+  name: Str,
+  section: Str,
+  cars: Int,
+  walk_limit: Int,
+  takes_rides: Bool = false,
+) -> TestClient {
   (client, _) = invited(name)
   client.send(Server.households.register(Household {
     address: "{name}'s house",

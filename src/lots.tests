@@ -187,6 +187,28 @@ test "the board adds a lot, edits it and removes it, and a resident only sees it
   })
 }
 
+test "the map has each lot, with a path to its section, and fades one that isn't lent"
+    with scenarios, test_tabs {
+  play(() => {
+    (board, _) = (list_streets_and_church(), resident("ann", "Elm", 2, 2))
+    add_school(board)
+    add_lot(board, it => {
+      (it.name, it.beside) = ("The Old Depot on Station Road", none)
+    })
+
+    change_lot(board, "School", it => { it.last_day = days.date(march(9)) })
+    _ = close(board, "Gate", 10, 12)
+    tab = board.open_tab("/")
+    expect tab.texts(css(".lot :is(.name, .count, .terms)")) == [
+      "Church", "2 of 3 taken", "Mar 8 to Mar 20 · shuttle",
+      "School", "2", "Not lent that day",
+      "The Old Depot on Statio…", "3", "Mar 8 to Mar 20 · shuttle",
+    ]
+    expect tab.texts(css(".not-lent .name")) == ["School"]
+    expect (tab.attribute(css(".footpaths"), "d") else "").bytes.count(byte => byte == 'M') == 2
+  })
+}
+
 // ## Parking in them
 
 // The words of each move that takes one of the household's cars away from home.

@@ -105,6 +105,7 @@ view Itinerary(own: OwnCars, schedule: Schedule) {
   <h2>"The streets on {days.text(@day)}"</h2>
   <StreetMap
     streets={schedule.streets}
+    day={@day}
     closed={closure.closed_on(closure.works_of(schedule.closures), @day)}
     pins={pins_on(own, @day)}
   />
@@ -121,12 +122,12 @@ view Holds(schedule: Schedule, home: Text) {
 fn pins_on(own: OwnCars, day: Day) -> List<Pin> {
   var pins = List<Pin>()
   parked_on = own.cars.filter_map(car => parking.space_on(car.stays, day)?.place_id)
-  for section_id in Set.of(parked_on) {
-    count = parked_on.count(id => id == section_id)
-    pins.push(Pin { section_id, label: if count == 1 { "Your car" } else { "Your {count} cars" } })
+  for place_id in Set.of(parked_on) {
+    count = parked_on.count(id => id == place_id)
+    pins.push(Pin { place_id, label: if count == 1 { "Your car" } else { "Your {count} cars" } })
   }
 
-  pins.push(Pin { section_id: own.household.section_id, label: "Your home" })
+  pins.push(Pin { place_id: own.household.section_id, label: "Your home" })
   pins
 }
 

@@ -130,6 +130,7 @@ view Outlook(streets: Streets, saved: Closure?, work: Work, on.pick: Text, on.po
   if @impact is some(impact) { <Figures streets={streets} impact={impact}/> }
   <StreetMap
     streets={streets}
+    day={@impact?.day else work.days.first}
     closed={@impact?.closed else [copy work.section_id]}
     taken={@impact?.taken else Map()}
     is_clickable={saved is none}

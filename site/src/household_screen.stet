@@ -4,8 +4,8 @@ import icons { Icon }
 import router
 import widgets/toasts
 import ../../share/household { Car, Household, max_cars }
+import ../../share/places
 import ../../share/streets { Streets }
-import ../../share/travel
 import ../../src/households
 import ../../src/sections
 import ./layout { Field, Shell }
@@ -92,9 +92,9 @@ view HouseholdForm(saved: Household?, streets: Streets) {
 // Shows how far the limit reaches, which is hard to picture from a number.
 fn walk_pins(streets: Streets, home: Text, walk_limit: Int) -> List<Pin> {
   var pins = List<Pin>()
-  for section_id, steps in travel.walks_from(streets, home) {
+  for place_id, steps in places.walks_from(streets, home) {
     if steps > walk_limit { break }
-    pins.push(Pin { section_id, label: if steps == 0 { "Your home" } else { "{steps} away" } })
+    pins.push(Pin { place_id, label: if steps == 0 { "Your home" } else { "{steps} away" } })
   }
 
   pins

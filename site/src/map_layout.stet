@@ -1,5 +1,5 @@
-// Where each section goes on the map. The board only says how sections join, so the map is a
-// diagram: the entrance is on the left, and each column is one join further from it.
+// Where each section and lot goes on the map. The board only says how sections join, so the map is
+// a diagram: the entrance is on the left, and each column is one join further from it.
 import ../../share/streets { Streets }
 import ../../share/travel
 
@@ -9,6 +9,13 @@ pub data Place { column: Int, half_row: Int }
 pub fn places(streets: Streets) -> Map<Text, Place> {
   var layout = Layout { columns: travel.drivable(streets, []) }
   if streets.sections.has(streets.entrance) { _ = layout.place(streets, streets.entrance) }
+
+  // The lots that are beside no section go in rows of their own, under the streets.
+  width = max(layout.places.values().map(it => it.column + 1).max() else 0, 3)
+  for i, id in lots_beside(streets, none) {
+    layout.places[id] = Place { column: i % width, half_row: 2 * (layout.dead_ends + i / width) }
+  }
+
   layout.places
 }
 
@@ -27,6 +34,13 @@ fn Layout.place(edit self, streets: Streets, id: Text) -> Int {
     }
   }
 
+  // A lot is drawn as one more dead end.
+  for lot_id in lots_beside(streets, id) {
+    @places[lot_id] = Place { column: column + 1, half_row: 2 * @dead_ends }
+    branches.push(2 * @dead_ends)
+    @dead_ends += 1
+  }
+
   if branches.is_empty() {
     branches.push(2 * @dead_ends)
     @dead_ends += 1
@@ -43,3 +57,8 @@ fn Layout.count_ways_in(self, streets: Streets, id: Text) -> Int {
 }
 
 fn joins_of(streets: Streets, id: Str) -> List<Text> { streets.sections.get(id)?.joins else [] }
+
+fn lots_beside(streets: Streets, section_id: Text?) -> List<Text> {
+  streets.lot_ids_by_name()
+    .filter(id => streets.lots.get(id) is some(lot) and lot.beside == section_id)
+}

@@ -87,9 +87,10 @@ view DayFigures(schedule: Schedule, day: Day, home: Text?) {
 view DayMap(schedule: Schedule, day: Day, home: Text?, taken: Map<Text, Int> = Map()) {
   <StreetMap
     streets={schedule.streets}
+    day={day}
     closed={closed_on(works_of(schedule.closures), day)}
     repaved={repaved_by(schedule.closures, day)}
     taken={taken}
-    pins={[home].filter_map(id => Pin { section_id: try id, label: "Your home" })}
+    pins={[home].filter_map(id => Pin { place_id: try id, label: "Your home" })}
   />
 }

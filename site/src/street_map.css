@@ -4,6 +4,7 @@
   --fresh: light-dark(#292524, #050505);
   --stranded: #f5c242;
   --sign: #1d5fc2;
+  --borrowed: light-dark(#cfdff7, #1e3556);
   margin-inline: 0; overflow: hidden; border: 1px solid var(--border); border-radius: var(--radius); background: var(--lawn);
 }
 .frame { position: relative; min-height: 11rem; max-height: min(34rem, 60dvh) }
@@ -28,6 +29,11 @@ text { font-size: 12px; fill: var(--foreground) }
 .closed .surface { fill: url(#barricade); stroke: #ea580c; stroke-width: 2 }
 .closed .center-line { display: none }
 .closed .spaces, .cut_off .spaces { opacity: 0.35 }
+.footpaths { fill: none; stroke: var(--sign); stroke-width: 3; stroke-linecap: round; stroke-dasharray: 0 7 }
+.lot .surface { fill: var(--borrowed); stroke: var(--sign) }
+.bays { stroke: var(--sign); stroke-width: 14; stroke-dasharray: 1 15; opacity: 0.6 }
+.terms { font-size: 10px; text-anchor: middle; fill: var(--muted-foreground) }
+.not-lent :is(.surface, .bays, .spaces) { opacity: 0.35 }
 .clickable .road { cursor: pointer }
 .clickable .road:hover .surface { stroke: var(--primary); stroke-width: 3 }
 
@@ -40,4 +46,5 @@ figcaption span { display: flex; align-items: center; gap: 0.4rem }
 .swatch.repaved { background: var(--fresh); outline: 1px solid var(--worn) }
 .swatch.cut_off { background: var(--stranded) }
 .swatch.closed { background: repeating-linear-gradient(-45deg, #ea580c 0 4px, #fff 4px 8px); outline: 1px solid #ea580c }
+.swatch.outside { background: var(--borrowed); outline: 1px solid var(--sign) }
 .swatch.parking { width: 1rem; height: 1rem; background: var(--sign); color: #fff; font: 700 0.7rem/1rem var(--font-sans); text-align: center }

@@ -1,12 +1,15 @@
 // The map of the streets, which every screen draws with its own closures and pins.
 import extra/zoomable { Zoom, Zoomable }
+import ../../share/days
+import ../../share/days { Day }
+import ../../share/lot { Lot }
 import ../../share/streets { Section, Streets }
 import ../../share/travel
 import ./map_layout
 import ./map_layout { Place }
 
-// A label on a section, such as "Your home".
-pub data Pin { section_id: Text, label: Text }
+// A label on a section or a lot, such as "Your home".
+pub data Pin { place_id: Text, label: Text }
 
 table Look | label: Str {
   open     | "Open"
@@ -33,10 +36,11 @@ fn size_of(places: Map<Text, Place>) -> (Int, Int) {
   (right + road_length + margin, bottom + margin)
 }
 
-// `taken` has how many of each section's spaces are in use, for those who may see that. On a phone,
-// the map opens at the first of the `pins`.
+// `taken` has how many of each place's spaces are in use, for those who may see that. A lot is faded
+// if it isn't lent on the `day`. On a phone, the map opens at the first of the `pins`.
 pub view StreetMap(
   streets: Streets,
+  day: Day? = none,
   closed: [Text] = [],
   repaved: [Text] = [],
   taken: Map<Text, Int> = Map(),
@@ -47,7 +51,7 @@ pub view StreetMap(
   live places = map_layout.places(streets)
   live cut_off = travel.cut_off(streets, closed)
   live size = size_of(@places)
-  var zoom = first_zoom(streets, pins.first()?.section_id else closed.first() else streets.entrance)
+  var zoom = first_zoom(streets, pins.first()?.place_id else closed.first() else streets.entrance)
 
   <figure class="map" class.clickable={is_clickable}>
     <div class="frame" style.height="{@size.1 + 24}px">
@@ -55,6 +59,7 @@ pub view StreetMap(
         <svg viewBox="0 0 {@size.0} {@size.1}" width={@size.0} height={@size.1}>
           <Barricade/>
           <path class="joins" d={joins_path(streets, @places)}/>
+          <path class="footpaths" d={footpaths(streets, @places)}/>
           for id, section in streets.sections key id {
             place = @places.get(id) else continue
 
@@ -70,7 +75,16 @@ pub view StreetMap(
                 taken={taken.get(id) else 0}
                 is_entrance={id == streets.entrance}
               />
-              if pins.first_where(pin => pin.section_id == id) is some(pin) {
+              if pins.first_where(pin => pin.place_id == id) is some(pin) {
+                <PinLabel label={pin.label}/>
+              }
+            </g>
+          }
+          for id, lot in streets.lots key id {
+            place = @places.get(id) else continue
+            <g transform="translate({left_of(place)} {middle_of(place)})">
+              <ParkingLot lot={lot} is_lent={day is not some(shown) or lot.lent.has(shown)} taken={taken.get(id) else 0}/>
+              if pins.first_where(pin => pin.place_id == id) is some(pin) {
                 <PinLabel label={pin.label}/>
               }
             </g>
@@ -84,6 +98,7 @@ pub view StreetMap(
         <span><i class="swatch {look.name}"></i>{look.label}</span>
       }
       <span><i class="swatch parking">"P"</i>"Spare spaces"</span>
+      if not streets.lots.is_empty() { <span><i class="swatch outside"></i>"Lot outside the gate"</span> }
     </figcaption>
   </figure>
 }
@@ -124,8 +139,7 @@ fn joins_path(streets: Streets, places: Map<Text, Place>) -> Text {
       to = places.get(joined) else continue
       (x, y, to_y) = (left_of(from) + road_length, middle_of(from), middle_of(to))
       if to.column > from.column {
-        bend = (x + left_of(to)) / 2
-        path.add("M{x} {y}C{bend} {y} {bend} {to_y} {left_of(to)} {to_y}")
+        path.add(curve(from, to))
       } else if to.column == from.column and to_y > y {
         path.add("M{x} {y}C{x + 36} {y} {x + 36} {to_y} {x} {to_y}")
       }
@@ -133,6 +147,22 @@ fn joins_path(streets: Streets, places: Map<Text, Place>) -> Text {
   }
 
   path
+}
+
+fn footpaths(streets: Streets, places: Map<Text, Place>) -> Text {
+  var path = ""
+  for id, lot in streets.lots {
+    (some(from), some(to)) = (places.get(lot.beside else ""), places.get(id)) else continue
+    path.add(curve(from, to))
+  }
+
+  path
+}
+
+fn curve(from: Place, to: Place) -> Text {
+  (x, y, to_y) = (left_of(from) + road_length, middle_of(from), middle_of(to))
+  bend = (x + left_of(to)) / 2
+  "M{x} {y}C{bend} {y} {bend} {to_y} {left_of(to)} {to_y}"
 }
 
 view Road(section: Section, look: Look, taken: Int, is_entrance: Bool) {
@@ -145,19 +175,35 @@ view Road(section: Section, look: Look, taken: Int, is_entrance: Bool) {
       <path class="gate" d="M-34 -4h16v-7l13 11l-13 11v-7h-16z"/>
       <text class="gate-label" x="-22" y="28">"Entrance"</text>
     }
-    if section.spare_spaces > 0 {
-      <g class="spaces">
-        <rect x="14" y="16" width="15" height="15" rx="3"/>
-        <text class="sign" x="21.5" y="28">"P"</text>
-        <text class="count" x="34" y="28">
-          if taken > 0 {
-            "{taken} of {section.spare_spaces} taken"
-          } else {
-            "{section.spare_spaces}"
-          }
-        </text>
-      </g>
-    }
+    if section.spare_spaces > 0 { <Spaces count={section.spare_spaces} taken={taken}/> }
+  </g>
+}
+
+view ParkingLot(lot: Lot, is_lent: Bool, taken: Int) {
+  live dates = "{days.month_and_day(lot.lent.first)} to {days.month_and_day(lot.lent.last)}"
+  live terms = "{if is_lent { @dates } else { "Not lent that day" }}{if lot.has_shuttle { " · shuttle" } else { "" }}"
+
+  <g class="lot" class.not-lent={not is_lent} role="img" aria-label="{lot.name}: a lot, {@terms}">
+    <rect class="surface" x="0" y="-11" width={road_length} height="22" rx="2"/>
+    <path class="bays" d="M15 0H{road_length - 8}"/>
+    <text class="name" x={road_length / 2} y="-18">{shortened(lot.name)}</text>
+    <Spaces count={lot.spaces} taken={taken}/>
+    <text class="terms" x={road_length / 2} y="43">{@terms}</text>
+  </g>
+}
+
+// A lot's name can be longer than a section's, and only that much fits.
+fn shortened(name: Str) -> Text {
+  if name.char_count() <= 24 { name } else { "{name.first_bytes(23)}…" }
+}
+
+view Spaces(count: Int, taken: Int) {
+  <g class="spaces">
+    <rect x="14" y="16" width="15" height="15" rx="3"/>
+    <text class="sign" x="21.5" y="28">"P"</text>
+    <text class="count" x="34" y="28">
+      if taken > 0 { "{taken} of {count} taken" } else { "{count}" }
+    </text>
   </g>
 }
 
