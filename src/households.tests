@@ -2,6 +2,7 @@ import calls { Edit, Seen }
 import test_tabs { css }
 import server/scenarios { TestClient, anonymous }
 import ../share/household { Car }
+import ./lots { add_school, list_streets_and_church }
 import ./main { play }
 import ./people { id_of, invited }
 import ./sections { list_streets, remove_section, section_id }
@@ -62,6 +63,28 @@ test "a resident registers their household, and then changes it" with scenarios,
     tab.click("Save")
     expect household_of(ann).cars.map(car => car.name) == ["Van"]
       and household_of(ann).walk_limit == 1
+  })
+}
+
+test "a household agrees to rides, sees where those go, and withdraws" with scenarios, test_tabs {
+  play(() => {
+    add_school(list_streets_and_church())
+    ann = resident("ann", "Fir", 1, 0)
+    tab = ann.open_tab("/household")
+    warning = "With 0 and no rides, no closure that cuts off your home can be confirmed."
+    expect not tab.is_checked("We agree to take rides") and tab.is_visible(warning)
+    tab.click("We agree to take rides")
+    expect not tab.is_visible(warning)
+    tab.type("How many sections can you walk?", "1")
+    expect tab.texts(css("g:has(> .pin) .name, .pin"))
+      == ["Oak", "1 away", "Fir", "Your home", "Church", "A ride", "School", "1 away"]
+    tab.click("Save")
+    expect household_of(ann).takes_rides
+
+    tab.visit("/household")
+    tab.click("We agree to take rides")
+    tab.click("Save")
+    expect not household_of(ann).takes_rides
   })
 }
 

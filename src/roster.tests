@@ -3,6 +3,7 @@ import server/scenarios
 import ./cars { acknowledge_moves }
 import ./closures { close, contractor }
 import ./households { resident }
+import ./lots { list_streets_and_church }
 import ./main { play }
 import ./people { invited }
 import ./sections { list_streets }
@@ -21,9 +22,9 @@ test "the board sees who has to move, who knows it, and who hasn't registered"
     expect tab.is_visible("3 households, with 3 cars")
     expect tab.is_visible("No parking is planned for residents who haven't registered: di.")
     expect tab.texts(css("[aria-label=Households] tbody td:not(:last-child)")) == [
-      "ann's house", "ann", "Fir", "1", "2", "Seen",
-      "cy's house", "cy", "Gate", "0", "3", "None",
-      "bo's house", "bo", "Oak", "2", "1", "Not seen yet",
+      "ann's house", "ann", "Fir", "1", "2", "No", "Seen",
+      "cy's house", "cy", "Gate", "0", "3", "No", "None",
+      "bo's house", "bo", "Oak", "2", "1", "No", "Not seen yet",
     ]
     expect tab.texts(css(".parking tbody td")) == [
       "ann 1", "ann's house", "Wed, Mar 10 to Fri, Mar 12", "Ash", "1",
@@ -37,5 +38,15 @@ test "the board sees who has to move, who knows it, and who hasn't registered"
     for outsider in [con, ann] {
       expect outsider.send(Server.roster.list()) fails e and e.kind is :forbidden
     }
+  })
+}
+
+test "the board sees who has agreed to rides, and which stays are rides" with scenarios, test_tabs {
+  play(() => {
+    board = list_streets_and_church()
+    _ = (resident("ann", "Fir", 2, 1, takes_rides: true), close(board, "Fir", 10, 12))
+    tab = board.open_tab("/households")
+    expect tab.texts(css("[aria-label=Households] tbody td"))[5] == "Agreed"
+    expect tab.texts(css(".parking tbody td:nth-child(4)")) == ["Church Ride", "Oak"]
   })
 }

@@ -92,6 +92,19 @@ test "residents change only their own household, and the board can only remove o
   expect verdict(sample, "bo", board, db => db.households.remove("ann")) == "allowed"
 }
 
+test "nobody can agree to rides for a household" {
+  cars: List<Car> = [Car { id: 1, name: "Van" }]
+  home = Household { address: "1 Elm", section_id: "elm", walk_limit: 1, cars, takes_rides: true }
+  (sample, agreed) = (sample_state(), Private("ann", home))
+  expect verdict(sample, "ann", resident, db => db.households.put("ann", agreed)) == "allowed"
+  expect verdict(
+    sample,
+    "bo",
+    each(resident, contractor, board),
+    db => db.households.put("ann", agreed),
+  ) == "residents change only their own household, and the board can only remove one"
+}
+
 test "every home and closure is on a listed section" {
   (sample, rule) = (sample_state(), "every home and closure is on a listed section")
   lost = Household { address: "1 Yew", section_id: "yew", walk_limit: 1, cars: [] }
@@ -189,6 +202,24 @@ test "a later change can't strand someone either" {
   expect rule == verdict(closed, "bo", board, db => {
     _ = db.sections.update("gate", gate => { gate.spare_spaces = 1 })
   })
+}
+
+test "nor can withdrawing from rides, or a change to a lot" {
+  cars: List<Car> = [Car { id: 1, name: "Van" }]
+  home = Household { address: "1 Elm", section_id: "elm", walk_limit: 1, cars, takes_rides: true }
+  var riding = with_elm_closed(5, 6)
+  riding.households.put("ann", Private("ann", home))
+  riding.lots.put("church", church())
+  space = Space { place_id: "church", number: 1 }
+  park_van(edit riding, [Stay { space, days: in_march(5, 6), is_ride: true }])
+
+  rule = "nobody is stranded"
+  expect verdict(riding, "bo", board, db => db.lots.put("church", church("gate"))) == "allowed"
+  expect verdict(riding, "ann", resident, db => db.households.put("ann", home_of("ann"))) == rule
+  expect verdict(riding, "bo", board, db => db.lots.remove("church")) == rule
+  changed =
+    each(Lot { ..church(), lent: in_march(5, 5) }, Lot { ..church("gate"), has_shuttle: false })
+  expect verdict(riding, "bo", board, db => db.lots.put("church", changed)) == rule
 }
 
 // This turns the clock back from midnight on March 1 to 5 pm on February 28.

@@ -7,7 +7,7 @@ import ../../share/days { Day }
 import ../../share/household { Household }
 import ../../share/moves { CarStays, Move, moves_for }
 import ../../share/parking
-import ../../share/travel
+import ../../share/places
 import ../../src/cars { OwnCars }
 import ../../src/closures { Schedule }
 import ../../src/neighborhood
@@ -49,6 +49,7 @@ view Heading(household: Household, section: Str) {
       <h1>"Your cars"</h1>
       <p>
         "{household.address} · {section} · can walk {household.walk_limit.with_noun("section", "sections")}"
+        if household.takes_rides { " · takes rides" }
       </p>
     </hgroup>
     <button class="ghost wide-only no-print" on.click={Window.print()}>
@@ -132,7 +133,7 @@ fn pins_on(own: OwnCars, day: Day) -> List<Pin> {
 }
 
 view CarCard(car: CarStays, home: Text, schedule: Schedule, shown_day: Day, on.show: Day) {
-  live walks = travel.walks_from(schedule.streets, home)
+  live walks = places.walks_from(schedule.streets, home)
 
   <div class="card stack">
     <h2 class="row"><Icon name={icons.car_front}/>{car.name}</h2>
@@ -161,5 +162,6 @@ view CarCard(car: CarStays, home: Text, schedule: Schedule, shown_day: Day, on.s
 
 fn advice(move: Move, walks: Map<Text, Int>) -> Text {
   space = move.to else return "Someone else may need the space by morning."
+  if move.is_ride { return "It's a ride, since that's beyond your walk." }
   "It's a walk of {(walks.get(space.place_id) else 0).with_noun("section", "sections")}."
 }

@@ -32,7 +32,8 @@ view HouseholdScreen() at "/household" in Shell {
 view HouseholdForm(saved: Household?, streets: Streets) {
   var draft =
     Draft.of(saved).preset((edit new) => if saved is none { _ = new.cars.add().id.set(0) })
-  live pins = walk_pins(streets, @draft.section_id.text(), @draft.walk_limit.value() else 0)
+  live takes_rides = @draft.takes_rides.value() == true
+  live pins = reach_pins(streets, @draft.section_id.text(), @draft.walk_limit.value() else 0, @takes_rides)
 
   <form
     class="stack full"
@@ -70,9 +71,17 @@ view HouseholdForm(saved: Household?, streets: Streets) {
           value={edit @draft.walk_limit}
           required
         />
-        if @draft.walk_limit.value() == 0 and not @draft.cars.is_empty() {
+        <div class="field">
+          <label>
+            <input type="checkbox" checked={edit @draft.takes_rides}/> "We agree to take rides"
+          </label>
+          <small class="muted">
+            "If nothing within your walk is free, your cars may go to any lot that has a shuttle. You can withdraw, unless work that has begun depends on it."
+          </small>
+        </div>
+        if @draft.walk_limit.value() == 0 and not @takes_rides and not @draft.cars.is_empty() {
           <p class="alert warning">
-            "With 0, no closure that cuts off your home can be confirmed."
+            "With 0 and no rides, no closure that cuts off your home can be confirmed."
           </p>
         }
       </div>
@@ -90,11 +99,17 @@ view HouseholdForm(saved: Household?, streets: Streets) {
 }
 
 // Shows how far the limit reaches, which is hard to picture from a number.
-fn walk_pins(streets: Streets, home: Text, walk_limit: Int) -> List<Pin> {
+fn reach_pins(streets: Streets, home: Text, walk_limit: Int, takes_rides: Bool) -> List<Pin> {
   var pins = List<Pin>()
   for place_id, steps in places.walks_from(streets, home) {
     if steps > walk_limit { break }
     pins.push(Pin { place_id, label: if steps == 0 { "Your home" } else { "{steps} away" } })
+  }
+
+  for place_id in streets.shuttled_lots() {
+    if takes_rides and not pins.any(pin => pin.place_id == place_id) {
+      pins.push(Pin { place_id, label: "A ride" })
+    }
   }
 
   pins

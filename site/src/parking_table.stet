@@ -14,6 +14,7 @@ data Row {
   dates: Text,
   car: Text,
   address: Text,
+  is_ride: Bool,
 }
 
 Row is fields.Fields
@@ -27,6 +28,7 @@ fn rows_of(entry: Entry, streets: Streets) -> List<Row> {
     dates: stay.days.text(),
     car: car.name,
     address: entry.household.address,
+    is_ride: stay.is_ride,
   }))
 }
 
@@ -45,6 +47,7 @@ pub view ParkingTable(entries: List<Entry>, streets: Streets) {
   <DataTable table={@table} label="Who parks where" empty="No car has to move." class="parking">
     view cell(row, field) {
       if field == "first" { "{row.dates}" } else { "{@table.cell_text(row, field)}" }
+      if field == "section" and row.is_ride { " " <span class="badge">"Ride"</span> }
     }
   </DataTable>
 }

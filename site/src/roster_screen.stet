@@ -52,6 +52,7 @@ data Row {
   section: Text,
   cars: Int,
   walk_limit: Int,
+  rides: Text,
   moves: Text,
 }
 
@@ -68,6 +69,7 @@ fn row_of(entry: Entry, streets: Streets) -> Row {
     section: streets.name_of(entry.household.section_id),
     cars: entry.cars.size,
     walk_limit: entry.household.walk_limit,
+    rides: if entry.household.takes_rides { "Agreed" } else { "No" },
     moves: if entry.has_news { not_seen } else if has_moves { "Seen" } else { "None" },
   }
 }
@@ -80,6 +82,7 @@ view HouseholdTable(entries: List<Entry>, streets: Streets) {
     data_table.column("section", "Section", filter: true),
     data_table.column("cars", "Cars"),
     data_table.column("walk_limit", "Can walk"),
+    data_table.column("rides", "Rides", filter: true),
     data_table.column("moves", "Moves", filter: true),
     data_table.actions_column("Remove"),
   ]
