@@ -221,15 +221,15 @@ test "a household is shown the lot and the space, and whether it's a walk or a r
     (board, ann) = (list_streets_and_church(), resident("ann", "Elm", 1, 2))
     (bo, _) = (resident("bo", "Fir", 1, 0, takes_rides: true), close(board, "Gate", 10, 12))
     (walking, riding) = (ann.open_tab("/cars"), bo.open_tab("/cars"))
-    expect steps(walking)[3] == "Park at Church, in space 2"
+    expect steps(walking)[3] == "Park at Church, in space 1"
     expect walking.texts(css(".moves small"))[0] == "It's a walk of 2 sections."
     expect not walking.screen().contains("ride")
 
-    expect steps(riding)[3] == "Park at Church, in space 1, with a ride on the shuttle"
+    expect steps(riding)[3] == "Park at Church, in space 2, with a ride on the shuttle"
     expect riding.texts(css(".moves small"))[0] == "It's a ride, since that's beyond your walk."
     expect riding.texts(css("g:has(> .pin) .name, .pin"))
       == ["Fir", "Your home", "Church", "Your car"]
     riding.visit("/")
-    expect riding.has_text(css(".reminders"), "Park at Church, in space 1, with a ride")
+    expect riding.has_text(css(".reminders"), "Park at Church, in space 2, with a ride")
   })
 }

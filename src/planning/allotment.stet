@@ -78,20 +78,26 @@ pub fn Allotment.bring_within_walk(edit self, car: Int) -> Bool {
   true
 }
 
-// Finds the car a space if there's any way to. A ride is the last resort, but a car that can have
-// one doesn't take away a space that another had already.
-pub fn Allotment.park(edit self, car: Int) -> Bool {
+// Looks for a space within the car's walk. One that could ride instead doesn't take away a space
+// that another had already.
+pub fn Allotment.park_on_foot(edit self, car: Int) -> Bool {
   can_ride = @first_free(@reaches[car].rides) is not none
-  for search in [if can_ride { Search.among_newcomers } else { :on_foot }, :with_rides] {
-    var searched = Set<Text>()
-    if @fit_in(car, search, edit searched) {
-      @newcomers.add(car)
-      return true
-    }
+  @search_for(car, if can_ride { :among_newcomers } else { :on_foot })
+}
 
-    for id in searched { @dead_ends.get_or_insert(search, Set()).add(id) }
+// Finds the car a space if there's any way to, with a ride as the last resort.
+pub fn Allotment.park(edit self, car: Int) -> Bool {
+  @park_on_foot(car) or @search_for(car, :with_rides)
+}
+
+fn Allotment.search_for(edit self, car: Int, search: Search) -> Bool {
+  var searched = Set<Text>()
+  if @fit_in(car, search, edit searched) {
+    @newcomers.add(car)
+    return true
   }
 
+  for id in searched { @dead_ends.get_or_insert(search, Set()).add(id) }
   false
 }
 

@@ -195,9 +195,14 @@ fn spare_rides(edit allotment: Allotment, cars: [Int]) -> Bool {
 }
 
 fn park_the_rest(edit allotment: Allotment, plan: Plan, displaced: [Int], day: Day) fails Shortage {
-  var left_over = List<PlannedCar>()
+  // All who can walk go first, or riders could fill the lot that another car can walk to.
+  var waiting = List<Int>(), left_over = List<PlannedCar>()
   for at in displaced {
-    if allotment.space_of(at) is none and not allotment.park(at) { left_over.push(plan.cars[at]) }
+    if allotment.space_of(at) is none and not allotment.park_on_foot(at) { waiting.push(at) }
+  }
+
+  for at in waiting {
+    if not allotment.park(at) { left_over.push(plan.cars[at]) }
   }
 
   if left_over.is_empty() { return }

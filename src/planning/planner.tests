@@ -134,6 +134,12 @@ test "a car rides once nothing within its walk is free, and to lots in order of 
   ]
 }
 
+test "riders don't fill a lot that a car from the same change can walk to" {
+  var plan = with_shuttles([work("gate", 10, 10)], [rider("fir", 0), rider("gate", 1)])
+  lend(edit plan.streets, "church", 1, beside: "gate")
+  expect stays(plan) == [[ride("school", 1, 10, 10)], [stay("church", 1, 10, 10)]]
+}
+
 test "to spare a ride, a neighbor makes room, unless it has been given its space already" {
   works: List<Work> = [work("ash", 10, 10), work("oak", 10, 10)]
   var plan = with_shuttles(works, [car("ash", 2), rider("fir", 2)])
