@@ -9,6 +9,7 @@ import ./closure_screens
 import ./household_screen
 import ./people_screen
 import ./reset_screens
+import ./riders_screen
 import ./roster_screen
 import ./schedule_screen
 import ./settings_screen

@@ -2,8 +2,11 @@
 import avatar { Avatar }
 import icons { Icon }
 import router
+import time
 import widgets/dialog
 import widgets/toasts
+import ../../share/days
+import ../../share/days { Day }
 import ../../src/access { Action }
 import ../../src/account
 import ./sign_in { SignInAgain }
@@ -62,7 +65,7 @@ view Navigation(may: [Action]) {
       "Streets"
     </a>
     if may.has(:oversee) {
-      <a href="/households" aria-current={current("households")}>
+      <a href="/households" aria-current={current("households") else current("riders")}>
         <Icon name={icons.house}/>"Households"
       </a>
       <a href="/people" aria-current={current("people")}><Icon name={icons.users}/>"People"</a>
@@ -98,5 +101,17 @@ pub view Field(label: Str, hint: Str = "", ...input) {
   <div class="field">
     <label>{label} <input .../></label>
     if not hint.is_empty() { <small class="muted">{hint}</small> }
+  </div>
+}
+
+// Chooses the day that a list is for. A date that's only partly typed is ignored.
+pub view DayField(day: Day, on.choose: time.Date) {
+  var typed: time.Date? = days.date(day)
+
+  <div class="row no-print">
+    <label>
+      "Day"
+      <input type="date" value={edit @typed} on.change={if @typed is some(date) { on.choose(date) }}/>
+    </label>
   </div>
 }

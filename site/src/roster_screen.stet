@@ -21,12 +21,15 @@ view RosterScreen() at "/households" in Shell {
 
   <title>"Households"</title>
   <main class="flow">
-    <hgroup>
-      <h1>"Households"</h1>
-      <p>
-        "{@entries.size.with_noun("household", "households")}, with {@car_count.with_noun("car", "cars")}"
-      </p>
-    </hgroup>
+    <header>
+      <hgroup>
+        <h1>"Households"</h1>
+        <p>
+          "{@entries.size.with_noun("household", "households")}, with {@car_count.with_noun("car", "cars")}"
+        </p>
+      </hgroup>
+      <a class="button" href="/riders">"Riders"</a>
+    </header>
     if not @missing.is_empty() {
       <p class="alert warning">
         "No parking is planned for residents who haven't registered: {@missing.join(", ")}."
