@@ -200,7 +200,7 @@ test "a space that one rider leaves can spare another its ride" {
 
 // Six sections, named "0" to "5". Each joins an earlier one, and one more join may make a loop.
 // Spaces are scarce, so that cars often have to make room for each other.
-fn random_plan(edit rng: random.Rng, has_lots: Bool) -> Plan {
+pub fn random_plan(edit rng: random.Rng, has_lots: Bool) -> Plan {
   var joins = ""
   for i in 1..6 { joins.add("{rng.below(i)}-{i} ") }
   joins.add("{rng.below(6)}-{rng.below(6)}")
@@ -302,7 +302,7 @@ fn firm_spaces(plan: Plan, one: PlannedCar, day: Int) -> List<Space> {
   })
 }
 
-fn left_over_on(plan: Plan, day: Int) -> Int {
+pub fn left_over_on(plan: Plan, day: Int) -> Int {
   used = plan.cars.flat_map(it => firm_spaces(plan, it, day)).map(it => it.place_id)
   others = plan.cars.filter(it => firm_spaces(plan, it, day).is_empty())
   fewest_left_over(plan, open_on(plan, day), others, used)
