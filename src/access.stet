@@ -179,8 +179,8 @@ pub spec fn is_plan_of(plan: Plan, db: State) -> Bool {
 }
 
 // Planning has to take in every car, whoever is asking. So this gives where each one lives, how far
-// its people walk and whether they take rides, but no address or car's name. Send a user only counts
-// or yes-or-no answers from it, unless they may oversee.
+// its people walk and whether they take rides, but no address or car's name. Send a user only
+// counts or yes-or-no answers from it, unless they may oversee.
 pub fn current_plan(db: State, now: Moment) -> Plan {
   claim result.today == db.today(now) and result.is_evening == db.is_evening(now)
   claim is_plan_of(result, db)

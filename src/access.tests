@@ -1,18 +1,20 @@
 import calls { Edit, Seen }
 import server/access_test { Customer }
-import server/scenarios { TestClient, anonymous }
+import server/scenarios { Reply, TestClient, anonymous }
 import server/two_worlds
-import ../share/days { in_march }
+import ../share/days { in_march, march }
 import ../share/household { Car }
 import ./account { joined, signed_in }
 import ./cars { acknowledge_moves }
 import ./closures { close, contractor }
 import ./households { household_of, resident }
+import ./lots { add_lot }
 import ./main { play }
 import ./neighborhood
 import ./people { invited }
 import ./sections { add_section, list_streets, section_id }
 import ./outlook
+import ./remaining
 
 // This fails if a resident can see or change what's another's, or if a role can use what isn't for
 // it. It finds each export by itself. What's meant for everyone is listed here.
@@ -74,6 +76,47 @@ test "during a closure, neither a neighbor nor the contractor learns an address 
   })
 }
 
+// Either Ann or Cy has a ride, so the counts are the same.
+test "neither a neighbor nor the contractor learns who takes rides, or whom to ask" with scenarios {
+  set_time_limit(5m)
+  two_worlds.run(play_with_streets, worlds => {
+    ((ann, _), (cy, _)) = (invited("ann"), invited("cy"))
+    (bo, con) = (resident("bo", "Fir", 1, 2), contractor())
+    add_lot(signed_in("admin"), it => { it.spaces = 9 })
+    _ = close(con, "Fir", 10, 12)
+    (one, other) = (on_fir(bo, "4 Fir Close", "Red Mini"), on_fir(bo, "9 Fir Close", "Gray Van"))
+    _ = worlds.secretly_either(
+      owner: ann,
+      outsiders: [bo, con, anonymous()],
+      () => register_both(ann, one, cy, other),
+      () => register_both(cy, other, ann, one),
+    )
+
+    preview = Server.outlook.preview(none, section_id(con, "Oak"), in_march(15, 15))
+    for outsider in [copy bo, con] {
+      _ = outsider.post_call(Server.remaining.list(march(15)))
+      _ = outsider.post_call(Server.outlook.on_day(march(10)))
+      _ = outsider.post_call(preview)
+      try_writes(outsider, like: household_of(bo))
+    }
+  })
+}
+
+// The first household can't walk, and takes rides. The second hasn't agreed to them.
+fn register_both(
+  rider: TestClient,
+  riding: Household,
+  walker: TestClient,
+  walking: Household,
+) -> Reply {
+  walker.send(Server.households.register(walking))
+  rider.post_call(Server.households.register(Household {
+    ..riding,
+    walk_limit: 0,
+    takes_rides: true,
+  }))
+}
+
 fn on_fir(viewer: TestClient, address: Str, car: Str) -> Household {
   Household {
     address,
@@ -112,7 +155,7 @@ const not_for_newcomers = """
 const not_for_contractors = """
   /_calls/* except /_calls/account/* /_calls/reset/* /_calls/session /_calls/sign_out
   /_calls/closures/* /_calls/outlook/* /_calls/sections/list /_calls/neighborhood/settings
-  /_calls/cars/mine
+  /_calls/cars/mine /_calls/remaining/list
   """
 
 // This is called for each of two users, on one server. If the test can't make an export work, it
@@ -126,6 +169,7 @@ fn set_up_users(name: Str) -> Customer {
   _ = close(builder, "{name} Street", 10, 12)
   neighbor = resident(name, "{name} Street", 1, 1)
   acknowledge_moves(neighbor)
+  add_lot(board, it => { (it.name, it.has_shuttle) = ("{name} Lot", false) })
   Customer {
     people: [neighbor],
     staff: [copy board, copy builder],
@@ -136,6 +180,7 @@ fn set_up_users(name: Str) -> Customer {
       "/_calls/neighborhood/* except /_calls/neighborhood/settings",
       "/_calls/outlook/*",
       "/_calls/people/*",
+      "/_calls/remaining/*",
       "/_calls/roster/*",
       "/_calls/sections/* except /_calls/sections/list",
     ],

@@ -18,6 +18,7 @@ import ./notices
 import ./outlook
 import ./people
 import ./privacy
+import ./remaining
 import ./replanning
 import ./routes
 import ./state { database }
@@ -32,7 +33,7 @@ claim never uses private_rows.read_as except [
 
 claim never uses access.current_plan except [
   replanning.park_or_refuse, replanning.park_or_hold, replanning.would_trap_a_car,
-  outlook.preview, outlook.on_day, notices.remind, state.State.rules,
+  outlook.preview, outlook.on_day, remaining.list, notices.remind, state.State.rules,
 ]
 
 claim never uses access.car_for_rules except [state.State.rules]

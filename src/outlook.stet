@@ -118,8 +118,10 @@ fn impact_on(db: State, plan: Plan, day: Day) -> Impact {
 fn impact_of(db: State, plan: Plan, day: Day, parked: [Stay]) -> Impact {
   closed = closed_on(plan.works, day)
   cut_off = travel.cut_off(plan.streets, closed)
+
+  // These are sorted, since the households' order would hint at which of them rides.
   var taken = Map<Text, Int>()
-  for stay in parked { taken.get_or_insert(stay.space.place_id, 0) += 1 }
+  for id in parked.map(stay => stay.space.place_id).sorted() { taken.get_or_insert(id, 0) += 1 }
   Impact {
     day,
     closed,

@@ -12,6 +12,7 @@ import ./neighborhood
 import ./notices
 import ./outlook
 import ./people
+import ./remaining
 import ./reset
 import ./roster
 import ./sections
@@ -34,6 +35,7 @@ pub fn add(edit router: backend.Router) {
   neighborhood.add_routes(edit router)
   outlook.add_routes(edit router)
   people.add_routes(edit router)
+  remaining.add_routes(edit router)
   reset.add_routes(edit router)
   roster.add_routes(edit router)
   sections.add_routes(edit router)

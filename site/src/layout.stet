@@ -50,7 +50,7 @@ pub view Shell(children: view()) in Layout {
 
 view Navigation(may: [Action]) {
   <nav>
-    <a href="/" aria-current={current("") else current("closures")}>
+    <a href="/" aria-current={current("") else current("closures") else current("whats-left")}>
       <Icon name={icons.calendar_range}/>
       "Schedule"
     </a>
