@@ -2,66 +2,7 @@
 # Fills the built server to its limit of 200 sections, with 1,990 cars and a year of closures, and
 # times the calls that do the most planning. Every other change waits for a mutation, and the server
 # refuses a call that computes for 10 seconds.
-import http.client, json, os, re, subprocess, sys, time, uuid
-
-PORT, URL, PASSWORD = int(os.environ["PORT"]), os.environ["URL"], "a-long-password-9"
-MAX_SECONDS = 4
-
-
-class Client:
-    def __init__(self, email=None):
-        self.cookies = []
-        if email:
-            self.send("account/sign_in", email=email, password=PASSWORD)
-
-    def send(self, path, expected=200, **arguments):
-        connection = http.client.HTTPConnection("127.0.0.1", PORT, timeout=60)
-        connection.request("POST", f"/_calls/{path}", json.dumps(arguments), {
-            "content-type": "application/json",
-            "origin": URL,
-            "idempotency-key": uuid.uuid4().hex,
-            "cookie": "; ".join(self.cookies),
-        })
-        reply = connection.getresponse()
-        body = json.load(reply)
-        assert reply.status == expected, (path, reply.status, body)
-        self.cookies += [line.split(";")[0] for line in reply.headers.get_all("set-cookie", [])]
-        return body
-
-
-# The server's own time, so that a busy machine doesn't count against it.
-def cpu_seconds():
-    with open(f"/proc/{server.pid}/stat") as stat:
-        user, system = stat.read().rsplit(")", 1)[1].split()[11:13]
-    return (int(user) + int(system)) / os.sysconf("SC_CLK_TCK")
-
-
-def timed(what, client, path, **arguments):
-    before = cpu_seconds()
-    body = client.send(path, **arguments)
-    seconds = cpu_seconds() - before
-    print(f"{seconds:5.2f} s  {what}", flush=True)
-    if seconds > MAX_SECONDS:
-        too_slow.append(what)
-    return body
-
-
-def next_in_log(pattern):
-    unread, deadline = "", time.monotonic() + 30
-    while not (found := re.search(pattern, unread := unread + log.read())):
-        assert time.monotonic() < deadline, f"the server never logged {pattern}"
-        time.sleep(0.002)
-    return found
-
-
-def resident(board, number, section_id, walk_limit):
-    email = f"resident{number}@example.com"
-    board.send("people/invite", name=f"Resident {number}", email=email, role="resident")
-    Client().send("reset/set_password", code=next_in_log(r'reset#(\w+)"')[1], password=PASSWORD)
-    client, cars = Client(email), [dict(id=i, name=f"Car {i}") for i in range(5)]
-    household = dict(address=f"{number} Way", section_id=section_id, walk_limit=walk_limit, cars=cars)
-    client.send("households/register", household=household)
-    return client
+from built_server import Client, change_household, resident, serve, timed
 
 
 def run():
@@ -87,10 +28,6 @@ def run():
 
     def preview(what, section_id, dates):
         return timed(what, board, "outlook/preview", id=None, section_id=section_id, dates=dates)
-
-    def change_household(what, client, **changes):
-        saved = client.send("households/mine")
-        timed(what, client, "households/update", change=dict(was=saved, now=saved | changes))
 
     timed("every household", board, "roster/list")
     assert "fits" in preview("a preview that fits", ids[19], days(2, 60))
@@ -118,20 +55,4 @@ def run():
           expected=400, section_id=ids[188], dates=days(2, 60))
 
 
-too_slow = []
-settings = dict(
-    DATA="data", SMTP="log", MAIL_FROM="app@example.com", SITE_URL=URL,
-    ADMIN_EMAIL="admin@example.com", ADMIN_PASSWORD=PASSWORD,
-)
-with open("server.log", "w") as output, open("server.log") as log:
-    server = subprocess.Popen(
-        [os.environ["PROGRAM"]], env=os.environ | settings, stdout=output, stderr=output,
-    )
-    try:
-        next_in_log(f"ready {PORT}")
-        run()
-    finally:
-        server.terminate()
-        server.wait()
-if too_slow:
-    sys.exit(f"These took over {MAX_SECONDS} s: {'; '.join(too_slow)}.")
+serve(run)
