@@ -1,5 +1,5 @@
 # What the full-size scripts share: starting the built server, calling it, and timing the calls.
-import http.client, json, os, re, subprocess, sys, time, uuid
+import datetime, http.client, json, os, re, subprocess, sys, time, uuid
 
 PORT, URL, PASSWORD = int(os.environ["PORT"]), os.environ["URL"], "a-long-password-9"
 MAX_SECONDS = 4
@@ -51,14 +51,18 @@ def next_in_log(pattern):
     return found
 
 
-def resident(board, number, section_id, walk_limit, car_count=5):
+def resident(board, number, section_id, walk_limit, car_count=5, takes_rides=False):
     email = f"resident{number}@example.com"
     board.send("people/invite", name=f"Resident {number}", email=email, role="resident")
     Client().send("reset/set_password", code=next_in_log(r'reset#(\w+)"')[1], password=PASSWORD)
     client, cars = Client(email), [dict(id=i, name=f"Car {i}") for i in range(car_count)]
     household = dict(address=f"{number} Way", section_id=section_id, walk_limit=walk_limit, cars=cars)
-    client.send("households/register", household=household)
+    client.send("households/register", household=household | dict(takes_rides=takes_rides))
     return client
+
+
+def date_of(day):
+    return str(datetime.date(1970, 1, 1) + datetime.timedelta(day))
 
 
 def change_household(what, client, **changes):

@@ -1,9 +1,7 @@
 #!/usr/bin/env python3
 # Times lots and rides on the built server, with 200 sections, 20 lots and 2,000 cars. The streets run
 # in one line from the gate, so the average closure cuts off a thousand cars.
-import datetime
-
-from built_server import Client, change_household, resident, serve, timed
+from built_server import Client, change_household, date_of, resident, serve, timed
 
 
 def run():
@@ -12,9 +10,6 @@ def run():
 
     def days(first, length):
         return dict(first=today + first, last=today + first + length - 1)
-
-    def date(day):
-        return str(datetime.date(1970, 1, 1) + datetime.timedelta(today + day))
 
     def count_holds():
         return sum(not it["is_confirmed"] for it in board.send("closures/schedule")["closures"])
@@ -30,8 +25,8 @@ def run():
 
     # The lots are lent a day apart, and it takes all of them to close the entrance.
     lots = [
-        dict(name=f"Lot {i:02}", spaces=105, first_day=date(10 + i), last_day=date(430),
-             beside=ids[i * 7], has_shuttle=True)
+        dict(name=f"Lot {i:02}", spaces=105, first_day=date_of(today + 10 + i),
+             last_day=date_of(today + 430), beside=ids[i * 7], has_shuttle=True)
         for i in range(20)
     ]
     lot_ids = [board.send("lots/add", details=details) for details in lots]

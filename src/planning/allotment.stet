@@ -1,4 +1,5 @@
-// One day's spaces, and the cars in them. Cars go by their positions in the plan.
+// One day's spaces, and the cars in them. Cars go by their positions in the plan, and places by
+// theirs in `Choices`.
 //
 // Giving each car the nearest free space isn't enough, since a good walker could take the only
 // space that a neighbor can reach. So a car that finds none asks others to move, as in the usual
@@ -6,7 +7,7 @@
 import ../../share/parking { Space }
 import ../../share/places
 import ../../share/streets { Streets }
-import ./reach { Reach }
+import ./reach { Choices }
 
 // How much a search may do to fit a car in.
 type Search =
@@ -15,29 +16,35 @@ type Search =
   | with_rides
 
 pub type Allotment {
-  reaches: [Reach],
-  holders: Map<Text, List<Int?>>,  // For each open place, the car in each of its spaces.
+  choices: read Choices,
+  is_closed: List<Bool>,
+  holders: List<List<Int?>>,  // For each open place, the car in each of its spaces.
   spaces: Map<Int, Space> = Map(),
   fixed: Set<Int> = Set(),
   newcomers: Set<Int> = Set(),
-  dead_ends: Map<Search, Set<Text>> = Map(),  // The places where each has been tried in vain.
+
+  // For each kind of search, whether each place is closed or has been tried in vain.
+  dead_ends: Map<Search, List<Bool>> = Map(),
 }
 
-pub fn Allotment.new(streets: Streets, open: [Text], reaches: [Reach]) -> Allotment {
-  from reaches
+// `drivable` has the sections that can be driven to that day.
+pub fn Allotment.new(streets: Streets, drivable: Map<Text, Int>, day: Int, choices: Choices) -> Allotment {
+  from choices
 
-  var holders = Map<Text, List<Int?>>()
-  for id in open {
-    holders[id] = List.filled(places.space_count(streets, id), none)
+  is_closed = choices.ids.map(id => not places.is_open(streets, drivable, id, day))
+  var holders = List<List<Int?>>()
+  for place, id in choices.ids {
+    holders.push(List.filled(if is_closed[place] { 0 } else { places.space_count(streets, id) }, none))
   }
 
-  Allotment { reaches, holders }
+  Allotment { choices, is_closed, holders }
 }
 
 pub fn Allotment.space_of(self, car: Int) -> Space? { @spaces.get(car) }
 
 pub fn Allotment.is_ride(self, car: Int, space: Space) -> Bool {
-  @reaches[car].rides.has(space.place_id)
+  rides = @choices.rides[car]
+  not rides.is_empty() and @choices.positions.get(space.place_id) is some(place) and rides.has(place)
 }
 
 pub fn Allotment.has_ride(self, car: Int) -> Bool {
@@ -59,8 +66,10 @@ pub fn Allotment.reserve(edit self, car: Int, space: Space) {
 }
 
 fn Allotment.is_free_for(self, car: Int, space: Space) -> Bool {
-  row = @holders.get(space.place_id) else return false
-  space.number <= row.size and row[space.number - 1] is none and @reaches[car].has(space.place_id)
+  place = @choices.positions.get(space.place_id) else return false
+  space.number <= @holders[place].size
+    and @holders[place][space.number - 1] is none
+    and (@choices.rides[car].has(place) or @choices.walks[car].has(place))
 }
 
 pub fn Allotment.remove(edit self, car: Int) {
@@ -73,7 +82,7 @@ pub fn Allotment.is_fixed(self, car: Int) -> Bool { @fixed.has(car) }
 
 // Moves the car to the nearest free space within its walk, and says whether there was one.
 pub fn Allotment.bring_within_walk(edit self, car: Int) -> Bool {
-  space = @first_free(@reaches[car].walks) else return false
+  space = @first_free(@choices.walks[car]) else return false
   @put(car, space)
   true
 }
@@ -81,7 +90,7 @@ pub fn Allotment.bring_within_walk(edit self, car: Int) -> Bool {
 // Looks for a space within the car's walk. One that could ride instead doesn't take away a space
 // that another had already.
 pub fn Allotment.park_on_foot(edit self, car: Int) -> Bool {
-  can_ride = @first_free(@reaches[car].rides) is not none
+  can_ride = @first_free(@choices.rides[car]) is not none
   @search_for(car, if can_ride { :among_newcomers } else { :on_foot })
 }
 
@@ -91,35 +100,43 @@ pub fn Allotment.park(edit self, car: Int) -> Bool {
 }
 
 fn Allotment.search_for(edit self, car: Int, search: Search) -> Bool {
-  var searched = Set<Text>()
-  if @fit_in(car, search, edit searched) {
+  var is_searched = copy (@dead_ends.get(search) else @is_closed)
+  if @fit_in(car, search, edit is_searched) {
     @newcomers.add(car)
     return true
   }
 
-  for id in searched { @dead_ends.get_or_insert(search, Set()).add(id) }
+  @dead_ends[search] = is_searched
   false
 }
 
 // One more space in any of these would have taken a car that `park` couldn't. No later search can
 // free a space in them.
-pub fn Allotment.full_places(self) -> List<Text> { @dead_ends.get(:with_rides)?.keys() else [] }
+pub fn Allotment.full_places(self) -> List<Text> {
+  var full = List<Text>()
+  for place, is_dead_end in (@dead_ends.get(:with_rides) else []) {
+    if is_dead_end and not @is_closed[place] { full.push(@choices.ids[place]) }
+  }
 
-// allow(may-not-terminate): a call only goes deeper if it has added a place to `searched`.
-fn Allotment.fit_in(edit self, car: Int, search: Search, edit searched: Set<Text>) -> Bool {
-  var choices = @unsearched(@reaches[car].walks, search, edit searched)
-  if search is :with_rides { choices.append(@unsearched(@reaches[car].rides, search, edit searched)) }
-  if @first_free(choices) is some(space) {
+  full
+}
+
+// allow(may-not-terminate): a call only goes deeper if it has marked another place as searched.
+fn Allotment.fit_in(edit self, car: Int, search: Search, edit is_searched: List<Bool>) -> Bool {
+  var untried = @choices.walks[car].filter(place => not is_searched[place])
+  if search is :with_rides { untried.append(@choices.rides[car].filter(place => not is_searched[place])) }
+  for place in untried { is_searched[place] = true }
+  if @first_free(untried) is some(space) {
     @put(car, space)
     return true
   }
 
-  for id in choices {
-    for at, holder in copy @holders_in(id) {
+  for place in untried {
+    for at, holder in copy @holders[place] {
       other = holder else continue
       if @is_fixed(other) or (search is :among_newcomers and not @newcomers.has(other)) { continue }
-      if @fit_in(other, search, edit searched) {
-        @put(car, Space { place_id: id, number: at + 1 })
+      if @fit_in(other, search, edit is_searched) {
+        @put(car, Space { place_id: @choices.ids[place], number: at + 1 })
         return true
       }
     }
@@ -128,28 +145,13 @@ fn Allotment.fit_in(edit self, car: Int, search: Search, edit searched: Set<Text
   false
 }
 
-// Those of the places that are still worth a look, which then count as searched.
-fn Allotment.unsearched(self, ids: [Text], search: Search, edit searched: Set<Text>) -> List<Text> {
-  dead_ends = @dead_ends.get(search)
-  var found = List<Text>()
-  for id in ids {
-    if @holders.has(id) and dead_ends?.has(id) != true and searched.add(id) { found.push(id) }
-  }
-
-  found
-}
-
-fn Allotment.first_free(self, ids: [Text]) -> Space? {
-  for id in ids {
-    free = @holders.get(id)?.find_where(holder => holder is none) else continue
-    return Space { place_id: id, number: free + 1 }
+fn Allotment.first_free(self, among: [Int]) -> Space? {
+  for place in among {
+    free = @holders[place].find_where(holder => holder is none) else continue
+    return Space { place_id: @choices.ids[place], number: free + 1 }
   }
 
   none
-}
-
-fn Allotment.holders_in(self, id: Str) -> [Int?] {
-  @holders.get(id) else panic("the place is open")
 }
 
 fn Allotment.put(edit self, car: Int, space: Space) {
@@ -159,6 +161,5 @@ fn Allotment.put(edit self, car: Int, space: Space) {
 }
 
 fn Allotment.set_holder(edit self, space: Space, holder: Int?) {
-  edit row = @holders.get(space.place_id) else panic("the place is open")
-  row[space.number - 1] = holder
+  @holders[@choices.positions[space.place_id]][space.number - 1] = holder
 }

@@ -5,26 +5,22 @@ import ../../share/days { Day }
 import ../../share/places
 import ../../share/travel
 import ./plan { Plan }
-import ./reach { reaches_of }
+import ./reach { Choices, reaches_of }
 
 // The fewest `cars` that would have no space, and the fewest if everyone took rides. It would be
 // enough for the households `to_ask` to agree, and there's at most one for each car of the gap.
 pub data Lack { section_id: Text, cars: Int, with_rides: Int, to_ask: List<Text> }
 
 pub fn if_each_closed(plan: Plan, day: Day, section_ids: [Text]) -> List<Lack> {
-  ids = plan.streets.sections.keys() + plan.streets.lots.keys()
-  positions = List.filled_by(ids.size, at => at)
-  choices = reaches_of(plan).map(reach => {
-    in_reach = Set.of(reach.walks + reach.rides)
-    positions.filter(at => in_reach.has(ids[at]))
-  })
+  Choices { ids, positions, walks, rides } = Choices(plan.streets, reaches_of(plan))
+  choices = List.filled_by(plan.cars.size, at => (walks[at] + rides[at]).sorted())
 
   // Asking the households that have the most cars keeps the list short.
   var sizes = Map<Text, Int>()
   for car in plan.cars { sizes.get_or_insert(car.household_id, 0) += 1 }
   order =
     List.filled_by(plan.cars.size, at => at).sorted_by(at => -sizes[plan.cars[at].household_id])
-  shuttled = positions.filter(at => plan.streets.has_shuttle(ids[at]))
+  shuttled = plan.streets.shuttled_lots().map(id => positions[id])
   section_ids.map(section_id => {
     drivable = travel.drivable(plan.streets, [copy section_id])
     spaces = ids.map(id => {

@@ -3,11 +3,10 @@ import ../../share/closure { closed_on, Work }
 import ../../share/days { Day, Span }
 import ../../share/parking
 import ../../share/parking { Space, Stay }
-import ../../share/places
 import ../../share/travel
 import ./allotment { Allotment }
 import ./plan { Plan, PlannedCar, Reservation }
-import ./reach { are_reaches, Reach, reaches_of }
+import ./reach { are_reaches, Choices, Reach, reaches_of }
 import ./rides
 import ./room
 
@@ -44,11 +43,12 @@ fn park_each_day(plan: Plan, reaches: [Reach]) -> List<PlannedCar> fails Shortag
   proved require are_reaches(plan, reaches)
   claim if room.has_room(plan) { succeeds }
 
+  choices = Choices(plan.streets, reaches)
   var cars = plan.cars.map(car => PlannedCar { ..car, stays: [], reserved: [] })
   for day in plan.today..=plan.last_day() {
     if closed_on(plan.works, day).is_empty() { continue }
     yesterday = cars.map(car => parking.space_on(car.stays, day - 1))
-    allotment = park_or_give_up(plan, reaches, day, yesterday)
+    allotment = park_or_give_up(plan, reaches, choices, day, yesterday)
     for at in 0..cars.size {
       space = allotment.space_of(at) else continue
       add_day(edit cars[at].stays, space, day, allotment.has_ride(at))
@@ -83,12 +83,13 @@ fn reserve(edit cars: List<PlannedCar>, plan: Plan) {
 
 // A plan on which to try many closures. The walks take longer to work out than a closure does to
 // try, so they're kept.
-pub type Trial { plan: Plan, reaches: List<Reach> }
+pub type Trial { plan: Plan, reaches: List<Reach>, choices: Choices }
   claim are_reaches(@plan, @reaches)
 
 pub fn Trial.new(take plan: Plan) -> Trial {
   reaches = reaches_of(plan)
-  Trial { plan, reaches }
+  choices = Choices(plan.streets, reaches)
+  Trial { plan, reaches, choices }
 }
 
 // Adds one more closure if every car can be parked on its days, and says whether it did.
@@ -101,7 +102,7 @@ pub fn Trial.add_unless_short(edit self, work: Work) -> Day? {
   // Starting from the day before's spaces only saves time.
   var yesterday: List<Space?> = List.filled(@plan.cars.size, none)
   for day in max(@plan.today, work.days.first)..=work.days.last {
-    allotment = park_or_give_up(@plan, @reaches, day, yesterday) catch _ {
+    allotment = park_or_give_up(@plan, @reaches, @choices, day, yesterday) catch _ {
       _ = @plan.works.pop()
       return day
     }
@@ -112,14 +113,19 @@ pub fn Trial.add_unless_short(edit self, work: Work) -> Day? {
   none
 }
 
-fn park_or_give_up(plan: Plan, reaches: [Reach], day: Day, yesterday: [Space?]) -> Allotment
-    fails Shortage {
-  from reaches
+fn park_or_give_up(
+  plan: Plan,
+  reaches: [Reach],
+  choices: Choices,
+  day: Day,
+  yesterday: [Space?],
+) -> Allotment fails Shortage {
+  from choices
 
   proved require are_reaches(plan, reaches)
   claim if room.has_room_on(plan, day) { succeeds }
 
-  park_on(plan, reaches, day, yesterday) catch shortage {
+  park_on(plan, choices, day, yesterday) catch shortage {
     if not room.is_short(plan, reaches, day, shortage.full_places) {
       panic("the planner only gives up on cars that can't be parked")
     }
@@ -128,13 +134,12 @@ fn park_or_give_up(plan: Plan, reaches: [Reach], day: Day, yesterday: [Space?]) 
   }
 }
 
-fn park_on(plan: Plan, reaches: [Reach], day: Day, yesterday: [Space?]) -> Allotment
+fn park_on(plan: Plan, choices: Choices, day: Day, yesterday: [Space?]) -> Allotment
     fails Shortage {
-  from reaches
+  from choices
 
   open = travel.drivable(plan.streets, closed_on(plan.works, day))
-  lent = plan.streets.lots.keys().filter(id => places.is_open(plan.streets, open, id, day))
-  var allotment = Allotment(plan.streets, open.keys() + lent, reaches)
+  var allotment = Allotment(plan.streets, open, day, choices)
 
   // Those who can walk least choose first.
   everyone = List.filled_by(plan.cars.size, at => at)

@@ -1,5 +1,6 @@
 // The places that each car could be sent to, whatever the day, in the order that it would take them.
 import ../../share/places
+import ../../share/streets { Streets }
 import ./plan { Plan, PlannedCar }
 
 // `walks` are within the household's walk, nearest first. `rides` are the lots beyond it, by name.
@@ -65,4 +66,22 @@ fn reach_of(plan: Plan, car: PlannedCar, from_home: Map<Text, Int>, shuttled: [T
 
 fn is_within(walks: Map<Text, Int>, id: Text, limit: Int) -> Bool {
   walks.get(id) is some(steps) and steps <= limit
+}
+
+// Every car's reach, with each place as its position among the `ids`. A search looks at millions of
+// places, which would take too long by their ids.
+pub data Choices {
+  ids: List<Text>,
+  positions: Map<Text, Int>,
+  walks: List<List<Int>>,
+  rides: List<List<Int>>,
+}
+
+pub fn Choices.new(streets: Streets, reaches: [Reach]) -> Choices {
+  ids = streets.sections.keys() + streets.lots.keys()
+  var positions = Map<Text, Int>()
+  for at, id in ids { positions[id] = at }
+  walks = reaches.map(reach => reach.walks.map(id => positions[id]))
+  rides = reaches.map(reach => reach.rides.map(id => positions[id]))
+  Choices { ids, positions, walks, rides }
 }

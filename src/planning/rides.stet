@@ -40,7 +40,7 @@ fn give_up_once(
         }
 
         calendar.remove(stay)
-        stay = Stay { space, days: stay.days }
+        stay = Stay { ..stay, space, is_ride: false }
         calendar.add(stay)
         has_changed = true
         break
