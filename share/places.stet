@@ -56,7 +56,23 @@ pub fn walks_from(streets: Streets, home: Text) -> Map<Text, Int> {
   claim are_walks_from(streets, home, result)
 
   walks = travel.walks_from(streets, home)
-  ids = walks.keys() + streets.lot_ids_by_name()
-  found = ids.filter_map(id => (copy id, try walk_to(streets, walks, id)))
-  Map.of(found.sorted_by(pair => pair.1), pair => pair)
+  ids = (walks.keys() + streets.lot_ids_by_name()).sorted_by(
+    id => walk_to(streets, walks, id) else 0
+  )
+  found = walks_to(streets, walks, ids)
+  prove every id: Text { found.get(id) == walk_to(streets, walks, id) }
+  found
+}
+
+fn walks_to(streets: Streets, walks: Map<Text, Int>, ids: [Text]) -> Map<Text, Int> {
+  claim every id: Text {
+    result.get(id) == if ids.has(id) { walk_to(streets, walks, id) } else { none }
+  }
+
+  var found = Map<Text, Int>()
+  for id in ids {
+    if walk_to(streets, walks, id) is some(steps) { found[id] = steps }
+  }
+
+  found
 }
