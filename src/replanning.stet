@@ -1,5 +1,6 @@
 // Brings everyone's parking up to date. Each mutation that changes the streets, a lot, a household
-// or a closure ends here, in the same transaction, so two of them can never count on the same space.
+// or a closure ends here, in the same transaction, so two of them can never count on the same
+// space.
 import calls
 import server/backend { Tx }
 import server/private_rows { Private }

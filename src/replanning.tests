@@ -6,6 +6,7 @@ import test_tabs { css }
 import time
 import server/scenarios { TestClient, becomes_true, checkpoint, kill, set_peer, start, wait }
 import ../share/closure { cut_off_spans }
+import ../share/days
 import ../share/days { in_march, march }
 import ../share/household { Car, Household }
 import ../share/parking
@@ -15,6 +16,7 @@ import ../share/travel
 import ./cars { OwnCars, acknowledge_moves, instructions, own_cars }
 import ./closures { Schedule, as_seen, close, contractor, listed, move_to }
 import ./households { change_household, household_of, resident }
+import ./lots { add_lot, add_school, change_lot, list_streets_and_church, remove_lot }
 import ./main { play, wait_until }
 import ./neighborhood { set_time_zone }
 import ./notices { mail_to }
@@ -314,6 +316,44 @@ test "so it is while the board changes the joins, the entrance and the time zone
   })
 }
 
+test "so it is while lots come and go, and households agree to rides and withdraw" with scenarios {
+  set_time_limit(5m)
+  seed = each(400..410)
+  play(() => {
+    var rng = random.new(seed)
+    board = list_streets_and_church()
+    add_school(board)
+    residents = home_names.map(home => resident(home.lower_ascii(), home, 1, 1, takes_rides: true))
+    wait_until(7, 9)
+    for _ in 0..50 {
+      if rng.below(5) == 0 { wait(17h) }
+      act(edit rng, board, board, residents) catch refusal { expect refusal.kind is :invalid }
+      change_lots(edit rng, board, residents) catch refusal { expect refusal.kind is :invalid }
+      check_what_residents_see(residents)
+    }
+  })
+}
+
+fn change_lots(edit rng: random.Rng, board: TestClient, residents: [TestClient]) {
+  Schedule { today, streets, .. } = board.send(Server.closures.schedule())
+  (name, amount) = (["Church", "School"][rng.below(2)], rng.below(4))
+  if not streets.lots.any((_, lot) => lot.name == name) {
+    return add_lot(board, it => { it.name = name })
+  }
+
+  (id, first) = (section_id(board, section_names[rng.below(5)]), today - 2 + rng.below(5))
+  match rng.below(10) {
+    0 => remove_lot(board, name)
+    1 => change_lot(board, name, it => { it.spaces = amount + 1 })
+    2 => change_lot(board, name, it => { (it.beside, it.has_shuttle) = (id, amount > 0) })
+    3 => change_lot(board, name, it => {
+      (it.first_day, it.last_day) = (days.date(first), days.date(first + 4 * amount))
+    })
+    4 => change_household(residents[rng.below(3)], it => { it.takes_rides = amount > 0 })
+    else => {}
+  }
+}
+
 fn rearrange(edit rng: random.Rng, board: TestClient) {
   (section, id) = (section_names[rng.below(5)], section_id(board, section_names[rng.below(5)]))
   match rng.below(6) {
@@ -530,9 +570,19 @@ fn check_what_residents_see(residents: [TestClient]) {
         stays = car.stays.filter(stay => stay.days.has(day))
         expect stays.size == if open.has(own.household.section_id) { 0 } else { 1 }
         space = stays.first()?.space else continue
-        expect taken.add(space) and open.has(space.place_id)
-        expect 1 <= space.number <= (streets.sections.get(space.place_id)?.spare_spaces else 0)
-        expect walks.get(space.place_id) is some(steps) and steps <= own.household.walk_limit
+        limit = own.household.walk_limit
+        expect taken.add(space)
+        if streets.lots.get(space.place_id) is some(lot) {
+          is_near = walks.get(lot.beside else "") is some(steps) and steps < limit
+          expect lot.lent.has(day)
+            and 1 <= space.number <= lot.spaces
+            and stays[0].is_ride != is_near
+          expect is_near or (own.household.takes_rides and lot.has_shuttle)
+        } else {
+          expect open.has(space.place_id) and not stays[0].is_ride
+          expect 1 <= space.number <= (streets.sections.get(space.place_id)?.spare_spaces else 0)
+          expect walks.get(space.place_id) is some(steps) and steps <= limit
+        }
       }
     }
   }
