@@ -76,7 +76,7 @@ view HouseholdForm(saved: Household?, streets: Streets) {
             <input type="checkbox" checked={edit @draft.takes_rides}/> "We agree to take rides"
           </label>
           <small class="muted">
-            "If nothing within your walk is free, your cars may go to any lot that has a shuttle. You can withdraw, unless work that has begun depends on it."
+            "If nothing within your walk is free, your cars may go to any lot that has a shuttle, and its driver is given your address. You can withdraw, unless work that has begun depends on it."
           </small>
         </div>
         if @draft.walk_limit.value() == 0 and not @takes_rides and not @draft.cars.is_empty() {
