@@ -40,7 +40,7 @@ Who may do what:
 - If that closure has begun, the change is refused, and the household is told whether a spare space or only the end of the work would help. A refused change isn't remembered, so later closures are checked against the old details.
 - Changing or removing a lot, or withdrawing from rides, works in the same way.
 - A lot is reached from the public road, so no closure cuts it off. The entrance can be closed on days when every car can be parked in one.
-- There are up to 20 lots. Each has a name that no section or other lot has, 1 to 500 spaces, and the first and last days that it's lent. It's beside one section, or has a shuttle, or both. It stays listed after its last day, until the board removes it.
+- There are up to 20 lots. Each has a name that no section or other lot has, 1 to 500 spaces, and the first and last days that it's lent. It's beside one section, or has a shuttle, or both. It stays listed after its last day, until the board removes it. A map shortens a long name, and fades a lot on a day that it isn't lent.
 - Sidewalks stay open, so people can walk through a closed section.
 - The board reads every household, so that it knows whose door to knock on.
 - A closure is one section, for whole days, from 7 am on the first to 6 pm on the last. Cars move, and spaces change hands, overnight. Days go by the time zone that the board sets.
@@ -54,7 +54,7 @@ Who may do what:
 - A walk is counted in joins crossed, so the next section is 1. The walk to a lot is the walk to the section beside it, plus 1. A household that can walk 0 can only be cut off if it takes rides.
 - The spaces on a section or in a lot are numbered from 1, and the board marks them.
 - A car gets the nearest space that's free within its walk, and keeps it unless it stops working, it's needed to fit another car in, or a change saves the car a move. On a tie, a street comes first, and then lots in order of name.
-- A ride is the last resort, and goes to lots in order of name. A car is never given one just to save a move. To fit another car in, neighbors are moved within their walks before any is given a ride.
+- A ride is the last resort, and goes to lots in order of name. Of the cars that a change has to place, those that can walk go first. A car is never given a ride just to save a move. To fit another car in, neighbors are moved within their walks before any is given a ride.
 - A ride that starts after tomorrow is given up whenever a space within the walk is free for that whole stay.
 - Moves name the lot and the space, and say if it's a ride. If a stay becomes a ride or stops being one, as when a lot is put beside another section, that's mailed as a change.
 - The preview counts the most cars in lots, and the most rides, on any one of the closure's days. Each car with a ride counts as one. If it's short, it counts those of the first day that's short, and offers the earliest later days that fit. It says that other days won't help only if the closure wouldn't fit by itself on any day.

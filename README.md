@@ -1,6 +1,6 @@
 # Repaving Without Stranding Anyone
 
-A street closure planner for a private neighborhood. The board lists the streets, residents register their cars, and the contractor requests closures. A closure is confirmed only if every car that it cuts off gets a space of its own within walking distance. Each household is shown, and mailed, when and where to move, and the crew is mailed when a closure changes. NOTES.md has the rules.
+A street closure planner for a private neighborhood. The board lists the streets and any lots that it has borrowed, residents register their cars, and the contractor requests closures. A closure is confirmed only if every car that it cuts off gets a space of its own within walking distance, or a ride to a lot if its household has agreed to that. Each household is shown, and mailed, when and where to move, and the crew is mailed when a closure changes. NOTES.md has the rules.
 
     ADMIN_EMAIL=you@example.com ADMIN_PASSWORD=… stet run --watch    # http://127.0.0.1:8081
     stet test     # needs Node 22.15 or later, and Chromium for the screens that have a map
@@ -9,26 +9,29 @@ A street closure planner for a private neighborhood. The board lists the streets
 
 Sign in with that address, which is on the board, and list the streets. Others create an account and wait for the board to let them in, or are invited. `stet run` prints the mail that it would send. Anyone on the board can demote or disable the others.
 
+Lots are on the Streets screen, and a household agrees to rides on its own form. What's left opens from the Schedule, and Riders from Households.
+
 ## How sure we are
 
 Every proof takes Stet's store and sign-in on trust, and takes as given both today's date and whether it's 6 pm yet. Working those out from the time zone is only tested.
 
 **Checked on every change, by checks that are proved.** The planner only proposes, and nothing is saved unless all of this holds from today on.
-- Nobody is stranded. On each day of a closure, each car can be driven to where it's parked, no two have the same space, and each space is a listed one within its household's walk. A car has one stay at a time, and only while its home is cut off.
+- Nobody is stranded. On each day of a closure, each car can be driven to where it's parked, no two have the same space, and each space is a listed one. A space in a lot only counts on the days that it's lent. A car has one stay at a time, and only while its home is cut off.
+- No car is parked beyond its household's walk unless that household has agreed to rides, and the lot has a shuttle and is lent that day. Just those stays are marked as rides.
 - A car keeps its space for today or tomorrow while it can still use it. If it can stay home after all, that change doesn't give the space to another car.
 - From 6 pm on the evening before a day, the space that a car has for that day goes to no other car, however many changes follow, while the car is registered and can use it. No other space is reserved for it.
 - No change to the closures newly cuts off a car tomorrow, unless it's cut off today and it isn't yet 6 pm. So a car whose moves have it at home tonight isn't shut in by running longer. A change to the streets or a household can still cut one off at once.
-- If a car's place changes, that's news to its household through the last day that changed.
+- If a car's place changes, that's news to its household through the last day that changed. That it's also news when the same space becomes a ride is only tested.
 
-The plan that they read is proved to have every registered car, confirmed closure and listed section, and no others. The few lines of src/rules.stet that hand it to them, or skip them if a change has left their tables alone, are only tested.
+The plan that they read is proved to have every registered car, confirmed closure, section and lot, and no others. The few lines of src/rules.stet that hand it to them, or skip them if a change has left their tables alone, are only tested.
 
-**Proved, from those checks to the moves.** A household is sent each of its own cars with that car's stays. If it follows the moves that are listed for them, each car is where the check had it on every day, wherever it was to begin with. So it's never where the crew is working, and never in another car's space. This stops at the list of moves, and takes a household to act on a change in time, however late it comes. Putting them into words, and on the page or in the mail, is only tested.
+**Proved, from those checks to the moves.** A household is sent each of its own cars with that car's stays. If it follows the moves that are listed for them, each car is where the check had it on every day, wherever it was to begin with. So it's never where the crew is working, and never in another car's space. A move is marked as a ride just if its stay is. This stops at the list of moves, and takes a household to act on a change in time, however late it comes. Putting them into words, and on the page or in the mail, is only tested.
 
-**Checked on every refusal, by a check that's proved.** The planner can only give up after counting more cars than spaces among some sections, which is proved to leave no way to park them without taking away a space that a car has, or has reserved, for today or tomorrow. So a request with fair dates is refused for parking only if there's no way, and nothing goes on hold while all the closures fit together. If the planner gave up too soon, or proposed something unsafe, the call would fail with a 500 and save nothing. That it does neither is only tested: against a model that tries every way, on 800 small neighborhoods, 300 of them with work under way, and against the checks on larger ones.
+**Checked on every refusal, by a check that's proved.** The planner can only give up after counting more cars than spaces among some sections and lots, which is proved to leave no way to park them, on foot or with rides, without taking away a space that a car has, or has reserved, for today or tomorrow. So a request with fair dates is refused for parking only if there's no way, and nothing goes on hold while all the closures fit together. If the planner gave up too soon, or proposed something unsafe, the call would fail with a 500 and save nothing. That it does neither is only tested: against a model that tries every way, on 1,600 small neighborhoods, half of them with lots and 600 with work under way, and against the checks on larger ones.
 
 **Proved for every mutation and job.**
-- Only the board changes the streets and the settings.
-- A household is only ever registered or edited by its own account, and only removed by the board. While it's registered, nobody else can mark its moves as seen.
+- Only the board changes the streets, the lots and the settings.
+- A household is only ever registered or edited by its own account, so nobody else can agree to rides for it. It's only removed by the board. While it's registered, nobody else can mark its moves as seen.
 - Anyone but the contractor and the board can do nothing to a closure but cause it to go on hold.
 - A closure starts with a full day's notice, and one that's under way is never canceled or put on hold. From 6 pm on its last day, it can't run longer.
 - No time zone undoes a closure's start, or an evening that has begun.
@@ -37,20 +40,22 @@ The plan that they read is proved to have every registered car, confirmed closur
 
 **Proved about mail.** A request, new days or a cancel queues a mail to each enabled contractor who didn't make it. A hold queues one to all of them, and to each of those who asked for the closure. Replanning queues one to each household whose stays it changes. Writing and sending them is only tested, as is the line of src/state.stet that has each change announced, and that nobody gets two and nobody else gets one.
 
-**Proved about reading.** No other household's details, stays, reserved spaces or news make any difference to the six queries that a resident uses, or to their refusals. src/privacy.stet lists those, and a new one has to be added there. The functions that give a user a household's details or its moves give them only to that household and the board. The compiler checks that the only other ways into those rows are the mail, and planning, previews and the rules, which get no addresses or cars' names. Which section a household is on is also in an index, from which homes are counted.
+**Proved about reading.** No other household's details, stays, reserved spaces or news make any difference to the six queries that a resident uses, or to their refusals. src/privacy.stet lists those, and a new one has to be added there. The functions that give a user a household's details or its moves give them only to that household and the board. The compiler checks that the only other ways into those rows are the mail, and planning, previews, What's left and the rules, which get no addresses or cars' names that way. What's left gives nobody but the board a household to ask. Which section a household is on is also in an index, from which homes are counted.
 
-**Checked on every change, and tested.** Joins go both ways, every section leads to the entrance, every home and closure is on a listed section, and a section has one confirmed closure at a time. Only the board sets someone else's name.
+**Checked on every change, and tested.** Joins go both ways, every section leads to the entrance, every home and closure is on a listed section, a lot is only beside a listed one, and a section has one confirmed closure at a time. Only the board sets someone else's name.
 
 **Only tested.**
 - Of two requests at once that don't fit together, one is confirmed. Which closures go on hold, and that a car gets the nearest space.
-- A fair change to a closure's days or to the time zone is accepted, and dates too far off, or a household with too many cars or the same car twice, are refused.
-- No mail or mutation gives one household's details to another, and nothing gives an address or a car's name to the contractor. Counts, space numbers and holds do say a little: on a section with one home, the contractor can work out its cars and its walk, and a resident who is given space 3 can guess that others have 1 and 2.
-- Previews and their count of who hasn't registered, reminders, which holds a household is shown, and everything on the page.
-- Speed. With 200 sections, 1,990 cars and a year of closures, the slowest call in test/full_size.py takes about half a second. The server refuses one that computes for ten.
+- A ride is the last resort, and is given up when it can be. That's tested against the slow model.
+- The numbers in What's left, and that the households to ask are enough. They're tested against the slow model, and against the planner in larger neighborhoods.
+- A fair change to a closure's days or to the time zone is accepted, and dates too far off, a household with too many cars or the same car twice, or a lot that makes no sense, are refused.
+- No mail or mutation gives one household's details to another, and nothing gives the contractor an address or a car's name, or says who takes rides. Counts, space numbers and holds do say a little: on a section with one home, the contractor can work out its cars, its walk and whether it takes rides, and a resident who is given space 3 can guess that others have 1 and 2.
+- Previews with their counts and later days, Riders, reminders, which holds a household is shown, and everything on the page.
+- Speed. With 200 sections, 1,990 cars and a year of closures, the slowest call in test/full_size.py takes about half a second. With 20 lots and 2,000 cars cut off for a year, the slowest in the other two scripts takes about a second, and What's left a tenth of one. The server refuses one that computes for ten.
 
 ## Finding your way
 
-- src/planning/ has the planner, and its checks in safety.stet, promises.stet, reservations.stet, overrun.stet and room.stet. share/travel.stet says what can be reached.
+- src/planning/ has the planner, and its checks in safety.stet, promises.stet, reservations.stet, overrun.stet and room.stet. share/travel.stet and share/places.stet say what can be reached. src/planning/lacking.stet counts for What's left.
 - src/state.stet has the data and its rules, and src/access.stet says who may see and do what. src/replanning.stet is where each change ends, and src/announcing.stet then tells the crew.
 - src/guarantees.stet and src/privacy.stet have only proofs.
 - site/src/ has the screens, starting from app.stet.
