@@ -36,7 +36,9 @@ pub fn moves_for(stays: [Stay], today: Day) -> List<Move> {
   claim every move in result { move.day >= today }
   claim every move in result {
     if move.to is some(space) {
-      any stay in stays { stay.space == space and stay.days.has(move.day) and stay.is_ride == move.is_ride }
+      any stay in stays {
+        stay.space == space and stay.days.has(move.day) and stay.is_ride == move.is_ride
+      }
     } else {
       not move.is_ride
     }

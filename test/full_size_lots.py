@@ -1,6 +1,6 @@
 #!/usr/bin/env python3
-# Times lots and rides on the built server, with 200 sections, 20 lots and 2,000 cars. The streets run
-# in one line from the gate, so the average closure cuts off a thousand cars.
+# Times lots and rides on the built server, with 200 sections, 20 lots and 2,000 cars. The streets
+# run in one line from the gate, so the average closure cuts off a thousand cars.
 from built_server import Client, change_household, date_of, resident, serve, timed
 
 

@@ -33,7 +33,8 @@ view HouseholdForm(saved: Household?, streets: Streets) {
   var draft =
     Draft.of(saved).preset((edit new) => if saved is none { _ = new.cars.add().id.set(0) })
   live takes_rides = @draft.takes_rides.value() == true
-  live pins = reach_pins(streets, @draft.section_id.text(), @draft.walk_limit.value() else 0, @takes_rides)
+  live pins =
+    reach_pins(streets, @draft.section_id.text(), @draft.walk_limit.value() else 0, @takes_rides)
 
   <form
     class="stack full"

@@ -111,7 +111,11 @@ pub view DayField(day: Day, on.choose: time.Date) {
   <div class="row no-print">
     <label>
       "Day"
-      <input type="date" value={edit @typed} on.change={if @typed is some(date) { on.choose(date) }}/>
+      <input
+        type="date"
+        value={edit @typed}
+        on.change={if @typed is some(date) { on.choose(date) }}
+      />
     </label>
   </div>
 }

@@ -33,7 +33,9 @@ pub view LotList(streets: Streets, may_edit: Bool) {
   <section class="stack">
     <div class="row">
       <h2>"Lots outside the gate"</h2>
-      if may_edit { <button class="end" on.click={@editing = :new}>"Add a lot"</button> }
+      if may_edit {
+        <button class="end" on.click={@editing = :new}>"Add a lot"</button>
+      }
     </div>
     if streets.lots.is_empty() {
       <p class="muted">"No lot has been borrowed."</p>
@@ -70,7 +72,8 @@ view LotTable(streets: Streets, may_edit: Bool, on.edit: Text) {
     data_table.column("spaces", "Spaces"),
     data_table.actions_column("Change"),
   ]
-  live table = data_table.table(@rows, row => row.id, @columns, default_sort: "name", is_paged: false)
+  live table =
+    data_table.table(@rows, row => row.id, @columns, default_sort: "name", is_paged: false)
 
   <data_table.Table table={@table} label="Lots" class="lots">
     view cell(row, field) {

@@ -36,6 +36,7 @@ view RemainingTable(sections: List<SectionLeft>, may_ask: Bool) {
     with_rides: section.with_rides,
     to_ask: if section.to_ask.is_empty() { "Nobody" } else { section.to_ask.join("; ") },
   })
+
   live columns = [
     data_table.column("name", "Section"),
     data_table.column("cars", "Cars with no space"),

@@ -18,9 +18,13 @@ view RidersScreen(edit day: time.Date? = none) at "/riders" in Shell {
     <header>
       <hgroup>
         <h1>"Riders on {days.text(@riders.day)}"</h1>
-        <p>"A car can be in its space from 6 pm the evening before, until 7 am the morning after."</p>
+        <p>
+          "A car can be in its space from 6 pm the evening before, until 7 am the morning after."
+        </p>
       </hgroup>
-      <button class="no-print" on.click={Window.print()}><Icon name={icons.printer}/>"Print"</button>
+      <button class="no-print" on.click={Window.print()}>
+        <Icon name={icons.printer}/>"Print"
+      </button>
     </header>
     <DayField day={@riders.day} on.choose={@day = value}/>
     if @riders.has_passed {
@@ -41,11 +45,13 @@ view RiderTable(riders: List<Rider>, streets: Streets) {
     address: rider.address,
     spaces: rider.spaces.map(it => "{streets.name_of(it.place_id)}, space {it.number}").join("; "),
   })
+
   live columns = [
     data_table.column("address", "Address", cell_class: "wrap"),
     data_table.column("spaces", "Lots and spaces", cell_class: "wrap"),
   ]
-  live table = data_table.table(@rows, row => row.id, @columns, default_sort: "address", is_paged: false)
+  live table =
+    data_table.table(@rows, row => row.id, @columns, default_sort: "address", is_paged: false)
 
   <data_table.Table table={@table} label="Riders" empty="Nobody has a ride that day.">
     // The table's own body only draws the rows in view, and a printout needs them all.

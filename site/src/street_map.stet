@@ -36,8 +36,8 @@ fn size_of(places: Map<Text, Place>) -> (Int, Int) {
   (right + road_length + margin, bottom + margin)
 }
 
-// `taken` has how many of each place's spaces are in use, for those who may see that. A lot is faded
-// if it isn't lent on the `day`. On a phone, the map opens at the first of the `pins`.
+// `taken` has how many of each place's spaces are in use, for those who may see that. A lot is
+// faded if it isn't lent on the `day`. On a phone, the map opens at the first of the `pins`.
 pub view StreetMap(
   streets: Streets,
   day: Day? = none,
@@ -83,7 +83,11 @@ pub view StreetMap(
           for id, lot in streets.lots key id {
             place = @places.get(id) else continue
             <g transform="translate({left_of(place)} {middle_of(place)})">
-              <ParkingLot lot={lot} is_lent={day is not some(shown) or lot.lent.has(shown)} taken={taken.get(id) else 0}/>
+              <ParkingLot
+                lot={lot}
+                is_lent={day is not some(shown) or lot.lent.has(shown)}
+                taken={taken.get(id) else 0}
+              />
               if pins.first_where(pin => pin.place_id == id) is some(pin) {
                 <PinLabel label={pin.label}/>
               }
@@ -98,7 +102,9 @@ pub view StreetMap(
         <span><i class="swatch {look.name}"></i>{look.label}</span>
       }
       <span><i class="swatch parking">"P"</i>"Spare spaces"</span>
-      if not streets.lots.is_empty() { <span><i class="swatch outside"></i>"Lot outside the gate"</span> }
+      if not streets.lots.is_empty() {
+        <span><i class="swatch outside"></i>"Lot outside the gate"</span>
+      }
     </figcaption>
   </figure>
 }
@@ -181,7 +187,8 @@ view Road(section: Section, look: Look, taken: Int, is_entrance: Bool) {
 
 view ParkingLot(lot: Lot, is_lent: Bool, taken: Int) {
   live dates = "{days.month_and_day(lot.lent.first)} to {days.month_and_day(lot.lent.last)}"
-  live terms = "{if is_lent { @dates } else { "Not lent that day" }}{if lot.has_shuttle { " · shuttle" } else { "" }}"
+  live when = if is_lent { @dates } else { "Not lent that day" }
+  live terms = if lot.has_shuttle { "{@when} · shuttle" } else { @when }
 
   <g class="lot" class.not-lent={not is_lent} role="img" aria-label="{lot.name}: a lot, {@terms}">
     <rect class="surface" x="0" y="-11" width={road_length} height="22" rx="2"/>

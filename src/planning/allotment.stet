@@ -28,13 +28,20 @@ pub type Allotment {
 }
 
 // `drivable` has the sections that can be driven to that day.
-pub fn Allotment.new(streets: Streets, drivable: Map<Text, Int>, day: Int, choices: Choices) -> Allotment {
+pub fn Allotment.new(
+  streets: Streets,
+  drivable: Map<Text, Int>,
+  day: Int,
+  choices: Choices,
+) -> Allotment {
   from choices
 
   is_closed = choices.ids.map(id => not places.is_open(streets, drivable, id, day))
   var holders = List<List<Int?>>()
   for place, id in choices.ids {
-    holders.push(List.filled(if is_closed[place] { 0 } else { places.space_count(streets, id) }, none))
+    holders.push(
+      List.filled(if is_closed[place] { 0 } else { places.space_count(streets, id) }, none)
+    )
   }
 
   Allotment { choices, is_closed, holders }
@@ -44,7 +51,9 @@ pub fn Allotment.space_of(self, car: Int) -> Space? { @spaces.get(car) }
 
 pub fn Allotment.is_ride(self, car: Int, space: Space) -> Bool {
   rides = @choices.rides[car]
-  not rides.is_empty() and @choices.positions.get(space.place_id) is some(place) and rides.has(place)
+  not rides.is_empty()
+    and @choices.positions.get(space.place_id) is some(place)
+    and rides.has(place)
 }
 
 pub fn Allotment.has_ride(self, car: Int) -> Bool {
@@ -124,7 +133,10 @@ pub fn Allotment.full_places(self) -> List<Text> {
 // allow(may-not-terminate): a call only goes deeper if it has marked another place as searched.
 fn Allotment.fit_in(edit self, car: Int, search: Search, edit is_searched: List<Bool>) -> Bool {
   var untried = @choices.walks[car].filter(place => not is_searched[place])
-  if search is :with_rides { untried.append(@choices.rides[car].filter(place => not is_searched[place])) }
+  if search is :with_rides {
+    untried.append(@choices.rides[car].filter(place => not is_searched[place]))
+  }
+
   for place in untried { is_searched[place] = true }
   if @first_free(untried) is some(space) {
     @put(car, space)

@@ -1,4 +1,5 @@
-// The places that each car could be sent to, whatever the day, in the order that it would take them.
+// The places that each car could be sent to, whatever the day, in the order that it would take
+// them.
 import ../../share/places
 import ../../share/streets { Streets }
 import ./plan { Plan, PlannedCar }

@@ -81,12 +81,7 @@ spec fn are_firm(plan: Plan, day: Int, firm: [List<Space>]) -> Bool {
   }
 }
 
-fn firm_spaces(
-  plan: Plan,
-  reaches: [Reach],
-  day: Int,
-  open: Map<Text, Int>,
-) -> List<List<Space>> {
+fn firm_spaces(plan: Plan, reaches: [Reach], day: Int, open: Map<Text, Int>) -> List<List<Space>> {
   proved require are_reaches(plan, reaches) and is_open_on(plan, day, open)
   claim are_firm(plan, day, result)
 
@@ -136,7 +131,11 @@ fn stuck_cars(
     invariant every earlier in stuck { earlier < at }
 
     if open.has(car.home) or not firm[at].is_empty() { continue }
-    if (reaches[at].walks + reaches[at].rides).all(id => full.has(id) or not places.is_open(plan.streets, open, id, day)) { stuck.push(at) }
+    if (reaches[at].walks + reaches[at].rides).all(
+      id => full.has(id) or not places.is_open(plan.streets, open, id, day)
+    ) {
+      stuck.push(at)
+    }
   }
 
   stuck
@@ -152,7 +151,9 @@ fn spaces_left(plan: Plan, full: [Text], firm: [Space]) -> List<Space> {
   var listed = List<Space>()
   for at, id in full {
     invariant every space: Space {
-      if full[..at].has(space.place_id) and places.is_listed(plan.streets, space) { listed.has(space) }
+      if full[..at].has(space.place_id) and places.is_listed(plan.streets, space) {
+        listed.has(space)
+      }
     }
 
     listed.append(spaces_in(plan, id))
@@ -167,9 +168,15 @@ fn spaces_in(plan: Plan, place_id: Text) -> List<Space> {
     if space.place_id == place_id and places.is_listed(plan.streets, space) { result.has(space) }
   }
 
-  spaces = List.filled_by(places.space_count(plan.streets, place_id), i => Space { place_id, number: i + 1 })
+  spaces = List.filled_by(places.space_count(plan.streets, place_id), i => Space {
+    place_id,
+    number: i + 1,
+  })
+
   prove every space: Space {
-    if space.place_id == place_id and places.is_listed(plan.streets, space) { spaces[space.number - 1] == space }
+    if space.place_id == place_id and places.is_listed(plan.streets, space) {
+      spaces[space.number - 1] == space
+    }
   }
 
   spaces
