@@ -2,8 +2,8 @@
 
 ## Open questions for the owner
 
-- **Should a neighbor be moved to spare someone a ride?** Not once the neighbor has been given its space: a car with no free space within its walk rides, if it can. Cars that are being placed in the same change do make room for each other first.
-- **Should a ride go on once a space within the walk is free?** The days of a ride that a household has been told of stay, unless one space is free for that whole stay. Any other day is a ride only if nothing within the walk is free that day, even if that costs a move.
+- **Should a rain delay release tomorrow's spaces, before 6 pm?** It doesn't, since no change may take away a space for tomorrow. So a car that's due in another space tonight still goes there, and a car whose space is promised to a neighbor for tomorrow has to leave it, even if that neighbor now stays home. If there's nowhere else for it, the delay is refused. That comes up when one closure ends today or another starts tomorrow.
+- **Should a rain delay after 6 pm be refused if a closure ended that evening?** It isn't. That closure can't run longer, so it counts as finished and its cars go home, and the rest are delayed.
 
 ## Rules that always hold
 
@@ -13,7 +13,7 @@ Who may do what:
 |-|-|-|
 | A newcomer, who has joined but hasn't been let in | Nothing | Nothing |
 | A resident | The streets and lots, the closures, and their own household and moves | Registers and changes their own household, which includes agreeing to rides |
-| The contractor | The streets and lots, the closures, and counts of homes, cars and rides | Requests, moves, cancels and finishes closures |
+| The contractor | The streets and lots, the closures, and counts of homes, cars and rides | Requests, moves, delays, cancels and finishes closures |
 | The board | Everything | All of that, and lists the streets and lots, lets people in, and removes a household that has left |
 
 - Nobody is stranded. On every day of a confirmed closure, each car whose home is cut off has a space. That includes the homes beyond the work.
@@ -27,7 +27,8 @@ Who may do what:
 - Residents see and change only their own household. Not even the board can edit it, or agree to rides for it. None has agreed to begin with.
 - Only that household and the board are told who takes rides. The contractor gets counts.
 - A change to where a car has to be is news to its household, and only that household can say that it has seen it. Removing a car isn't news.
-- Only the board changes the streets and the lots, and only the contractor or the board confirms a closure.
+- Only the board changes the streets and the lots, and only the contractor or the board confirms a closure or delays the work.
+- A rain delay is saved whole, or not at all.
 - With nothing closed, every section can be driven to from the entrance. A lot is never a way in.
 - A closure that has begun is never canceled or put on hold. A time zone by which it wouldn't have begun is refused, and the refusal names it.
 - Running longer never newly cuts off, for tomorrow, a car that may already be at home.
@@ -49,13 +50,18 @@ Who may do what:
 - A closure needs a full day's notice, so it starts the day after tomorrow at the earliest. It starts within a year, and lasts up to 60 days.
 - One that has begun can end as early as today, or run longer if every car still has a space. From 6 pm on its last day it can't run longer, and more work is a new request.
 - Before then, running longer is refused if it would cut off a car tomorrow that's neither cut off today nor already due to be tomorrow. The refusal names the closures that start tomorrow, so that they can be moved first. The preview gives the same answers.
+- A rain delay is of 1 to 14 days. A confirmed closure that hasn't begun starts and ends that many days later, and one that's under way ends that many days later. Those that are finished or on hold stay as they are. Whoever delays a closure has changed its days.
+- In a delay, each car stays where it is today for the extra days, and then makes the same moves to the same spaces. That's so even if a move or a ride could now be saved, which is left to the next change.
+- A lot's days don't slide. If sliding would leave a car in a lot that isn't lent, take away a space for tomorrow, or keep a car out for work that ended at 6 pm, the parking is planned by the usual rules, starting from the spaces that slid.
+- A delay is refused if there's nothing to delay, if a closure would last over 60 days or start over a year ahead, or if there's no way to park. It's also refused unless the closures, including those on hold, and their new days are still as they were shown. The screen keeps what it showed until it's asked again.
 - A section can't have two confirmed closures on the same day.
 - A car's moves begin with where it belongs today, even if that's at home, so one that's already out is called back. Each later move has the night in which to make it.
 - A walk is counted in joins crossed, so the next section is 1. The walk to a lot is the walk to the section beside it, plus 1. A household that can walk 0 can only be cut off if it takes rides.
 - The spaces on a section or in a lot are numbered from 1, and the board marks them.
 - A car gets the nearest space that's free within its walk, and keeps it unless it stops working, it's needed to fit another car in, or a change saves the car a move. On a tie, a street comes first, and then lots in order of name.
 - A ride is the last resort, and goes to lots in order of name. Of the cars that a change has to place, those that can walk go first. A car is never given a ride just to save a move. To fit another car in, neighbors are moved within their walks before any is given a ride.
-- A ride that starts after tomorrow is given up whenever a space within the walk is free for that whole stay.
+- A neighbor that has been given its space isn't moved to spare someone a ride. Cars that are being placed in the same change do make room for each other first.
+- A ride that a household has been told of stays, unless it starts after tomorrow and one space within the walk is free for that whole stay. Any other day is a ride only if nothing within the walk is free that day, even if that costs a move.
 - Moves name the lot and the space, and say if it's a ride. If a stay becomes a ride or stops being one, as when a lot is put beside another section, that's mailed as a change.
 - The preview counts the most cars in lots, and the most rides, on any one of the closure's days. Each car with a ride counts as one. If it's short, it counts those of the first day that's short, and offers the earliest later days that fit. It says that other days won't help only if the closure wouldn't fit by itself on any day.
 - What's left, for the board and the contractor, has each section with no confirmed closure, past or to come. For a chosen day, it gives the fewest cars that would lack a space with only that section closed and nothing promised, and the same if everyone took rides. Only the board sees whom to ask: households whose agreeing would close that gap, at most one for each car of it. Other households might do as well.
