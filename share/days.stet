@@ -17,6 +17,13 @@ pub fn Span.has(self, day: Int) -> Bool { @first <= day <= @last }
 pub fn Span.overlaps(self, other: Span) -> Bool { @first <= other.last and other.first <= @last }
 pub fn Span.length(self) -> Int { @last - @first + 1 }
 
+// What has begun by today keeps its first day.
+pub fn Span.delayed(self, today: Day, count: Int) -> Span {
+  require count >= 0
+
+  Span { first: if @first <= today { @first } else { @first + count }, last: @last + count }
+}
+
 pub fn Span.text(self) -> Text {
   if @first == @last { text(@first) } else { "{text(@first)} to {text(@last)}" }
 }

@@ -61,7 +61,7 @@ fn park_each_day(plan: Plan, reaches: [Reach]) -> List<PlannedCar> fails Shortag
 
 // A car may be in any space that it has had for a day whose moves have begun. That's remembered
 // until the space goes to another car, which it only can while this one can't use it.
-fn reserve(edit cars: List<PlannedCar>, plan: Plan) {
+pub fn reserve(edit cars: List<PlannedCar>, plan: Plan) {
   for day in plan.today..=plan.today + 1 {
     has_begun = day == plan.today or plan.is_evening
     taken = Set.of(cars.filter_map(car => parking.space_on(car.stays, day)))

@@ -10,7 +10,7 @@ import ./reservations
 import ./safety
 
 // The streets run in a line from the gate to Fir, with Ash as a dead end off the gate.
-fn line(works: List<Work>, cars: List<PlannedCar>, today: Int = 1) -> Plan {
+pub fn line(works: List<Work>, cars: List<PlannedCar>, today: Int = 1) -> Plan {
   spaces: [(Text, Int)] = [("gate", 1), ("elm", 1), ("fir", 9)]
   streets = streets_of("gate-elm elm-oak oak-fir gate-ash", spaces)
   Plan { today: march(today), streets, works, cars }
@@ -249,7 +249,7 @@ fn flood(plan: Plan, start: Text, rounds: Int, closed: [Text]) -> List<Text> {
   wet
 }
 
-fn open_on(plan: Plan, day: Int) -> List<Text> {
+pub fn open_on(plan: Plan, day: Int) -> List<Text> {
   closed = plan.works.filter(it => it.days.first <= day <= it.days.last).map(it => it.section_id)
   lent = plan.streets.lots.values().filter(lot => lot.lent.first <= day <= lot.lent.last)
   flood(plan, "0", 6, closed) + lent.map(lot => lot.name)
@@ -292,7 +292,7 @@ fn spaces_on(one: PlannedCar, day: Int) -> List<Space> {
 }
 
 // The spaces that the car has or may be in for today or tomorrow, if it can still use them.
-fn firm_spaces(plan: Plan, one: PlannedCar, day: Int) -> List<Space> {
+pub fn firm_spaces(plan: Plan, one: PlannedCar, day: Int) -> List<Space> {
   if day > plan.today + 1 { return [] }
   reserved = one.reserved.filter(it => it.day == day).map(it => it.space)
   Set.of(spaces_on(one, day) + reserved).keys().filter(space => {
@@ -311,7 +311,7 @@ pub fn left_over_on(plan: Plan, day: Int) -> Int {
 // These are more than any closure here reaches.
 fn days_ahead(plan: Plan) -> List<Int> { List.filled_by(15, i => plan.today + i) }
 
-fn first_short_day(plan: Plan) -> Int? {
+pub fn first_short_day(plan: Plan) -> Int? {
   days_ahead(plan).first_where(day => left_over_on(plan, day) > 0)
 }
 
@@ -411,7 +411,7 @@ test "a trial keeps just the closures that the model has room for, even around p
   }
 }
 
-fn change_at_random(edit plan: Plan, edit rng: random.Rng) {
+pub fn change_at_random(edit plan: Plan, edit rng: random.Rng) {
   (section, at) = (random_section(edit rng, plan), rng.below(plan.cars.size))
   first = plan.today + rng.below(3)
   closure = Work { section_id: section, days: Span { first, last: first + rng.below(5) } }
