@@ -12,6 +12,7 @@ import ./lots { add_lot }
 import ./main { play }
 import ./neighborhood
 import ./people { invited }
+import ./rain_delay { made_up_delay }
 import ./sections { add_section, list_streets, section_id }
 import ./outlook
 import ./remaining
@@ -137,6 +138,7 @@ fn try_writes(outsider: TestClient, like: Household) {
   })))
 
   _ = outsider.post_call(Server.closures.request(section_id(outsider, "Gate"), in_march(20, 20)))
+  _ = outsider.post_call(Server.rain_delay.confirm(made_up_delay(outsider, 1)))
   _ = outsider.post_call(Server.neighborhood.update(Edit.of(settings, settings)))
 }
 
@@ -155,7 +157,7 @@ const not_for_newcomers = """
 const not_for_contractors = """
   /_calls/* except /_calls/account/* /_calls/reset/* /_calls/session /_calls/sign_out
   /_calls/closures/* /_calls/outlook/* /_calls/sections/list /_calls/neighborhood/settings
-  /_calls/cars/mine /_calls/remaining/list
+  /_calls/cars/mine /_calls/rain_delay/* /_calls/remaining/list
   """
 
 // This is called for each of two users, on one server. If the test can't make an export work, it
@@ -180,6 +182,7 @@ fn set_up_users(name: Str) -> Customer {
       "/_calls/neighborhood/* except /_calls/neighborhood/settings",
       "/_calls/outlook/*",
       "/_calls/people/*",
+      "/_calls/rain_delay/*",
       "/_calls/remaining/*",
       "/_calls/roster/*",
       "/_calls/sections/* except /_calls/sections/list",

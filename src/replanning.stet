@@ -6,6 +6,7 @@ import server/backend { Tx }
 import server/private_rows { Private }
 import ../share/closure { closed_on, Closure, Work }
 import ../share/days
+import ../share/days { Day }
 import ../share/parking
 import ../share/parking { Stay }
 import ./access
@@ -16,6 +17,7 @@ import ./planning/plan { Plan, PlannedCar }
 import ./planning/planner
 import ./planning/planner { Shortage, Trial }
 import ./planning/room
+import ./planning/sliding
 import ./state { SavedClosure, State }
 
 // There's a day on which no way of parking the registered cars would do.
@@ -53,6 +55,36 @@ pub fn park_or_refuse(edit db: State, edit tx: Tx) {
   plan = access.current_plan(db, tx.now)
   cars = planner.park(plan) catch shortage { fail calls.invalid(explain(plan, shortage)) }
   save_stays(edit db, edit tx, plan, cars)
+}
+
+// For a rain delay of `count` days, once the closures have their new ones.
+pub fn slide_or_refuse(edit db: State, edit tx: Tx, count: Int) {
+  plan = access.current_plan(db, tx.now)
+  save_stays(edit db, edit tx, plan, slide(plan, count))
+}
+
+// Refuses just what that would, if `works` were the closures.
+pub fn check_slide(db: State, now: Moment, works: [Work], count: Int) {
+  _ = slide(Plan { ..access.current_plan(db, now), works }, count)
+}
+
+fn slide(plan: Plan, count: Int) -> List<PlannedCar> {
+  sliding.park(plan, count) catch shortage {
+    fail calls.invalid("{explain(plan, shortage)} {why_no_slide(plan, count, shortage.day)}")
+  }
+}
+
+// The cars fitted before the delay, so it's either a lot or a promise that's in the way.
+fn why_no_slide(plan: Plan, count: Int, day: Day) -> Text {
+  was = max(plan.today, day - count)
+  in_use = Set.of(plan.cars.filter_map(car => parking.space_on(car.stays, was)?.place_id))
+  ended = plan.streets.lot_ids_by_name()
+    .filter(id => in_use.has(id) and not plan.streets.lots[id].lent.has(day))
+  if ended.is_empty() {
+    return "The spaces that were promised for tomorrow can't go to other cars, so move tomorrow's work first."
+  }
+
+  "The board hasn't borrowed {plan.streets.names(ended).join(" or ")} for that day."
 }
 
 // For a change to the streets, a lot or a household. That's a fact, so the closures give way to it.

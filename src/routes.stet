@@ -12,6 +12,7 @@ import ./neighborhood
 import ./notices
 import ./outlook
 import ./people
+import ./rain_delay
 import ./remaining
 import ./reset
 import ./roster
@@ -35,6 +36,7 @@ pub fn add(edit router: backend.Router) {
   neighborhood.add_routes(edit router)
   outlook.add_routes(edit router)
   people.add_routes(edit router)
+  rain_delay.add_routes(edit router)
   remaining.add_routes(edit router)
   reset.add_routes(edit router)
   roster.add_routes(edit router)

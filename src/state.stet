@@ -36,6 +36,12 @@ pub data SavedClosure {
 // Any of them may have booked the crew, so each is told of a hold.
 pub fn SavedClosure.requesters(self) -> List<Text> { [copy @requester_id] + @rescheduler_ids }
 
+pub fn SavedClosure.moved_to(self, days: Span, user_id: Text) -> SavedClosure {
+  var moved = SavedClosure { ..self, days }
+  if not @requesters().has(user_id) { moved.rescheduler_ids.push(user_id) }
+  moved
+}
+
 pub type State {
   // By user id. Show these to others, and not email addresses.
   pub names: store.Table<Text, UserName> = store.Table(),

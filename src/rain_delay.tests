@@ -1,0 +1,211 @@
+import tasks
+import server/scenarios { TestClient, anonymous, checkpoint, kill, start }
+import ../share/days { in_march }
+import ./cars { acknowledge_moves, instructions, own_cars }
+import ./closures { Schedule, as_seen, close, contractor, listed, move_to }
+import ./households { change_household, resident }
+import ./main { play, wait_until }
+import ./notices { mail_to }
+import ./people { invited }
+import ./sections { list_streets }
+
+pub fn shown(client: TestClient, count: Int) -> Seen<Delay> {
+  Seen.of(client.send(Server.rain_delay.preview(count)))
+}
+
+pub fn delay_by(client: TestClient, count: Int) {
+  client.send(Server.rain_delay.confirm(shown(client, count)))
+}
+
+// Each closure's days, in order of the first.
+fn dates(client: TestClient) -> List<Span> {
+  client.send(Server.closures.schedule()).closures.map(it => it.days)
+}
+
+// Ann's car has the space on Oak while Fir is closed, and then Elm is. It returns the board, the
+// contractor and Ann.
+fn close_fir_then_elm() -> (TestClient, TestClient, TestClient) {
+  (board, con, ann) = (list_streets(), contractor(), resident("ann", "Fir", 1, 1))
+  _ = (close(con, "Fir", 4, 6), close(con, "Elm", 7, 8))
+  acknowledge_moves(ann)
+  expect mail_to("ann", checkpoint()).size <= 1
+  (board, con, ann)
+}
+
+// ## The ticket's cases
+
+test "a delay is shown first, and then moves the closures and the parking, with one mail"
+    with scenarios {
+  play(() => {
+    ((_, con, ann), bo) = (close_fir_then_elm(), resident("bo", "Ash", 1, 1))
+    (since, before, seen) = (checkpoint(), instructions(ann), shown(con, 2))
+    expect seen.value.postponements.map(it => (it.closure.days, it.new_days))
+      == [(in_march(4, 6), some(in_march(6, 8))), (in_march(7, 8), some(in_march(9, 10)))]
+    expect dates(con) == [in_march(4, 6), in_march(7, 8)] and instructions(ann) == before
+    expect mail_to("ann", since).is_empty() and not own_cars(ann).has_news
+
+    con.send(Server.rain_delay.confirm(seen))
+    [mailed] = mail_to("ann", since) else panic("there's one mail")
+    expect mail_to("bo", since).is_empty() and mail_to("con", since).is_empty()
+    if each(false, true) {
+      kill()
+      start([])
+    }
+
+    expect dates(con) == [in_march(6, 8), in_march(9, 10)]
+    expect instructions(ann) == [
+      "From 7 am on Mon, Mar 1: Park at home",
+      "Between 6 pm on Fri, Mar 5 and 7 am on Sat, Mar 6: Park on Oak, in space 1",
+      "Between 6 pm on Mon, Mar 8 and 7 am on Tue, Mar 9: Park at home",
+    ]
+    expect instructions(ann).all(it => mailed.contains(it)) and mail_to("ann", since).size == 1
+    expect own_cars(ann).has_news and not own_cars(bo).has_news
+  })
+}
+
+test "work that's under way runs longer, and its car stays where it is" with scenarios {
+  play(() => {
+    (_, con, ann) = close_fir_then_elm()
+    wait_until(5, 10)
+    delay_by(con, 3)
+    expect dates(con) == [in_march(4, 9), in_march(10, 11)]
+    expect instructions(ann) == [
+      "From 7 am on Fri, Mar 5: Park on Oak, in space 1",
+      "Between 6 pm on Tue, Mar 9 and 7 am on Wed, Mar 10: Park at home",
+    ]
+  })
+}
+
+test "work that has finished stays as it was, until there's nothing to delay" with scenarios {
+  play(() => {
+    (_, con, _) = close_fir_then_elm()
+    wait_until(7, 10)
+    since = checkpoint()
+    delay_by(con, 1)
+    expect dates(con) == [in_march(4, 6), in_march(7, 9)] and mail_to("ann", since).is_empty()
+    wait_until(12, 10)
+    expect shown(con, 1) fails e and e.message.starts_with("There's nothing to delay")
+    expect con.send(Server.rain_delay.confirm(Seen.of(Delay {
+      count: 1,
+      postponements: [],
+    }))) fails e and e.message.starts_with("There's nothing to delay")
+  })
+}
+
+test "a car keeps its space, though a nearer one is free" with scenarios {
+  play(() => {
+    ((_, con, ann), bo) = (close_fir_then_elm(), resident("bo", "Fir", 1, 2))
+    change_household(ann, it => it.cars.clear())
+    delay_by(con, 7)
+    expect dates(con) == [in_march(11, 13), in_march(14, 15)]
+    expect instructions(bo)[1..] == [
+      "Between 6 pm on Wed, Mar 10 and 7 am on Thu, Mar 11: Park on Elm, in space 1",
+      "Between 6 pm on Sat, Mar 13 and 7 am on Sun, Mar 14: Park at home",
+    ]
+  })
+}
+
+test "a closure that's on hold stays as it is" with scenarios {
+  play(() => {
+    (_, con, ann) = close_fir_then_elm()
+    change_household(ann, it => { it.walk_limit = 0 })
+    delay_by(con, 2)
+    expect dates(con) == [in_march(4, 6), in_march(9, 10)]
+    expect listed(con) == ["Fir On hold", "Elm Confirmed"]
+  })
+}
+
+test "two people can't both delay for the same rain, and the crew is told of the one that did"
+    with scenarios {
+  play(() => {
+    (board, con, _) = close_fir_then_elm()
+    (since, seen) = (checkpoint(), shown(con, 2))
+    delay_by(board, 2)
+    mails = mail_to("con", since)
+    expect mails.size == 2
+    expect mails.any(
+      it => it.contains("Fir is on for Sat, Mar 6 to Mon, Mar 8. Those days replace")
+    )
+    expect mails.any(
+      it => it.contains("Elm is on for Tue, Mar 9 to Wed, Mar 10. Those days replace")
+    )
+    expect con.send(Server.rain_delay.confirm(seen)) fails e
+      and e.message.starts_with(
+        "The closures have changed since they were shown, starting with Fir."
+      )
+    expect dates(con) == [in_march(6, 8), in_march(9, 10)]
+  })
+}
+
+test "a delay is of 1 to 14 days, and only the contractor and the board can make one"
+    with scenarios {
+  play(() => {
+    (_, con, ann) = close_fir_then_elm()
+    confirming = Server.rain_delay.confirm(shown(con, 14))
+    expect anonymous().send(confirming) fails e and e.kind is :signed_out
+    for outsider in [ann, invited("new", :newcomer).0] {
+      expect shown(outsider, 14) fails e and e.kind is :forbidden
+      expect outsider.send(confirming) fails e and e.kind is :forbidden
+    }
+
+    // These don't fit the type, so they're sent as text.
+    for count in [0, 15] {
+      for (path, body) in [
+        ("preview", "\{\"count\": {count}}"),
+        ("confirm", "\{\"seen\": \{\"count\": {count}, \"postponements\": []}}"),
+      ] {
+        reply = con.post("/_calls/rain_delay/{path}", body)
+        expect reply.status() == 400 and reply.contains("Enter a number from 1 to 14.")
+      }
+    }
+
+    con.send(confirming)
+    expect dates(con) == [in_march(18, 20), in_march(21, 22)]
+  })
+}
+
+test "a closure can slide onto the old days of its section's next one" with scenarios {
+  play(() => {
+    (_, con) = (list_streets(), contractor())
+    _ = (close(con, "Fir", 4, 5), close(con, "Fir", 6, 7))
+    delay_by(con, 1)
+    expect dates(con) == [in_march(5, 6), in_march(7, 8)]
+  })
+}
+
+test "a delay that would make a closure last over 60 days is refused whole" with scenarios {
+  day = each(2, 5)
+  play(() => {
+    (_, con) = (list_streets(), contractor())
+    _ = (close(con, "Ash", 3, 62), close(con, "Fir", 10, 12))
+    wait_until(day, 10)
+    if day == 2 {
+      delay_by(con, 1)
+      expect dates(con) == [in_march(4, 63), in_march(11, 13)]
+    } else {
+      expect refusal_of(con, 1)
+        == "The closure of Ash (Wed, Mar 3 to Sat, May 1) would last over 60 days."
+    }
+  })
+}
+
+// What a caller who skips the preview would send, if every closure is confirmed and unfinished.
+pub fn made_up_delay(client: TestClient, count: Int) -> Seen<Delay> {
+  Schedule { today, closures, .. } = client.send(Server.closures.schedule())
+  postponements =
+    closures.map(closure => Postponement { closure, new_days: closure.days.delayed(today, count) })
+  Seen.of(Delay { count, postponements })
+}
+
+// Both the preview and a call that skips it are refused, in the same words, and nothing changes.
+fn refusal_of(client: TestClient, count: Int) -> Text {
+  before = client.send(Server.closures.schedule())
+  client.send(Server.rain_delay.confirm(made_up_delay(client, count))) catch refusal {
+    expect refusal.kind is :invalid
+    expect shown(client, count) fails e and e.message == refusal.message
+    expect client.send(Server.closures.schedule()) == before
+    return refusal.message
+  }
+
+  panic("it's refused")
+}
