@@ -1,13 +1,15 @@
 import tasks
 import server/scenarios { TestClient, anonymous, checkpoint, kill, start }
-import ../share/days { in_march }
+import ../share/days
+import ../share/days { in_march, march }
 import ./cars { acknowledge_moves, instructions, own_cars }
-import ./closures { Schedule, as_seen, close, contractor, listed, move_to }
+import ./closures { Schedule, close, contractor, listed, move_to }
 import ./households { change_household, resident }
+import ./lots { add_lot, list_streets_and_church, parks }
 import ./main { play, wait_until }
 import ./notices { mail_to }
 import ./people { invited }
-import ./sections { list_streets }
+import ./sections { change_section, list_streets }
 
 pub fn shown(client: TestClient, count: Int) -> Seen<Delay> {
   Seen.of(client.send(Server.rain_delay.preview(count)))
@@ -208,4 +210,148 @@ fn refusal_of(client: TestClient, count: Int) -> Text {
   }
 
   panic("it's refused")
+}
+
+// ## Where a delay meets the other rules
+
+test "a closure can be delayed to start a year ahead, and no further" with scenarios {
+  play(() => {
+    (_, con) = (list_streets(), contractor())
+    _ = (close(con, "Elm", 4, 5), close(con, "Oak", 364, 364))
+    expect refusal_of(con, 3) == "The closure of Oak (Sun, Feb 27) would start over a year ahead."
+    delay_by(con, 2)
+    expect dates(con) == [in_march(6, 7), in_march(366, 366)]
+  })
+}
+
+test "a delay is refused if any closure has changed since it was shown, or has begun"
+    with scenarios {
+  (change, name) = each(("request", "Ash"), ("cancel", "Elm"), ("hold", "Fir"), ("begin", "Fir"))
+  play(() => {
+    (board, con, ann) = close_fir_then_elm()
+    seen = shown(con, 2)
+    match change {
+      "request" => _ = close(board, "Ash", 20, 20)
+      "cancel" => board.send(Server.closures.cancel(Seen.of(seen.value.postponements[1].closure)))
+      "hold" => change_household(ann, it => { it.walk_limit = 0 })
+      else => wait_until(4, 0)
+    }
+
+    before = dates(con)
+    expect con.send(Server.rain_delay.confirm(seen)) fails e
+      and e.message.contains("have changed since they were shown, starting with {name}.")
+    expect dates(con) == before
+  })
+}
+
+test "of two delays that are confirmed at once, just one is saved" with scenarios {
+  play(() => {
+    (board, con, _) = close_fir_then_elm()
+    (callers, confirming) = ([copy board, copy con], Server.rain_delay.confirm(shown(con, 2)))
+    simulate(only: [], () => {
+      replies = tasks.map_index(2, i => callers[i].post_call(confirming))
+      expect replies.count(reply => reply.status() == 200) == 1
+      expect dates(con) == [in_march(6, 8), in_march(9, 10)]
+    })
+  })
+}
+
+test "a delay is saved whole or not at all, even if the server crashes or its disk fails"
+    with scenarios {
+  play(() => {
+    (_, con, ann) = close_fir_then_elm()
+    same_call = con.with_header("idempotency-key", "first")
+    confirming = Server.rain_delay.confirm(shown(con, 2))
+    _ = simulate(() => same_call.post_call(confirming))
+    own = own_cars(ann)
+    late = if own.has_news { 2 } else { 0 }
+    expect dates(con) == [in_march(4 + late, 6 + late), in_march(7 + late, 8 + late)]
+    expect own.cars[0].stays.map(it => it.days) == [in_march(4 + late, 6 + late)]
+
+    same_call.send(confirming)
+    expect dates(con) == [in_march(6, 8), in_march(9, 10)]
+  })
+}
+
+test "whoever delayed a closure is told if it goes on hold" with scenarios {
+  play(() => {
+    (board, _, ann) = close_fir_then_elm()
+    delay_by(board, 2)
+    since = checkpoint()
+    change_household(ann, it => { it.walk_limit = 0 })
+    [mailed] = mail_to("admin", since) else panic("there's one mail")
+    expect mailed.contains("Please don't close Fir for Sat, Mar 6 to Mon, Mar 8.")
+  })
+}
+
+test "from 6 pm on its last day, a closure isn't delayed, and its car still goes home"
+    with scenarios {
+  is_late = each(false, true)
+  play(() => {
+    (_, con, ann) = close_fir_then_elm()
+    if is_late { wait_until(6, 18) } else { wait_until(6, 17, minute: 59) }
+    delay_by(con, 2)
+    last = if is_late { 6 } else { 8 }
+    expect dates(con) == [in_march(4, last), in_march(9, 10)]
+    expect own_cars(ann).cars[0].stays.map(it => it.days) == [in_march(6, last)]
+    expect own_cars(ann).has_news == not is_late
+    wait_until(10, 18)
+    expect shown(con, 1) fails e and e.message.starts_with("There's nothing to delay")
+  })
+}
+
+test "a car that may have moved already is called home, and its space is kept for it"
+    with scenarios {
+  play(() => {
+    (_, con) = (list_streets(), contractor())
+    ann = resident("ann", "Fir", 1, 1)
+    _ = (resident("bo", "Ash", 1, 1), close(con, "Fir", 4, 5), close(con, "Ash", 3, 5))
+    wait_until(3, 20)
+    delay_by(con, 2)
+    expect instructions(ann)[..2] == [
+      "From 7 am on Wed, Mar 3: Park at home",
+      "Between 6 pm on Fri, Mar 5 and 7 am on Sat, Mar 6: Park on Oak, in space 1",
+    ]
+
+    // Only the space on Oak is left for a second car from Ash, and Ann's may be there tomorrow.
+    expect resident("cy", "Ash", 1, 1) fails e and e.message.contains("Ash closed on Thu, Mar 4")
+  })
+}
+
+test "a delay that needs a space that's promised for tomorrow waits for that closure to move"
+    with scenarios {
+  play(() => {
+    (board, con) = (list_streets(), contractor())
+    change_section(board, "Gate", it => { it.spare_spaces = 0 })
+    (ann, _) = (resident("ann", "Fir", 1, 1), resident("bo", "Ash", 1, 1))
+    (_, ash) = (close(con, "Fir", 3, 5), close(con, "Ash", 6, 7))
+    wait_until(5, 10)
+    expect refusal_of(con, 2)
+      == "With Fir closed on Sat, Mar 6, 1 car would have no space within walking distance. The spaces that were promised for tomorrow can't go to other cars, so move tomorrow's work first."
+    move_to(con, ash, 7, 8)
+    delay_by(con, 2)
+    expect dates(con) == [in_march(3, 7), in_march(9, 10)]
+    expect parks(ann) == ["Park on Oak, in space 1"]
+  })
+}
+
+test "a delay past a lot's last day is refused, unless its cars can go elsewhere" with scenarios {
+  play(() => {
+    (board, con) = (list_streets_and_church(), contractor())
+    (ann, _) = (resident("ann", "Fir", 1, 1, takes_rides: true), close(con, "Oak", 17, 19))
+    delay_by(con, 1)
+    expect refusal_of(con, 1)
+      == "With Oak closed on Sun, Mar 21, 1 car would have no space within walking distance. The board hasn't borrowed Church for that day."
+
+    add_lot(board, it => { (it.name, it.last_day) = ("Mill", days.date(march(30))) })
+    wait_until(2, 9)
+    since = checkpoint()
+    delay_by(con, 1)
+    expect mail_to("ann", since).size == 1
+      and instructions(ann)[1..] == [
+        "Between 6 pm on Thu, Mar 18 and 7 am on Fri, Mar 19: Park at Church, in space 1, with a ride on the shuttle",
+        "Between 6 pm on Sat, Mar 20 and 7 am on Sun, Mar 21: Park at Mill, in space 1, with a ride on the shuttle",
+        "Between 6 pm on Sun, Mar 21 and 7 am on Mon, Mar 22: Park at home",
+      ]
+  })
 }

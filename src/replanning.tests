@@ -21,6 +21,7 @@ import ./main { play, wait_until }
 import ./neighborhood { set_time_zone }
 import ./notices { mail_to }
 import ./people { invited }
+import ./rain_delay { delay_by }
 import ./sections { change_section, list_streets, section_id }
 
 test "a household that can't be parked puts just that closure on hold, until it can"
@@ -537,7 +538,7 @@ fn act(edit rng: random.Rng, board: TestClient, manager: TestClient, residents: 
   (first, id) = (schedule.today - march(0) + rng.below(5), section_id(board, section))
   someone = residents[rng.below(residents.size)]
   chosen = schedule.closures.get(rng.below(schedule.closures.size + 1))
-  match (rng.below(9), chosen) {
+  match (rng.below(10), chosen) {
     (0, _) => change_household(someone, it => { it.walk_limit = amount })
     (1, _) => change_household(someone, it => { it.section_id = id })
     (2, _) => change_household(someone, it => {
@@ -550,6 +551,7 @@ fn act(edit rng: random.Rng, board: TestClient, manager: TestClient, residents: 
       begins = closure.days.first - march(0)
       move_to(manager, closure.id, begins, begins + 2 * amount)
     }
+    (9, _) => delay_by(manager, amount + 1)
     else => _ = close(manager, section, first, first + amount)
   }
 }
