@@ -327,7 +327,7 @@ test "a delay that needs a space that's promised for tomorrow waits for that clo
     (_, ash) = (close(con, "Fir", 3, 5), close(con, "Ash", 6, 7))
     wait_until(5, 10)
     expect refusal_of(con, 2)
-      == "With Fir closed on Sat, Mar 6, 1 car would have no space within walking distance. The spaces that were promised for tomorrow can't go to other cars, so move tomorrow's work first."
+      == "With Fir closed on Sat, Mar 6, 1 car would have no space within walking distance. The spaces that were promised for tomorrow can't go to other cars. The work on Ash starts tomorrow, so move that first."
     move_to(con, ash, 7, 8)
     delay_by(con, 2)
     expect dates(con) == [in_march(3, 7), in_march(9, 10)]

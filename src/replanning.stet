@@ -80,11 +80,15 @@ fn why_no_slide(plan: Plan, count: Int, day: Day) -> Text {
   in_use = Set.of(plan.cars.filter_map(car => parking.space_on(car.stays, was)?.place_id))
   ended = plan.streets.lot_ids_by_name()
     .filter(id => in_use.has(id) and not plan.streets.lots[id].lent.has(day))
-  if ended.is_empty() {
-    return "The spaces that were promised for tomorrow can't go to other cars, so move tomorrow's work first."
+  if not ended.is_empty() {
+    return "The board hasn't borrowed {plan.streets.names(ended).join(" or ")} for that day."
   }
 
-  "The board hasn't borrowed {plan.streets.names(ended).join(" or ")} for that day."
+  reason = "The spaces that were promised for tomorrow can't go to other cars."
+  was_starting = plan.works.filter(work => work.days.first - count == plan.today + 1)
+  if was_starting.is_empty() { return reason }
+  names = plan.streets.names(was_starting.map(work => work.section_id)).join(" and ")
+  "{reason} The work on {names} starts tomorrow, so move that first."
 }
 
 // For a change to the streets, a lot or a household. That's a fact, so the closures give way to it.
