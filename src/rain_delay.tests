@@ -1,5 +1,6 @@
 import tasks
-import server/scenarios { TestClient, anonymous, checkpoint, kill, start }
+import test_tabs { BrowserTab, css }
+import server/scenarios { TestClient, anonymous, checkpoint, kill, start, wait }
 import ../share/days
 import ../share/days { in_march, march }
 import ./cars { acknowledge_moves, instructions, own_cars }
@@ -353,5 +354,93 @@ test "a delay past a lot's last day is refused, unless its cars can go elsewhere
         "Between 6 pm on Sat, Mar 20 and 7 am on Sun, Mar 21: Park at Mill, in space 1, with a ride on the shuttle",
         "Between 6 pm on Sun, Mar 21 and 7 am on Mon, Mar 22: Park at home",
       ]
+  })
+}
+
+// ## Through the page
+
+fn ask_for(tab: BrowserTab, count: Str) {
+  tab.type("Days to put it back", count)
+  tab.click("Show the new days")
+}
+
+test "the contractor opens Rain delay, is shown the old and new days, and confirms"
+    with scenarios, test_tabs {
+  play(() => {
+    (_, con, ann) = close_fir_then_elm()
+    expect not ann.open_tab("/").is_visible("Rain delay")
+    expect ann.open_tab("/rain-delay")
+      .is_visible("Only the contractor and the board can plan closures.")
+    tab = con.open_tab("/")
+    tab.click("Rain delay")
+    ask_for(tab, each("0", "15"))
+    expect tab.is_visible("Enter a number from 1 to 14.")
+      and not tab.is_visible("Confirm the delay")
+
+    // What was shown for one number can't be confirmed for another.
+    ask_for(tab, "1")
+    expect tab.is_visible("Put the work back 1 day?")
+    tab.type("Days to put it back", "2")
+    expect not tab.is_visible("Confirm the delay")
+
+    tab.click("Show the new days")
+    expect tab.texts(css("tbody td")) == [
+      "Fir", "Thu, Mar 4 to Sat, Mar 6", "Sat, Mar 6 to Mon, Mar 8",
+      "Elm", "Sun, Mar 7 to Mon, Mar 8", "Tue, Mar 9 to Wed, Mar 10",
+    ]
+    expect dates(con) == [in_march(4, 6), in_march(7, 8)]
+    tab.click("Confirm the delay")
+    expect tab.is_visible("The work has been put back 2 days.")
+    expect tab.texts(css("tbody td:nth-child(2)"))
+      == ["Sat, Mar 6 to Mon, Mar 8", "Tue, Mar 9 to Wed, Mar 10"]
+  })
+}
+
+test "a screen that was open while someone else delayed is refused, however often it's pressed"
+    with scenarios, test_tabs {
+  play(() => {
+    (board, con, _) = close_fir_then_elm()
+    (first, second) = (board.open_tab("/rain-delay"), con.open_tab("/rain-delay"))
+    ask_for(first, "2")
+    ask_for(second, "2")
+    first.click("Confirm the delay")
+    for _ in 0..2 {
+      wait(1m)
+      second.click("Confirm the delay")
+      expect second.screen().contains("The closures have changed since they were shown")
+      expect dates(con) == [in_march(6, 8), in_march(9, 10)]
+    }
+
+    second.click("Show the new days")
+    expect second.texts(css("tbody td:nth-child(3)"))
+      == ["Mon, Mar 8 to Wed, Mar 10", "Thu, Mar 11 to Fri, Mar 12"]
+    expect not second.screen().contains("have changed")
+  })
+}
+
+test "the screen says which closures stay as they are, and why a delay is refused"
+    with scenarios, test_tabs {
+  play(() => {
+    (_, con) = (list_streets(), contractor())
+    empty = con.open_tab("/rain-delay")
+    ask_for(empty, "1")
+    expect empty.screen().contains("There's nothing to delay")
+    empty.close()
+
+    _ = (close(con, "Oak", 3, 3), close(con, "Elm", 4, 4), close(con, "Ash", 3, 61))
+    _ = (close(con, "Fir", 10, 12), close(con, "Gate", 20, 20), resident("bo", "Gate", 1, 0))
+    wait_until(4, 19)
+    tab = con.open_tab("/rain-delay")
+    ask_for(tab, "1")
+    expect tab.texts(css("tbody td:is(:first-child, :last-child)")) == [
+      "Ash", "Wed, Mar 3 to Sat, May 1",
+      "Elm", "No change: it ended at 6 pm",
+      "Fir", "Thu, Mar 11 to Sat, Mar 13",
+      "Gate", "No change: on hold",
+    ]
+    ask_for(tab, "2")
+    expect tab.screen()
+      .contains("The closure of Ash (Wed, Mar 3 to Fri, Apr 30) would last over 60")
+    expect not tab.is_visible("Confirm the delay")
   })
 }

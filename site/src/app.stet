@@ -8,6 +8,7 @@ import ./cars_screen
 import ./closure_screens
 import ./household_screen
 import ./people_screen
+import ./rain_delay_screen
 import ./remaining_screen
 import ./reset_screens
 import ./riders_screen

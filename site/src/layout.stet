@@ -50,7 +50,12 @@ pub view Shell(children: view()) in Layout {
 
 view Navigation(may: [Action]) {
   <nav>
-    <a href="/" aria-current={current("") else current("closures") else current("whats-left")}>
+    <a
+      href="/"
+      aria-current={
+        current("") else current("closures") else current("whats-left") else current("rain-delay")
+      }
+    >
       <Icon name={icons.calendar_range}/>
       "Schedule"
     </a>

@@ -30,6 +30,7 @@ view ScheduleScreen(edit day: time.Date? = none) at "/" in Shell {
       <hgroup><h1>"Schedule"</h1><p>{progress(@schedule)}</p></hgroup>
       if @may_manage and @has_streets {
         <a class="button" href="/whats-left">"What's left"</a>
+        <a class="button" href="/rain-delay">"Rain delay"</a>
         <a class="button primary" href="/closures/new">"Request a closure"</a>
       }
     </header>
