@@ -70,6 +70,11 @@ def change_household(what, client, **changes):
     timed(what, client, "households/update", change=dict(was=saved, now=saved | changes))
 
 
+def delay(what, client, count):
+    shown = timed(f"showing {what}", client, "rain_delay/preview", count=count)
+    timed(what, client, "rain_delay/confirm", seen=shown)
+
+
 def serve(run):
     global log, server, too_slow
     too_slow = []

@@ -2,7 +2,7 @@
 # Fills the built server to its limit of 200 sections, with 1,990 cars and a year of closures, and
 # times the calls that do the most planning. Every other change waits for a mutation, and the server
 # refuses a call that computes for 10 seconds.
-from built_server import Client, change_household, resident, serve, timed
+from built_server import Client, change_household, delay, resident, serve, timed
 
 
 def run():
@@ -53,6 +53,8 @@ def run():
     assert "short" in preview("a preview that's short for hundreds", ids[188], days(2, 60))
     timed("a request that's short for hundreds", board, "closures/request",
           expected=400, section_id=ids[188], dates=days(2, 60))
+    delay("a rain delay", board, 14)
+    assert count_holds() == 18
 
 
 serve(run)

@@ -3,7 +3,7 @@
 # walks are closed, and the lots are full. Removing a lot then moves cars on every day of a year.
 import random
 
-from built_server import Client, date_of, resident, serve, timed
+from built_server import Client, date_of, delay, resident, serve, timed
 
 
 def run():
@@ -33,6 +33,11 @@ def run():
     timed("removing a lot", board, "lots/remove", id=lot_ids[5], seen=lots[5])
     closures = board.send("closures/schedule")["closures"]
     assert [it["is_confirmed"] for it in closures] == [False, False, True, True, True, True]
+
+    # This lot goes when the work was to end, so its cars can't just slide.
+    board.send("lots/update", id=lot_ids[7],
+               change=dict(was=lots[7], now=lots[7] | dict(last_day=date_of(today + 361))))
+    delay("a rain delay past a lot's last day", board, 14)
 
 
 serve(run)

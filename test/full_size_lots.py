@@ -1,7 +1,7 @@
 #!/usr/bin/env python3
 # Times lots and rides on the built server, with 200 sections, 20 lots and 2,000 cars. The streets
 # run in one line from the gate, so the average closure cuts off a thousand cars.
-from built_server import Client, change_household, date_of, resident, serve, timed
+from built_server import Client, change_household, date_of, delay, resident, serve, timed
 
 
 def run():
@@ -54,6 +54,7 @@ def run():
     timed("a larger lot further in, which spares rides", board, "lots/update", id=lot_ids[19],
           change=dict(was=lots[19], now=lots[19] | dict(spaces=500, beside=ids[165])))
     assert len(board.send("roster/riders", chosen=today + 30)["households"]) < len(riders)
+    delay("a rain delay", board, 14)
     change_household("withdrawing from rides, near a lot", residents[21], takes_rides=False)
     timed("removing a lot", board, "lots/remove", id=lot_ids[5], seen=lots[5])
     assert count_holds() == 0
