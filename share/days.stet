@@ -7,6 +7,9 @@ pub type Day = time.DayNumber
 
 pub const last_possible: Day = 2_932_896  // December 31, 9999
 
+// The length of a rain delay.
+pub type DayCount = Int where 1 <= it <= 14, "Enter a number from 1 to 14."
+
 // Both ends are included.
 pub data Span { first: Day, last: Day }
   where first <= last, "The last day can't be before the first."
@@ -18,9 +21,7 @@ pub fn Span.overlaps(self, other: Span) -> Bool { @first <= other.last and other
 pub fn Span.length(self) -> Int { @last - @first + 1 }
 
 // What has begun by today keeps its first day.
-pub fn Span.delayed(self, today: Day, count: Int) -> Span {
-  require count >= 0
-
+pub fn Span.delayed(self, today: Day, count: DayCount) -> Span {
   Span { first: if @first <= today { @first } else { @first + count }, last: @last + count }
 }
 

@@ -6,7 +6,7 @@ import server/backend { Tx }
 import server/private_rows { Private }
 import ../share/closure { closed_on, Closure, Work }
 import ../share/days
-import ../share/days { Day }
+import ../share/days { Day, DayCount }
 import ../share/parking
 import ../share/parking { Stay }
 import ./access
@@ -58,24 +58,27 @@ pub fn park_or_refuse(edit db: State, edit tx: Tx) {
 }
 
 // For a rain delay of `count` days, once the closures have their new ones.
-pub fn slide_or_refuse(edit db: State, edit tx: Tx, count: Int) {
+pub fn slide_or_refuse(edit db: State, edit tx: Tx, count: DayCount) {
+  claim if fails { lacks_room(db, tx.now) } else { keeps_owners_and_news(old db, db) }
+  claim identical(db.closures, (old db).closures)
+
   plan = access.current_plan(db, tx.now)
   save_stays(edit db, edit tx, plan, slide(plan, count))
 }
 
 // Refuses just what that would, if `works` were the closures.
-pub fn check_slide(db: State, now: Moment, works: [Work], count: Int) {
+pub fn check_slide(db: State, now: Moment, works: [Work], count: DayCount) {
   _ = slide(Plan { ..access.current_plan(db, now), works }, count)
 }
 
-fn slide(plan: Plan, count: Int) -> List<PlannedCar> {
+fn slide(plan: Plan, count: DayCount) -> List<PlannedCar> {
   sliding.park(plan, count) catch shortage {
     fail calls.invalid("{explain(plan, shortage)} {why_no_slide(plan, count, shortage.day)}")
   }
 }
 
 // The cars fitted before the delay, so it's either a lot or a promise that's in the way.
-fn why_no_slide(plan: Plan, count: Int, day: Day) -> Text {
+fn why_no_slide(plan: Plan, count: DayCount, day: Day) -> Text {
   was = max(plan.today, day - count)
   in_use = Set.of(plan.cars.filter_map(car => parking.space_on(car.stays, was)?.place_id))
   ended = plan.streets.lot_ids_by_name()

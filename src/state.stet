@@ -38,7 +38,10 @@ pub fn SavedClosure.requesters(self) -> List<Text> { [copy @requester_id] + @res
 
 pub fn SavedClosure.moved_to(self, days: Span, user_id: Text) -> SavedClosure {
   var moved = SavedClosure { ..self, days }
-  if not @requesters().has(user_id) { moved.rescheduler_ids.push(user_id) }
+  if user_id != @requester_id and not @rescheduler_ids.has(user_id) {
+    moved.rescheduler_ids.push(user_id)
+  }
+
   moved
 }
 

@@ -6,8 +6,9 @@ import time
 import extra/data_table
 import widgets/toasts
 import ../../share/days
+import ../../share/days { DayCount }
 import ../../src/closures { Schedule }
-import ../../src/rain_delay { DayCount, Delay }
+import ../../src/rain_delay { Delay }
 import ./layout { Field, Shell }
 
 view RainDelayScreen() at "/rain-delay" in Shell {
