@@ -1,8 +1,9 @@
 # What the full-size scripts share: starting the built server, calling it, and timing the calls.
-import datetime, http.client, json, os, re, subprocess, sys, time, uuid
+import datetime, http.client, json, os, re, subprocess, sys, threading, time, uuid
 
 PORT, URL, PASSWORD = int(os.environ["PORT"]), os.environ["URL"], "a-long-password-9"
 MAX_SECONDS = 4
+inviting = threading.Lock()  # The next code in the log has to be this invitation's.
 
 
 class Client:
@@ -53,8 +54,10 @@ def next_in_log(pattern):
 
 def resident(board, number, section_id, walk_limit, car_count=5, takes_rides=False):
     email = f"resident{number}@example.com"
-    board.send("people/invite", name=f"Resident {number}", email=email, role="resident")
-    Client().send("reset/set_password", code=next_in_log(r'reset#(\w+)"')[1], password=PASSWORD)
+    with inviting:
+        board.send("people/invite", name=f"Resident {number}", email=email, role="resident")
+        code = next_in_log(r'reset#(\w+)"')[1]
+    Client().send("reset/set_password", code=code, password=PASSWORD)
     client, cars = Client(email), [dict(id=i, name=f"Car {i}") for i in range(car_count)]
     household = dict(address=f"{number} Way", section_id=section_id, walk_limit=walk_limit, cars=cars)
     client.send("households/register", household=household | dict(takes_rides=takes_rides))

@@ -2,6 +2,8 @@
 # Fills the built server to its limit of 200 sections, with 1,990 cars and a year of closures, and
 # times the calls that do the most planning. Every other change waits for a mutation, and the server
 # refuses a call that computes for 10 seconds.
+from concurrent.futures import ThreadPoolExecutor
+
 from built_server import Client, change_household, delay, resident, serve, timed
 
 
@@ -21,7 +23,10 @@ def run():
         joins = [ids[-1] if i % 10 else gate]
         details = dict(name=f"Section {i}", spare_spaces=500 if i == 189 else 8, joins=joins)
         ids.append(board.send("sections/add", details=details))
-    residents = [resident(board, i, ids[i // 2], 15 + i // 2 % 5) for i in range(398)]
+
+    # They join two at a time, so that one's password is hashed while the other waits for the disk.
+    with ThreadPoolExecutor(2) as pool:
+        residents = list(pool.map(lambda i: resident(board, i, ids[i // 2], 15 + i // 2 % 5), range(398)))
     board.send("people/invite", name="The crew", email="crew@example.com", role="contractor")
     for i in range(199):
         board.send("closures/request", section_id=ids[i * 37 % 199], dates=days(3 + i * 7 // 4, 3))
