@@ -1,6 +1,6 @@
 # Repaving Without Stranding Anyone
 
-A street closure planner for a private neighborhood. The board lists the streets and any lots that it has borrowed, residents register their cars, and the contractor requests closures. A closure is confirmed only if every car that it cuts off gets a space of its own within walking distance, or a ride to a lot if its household has agreed to that. Each household is shown, and mailed, when and where to move, and the crew is mailed when a closure changes. NOTES.md has the rules.
+A street closure planner for a private neighborhood. The board lists the streets and any lots that it has borrowed, residents register their cars, and the contractor requests closures. A closure is confirmed only if every car that it cuts off gets a space of its own within walking distance, or a ride to a lot if its household has agreed to that. Each household is shown, and mailed, when and where to move, and the crew is mailed when a closure changes. After rain, the whole schedule can be put back at once. NOTES.md has the rules.
 
     ADMIN_EMAIL=you@example.com ADMIN_PASSWORD=… stet run --watch    # http://127.0.0.1:8081
     stet test     # needs Node 22.15 or later, and Chromium for the screens that have a map
@@ -9,7 +9,7 @@ A street closure planner for a private neighborhood. The board lists the streets
 
 Sign in with that address, which is on the board, and list the streets. Others create an account and wait for the board to let them in, or are invited. `stet run` prints the mail that it would send. Anyone on the board can demote or disable the others.
 
-Lots are on the Streets screen, and a household agrees to rides on its own form. What's left opens from the Schedule, and Riders from Households.
+Lots are on the Streets screen, and a household agrees to rides on its own form. What's left and Rain delay open from the Schedule, and Riders from Households.
 
 ## How sure we are
 
@@ -27,7 +27,7 @@ The plan that they read is proved to have every registered car, confirmed closur
 
 **Proved, from those checks to the moves.** A household is sent each of its own cars with that car's stays. If it follows the moves that are listed for them, each car is where the check had it on every day, wherever it was to begin with. So it's never where the crew is working, and never in another car's space. A move is marked as a ride just if its stay is. This stops at the list of moves, and takes a household to act on a change in time, however late it comes. Putting them into words, and on the page or in the mail, is only tested.
 
-**Checked on every refusal, by a check that's proved.** The planner can only give up after counting more cars than spaces among some sections and lots, which is proved to leave no way to park them, on foot or with rides, without taking away a space that a car has, or has reserved, for today or tomorrow. So a request with fair dates is refused for parking only if there's no way, and nothing goes on hold while all the closures fit together. If the planner gave up too soon, or proposed something unsafe, the call would fail with a 500 and save nothing. That it does neither is only tested: against a model that tries every way, on 1,600 small neighborhoods, half of them with lots and 600 with work under way, and against the checks on larger ones.
+**Checked on every refusal, by a check that's proved.** The planner can only give up after counting more cars than spaces among some sections and lots, which is proved to leave no way to park them, on foot or with rides, without taking away a space that a car has, or has reserved, for today or tomorrow. So a request with fair dates, or a rain delay, is refused for parking only if there's no way, and nothing goes on hold while all the closures fit together. If the planner gave up too soon, or proposed something unsafe, the call would fail with a 500 and save nothing. That it does neither is only tested: against a model that tries every way, on 1,600 small neighborhoods, half of them with lots and 600 with work under way, and against the checks on larger ones.
 
 **Proved for every mutation and job.**
 - Only the board changes the streets, the lots and the settings.
@@ -38,6 +38,8 @@ The plan that they read is proved to have every registered car, confirmed closur
 - A closure remembers everyone who requested it or changed its days.
 - A car's stays and reserved spaces are saved under its own household, and no user can mark the day's reminders as sent.
 
+**Proved about a rain delay.** One that's saved was made by the contractor or the board. It gives every confirmed closure that hasn't ended its later days, and changes no other. Each of those closures, with its old and new days, is in what the caller says that it was shown, and none then lasts over 60 days or starts over a year ahead. A car's stays, once slid, have it where it is today for the extra days, and then in the same spaces that many days later. That the slid stays are the ones saved, unless they'd break a rule above, is only tested, against the slow model. It's also only tested that a fair delay is accepted, that the screen sends what it showed, and that a crash leaves all of a delay or none.
+
 **Proved about mail.** A request, new days or a cancel queues a mail to each enabled contractor who didn't make it. A hold queues one to all of them, and to each of those who asked for the closure. Replanning queues one to each household whose stays it changes. Writing and sending them is only tested, as is the line of src/state.stet that has each change announced, and that nobody gets two and nobody else gets one.
 
 **Proved about reading.** No other household's details, stays, reserved spaces or news make any difference to the six queries that a resident uses, or to their refusals. src/privacy.stet lists those, and a new one has to be added there. The functions that give a user a household's details or its moves give them only to that household and the board. The compiler checks that the only other ways into those rows are the mail, and planning, previews, What's left and the rules, which get no addresses or cars' names that way. What's left gives nobody but the board a household to ask. Which section a household is on is also in an index, from which homes are counted.
@@ -45,22 +47,22 @@ The plan that they read is proved to have every registered car, confirmed closur
 **Checked on every change, and tested.** Joins go both ways, every section leads to the entrance, every home and closure is on a listed section, a lot is only beside a listed one, and a section has one confirmed closure at a time. Only the board sets someone else's name.
 
 **Only tested.**
-- Of two requests at once that don't fit together, one is confirmed. Which closures go on hold, and that a car gets the nearest space.
+- Of two requests at once that don't fit together, one is confirmed, and so is one of two delays. Which closures go on hold, and that a car gets the nearest space.
 - A ride is the last resort, and is given up when it can be. That's tested against the slow model.
 - The numbers in What's left, and that the households to ask are enough. They're tested against the slow model, and against the planner in larger neighborhoods.
 - A fair change to a closure's days or to the time zone is accepted, and dates too far off, a household with too many cars or the same car twice, or a lot that makes no sense, are refused.
 - No mail or mutation gives one household's details to another, and nothing gives the contractor an address or a car's name, or says who takes rides. Counts, space numbers and holds do say a little: on a section with one home, the contractor can work out its cars, its walk and whether it takes rides, and a resident who is given space 3 can guess that others have 1 and 2.
 - Previews with their counts and later days, Riders, reminders, which holds a household is shown, and everything on the page.
-- Speed. With 200 sections, 1,990 cars and a year of closures, the slowest call in test/full_size.py takes about half a second. With 20 lots and 2,000 cars cut off for a year, the slowest in the other two scripts takes about a second, and What's left a tenth of one. The server refuses one that computes for ten.
+- Speed. With 200 sections, 1,990 cars and a year of closures, the slowest call in test/full_size.py takes about half a second. With 20 lots and 2,000 cars cut off for a year, the slowest in the other two scripts takes about a second, a rain delay half of one, and What's left a tenth. The server refuses one that computes for ten.
 
 ## Finding your way
 
-- src/planning/ has the planner, and its checks in safety.stet, promises.stet, reservations.stet, overrun.stet and room.stet. share/travel.stet and share/places.stet say what can be reached. src/planning/lacking.stet counts for What's left.
+- src/planning/ has the planner, and its checks in safety.stet, promises.stet, reservations.stet, overrun.stet and room.stet. share/travel.stet and share/places.stet say what can be reached. src/planning/lacking.stet counts for What's left, and sliding.stet moves the parking for src/rain_delay.stet.
 - src/state.stet has the data and its rules, and src/access.stet says who may see and do what. src/replanning.stet is where each change ends, and src/announcing.stet then tells the crew.
 - src/guarantees.stet and src/privacy.stet have only proofs.
 - site/src/ has the screens, starting from app.stet.
 
-The page uses Stet's look, tables, dialogs, menus, toasts, comboboxes and zoomable frame. The timeline is drawn by hand, since it's a chart of bars across days, which extra/data_table doesn't draw. One section is chosen with a plain select and not a combobox, since the list is usually short and the map can be clicked too. Run `stet accept` after changing a saved type.
+The page uses Stet's look, tables, dialogs, menus, toasts, comboboxes and zoomable frame. The timeline is drawn by hand, since it's a chart of bars across days, which extra/data_table doesn't draw. Rain delay asks on its own screen and not in a dialog, since it lists every closure. One section is chosen with a plain select and not a combobox, since the list is usually short and the map can be clicked too. Run `stet accept` after changing a saved type.
 
 ## Putting it online
 Stet's pages are experimental, and `stet doc KNOWN.pages` lists their known bugs.

@@ -21,6 +21,7 @@ pub fn park(plan: Plan, count: DayCount) -> List<PlannedCar> fails Shortage {
   planner.park(as_promised(plan, count))
 }
 
+// What the planner starts from if the parking can't just slide. It has as much room as the plan.
 fn as_promised(plan: Plan, count: DayCount) -> Plan {
   claim if room.has_room(plan) { room.has_room(result) }
 
