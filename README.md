@@ -15,32 +15,40 @@ Lots are on the Streets screen, and a household agrees to rides on its own form.
 
 Every proof takes Stet's store and sign-in on trust, and takes as given both today's date and whether it's 6 pm yet. Working those out from the time zone is only tested.
 
+The proofs cover only the cars that are registered, and go by whole days. Spaces change hands between 6 pm and 7 am, and nothing stops a car from coming before the last one has left. A stay is a car's run of days in one space. REVIEWS.md has the known bugs.
+
 **Checked on every change, by checks that are proved.** The planner only proposes, and nothing is saved unless all of this holds from today on.
 - Nobody is stranded. On each day of a closure, each car can be driven to where it's parked, no two have the same space, and each space is a listed one. A space in a lot only counts on the days that it's lent. A car has one stay at a time, and only while its home is cut off.
 - No car is parked beyond its household's walk unless that household has agreed to rides, and the lot has a shuttle and is lent that day. Just those stays are marked as rides.
 - A car keeps its space for today or tomorrow while it can still use it. If it can stay home after all, that change doesn't give the space to another car.
-- From 6 pm on the evening before a day, the space that a car has for that day goes to no other car, however many changes follow, while the car is registered and can use it. No other space is reserved for it.
-- No change to the closures newly cuts off a car tomorrow, unless it's cut off today and it isn't yet 6 pm. So a car whose moves have it at home tonight isn't shut in by running longer. A change to the streets or a household can still cut one off at once.
-- If a car's place changes, that's news to its household through the last day that changed. That it's also news when the same space becomes a ride is only tested.
+- From 6 pm on the evening before a day, the space that a car has for that day goes to no other car for that day, however many changes follow. That lasts while the car is registered and can use the space. No other space is reserved for it.
+- A closure that runs longer never shuts in a car that may be at home tonight. A change to the closures can only newly cut off a car tomorrow if it's cut off today, and it isn't yet 6 pm. A change to the streets, a household or the time zone can still cut one off at once.
+- If a car's place changes, its household is marked as having news, through the last day that changed. That it's also news when the same space becomes a ride is only tested.
 
-The plan that they read is proved to have every registered car, confirmed closure, section and lot, and no others. The few lines of src/rules.stet that hand it to them, or skip them if a change has left their tables alone, are only tested.
+The plan that these checks read is proved to have every registered car, confirmed closure, section and lot, and no others. The few lines of src/rules.stet that run them, or skip them if nothing that they read has changed, are only tested.
 
-**Proved, from those checks to the moves.** A household is sent each of its own cars with that car's stays. If it follows the moves that are listed for them, each car is where the check had it on every day, wherever it was to begin with. So it's never where the crew is working, and never in another car's space. A move is marked as a ride just if its stay is. This stops at the list of moves, and takes a household to act on a change in time, however late it comes. Putting them into words, and on the page or in the mail, is only tested.
+**Proved about a household's moves.** A car that follows its moves is where those checks had it on every day, wherever it was to begin with. So by day it's never where the crew is working, or in another car's space. A move is marked as a ride just if its stay is. This assumes that the household acts on each change in time, however late that comes. Putting the moves into words, and on the page or in the mail, is only tested.
 
-**Checked on every refusal, by a check that's proved.** The planner can only give up after counting more cars than spaces among some sections and lots, which is proved to leave no way to park them, on foot or with rides, without taking away a space that a car has, or has reserved, for today or tomorrow. So a request with fair dates, or a rain delay, is refused for parking only if there's no way, and nothing goes on hold while all the closures fit together. If the planner gave up too soon, or proposed something unsafe, the call would fail with a 500 and save nothing. That it does neither is only tested: against a model that tries every way, on 1,600 small neighborhoods, half of them with lots and 600 with work under way, and against the checks on larger ones.
+**Checked on every refusal, by a check that's proved.** A request with fair dates, or a rain delay, is refused for parking only if there's no way to park every car. Nothing goes on hold while there's a way. A way may use rides, but can't take away a space that a car has, or has reserved, for today or tomorrow. What a refusal blames or advises isn't proved, and for a rain delay it can be wrong. If the planner gave up too soon, or proposed something unsafe, the call would fail with a 500 and save nothing. That it does neither is only tested: against a model that tries every way, on 1,600 small neighborhoods, half of them with lots and 600 with work under way, and against the checks on larger ones.
 
 **Proved for every mutation and job.**
 - Only the board changes the streets, the lots and the settings.
 - A household is only ever registered or edited by its own account, so nobody else can agree to rides for it. It's only removed by the board. While it's registered, nobody else can mark its moves as seen.
 - Anyone but the contractor and the board can do nothing to a closure but cause it to go on hold.
-- A closure starts with a full day's notice, and one that's under way is never canceled or put on hold. From 6 pm on its last day, it can't run longer.
-- No time zone undoes a closure's start, or an evening that has begun.
+- A closure is only confirmed with a full day's notice, and one that's under way is never canceled or put on hold. From 6 pm on its last day, it can't run longer.
+- No time zone undoes a closure's start, or an evening that has begun. A new one can still bring a start closer, and so shorten the notice.
 - A closure remembers everyone who requested it or changed its days.
 - A car's stays and reserved spaces are saved under its own household, and no user can mark the day's reminders as sent.
 
-**Proved about a rain delay.** One that's saved was made by the contractor or the board. It gives every confirmed closure that hasn't ended its later days, and changes no other. Each of those closures, with its old and new days, is in what the caller says that it was shown, and none then lasts over 60 days or starts over a year ahead. A car's stays, once slid, have it where it is today for the extra days, and then in the same spaces that many days later. That the slid stays are the ones saved, unless they'd break a rule above, is only tested, against the slow model. It's also only tested that a fair delay is accepted, that the screen sends what it showed, and that a crash leaves all of a delay or none.
+**Proved about a rain delay.**
+- Only the contractor and the board can make one.
+- It puts back every confirmed closure that hasn't ended, and changes no other. One that's under way keeps its first day. None then lasts over 60 days, or starts over a year ahead.
+- The old and new days are those that the caller says it was shown. The screen that shows them, with its refusals, is only tested.
+- Sliding a car's parking keeps it where it is today for the extra days, and then in the same spaces that many days later. That the slid parking is what's saved, unless it would break a rule above, is only tested.
 
-**Proved about mail.** A request, new days or a cancel queues a mail to each enabled contractor who didn't make it. A hold queues one to all of them, and to each of those who asked for the closure. Replanning queues one to each household whose stays it changes. Writing and sending them is only tested, as is the line of src/state.stet that has each change announced, and that nobody gets two and nobody else gets one.
+It's also only tested that a fair delay is accepted, and that a crash leaves all of a delay or none.
+
+**Proved about mail.** A request, new days or a cancel queues a mail to each enabled contractor who didn't make it. A hold queues one to all of them, and to each of those who asked for the closure. When the parking is planned again, each household whose moves change has one queued. Writing and sending the mail is only tested, as is the line of src/state.stet that has each change announced. So is that nobody gets two, and nobody else gets one.
 
 **Proved about reading.** No other household's details, stays, reserved spaces or news make any difference to the six queries that a resident uses, or to their refusals. src/privacy.stet lists those, and a new one has to be added there. The functions that give a user a household's details or its moves give them only to that household and the board. The compiler checks that the only other ways into those rows are the mail, and planning, previews, What's left and the rules, which get no addresses or cars' names that way. What's left gives nobody but the board a household to ask. Which section a household is on is also in an index, from which homes are counted.
 
@@ -48,7 +56,7 @@ The plan that they read is proved to have every registered car, confirmed closur
 
 **Only tested.**
 - Of two requests at once that don't fit together, one is confirmed, and so is one of two delays. Which closures go on hold, and that a car gets the nearest space.
-- A ride is the last resort, and is given up when it can be. That's tested against the slow model.
+- A ride is the last resort, and is given up when it can be. The slow model only checks that against the spaces that are free, and not those that a neighbor could make room in.
 - The numbers in What's left, and that the households to ask are enough. They're tested against the slow model, and against the planner in larger neighborhoods.
 - A fair change to a closure's days or to the time zone is accepted, and dates too far off, a household with too many cars or the same car twice, or a lot that makes no sense, are refused.
 - No mail or mutation gives one household's details to another, and nothing gives the contractor an address or a car's name, or says who takes rides. Counts, space numbers and holds do say a little: on a section with one home, the contractor can work out its cars, its walk and whether it takes rides, and a resident who is given space 3 can guess that others have 1 and 2.
