@@ -46,3 +46,48 @@ I saw each of these. NOTES.md or README.md allows it, but it could hurt someone.
 - **An old hold stays on a household's page,** with no dates, even after a new request has had that section repaved.
 - **The board can cut off a car at once, with no warning.** While Elm was closed, removing the join from Ash to Oak told Fir's car to be on Gate "from 7 am" that day, with no way left to drive there. Setting Pacific/Auckland at 11 am UTC on Mar 2 began Mar 3's closure at once.
 - **Mail that's given up shows only in the log.** With the relay down for 80 hours, the crew was never mailed that a closure was on hold.
+
+## 2027-01-09, a second look
+
+I looked where the review above didn't, and found four more bugs. The first gives a parked car's space to another. None shows a household to someone else.
+
+**What I tried**
+- In Chromium, on the built server: typed and impossible dates, the household, section and lot forms, a phone's width, printing, two people on one browser, a demotion with a screen open, and the screens with 200 sections and 137 holds.
+- On the built server: upgrading data from two earlier versions, two board members demoting each other at once, and about 59,000 random changes to work that hadn't begun. In those, each preview agreed with its request, the days offered were the earliest that fit, no hold was needless, and saving a section unchanged moved no car.
+- In scenes: holds at short notice, undoing a time zone, the morning after a closure, renaming, changes of role, and expired invitations.
+
+### Bugs, worst first
+
+Each starts on Mon, Mar 1, 2027, and each household has one car. All but the third use the streets of the review above.
+
+**1. Setting the time zone back across midnight can give today's space to another car.**
+- Input: the zone is America/Denver. Ann on Fir walks 2, and Fir is closed Mar 3 to 5. Bo then registers on Fir, walking 1, and changes that to 2. So Ann has Elm's space 1, and Bo has Oak's. At 9 am on Mar 5, the board saves Australia/Darwin by mistake, and puts Denver back a minute later.
+- Right: both cars stay where they are, or one of the zones is refused. NOTES.md says that a space that a car may already be in is never given to another, "however many changes follow".
+- It did: Ann is mailed "From 7 am on Fri, Mar 5: Park on Oak, in space 1", where Bo's car is, and Bo is sent to hers.
+- It needs no mistake. With no zone set, any closure requested at 12:10 am UTC on Mar 6 will do, if the board then sets America/Los_Angeles, where it's 4:10 pm on Mar 5. The two spaces are swapped in the same way.
+
+**2. "See why" doesn't say why a closure is on hold, from the day before it was to start.**
+- Input: Ann on Fir walks 1, and Fir is closed Mar 4 to 6. At 10 am on Mar 3, she changes her walk to 0. The board presses "See why". The crew's mail links to the same screen, with "See what would help".
+- Right: it says "Left without a space", with Ann's address, and what would help, as it does for the same hold on Mar 2. NOTES.md says that "the board is shown who would be left without a space".
+- It did: its only message is "Residents need a full day's notice, so the earliest start is Fri, Mar 5."
+- Trying later days may not tell either. Elm is closed Mar 3 to 4 and Ash Mar 4 to 6, and on Mar 3 Ann registers on Oak, walking 1, which puts Ash on hold. Its own days get that message, and Mar 5 gets "Nobody is stranded", so the board is never shown whom the hold was for.
+
+**3. A tall map is cropped, and "Show all" doesn't show it all.**
+- Input: Gate (1 spare space) joins Court 1 to Court 12 (0 each). Ann on Court 1 walks 1, and Court 1 is closed. She opens Your cars in Chromium, in a window of 1200 by 900.
+- Right: the map has her home and the closure, at least after "Show all" and on a printout.
+- It did: it shows Gate and Courts 4 to 9, all open, with no "Your home". "Zoom out" and "Show all" are disabled, and the print layout is cropped in the same way. The rest can be reached by dragging or by the arrow keys, but never seen at once. Her home is out of the frame from 8 dead ends on, or from 6 on a phone. The written moves are right.
+
+**4. A car that walks is given new moves, though its old ones still work and no move is saved.** This is mild. It's bug 4 above, with no lot or ride, so a fix for rides alone would miss it.
+- Input: Ann on Fir walks 2. Fir is closed Mar 10 to 16, and Oak Mar 12 to 16, so she has Oak's space and then, from Mar 12, Elm's. Oak is then moved to Mar 13 to 16.
+- Right: her moves stay as they are. NOTES.md says that a car keeps its space "unless it stops working, it's needed to fit another car in, or a change saves the car a move".
+- It did: her move to Elm is put off by a night, and she's mailed again.
+
+### For the owner to decide
+
+I saw each of these. The notes allow it or say nothing, but it could hurt someone.
+
+- **A stay is forgotten at midnight, though its car has until 7 am.** Ann has a ride to Church for Mar 10 to 12. At 6 am on Mar 13, when she may still need the shuttle to fetch her car, Riders has nobody for that day and no longer keeps Mar 12. Who parks where is empty, her Schedule has no reminder, and Your cars says to park at home but not where the car is.
+- **Renaming a section tells nobody.** Ann was mailed "Park on Oak, in space 1". The board had two names the wrong way round, and swapped Oak and Elm. Her page then said Elm, but she got no mail and still counted as having seen her moves. Nor was the crew mailed when the section that it was to close was renamed.
+- **A household that the board removes isn't told.** Removed during work, it got no mail, and its space for that day went to the next car to register. So removing the wrong row sends two cars to one space.
+- **A household stays when its account changes role.** Changed to a newcomer, it's mailed nothing and can't open its moves, though its home is cut off. Changed to a contractor, it's mailed, but Your cars leaves its menu and "I've seen them" is refused.
+- **One home can register twice.** A second resident of the same house is asked to register, and the same address and car are accepted. The car was counted twice, which put its closure on hold.
