@@ -1,8 +1,12 @@
 import test_tabs { css, role }
-import server/scenarios { TestClient, becomes_true }
+import server/scenarios { TestClient, becomes_true, checkpoint, kill, start }
 import ./account { joined, signed_in }
+import ./cars { instructions }
 import ./closures { close, contractor, listed }
+import ./households { change_household, resident }
+import ./lots { parks }
 import ./main { play, wait_until }
+import ./notices { mail_to }
 import ./people { invited }
 import ./sections { list_streets }
 
@@ -37,6 +41,59 @@ test "a time zone is refused if a closure that has begun wouldn't have" with sce
       and e.message.contains("closure of Fir")
     set_time_zone(board, "America/Denver")
     expect listed(con) == ["Fir Under way"]
+  })
+}
+
+// Fir is closed March 3 to 5. Ann has Elm's space and Bo Oak's, which is the other way round from
+// what they'd be given afresh.
+fn park_ann_and_bo(board: TestClient) -> (TestClient, TestClient) {
+  (ann, _) = (resident("ann", "Fir", 1, 2), close(board, "Fir", 3, 5))
+  bo = resident("bo", "Fir", 1, 1)
+  change_household(bo, it => { it.walk_limit = 2 })
+  expect parks(ann) == ["Park on Elm, in space 1"] and parks(bo) == ["Park on Oak, in space 1"]
+  (ann, bo)
+}
+
+test "a time zone that brings back a day finds each car in the space that it had" with scenarios {
+  (is_mistake, restarts) = (each(true, false), each(false, true))
+  play(() => {
+    board = list_streets()
+    if is_mistake { set_time_zone(board, "America/Denver") }
+    (ann, bo) = park_ann_and_bo(board)
+
+    // It's 9 am on the 5th in Denver, or 4:10 pm in Los Angeles.
+    if is_mistake { wait_until(5, 16) } else { wait_until(6, 0, minute: 10) }
+    since = checkpoint()
+    if is_mistake {
+      set_time_zone(board, "Australia/Darwin")
+    } else {
+      _ = close(board, "Ash", 20, 21)
+    }
+
+    if restarts {
+      kill()
+      start([])
+    }
+
+    set_time_zone(board, if is_mistake { "America/Denver" } else { "America/Los_Angeles" })
+    expect instructions(ann)[0] == "From 7 am on Fri, Mar 5: Park on Elm, in space 1"
+    expect instructions(bo)[0] == "From 7 am on Fri, Mar 5: Park on Oak, in space 1"
+    expect not mail_to("ann", since).any(it => it.contains("Oak"))
+    expect not mail_to("bo", since).any(it => it.contains("Elm"))
+  })
+}
+
+test "a time zone that's set during the work moves no car, and mails nobody" with scenarios {
+  // It's 5 am on the 4th in Denver, or 8 pm on the 3rd.
+  hour = each(12, 3)
+  play(() => {
+    board = list_streets()
+    (ann, bo) = park_ann_and_bo(board)
+    wait_until(4, hour)
+    since = checkpoint()
+    set_time_zone(board, "America/Denver")
+    expect parks(ann) == ["Park on Elm, in space 1"] and parks(bo) == ["Park on Oak, in space 1"]
+    expect mail_to("ann", since).is_empty() and mail_to("bo", since).is_empty()
   })
 }
 
