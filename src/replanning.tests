@@ -4,6 +4,7 @@ import random
 import tasks
 import test_tabs { css }
 import time
+import tzdata
 import server/scenarios { TestClient, becomes_true, checkpoint, kill, set_peer, start, wait }
 import ../share/closure { cut_off_spans }
 import ../share/days
@@ -379,41 +380,83 @@ test "however many changes follow, no car is sent to a space that another may be
   seed = each(300..312)
   play(() => {
     var rng = random.new(seed), sightings = Set<Sighting>()
-    (board, residents) = (list_streets(), settle_residents())
-    change_section(board, "Gate", gate => { gate.spare_spaces = 2 })
-    _ = (close(board, "Fir", 3, 5), close(board, "Elm", 3, 4), close(board, "Oak", 4, 5))
-    wait_until(2, 18)
+    (board, residents) = crowd_the_streets()
     for _ in 0..30 {
       if rng.below(5) == 0 { wait(7h) }
-      is_evening = Clock.now() - time.date(Clock.now()).start_of_day() >= 18h
-      today = time.date(Clock.now()).day_number()
-      for day in today..=today + Int(is_evening) {
-        for seen in places_on(residents.map(own_cars), day) { sightings.add(seen) }
-      }
+      record_sightings(edit sightings, board, residents)
+      unsettle(edit rng, board, residents) catch refusal { expect refusal.kind is :invalid }
+      check_sightings(edit sightings, board, residents)
+    }
+  })
+}
 
-      // Moving house often calls one car home and cuts off another.
+// These are up to 25 hours apart, so the date can go forward or back by two days.
+const far_zones: List<Text> = [
+  "Pacific/Kiritimati", "Australia/Darwin", "UTC", "America/Denver", "Pacific/Pago_Pago",
+]
+
+test "nor is it when the time zone takes the date forward and back" with scenarios {
+  set_time_limit(5m)
+  seed = each(500..512)
+  play(() => {
+    var rng = random.new(seed), sightings = Set<Sighting>()
+    (board, residents) = crowd_the_streets()
+    for step in 0..50 {
+      if rng.below(5) == 0 { wait(7h) }
+      record_sightings(edit sightings, board, residents)
       {
-        if rng.below(2) == 0 {
-          id = section_id(board, section_names[rng.below(5)])
-          change_household(residents[rng.below(3)], it => { it.section_id = id })
+        if step % 2 == 0 {
+          unsettle(edit rng, board, residents)
         } else {
-          act(edit rng, board, board, residents)
+          set_time_zone(board, far_zones[rng.below(far_zones.size)])
         }
       } catch refusal {
         expect refusal.kind is :invalid
       }
 
-      (everyone, streets) = (residents.map(own_cars), board.send(Server.sections.list()))
-      for seen in sightings.keys() {
-        home = everyone[seen.resident].household
-        is_gone = seen.day < today or not home.cars.any(car => car.id == seen.car_id)
-        is_taken = places_on(everyone, seen.day).any(it => it.space == seen.space and it != seen)
-        walk = travel.walks_from(streets, home.section_id).get(seen.space.place_id) else never
-        expect is_gone or not is_taken or walk > home.walk_limit
-        if is_gone or is_taken { _ = sightings.swap_remove(seen) }
-      }
+      check_sightings(edit sightings, board, residents)
     }
   })
+}
+
+fn crowd_the_streets() -> (TestClient, List<TestClient>) {
+  (board, residents) = (list_streets(), settle_residents())
+  change_section(board, "Gate", gate => { gate.spare_spaces = 2 })
+  _ = (close(board, "Fir", 3, 5), close(board, "Elm", 3, 4), close(board, "Oak", 4, 5))
+  wait_until(2, 18)
+  (board, residents)
+}
+
+// Moving house often calls one car home and cuts off another.
+fn unsettle(edit rng: random.Rng, board: TestClient, residents: [TestClient]) {
+  if rng.below(2) == 0 {
+    id = section_id(board, section_names[rng.below(5)])
+    change_household(residents[rng.below(3)], it => { it.section_id = id })
+  } else {
+    act(edit rng, board, board, residents)
+  }
+}
+
+fn record_sightings(edit sightings: Set<Sighting>, board: TestClient, residents: [TestClient]) {
+  name = board.send(Server.neighborhood.settings()).time_zone else "UTC"
+  local = (tzdata.load(name) else never).to_local(Clock.now())
+  today = local.date.day_number()
+  for day in today..=today + Int(local.time.hour >= 18) {
+    for seen in places_on(residents.map(own_cars), day) { sightings.add(seen) }
+  }
+}
+
+// A day that has passed stays in the record, since it may come back.
+fn check_sightings(edit sightings: Set<Sighting>, board: TestClient, residents: [TestClient]) {
+  (everyone, streets) = (residents.map(own_cars), board.send(Server.sections.list()))
+  for seen in sightings.keys() {
+    home = everyone[seen.resident].household
+    is_gone = not home.cars.any(car => car.id == seen.car_id)
+    is_taken = places_on(everyone, seen.day).any(it => it.space == seen.space and it != seen)
+    walk = travel.walks_from(streets, home.section_id).get(seen.space.place_id) else never
+    expect is_gone or not is_taken or walk > home.walk_limit
+    if is_gone or is_taken { _ = sightings.swap_remove(seen) }
+  }
 }
 
 fn places_on(everyone: [OwnCars], day: Int) -> List<Sighting> {

@@ -57,7 +57,8 @@ pub fn respects_reservations(before: State, after: State, now: Moment) -> Bool {
     and after.reserved.all_changes(before.reserved, (_, _, _) => false)
   if is_unchanged { return true }
   plan = access.current_plan(after, now)
-  reservations.are_respected(plan, plan.cars.map(car => access.car_for_rules(before, car)))
+  earlier = plan.cars.map(car => access.car_for_rules(before, car))
+  reservations.are_respected(plan, earlier) and reservations.remember_yesterday(plan, earlier)
 }
 
 // This is about the closures alone, so the cars and the streets are those after the change.

@@ -235,6 +235,11 @@ pub State is saved_state.Stored {
     kept_evening = tx.keeps_rule("no change takes back an evening that has begun", stays_evening)
     proved require kept_evening
 
+    // Parking is only remembered for yesterday, and only kept firm through tomorrow.
+    stays_near = today >= min(before.today(tx.now), before.last_evening(tx.now))
+    kept_date = tx.keeps_rule("the date never goes back past an evening that has begun", stays_near)
+    proved require kept_date
+
     ends_in_time = not after.is_evening(tx.now)
       or closures.all_changes(before.closures, (_, old_row, new_row) => {
         not rules.runs_past(old_row, new_row, today)

@@ -234,6 +234,20 @@ test "no change takes back an evening that has begun" {
     == "no change takes back an evening that has begun"
 }
 
+test "the date never goes back past an evening that has begun" {
+  // It's 5 pm or 6 pm on the 1st there, and still February 28 in Pago Pago.
+  (ahead, hour) = (State { ..sample_state(), time_zone: "Pacific/Kiritimati" }, each(3, 4))
+  expected = if hour == 3 {
+    "allowed"
+  } else {
+    "the date never goes back past an evening that has begun"
+  }
+
+  expect expected == verdict(ahead, "bo", board, db => {
+    (db.time_zone, db.evening_reached) = ("Pacific/Pago_Pago", march(hour - 3))
+  }, hour: hour)
+}
+
 test "a time zone can't bring back a day on which a car had no space" {
   var finished = with_elm_closed(0, 0)
   finished.stays.remove(("ann", 1))
@@ -300,6 +314,15 @@ test "a later change can't forget a reserved space, or give it to another car" {
     db.stays.put(("bo", 1), Private("bo", [Stay { space, days: in_march(1, 1) }]))
     db.unseen.put("bo", march(1))
   })
+}
+
+test "yesterday's spaces aren't forgotten, since a time zone can bring that day back" {
+  day = each(-1, 0)
+  var parked = with_elm_closed(day, day)
+  reserve_for_van(edit parked, 2, day)
+  expected = if day == 0 { may_be_in_it } else { "allowed" }
+  expect verdict(parked, "bo", board, db => db.stays.remove(("ann", 1))) == expected
+  expect verdict(parked, "bo", board, db => db.reserved.remove(("ann", 1))) == expected
 }
 
 test "a car's stays belong to its household" {
@@ -441,7 +464,7 @@ test "a change of moves is news, until the last day that it's about" {
 }
 
 test "forgetting the stays that are over isn't news" {
-  var seen = with_elm_closed(-3, 0)
+  var seen = with_elm_closed(-3, -1)
   seen.unseen.remove("ann")
   expect verdict(seen, "con", contractor, db => db.stays.remove(("ann", 1))) == "allowed"
 }

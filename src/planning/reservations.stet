@@ -72,6 +72,42 @@ pub proof fn is_still_there_next_morning(plan: Plan, car: PlannedCar, space: Spa
   claim may_be_in(Plan { ..plan, today: next, is_evening: false }, car, space, next)
 }
 
+// A new time zone can bring yesterday back, so no change may alter where a car was that day.
+pub fn remember_yesterday(plan: Plan, earlier: [PlannedCar]) -> Bool {
+  require earlier.size == plan.cars.size
+  claim result == every at, car in plan.cars {
+    parking.space_on(car.stays, plan.today - 1) == parking.space_on(earlier[at].stays, plan.today - 1)
+      and every space: Space {
+        is_reserved(car, space, plan.today - 1) == is_reserved(earlier[at], space, plan.today - 1)
+      }
+  }
+
+  day = plan.today - 1
+  for at, car in plan.cars {
+    (before, after) = (earlier[at].reserved, car.reserved)
+    is_same = parking.space_on(car.stays, day) == parking.space_on(earlier[at].stays, day)
+      and before.all(kept => kept.day != day or after.has(kept))
+      and after.all(kept => kept.day != day or before.has(kept))
+    if not is_same { return false }
+  }
+
+  true
+}
+
+// So if that day does come back, the car is owed each space that it may have been in.
+pub proof fn is_still_there_if_the_day_comes_back(
+  plan: Plan,
+  earlier: [PlannedCar],
+  at: Int,
+  space: Space,
+  day: Day,
+) {
+  require earlier.size == plan.cars.size and 0 <= at < plan.cars.size
+  require remember_yesterday(plan, earlier) and day == plan.today - 1
+  spec back = Plan { ..plan, today: day }
+  claim may_be_in(back, plan.cars[at], space, day) == may_be_in(back, earlier[at], space, day)
+}
+
 fn check_day(plan: Plan, earlier: [PlannedCar], day: Int) -> Bool {
   proved require earlier.size == plan.cars.size
   claim result == every at, car in plan.cars { is_respected(plan, car, earlier[at], day) }
