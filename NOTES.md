@@ -22,7 +22,7 @@ Who may do what:
 - Every rule here about spaces covers those in lots too.
 - Closures that overlap are checked together, even if they're requested at the same moment.
 - A space for today or tomorrow is never taken away for another car. While the car can still use it, no change gives it to another, and the car only gives it up if it's no longer cut off. Before 6 pm, a later change may then give tomorrow's space out again.
-- A space that a car may already be in is never given to another car. From 6 pm on the evening before a day, a space that a car has for that day goes to no other car for that day, however many changes follow. That lasts while the car is registered and could use the space.
+- A space that a car may already be in is never given to another car. From 6 pm on the evening before a day, a space that a car has for that day goes to no other car for that day, however many changes follow. That lasts while the car is registered and could use the space. No change gets round it, even to the time zone.
 - A request is never refused for parking if the streets, lots and rides leave a way to park every car, without taking away a space for today or tomorrow.
 - Residents see and change only their own household. Not even the board can edit it, or agree to rides for it. None has agreed to begin with.
 - Only that household and the board are told who takes rides. The contractor gets counts.
@@ -46,6 +46,7 @@ Who may do what:
 - The board reads every household, so that it knows whose door to knock on.
 - A closure is one section, for whole days, from 7 am on the first to 6 pm on the last. Cars move, and spaces change hands, overnight. Days go by the time zone that the board sets.
 - Once a day has reached 6 pm, a new time zone doesn't take that back, since cars may have moved. So after the board turns the clock back in the evening, the rules that apply from 6 pm go on applying for the rest of that day.
+- A time zone can bring back yesterday, and each car then has the space that it had. It's refused if the parking that was saved for that day no longer fits the cars, as when a household has registered since, or if the next day has already reached 6 pm. The refusal says which, and to try again the next morning.
 - Work begins at midnight on its first day, so it can't be called off for rain at 5 am, and then counts as repaved.
 - A closure needs a full day's notice, so it starts the day after tomorrow at the earliest. It starts within a year, and lasts up to 60 days.
 - One that has begun can end as early as today, or run longer if every car still has a space. From 6 pm on its last day it can't run longer, and more work is a new request.

@@ -33,7 +33,7 @@ claim never uses private_rows.read_as except [
 
 claim never uses access.current_plan except [
   replanning.park_or_refuse, replanning.park_or_hold, replanning.would_trap_a_car,
-  replanning.slide_or_refuse, replanning.check_slide,
+  replanning.slide_or_refuse, replanning.check_slide, replanning.has_parked_every_car,
   outlook.preview, outlook.on_day, remaining.list, notices.remind, state.State.rules,
 ]
 

@@ -97,6 +97,40 @@ test "a time zone that's set during the work moves no car, and mails nobody" wit
   })
 }
 
+test "a time zone is refused until the morning if a car has no space for the day that it brings back"
+    with scenarios {
+  play(() => {
+    board = list_streets()
+    (ann, _) = park_ann_and_bo(board)
+    wait_until(6, 0, minute: 10)
+    _ = resident("cy", "Fir", 1, 2)
+    expect set_time_zone(board, "America/Los_Angeles") fails e
+      and e.message
+        == "By that time zone it's still Fri, Mar 5, and the parking that was saved for that day no longer fits the cars. Try again on the morning of Sat, Mar 6, by that zone."
+    wait_until(6, 8)
+    set_time_zone(board, "America/Los_Angeles")
+    expect instructions(ann) == ["From 7 am on Sat, Mar 6: Park at home"]
+  })
+}
+
+test "so is one by which cars may have moved for the day after tomorrow" with scenarios {
+  // It's midnight or 11 am on the 2nd in Pago Pago, when the board tries again.
+  hour = each(11, 22)
+  play(() => {
+    board = list_streets()
+    set_time_zone(board, "Pacific/Kiritimati")
+    _ = close(board, "Fir", 4, 5)
+
+    // It's 6 pm on the 2nd there.
+    wait_until(2, 4)
+    expect set_time_zone(board, "Pacific/Pago_Pago") fails e
+      and e.message
+        == "By that time zone it's still Mon, Mar 1, and cars may already have moved for Wed, Mar 3. Try again on the morning of Tue, Mar 2, by that zone."
+    wait_until(2, hour)
+    set_time_zone(board, "Pacific/Pago_Pago")
+  })
+}
+
 test "a new board is shown what to do first" with scenarios, test_tabs {
   play(() => {
     (board, _) = (signed_in("admin"), joined("ann"))

@@ -6,7 +6,7 @@ import server/backend { Tx }
 import server/private_rows { Private }
 import ../share/closure { closed_on, Closure, Work }
 import ../share/days
-import ../share/days { Day, DayCount }
+import ../share/days { Day, DayCount, Span }
 import ../share/parking
 import ../share/parking { Stay }
 import ./access
@@ -17,6 +17,7 @@ import ./planning/plan { Plan, PlannedCar }
 import ./planning/planner
 import ./planning/planner { Shortage, Trial }
 import ./planning/room
+import ./planning/safety
 import ./planning/sliding
 import ./state { SavedClosure, State }
 
@@ -46,6 +47,11 @@ spec fn keeps_owners_and_news(before: State, after: State) -> Bool {
 
 pub fn would_trap_a_car(db: State, now: Moment, works: [Work]) -> Bool {
   overrun.traps_a_car(access.current_plan(db, now), works)
+}
+
+// Whether the parking that's saved will do as it stands.
+pub fn has_parked_every_car(db: State, now: Moment) -> Bool {
+  safety.strands_nobody(access.current_plan(db, now))
 }
 
 // For a change to a closure, which is refused unless every car can be parked.
@@ -182,10 +188,11 @@ fn save_stays(edit db: State, edit tx: Tx, plan: Plan, cars: [PlannedCar]) {
     }
 
     key = (copy car.household_id, car.car_id)
-    if not car.stays.is_empty() { _ = obsolete.swap_remove(key) }
+    stays = with_yesterday(plan.cars[at].stays, car.stays, plan.today)
+    if not stays.is_empty() { _ = obsolete.swap_remove(key) }
     promised = parking.from_day(plan.cars[at].stays, plan.today)
     if car.stays == promised { continue }
-    db.stays.put(key, Private(car.household_id, copy car.stays))
+    db.stays.put(key, Private(car.household_id, stays))
     mark_unseen(edit db, car.household_id, promised + car.stays)
     changed.add(car.household_id)
   }
@@ -194,16 +201,27 @@ fn save_stays(edit db: State, edit tx: Tx, plan: Plan, cars: [PlannedCar]) {
 
   // These are over or no longer needed, or their cars have gone.
   for key in obsolete { db.stays.remove(key) }
-  save_reservations(edit db, cars)
+  save_reservations(edit db, plan, cars)
 }
 
-fn save_reservations(edit db: State, cars: [PlannedCar]) {
+// A new time zone can bring yesterday back, so that day of the `earlier` stays is saved too.
+fn with_yesterday(earlier: [Stay], stays: [Stay], today: Day) -> List<Stay> {
+  past = earlier.first_where(stay => stay.days.has(today - 1)) else return stays
+  if stays.first() is some(next) and next.days.first == today and next.space == past.space {
+    return [Stay { ..next, days: Span { first: today - 1, last: next.days.last } }] + stays[1..]
+  }
+
+  [Stay { ..past, days: Span { first: today - 1, last: today - 1 } }] + stays
+}
+
+fn save_reservations(edit db: State, plan: Plan, cars: [PlannedCar]) {
   var obsolete = Set.of(db.reserved.all().keys())
-  for car in cars {
-    if car.reserved.is_empty() { continue }
+  for at, car in cars {
+    reserved = plan.cars[at].reserved.filter(kept => kept.day == plan.today - 1) + car.reserved
+    if reserved.is_empty() { continue }
     key = (copy car.household_id, car.car_id)
     _ = obsolete.swap_remove(key)
-    db.reserved.put(key, Private(car.household_id, copy car.reserved))
+    db.reserved.put(key, Private(car.household_id, reserved))
   }
 
   for key in obsolete { db.reserved.remove(key) }
