@@ -6,11 +6,11 @@ import ../share/days { in_march, march }
 import ./cars { acknowledge_moves, instructions, own_cars }
 import ./closures { Schedule, close, contractor, listed, move_to }
 import ./households { change_household, resident }
-import ./lots { add_lot, list_streets_and_church, parks }
+import ./lots { add_lot, change_lot, list_streets_and_church, parks }
 import ./main { play, wait_until }
 import ./notices { mail_to }
 import ./people { invited }
-import ./sections { change_section, list_streets }
+import ./sections { add_section, change_section, list_streets }
 
 pub fn shown(client: TestClient, count: Int) -> Seen<Delay> {
   Seen.of(client.send(Server.rain_delay.preview(count)))
@@ -354,6 +354,54 @@ test "a delay past a lot's last day is refused, unless its cars can go elsewhere
         "Between 6 pm on Sat, Mar 20 and 7 am on Sun, Mar 21: Park at Mill, in space 1, with a ride on the shuttle",
         "Between 6 pm on Sun, Mar 21 and 7 am on Mon, Mar 22: Park at home",
       ]
+  })
+}
+
+// ## What a refusal advises
+
+test "a refusal doesn't advise moving a closure if the delay would still be refused"
+    with scenarios {
+  play(() => {
+    (board, con) = (list_streets(), contractor())
+    for (name, spaces) in [("Gate", 0), ("Ash", 0), ("Elm", 1)] {
+      change_section(board, name, it => { it.spare_spaces = spaces })
+    }
+
+    _ = add_section(board, "Yew", 0, ["Elm"])
+    _ = (resident("ann", "Fir", 1, 1), resident("bo", "Yew", 1, 2))
+    _ = (close(con, "Fir", 3, 5), close(con, "Yew", 3, 8), close(con, "Elm", 6, 7))
+    wait_until(5, 10)
+    expect refusal_of(con, 2)
+      == "With Fir and Yew closed on Sat, Mar 6, 1 car would have no space within walking distance. The spaces that were promised for tomorrow can't go to other cars."
+  })
+}
+
+test "a refusal names the closure that's in the way, and not a lot that ends that day"
+    with scenarios {
+  play(() => {
+    (board, con) = (list_streets_and_church(), contractor())
+    change_section(board, "Gate", it => { it.spare_spaces = 0 })
+    _ = add_section(board, "Yew", 0, ["Gate"])
+    change_lot(board, "Church", it => { it.last_day = days.date(march(12)) })
+    add_lot(board, it => { it.name = "Mill" })
+    _ = (resident("ann", "Fir", 1, 1), resident("bo", "Ash", 1, 1))
+    _ = resident("cy", "Yew", 1, 0, takes_rides: true)
+    (_, _, ash) = (close(con, "Fir", 10, 12), close(con, "Yew", 10, 15), close(con, "Ash", 13, 14))
+    wait_until(12, 10)
+    refusal = refusal_of(con, 2)
+    expect refusal.contains("Ash") and not refusal.contains("Church")
+    move_to(con, ash, 14, 15)
+    delay_by(con, 2)
+  })
+}
+
+test "a refusal names the lot that would let the delay through" with scenarios {
+  play(() => {
+    (board, con) = (list_streets_and_church(), contractor())
+    _ = (resident("ann", "Fir", 1, 0, takes_rides: true), close(con, "Fir", 18, 20))
+    expect refusal_of(con, 1).contains("Church")
+    change_lot(board, "Church", it => { it.last_day = days.date(march(21)) })
+    delay_by(con, 1)
   })
 }
 
