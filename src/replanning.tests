@@ -22,6 +22,9 @@ import ./main { play, wait_until }
 import ./neighborhood { set_time_zone }
 import ./notices { mail_to }
 import ./people { invited }
+import ./planning/plan { work }
+import ./planning/planner { change_at_random, random_plan }
+import ./planning/sliding { rained_on }
 import ./rain_delay { delay_by }
 import ./sections { change_section, list_streets, section_id }
 
@@ -631,4 +634,78 @@ fn check_what_residents_see(residents: [TestClient]) {
       }
     }
   }
+}
+
+// ## What a refused delay advises
+
+// Each step is taken as its mutation would take it, and then the delay is asked for again.
+test "a refused delay names a lot or a closure just if that one step would let it through" {
+  set_time_limit(3m)
+  var borrowed = 0, moved = 0, hopeless = 0
+  for seed in 0..600 {
+    var rng = random.new(seed)
+    var plan = random_plan(edit rng, seed % 3 > 0)
+    for _ in 0..12 {
+      var tried = copy plan
+      change_at_random(edit tried, edit rng)
+
+      // Spaces change hands tonight if one closure ends as another starts.
+      if rng.below(3) == 0 {
+        today = tried.today - march(0)
+        tried.works.push(work("{1 + rng.below(5)}", today, today))
+        tried.works.push(work("{1 + rng.below(5)}", today + 1, today + 2))
+      }
+
+      plan = Plan { ..tried, cars: planner.park(tried) catch _ { continue } }
+      count = 1 + rng.below(7)
+      _ = slide(rained_on(plan, count), count) catch refusal {
+        lots = plan.streets.lots.keys().filter(id => refusal.message.contains(id))
+        works = plan.works.filter(it => refusal.message.contains("work on {it.section_id}"))
+        if lots.is_empty() and works.is_empty() {
+          expect not plan.streets.lots.keys().any(id => helps_to_borrow(plan, count, id))
+          expect not plan.works.any(it => helps_to_move(plan, count, it))
+          hopeless += 1
+        } else {
+          expect lots.all(id => helps_to_borrow(plan, count, id))
+          expect works.is_empty() or works.any(it => helps_to_move(plan, count, it))
+          if lots.is_empty() { moved += 1 } else { borrowed += 1 }
+        }
+
+        continue
+      }
+    }
+  }
+
+  expect borrowed >= 50 and moved >= 20 and hopeless >= 10
+}
+
+// By then every lot and closure here is over, so later days are all alike.
+const days_to_try = 30
+
+fn helps_to_borrow(plan: Plan, count: Int, id: Text) -> Bool {
+  var changed = copy plan
+  changed.streets.lots[id].lent = in_march(1, 2 * days_to_try)
+  lets_delay_through(changed, count)
+}
+
+fn helps_to_move(plan: Plan, count: Int, one: Work) -> Bool {
+  if one.days.first <= plan.today { return false }
+  var others = copy plan.works
+  _ = others.remove(others.find(one) else never)
+  for first in plan.today + 2..plan.today + days_to_try {
+    moved = Work { ..one, days: Span { first, last: first + one.days.length() - 1 } }
+    if others.any(it => it.section_id == one.section_id and it.days.overlaps(moved.days)) {
+      continue
+    }
+
+    if lets_delay_through(Plan { ..plan, works: others + [moved] }, count) { return true }
+  }
+
+  false
+}
+
+fn lets_delay_through(changed: Plan, count: Int) -> Bool {
+  saved = Plan { ..changed, cars: planner.park(changed) catch _ { return false } }
+  _ = sliding.park(rained_on(saved, count), count) catch _ { return false }
+  true
 }

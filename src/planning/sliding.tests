@@ -8,7 +8,7 @@ import ./plan { car, ride, rider, stay, work }
 import ./planner { change_at_random, first_short_day, firm_spaces, line, open_on, random_plan }
 
 // The closures get their new days, as the ticket words it. One that ended at 6 pm has finished.
-fn rained_on(plan: Plan, count: Int) -> Plan {
+pub fn rained_on(plan: Plan, count: Int) -> Plan {
   works = plan.works.map(one => {
     Span { first, last } = one.days
     if last < plan.today + Int(plan.is_evening) { return copy one }
