@@ -2,8 +2,7 @@
 
 ## Open questions for the owner
 
-- **Should a rain delay release tomorrow's spaces, before 6 pm?** It doesn't, since no change may take away a space for tomorrow. So a car that's due in another space tonight still goes there, and a car whose space is promised to a neighbor for tomorrow has to leave it, even if that neighbor now stays home. If there's nowhere else for it, the delay is refused. That comes up when one closure ends today or another starts tomorrow.
-- **Should a rain delay after 6 pm be refused if a closure ended that evening?** It isn't. That closure can't run longer, so it counts as finished and its cars go home, and the rest are delayed.
+None.
 
 ## Rules that always hold
 
@@ -29,6 +28,7 @@ Who may do what:
 - A change to where a car has to be is news to its household, and only that household can say that it has seen it. Removing a car isn't news.
 - Only the board changes the streets and the lots, and only the contractor or the board confirms a closure or delays the work.
 - A rain delay is saved whole, or not at all.
+- Doing what a refused delay advises lets it through.
 - With nothing closed, every section can be driven to from the entrance. A lot is never a way in.
 - A closure that has begun is never canceled or put on hold. A time zone by which it wouldn't have begun is refused, and the refusal names it.
 - Running longer never newly cuts off, for tomorrow, a car that may already be at home.
@@ -53,8 +53,11 @@ Who may do what:
 - Before then, running longer is refused if it would cut off a car tomorrow that's neither cut off today nor already due to be tomorrow. The refusal names the closures that start tomorrow, so that they can be moved first. The preview gives the same answers.
 - A rain delay is of 1 to 14 days. A confirmed closure that hasn't begun starts and ends that many days later, and one that's under way ends that many days later. Those that are finished or on hold stay as they are. Whoever delays a closure has changed its days.
 - In a delay, each car stays where it is today for the extra days, and then makes the same moves to the same spaces. That's so even if a move or a ride could now be saved, which is left to the next change.
+- A delay doesn't release tomorrow's spaces. So a car that's due in another space tonight still goes there, and a car whose space is promised to a neighbor for tomorrow has to leave it, even if that neighbor now stays home. If there's nowhere else for it, the delay is refused.
+- A delay isn't refused because a closure ended that evening. That closure counts as finished and its cars go home, and the rest are delayed.
 - A lot's days don't slide. If sliding would leave a car in a lot that isn't lent, take away a space for tomorrow, or keep a car out for work that ended at 6 pm, the parking is planned by the usual rules, starting from the spaces that slid.
 - A delay is refused if there's nothing to delay, if a closure would last over 60 days or start over a year ahead, or if there's no way to park. It's also refused unless the closures, including those on hold, and their new days are still as they were shown. The screen keeps what it showed until it's asked again.
+- A delay that's refused for parking says whether tomorrow's spaces or a lot's days are in the way. If one step would let it through, it advises one: a lot to borrow for longer, with the days to cover, or else a closure that hasn't begun to move, with the nearest start that works. If it would take several steps, it advises none.
 - A section can't have two confirmed closures on the same day.
 - A car's moves begin with where it belongs today, even if that's at home, so one that's already out is called back. Each later move has the night in which to make it.
 - A walk is counted in joins crossed, so the next section is 1. The walk to a lot is the walk to the section beside it, plus 1. A household that can walk 0 can only be cut off if it takes rides.

@@ -328,7 +328,7 @@ test "a delay that needs a space that's promised for tomorrow waits for that clo
     (_, ash) = (close(con, "Fir", 3, 5), close(con, "Ash", 6, 7))
     wait_until(5, 10)
     expect refusal_of(con, 2)
-      == "With Fir closed on Sat, Mar 6, 1 car would have no space within walking distance. The spaces that were promised for tomorrow can't go to other cars. The work on Ash starts tomorrow, so move that first."
+      == "With Fir closed on Sat, Mar 6, 1 car would have no space within walking distance. The spaces that were promised for tomorrow can't go to other cars. To let the delay through, move the work on Ash (Sat, Mar 6 to Sun, Mar 7) to start on Sun, Mar 7."
     move_to(con, ash, 7, 8)
     delay_by(con, 2)
     expect dates(con) == [in_march(3, 7), in_march(9, 10)]
@@ -342,7 +342,7 @@ test "a delay past a lot's last day is refused, unless its cars can go elsewhere
     (ann, _) = (resident("ann", "Fir", 1, 1, takes_rides: true), close(con, "Oak", 17, 19))
     delay_by(con, 1)
     expect refusal_of(con, 1)
-      == "With Oak closed on Sun, Mar 21, 1 car would have no space within walking distance. The board hasn't borrowed Church for that day."
+      == "With Oak closed on Sun, Mar 21, 1 car would have no space within walking distance. A lot's days don't slide with the work. To let the delay through, have the board borrow Church for longer, to cover Sun, Mar 21."
 
     add_lot(board, it => { (it.name, it.last_day) = ("Mill", days.date(march(30))) })
     wait_until(2, 9)
@@ -402,6 +402,45 @@ test "a refusal names the lot that would let the delay through" with scenarios {
     expect refusal_of(con, 1).contains("Church")
     change_lot(board, "Church", it => { it.last_day = days.date(march(21)) })
     delay_by(con, 1)
+  })
+}
+
+test "if no one lot would do, a refusal gives days that the closure can really be moved to"
+    with scenarios {
+  is_hemmed_in = each(false, true)
+  play(() => {
+    (board, con) = (list_streets_and_church(), contractor())
+    add_lot(board, it => { it.name = "Mill" })
+    (_, fir) = (resident("ann", "Fir", 6, 0, takes_rides: true), close(con, "Fir", 18, 20))
+    if is_hemmed_in { _ = close(con, "Fir", 14, 16) }
+    first = if is_hemmed_in { 11 } else { 16 }
+    expect refusal_of(con, 2).ends_with(
+      "move the work on Fir (Thu, Mar 18 to Sat, Mar 20) to start on {days.text(march(first))}."
+    )
+    move_to(con, fir, first, first + 2)
+    delay_by(con, 2)
+  })
+}
+
+test "a closure isn't sent to days from which the delay would start it over a year ahead"
+    with scenarios {
+  first = each(365, 366)
+  play(() => {
+    (board, con) = (list_streets(), contractor())
+    for (name, from, to) in [("A", 8, 8), ("B", 8, 8), ("C", first, 400), ("D", first, 400)] {
+      add_lot(board, it => {
+        (it.name, it.spaces) = (name, 1)
+        (it.first_day, it.last_day) = (days.date(march(from)), days.date(march(to)))
+      })
+    }
+
+    (_, fir) = (resident("ann", "Fir", 2, 0, takes_rides: true), close(con, "Fir", 8, 8))
+    expect refusal_of(con, 1).ends_with(
+      if first == 365 { "to start on Mon, Feb 28." } else { "don't slide with the work." }
+    )
+
+    move_to(con, fir, first, first)
+    if first == 365 { delay_by(con, 1) } else { expect refusal_of(con, 1).contains("a year ahead") }
   })
 }
 

@@ -16,6 +16,7 @@ import ./planning/overrun
 import ./planning/plan { Plan, PlannedCar }
 import ./planning/planner
 import ./planning/planner { Shortage, Trial }
+import ./planning/remedies
 import ./planning/room
 import ./planning/safety
 import ./planning/sliding
@@ -83,21 +84,20 @@ fn slide(plan: Plan, count: DayCount) -> List<PlannedCar> {
   }
 }
 
-// The cars fitted before the delay, so it's either a lot or a promise that's in the way.
 fn why_no_slide(plan: Plan, count: DayCount, day: Day) -> Text {
-  was = max(plan.today, day - count)
-  in_use = Set.of(plan.cars.filter_map(car => parking.space_on(car.stays, was)?.place_id))
-  ended = plan.streets.lot_ids_by_name()
-    .filter(id => in_use.has(id) and not plan.streets.lots[id].lent.has(day))
-  if not ended.is_empty() {
-    return "The board hasn't borrowed {plan.streets.names(ended).join(" or ")} for that day."
+  reason = if remedies.is_short_for_promises(plan, day) {
+    "The spaces that were promised for tomorrow can't go to other cars."
+  } else {
+    "A lot's days don't slide with the work."
   }
 
-  reason = "The spaces that were promised for tomorrow can't go to other cars."
-  was_starting = plan.works.filter(work => work.days.first - count == plan.today + 1)
-  if was_starting.is_empty() { return reason }
-  names = plan.streets.names(was_starting.map(work => work.section_id)).join(" and ")
-  "{reason} The work on {names} starts tomorrow, so move that first."
+  step = match (remedies.find(plan, count) else return reason) {
+    :borrow(id, dates) =>
+      "have the board borrow {plan.streets.name_of(id)} for longer, to cover {dates.text()}"
+    :move(work, to) => "move the work on {plan.streets.name_of(work.section_id)} ({work.days.text()}) to start on {days.text(to.first)}"
+  }
+
+  "{reason} To let the delay through, {step}."
 }
 
 // For a change to the streets, a lot or a household. That's a fact, so the closures give way to it.

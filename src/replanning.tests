@@ -639,10 +639,10 @@ fn check_what_residents_see(residents: [TestClient]) {
 // ## What a refused delay advises
 
 // Each step is taken as its mutation would take it, and then the delay is asked for again.
-test "a refused delay names a lot or a closure just if that one step would let it through" {
+test "a refused delay advises a step that lets it through, if there is one" {
   set_time_limit(3m)
   var borrowed = 0, moved = 0, hopeless = 0
-  for seed in 0..600 {
+  for seed in 0..2000 {
     var rng = random.new(seed)
     var plan = random_plan(edit rng, seed % 3 > 0)
     for _ in 0..12 {
@@ -659,16 +659,14 @@ test "a refused delay names a lot or a closure just if that one step would let i
       plan = Plan { ..tried, cars: planner.park(tried) catch _ { continue } }
       count = 1 + rng.below(7)
       _ = slide(rained_on(plan, count), count) catch refusal {
-        lots = plan.streets.lots.keys().filter(id => refusal.message.contains(id))
-        works = plan.works.filter(it => refusal.message.contains("work on {it.section_id}"))
-        if lots.is_empty() and works.is_empty() {
-          expect not plan.streets.lots.keys().any(id => helps_to_borrow(plan, count, id))
-          expect not plan.works.any(it => helps_to_move(plan, count, it))
-          hopeless += 1
+        steps = single_steps(plan)
+        if refusal.message.cut_text(" To let the delay through, ").1 is some(advice) {
+          expect steps.first_where(it => it.0 == advice) is some(step)
+            and lets_delay_through(step.1, count)
+          if advice.starts_with("move") { moved += 1 } else { borrowed += 1 }
         } else {
-          expect lots.all(id => helps_to_borrow(plan, count, id))
-          expect works.is_empty() or works.any(it => helps_to_move(plan, count, it))
-          if lots.is_empty() { moved += 1 } else { borrowed += 1 }
+          expect not steps.any(it => lets_delay_through(it.1, count))
+          hopeless += 1
         }
 
         continue
@@ -680,28 +678,47 @@ test "a refused delay names a lot or a closure just if that one step would let i
 }
 
 // By then every lot and closure here is over, so later days are all alike.
-const days_to_try = 30
+const days_to_try = 20
 
-fn helps_to_borrow(plan: Plan, count: Int, id: Text) -> Bool {
-  var changed = copy plan
-  changed.streets.lots[id].lent = in_march(1, 2 * days_to_try)
-  lets_delay_through(changed, count)
-}
+// Each way to borrow a lot for longer or to move a closure, in words and with what it leads to.
+fn single_steps(plan: Plan) -> List<(Text, Plan)> {
+  var steps = List<(Text, Plan)>()
+  for first in plan.today..plan.today + days_to_try {
+    for id, lot in plan.streets.lots {
+      for last in first..plan.today + days_to_try {
+        var changed = copy plan
+        changed.streets.lots[id].lent = Span {
+          first: min(first, lot.lent.first),
+          last: max(last, lot.lent.last),
+        }
 
-fn helps_to_move(plan: Plan, count: Int, one: Work) -> Bool {
-  if one.days.first <= plan.today { return false }
-  var others = copy plan.works
-  _ = others.remove(others.find(one) else never)
-  for first in plan.today + 2..plan.today + days_to_try {
-    moved = Work { ..one, days: Span { first, last: first + one.days.length() - 1 } }
-    if others.any(it => it.section_id == one.section_id and it.days.overlaps(moved.days)) {
-      continue
+        steps.push(
+          (
+            "have the board borrow {id} for longer, to cover {Span { first, last }.text()}.",
+            changed,
+          )
+        )
+      }
     }
 
-    if lets_delay_through(Plan { ..plan, works: others + [moved] }, count) { return true }
+    for at, one in plan.works {
+      var changed = copy plan
+      _ = changed.works.remove(at)
+      dates = Span { first, last: first + one.days.length() - 1 }
+      is_taken =
+        changed.works.any(it => it.section_id == one.section_id and it.days.overlaps(dates))
+      if one.days.first <= plan.today or first < plan.today + 2 or is_taken { continue }
+      changed.works.push(Work { ..one, days: dates })
+      steps.push(
+        (
+          "move the work on {one.section_id} ({one.days.text()}) to start on {days.text(first)}.",
+          changed,
+        )
+      )
+    }
   }
 
-  false
+  steps
 }
 
 fn lets_delay_through(changed: Plan, count: Int) -> Bool {

@@ -113,6 +113,12 @@ pub fn Trial.add_unless_short(edit self, work: Work) -> Day? {
   none
 }
 
+// Where each car could be on that day, or none if they don't all fit.
+pub fn try_day(plan: Plan, choices: Choices, day: Day, yesterday: [Space?]) -> List<Space?>? {
+  allotment = park_on(plan, choices, day, yesterday) catch _ { return none }
+  List.filled_by(plan.cars.size, at => allotment.space_of(at))
+}
+
 fn park_or_give_up(
   plan: Plan,
   reaches: [Reach],

@@ -76,7 +76,8 @@ pub proof fn is_still_there_next_morning(plan: Plan, car: PlannedCar, space: Spa
 pub fn remember_yesterday(plan: Plan, earlier: [PlannedCar]) -> Bool {
   require earlier.size == plan.cars.size
   claim result == every at, car in plan.cars {
-    parking.space_on(car.stays, plan.today - 1) == parking.space_on(earlier[at].stays, plan.today - 1)
+    parking.space_on(car.stays, plan.today - 1)
+        == parking.space_on(earlier[at].stays, plan.today - 1)
       and every space: Space {
         is_reserved(car, space, plan.today - 1) == is_reserved(earlier[at], space, plan.today - 1)
       }
@@ -104,6 +105,7 @@ pub proof fn is_still_there_if_the_day_comes_back(
 ) {
   require earlier.size == plan.cars.size and 0 <= at < plan.cars.size
   require remember_yesterday(plan, earlier) and day == plan.today - 1
+
   spec back = Plan { ..plan, today: day }
   claim may_be_in(back, plan.cars[at], space, day) == may_be_in(back, earlier[at], space, day)
 }
