@@ -3,10 +3,10 @@ import test_tabs { BrowserTab, css }
 import server/scenarios { TestClient, wait }
 import ../share/days
 import ../share/days { in_march, march }
-import ./closures { as_seen, close, contractor, listed }
-import ./households { resident }
+import ./closures { as_seen, close, contractor, listed, move_to }
+import ./households { change_household, resident }
 import ./lots { add_lot, change_lot, list_streets_and_church }
-import ./main { play }
+import ./main { play, wait_until }
 import ./people { id_of, invited }
 import ./roles { Role }
 import ./sections { list_streets, section_id }
@@ -308,5 +308,57 @@ test "the contractor is shown the cars in lots and the rides, and not whose they
     _ = resident("cy", "Gate", 1, 1)
     choose(tab, "Gate", 10, 12)
     expect tab.is_visible("More spaces would help at Church.")
+  })
+}
+
+// ## Why a closure is on hold
+
+fn see_why(client: TestClient) -> List<Text> {
+  tab = client.open_tab("/")
+  tab.click("See why")
+  expect not tab.is_visible("Request it again")
+  tab.texts(css(".alert p, p.alert"))
+}
+
+test "See why says who lacks a space, even when it's too late to ask for those days again"
+    with scenarios, test_tabs {
+  (today, short_day, earliest) =
+    each((3, "Thu, Mar 4", "Fri, Mar 5"), (5, "Fri, Mar 5", "Sun, Mar 7"))
+  play(() => {
+    (board, con, ann) = (list_streets(), contractor(), resident("ann", "Fir", 1, 1))
+    fir = close(con, "Fir", 4, 6)
+    wait_until(3, 10)
+    change_household(ann, it => { it.walk_limit = 0 })
+    wait_until(today, 11)
+    notice = "Residents need a full day's notice, so the earliest start is {earliest}."
+    shown: List<Text> = [
+      "This can't be confirmed. With Fir closed on {short_day}, 1 car would have no space within walking distance.",
+      "Left without a space: ann's house.",
+      "No open section is within their walk.",
+      "Other days won't help, since it doesn't fit even by itself.",
+      copy notice,
+    ]
+    expect see_why(board) == shown and see_why(con) == shown.filter(it => not it.contains("ann"))
+    expect move_to(con, fir, 4, 6) fails e and e.message == notice
+  })
+}
+
+test "See why says who a hold was for, though the earliest start would fit"
+    with scenarios, test_tabs {
+  play(() => {
+    (board, con) = (list_streets(), contractor())
+    (_, ash) = (close(con, "Elm", 3, 4), close(con, "Ash", 4, 6))
+    wait_until(3, 10)
+    _ = resident("ann", "Oak", 1, 1)
+    expect see_why(board)[..2] == [
+      "This can't be confirmed. With Elm and Ash closed on Thu, Mar 4, 1 car would have no space within walking distance.",
+      "Left without a space: ann's house.",
+    ]
+    expect move_to(con, ash, 4, 6) fails e and e.message.contains("earliest start is Fri, Mar 5")
+
+    tab = con.open_tab("/closures/{ash}")
+    tab.click("Try Fri, Mar 5 to Sun, Mar 7")
+    tab.click("Request it again")
+    expect listed(con) == ["Elm Under way", "Ash Confirmed"]
   })
 }
