@@ -362,3 +362,35 @@ test "See why says who a hold was for, though the earliest start would fit"
     expect listed(con) == ["Elm Under way", "Ash Confirmed"]
   })
 }
+
+// Ann can only be parked on the days that Church is lent. Another closure of Fir may have one of
+// those, which is one more reason that the hold's own days can't be had.
+test "on any day, each run of a hold's days shows the first that's short and hasn't passed"
+    with scenarios {
+  set_time_limit(2m)
+  (lent, is_replaced) = (each(10, 11, 13), each(false, true))
+  play(() => {
+    (board, con) = (list_streets_and_church(), contractor())
+    (_, fir) = (resident("ann", "Fir", 1, 0, takes_rides: true), close(con, "Fir", 10, 13))
+    change_lot(board, "Church", it => {
+      (it.first_day, it.last_day) = (days.date(march(lent)), days.date(march(lent)))
+    })
+
+    if is_replaced { _ = close(con, "Fir", lent, lent) }
+    for today in 8..=14 {
+      wait_until(today, 19)
+      for first in 10..=13 {
+        for last in first..=13 {
+          short_day =
+            [10, 11, 12, 13].first_where(it => max(first, today) <= it <= last and it != lent)
+          match try_out(board, "Fir", first, last, id: fir) {
+            :short(impact, shortfall, _) =>
+              expect short_day == impact.day - march(0) and shortfall.addresses == ["ann's house"]
+            :fits(_, _) => expect short_day is none and first >= today + 2 and not is_replaced
+            :objection(_) => expect short_day is none
+          }
+        }
+      }
+    }
+  })
+}
