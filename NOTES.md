@@ -73,6 +73,7 @@ Who may do what:
 - A car that's called out of a space that it may be in is still told to park at home, and the space is reserved for it. If it's cut off again that day, it goes back there. If it can't use the space for a while, and then can, the space is still reserved unless another car has been given it. A closure that doesn't fit without that space goes on hold, or the change is refused.
 - If closures no longer fit together, the one that was requested first keeps its place, unless that would take away a space for today or tomorrow. Then the closure that needs that space goes on hold, or if it has begun, the change is refused.
 - A closure that's on hold closes nothing. It stays on hold until it's requested again, with the usual notice, even if what caused the hold is put right.
+- "See why" shows the first of a hold's days that's short and hasn't passed, with what would help, even if those days can't be asked for again. It then says why not, too. If none is short any more, it only says why not.
 - A household's page of cars shows each hold that would cut off its home, alone or with confirmed closures. If it would take several holds together, it shows enough of them that the rest could all go ahead.
 - A household has one account. It's emailed when its moves change, and at noon on each day that it has a car to move in the evening. The board sees whether it has said that it's seen its moves.
 - The crew's mail names the section and the days, and says whether the work is on, off or on hold. It says how the closure stands when it's sent, so one that was held up isn't out of date. If other days or another closure of that section take its place, it says so.

@@ -2,7 +2,9 @@
 // only the board is told which households they're about.
 import server/backend { Now, User }
 import server/http
-import ../share/closure { closed_on, Closure, max_days_ahead, notice_days, Work, works_of }
+import ../share/closure {
+  closed_on, Closure, max_days_ahead, max_length, notice_days, Work, works_of,
+}
 import ../share/days { Day, Span }
 import ../share/parking { Stay }
 import ../share/places
@@ -31,13 +33,15 @@ pub data Impact {
 }
 
 // Another space in any of the `full_places` would help. `later` is the next time that works,
-// and `fits_alone` says that on some day it would work with nothing else closed.
+// and `fits_alone` says that on some day it would work with nothing else closed. A hold's days may
+// have an `objection` as well, such as that it's too late to ask for them.
 pub data Shortfall {
   reason: Text,
   full_places: List<Text>,
   addresses: List<Text>,
   fits_alone: Bool,
   later: Span?,
+  objection: Text?,
 }
 
 // The impact is that of the first day that's short of spaces, or else of the busiest, with the
@@ -67,7 +71,8 @@ export query preview(
 }
 
 fn preview_of(db: State, user: User, now: Moment, wanted: Closure, unregistered: Int) -> Preview {
-  if closures.objection(db, now, wanted) is some(reason) { return :objection(reason) }
+  objection = closures.objection(db, now, wanted)
+  if objection is some(reason) and not has_held_days(db, wanted) { return :objection(reason) }
 
   others = Plan {
     ..access.current_plan(db, now),
@@ -89,11 +94,13 @@ fn preview_of(db: State, user: User, now: Moment, wanted: Closure, unregistered:
         addresses: addresses(db, user, shortage),
         fits_alone,
         later: if fits_alone { next_days_that_work(db, now, others, wanted) } else { none },
+        objection,
       },
       unregistered,
     )
   }
 
+  if objection is some(reason) { return :objection(reason) }
   first = max(wanted.days.first, plan.today)
   impacts = List.filled_by(wanted.days.last - first + 1, i => impact_on(db, plan, first + i))
   busiest =
@@ -103,6 +110,12 @@ fn preview_of(db: State, user: User, now: Moment, wanted: Closure, unregistered:
     Impact { ..busiest, in_lots, rides: impacts.map(it => it.rides).max() else 0 },
     unregistered,
   )
+}
+
+// A hold is explained even if its days can't be asked for again.
+fn has_held_days(db: State, wanted: Closure) -> Bool {
+  saved = db.closures.get(wanted.id) else return false
+  not saved.is_confirmed and saved.days.overlaps(wanted.days) and wanted.days.length() <= max_length
 }
 
 export query on_day(user: User, db: State, now: Now, day: Day) -> Impact {

@@ -158,6 +158,7 @@ view Short(streets: Streets, shortfall: Shortfall, on.postpone: Span) {
       if not shortfall.fits_alone {
         <p>"Other days won't help, since it doesn't fit even by itself."</p>
       }
+      if shortfall.objection is some(reason) { <p>{reason}</p> }
     </div>
     if shortfall.later is some(later) {
       <button type="button" on.click={on.postpone(later)}>"Try {later.text()}"</button>
