@@ -3,13 +3,14 @@ import server/scenarios { TestClient, becomes_true, checkpoint, kill, start, wai
 import ../share/days
 import ../share/days { march }
 import ../share/moves { moves_for }
+import ./account { signed_in }
 import ./closures { as_seen, close, contractor, listed, move_to }
 import ./households { change_household, resident }
 import ./lots { list_streets_and_church }
 import ./main { play }
 import ./notices { mail_to }
 import ./people { invited }
-import ./sections { change_section, list_streets, section_id }
+import ./sections { add_section, change_section, list_streets, section_id }
 
 pub fn own_cars(client: TestClient) -> OwnCars {
   client.send(Server.cars.mine()) else panic("unregistered")
@@ -231,5 +232,50 @@ test "a household is shown the lot and the space, and whether it's a walk or a r
       == ["Fir", "Your home", "Church", "Your car"]
     riding.visit("/")
     expect riding.has_text(css(".reminders"), "Park at Church, in space 2, with a ride")
+  })
+}
+
+// ## The map's frame
+
+// How many of those parts of the map are wholly in its frame.
+fn in_frame(tab: BrowserTab, parts: Str) -> Int {
+  frame = tab.bounding_box(css(".map .frame"))
+  tab.bounding_boxes(parts).count(box => {
+    frame.x <= box.x
+      and box.x + box.width <= frame.x + frame.width
+      and frame.y <= box.y
+      and box.y + box.height <= frame.y + frame.height
+  })
+}
+
+fn show_all(tab: BrowserTab) {
+  if tab.is_enabled("Show all") { tab.click("Show all") }
+  wait(1s)
+}
+
+fn open_sized(client: TestClient, address: Str, size: (Int, Int)) -> BrowserTab {
+  tab = client.open_tab("/account")
+  tab.resize(size.0, size.1)
+  tab.visit(address)
+  tab
+}
+
+test "a tall map opens at the home, and is whole on a printout or after Show all"
+    with scenarios, test_tabs {
+  size = each((1200, 900), (390, 800))
+  play(() => {
+    board = signed_in("admin")
+    _ = add_section(board, "Gate", 1, [])
+    for i in 1..=12 { _ = add_section(board, "Court {i}", 0, ["Gate"]) }
+    (ann, _) = (resident("ann", "Court 1", 1, 1), close(board, "Court 1", 10, 12))
+    tab = open_sized(ann, "/cars", size)
+    expect in_frame(tab, css(".pin", text: "Your home")) == 1
+    tab.set_printing(true)
+    expect in_frame(tab, css(".road")) == 13
+    tab.set_printing(false)
+    for shown in [tab, open_sized(board, "/streets", size)] {
+      show_all(shown)
+      expect in_frame(shown, css(".road")) == 13
+    }
   })
 }
