@@ -3,10 +3,11 @@ import server/scenarios { TestClient, becomes_true, checkpoint, kill, start, wai
 import ../share/days
 import ../share/days { march }
 import ../share/moves { moves_for }
+import ../share/streets { Details }
 import ./account { signed_in }
 import ./closures { as_seen, close, contractor, listed, move_to }
 import ./households { change_household, resident }
-import ./lots { list_streets_and_church }
+import ./lots { add_lot, list_streets_and_church }
 import ./main { play }
 import ./notices { mail_to }
 import ./people { invited }
@@ -276,6 +277,43 @@ test "a tall map opens at the home, and is whole on a printout or after Show all
     for shown in [tab, open_sized(board, "/streets", size)] {
       show_all(shown)
       expect in_frame(shown, css(".road")) == 13
+    }
+  })
+}
+
+// Dead ends of that length leave the gate. The car rides to a lot, which is drawn under them all.
+test "any map opens with the home large enough to read, and is whole after Show all or on paper"
+    with scenarios, test_tabs {
+  set_time_limit(3m)
+  (dead_ends, length, home) =
+    each((1, 1, 0), (6, 1, 0), (60, 1, 0), (60, 1, 30), (1, 14, 0), (9, 6, 8), (20, 3, 0))
+  play(() => {
+    board = signed_in("admin")
+    gate = add_section(board, "Gate", 0, [])
+    for i in 0..dead_ends {
+      var previous = copy gate
+      for j in 1..=length {
+        details = Details { name: "Way {i}-{j}", joins: [copy previous] }
+        previous = board.send(Server.sections.add(details))
+      }
+    }
+
+    add_lot(board, it => { it.beside = none })
+    ann = resident("ann", "Way {home}-{length}", 1, 0, takes_rides: true)
+    _ = close(board, "Way {home}-1", 10, 12)
+    (pin, places, count) =
+      (css(".pin", text: "Your home"), css(".road, .lot"), dead_ends * length + 2)
+    for size in [(1200, 900), (800, 400), (390, 800)] {
+      tab = open_sized(ann, "/cars", size)
+      expect in_frame(tab, pin) == 1 and tab.bounding_box(pin).height >= 7.0
+      tab.click("Zoom in")
+      wait(1s)
+      tab.set_printing(true)
+      expect in_frame(tab, places) == count
+      tab.set_printing(false)
+      show_all(tab)
+      expect in_frame(tab, places) == count
+      tab.close()
     }
   })
 }
