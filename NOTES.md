@@ -42,6 +42,7 @@ Who may do what:
 - Changing or removing a lot, or withdrawing from rides, works in the same way.
 - A lot is reached from the public road, so no closure cuts it off. The entrance can be closed on days when every car can be parked in one.
 - There are up to 20 lots. Each has a name that no section or other lot has, 1 to 500 spaces, and the first and last days that it's lent. It's beside one section, or has a shuttle, or both. It stays listed after its last day, until the board removes it. A map shortens a long name, and fades a lot on a day that it isn't lent.
+- A map that's too tall to read whole opens zoomed in, and so does one that's too wide on a phone. It opens at the household's home if it shows one, or else at a closed section or the entrance. "Show all" and a printout have every section and lot, however small that makes them.
 - Sidewalks stay open, so people can walk through a closed section.
 - The board reads every household, so that it knows whose door to knock on.
 - A closure is one section, for whole days, from 7 am on the first to 6 pm on the last. Cars move, and spaces change hands, overnight. Days go by the time zone that the board sets.

@@ -286,7 +286,7 @@ test "any map opens with the home large enough to read, and is whole after Show 
     with scenarios, test_tabs {
   set_time_limit(3m)
   (dead_ends, length, home) =
-    each((1, 1, 0), (6, 1, 0), (60, 1, 0), (60, 1, 30), (1, 14, 0), (9, 6, 8), (20, 3, 0))
+    each((1, 1, 0), (6, 1, 5), (60, 1, 0), (60, 1, 30), (1, 14, 0), (9, 6, 8), (20, 3, 0))
   play(() => {
     board = signed_in("admin")
     gate = add_section(board, "Gate", 0, [])
@@ -305,7 +305,16 @@ test "any map opens with the home large enough to read, and is whole after Show 
       (css(".pin", text: "Your home"), css(".road, .lot"), dead_ends * length + 2)
     for size in [(1200, 900), (800, 400), (390, 800)] {
       tab = open_sized(ann, "/cars", size)
-      expect in_frame(tab, pin) == 1 and tab.bounding_box(pin).height >= 7.0
+      expect in_frame(tab, pin) == 1
+      expect not tab.bounding_box(pin).overlaps(tab.bounding_box(css(".zoomable-buttons")))
+
+      // A wide map opens whole, unless that's on a phone.
+      if length > dead_ends and size.0 > 390 {
+        expect in_frame(tab, places) == count
+      } else {
+        expect tab.bounding_box(pin).height >= 15.0
+      }
+
       tab.click("Zoom in")
       wait(1s)
       tab.set_printing(true)

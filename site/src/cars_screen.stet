@@ -120,15 +120,15 @@ view Holds(schedule: Schedule, home: Text) {
   }
 }
 
+// The home is first, so that the map opens there.
 fn pins_on(own: OwnCars, day: Day) -> List<Pin> {
-  var pins = List<Pin>()
+  var pins: List<Pin> = [Pin { place_id: own.household.section_id, label: "Your home" }]
   parked_on = own.cars.filter_map(car => parking.space_on(car.stays, day)?.place_id)
   for place_id in Set.of(parked_on) {
     count = parked_on.count(id => id == place_id)
     pins.push(Pin { place_id, label: if count == 1 { "Your car" } else { "Your {count} cars" } })
   }
 
-  pins.push(Pin { place_id: own.household.section_id, label: "Your home" })
   pins
 }
 

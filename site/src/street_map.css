@@ -7,9 +7,17 @@
   --borrowed: light-dark(#cfdff7, #1e3556);
   margin-inline: 0; overflow: hidden; border: 1px solid var(--border); border-radius: var(--radius); background: var(--lawn);
 }
-.frame { position: relative; min-height: 11rem; max-height: min(34rem, 60dvh) }
+.frame { position: relative; container-type: size; min-height: 11rem; max-height: min(34rem, 60dvh) }
 @media (max-width: 640px) { .frame { max-height: 288px } }
-svg { display: block; max-width: 100%; max-height: 100%; user-select: none }
+@media print {
+  .map { break-inside: avoid }
+  .frame { max-height: 85vh }
+  .frame :global(.zoomable-picture) { scale: none !important; translate: none !important; transition: none }
+  .frame :global(.zoomable-buttons) { display: none }
+}
+
+/* Its parent grows with it, so a percentage wouldn't keep it in the frame. */
+svg { display: block; width: auto; height: auto; max-width: 100cqw; max-height: 100cqh; user-select: none }
 text { font-size: 12px; fill: var(--foreground) }
 
 .joins { fill: none; stroke: var(--worn); stroke-width: 7; stroke-linecap: round; opacity: 0.55 }

@@ -22,10 +22,10 @@ const road_length = 128
 const column_width = 188
 const half_row_height = 42
 const margin = 48
+const bottom_margin = 72  // The frame's buttons mustn't cover the last row.
 
-// These agree with street_map.css.
 const phone_width = 640
-const phone_frame_height = 288.0
+const readable_scale = 0.8
 
 fn left_of(place: Place) -> Int { margin + place.column * column_width }
 fn middle_of(place: Place) -> Int { margin + place.half_row * half_row_height }
@@ -33,11 +33,11 @@ fn middle_of(place: Place) -> Int { margin + place.half_row * half_row_height }
 fn size_of(places: Map<Text, Place>) -> (Int, Int) {
   (right, bottom) =
     (places.values().map(left_of).max() else 0, places.values().map(middle_of).max() else 0)
-  (right + road_length + margin, bottom + margin)
+  (right + road_length + margin, bottom + bottom_margin)
 }
 
 // `taken` has how many of each place's spaces are in use, for those who may see that. A lot is
-// faded if it isn't lent on the `day`. On a phone, the map opens at the first of the `pins`.
+// faded if it isn't lent on the `day`. A large map opens at the first of the `pins`.
 pub view StreetMap(
   streets: Streets,
   day: Day? = none,
@@ -51,11 +51,14 @@ pub view StreetMap(
   live places = map_layout.places(streets)
   live cut_off = travel.cut_off(streets, closed)
   live size = size_of(@places)
+
+  // However small the whole map is drawn, it can be enlarged until it can be read.
+  live most = max(8.0, F64(max(@size.0, @size.1)) / 200.0)
   var zoom = first_zoom(streets, pins.first()?.place_id else closed.first() else streets.entrance)
 
   <figure class="map" class.clickable={is_clickable}>
-    <div class="frame" style.height="{@size.1 + 24}px">
-      <Zoomable label="Map of the streets" zoom={edit @zoom} fills={true}>
+    <div class="frame" style.height="{@size.1 + 12}px">
+      <Zoomable label="Map of the streets" zoom={edit @zoom} most={@most} fills={true}>
         <svg viewBox="0 0 {@size.0} {@size.1}" width={@size.0} height={@size.1}>
           <Barricade/>
           <path class="joins" d={joins_path(streets, @places)}/>
@@ -109,20 +112,29 @@ pub view StreetMap(
   </figure>
 }
 
-// A wide map is too small to read on a phone, so there it starts zoomed in on what matters.
+// A tall map is too small to read when it's whole, and so is a wide one on a phone. Those start
+// zoomed in on what matters.
 fn first_zoom(streets: Streets, focus_id: Str) -> Zoom {
   places = map_layout.places(streets)
   focus = places.get(focus_id) else return Zoom()
-  (width, height) = size_of(places)
+  ((width, height), window) = (size_of(places), Window.size())
 
   // The frame's size, in the map's units at a scale that can be read.
-  (across, down) = (F64(Window.size().0 - 32) / 0.8, phone_frame_height / 0.8)
-  if Window.size().0 > phone_width or F64(width) <= across { return Zoom() }
+  (frame_width, frame_height) = largest_frame(window.0, window.1)
+  (across, down) = (F64(frame_width) / readable_scale, F64(frame_height) / readable_scale)
+  (wide_by, tall_by) = (F64(width) / across, F64(height) / down)
+  if max(wide_by, tall_by) <= 1.0 or (window.0 > phone_width and wide_by >= tall_by) { return Zoom() }
   Zoom(
-    F64(width) / across,
+    max(wide_by, tall_by),
     center_on(left_of(focus), width, across),
     center_on(middle_of(focus), height, down),
   )
+}
+
+// This agrees with street_map.css, and with the page's margins.
+fn largest_frame(window_width: Int, window_height: Int) -> (Int, Int) {
+  if window_width <= phone_width { return (window_width - 34, 288) }
+  (min(window_width - 82, 1134), (window_height * 6 / 10).clamp(176, 544))
 }
 
 // Returns the fraction of the map to put in the middle, so that the frame doesn't pass its edges.
