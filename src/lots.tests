@@ -10,6 +10,7 @@ import ./main { play, wait_until }
 import ./notices { mail_to }
 import ./people { invited }
 import ./sections { add_section, change_section, list_streets, remove_section, section_id }
+import ./roster
 
 // Church has 3 spaces and a shuttle, is beside Gate, and is lent March 8 to 20.
 fn church(viewer: TestClient) -> LotDetails {
@@ -325,6 +326,33 @@ test "a space for tomorrow isn't taken away, even from a car that could ride" wi
       expect parks(ann) == ["Park on Oak, in space 1"]
     } else {
       expect listed(con) == ["Fir On hold"]
+    }
+  })
+}
+
+test "cars that are placed together make room for each other after the first day too"
+    with scenarios {
+  gate_spaces = each(1, 0)
+  play(() => {
+    (board, con) = (list_streets_and_church(), contractor())
+    for (name, spaces) in [("Gate", gate_spaces), ("Elm", 1), ("Ash", 0)] {
+      change_section(board, name, it => { it.spare_spaces = spaces })
+    }
+
+    add_school(board)
+    change_lot(board, "School", it => { (it.spaces, it.last_day) = (1, days.date(march(10))) })
+    (ann, bo) = (resident("ann", "Oak", 1, 2), resident("bo", "Fir", 1, 2, takes_rides: true))
+    _ = close(con, "Oak", 10, 14)
+    (at_school, on_elm) = ("Park at School, in space 1", "Park on Elm, in space 1")
+    if gate_spaces == 1 {
+      expect parks(ann) == [on_elm, "Park on Gate, in space 1"] and parks(bo) == [at_school, on_elm]
+    } else {
+      expect parks(ann) == [on_elm] and parks(bo) == [at_school, ride_to_church]
+    }
+
+    for day in 10..=14 {
+      riders = board.send(Server.roster.riders(march(day))).households
+      expect riders.size == Int(gate_spaces == 0 and day > 10)
     }
   })
 }
