@@ -390,6 +390,37 @@ test "whatever changes, a ride is the last resort, and planning again changes no
   expect given_up >= 30
 }
 
+// Lots come and go while closures run, so most of the room has to be made after the first day.
+test "whatever changes, the cars that are placed make room for each other on every day" {
+  set_time_limit(3m)
+  var new_rides = 0
+  for seed in 0..1000 {
+    var rng = random.new(seed)
+    var plan = random_plan(edit rng, true)
+    for edit one in plan.cars {
+      (one.takes_rides, one.walk_limit) = (rng.below(6) > 0, 1 + rng.below(2))
+    }
+
+    for _ in 0..8 {
+      var tried = Plan { ..plan, today: march(1 + rng.below(5)) }
+      for _ in 0..3 { change_at_random(edit tried, edit rng) }
+      tried.today = march(1)
+      plan = Plan { ..tried, cars: park(tried) catch _ { continue } }
+      for day in days_ahead(plan) {
+        for at in 0..plan.cars.size {
+          if not is_new_ride(tried, plan, at, day) { continue }
+          expect not could_be_spared(tried, plan, at, day)
+          new_rides += 1
+        }
+      }
+
+      expect safety.strands_nobody(plan) and park(plan) == plan.cars
+    }
+  }
+
+  expect new_rides >= 1000
+}
+
 test "a trial keeps just the closures that the model has room for, even around promised spaces" {
   set_time_limit(2m)
   var rng = random.new(each(0..200))
@@ -469,13 +500,7 @@ fn explains(plan: Plan, short: Shortage) -> Bool {
 fn free_on_foot(before: Plan, after: Plan, one: PlannedCar, day: Int) -> List<Space> {
   taken = after.cars.flat_map(it => spaces_on(it, day))
     + before.cars.flat_map(it => firm_spaces(before, it, day))
-  walkable(after, one)
-    .filter(id => open_on(after, day).has(id))
-    .flat_map(place_id => List.filled_by(size_of(after, place_id), i => Space {
-      place_id,
-      number: i + 1,
-    }))
-    .filter(space => not taken.has(space))
+  open_spaces(after, walkable(after, one), day).filter(space => not taken.has(space))
 }
 
 // No car is given a ride for a day that it didn't have one for, if it could walk to one that's
@@ -499,6 +524,56 @@ fn rides_are_the_last_resort(before: Plan, after: Plan) -> Bool {
   }
 
   true
+}
+
+fn open_spaces(plan: Plan, ids: [Text], day: Int) -> List<Space> {
+  open = open_on(plan, day)
+  ids.filter(id => open.has(id)).flat_map(place_id => {
+    List.filled_by(size_of(plan, place_id), i => Space { place_id, number: i + 1 })
+  })
+}
+
+// The space that the car had for that day, if it can still use it.
+fn given_space(plan: Plan, one: PlannedCar, day: Int) -> Space? {
+  copy try spaces_on(one, day).first_where(it => open_spaces(plan, usable(plan, one), day).has(it))
+}
+
+fn is_new_ride(before: Plan, after: Plan, at: Int, day: Int) -> Bool {
+  was = before.cars[at]
+  after.cars[at].stays.any(it => it.is_ride and it.days.has(day))
+    and firm_spaces(before, was, day).is_empty()
+    and (given_space(before, was, day) is not some(space)
+      or walkable(before, was).has(space.place_id))
+}
+
+// Whether that car could walk, with no other car given a ride or moved from a space that it had.
+fn could_be_spared(before: Plan, after: Plan, spared: Int, day: Int) -> Bool {
+  firm = before.cars.flat_map(it => firm_spaces(before, it, day))
+  var options = List<List<Space>>()
+  for at, one in after.cars {
+    space = spaces_on(one, day).first() else continue
+    (on_foot, given) = (walkable(after, one), given_space(before, before.cars[at], day))
+    is_walk = on_foot.has(space.place_id)
+    if firm.has(space) or given == space {
+      options.push([copy space])
+    } else if is_walk
+        and given is some(had)
+        and on_foot.has(had.place_id)
+        and spaces_on(one, day - 1).has(space) {
+      // It only left its space to save a move, which it could still make.
+      options.push([copy space, copy had])
+    } else {
+      ids = if is_walk or at == spared { on_foot } else { usable(after, one) }
+      options.push(open_spaces(after, ids, day).filter(it => not firm.has(it)))
+    }
+  }
+
+  can_each_have_one(options.sorted_by(it => it.size), [])
+}
+
+fn can_each_have_one(options: [List<Space>], taken: List<Space>) -> Bool {
+  first = options.first() else return true
+  first.any(it => not taken.has(it) and can_each_have_one(options[1..], taken + [copy it]))
 }
 
 fn moves_only_the_cut_off(plan: Plan) -> Bool {
