@@ -18,6 +18,7 @@ Who may do what:
 - Nobody is stranded. On every day of a confirmed closure, each car whose home is cut off has a space. That includes the homes beyond the work.
 - That space is the car's own, and is one that the board listed. It's on a section that can be driven to from the entrance that day, or in a lot that's lent that day.
 - No car is parked beyond its household's walk unless that household has agreed to rides, and the space is in a lot that has a shuttle. Such a stay is a ride.
+- Cars that are placed in the same change make room for each other, on every day, before any gets a ride.
 - Every rule here about spaces covers those in lots too.
 - Closures that overlap are checked together, even if they're requested at the same moment.
 - A space for today or tomorrow is never taken away for another car. While the car can still use it, no change gives it to another, and the car only gives it up if it's no longer cut off. Before 6 pm, a later change may then give tomorrow's space out again.
@@ -65,8 +66,9 @@ Who may do what:
 - The spaces on a section or in a lot are numbered from 1, and the board marks them.
 - A car gets the nearest space that's free within its walk, and keeps it unless it stops working, it's needed to fit another car in, or a change saves the car a move. On a tie, a street comes first, and then lots in order of name.
 - A ride is the last resort, and goes to lots in order of name. Of the cars that a change has to place, those that can walk go first. A car is never given a ride just to save a move. To fit another car in, neighbors are moved within their walks before any is given a ride.
-- A neighbor that has been given its space isn't moved to spare someone a ride. Cars that are being placed in the same change do make room for each other first.
-- A ride that a household has been told of stays, unless it starts after tomorrow and one space within the walk is free for that whole stay. Any other day is a ride only if nothing within the walk is free that day, even if that costs a move.
+- A neighbor that has been given its space for a day, or whose space slid there in a delay, isn't moved to spare someone a ride. If it would leave that space just to save a move, it makes the move after all. Any other car is being placed, and makes room even if that costs it a move.
+- A change may put off a car's move, even to a ride, if the car can stay longer where it is.
+- A ride that a household has been told of stays, unless it's put off in that way, or it starts after tomorrow and one space within the walk is free for that whole stay. Any other day is a ride only if nothing within the walk is free that day, or can be freed by the cars that are being placed, even if that costs a move.
 - Moves name the lot and the space, and say if it's a ride. If a stay becomes a ride or stops being one, as when a lot is put beside another section, that's mailed as a change.
 - The preview counts the most cars in lots, and the most rides, on any one of the closure's days. Each car with a ride counts as one. If it's short, it counts those of the first day that's short, and offers the earliest later days that fit. It says that other days won't help only if the closure wouldn't fit by itself on any day.
 - What's left, for the board and the contractor, has each section with no confirmed closure, past or to come. For a chosen day, it gives the fewest cars that would lack a space with only that section closed and nothing promised, and the same if everyone took rides. Only the board sees whom to ask: households whose agreeing would close that gap, at most one for each car of it. Other households might do as well.

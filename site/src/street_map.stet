@@ -123,7 +123,10 @@ fn first_zoom(streets: Streets, focus_id: Str) -> Zoom {
   (frame_width, frame_height) = largest_frame(window.0, window.1)
   (across, down) = (F64(frame_width) / readable_scale, F64(frame_height) / readable_scale)
   (wide_by, tall_by) = (F64(width) / across, F64(height) / down)
-  if max(wide_by, tall_by) <= 1.0 or (window.0 > phone_width and wide_by >= tall_by) { return Zoom() }
+  if max(wide_by, tall_by) <= 1.0 or (window.0 > phone_width and wide_by >= tall_by) {
+    return Zoom()
+  }
+
   Zoom(
     max(wide_by, tall_by),
     center_on(left_of(focus), width, across),

@@ -11,7 +11,7 @@ import ./reach { Choices }
 
 // How much a search may do to fit a car in.
 type Search =
-  | among_newcomers  // Only the cars that searches have placed are moved, and within their walks.
+  | among_newcomers  // Only the `newcomers` are moved, and within their walks.
   | on_foot          // Any car is, within its walk.
   | with_rides
 
@@ -21,7 +21,10 @@ pub type Allotment {
   holders: List<List<Int?>>,  // For each open place, the car in each of its spaces.
   spaces: Map<Int, Space> = Map(),
   fixed: Set<Int> = Set(),
-  newcomers: Set<Int> = Set(),
+  newcomers: Set<Int> = Set(),  // These cars are being placed, and haven't been given their spaces.
+
+  // A newcomer that only left its space to save a move can be sent back there, and nowhere else.
+  ways_back: Map<Int, Space> = Map(),
 
   // For each kind of search, whether each place is closed or has been tried in vain.
   dead_ends: Map<Search, List<Bool>> = Map(),
@@ -75,9 +78,12 @@ pub fn Allotment.reserve(edit self, car: Int, space: Space) {
 }
 
 fn Allotment.is_free_for(self, car: Int, space: Space) -> Bool {
+  @can_use(car, space) and @holder_of(space) is none
+}
+
+pub fn Allotment.can_use(self, car: Int, space: Space) -> Bool {
   place = @choices.positions.get(space.place_id) else return false
   space.number <= @holders[place].size
-    and @holders[place][space.number - 1] is none
     and (@choices.rides[car].has(place) or @choices.walks[car].has(place))
 }
 
@@ -89,11 +95,45 @@ pub fn Allotment.remove(edit self, car: Int) {
 pub fn Allotment.fix(edit self, car: Int) { @fixed.add(car) }
 pub fn Allotment.is_fixed(self, car: Int) -> Bool { @fixed.has(car) }
 
-// Moves the car to the nearest free space within its walk, and says whether there was one.
-pub fn Allotment.bring_within_walk(edit self, car: Int) -> Bool {
-  space = @first_free(@choices.walks[car]) else return false
-  @put(car, space)
-  true
+// Has the cars that aren't in the spaces that they were `given` make room for each other, so that
+// as few as possible get a new ride. Says whether any was spared one.
+pub fn Allotment.spare_rides(
+  edit self,
+  displaced: [Int],
+  given: [Space?],
+  yesterday: [Space?],
+) -> Bool {
+  placed = displaced.filter(car => not @is_fixed(car) and @space_of(car) != given[car])
+  riders = placed.filter(car => @has_ride(car))
+  unwarned = riders.filter(car => given[car] is not some(space) or not @is_ride(car, space))
+  if unwarned.is_empty() { return false }
+  (@newcomers, @ways_back, @dead_ends) = (Set.of(placed), Map(), Map())
+  for car in placed {
+    space = given[car] else continue
+    if @space_of(car) == yesterday[car] and not @has_ride(car) and not @is_ride(car, space) {
+      @ways_back[car] = space
+    }
+  }
+
+  // The riders leave their lots first, since another car may be able to walk to one.
+  seats = riders.map(car => (car, @spaces[car]))
+  for car in riders { @remove(car) }
+  var has_changed = false
+  for car in unwarned {
+    if @search_for(car, :among_newcomers) { has_changed = true }
+  }
+
+  for (car, seat) in seats {
+    if @space_of(car) is none { _ = @offer(car, seat) }
+  }
+
+  for car in riders {
+    if @space_of(car) is not none or (given[car] is some(space) and @offer(car, space)) { continue }
+    free = @first_free(@choices.rides[car] + @choices.walks[car])
+    @put(car, free else panic("each car that's spared takes at most one of the riders' spaces"))
+  }
+
+  has_changed
 }
 
 // Looks for a space within the car's walk. One that could ride instead doesn't take away a space
@@ -130,8 +170,17 @@ pub fn Allotment.full_places(self) -> List<Text> {
   full
 }
 
-// allow(may-not-terminate): a call only goes deeper if it has marked another place as searched.
+// allow(may-not-terminate): a call only goes deeper if it has marked another place as searched, or
+// has used up a way back.
 fn Allotment.fit_in(edit self, car: Int, search: Search, edit is_searched: List<Bool>) -> Bool {
+  if @ways_back.swap_remove(car) is some(space) {
+    _ = @newcomers.swap_remove(car)
+    is_free = @holder_of(space) is not some(other)
+      or (@may_move(other, search) and @fit_in(other, search, edit is_searched))
+    if is_free { @put(car, space) }
+    return is_free
+  }
+
   var untried = @choices.walks[car].filter(place => not is_searched[place])
   if search is :with_rides {
     untried.append(@choices.rides[car].filter(place => not is_searched[place]))
@@ -146,8 +195,7 @@ fn Allotment.fit_in(edit self, car: Int, search: Search, edit is_searched: List<
   for place in untried {
     for at, holder in copy @holders[place] {
       other = holder else continue
-      if @is_fixed(other) or (search is :among_newcomers and not @newcomers.has(other)) { continue }
-      if @fit_in(other, search, edit is_searched) {
+      if @may_move(other, search) and @fit_in(other, search, edit is_searched) {
         @put(car, Space { place_id: @choices.ids[place], number: at + 1 })
         return true
       }
@@ -155,6 +203,10 @@ fn Allotment.fit_in(edit self, car: Int, search: Search, edit is_searched: List<
   }
 
   false
+}
+
+fn Allotment.may_move(self, car: Int, search: Search) -> Bool {
+  if search is :among_newcomers { @newcomers.has(car) } else { not @is_fixed(car) }
 }
 
 fn Allotment.first_free(self, among: [Int]) -> Space? {
@@ -170,6 +222,10 @@ fn Allotment.put(edit self, car: Int, space: Space) {
   if @space_of(car) is some(left) { @set_holder(left, none) }
   @set_holder(space, car)
   @spaces[car] = space
+}
+
+fn Allotment.holder_of(self, space: Space) -> Int? {
+  @holders[@choices.positions[space.place_id]][space.number - 1]
 }
 
 fn Allotment.set_holder(edit self, space: Space, holder: Int?) {

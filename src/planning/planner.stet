@@ -25,21 +25,25 @@ pub fn park(plan: Plan) -> List<PlannedCar> fails Shortage {
   claim if room.has_room(plan) { succeeds }
 
   reaches = reaches_of(plan)
-  var cars = park_each_day(plan, reaches)
+  var cars = park_each_day(plan, reaches, plan.cars)
 
   // This ends, since planning again adds no ride.
   while rides.give_up_needless(plan, reaches, edit cars) { cars = park_again(plan, cars) }
   cars
 }
 
-// Giving up a ride may let some cars save a move. If that were left to the next change, they'd be
-// mailed again.
+// Giving up a ride may spare another car one, or let it save a move. If that were left to the next
+// change, its household would be mailed again.
 fn park_again(plan: Plan, take cars: List<PlannedCar>) -> List<PlannedCar> {
   again = Plan { ..plan, cars }
-  park_each_day(again, reaches_of(again)) catch _ { panic("every car has a space already") }
+  park_each_day(again, reaches_of(again), plan.cars) catch _ {
+    panic("every car has a space already")
+  }
 }
 
-fn park_each_day(plan: Plan, reaches: [Reach]) -> List<PlannedCar> fails Shortage {
+// It starts from the plan's stays. `told` has the same cars as their households last knew them.
+fn park_each_day(plan: Plan, reaches: [Reach], told: [PlannedCar]) -> List<PlannedCar>
+    fails Shortage {
   proved require are_reaches(plan, reaches)
   claim if room.has_room(plan) { succeeds }
 
@@ -48,7 +52,7 @@ fn park_each_day(plan: Plan, reaches: [Reach]) -> List<PlannedCar> fails Shortag
   for day in plan.today..=plan.last_day() {
     if closed_on(plan.works, day).is_empty() { continue }
     yesterday = cars.map(car => parking.space_on(car.stays, day - 1))
-    allotment = park_or_give_up(plan, reaches, choices, day, yesterday)
+    allotment = park_or_give_up(plan, reaches, choices, told, day, yesterday)
     for at in 0..cars.size {
       space = allotment.space_of(at) else continue
       add_day(edit cars[at].stays, space, day, allotment.has_ride(at))
@@ -102,7 +106,7 @@ pub fn Trial.add_unless_short(edit self, work: Work) -> Day? {
   // Starting from the day before's spaces only saves time.
   var yesterday: List<Space?> = List.filled(@plan.cars.size, none)
   for day in max(@plan.today, work.days.first)..=work.days.last {
-    allotment = park_or_give_up(@plan, @reaches, @choices, day, yesterday) catch _ {
+    allotment = park_or_give_up(@plan, @reaches, @choices, @plan.cars, day, yesterday) catch _ {
       _ = @plan.works.pop()
       return day
     }
@@ -115,7 +119,7 @@ pub fn Trial.add_unless_short(edit self, work: Work) -> Day? {
 
 // Where each car could be on that day, or none if they don't all fit.
 pub fn try_day(plan: Plan, choices: Choices, day: Day, yesterday: [Space?]) -> List<Space?>? {
-  allotment = park_on(plan, choices, day, yesterday) catch _ { return none }
+  allotment = park_on(plan, choices, plan.cars, day, yesterday) catch _ { return none }
   List.filled_by(plan.cars.size, at => allotment.space_of(at))
 }
 
@@ -123,6 +127,7 @@ fn park_or_give_up(
   plan: Plan,
   reaches: [Reach],
   choices: Choices,
+  told: [PlannedCar],
   day: Day,
   yesterday: [Space?],
 ) -> Allotment fails Shortage {
@@ -131,7 +136,7 @@ fn park_or_give_up(
   proved require are_reaches(plan, reaches)
   claim if room.has_room_on(plan, day) { succeeds }
 
-  park_on(plan, choices, day, yesterday) catch shortage {
+  park_on(plan, choices, told, day, yesterday) catch shortage {
     if not room.is_short(plan, reaches, day, shortage.full_places) {
       panic("the planner only gives up on cars that can't be parked")
     }
@@ -140,8 +145,13 @@ fn park_or_give_up(
   }
 }
 
-fn park_on(plan: Plan, choices: Choices, day: Day, yesterday: [Space?]) -> Allotment
-    fails Shortage {
+fn park_on(
+  plan: Plan,
+  choices: Choices,
+  told: [PlannedCar],
+  day: Day,
+  yesterday: [Space?],
+) -> Allotment fails Shortage {
   from choices
 
   open = travel.drivable(plan.streets, closed_on(plan.works, day))
@@ -167,11 +177,16 @@ fn park_on(plan: Plan, choices: Choices, day: Day, yesterday: [Space?]) -> Allot
     }
   }
 
-  not_told_to_ride = displaced.filter(at => not allotment.has_ride(at))
   stay_put(edit allotment, displaced, yesterday)
   park_the_rest(edit allotment, plan, displaced, day)
   stay_put(edit allotment, displaced, yesterday)
-  while spare_rides(edit allotment, not_told_to_ride) {
+  given = everyone.map(at => {
+    space = try parking.space_on(told[at].stays, day)
+    if allotment.can_use(at, space) { some(space) } else { none }
+  })
+
+  // This ends, since each round leaves fewer rides.
+  while allotment.spare_rides(displaced, given, yesterday) {
     stay_put(edit allotment, displaced, yesterday)
   }
 
@@ -192,17 +207,6 @@ fn stay_put(edit allotment: Allotment, displaced: [Int], yesterday: [Space?]) {
       if not allotment.is_fixed(at) and allotment.offer(at, space) { has_changed = true }
     }
   }
-}
-
-// A ride doesn't go on into another day if a space within the walk is free then. Says whether any
-// of those cars was spared one.
-fn spare_rides(edit allotment: Allotment, cars: [Int]) -> Bool {
-  var has_changed = false
-  for at in cars {
-    if allotment.has_ride(at) and allotment.bring_within_walk(at) { has_changed = true }
-  }
-
-  has_changed
 }
 
 fn park_the_rest(edit allotment: Allotment, plan: Plan, displaced: [Int], day: Day) fails Shortage {

@@ -172,6 +172,53 @@ test "a ride doesn't go on once a space within the walk is free, even to save a 
   expect stays(Plan { ..roomy, cars: park(roomy) }) == stays(roomy)
 }
 
+test "a change puts off a car's move, even to a ride, if it can stay longer where it is" {
+  (walk_limit, later) = each((1, ride("church", 1, 12, 16)), (2, stay("elm", 1, 12, 16)))
+  cars: List<PlannedCar> = [rider("fir", walk_limit, [stay("oak", 1, 10, 11), copy later])]
+  var plan = with_shuttles([work("fir", 10, 16), work("oak", 13, 16)], cars)
+  plan.streets.sections["oak"].spare_spaces = 1
+  expect stays(plan) == [[stay("oak", 1, 10, 12), Stay { ..later, days: in_march(13, 16) }]]
+}
+
+test "a neighbor gives up saving a move to spare a ride, but isn't sent anywhere new" {
+  cars: List<PlannedCar> = [
+    car("ash", 2, [stay("elm", 1, 10, 10), stay("gate", 1, 11, 11)]),
+    rider("oak", 1),
+  ]
+  var plan = with_shuttles([work("ash", 10, 11), work("oak", 11, 11)], cars)
+  expect stays(plan) == [copy cars[0].stays, [stay("elm", 1, 11, 11)]]
+
+  // A third car needs the gate's space, and the neighbor could walk to the annex.
+  plan.cars.push(car("ash", 1))
+  plan.cars[0].walk_limit = 3
+  lend(edit plan.streets, "annex", 1, beside: "elm", has_shuttle: false)
+  expect stays(plan)[..2] == [[stay("elm", 1, 10, 11)], [ride("church", 1, 11, 11)]]
+}
+
+test "a rider moves to another lot, so that a car that's placed with it can walk" {
+  cars: List<PlannedCar> = [rider("oak", 0), rider("ash", 1)]
+  var plan = with_shuttles([work("oak", 10, 11), work("ash", 11, 11)], cars)
+  plan.streets.sections["gate"].spare_spaces = 0
+  lend(edit plan.streets, "church", 1, beside: "ash")
+  expect stays(plan)
+    == [[ride("church", 1, 10, 10), ride("school", 1, 11, 11)], [stay("church", 1, 11, 11)]]
+}
+
+test "a space that's freed by giving up a ride spares a new one, even for part of its stay" {
+  cars: List<PlannedCar> = [
+    rider("oak", 1, [ride("church", 1, 10, 10)]),
+    rider("ash", 1),
+    car("ash", 1, [stay("gate", 1, 10, 11)]),
+    rider("elm", 0, [ride("church", 1, 11, 11)]),
+  ]
+  var plan = with_shuttles([work("oak", 10, 10), work("ash", 10, 11), work("elm", 11, 11)], cars)
+  plan.streets.sections["fir"].joins.push("gate")
+  plan.streets.sections["gate"].joins.push("fir")
+  lend(edit plan.streets, "church", 1, beside: "ash")
+  expect stays(plan)[..2]
+    == [[stay("elm", 1, 10, 10)], [stay("church", 1, 10, 10), ride("school", 1, 11, 11)]]
+}
+
 test "a ride is given up for a space that's free for the whole stay, unless it starts by tomorrow" {
   (works, cars): (List<Work>, List<PlannedCar>) =
     ([work("oak", 10, 14)], [rider("oak", 1, [ride("church", 2, 10, 14)])])
@@ -419,6 +466,39 @@ test "whatever changes, the cars that are placed make room for each other on eve
   }
 
   expect new_rides >= 1000
+}
+
+// Everyone takes rides, and the depot has room for all, so no car is ever needed to make way.
+test "no car is moved from a space that it was given to spare another a ride" {
+  set_time_limit(3m)
+  for seed in 0..300 {
+    var rng = random.new(seed)
+    var plan = random_plan(edit rng, true)
+    plan.streets.lots["depot"] = Lot {
+      name: "depot",
+      spaces: 5,
+      lent: in_march(1, 30),
+      beside: none,
+      has_shuttle: true,
+    }
+
+    for _ in 0..8 {
+      var tried = Plan { ..plan, today: march(1 + rng.below(5)) }
+      for _ in 0..3 { change_at_random(edit tried, edit rng) }
+      for edit one in tried.cars { one.takes_rides = true }
+      tried.today = march(1)
+      plan = Plan { ..tried, cars: park(tried) }
+      for day in days_ahead(plan) {
+        for at, one in plan.cars {
+          given = given_space(tried, tried.cars[at], day) else continue
+          space = spaces_on(one, day).first() else continue
+          expect space == given
+            or spaces_on(one, day - 1).has(space)
+            or not walkable(plan, one).has(given.place_id)
+        }
+      }
+    }
+  }
 }
 
 test "a trial keeps just the closures that the model has room for, even around promised spaces" {
