@@ -81,7 +81,7 @@ fn Allotment.is_free_for(self, car: Int, space: Space) -> Bool {
   @can_use(car, space) and @holder_of(space) is none
 }
 
-pub fn Allotment.can_use(self, car: Int, space: Space) -> Bool {
+fn Allotment.can_use(self, car: Int, space: Space) -> Bool {
   place = @choices.positions.get(space.place_id) else return false
   space.number <= @holders[place].size
     and (@choices.rides[car].has(place) or @choices.walks[car].has(place))
@@ -100,26 +100,26 @@ pub fn Allotment.is_fixed(self, car: Int) -> Bool { @fixed.has(car) }
 pub fn Allotment.spare_rides(
   edit self,
   displaced: [Int],
-  given: [Space?],
   yesterday: [Space?],
+  given: fn(Int) -> Space?,
 ) -> Bool {
-  placed = displaced.filter(car => not @is_fixed(car) and @space_of(car) != given[car])
+  if displaced.all(car => @choices.rides[car].is_empty()) { return false }
+  placed = displaced.filter(car => not @is_fixed(car) and @space_of(car) != given(car))
   riders = placed.filter(car => @has_ride(car))
-  unwarned = riders.filter(car => given[car] is not some(space) or not @is_ride(car, space))
-  if unwarned.is_empty() { return false }
+  new_riders = riders.filter(car => given(car) is not some(space) or not (@is_ride(car, space) and @can_use(car, space)))
+  if new_riders.is_empty() { return false }
   (@newcomers, @ways_back, @dead_ends) = (Set.of(placed), Map(), Map())
   for car in placed {
-    space = given[car] else continue
-    if @space_of(car) == yesterday[car] and not @has_ride(car) and not @is_ride(car, space) {
-      @ways_back[car] = space
-    }
+    space = given(car) else continue
+    saves_a_move = @space_of(car) == yesterday[car] and not @has_ride(car)
+    if saves_a_move and @can_use(car, space) and not @is_ride(car, space) { @ways_back[car] = space }
   }
 
   // The riders leave their lots first, since another car may be able to walk to one.
   seats = riders.map(car => (car, @spaces[car]))
   for car in riders { @remove(car) }
   var has_changed = false
-  for car in unwarned {
+  for car in new_riders {
     if @search_for(car, :among_newcomers) { has_changed = true }
   }
 
@@ -128,7 +128,7 @@ pub fn Allotment.spare_rides(
   }
 
   for car in riders {
-    if @space_of(car) is not none or (given[car] is some(space) and @offer(car, space)) { continue }
+    if @space_of(car) is not none or (given(car) is some(space) and @offer(car, space)) { continue }
     free = @first_free(@choices.rides[car] + @choices.walks[car])
     @put(car, free else panic("each car that's spared takes at most one of the riders' spaces"))
   }

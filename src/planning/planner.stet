@@ -180,13 +180,9 @@ fn park_on(
   stay_put(edit allotment, displaced, yesterday)
   park_the_rest(edit allotment, plan, displaced, day)
   stay_put(edit allotment, displaced, yesterday)
-  given = everyone.map(at => {
-    space = try parking.space_on(told[at].stays, day)
-    if allotment.can_use(at, space) { some(space) } else { none }
-  })
 
   // This ends, since each round leaves fewer rides.
-  while allotment.spare_rides(displaced, given, yesterday) {
+  while allotment.spare_rides(displaced, yesterday, at => parking.space_on(told[at].stays, day)) {
     stay_put(edit allotment, displaced, yesterday)
   }
 
