@@ -78,6 +78,10 @@ def delay(what, client, count):
     timed(what, client, "rain_delay/confirm", seen=shown)
 
 
+def refused_delay(what, client, count):
+    return timed(what, client, "rain_delay/preview", expected=400, count=count)["message"]
+
+
 def serve(run):
     global log, server, too_slow
     too_slow = []

@@ -3,7 +3,7 @@
 # walks are closed, and the lots are full. Removing a lot then moves cars on every day of a year.
 import random
 
-from built_server import Client, date_of, delay, resident, serve, timed
+from built_server import Client, date_of, delay, refused_delay, resident, serve, timed
 
 
 def run():
@@ -38,6 +38,13 @@ def run():
     board.send("lots/update", id=lot_ids[7],
                change=dict(was=lots[7], now=lots[7] | dict(last_day=date_of(today + 361))))
     delay("a rain delay past a lot's last day", board, 14)
+
+    # Now every lot goes when the work ends, so no one lot would do, and a closure has to move.
+    for lot_id, lot in board.send("sections/list")["lots"].items():
+        saved = lots[lot_ids.index(lot_id)] | dict(last_day=date_of(lot["lent"]["last"]))
+        last_day = min(saved["last_day"], date_of(today + 375))
+        board.send("lots/update", id=lot_id, change=dict(was=saved, now=saved | dict(last_day=last_day)))
+    assert "move the work on Section 10" in refused_delay("a rain delay that's refused", board, 14)
 
 
 serve(run)
