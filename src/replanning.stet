@@ -94,7 +94,10 @@ fn why_no_slide(plan: Plan, count: DayCount, day: Day) -> Text {
   step = match (remedies.find(plan, count) else return reason) {
     :borrow(id, dates) =>
       "have the board borrow {plan.streets.name_of(id)} for longer, to cover {dates.text()}"
-    :move(work, to) => "move the work on {plan.streets.name_of(work.section_id)} ({work.days.text()}) to start on {days.text(to.first)}"
+    :move(work, to) => {
+      name = plan.streets.name_of(work.section_id)
+      "move the work on {name} ({work.days.text()}) to start on {days.text(to.first)}"
+    }
   }
 
   "{reason} To let the delay through, {step}."

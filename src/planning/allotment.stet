@@ -23,7 +23,7 @@ pub type Allotment {
   fixed: Set<Int> = Set(),
   newcomers: Set<Int> = Set(),  // These cars are being placed, and haven't been given their spaces.
 
-  // A newcomer that only left its space to save a move can be sent back there, and nowhere else.
+  // A newcomer that only left its space to save a move is sent back there, and not somewhere new.
   ways_back: Map<Int, Space> = Map(),
 
   // For each kind of search, whether each place is closed or has been tried in vain.
@@ -106,34 +106,34 @@ pub fn Allotment.spare_rides(
   if displaced.all(car => @choices.rides[car].is_empty()) { return false }
   placed = displaced.filter(car => not @is_fixed(car) and @space_of(car) != given(car))
   riders = placed.filter(car => @has_ride(car))
-  new_riders = riders.filter(car => given(car) is not some(space) or not (@is_ride(car, space) and @can_use(car, space)))
+  new_riders = riders.filter(car => not @is_usable_ride(car, given(car)))
   if new_riders.is_empty() { return false }
   (@newcomers, @ways_back, @dead_ends) = (Set.of(placed), Map(), Map())
   for car in placed {
     space = given(car) else continue
     saves_a_move = @space_of(car) == yesterday[car] and not @has_ride(car)
-    if saves_a_move and @can_use(car, space) and not @is_ride(car, space) { @ways_back[car] = space }
+    if saves_a_move and @can_use(car, space) and not @is_ride(car, space) {
+      @ways_back[car] = space
+    }
   }
 
   // The riders leave their lots first, since another car may be able to walk to one.
   seats = riders.map(car => (car, @spaces[car]))
   for car in riders { @remove(car) }
-  var has_changed = false
-  for car in new_riders {
-    if @search_for(car, :among_newcomers) { has_changed = true }
-  }
-
-  for (car, seat) in seats {
-    if @space_of(car) is none { _ = @offer(car, seat) }
-  }
-
-  for car in riders {
+  for car in new_riders { _ = @search_for(car, :among_newcomers) }
+  unspared = seats.filter(((car, _)) => @space_of(car) is none)
+  for (car, seat) in unspared { _ = @offer(car, seat) }
+  for (car, _) in unspared {
     if @space_of(car) is not none or (given(car) is some(space) and @offer(car, space)) { continue }
     free = @first_free(@choices.rides[car] + @choices.walks[car])
     @put(car, free else panic("each car that's spared takes at most one of the riders' spaces"))
   }
 
-  has_changed
+  unspared.size < riders.size
+}
+
+fn Allotment.is_usable_ride(self, car: Int, given: Space?) -> Bool {
+  given is some(space) and @is_ride(car, space) and @can_use(car, space)
 }
 
 // Looks for a space within the car's walk. One that could ride instead doesn't take away a space
@@ -175,10 +175,15 @@ pub fn Allotment.full_places(self) -> List<Text> {
 fn Allotment.fit_in(edit self, car: Int, search: Search, edit is_searched: List<Bool>) -> Bool {
   if @ways_back.swap_remove(car) is some(space) {
     _ = @newcomers.swap_remove(car)
-    is_free = @holder_of(space) is not some(other)
-      or (@may_move(other, search) and @fit_in(other, search, edit is_searched))
-    if is_free { @put(car, space) }
-    return is_free
+    holder = @holder_of(space)
+    if holder is not some(other)
+        or (@may_move(other, search) and @fit_in(other, search, edit is_searched)) {
+      @put(car, space)
+      return true
+    }
+
+    // If the car that's there now can't ride instead, this one has lost its space anyway.
+    if holder is some(other) and not @choices.rides[other].is_empty() { return false }
   }
 
   var untried = @choices.walks[car].filter(place => not is_searched[place])

@@ -188,11 +188,14 @@ test "a neighbor gives up saving a move to spare a ride, but isn't sent anywhere
   var plan = with_shuttles([work("ash", 10, 11), work("oak", 11, 11)], cars)
   expect stays(plan) == [copy cars[0].stays, [stay("elm", 1, 11, 11)]]
 
-  // A third car needs the gate's space, and the neighbor could walk to the annex.
-  plan.cars.push(car("ash", 1))
+  // A third car takes the gate's space, and the neighbor could walk to the annex. It only goes
+  // there if it would have had to leave its space anyway.
+  takes_rides = each(true, false)
+  plan.cars.push(PlannedCar { ..car("ash", 1), takes_rides })
   plan.cars[0].walk_limit = 3
   lend(edit plan.streets, "annex", 1, beside: "elm", has_shuttle: false)
-  expect stays(plan)[..2] == [[stay("elm", 1, 10, 11)], [ride("church", 1, 11, 11)]]
+  expect stays(plan)[..2].map(it => it.last()?.space.place_id else "")
+    == if takes_rides { ["elm", "church"] } else { ["annex", "elm"] }
 }
 
 test "a rider moves to another lot, so that a car that's placed with it can walk" {
@@ -639,7 +642,8 @@ fn could_be_spared(before: Plan, after: Plan, spared: Int, day: Int) -> Bool {
     } else if is_walk
         and given is some(had)
         and on_foot.has(had.place_id)
-        and spaces_on(one, day - 1).has(space) {
+        and spaces_on(one, day - 1).has(space)
+        and not after.cars.any(it => spaces_on(it, day).has(had) and has_no_rides(after, it)) {
       // It only left its space to save a move, which it could still make.
       options.push([copy space, copy had])
     } else {
@@ -649,6 +653,10 @@ fn could_be_spared(before: Plan, after: Plan, spared: Int, day: Int) -> Bool {
   }
 
   can_each_have_one(options.sorted_by(it => it.size), [])
+}
+
+fn has_no_rides(plan: Plan, one: PlannedCar) -> Bool {
+  usable(plan, one).all(id => walkable(plan, one).has(id))
 }
 
 fn can_each_have_one(options: [List<Space>], taken: List<Space>) -> Bool {
