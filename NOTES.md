@@ -2,7 +2,7 @@
 
 ## Open questions for the owner
 
-None.
+- **Should a refusal to run longer only name closures if moving them would let it through, as a rain delay's does?** It names each that starts tomorrow, as was asked. Moving those always ends that refusal, but running longer may then be refused for parking, and a closure that was moved can't have its day back.
 
 ## Rules that always hold
 

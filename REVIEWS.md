@@ -1,5 +1,7 @@
 # Reviews
 
+The first three bugs of each review below have been fixed. The owner kept the fourth of each as a rule, and also the answers about rain on a changeover day. NOTES.md has those.
+
 ## 2027-01-09, after Rain delay
 
 I found four bugs. None strands a car, loses data or shows a household to someone else.
