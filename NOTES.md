@@ -72,7 +72,7 @@ Who may do what:
 - Moves name the lot and the space, and say if it's a ride. If a stay becomes a ride or stops being one, as when a lot is put beside another section, that's mailed as a change.
 - The preview counts the most cars in lots, and the most rides, on any one of the closure's days. Each car with a ride counts as one. If it's short, it counts those of the first day that's short, and offers the earliest later days that fit. It says that other days won't help only if the closure wouldn't fit by itself on any day.
 - What's left, for the board and the contractor, has each section with no confirmed closure, past or to come. For a chosen day, it gives the fewest cars that would lack a space with only that section closed and nothing promised, and the same if everyone took rides. Only the board sees whom to ask: households whose agreeing would close that gap, at most one for each car of it. Other households might do as well.
-- Riders, for the board alone, has each household with a ride on a chosen day, with its address, lots and spaces. Days that have passed aren't kept.
+- Riders, for the board alone, has each household with a ride on a chosen day, with its address, lots and spaces. Days that have passed aren't shown.
 - A car that's called out of a space that it may be in is still told to park at home, and the space is reserved for it. If it's cut off again that day, it goes back there. If it can't use the space for a while, and then can, the space is still reserved unless another car has been given it. A closure that doesn't fit without that space goes on hold, or the change is refused.
 - If closures no longer fit together, the one that was requested first keeps its place, unless that would take away a space for today or tomorrow. Then the closure that needs that space goes on hold, or if it has begun, the change is refused.
 - A closure that's on hold closes nothing. It stays on hold until it's requested again, with the usual notice, even if what caused the hold is put right.

@@ -30,7 +30,7 @@ export query list(staff: Staff, db: State, now: Now) -> List<Entry> {
 // A household with a ride, and the spaces that its cars ride to.
 pub data Rider { key id: Text, address: Text, spaces: List<Space> }
 
-// Stays aren't kept once they're over, so a day that has passed has no households.
+// Stays aren't shown once they're over, so a day that has passed has no households.
 pub data Riders { day: Day, has_passed: Bool, households: List<Rider> }
 
 // With no day chosen, it's for today.
