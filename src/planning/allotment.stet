@@ -11,9 +11,21 @@ import ./reach { Choices }
 
 // How much a search may do to fit a car in.
 type Search =
-  | among_newcomers  // Only the `newcomers` are moved, and within their walks.
-  | on_foot          // Any car is, within its walk.
+  | among_placed  // Only the cars that are being placed are moved, and within their walks.
+  | on_foot       // Any car is, within its walk.
   | with_rides
+
+// What a run of searches has to go on. A day's cars are parked in one round, and each try at
+// sparing rides is another, since it empties spaces that earlier searches found full.
+type Round {
+  being_placed: Set<Int> = Set(),  // These cars aren't in spaces that they had been given.
+
+  // One that only left its space to save a move is sent back there, and not somewhere new.
+  ways_back: Map<Int, Space> = Map(),
+
+  // For each kind of search, whether each place is closed or has been tried in vain.
+  dead_ends: Map<Search, List<Bool>> = Map(),
+}
 
 pub type Allotment {
   choices: read Choices,
@@ -21,13 +33,7 @@ pub type Allotment {
   holders: List<List<Int?>>,  // For each open place, the car in each of its spaces.
   spaces: Map<Int, Space> = Map(),
   fixed: Set<Int> = Set(),
-  newcomers: Set<Int> = Set(),  // These cars are being placed, and haven't been given their spaces.
-
-  // A newcomer that only left its space to save a move is sent back there, and not somewhere new.
-  ways_back: Map<Int, Space> = Map(),
-
-  // For each kind of search, whether each place is closed or has been tried in vain.
-  dead_ends: Map<Search, List<Bool>> = Map(),
+  round: Round = Round {},
 }
 
 // `drivable` has the sections that can be driven to that day.
@@ -52,11 +58,13 @@ pub fn Allotment.new(
 
 pub fn Allotment.space_of(self, car: Int) -> Space? { @spaces.get(car) }
 
+// Whether the car has any lot to ride to, however full.
+pub fn Allotment.may_ride(self, car: Int) -> Bool { not @choices.rides[car].is_empty() }
+
 pub fn Allotment.is_ride(self, car: Int, space: Space) -> Bool {
-  rides = @choices.rides[car]
-  not rides.is_empty()
+  @may_ride(car)
     and @choices.positions.get(space.place_id) is some(place)
-    and rides.has(place)
+    and @choices.rides[car].has(place)
 }
 
 pub fn Allotment.has_ride(self, car: Int) -> Bool {
@@ -81,7 +89,7 @@ fn Allotment.is_free_for(self, car: Int, space: Space) -> Bool {
   @can_use(car, space) and @holder_of(space) is none
 }
 
-fn Allotment.can_use(self, car: Int, space: Space) -> Bool {
+pub fn Allotment.can_use(self, car: Int, space: Space) -> Bool {
   place = @choices.positions.get(space.place_id) else return false
   space.number <= @holders[place].size
     and (@choices.rides[car].has(place) or @choices.walks[car].has(place))
@@ -95,52 +103,24 @@ pub fn Allotment.remove(edit self, car: Int) {
 pub fn Allotment.fix(edit self, car: Int) { @fixed.add(car) }
 pub fn Allotment.is_fixed(self, car: Int) -> Bool { @fixed.has(car) }
 
-// Has the cars that aren't in the spaces that they were `given` make room for each other, so that
-// as few as possible get a new ride. Says whether any was spared one.
-pub fn Allotment.spare_rides(
-  edit self,
-  displaced: [Int],
-  yesterday: [Space?],
-  given: fn(Int) -> Space?,
-) -> Bool {
-  if displaced.all(car => @choices.rides[car].is_empty()) { return false }
-  placed = displaced.filter(car => not @is_fixed(car) and @space_of(car) != given(car))
-  riders = placed.filter(car => @has_ride(car))
-  new_riders = riders.filter(car => not @is_usable_ride(car, given(car)))
-  if new_riders.is_empty() { return false }
-  (@newcomers, @ways_back, @dead_ends) = (Set.of(placed), Map(), Map())
-  for car in placed {
-    space = given(car) else continue
-    saves_a_move = @space_of(car) == yesterday[car] and not @has_ride(car)
-    if saves_a_move and @can_use(car, space) and not @is_ride(car, space) {
-      @ways_back[car] = space
-    }
-  }
-
-  // The riders leave their lots first, since another car may be able to walk to one.
-  seats = riders.map(car => (car, @spaces[car]))
-  for car in riders { @remove(car) }
-  for car in new_riders { _ = @search_for(car, :among_newcomers) }
-  unspared = seats.filter(((car, _)) => @space_of(car) is none)
-  for (car, seat) in unspared { _ = @offer(car, seat) }
-  for (car, _) in unspared {
-    if @space_of(car) is not none or (given(car) is some(space) and @offer(car, space)) { continue }
-    free = @first_free(@choices.rides[car] + @choices.walks[car])
-    @put(car, free else panic("each car that's spared takes at most one of the riders' spaces"))
-  }
-
-  unspared.size < riders.size
+// Puts the car in the first free space that it can ride or walk to, and says whether there was one.
+pub fn Allotment.offer_any(edit self, car: Int) -> Bool {
+  @put(car, @first_free(@choices.rides[car] + @choices.walks[car]) else return false)
+  true
 }
 
-fn Allotment.is_usable_ride(self, car: Int, given: Space?) -> Bool {
-  given is some(space) and @is_ride(car, space) and @can_use(car, space)
+pub fn Allotment.begin_round(edit self, being_placed: [Int], take ways_back: Map<Int, Space>) {
+  @round = Round { being_placed: Set.of(being_placed), ways_back }
 }
 
-// Looks for a space within the car's walk. One that could ride instead doesn't take away a space
-// that another had already.
+// Looks for a space within the car's walk, and only moves the cars that are being placed.
+pub fn Allotment.park_among_placed(edit self, car: Int) -> Bool { @search_for(car, :among_placed) }
+
+// Looks for a space within the car's walk. If it could ride instead, no neighbor is moved from a
+// space that it was given.
 pub fn Allotment.park_on_foot(edit self, car: Int) -> Bool {
-  can_ride = @first_free(@choices.rides[car]) is not none
-  @search_for(car, if can_ride { :among_newcomers } else { :on_foot })
+  has_free_ride = @first_free(@choices.rides[car]) is not none
+  @search_for(car, if has_free_ride { :among_placed } else { :on_foot })
 }
 
 // Finds the car a space if there's any way to, with a ride as the last resort.
@@ -149,13 +129,13 @@ pub fn Allotment.park(edit self, car: Int) -> Bool {
 }
 
 fn Allotment.search_for(edit self, car: Int, search: Search) -> Bool {
-  var is_searched = copy (@dead_ends.get(search) else @is_closed)
+  var is_searched = copy (@round.dead_ends.get(search) else @is_closed)
   if @fit_in(car, search, edit is_searched) {
-    @newcomers.add(car)
+    @round.being_placed.add(car)
     return true
   }
 
-  @dead_ends[search] = is_searched
+  @round.dead_ends[search] = is_searched
   false
 }
 
@@ -163,29 +143,17 @@ fn Allotment.search_for(edit self, car: Int, search: Search) -> Bool {
 // free a space in them.
 pub fn Allotment.full_places(self) -> List<Text> {
   var full = List<Text>()
-  for place, is_dead_end in (@dead_ends.get(:with_rides) else []) {
+  for place, is_dead_end in (@round.dead_ends.get(:with_rides) else []) {
     if is_dead_end and not @is_closed[place] { full.push(@choices.ids[place]) }
   }
 
   full
 }
 
+// Gives the car a free space, or else one whose holder can make way.
 // allow(may-not-terminate): a call only goes deeper if it has marked another place as searched, or
 // has used up a way back.
 fn Allotment.fit_in(edit self, car: Int, search: Search, edit is_searched: List<Bool>) -> Bool {
-  if @ways_back.swap_remove(car) is some(space) {
-    _ = @newcomers.swap_remove(car)
-    holder = @holder_of(space)
-    if holder is not some(other)
-        or (@may_move(other, search) and @fit_in(other, search, edit is_searched)) {
-      @put(car, space)
-      return true
-    }
-
-    // If the car that's there now can't ride instead, this one has lost its space anyway.
-    if holder is some(other) and not @choices.rides[other].is_empty() { return false }
-  }
-
   var untried = @choices.walks[car].filter(place => not is_searched[place])
   if search is :with_rides {
     untried.append(@choices.rides[car].filter(place => not is_searched[place]))
@@ -200,7 +168,7 @@ fn Allotment.fit_in(edit self, car: Int, search: Search, edit is_searched: List<
   for place in untried {
     for at, holder in copy @holders[place] {
       other = holder else continue
-      if @may_move(other, search) and @fit_in(other, search, edit is_searched) {
+      if @may_move(other, search) and @make_way(other, search, edit is_searched) {
         @put(car, Space { place_id: @choices.ids[place], number: at + 1 })
         return true
       }
@@ -210,8 +178,24 @@ fn Allotment.fit_in(edit self, car: Int, search: Search, edit is_searched: List<
   false
 }
 
+// Moves a car out of its space, and says whether it could.
+fn Allotment.make_way(edit self, car: Int, search: Search, edit is_searched: List<Bool>) -> Bool {
+  given = @round.ways_back.swap_remove(car) else return @fit_in(car, search, edit is_searched)
+
+  // Once it has been sent back, it's a neighbor with a space of its own again.
+  _ = @round.being_placed.swap_remove(car)
+  if @holder_of(given) is some(other)
+      and not (@may_move(other, search) and @make_way(other, search, edit is_searched)) {
+    // If the car that's there now can't ride instead, this one has lost its space anyway.
+    return not @may_ride(other) and @fit_in(car, search, edit is_searched)
+  }
+
+  @put(car, given)
+  true
+}
+
 fn Allotment.may_move(self, car: Int, search: Search) -> Bool {
-  if search is :among_newcomers { @newcomers.has(car) } else { not @is_fixed(car) }
+  if search is :among_placed { @round.being_placed.has(car) } else { not @is_fixed(car) }
 }
 
 fn Allotment.first_free(self, among: [Int]) -> Space? {

@@ -41,8 +41,9 @@ fn park_again(plan: Plan, take cars: List<PlannedCar>) -> List<PlannedCar> {
   }
 }
 
-// It starts from the plan's stays. `told` has the same cars as their households last knew them.
-fn park_each_day(plan: Plan, reaches: [Reach], told: [PlannedCar]) -> List<PlannedCar>
+// It starts from the plan's stays. `given` has the same cars with the stays that they were given
+// before this change, which only differ from those when planning again.
+fn park_each_day(plan: Plan, reaches: [Reach], given: [PlannedCar]) -> List<PlannedCar>
     fails Shortage {
   proved require are_reaches(plan, reaches)
   claim if room.has_room(plan) { succeeds }
@@ -52,7 +53,7 @@ fn park_each_day(plan: Plan, reaches: [Reach], told: [PlannedCar]) -> List<Plann
   for day in plan.today..=plan.last_day() {
     if closed_on(plan.works, day).is_empty() { continue }
     yesterday = cars.map(car => parking.space_on(car.stays, day - 1))
-    allotment = park_or_give_up(plan, reaches, choices, told, day, yesterday)
+    allotment = park_or_give_up(plan, reaches, choices, given, day, yesterday)
     for at in 0..cars.size {
       space = allotment.space_of(at) else continue
       add_day(edit cars[at].stays, space, day, allotment.has_ride(at))
@@ -127,7 +128,7 @@ fn park_or_give_up(
   plan: Plan,
   reaches: [Reach],
   choices: Choices,
-  told: [PlannedCar],
+  given: [PlannedCar],
   day: Day,
   yesterday: [Space?],
 ) -> Allotment fails Shortage {
@@ -136,7 +137,7 @@ fn park_or_give_up(
   proved require are_reaches(plan, reaches)
   claim if room.has_room_on(plan, day) { succeeds }
 
-  park_on(plan, choices, told, day, yesterday) catch shortage {
+  park_on(plan, choices, given, day, yesterday) catch shortage {
     if not room.is_short(plan, reaches, day, shortage.full_places) {
       panic("the planner only gives up on cars that can't be parked")
     }
@@ -148,7 +149,7 @@ fn park_or_give_up(
 fn park_on(
   plan: Plan,
   choices: Choices,
-  told: [PlannedCar],
+  given: [PlannedCar],
   day: Day,
   yesterday: [Space?],
 ) -> Allotment fails Shortage {
@@ -164,30 +165,46 @@ fn park_on(
 
   // Cars move the evening before, so one may already be in tomorrow's space, even if this plan no
   // longer cuts it off.
-  is_firm = day <= plan.today + 1
-  at_home = everyone.filter(at => is_firm and open.has(plan.cars[at].home))
-  for at in displaced + at_home {
-    promised = parking.space_on(plan.cars[at].stays, day) else continue
-    if allotment.offer(at, promised) and is_firm { allotment.fix(at) }
-  }
+  at_home = everyone.filter(at => is_firm(plan, day) and open.has(plan.cars[at].home))
+  keep_promised_spaces(edit allotment, plan, displaced + at_home, day)
 
-  for at, car in plan.cars {
-    for kept in car.reserved {
-      if is_firm and kept.day == day { allotment.reserve(at, kept.space) }
-    }
-  }
-
+  // This comes first, or another car could be parked in the space that one is already in.
   stay_put(edit allotment, displaced, yesterday)
   park_the_rest(edit allotment, plan, displaced, day)
-  stay_put(edit allotment, displaced, yesterday)
 
   // This ends, since each round leaves fewer rides.
-  while allotment.spare_rides(displaced, yesterday, at => parking.space_on(told[at].stays, day)) {
+  loop {
+    // Making room, for a car or to spare a ride, may have freed a space that another had yesterday.
     stay_put(edit allotment, displaced, yesterday)
+    has_spared = rides.spare_new(
+      edit allotment,
+      displaced,
+      yesterday,
+      at => parking.space_on(given[at].stays, day),
+    )
+    if not has_spared { break }
   }
 
   for at in at_home { allotment.remove(at) }
   allotment
+}
+
+// A space for today or tomorrow is never taken away.
+fn is_firm(plan: Plan, day: Day) -> Bool { day <= plan.today + 1 }
+
+// Puts those cars in the spaces that the plan has for them, if they can still use them.
+fn keep_promised_spaces(edit allotment: Allotment, plan: Plan, cars: [Int], day: Day) {
+  for at in cars {
+    promised = parking.space_on(plan.cars[at].stays, day) else continue
+    if allotment.offer(at, promised) and is_firm(plan, day) { allotment.fix(at) }
+  }
+
+  if not is_firm(plan, day) { return }
+  for at, car in plan.cars {
+    for kept in car.reserved {
+      if kept.day == day { allotment.reserve(at, kept.space) }
+    }
+  }
 }
 
 // Saves each car a move if yesterday's space is free, unless that would turn a walk into a ride. It
