@@ -23,7 +23,7 @@ import ./neighborhood { set_time_zone }
 import ./notices { mail_to }
 import ./people { invited }
 import ./planning/plan { work }
-import ./planning/planner { change_at_random, random_plan }
+import ./planning/random_plans { change_at_random, random_plan }
 import ./planning/sliding { rained_on }
 import ./rain_delay { delay_by }
 import ./sections { change_section, list_streets, section_id }

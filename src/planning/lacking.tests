@@ -4,7 +4,8 @@ import ../../share/places { lend }
 import ../../share/streets { streets_of }
 import ./plan { car, stay, work }
 import ./planner
-import ./planner { left_over_on, random_plan }
+import ./random_plans { random_plan }
+import ./slow_model { left_over_on }
 
 // That section alone is closed on the 10th, and those households have agreed to rides too.
 fn closed_alone(plan: Plan, section_id: Text, agreeing: [Text]) -> Plan {

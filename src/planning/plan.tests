@@ -1,5 +1,6 @@
-import ../../share/days { in_march }
+import ../../share/days { in_march, march }
 import ../../share/parking { Space }
+import ../../share/streets { streets_of }
 
 pub fn work(section_id: Str, first: Int, last: Int) -> Work {
   Work { section_id, days: in_march(first, last) }
@@ -20,4 +21,11 @@ pub fn ride(lot_id: Str, number: Int, first: Int, last: Int) -> Stay {
 // A car whose household has agreed to rides.
 pub fn rider(home: Str, walk_limit: Int, stays: List<Stay> = []) -> PlannedCar {
   PlannedCar { ..car(home, walk_limit, stays), takes_rides: true }
+}
+
+// The streets run in a line from the gate to Fir, with Ash as a dead end off the gate.
+pub fn line(works: List<Work>, cars: List<PlannedCar>, today: Int = 1) -> Plan {
+  spaces: [(Text, Int)] = [("gate", 1), ("elm", 1), ("fir", 9)]
+  streets = streets_of("gate-elm elm-oak oak-fir gate-ash", spaces)
+  Plan { today: march(today), streets, works, cars }
 }

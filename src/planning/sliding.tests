@@ -4,8 +4,9 @@ import ../../share/days { march }
 import ../../share/parking { Space }
 import ../../share/places { lend }
 import ./overrun
-import ./plan { car, ride, rider, stay, work }
-import ./planner { change_at_random, first_short_day, firm_spaces, line, open_on, random_plan }
+import ./plan { car, line, ride, rider, stay, work }
+import ./random_plans { change_at_random, random_plan }
+import ./slow_model { first_short_day, firm_spaces, open_on }
 
 // The closures get their new days, as the ticket words it. One that ended at 6 pm has finished.
 pub fn rained_on(plan: Plan, count: Int) -> Plan {
