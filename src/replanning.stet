@@ -78,7 +78,7 @@ pub fn check_slide(db: State, now: Moment, works: [Work], count: DayCount) {
   _ = slide(Plan { ..access.current_plan(db, now), works }, count)
 }
 
-fn slide(plan: Plan, count: DayCount) -> List<PlannedCar> {
+pub fn slide(plan: Plan, count: DayCount) -> List<PlannedCar> {
   sliding.park(plan, count) catch shortage {
     fail calls.invalid("{explain(plan, shortage)} {why_no_slide(plan, count, shortage.day)}")
   }

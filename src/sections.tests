@@ -49,6 +49,8 @@ pub fn list_streets() -> TestClient {
   board
 }
 
+pub const section_names: List<Text> = ["Gate", "Elm", "Ash", "Oak", "Fir"]
+
 fn joined_names(board: TestClient, name: Str) -> List<Text> {
   streets = board.send(Server.sections.list())
   saved_details(board, name).joins.map(id => streets.name_of(id))
