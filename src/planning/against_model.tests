@@ -5,7 +5,7 @@ import ../../share/lot { Lot }
 import ../../share/parking { Space }
 import ./plan { Plan, PlannedCar, work }
 import ./planner { park, Shortage, Trial }
-import ./random_plans { change_at_random, random_plan, random_section }
+import ./random_plans { change_at_random, random_plan, random_section, try_changes }
 import ./reservations
 import ./safety
 import ./slow_model {
@@ -17,17 +17,21 @@ import ./slow_model {
 test "a closure is refused just when there's no way to park, and a plan is safe" {
   set_time_limit(2m)
   var rng = random.new(each(0..500))
-  var plan = random_plan(edit rng, each(false, true))
-  for _ in 0..4 {
-    start = 3 + rng.below(6)
-    var tried = copy plan
-    tried.works.push(work(random_section(edit rng, plan), start, start + rng.below(6)))
-    if first_short_day(tried) is some(day) {
-      expect park(tried) fails short and short.day == day and explains(tried, short)
-    } else {
-      plan = Plan { ..tried, cars: park(tried) }
-      expect safety.strands_nobody(plan) and moves_only_the_cut_off(plan)
-      expect park(plan) == plan.cars and rides_are_the_last_resort(tried, plan)
+  var latest = random_plan(edit rng, each(false, true))
+  steps = try_changes(edit latest, 4, (edit tried) => {
+    first = 3 + rng.below(6)
+    tried.works.push(work(random_section(edit rng, tried), first, first + rng.below(6)))
+  })
+
+  for step in steps {
+    match step {
+      :refused(tried, short) =>
+        expect first_short_day(tried) == short.day and explains(tried, short)
+      :parked(tried, plan) => {
+        expect first_short_day(tried) is none
+        expect safety.strands_nobody(plan) and moves_only_the_cut_off(plan)
+        expect park(plan) == plan.cars and rides_are_the_last_resort(tried, plan)
+      }
     }
   }
 }
@@ -39,21 +43,27 @@ test "once work has begun, today's and tomorrow's spaces are kept, and nothing e
   var refused_for_a_promise = 0, with_reservations = 0
   for seed in 0..300 {
     var rng = random.new(seed)
-    var plan = random_plan(edit rng, has_lots)
-    for _ in 0..16 {
-      var tried = copy plan
-      change_at_random(edit tried, edit rng)
-      if first_short_day(tried) is some(day) {
-        expect park(tried) fails short and short.day == day and explains(tried, short)
-        if first_short_day(Plan { ..tried.afresh(), works: tried.works }) is none {
-          refused_for_a_promise += 1
+    var latest = random_plan(edit rng, has_lots)
+    for step in try_changes(
+      edit latest,
+      16,
+      (edit tried) => change_at_random(edit tried, edit rng),
+    ) {
+      match step {
+        :refused(tried, short) => {
+          expect first_short_day(tried) == short.day and explains(tried, short)
+          if first_short_day(Plan { ..tried.afresh(), works: tried.works }) is none {
+            refused_for_a_promise += 1
+          }
         }
-      } else {
-        plan = Plan { ..tried, cars: park(tried) }
-        expect safety.strands_nobody(plan) and moves_only_the_cut_off(plan)
-        expect keeps_firm_spaces(tried, plan.cars) and reservations.are_respected(plan, tried.cars)
-        expect rides_are_the_last_resort(tried, plan)
-        if plan.cars.any(it => not it.reserved.is_empty()) { with_reservations += 1 }
+        :parked(tried, plan) => {
+          expect first_short_day(tried) is none
+          expect safety.strands_nobody(plan) and moves_only_the_cut_off(plan)
+          expect keeps_firm_spaces(tried, plan.cars)
+            and reservations.are_respected(plan, tried.cars)
+          expect rides_are_the_last_resort(tried, plan)
+          if plan.cars.any(it => not it.reserved.is_empty()) { with_reservations += 1 }
+        }
       }
     }
   }
@@ -62,19 +72,23 @@ test "once work has begun, today's and tomorrow's spaces are kept, and nothing e
   expect refused_for_a_promise >= 5 and with_reservations >= 100
 }
 
+// Draws that many changes as if it were that day of March, and then goes back to the 1st.
+fn change_ahead(edit plan: Plan, day: Int, count: Int, edit rng: random.Rng) {
+  plan.today = march(day)
+  for _ in 0..count { change_at_random(edit plan, edit rng) }
+  plan.today = march(1)
+}
+
 // Closures are far enough off for rides to be given up, and spaces come free as cars move away.
 test "whatever changes, a ride is the last resort, and planning again changes nothing" {
   set_time_limit(2m)
   var given_up = 0
   for seed in 0..400 {
     var rng = random.new(seed)
-    var plan = random_plan(edit rng, true)
-    for edit one in plan.cars { (one.takes_rides, one.walk_limit) = (true, 1 + rng.below(2)) }
-    for _ in 0..16 {
-      var tried = Plan { ..plan, today: march(4) }
-      change_at_random(edit tried, edit rng)
-      tried.today = march(1)
-      plan = Plan { ..tried, cars: park(tried) catch _ { continue } }
+    var latest = random_plan(edit rng, true)
+    for edit one in latest.cars { (one.takes_rides, one.walk_limit) = (true, 1 + rng.below(2)) }
+    for step in try_changes(edit latest, 16, (edit it) => change_ahead(edit it, 4, 1, edit rng)) {
+      :parked(tried, plan) = step else continue
       expect safety.strands_nobody(plan) and rides_are_the_last_resort(tried, plan)
       expect park(plan) == plan.cars
       for at, one in plan.cars {
@@ -94,16 +108,18 @@ test "whatever changes, the cars that are placed make room for each other on eve
   var new_rides = 0
   for seed in 0..1000 {
     var rng = random.new(seed)
-    var plan = random_plan(edit rng, true)
-    for edit one in plan.cars {
+    var latest = random_plan(edit rng, true)
+    for edit one in latest.cars {
       (one.takes_rides, one.walk_limit) = (rng.below(6) > 0, 1 + rng.below(2))
     }
 
-    for _ in 0..8 {
-      var tried = Plan { ..plan, today: march(1 + rng.below(5)) }
-      for _ in 0..3 { change_at_random(edit tried, edit rng) }
-      tried.today = march(1)
-      plan = Plan { ..tried, cars: park(tried) catch _ { continue } }
+    steps = try_changes(edit latest, 8, (edit tried) => {
+      day = 1 + rng.below(5)
+      change_ahead(edit tried, day, 3, edit rng)
+    })
+
+    for step in steps {
+      :parked(tried, plan) = step else continue
       for day in days_ahead(plan) {
         for at in 0..plan.cars.size {
           if not is_new_ride(tried, plan, at, day) { continue }
@@ -124,8 +140,8 @@ test "no car is moved from a space that it was given to spare another a ride" {
   set_time_limit(3m)
   for seed in 0..300 {
     var rng = random.new(seed)
-    var plan = random_plan(edit rng, true)
-    plan.streets.lots["depot"] = Lot {
+    var latest = random_plan(edit rng, true)
+    latest.streets.lots["depot"] = Lot {
       name: "depot",
       spaces: 5,
       lent: in_march(1, 30),
@@ -133,12 +149,14 @@ test "no car is moved from a space that it was given to spare another a ride" {
       has_shuttle: true,
     }
 
-    for _ in 0..8 {
-      var tried = Plan { ..plan, today: march(1 + rng.below(5)) }
-      for _ in 0..3 { change_at_random(edit tried, edit rng) }
+    steps = try_changes(edit latest, 8, (edit tried) => {
+      day = 1 + rng.below(5)
+      change_ahead(edit tried, day, 3, edit rng)
       for edit one in tried.cars { one.takes_rides = true }
-      tried.today = march(1)
-      plan = Plan { ..tried, cars: park(tried) }
+    })
+
+    for step in steps {
+      :parked(tried, plan) = step else panic("the depot has room for all")
       for day in days_ahead(plan) {
         for at, one in plan.cars {
           given = given_space(tried, tried.cars[at], day) else continue
@@ -156,12 +174,7 @@ test "a trial keeps just the closures that the model has room for, even around p
   set_time_limit(2m)
   var rng = random.new(each(0..200))
   var plan = random_plan(edit rng, each(false, true))
-  for _ in 0..8 {
-    var tried = copy plan
-    change_at_random(edit tried, edit rng)
-    plan = Plan { ..tried, cars: park(tried) catch _ { continue } }
-  }
-
+  _ = try_changes(edit plan, 8, (edit tried) => change_at_random(edit tried, edit rng))
   var trial = Trial(plan)
   for _ in 0..4 {
     start = plan.today - march(0) + rng.below(4)

@@ -7,6 +7,7 @@ import ./overrun
 import ./plan { car, Plan, PlannedCar, work }
 import ./planner { days_reserved, park }
 import ./promises
+import ./random_plans { try_change }
 import ./reservations
 import ./safety
 
@@ -24,17 +25,15 @@ test "in a crowded neighborhood of 30 sections, every plan and every refusal pas
     var plan = Plan { today: march(1), streets, works: [], cars }
     for _ in 0..40 {
       plan.today += rng.below(5) / 4
-      var tried = copy plan
       first = plan.today + rng.below(3)
       dates = Span { first, last: first + rng.below(5) }
-      tried.works.push(Work { section_id: "{1 + rng.below(29)}", days: dates })
-      parked = park(tried) catch _ {
+      closure = Work { section_id: "{1 + rng.below(29)}", days: dates }
+      :parked(tried, _) = try_change(edit plan, (edit it) => it.works.push(closure)) else {
         refused += 1
         continue
       }
 
       made += 1
-      plan = Plan { ..tried, cars: parked }
       expect safety.strands_nobody(plan)
       expect promises.are_kept(plan, tried.cars.map(it => it.stays))
     }

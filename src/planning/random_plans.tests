@@ -4,7 +4,8 @@ import ../../share/closure { Work }
 import ../../share/days { in_march, march, Span }
 import ../../share/lot { Lot }
 import ../../share/streets { streets_of }
-import ./plan { car, Plan }
+import ./plan { car, Plan, work }
+import ./planner { park, Shortage }
 
 // Six sections, named "0" to "5". Each joins an earlier one, and one more join may make a loop.
 // Spaces are scarce, so that cars often have to make room for each other.
@@ -60,4 +61,44 @@ pub fn change_at_random(edit plan: Plan, edit rng: random.Rng) {
     11 => plan.cars[at].takes_rides = not plan.cars[at].takes_rides
     else => plan.works.push(closure)
   }
+}
+
+// `tried` is a plan as a change left it, before its cars were parked again.
+pub type Step = parked(tried: Plan, plan: Plan) | refused(tried: Plan, shortage: Shortage)
+
+// Makes a change and parks it. If it's refused, the plan stays as it was.
+pub fn try_change(edit plan: Plan, change: fn(edit Plan)) -> Step {
+  var tried = copy plan
+  change(edit tried)
+  cars = park(tried) catch shortage { return :refused(tried, shortage) }
+  plan = Plan { ..tried, cars }
+  :parked(tried, plan)
+}
+
+// Each change meets the spaces that were promised for those before it.
+pub fn try_changes(edit plan: Plan, count: Int, change: fn(edit Plan)) -> List<Step> {
+  List.filled_by(count, _ => try_change(edit plan, change))
+}
+
+// Returns the plans that a run of changes leaves, each with a number of days to delay it by.
+pub fn plans_to_delay(seed: Int, has_lots: Bool) -> List<(Plan, Int)> {
+  var rng = random.new(seed), found = List<(Plan, Int)>()
+  var plan = random_plan(edit rng, has_lots)
+  for _ in 0..12 {
+    step = try_change(edit plan, (edit tried) => {
+      change_at_random(edit tried, edit rng)
+      if rng.below(3) == 0 { add_changeover(edit tried, edit rng) }
+    })
+
+    if step is :parked(_, _) { found.push((copy plan, 1 + rng.below(7))) }
+  }
+
+  found
+}
+
+// Spaces change hands tonight if one closure ends as another starts.
+fn add_changeover(edit plan: Plan, edit rng: random.Rng) {
+  today = plan.today - march(0)
+  plan.works.push(work("{1 + rng.below(5)}", today, today))
+  plan.works.push(work("{1 + rng.below(5)}", today + 1, today + 2))
 }

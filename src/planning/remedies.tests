@@ -1,9 +1,6 @@
-import random
 import ../../share/days
-import ../../share/days { march }
 import ../replanning
-import ./plan { work }
-import ./random_plans { change_at_random, random_plan }
+import ./random_plans { plans_to_delay }
 import ./sliding { rained_on }
 
 // Each step is taken as its mutation would take it, and then the delay is asked for again.
@@ -11,21 +8,7 @@ test "a refused delay advises a step that lets it through, if there is one" {
   set_time_limit(3m)
   var borrowed = 0, moved = 0, hopeless = 0
   for seed in 0..2000 {
-    var rng = random.new(seed)
-    var plan = random_plan(edit rng, seed % 3 > 0)
-    for _ in 0..12 {
-      var tried = copy plan
-      change_at_random(edit tried, edit rng)
-
-      // Spaces change hands tonight if one closure ends as another starts.
-      if rng.below(3) == 0 {
-        today = tried.today - march(0)
-        tried.works.push(work("{1 + rng.below(5)}", today, today))
-        tried.works.push(work("{1 + rng.below(5)}", today + 1, today + 2))
-      }
-
-      plan = Plan { ..tried, cars: planner.park(tried) catch _ { continue } }
-      count = 1 + rng.below(7)
+    for (plan, count) in plans_to_delay(seed, seed % 3 > 0) {
       _ = replanning.slide(rained_on(plan, count), count) catch refusal {
         steps = single_steps(plan)
         if refusal.message.cut_text(" To let the delay through, ").1 is some(advice) {

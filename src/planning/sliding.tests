@@ -1,11 +1,10 @@
-import random
 import ../../share/closure { Work }
 import ../../share/days { march }
 import ../../share/parking { Space }
 import ../../share/places { lend }
 import ./overrun
 import ./plan { car, line, ride, rider, stay, work }
-import ./random_plans { change_at_random, random_plan }
+import ./random_plans { plans_to_delay }
 import ./slow_model { first_short_day, firm_spaces, open_on }
 
 // The closures get their new days, as the ticket words it. One that ended at 6 pm has finished.
@@ -111,21 +110,7 @@ test "parking just slides unless that breaks a rule, and is refused just if ther
   has_lots = each(false, true)
   var slid = 0, replanned = 0, refused = 0
   for seed in 0..300 {
-    var rng = random.new(seed)
-    var plan = random_plan(edit rng, has_lots)
-    for _ in 0..12 {
-      var tried = copy plan
-      change_at_random(edit tried, edit rng)
-
-      // Spaces change hands tonight if one closure ends as another starts.
-      if rng.below(3) == 0 {
-        today = tried.today - march(0)
-        tried.works.push(work("{1 + rng.below(5)}", today, today))
-        tried.works.push(work("{1 + rng.below(5)}", today + 1, today + 2))
-      }
-
-      plan = Plan { ..tried, cars: planner.park(tried) catch _ { continue } }
-      count = 1 + rng.below(7)
+    for (plan, count) in plans_to_delay(seed, has_lots) {
       delayed = rained_on(plan, count)
       if first_short_day(delayed) is some(day) {
         expect park(delayed, count) fails short and short.day == day
