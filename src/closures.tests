@@ -59,7 +59,8 @@ test "two closures that each leave a way around are refused together" with scena
   })
 }
 
-test "of two such closures that are requested at once, just one is confirmed" with scenarios {
+test "of two closures that are requested at once and don't fit together, just one is confirmed"
+    with scenarios {
   play(() => {
     (board, con) = (list_streets(), contractor())
     _ = resident("ann", "Oak", 1, 1)

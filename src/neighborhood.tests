@@ -113,7 +113,8 @@ test "a time zone is refused until the morning if a car has no space for the day
   })
 }
 
-test "so is one by which cars may have moved for the day after tomorrow" with scenarios {
+test "a time zone is refused until the morning if, by it, cars may have moved for the day after tomorrow"
+    with scenarios {
   // It's midnight or 11 am on the 2nd in Pago Pago, when the board tries again.
   hour = each(11, 22)
   play(() => {

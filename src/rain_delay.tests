@@ -35,7 +35,7 @@ fn close_fir_then_elm() -> (TestClient, TestClient, TestClient) {
   (board, con, ann)
 }
 
-// ## The ticket's cases
+// ## What a delay does
 
 test "a delay is shown first, and then moves the closures and the parking, with one mail"
     with scenarios {

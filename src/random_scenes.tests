@@ -41,7 +41,8 @@ test "whatever people do, each car that's cut off is shown a space of its own" w
   })
 }
 
-test "so it is while the board changes the joins, the entrance and the time zone" with scenarios {
+test "each car that's cut off has a space while the board changes the joins, the entrance and the time zone"
+    with scenarios {
   set_time_limit(5m)
   seed = each(100..106)
   play(() => {
@@ -56,7 +57,8 @@ test "so it is while the board changes the joins, the entrance and the time zone
   })
 }
 
-test "so it is while lots come and go, and households agree to rides and withdraw" with scenarios {
+test "each car that's cut off has a space while lots come and go, and households agree to rides and withdraw"
+    with scenarios {
   set_time_limit(5m)
   seed = each(400..410)
   play(() => {
@@ -133,7 +135,8 @@ const far_zones: List<Text> = [
   "Pacific/Kiritimati", "Australia/Darwin", "UTC", "America/Denver", "Pacific/Pago_Pago",
 ]
 
-test "nor is it when the time zone takes the date forward and back" with scenarios {
+test "as the time zone takes the date forward and back, no car is sent to a space that another may be in"
+    with scenarios {
   set_time_limit(5m)
   seed = each(500..512)
   play(() => {

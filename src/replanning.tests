@@ -175,7 +175,8 @@ test "from 6 pm, a neighbor isn't sent to the space of a car that has been calle
   })
 }
 
-test "that space is kept through the day that the car had it for, and no longer" with scenarios {
+test "a space that a car was called home from is kept through the day that it had it for, and no longer"
+    with scenarios {
   play(() => {
     (con, _) = cancel_fir_at(20)
     (cy, _) = invited("cy")

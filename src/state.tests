@@ -190,7 +190,7 @@ test "nobody is stranded" {
   })
 }
 
-test "a later change can't strand someone either" {
+test "no change strands a car that has been parked" {
   (closed, rule) = (with_elm_closed(5, 6, space: 2), "nobody is stranded")
   expect verdict(closed, "ann", resident, db => db.households.put("ann", home_of("ann", 0))) == rule
   expect verdict(closed, "ann", resident, db => db.stays.remove(("ann", 1))) == rule
@@ -204,7 +204,7 @@ test "a later change can't strand someone either" {
   })
 }
 
-test "nor can withdrawing from rides, or a change to a lot" {
+test "neither withdrawing from rides nor a change to a lot strands a car" {
   cars: List<Car> = [Car { id: 1, name: "Van" }]
   home = Household { address: "1 Elm", section_id: "elm", walk_limit: 1, cars, takes_rides: true }
   var riding = with_elm_closed(5, 6)

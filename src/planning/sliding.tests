@@ -7,7 +7,7 @@ import ./plan { car, line, ride, rider, stay, work }
 import ./random_plans { plans_to_delay }
 import ./slow_model { first_short_day, firm_spaces, open_on }
 
-// The closures get their new days, as the ticket words it. One that ended at 6 pm has finished.
+// The closures get their new days, by the rule in NOTES.md. One that ended at 6 pm has finished.
 pub fn rained_on(plan: Plan, count: Int) -> Plan {
   works = plan.works.map(one => {
     Span { first, last } = one.days
@@ -78,13 +78,13 @@ test "a car that's due in another space tonight goes there, and nobody swaps bac
 
 // ## Against the slow model
 
-// Where the ticket puts the car on that day.
+// Where the car is on that day if it stays put for the extra days, and then makes the same moves.
 fn slid_space(plan: Plan, one: PlannedCar, count: Int, day: Int) -> Space? {
   source = if day <= plan.today + count { plan.today } else { day - count }
   one.stays.first_where(it => it.days.first <= source <= it.days.last)?.space
 }
 
-// The ticket's parking would be somewhere closed, needless, or at odds with a space for tomorrow.
+// A space that slid would be somewhere closed, needless, or at odds with a space for tomorrow.
 fn clashes(plan: Plan, count: Int) -> Bool {
   tomorrow = plan.today + 1
   for at, one in plan.cars {
