@@ -27,6 +27,19 @@ class Client:
         return body
 
 
+class Board(Client):
+    def __init__(self):
+        super().__init__("admin@example.com")
+        self.today = self.send("closures/schedule")["today"]
+
+    # A run of days that begins that many days after today.
+    def days(self, ahead, length):
+        return dict(first=self.today + ahead, last=self.today + ahead + length - 1)
+
+    def count_holds(self):
+        return sum(not it["is_confirmed"] for it in self.send("closures/schedule")["closures"])
+
+
 # The server's own time, so that a busy machine doesn't count against it.
 def cpu_seconds():
     with open(f"/proc/{server.pid}/stat") as stat:

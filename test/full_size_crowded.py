@@ -3,12 +3,12 @@
 # walks are closed, and the lots are full. Removing a lot then moves cars on every day of a year.
 import random
 
-from built_server import Client, date_of, delay, refused_delay, resident, serve, timed
+from built_server import Board, date_of, delay, refused_delay, resident, serve, timed
 
 
 def run():
-    board, pick = Client("admin@example.com"), random.Random(1)
-    today = board.send("closures/schedule")["today"]
+    board, pick = Board(), random.Random(1)
+    today = board.today
 
     # The lane is the first twelve sections, and the rest all join its end.
     ids = []
@@ -28,7 +28,7 @@ def run():
 
     timed("what's left", board, "remaining/list", chosen=today + 30)
     for i in range(6):
-        dates = dict(first=today + 2 + 60 * i, last=today + 61 + 60 * i)
+        dates = board.days(2 + 60 * i, 60)
         timed(f"closure {i + 1} of 6", board, "closures/request", section_id=ids[2 * i], dates=dates)
     timed("removing a lot", board, "lots/remove", id=lot_ids[5], seen=lots[5])
     closures = board.send("closures/schedule")["closures"]

@@ -1,18 +1,12 @@
 #!/usr/bin/env python3
 # Times lots and rides on the built server, with 200 sections, 20 lots and 2,000 cars. The streets
 # run in one line from the gate, so the average closure cuts off a thousand cars.
-from built_server import Client, change_household, date_of, delay, resident, serve, timed
+from built_server import Board, change_household, date_of, delay, resident, serve, timed
 
 
 def run():
-    board = Client("admin@example.com")
-    today = board.send("closures/schedule")["today"]
-
-    def days(first, length):
-        return dict(first=today + first, last=today + first + length - 1)
-
-    def count_holds():
-        return sum(not it["is_confirmed"] for it in board.send("closures/schedule")["closures"])
+    board = Board()
+    today = board.today
 
     def whats_left(what):
         return timed(what, board, "remaining/list", chosen=today + 30)["sections"]
@@ -38,14 +32,15 @@ def run():
         client.send("households/update", change=dict(was=saved, now=saved | dict(takes_rides=True)))
     assert all(it["cars"] == 0 for it in whats_left("what's left, with everyone taking rides"))
     preview = timed("a preview that waits for 20 lots", board, "outlook/preview",
-                    id=None, section_id=ids[0], dates=days(2, 60))
-    assert preview["short"][1]["later"] == days(29, 60)
+                    id=None, section_id=ids[0], dates=board.days(2, 60))
+    assert preview["short"][1]["later"] == board.days(29, 60)
 
     # One closure follows another for over a year, and each cuts off nearly everyone.
     for i in range(6):
         timed(f"closure {i + 1} of 6", board, "closures/request",
-              section_id=ids[i], dates=days(29 + 60 * i, 60))
-    timed("a preview that fits", board, "outlook/preview", id=None, section_id=ids[9], dates=days(40, 60))
+              section_id=ids[i], dates=board.days(29 + 60 * i, 60))
+    timed("a preview that fits", board, "outlook/preview",
+          id=None, section_id=ids[9], dates=board.days(40, 60))
     timed("a day's figures", board, "outlook/on_day", day=today + 30)
     riders = timed("the riders", board, "roster/riders", chosen=today + 30)["households"]
     assert len(riders) > 60
@@ -57,9 +52,9 @@ def run():
     delay("a rain delay", board, 14)
     change_household("withdrawing from rides, near a lot", residents[21], takes_rides=False)
     timed("removing a lot", board, "lots/remove", id=lot_ids[5], seen=lots[5])
-    assert count_holds() == 0
+    assert board.count_holds() == 0
     change_household("withdrawing, far from any lot", residents[249], takes_rides=False)
-    assert count_holds() == 6
+    assert board.count_holds() == 6
 
 
 serve(run)
