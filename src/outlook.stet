@@ -14,7 +14,7 @@ import ./closures
 import ./planning/plan { Plan }
 import ./planning/planner
 import ./planning/planner { Shortage, Trial }
-import ./replanning
+import ./refusals
 import ./roles { Role }
 import ./state { database, State }
 
@@ -89,7 +89,7 @@ fn preview_of(db: State, user: User, now: Moment, wanted: Closure, unregistered:
         taken: all_taken(plan, shortage),
       },
       Shortfall {
-        reason: replanning.explain(plan, shortage),
+        reason: refusals.explain(plan, shortage),
         full_places: shortage.full_places,
         addresses: addresses(db, user, shortage),
         fits_alone,

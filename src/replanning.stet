@@ -4,22 +4,21 @@
 import calls
 import server/backend { Tx }
 import server/private_rows { Private }
-import ../share/closure { closed_on, Closure, Work }
-import ../share/days
+import ../share/closure { Work }
 import ../share/days { Day, DayCount, Span }
 import ../share/parking
 import ../share/parking { Stay }
 import ./access
+import ./holds
 import ./notices
 import ./notices { Notice }
 import ./planning/overrun
 import ./planning/plan { Plan, PlannedCar }
 import ./planning/planner
-import ./planning/planner { Shortage, Trial }
-import ./planning/remedies
 import ./planning/room
 import ./planning/safety
 import ./planning/sliding
+import ./refusals
 import ./state { SavedClosure, State }
 
 // There's a day on which no way of parking the registered cars would do.
@@ -60,7 +59,7 @@ pub fn park_or_refuse(edit db: State, edit tx: Tx) {
   claim if fails { lacks_room(db, tx.now) } else { keeps_owners_and_news(old db, db) }
 
   plan = access.current_plan(db, tx.now)
-  cars = planner.park(plan) catch shortage { fail calls.invalid(explain(plan, shortage)) }
+  cars = planner.park(plan) catch shortage { fail calls.invalid(refusals.explain(plan, shortage)) }
   save_stays(edit db, edit tx, plan, cars)
 }
 
@@ -78,29 +77,10 @@ pub fn check_slide(db: State, now: Moment, works: [Work], count: DayCount) {
   _ = slide(Plan { ..access.current_plan(db, now), works }, count)
 }
 
-pub fn slide(plan: Plan, count: DayCount) -> List<PlannedCar> {
+fn slide(plan: Plan, count: DayCount) -> List<PlannedCar> {
   sliding.park(plan, count) catch shortage {
-    fail calls.invalid("{explain(plan, shortage)} {why_no_slide(plan, count, shortage.day)}")
+    fail calls.invalid(refusals.explain_delay(plan, count, shortage))
   }
-}
-
-fn why_no_slide(plan: Plan, count: DayCount, day: Day) -> Text {
-  reason = if remedies.is_short_for_promises(plan, day) {
-    "The spaces that were promised for tomorrow can't go to other cars."
-  } else {
-    "A lot's days don't slide with the work."
-  }
-
-  step = match (remedies.find(plan, count) else return reason) {
-    :borrow(id, dates) =>
-      "have the board borrow {plan.streets.name_of(id)} for longer, to cover {dates.text()}"
-    :move(work, to) => {
-      name = plan.streets.name_of(work.section_id)
-      "move the work on {name} ({work.days.text()}) to start on {days.text(to.first)}"
-    }
-  }
-
-  "{reason} To let the delay through, {step}."
 }
 
 // For a change to the streets, a lot or a household. That's a fact, so the closures give way to it.
@@ -118,7 +98,7 @@ pub fn park_or_hold(edit db: State, edit tx: Tx) {
 
   plan = access.current_plan(db, tx.now)
   cars = planner.park(plan) catch _ {
-    hold(edit db, closures_to_hold(plan, db.all_closures()))
+    hold(edit db, holds.choose(plan, db.all_closures()))
     return park_or_refuse(edit db, edit tx)
   }
 
@@ -130,47 +110,6 @@ fn hold(edit db: State, ids: [Text]) {
     closure = db.closures.get(id) else panic("only a saved closure is held")
     db.closures.put(id, SavedClosure { ..closure, is_confirmed: false })
   }
-}
-
-// Work that has begun stays. Each of the other closures, in the order that they were requested,
-// stays if it fits beside those before it.
-fn closures_to_hold(plan: Plan, closures: [Closure]) -> List<Text> {
-  claim if succeeds {
-    every id in result {
-      any closure in closures { closure.id == id and closure.phase(plan.today) is :upcoming }
-    }
-  }
-
-  under_way = closures.filter(closure => closure.phase(plan.today) is :under_way)
-  begun = Plan { ..plan, works: under_way.map(Work.of) }
-  _ = planner.park(begun) catch shortage {
-    advice = if shortage.full_places.is_empty() {
-      "No open section is within that walk, so try again once it has ended."
-    } else if shortage.full_places.all(id => plan.streets.lots.has(id)) {
-      "The board can ask for more spaces in a lot."
-    } else {
-      "The board can add spare spaces nearby."
-    }
-
-    fail calls.invalid(
-      "{explain(begun, shortage)} That work has begun, so this wasn't saved. {advice}"
-    )
-  }
-
-  var kept = Trial(begun), held = List<Text>()
-  for closure in closures {
-    if closure.phase(plan.today) is not :upcoming { continue }
-    if not kept.add(Work.of(closure)) { held.push(closure.id) }
-  }
-
-  held
-}
-
-// This names no household, since the contractor and residents are shown it.
-pub fn explain(plan: Plan, shortage: Shortage) -> Text {
-  cars = shortage.left_over.size.with_noun("car", "cars")
-  closed = plan.streets.names(closed_on(plan.works, shortage.day)).join(" and ")
-  "With {closed} closed on {days.text(shortage.day)}, {cars} would have no space within walking distance."
 }
 
 fn save_stays(edit db: State, edit tx: Tx, plan: Plan, cars: [PlannedCar]) {

@@ -1,6 +1,7 @@
 import ../../share/days
-import ../replanning
+import ../refusals
 import ./random_plans { plans_to_delay }
+import ./sliding
 import ./sliding { rained_on }
 
 // Each step is taken as its mutation would take it, and then the delay is asked for again.
@@ -9,9 +10,10 @@ test "a refused delay advises a step that lets it through, if there is one" {
   var borrowed = 0, moved = 0, hopeless = 0
   for seed in 0..2000 {
     for (plan, count) in plans_to_delay(seed, seed % 3 > 0) {
-      _ = replanning.slide(rained_on(plan, count), count) catch refusal {
-        steps = single_steps(plan)
-        if refusal.message.cut_text(" To let the delay through, ").1 is some(advice) {
+      delayed = rained_on(plan, count)
+      _ = sliding.park(delayed, count) catch shortage {
+        (refusal, steps) = (refusals.explain_delay(delayed, count, shortage), single_steps(plan))
+        if refusal.cut_text(" To let the delay through, ").1 is some(advice) {
           expect steps.first_where(it => it.0 == advice) is some(step)
             and lets_delay_through(step.1, count)
           if advice.starts_with("move") { moved += 1 } else { borrowed += 1 }
