@@ -159,7 +159,7 @@ fn addresses(db: State, user: User, shortage: Shortage) -> List<Text> {
 // With nothing else closed, days only differ in their lots. So the best is one on which a lot is
 // first lent, or the first that can be had.
 fn fits_alone_some_day(others: Plan, wanted: Closure) -> Bool {
-  var alone = Trial(others.afresh())
+  var alone = Trial(Plan { ..others.without_promises(), works: [] })
   earliest = others.today + notice_days
   lent_from = others.streets.lots.values().map(lot => max(lot.lent.first, earliest))
   for day in Set.of(lent_from + [max(wanted.days.first, others.today)]) {

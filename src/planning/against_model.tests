@@ -52,7 +52,7 @@ test "once work has begun, today's and tomorrow's spaces are kept, and nothing e
       match step {
         :refused(tried, short) => {
           expect first_short_day(tried) == short.day and explains(tried, short)
-          if first_short_day(Plan { ..tried.afresh(), works: tried.works }) is none {
+          if first_short_day(tried.without_promises()) is none {
             refused_for_a_promise += 1
           }
         }

@@ -9,7 +9,7 @@ import ./slow_model { left_over_on }
 
 // That section alone is closed on the 10th, and those households have agreed to rides too.
 fn closed_alone(plan: Plan, section_id: Text, agreeing: [Text]) -> Plan {
-  var alone = Plan { ..plan.afresh(), works: [work(section_id, 10, 10)] }
+  var alone = Plan { ..plan.without_promises(), works: [work(section_id, 10, 10)] }
   for edit one in alone.cars {
     one.takes_rides = one.takes_rides or agreeing.has(one.household_id)
   }

@@ -18,7 +18,8 @@ pub data PlannedCar {
   reserved: List<Reservation> = [],
 }
 
-// Nothing before `today` matters any more. In the evening, cars may have moved for tomorrow.
+// Parking is planned from `today` on. The cars may still have earlier days, of which only yesterday
+// is kept, for a time zone to bring back. In the evening, cars may have moved for tomorrow.
 pub data Plan {
   today: Day,
   is_evening: Bool = false,
@@ -37,7 +38,7 @@ pub fn Plan.last_day(self) -> Day {
   last
 }
 
-// The same streets and cars, with nothing closed and no space promised.
-pub fn Plan.afresh(self) -> Plan {
-  Plan { ..self, works: [], cars: @cars.map(car => PlannedCar { ..car, stays: [], reserved: [] }) }
+// The same streets, closures and cars, with no space promised or reserved.
+pub fn Plan.without_promises(self) -> Plan {
+  Plan { ..self, cars: @cars.map(car => PlannedCar { ..car, stays: [], reserved: [] }) }
 }

@@ -14,7 +14,7 @@ pub type Remedy = borrow(lot_id: Text, days: Span) | move(work: Work, to: Span)
 
 // Whether that day would fit if no space had been promised.
 pub fn is_short_for_promises(plan: Plan, day: Day) -> Bool {
-  Prober(plan).fits(Plan { ..plan.afresh(), works: plan.works }, day)
+  Prober(plan).fits(plan.without_promises(), day)
 }
 
 // A lot comes first, since borrowing one upsets nobody's plans.
