@@ -24,6 +24,12 @@ pub fn Closure.phase(self, today: Day) -> Phase {
   if today < @days.first { :upcoming } else if today <= @days.last { :under_way } else { :finished }
 }
 
+// The work is over at 6 pm on its last day, when its cars are called home, so it can't run longer.
+// Its phase only changes at midnight.
+pub fn Closure.has_ended(self, today: Day, is_evening: Bool) -> Bool {
+  @is_confirmed and (@days.last < today or (@days.last == today and is_evening))
+}
+
 // A confirmed closure, as planning needs it.
 pub data Work { section_id: Text, days: Span }
 

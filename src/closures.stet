@@ -98,16 +98,13 @@ pub fn find(db: State, id: Str) -> Closure {
 
 fn confirm(edit db: State, edit tx: Tx, wanted: Closure) {
   if objection(db, tx.now, wanted) is some(reason) { fail calls.invalid(reason) }
-  earlier = db.closures.get(wanted.id)
-  var closure = SavedClosure {
+  closure = db.closures.get(wanted.id)?.confirmed_for(wanted.days, tx.user_id) else SavedClosure {
     section_id: wanted.section_id,
     days: wanted.days,
     is_confirmed: true,
-    requester_id: earlier?.requester_id else tx.user_id,
-    rescheduler_ids: earlier?.rescheduler_ids else [],
+    requester_id: tx.user_id,
   }
 
-  if not closure.requesters().has(tx.user_id) { closure.rescheduler_ids.push(tx.user_id) }
   db.closures.put(wanted.id, closure)
   replanning.park_or_refuse(edit db, edit tx)
 }
@@ -117,9 +114,8 @@ pub fn objection(db: State, now: Moment, wanted: Closure) -> Text? {
   section = db.sections.get(wanted.section_id) else return "That section is no longer listed."
   (saved, today) = (db.closures.get(wanted.id)?.shown(wanted.id), db.today(now))
   if objection_to_days(saved, today, wanted.days) is some(reason) { return reason }
-  is_ending = saved is some(closure) and closure.is_confirmed and closure.days.last == today
-  is_overrun = is_ending and wanted.days.last > today
-  if is_overrun and db.is_evening(now) {
+  runs_past_today = wanted.days.last > today
+  if runs_past_today and saved?.has_ended(today, db.is_evening(now)) == true {
     return "That closure ended at 6 pm, so it can't run longer. More work is a new request."
   }
 
@@ -134,7 +130,8 @@ pub fn objection(db: State, now: Moment, wanted: Closure) -> Text? {
     return "{section.name} is already closed {other.days.text()}."
   }
 
-  if is_overrun { objection_to_overrun(db, now, wanted) } else { none }
+  ends_today = saved is some(closure) and closure.is_confirmed and closure.days.last == today
+  if ends_today and runs_past_today { objection_to_overrun(db, now, wanted) } else { none }
 }
 
 // Running past today is the only change that can newly close a section tomorrow.

@@ -116,7 +116,7 @@ fn postpone_all(edit db: State, today: Day, is_evening: Bool, count: DayCount, u
 
     saved = db.closures.get(id) else panic("it's among the keys")
     days = new_days_of(saved.shown(id), today, is_evening, count) else continue
-    db.closures.put(id, saved.moved_to(days, user_id))
+    db.closures.put(id, saved.confirmed_for(days, user_id))
   }
 }
 
@@ -147,10 +147,8 @@ fn delay_of(db: State, now: Moment, count: DayCount) -> Delay {
   Delay { count, postponements }
 }
 
-// From 6 pm on its last day a closure can't run longer, since its cars are being called home.
 fn new_days_of(closure: Closure, today: Day, is_evening: Bool, count: DayCount) -> Span? {
-  has_ended = closure.days.last < today or (closure.days.last == today and is_evening)
-  if not closure.is_confirmed or has_ended { return none }
+  if not closure.is_confirmed or closure.has_ended(today, is_evening) { return none }
   closure.days.delayed(today, count)
 }
 

@@ -36,13 +36,14 @@ pub data SavedClosure {
 // Any of them may have booked the crew, so each is told of a hold.
 pub fn SavedClosure.requesters(self) -> List<Text> { [copy @requester_id] + @rescheduler_ids }
 
-pub fn SavedClosure.moved_to(self, days: Span, user_id: Text) -> SavedClosure {
-  var moved = SavedClosure { ..self, days }
+// The closure with new days, or off hold. Whoever did that is now among its requesters.
+pub fn SavedClosure.confirmed_for(self, days: Span, user_id: Text) -> SavedClosure {
+  var confirmed = SavedClosure { ..self, days, is_confirmed: true }
   if user_id != @requester_id and not @rescheduler_ids.has(user_id) {
-    moved.rescheduler_ids.push(user_id)
+    confirmed.rescheduler_ids.push(user_id)
   }
 
-  moved
+  confirmed
 }
 
 pub type State {
