@@ -57,6 +57,11 @@ pub fn household(db: State, user: User, id: Str) -> Household? {
   copy try open(user, stored)
 }
 
+// The addresses of those households that the user may see, in the same order.
+pub fn addresses(db: State, user: User, ids: [Text]) -> List<Text> {
+  ids.filter_map(id => household(db, user, id)?.address)
+}
+
 // What's in the private rows, for claims.
 pub spec fn saved_household(db: State, id: Text) -> Household? {
   copy try (try db.households.row(id)).read(private_rows.read_as(id))

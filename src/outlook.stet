@@ -71,9 +71,30 @@ export query preview(
 }
 
 fn preview_of(db: State, user: User, now: Moment, wanted: Closure, unregistered: Int) -> Preview {
-  objection = closures.objection(db, now, wanted)
-  if objection is some(reason) and not has_held_days(db, wanted) { return :objection(reason) }
+  if closures.objection(db, now, wanted) is some(reason) {
+    // A hold is explained even if its days can't be asked for again.
+    if has_held_days(db, wanted)
+        and try_parking(db, user, now, wanted) is :short(impact, shortfall) {
+      return :short(impact, Shortfall { ..shortfall, objection: reason }, unregistered)
+    }
 
+    return :objection(reason)
+  }
+
+  match try_parking(db, user, now, wanted) {
+    :parked(plan) => :fits(peak_impact(db, plan, wanted.days), unregistered)
+    :short(impact, shortfall) => :short(impact, shortfall, unregistered)
+  }
+}
+
+fn has_held_days(db: State, wanted: Closure) -> Bool {
+  saved = db.closures.get(wanted.id) else return false
+  not saved.is_confirmed and saved.days.overlaps(wanted.days) and wanted.days.length() <= max_length
+}
+
+type Attempt = parked(plan: Plan) | short(impact: Impact, shortfall: Shortfall)
+
+fn try_parking(db: State, user: User, now: Moment, wanted: Closure) -> Attempt {
   others = Plan {
     ..access.current_plan(db, now),
     works: works_of(db.all_closures().filter(it => it.id != wanted.id)),
@@ -83,6 +104,7 @@ fn preview_of(db: State, user: User, now: Moment, wanted: Closure, unregistered:
   plan.works.push(Work.of(wanted))
   plan.cars = planner.park(plan) catch shortage {
     fits_alone = fits_alone_some_day(others, wanted)
+    household_ids = Set.of(shortage.left_over.map(car => car.household_id)).keys()
     return :short(
       Impact {
         ..impact_of(db, plan, shortage.day, shortage.parked),
@@ -91,31 +113,25 @@ fn preview_of(db: State, user: User, now: Moment, wanted: Closure, unregistered:
       Shortfall {
         reason: refusals.explain(plan, shortage),
         full_places: shortage.full_places,
-        addresses: addresses(db, user, shortage),
+        addresses: access.addresses(db, user, household_ids),
         fits_alone,
         later: if fits_alone { next_days_that_work(db, now, others, wanted) } else { none },
-        objection,
+        objection: none,
       },
-      unregistered,
     )
   }
 
-  if objection is some(reason) { return :objection(reason) }
-  first = max(wanted.days.first, plan.today)
-  impacts = List.filled_by(wanted.days.last - first + 1, i => impact_on(db, plan, first + i))
+  :parked(plan)
+}
+
+// The busiest of those days, with the most cars in lots and the most rides that any of them has.
+fn peak_impact(db: State, plan: Plan, dates: Span) -> Impact {
+  first = max(dates.first, plan.today)
+  impacts = List.filled_by(dates.last - first + 1, i => impact_on(db, plan, first + i))
   busiest =
     impacts.min_by(it => (-it.cars, -it.homes, it.day)) else panic("a closure lasts a day or more")
   in_lots = impacts.map(it => it.in_lots).max() else 0
-  :fits(
-    Impact { ..busiest, in_lots, rides: impacts.map(it => it.rides).max() else 0 },
-    unregistered,
-  )
-}
-
-// A hold is explained even if its days can't be asked for again.
-fn has_held_days(db: State, wanted: Closure) -> Bool {
-  saved = db.closures.get(wanted.id) else return false
-  not saved.is_confirmed and saved.days.overlaps(wanted.days) and wanted.days.length() <= max_length
+  Impact { ..busiest, in_lots, rides: impacts.map(it => it.rides).max() else 0 }
 }
 
 export query on_day(user: User, db: State, now: Now, day: Day) -> Impact {
@@ -149,11 +165,6 @@ fn impact_of(db: State, plan: Plan, day: Day, parked: [Stay]) -> Impact {
 
 fn all_taken(plan: Plan, shortage: Shortage) -> Map<Text, Int> {
   Map.of(shortage.full_places, id => (copy id, places.space_count(plan.streets, id)))
-}
-
-fn addresses(db: State, user: User, shortage: Shortage) -> List<Text> {
-  ids = Set.of(shortage.left_over.map(car => car.household_id)).keys()
-  ids.filter_map(id => access.household(db, user, id)?.address)
 }
 
 // With nothing else closed, days only differ in their lots. So the best is one on which a lot is

@@ -27,12 +27,12 @@ export query list(user: User, db: State, now: Now, chosen: Day?) -> Remaining {
     name: plan.streets.name_of(lack.section_id),
     cars: lack.cars,
     with_rides: lack.with_rides,
-    to_ask: if access.is_allowed(user, :oversee) { addresses(db, user, lack.to_ask) } else { [] },
+    to_ask: if access.is_allowed(user, :oversee) {
+      access.addresses(db, user, lack.to_ask).sorted()
+    } else {
+      []
+    },
   })
 
   Remaining { day, sections }
-}
-
-fn addresses(db: State, user: User, ids: [Text]) -> List<Text> {
-  ids.filter_map(id => access.household(db, user, id)?.address).sorted()
 }
