@@ -12,11 +12,14 @@ import ../share/parking { Stay }
 import ../share/household { Household }
 import ../share/lot { Lot }
 import ../share/streets { Section, Streets }
-import ../share/travel
 import ./announcing
 import ./planning/plan { Reservation }
-import ./rules
 import ./roles { Role }
+import ./rules/consistency
+import ./rules/dates
+import ./rules/ownership
+import ./rules/permissions
+import ./rules/spaces
 
 // A form shows the message that follows each `where`.
 pub type UserName = Text
@@ -34,7 +37,11 @@ pub data SavedClosure {
 }
 
 // Any of them may have booked the crew, so each is told of a hold.
-pub fn SavedClosure.requesters(self) -> List<Text> { [copy @requester_id] + @rescheduler_ids }
+pub fn SavedClosure.requesters(self) -> List<Text> {
+  claim every id: Text { result.has(id) == (id == @requester_id or @rescheduler_ids.has(id)) }
+
+  [copy @requester_id] + @rescheduler_ids
+}
 
 // The closure with new days, or off hold. Whoever did that is now among its requesters.
 pub fn SavedClosure.confirmed_for(self, days: Span, user_id: Text) -> SavedClosure {
@@ -91,6 +98,12 @@ pub fn State.streets(self) -> Streets {
   claim every id: Text { result.lots.get(id) == @lots.row(id) }
 
   Streets { sections: @sections.all().to_map(), entrance: @entrance, lots: @lots.all().to_map() }
+}
+
+pub fn State.has_same_streets(self, before: State) -> Bool {
+  @entrance == before.entrance
+    and @sections.all_changes(before.sections, (_, _, _) => false)
+    and @lots.all_changes(before.lots, (_, _, _) => false)
 }
 
 // In the order that they were first requested.
@@ -158,168 +171,43 @@ pub State is saved_state.Stored {
   }
 
   // This runs after every change, whichever mutation, job or sign-up made it. If a rule is broken,
-  // nothing is saved. To add a rule, copy one of these, and test it in state.tests.
+  // nothing is saved. To add a rule, copy one in rules/, and test it in state.tests.
   fn rules(before: State, after: State, edit tx: saved_state.Tx) {
-    // A new table won't compile until it's listed here. Give it a rule, or write `name: _`.
+    // A new table won't compile until it's listed here, as a reminder to give it a rule.
     State {
-      names,
+      names: _,
       sections: _,
       entrance: _,
       lots: _,
-      time_zone,
-      board_contact,
-      evening_reached,
-      households,
-      closures,
-      stays,
-      reserved,
-      unseen,
+      time_zone: _,
+      board_contact: _,
+      evening_reached: _,
+      households: _,
+      closures: _,
+      stays: _,
+      reserved: _,
+      unseen: _,
       reminded_on,
     } = after
 
-    is_board = tx.role >= Role.board.rank()
-    only_own_name = names.all_changes(before.names, (member_id, _, _) => member_id == tx.user_id)
-    tx.guard_rule("only the board can set someone else's name", is_board or only_own_name)
+    permissions.check(before, after, edit tx)
+    dates.check_closures(before, after, edit tx)
+    dates.check_clock(before, after, edit tx)
+    ownership.check(before, after, edit tx)
 
-    same_streets = rules.has_same_streets(before, after)
-    kept_streets = tx.keeps_rule("only the board changes the streets", is_board or same_streets)
-    proved require kept_streets
-
-    same_settings = time_zone == before.time_zone
-      and board_contact == before.board_contact
-      and evening_reached == before.evening_reached
-    kept_settings = tx.keeps_rule("only the board changes the settings", is_board or same_settings)
-    proved require kept_settings
-
-    only_own_household = households.all_changes(before.households, (id, _, new_row) => {
-      if new_row is some(row) { id == tx.user_id and row.owner == id } else { is_board }
-    })
-
-    kept_households = tx.keeps_rule(
-      "residents change only their own household, and the board can only remove one",
-      only_own_household,
-    )
-    proved require kept_households
-
-    is_manager = is_board or tx.role == Role.contractor.rank()
-    only_holds = closures.all_changes(before.closures, (_, old_row, new_row) => {
-      old_row is some(closure) and new_row == SavedClosure { ..closure, is_confirmed: false }
-    })
-
-    kept_closures = tx.keeps_rule(
-      "anyone but the contractor and the board can only cause a hold",
-      is_manager or only_holds,
-    )
-    proved require kept_closures
-
-    today = after.today(tx.now)
-    has_notice = closures.all_changes(before.closures, (_, old_row, new_row) => {
-      rules.gives_notice(old_row, new_row, today)
-    })
-
-    kept_notice = tx.keeps_rule("a closure has a full day's notice", has_notice)
-    proved require kept_notice
-
-    keeps_begun = closures.all_changes(before.closures, (_, old_row, new_row) => {
-      rules.respects_work_begun(old_row, new_row, today)
-    })
-
-    kept_begun =
-      tx.keeps_rule("a closure that has begun is never canceled or put on hold", keeps_begun)
-    proved require kept_begun
-
-    stays_begun = rules.keeps_work_begun(before, before.today(tx.now), today)
-    kept_start = tx.keeps_rule("no change of the date undoes a closure's start", stays_begun)
-    proved require kept_start
-
-    stays_evening = after.last_evening(tx.now) >= before.last_evening(tx.now)
-    kept_evening = tx.keeps_rule("no change takes back an evening that has begun", stays_evening)
-    proved require kept_evening
-
-    // Parking is only remembered for yesterday, and only kept firm through tomorrow.
-    stays_near = today >= min(before.today(tx.now), before.last_evening(tx.now))
-    kept_date = tx.keeps_rule("the date never goes back past an evening that has begun", stays_near)
-    proved require kept_date
-
-    ends_in_time = not after.is_evening(tx.now)
-      or closures.all_changes(before.closures, (_, old_row, new_row) => {
-        not rules.runs_past(old_row, new_row, today)
-      })
-
-    kept_end = tx.keeps_rule("from 6 pm on its last day, a closure can't run longer", ends_in_time)
-    proved require kept_end
-
-    knows_requesters = closures.all_changes(before.closures, (_, old_row, new_row) => {
-      rules.remembers_requesters(old_row, new_row, tx.user_id)
-    })
-
-    kept_requesters = tx.keeps_rule("a closure remembers all who asked for it", knows_requesters)
-    proved require kept_requesters
-
-    has_own_stays = stays.all_changes(before.stays, (key, _, new_row) => {
-      new_row is not some(row) or row.owner == key.0
-    })
-
-    kept_stays = tx.keeps_rule("a car's stays belong to its household", has_own_stays)
-    proved require kept_stays
-
-    has_own_reservations = reserved.all_changes(before.reserved, (key, _, new_row) => {
-      new_row is not some(row) or row.owner == key.0
-    })
-
-    kept_reservations =
-      tx.keeps_rule("a car's reservations belong to its household", has_own_reservations)
-    proved require kept_reservations
-
-    only_own_news = unseen.all_changes(before.unseen, (id, old_last, new_last) => {
-      id == tx.user_id or not households.has(id) or rules.is_still_news(old_last, new_last)
-    })
-
-    kept_news = tx.keeps_rule("only a household can say that it has seen its moves", only_own_news)
-    proved require kept_news
-
-    by_the_job = reminded_on == before.reminded_on or (tx.user_id == "" and reminded_on == today)
+    // The `proved require` lines in those are only passed on to each mutation because this function
+    // has one of its own. So this rule stays here.
+    by_the_job =
+      reminded_on == before.reminded_on or (tx.user_id == "" and reminded_on == after.today(tx.now))
     kept_reminders = tx.keeps_rule("no user can mark the day's reminders as sent", by_the_job)
     proved require kept_reminders
 
-    // The rest look inside private rows, which they can't if one has the wrong owner.
-    if tx.broken_rule is not none { return }
-    tx.guard_rule("nobody is stranded", rules.strands_nobody(before, after, tx.now))
-    tx.guard_rule(
-      "a space for today or tomorrow isn't taken away",
-      rules.keeps_promises(before, after, tx.now),
-    )
-
-    tx.guard_rule(
-      "a space that a car may be in is kept for it",
-      rules.respects_reservations(before, after, tx.now),
-    )
-
-    tx.guard_rule("no car is trapped overnight", rules.traps_no_car(before, after, tx.now))
-    tx.guard_rule("a change of moves is news", rules.makes_changes_news(before, after, tx.now))
+    // These look inside private rows, which they can't if one has the wrong owner.
+    if tx.broken_rule is none { spaces.check(before, after, edit tx) }
   }
 
   // These run after every change too, and on all the rows when a new release starts.
   fn invariants(before: State, after: State, edit checks: saved_state.Checks) {
-    checks.guard_rule("every home and closure is on a listed section", rules.has_no_strays(after))
-
-    is_closed_once = after.closures.all_changes(before.closures, (id, _, new_row) => {
-      new_row is not some(closure) or not rules.clashes(after, id, closure)
-    })
-
-    checks.guard_rule("a section has one confirmed closure at a time", is_closed_once)
-
-    if not rules.has_same_streets(before, after) {
-      streets = after.streets()
-      checks.guard_rule(
-        "a lot is no section, and is only beside a listed one",
-        rules.has_sound_lots(streets),
-      )
-      checks.guard_rule("a join goes both ways", rules.joins_go_both_ways(streets))
-      checks.guard_rule(
-        "every section leads to the entrance",
-        travel.cut_off(streets, []).is_empty(),
-      )
-    }
+    consistency.check(before, after, edit checks)
   }
 }

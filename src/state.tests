@@ -320,7 +320,7 @@ test "yesterday's spaces aren't forgotten, since a time zone can bring that day 
   day = each(-1, 0)
   var parked = with_elm_closed(day, day)
   reserve_for_van(edit parked, 2, day)
-  expected = if day == 0 { may_be_in_it } else { "allowed" }
+  expected = if day == 0 { "yesterday's spaces aren't altered" } else { "allowed" }
   expect verdict(parked, "bo", board, db => db.stays.remove(("ann", 1))) == expected
   expect verdict(parked, "bo", board, db => db.reserved.remove(("ann", 1))) == expected
 }
