@@ -38,7 +38,9 @@ pub data SavedClosure {
 
 // Any of them may have booked the crew, so each is told of a hold.
 pub fn SavedClosure.requesters(self) -> List<Text> {
-  claim every id: Text { result.has(id) == (id == @requester_id or @rescheduler_ids.has(id)) }
+  claim every id: Text {
+    result.has(id) == (id == @requester_id or @rescheduler_ids.has(id))
+  }
 
   [copy @requester_id] + @rescheduler_ids
 }

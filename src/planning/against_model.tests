@@ -52,9 +52,7 @@ test "once work has begun, today's and tomorrow's spaces are kept, and nothing e
       match step {
         :refused(tried, short) => {
           expect first_short_day(tried) == short.day and explains(tried, short)
-          if first_short_day(tried.without_promises()) is none {
-            refused_for_a_promise += 1
-          }
+          if first_short_day(tried.without_promises()) is none { refused_for_a_promise += 1 }
         }
         :parked(tried, plan) => {
           expect first_short_day(tried) is none

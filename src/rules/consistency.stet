@@ -20,10 +20,7 @@ pub fn check(before: State, after: State, edit checks: Checks) {
       has_sound_lots(streets),
     )
     checks.guard_rule("a join goes both ways", joins_go_both_ways(streets))
-    checks.guard_rule(
-      "every section leads to the entrance",
-      travel.cut_off(streets, []).is_empty(),
-    )
+    checks.guard_rule("every section leads to the entrance", travel.cut_off(streets, []).is_empty())
   }
 }
 

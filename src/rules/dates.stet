@@ -41,7 +41,8 @@ pub fn check_clock(before: State, after: State, edit tx: Tx) {
 
   // Parking is only remembered for yesterday, and only kept firm through tomorrow.
   is_late_enough = today >= min(before.today(tx.now), before.last_evening(tx.now))
-  kept_date = tx.keeps_rule("the date never goes back past an evening that has begun", is_late_enough)
+  kept_date =
+    tx.keeps_rule("the date never goes back past an evening that has begun", is_late_enough)
   proved require kept_date
 }
 
