@@ -14,10 +14,10 @@ pub data Section { name: SectionName, spare_spaces: SpaceCount, joins: List<Text
 pub Section is Json
 
 // What the board's form edits.
-pub data Details { name: SectionName, spare_spaces: SpaceCount = 0, joins: List<Text> = [] }
+pub data SectionDetails { name: SectionName, spare_spaces: SpaceCount = 0, joins: List<Text> = [] }
 
-pub fn Section.details(self) -> Details {
-  Details { name: @name, spare_spaces: @spare_spaces, joins: @joins }
+pub fn Section.details(self) -> SectionDetails {
+  SectionDetails { name: @name, spare_spaces: @spare_spaces, joins: @joins }
 }
 
 // Sections and lots go by their ids, which differ. While there's no section, the entrance is "".

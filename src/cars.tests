@@ -3,7 +3,7 @@ import server/scenarios { TestClient, becomes_true, checkpoint, kill, start, wai
 import ../share/days
 import ../share/days { march }
 import ../share/moves { moves_for }
-import ../share/streets { Details }
+import ../share/streets { SectionDetails }
 import ./account { signed_in }
 import ./closures { as_seen, close, contractor, listed, move_to }
 import ./households { change_household, resident }
@@ -293,7 +293,7 @@ test "any map opens with the home large enough to read, and is whole after Show 
     for i in 0..dead_ends {
       var previous = copy gate
       for j in 1..=length {
-        details = Details { name: "Way {i}-{j}", joins: [copy previous] }
+        details = SectionDetails { name: "Way {i}-{j}", joins: [copy previous] }
         previous = board.send(Server.sections.add(details))
       }
     }

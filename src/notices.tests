@@ -223,11 +223,11 @@ test "however late a reminder is sent, it says \"this evening\" just if it lists
 // ## As a resident reads it
 
 // A car's space on each day from March 1, or 0 for a day at home.
-type Place = Int where 0 <= it <= 2
-type Places = List<Place> where it.size <= 8
+type SpaceNumber = Int where 0 <= it <= 2
+type SpaceNumbers = List<SpaceNumber> where it.size <= 8
 
 test "whoever does just what the mail says, however early or late, is in the right place each day" (
-  places: Places,
+  places: SpaceNumbers,
 ) {
   var stays = List<Stay>()
   for at, number in places {

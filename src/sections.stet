@@ -3,7 +3,7 @@ import calls { Edit, Seen }
 import unicode
 import server/backend { Staff, Tx, User }
 import ../share/days { Day }
-import ../share/streets { Details, Section, Streets }
+import ../share/streets { SectionDetails, Section, Streets }
 import ../share/travel
 import ./access
 import ./replanning
@@ -18,7 +18,7 @@ export query list(user: User, db: State) -> Streets {
 }
 
 // The first section is the entrance.
-export mutation add(_: Staff, edit db: State, edit tx: Tx, details: Details) -> Text {
+export mutation add(_: Staff, edit db: State, edit tx: Tx, details: SectionDetails) -> Text {
   if db.sections.size() >= max_sections {
     fail calls.invalid("A neighborhood can have up to {max_sections} sections.")
   }
@@ -35,8 +35,8 @@ export mutation update(
   edit db: State,
   edit tx: Tx,
   id: Text,
-  change: Edit<Details>,
-) -> Details {
+  change: Edit<SectionDetails>,
+) -> SectionDetails {
   save(edit db, id, change.over(find(db, id).details()))
   replanning.park_or_hold(edit db, edit tx)
   find(db, id).details()
@@ -48,7 +48,13 @@ export mutation make_entrance(_: Staff, edit db: State, edit tx: Tx, id: Text) {
   replanning.park_or_hold(edit db, edit tx)
 }
 
-export mutation remove(_: Staff, edit db: State, edit tx: Tx, id: Text, seen: Seen<Details>) {
+export mutation remove(
+  _: Staff,
+  edit db: State,
+  edit tx: Tx,
+  id: Text,
+  seen: Seen<SectionDetails>,
+) {
   section = db.sections.get(id) else return
   seen.check_unchanged(section.details())
   if id == db.entrance and db.sections.size() > 1 {
@@ -87,7 +93,7 @@ fn find(db: State, id: Str) -> Section {
   db.sections.get(id) else fail calls.not_found("That section is no longer listed.")
 }
 
-fn save(edit db: State, id: Text, details: Details) {
+fn save(edit db: State, id: Text, details: SectionDetails) {
   check_name_is_free(db, id, details.name)
   joins = Set.of(details.joins).keys()
   if joins.has(id) { fail calls.invalid("A section can't join itself.") }

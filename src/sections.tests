@@ -8,7 +8,7 @@ import ./people { invited }
 // Lists a section that joins those with the given names, and returns its id.
 pub fn add_section(board: TestClient, name: Str, spare_spaces: Int, joins: [Text]) -> Text {
   ids = joins.map(other => section_id(board, other))
-  board.send(Server.sections.add(Details { name, spare_spaces, joins: ids }))
+  board.send(Server.sections.add(SectionDetails { name, spare_spaces, joins: ids }))
 }
 
 pub fn section_id(viewer: TestClient, name: Str) -> Text {
@@ -17,12 +17,12 @@ pub fn section_id(viewer: TestClient, name: Str) -> Text {
     else panic("unlisted"))
 }
 
-pub fn saved_details(viewer: TestClient, name: Str) -> Details {
+pub fn saved_details(viewer: TestClient, name: Str) -> SectionDetails {
   streets = viewer.send(Server.sections.list())
   streets.sections.get(section_id(viewer, name))?.details() else panic("unlisted")
 }
 
-pub fn change_section(board: TestClient, name: Str, change: fn(edit Details)) {
+pub fn change_section(board: TestClient, name: Str, change: fn(edit SectionDetails)) {
   saved = saved_details(board, name)
   var changed = copy saved
   change(edit changed)
@@ -98,7 +98,7 @@ test "an edit from a screen that's out of date doesn't undo a new join" with sce
     board = list_streets()
     (id, seen) = (section_id(board, "Fir"), saved_details(board, "Fir"))
     _ = add_section(board, "Yew", 0, ["Fir", "Gate"])
-    stale = Edit.of(seen, Details { ..seen, spare_spaces: 3 })
+    stale = Edit.of(seen, SectionDetails { ..seen, spare_spaces: 3 })
     expect board.send(Server.sections.update(id, stale)) fails _
     expect board.send(Server.sections.remove(id, Seen.of(seen))) fails _
     expect joined_names(board, "Fir") == ["Oak", "Yew"]

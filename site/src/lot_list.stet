@@ -10,6 +10,7 @@ import ../../share/days
 import ../../share/lot { LotDetails }
 import ../../share/streets { Streets }
 import ../../src/lots
+import ./editing_place { Editing }
 import ./lot_dialog { LotDialog }
 
 data Row {
@@ -23,9 +24,6 @@ data Row {
 }
 
 Row is fields.Fields
-
-// Which lot the dialog is open for.
-type Editing = new | saved(id: Text)
 
 pub view LotList(streets: Streets, may_edit: Bool) {
   var editing: Editing? = none
@@ -44,8 +42,7 @@ pub view LotList(streets: Streets, may_edit: Bool) {
     }
   </section>
   if @editing is some(editing) {
-    id = if editing is :saved(saved_id) { some(copy saved_id) } else { none }
-    <LotDialog streets={streets} id={id} on.close={@editing = none}/>
+    <LotDialog streets={streets} id={editing.id()} on.close={@editing = none}/>
   }
 }
 

@@ -8,7 +8,7 @@ import ../../src/roster { Entry }
 
 data Row {
   id: Text,
-  section: Text,
+  place: Text,  // The name of a section or a lot.
   number: Int,
   first: time.Date,
   dates: Text,
@@ -22,7 +22,7 @@ Row is fields.Fields
 fn rows_of(entry: Entry, streets: Streets) -> List<Row> {
   entry.cars.flat_map(car => car.stays.map(stay => Row {
     id: "{entry.id} {car.id} {stay.days.first}",
-    section: streets.name_of(stay.space.place_id),
+    place: streets.name_of(stay.space.place_id),
     number: stay.space.number,
     first: days.date(stay.days.first),
     dates: stay.days.text(),
@@ -38,16 +38,15 @@ pub view ParkingTable(entries: List<Entry>, streets: Streets) {
     data_table.column("car", "Car"),
     data_table.column("address", "From"),
     data_table.column("first", "Days"),
-    data_table.column("section", "Parks on", filter: true),
+    data_table.column("place", "Parks on", filter: true),
     data_table.column("number", "Space"),
   ]
-  live table =
-    data_table.table(@rows, row => row.id, @columns, default_sort: "first,section,number")
+  live table = data_table.table(@rows, row => row.id, @columns, default_sort: "first,place,number")
 
   <DataTable table={@table} label="Who parks where" empty="No car has to move." class="parking">
     view cell(row, field) {
       if field == "first" { "{row.dates}" } else { "{@table.cell_text(row, field)}" }
-      if field == "section" and row.is_ride { " " <span class="badge">"Ride"</span> }
+      if field == "place" and row.is_ride { " " <span class="badge">"Ride"</span> }
     }
   </DataTable>
 }

@@ -3,7 +3,7 @@ import editing { Draft }
 import text_search
 import widgets/combobox
 import widgets/dialog
-import ../../share/streets { Details, Streets }
+import ../../share/streets { SectionDetails, Streets }
 import ../../src/sections
 import ./layout { Field }
 

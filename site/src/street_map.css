@@ -7,6 +7,8 @@
   --borrowed: light-dark(#cfdff7, #1e3556);
   margin-inline: 0; overflow: hidden; border: 1px solid var(--border); border-radius: var(--radius); background: var(--lawn);
 }
+
+/* street_map.stet repeats these sizes and the border above, to work out the first zoom. */
 .frame { position: relative; container-type: size; min-height: 11rem; max-height: min(34rem, 60dvh) }
 @media (max-width: 640px) { .frame { max-height: 288px } }
 @media print {

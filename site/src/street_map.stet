@@ -6,7 +6,7 @@ import ../../share/lot { Lot }
 import ../../share/streets { Section, Streets }
 import ../../share/travel
 import ./map_layout
-import ./map_layout { Place }
+import ./map_layout { Position }
 
 // A label on a section or a lot, such as "Your home".
 pub data Pin { place_id: Text, label: Text }
@@ -24,15 +24,27 @@ const half_row_height = 42
 const margin = 48
 const bottom_margin = 72  // The frame's buttons mustn't cover the last row.
 
-const phone_width = 640
 const readable_scale = 0.8
 
-fn left_of(place: Place) -> Int { margin + place.column * column_width }
-fn middle_of(place: Place) -> Int { margin + place.half_row * half_row_height }
+// These are in pixels, and repeat `.map` and `.frame` in street_map.css.
+const map_border = 1
+const phone_width = 640
+const phone_frame_height = 288
+const least_frame_height = 176  // 11rem
+const most_frame_height = 544   // 34rem
+const most_percent_of_window_height = 60
 
-fn size_of(places: Map<Text, Place>) -> (Int, Int) {
+// These repeat `main.flow` in Stet's look. The padding is on each side, and counts in the width.
+const most_page_width = 1216
+const page_padding = 40
+const phone_page_padding = 16
+
+fn left_of(position: Position) -> Int { margin + position.column * column_width }
+fn middle_of(position: Position) -> Int { margin + position.half_row * half_row_height }
+
+fn size_of(positions: Map<Text, Position>) -> (Int, Int) {
   (right, bottom) =
-    (places.values().map(left_of).max() else 0, places.values().map(middle_of).max() else 0)
+    (positions.values().map(left_of).max() else 0, positions.values().map(middle_of).max() else 0)
   (right + road_length + margin, bottom + bottom_margin)
 }
 
@@ -48,9 +60,9 @@ pub view StreetMap(
   is_clickable: Bool = false,
   on.pick: Text,
 ) {
-  live places = map_layout.places(streets)
+  live positions = map_layout.positions(streets)
   live cut_off = travel.cut_off(streets, closed)
-  live size = size_of(@places)
+  live size = size_of(@positions)
 
   // However small the whole map is drawn, it can be enlarged until it can be read.
   live most = max(8.0, F64(max(@size.0, @size.1)) / 200.0)
@@ -61,15 +73,15 @@ pub view StreetMap(
       <Zoomable label="Map of the streets" zoom={edit @zoom} most={@most} fills={true}>
         <svg viewBox="0 0 {@size.0} {@size.1}" width={@size.0} height={@size.1}>
           <Barricade/>
-          <path class="joins" d={joins_path(streets, @places)}/>
-          <path class="footpaths" d={footpaths(streets, @places)}/>
+          <path class="joins" d={joins_path(streets, @positions)}/>
+          <path class="footpaths" d={footpaths(streets, @positions)}/>
           for id, section in streets.sections key id {
-            place = @places.get(id) else continue
+            position = @positions.get(id) else continue
 
             // A click is only a shortcut, since each screen has a control for the keyboard too.
             <g
               role="presentation"
-              transform="translate({left_of(place)} {middle_of(place)})"
+              transform="translate({left_of(position)} {middle_of(position)})"
               on.click={on.pick(id)}
             >
               <Road
@@ -84,8 +96,8 @@ pub view StreetMap(
             </g>
           }
           for id, lot in streets.lots key id {
-            place = @places.get(id) else continue
-            <g transform="translate({left_of(place)} {middle_of(place)})">
+            position = @positions.get(id) else continue
+            <g transform="translate({left_of(position)} {middle_of(position)})">
               <ParkingLot
                 lot={lot}
                 is_lent={day is not some(shown) or lot.lent.has(shown)}
@@ -115,9 +127,9 @@ pub view StreetMap(
 // A tall map is too small to read when it's whole, and so is a wide one on a phone. Those start
 // zoomed in on what matters.
 fn first_zoom(streets: Streets, focus_id: Str) -> Zoom {
-  places = map_layout.places(streets)
-  focus = places.get(focus_id) else return Zoom()
-  ((width, height), window) = (size_of(places), Window.size())
+  positions = map_layout.positions(streets)
+  focus = positions.get(focus_id) else return Zoom()
+  ((width, height), window) = (size_of(positions), Window.size())
 
   // The frame's size, in the map's units at a scale that can be read.
   (frame_width, frame_height) = largest_frame(window.0, window.1)
@@ -134,10 +146,15 @@ fn first_zoom(streets: Streets, focus_id: Str) -> Zoom {
   )
 }
 
-// This agrees with street_map.css, and with the page's margins.
+// The width and height that the styles allow the frame, in a window of that size.
 fn largest_frame(window_width: Int, window_height: Int) -> (Int, Int) {
-  if window_width <= phone_width { return (window_width - 34, 288) }
-  (min(window_width - 82, 1134), (window_height * 6 / 10).clamp(176, 544))
+  if window_width <= phone_width {
+    return (window_width - 2 * (phone_page_padding + map_border), phone_frame_height)
+  }
+
+  width = min(window_width, most_page_width) - 2 * (page_padding + map_border)
+  height = window_height * most_percent_of_window_height / 100
+  (width, height.clamp(least_frame_height, most_frame_height))
 }
 
 // Returns the fraction of the map to put in the middle, so that the frame doesn't pass its edges.
@@ -153,11 +170,11 @@ fn look_of(id: Text, closed: [Text], cut_off: [Text], repaved: [Text]) -> Look {
 }
 
 // Each join is a curve through the gap beside a column, so it never crosses a section.
-fn joins_path(streets: Streets, places: Map<Text, Place>) -> Text {
+fn joins_path(streets: Streets, positions: Map<Text, Position>) -> Text {
   var path = ""
-  for id, from in places {
+  for id, from in positions {
     for joined in (streets.sections.get(id)?.joins else []) {
-      to = places.get(joined) else continue
+      to = positions.get(joined) else continue
       (x, y, to_y) = (left_of(from) + road_length, middle_of(from), middle_of(to))
       if to.column > from.column {
         path.add(curve(from, to))
@@ -170,17 +187,17 @@ fn joins_path(streets: Streets, places: Map<Text, Place>) -> Text {
   path
 }
 
-fn footpaths(streets: Streets, places: Map<Text, Place>) -> Text {
+fn footpaths(streets: Streets, positions: Map<Text, Position>) -> Text {
   var path = ""
   for id, lot in streets.lots {
-    (some(from), some(to)) = (places.get(lot.beside else ""), places.get(id)) else continue
+    (some(from), some(to)) = (positions.get(lot.beside else ""), positions.get(id)) else continue
     path.add(curve(from, to))
   }
 
   path
 }
 
-fn curve(from: Place, to: Place) -> Text {
+fn curve(from: Position, to: Position) -> Text {
   (x, y, to_y) = (left_of(from) + road_length, middle_of(from), middle_of(to))
   bend = (x + left_of(to)) / 2
   "M{x} {y}C{bend} {y} {bend} {to_y} {left_of(to)} {to_y}"

@@ -5,10 +5,11 @@ import icons { Icon }
 import extra/data_table
 import widgets/dialog
 import widgets/menus
-import ../../share/streets { Details, Streets }
+import ../../share/streets { SectionDetails, Streets }
 import ../../src/account
 import ../../src/closures
 import ../../src/sections
+import ./editing_place { Editing }
 import ./layout { Shell }
 import ./lot_list { LotList }
 import ./reminders { HeldClosures }
@@ -18,9 +19,6 @@ import ./street_map { StreetMap }
 data Row { id: Text, name: Text, spare_spaces: Int, joins: Text }
 
 Row is fields.Fields
-
-// Which section the dialog is open for.
-type Editing = new | saved(id: Text)
 
 view StreetsScreen() at "/streets" in Shell {
   live schedule = await Server.closures.schedule()
@@ -58,8 +56,7 @@ view StreetsScreen() at "/streets" in Shell {
     <LotList streets={@listed} may_edit={@may_edit}/>
   </main>
   if @editing is some(editing) {
-    id = if editing is :saved(saved_id) { some(copy saved_id) } else { none }
-    <SectionDialog streets={@listed} id={id} on.close={@editing = none}/>
+    <SectionDialog streets={@listed} id={editing.id()} on.close={@editing = none}/>
   }
 }
 
@@ -108,7 +105,7 @@ view SectionTable(streets: Streets, may_edit: Bool, on.edit: Text) {
   </data_table.Table>
 }
 
-view SectionMenu(id: Text, details: Details, is_entrance: Bool, on.edit) {
+view SectionMenu(id: Text, details: SectionDetails, is_entrance: Bool, on.edit) {
   live decision = calls.deciding_on(details)
 
   action remove() {
