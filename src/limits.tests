@@ -4,16 +4,19 @@ import calls { Seen }
 import test_tabs { css }
 import server/scenarios { TestClient, checkpoint, wait }
 import ../share/days { in_march }
+import ./account { signed_in }
 import ./cars { acknowledge_moves, instructions, own_cars }
 import ./closures { as_seen, close, contractor, listed, move_to }
-import ./households { household_of, resident }
+import ./households { change_household, household_of, resident }
 import ./lots { list_streets_and_church, parks }
 import ./main { play, wait_until }
 import ./notices { mail_to }
 import ./outlook { try_out }
-import ./people { id_of }
+import ./people { id_of, invited }
 import ./rain_delay { delay_by }
-import ./sections { change_section, list_streets }
+import ./roles { Role }
+import ./sections { change_section, list_streets, section_id }
+import ./roster
 
 data Scene { board: TestClient, con: TestClient, ann: TestClient, fir: Text }
 
@@ -131,5 +134,63 @@ test "no screen shows a stay after midnight, though its car has until 7 am"
     expect tab.is_visible("Riders on Sat, Mar 13") and tab.is_visible("Nobody has a ride that day.")
     tab.type("Day", "2027-03-12")
     expect tab.is_visible("That day has passed, and its rides aren't kept.")
+  })
+}
+
+test "a household that registers after 6 pm is still given a space for the day that's over"
+    with scenarios {
+  play(() => {
+    _ = close(list_streets(), "Fir", 3, 5)
+    wait_until(5, 20)
+    expect resident("bo", "Fir", 1, 0) fails e and e.message.contains("That work has begun")
+    expect instructions(resident("ann", "Fir", 1, 1))[0]
+      == "From 7 am on Fri, Mar 5: Park on Oak, in space 1"
+  })
+}
+
+test "removing a join during the work can cut off a car at once" with scenarios {
+  play(() => {
+    (board, ann) = (list_streets(), resident("ann", "Fir", 1, 3))
+    (_, oak) = (close(board, "Elm", 3, 5), section_id(board, "Oak"))
+    wait_until(4, 10)
+    change_section(board, "Ash", it => it.joins.retain(id => id != oak))
+    expect instructions(ann)[0] == "From 7 am on Thu, Mar 4: Park on Gate, in space 1"
+  })
+}
+
+test "a hold stays on a household's page after another closure has repaved its section"
+    with scenarios, test_tabs {
+  play(() => {
+    Scene { con, ann, .. } = close_fir()
+    for walk_limit in [0, 1] {
+      change_household(ann, it => { it.walk_limit = walk_limit })
+    }
+
+    _ = close(con, "Fir", 15, 16)
+    wait_until(17, 9)
+    expect ann.open_tab("/cars").screen().contains("The closure of Fir is on hold")
+  })
+}
+
+test "a household keeps its space when its account is no longer a resident's" with scenarios {
+  is_newcomer = each(true, false)
+  play(() => {
+    Scene { board, con, fir, .. } = close_fir()
+    role = if is_newcomer { Role.newcomer } else { :contractor }
+    board.send(Server.people.set_role(id_of(board, "ann"), role))
+    since = checkpoint()
+    move_to(con, fir, 15, 16)
+    expect board.send(Server.roster.list())[0].cars[0].stays.map(it => it.days)
+      == [in_march(15, 16)]
+    expect mail_to("ann", since).any(it => it.contains("Park on Oak")) == not is_newcomer
+    expect acknowledge_moves(signed_in("ann")) fails e and e.kind is :forbidden
+  })
+}
+
+test "a home that two people register has its car counted twice" with scenarios {
+  play(() => {
+    Scene { con, ann, .. } = close_fir()
+    invited("bo").0.send(Server.households.register(household_of(ann)))
+    expect listed(con) == ["Fir On hold"]
   })
 }
