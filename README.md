@@ -1,74 +1,142 @@
 # Repaving Without Stranding Anyone
 
-A street closure planner for a private neighborhood. The board lists the streets and any lots that it has borrowed, residents register their cars, and the contractor requests closures. A closure is confirmed only if every car that it cuts off gets a space of its own within walking distance, or a ride to a lot if its household has agreed to that. Each household is shown, and mailed, when and where to move, and the crew is mailed when a closure changes. After rain, the whole schedule can be put back at once. NOTES.md has the rules.
+This is a web app for a private neighborhood that's resurfacing its streets. Closing a street cuts off the homes on it and beyond it, so their cars have to park somewhere else. The app finds those homes, gives each car a space of its own, and tells each household when and where to move.
 
-    ADMIN_EMAIL=you@example.com ADMIN_PASSWORD=… stet run --watch    # http://127.0.0.1:8081
-    stet test     # needs Node 22.15 or later, and Chromium for the screens that have a map
-    stet test --scripts    # also runs the built server, and needs Python 3 on Linux
-    stet prove
+The neighborhood's **board** lists the streets as **sections**, each with its spare parking spaces and the sections that it joins. Each resident registers a **household**, with its cars and its **walk**, which is how many sections its people can go on foot. The **contractor**, whose crew does the paving, requests a **closure**, which shuts one section for some days, and it's only confirmed if every car that it cuts off can be parked. Each household is then shown, and mailed, its **moves**, which say where each car goes and when.
 
-Sign in with that address, which is on the board, and list the streets. Others create an account and wait for the board to let them in, or are invited. `stet run` prints the mail that it would send. Anyone on the board can demote or disable the others.
+The board can also list **lots** that it has borrowed outside the gate. A household can agree to take **rides** on a lot's shuttle when nothing within its walk is free. If a later change, such as a new car, leaves a closure without enough spaces, that closure goes **on hold** and closes nothing. After rain, the contractor can put the whole schedule back at once with a **rain delay**. NOTES.md has all of the rules.
 
-Lots are on the Streets screen, and a household agrees to rides on its own form. What's left and Rain delay open from the Schedule, and Riders from Households.
+## Try it
+
+Start the server from this folder. It saves in a folder called data, and the example assumes that there isn't one yet.
+
+    ADMIN_EMAIL=board@example.com ADMIN_PASSWORD=fresh-asphalt-42 stet run
+
+When it prints "ready 8080", open http://127.0.0.1:8080 and sign in with that address and password. That account is on the board, which may also register a household and request closures, so you can play every part.
+
+1. **List the streets.** Open Streets. For each row below, press "Add a section", fill in the form and press "Save". In Joins, type the name and then choose it from the list. The first section becomes the entrance.
+
+   | Name | Spare parking spaces | Joins |
+   |-|-|-|
+   | Gate | 1 | (not asked) |
+   | Elm | 0 | Gate |
+   | Oak | 0 | Elm |
+
+2. **Register a household.** Open Your cars, and press "Register your household". Enter "5 Oak" as the address, choose Oak as the section, enter 2 as the sections that you can walk, and enter "Blue Civic" as Car 1. Press "Save".
+3. **Request a closure.** Open Schedule, press "Request a closure", and choose Elm. Leave the dates, which are for three days starting the day after tomorrow. The page shows a preview of who would be cut off, and says "Nobody is stranded." Press "Request this closure".
+4. **Read the moves.** Open Your cars. Oak is beyond Elm, so it's cut off too, and the Blue Civic has these three moves. The page gives each day as a date, which goes by UTC until the board sets a time zone.
+
+   | When | What |
+   |-|-|
+   | From 7 am today | Park at home |
+   | Between 6 pm tomorrow and 7 am on the day after | Park on Gate, in space 1 |
+   | Between 6 pm four days from today and 7 am on the day after | Park at home |
+
+The server prints the mail that it would have sent. Press Ctrl+C to stop it.
+
+In real use, other people create an account and wait for the board to let them in, or the board invites them from People. Anyone on the board can demote or disable the others. Lots are on the Streets screen, and a household agrees to rides on its own form. Rain delay opens from the Schedule, and so does What's left, which says what stands in the way of each section that's still to do. Riders opens from Households, and lists who needs the shuttle on a day.
 
 ## How sure we are
 
-Every proof takes Stet's store and sign-in on trust, and takes as given both today's date and whether it's 6 pm yet. Working those out from the time zone is only tested.
+Something is **proved** if Stet's prover has shown that it holds for every input. It's **checked** if the server makes sure of it before saving each change, and saves nothing otherwise. The checks on parking are themselves proved to say what's written here. Anything else is **only tested**, which means that it has been tried on examples and on random cases.
 
-The proofs cover only the cars that are registered, and go by whole days. Spaces change hands between 6 pm and 7 am, and nothing stops a car from coming before the last one has left. A stay is a car's run of days in one space. REVIEWS.md has the gaps that are left for the owner to decide.
+The proofs cover only the cars that are registered, and go by whole days. They take Stet's storage and sign-in on trust. They also take as given today's date and whether it's 6 pm yet, and working those out from the time zone is only tested.
 
-**Checked on every change, by checks that are proved.** The planner only proposes, and nothing is saved unless all of this holds from today on.
-- Nobody is stranded. On each day of a closure, each car can be driven to where it's parked, no two have the same space, and each space is a listed one. A space in a lot only counts on the days that it's lent. A car has one stay at a time, and only while its home is cut off.
-- No car is parked beyond its household's walk unless that household has agreed to rides, and the lot has a shuttle and is lent that day. Just those stays are marked as rides.
+### Your car has somewhere to go
+
+The code that chooses spaces, which is called the planner, only proposes them. These things are checked on every change, from today on.
+
+- On each day of a closure, each car can be driven to where it's parked, and no two have the same space. Each space is one that the board listed, and one in a lot only counts on the days that the lot is lent.
+- A car has one space at a time, and only while its home is cut off.
+- No car is parked beyond its household's walk unless that household has agreed to rides, and the lot has a shuttle. Just those spaces are marked as rides.
+
+It's proved that these checks read every registered car, confirmed closure, section and lot, and no others. The few lines that run the checks, or skip them if nothing that they read has changed, are only tested.
+
+It's also proved that a car that follows its moves is where the checks had it on every day, wherever it was to begin with. So by day it's never where the crew is working, or in another car's space, and a move is marked as a ride just if its space is. That assumes that the household acts on each change in time, however late it comes. Putting the moves into words, on the page and in the mail, is only tested.
+
+It's only tested that a car gets the nearest space, and that a ride is the last resort and is given up when it can be.
+
+### Your space isn't taken away at the last minute
+
+Cars move from 6 pm on the evening before they're cut off. If a car is then called back, it may still be in its space, so that space is **reserved** for it. These things are checked on every change too.
+
 - A car keeps its space for today or tomorrow while it can still use it. If it can stay home after all, that change doesn't give the space to another car.
-- From 6 pm on the evening before a day, the space that a car has for that day goes to no other car for that day, however many changes follow. That lasts while the car is registered and can use the space. No other space is reserved for it.
-- No change alters the spaces that a car had, or had reserved, yesterday. So the rule above still binds if a time zone brings that day back.
-- A closure that runs longer never shuts in a car that may be at home tonight. A change to the closures can only newly cut off a car tomorrow if it's cut off today, and it isn't yet 6 pm. A change to the streets, a household or the time zone can still cut one off at once.
-- If a car's place changes, its household is marked as having news, through the last day that changed. That it's also news when the same space becomes a ride is only tested.
+- From 6 pm on the evening before a day, the space that a car has for that day goes to no other car for that day, however many changes follow. That lasts while the car is registered and can use the space, and no other space is reserved for it.
+- No change alters the spaces that a car had, or had reserved, yesterday. So the rule above still binds if a new time zone brings that day back.
+- A closure that runs longer never shuts in a car that may be at home tonight. A change to the closures can only newly cut off a car tomorrow if it's cut off today, and it isn't yet 6 pm.
 
-The plan that these checks read is proved to have every registered car, confirmed closure, section and lot, and no others. The few lines of src/rules.stet that run them, or skip them if nothing that they read has changed, are only tested.
+It's proved that a closure is only confirmed with a full day's notice, and that one that's under way is never canceled or put on hold. From 6 pm on its last day, it can't run longer. No time zone undoes a closure's start or an evening that has begun, or takes the date back to before that evening's day.
 
-**Proved about a household's moves.** A car that follows its moves is where those checks had it on every day, wherever it was to begin with. So by day it's never where the crew is working, or in another car's space. A move is marked as a ride just if its stay is. This assumes that the household acts on each change in time, however late that comes. Putting the moves into words, and on the page or in the mail, is only tested.
+### You're told when your moves change
 
-**Checked on every refusal, by a check that's proved.** A request with fair dates, or a rain delay, is refused for parking only if there's no way to park every car. Nothing goes on hold while there's a way. A way may use rides, but can't take away a space that a car has, or has reserved, for today or tomorrow. What a refusal blames or advises is only tested. If the planner gave up too soon, or proposed something unsafe, the call would fail with a 500 and save nothing. That it does neither is only tested: against a model that tries every way, on 1,600 small neighborhoods, half of them with lots and 600 with work under way, and against the checks on larger ones.
+If a car's place changes, its household has **news**, which the app shows until the household says that it has seen it. It's checked on every change that the news lasts through the last day that changed, and proved that nobody else can mark a registered household's moves as seen. That it's also news when the same space becomes a ride is only tested.
 
-**Proved for every mutation and job.**
-- Only the board changes the streets, the lots and the settings.
-- A household is only ever registered or edited by its own account, so nobody else can agree to rides for it. It's only removed by the board. While it's registered, nobody else can mark its moves as seen.
-- Anyone but the contractor and the board can do nothing to a closure but cause it to go on hold.
-- A closure is only confirmed with a full day's notice, and one that's under way is never canceled or put on hold. From 6 pm on its last day, it can't run longer.
-- No time zone undoes a closure's start, or an evening that has begun, or takes the date back to before that evening's day. A new one can still bring a start closer, and so shorten the notice.
-- A closure remembers everyone who requested it or changed its days.
-- A car's stays and reserved spaces are saved under its own household, and no user can mark the day's reminders as sent.
+It's proved that when the parking is planned again, a mail is queued for each household whose moves change. A request, new days or a cancel queues one for each enabled contractor who didn't make it. A hold queues one for all of them, and for everyone who requested that closure or changed its days, whom a closure is proved to remember. It's also proved that no user can mark the day's reminders to move a car as sent.
 
-**Proved about a rain delay.**
-- Only the contractor and the board can make one.
-- It puts back every confirmed closure that hasn't ended, and changes no other. One that's under way keeps its first day. None then lasts over 60 days, or starts over a year ahead.
-- The old and new days are those that the caller says it was shown. The screen that shows them, with its refusals, is only tested.
-- Sliding a car's parking keeps it where it is today for the extra days, and then in the same spaces that many days later. That the slid parking is what's saved, unless it would break a rule above, is only tested.
+Writing and sending the mail is only tested, and so are the reminders and the line that has each change to a closure announced. It's also only tested that nobody gets two mails, and that nobody else gets one.
 
-It's also only tested that a fair delay is accepted, and that a crash leaves all of a delay or none. So is a refusal's advice: in 2,000 small neighborhoods, the step that it advises is taken and lets the delay through, and if it advises none, every single step is tried in vain.
+### Your household is yours alone
 
-**Proved about mail.** A request, new days or a cancel queues a mail to each enabled contractor who didn't make it. A hold queues one to all of them, and to each of those who asked for the closure. When the parking is planned again, each household whose moves change has one queued. Writing and sending the mail is only tested, as is the line of src/state.stet that has each change announced. So is that nobody gets two, and nobody else gets one.
+It's proved that a household is only ever registered or edited by its own account, so nobody else can agree to rides for it, and that only the board removes one. A car's spaces are saved under its own household.
 
-**Proved about reading.** No other household's details, stays, reserved spaces or news make any difference to the six queries that a resident uses, or to their refusals. src/privacy.stet lists those, and a new one has to be added there. The functions that give a user a household's details or its moves give them only to that household and the board. The compiler checks that the only other ways into those rows are the mail, and planning, previews, What's left and the rules, which get no addresses or cars' names that way. What's left gives nobody but the board a household to ask. Which section a household is on is also in an index, from which homes are counted.
+It's also proved that no other household's details, spaces or news make any difference to the six things that a resident's screens ask the server for, or to the server's refusals of them. The functions that give a user a household's details or moves give them only to that household and the board. The compiler makes sure that the only other ways to those details are the mail and the code that plans, previews and checks the parking, and that code gets no addresses or cars' names that way. What's left is proved to name households only to the board. Which section a household is on is also kept in an index, from which homes are counted.
 
-**Checked on every change, and tested.** Joins go both ways, every section leads to the entrance, every home and closure is on a listed section, a lot is only beside a listed one, and a section has one confirmed closure at a time. Only the board sets someone else's name.
+It's only tested that no mail, and no reply to a change, gives one household's details to another. The same goes for never giving the contractor an address or a car's name, or saying who takes rides. Counts, space numbers and holds do say a little. On a section with one home, the contractor can work out its cars, its walk and whether it takes rides, and a resident who is given space 3 can guess that others have 1 and 2.
 
-**Only tested.**
-- Of two requests at once that don't fit together, one is confirmed, and so is one of two delays. Which closures go on hold, and that a car gets the nearest space.
-- A ride is the last resort, and is given up when it can be. The slow model checks each new ride, on each day, against every way that the cars being placed could make room.
-- The numbers in What's left, and that the households to ask are enough. They're tested against the slow model, and against the planner in larger neighborhoods.
-- A fair change to a closure's days or to the time zone is accepted. A zone that brings back a day whose saved parking no longer fits is refused. Dates too far off, a household with too many cars or the same car twice, or a lot that makes no sense, are refused too.
-- No mail or mutation gives one household's details to another, and nothing gives the contractor an address or a car's name, or says who takes rides. Counts, space numbers and holds do say a little: on a section with one home, the contractor can work out its cars, its walk and whether it takes rides, and a resident who is given space 3 can guess that others have 1 and 2.
-- Previews with their counts and later days, Riders, reminders, which holds a household is shown, why a closure is on hold, and everything on the page. Maps are measured against their frames in Chromium, on the screen and with the print styles, but not split into sheets of paper.
-- Speed. With 200 sections, 1,990 cars and a year of closures, the slowest call in test/full_size.py takes about half a second. With 20 lots and 2,000 cars cut off for a year, the slowest in the other two scripts takes about a second, a rain delay or its refusal half of one, and What's left a tenth. The server refuses one that computes for ten.
+### Work isn't refused without cause
 
-## Finding your way
+A request with allowed dates, or a rain delay, is refused for parking only if there's no way to park every car, and nothing goes on hold while there's a way. A way may use rides, but can't take away a space that a car has, or has reserved, for today or tomorrow. A proved check confirms that on every refusal.
 
-- src/planning/ has the planner, and its checks in safety.stet, promises.stet, reservations.stet, overrun.stet and room.stet. share/travel.stet and share/places.stet say what can be reached. src/planning/lacking.stet counts for What's left, sliding.stet moves the parking for src/rain_delay.stet, and remedies.stet finds what a refused delay advises.
-- src/state.stet has the data and its rules, and src/access.stet says who may see and do what. src/replanning.stet is where each change ends, and src/announcing.stet then tells the crew.
-- src/guarantees.stet and src/privacy.stet have only proofs.
+If the planner gave up too soon, or proposed something unsafe, the call would fail with a server error and save nothing. That it does neither is only tested. It's compared with a slow model that tries every way, on 1,600 small neighborhoods, of which half have lots and 600 have work under way. On larger ones, the checks judge its answers.
+
+What a refusal blames or advises is only tested. For a rain delay, the step that it advises is taken in 2,000 small neighborhoods and has to let the delay through. If it advises none, every single step is tried in vain.
+
+### Only the right people change the streets and the work
+
+It's proved that only the board changes the streets, the lots and the settings. Anyone but the contractor and the board can do nothing to a closure except cause it to go on hold.
+
+It's proved that only those two can make a rain delay, and that it puts back every confirmed closure that hasn't ended and changes no other. One that's under way keeps its first day, and none then lasts over 60 days or starts over a year ahead. The old and new days are those that the caller says it was shown. Sliding a car's parking is proved to keep it where it is today for the extra days, and then in the same spaces that many days later. That the slid parking is what's saved, unless it would break a rule above, is only tested.
+
+Some simpler checks run on every change, but are tested and not proved. They make sure that joins go both ways, that every section leads to the entrance, and that every home and closure is on a listed section. They also make sure that a lot is only beside a listed section, that a section has one confirmed closure at a time, and that only the board sets someone else's name.
+
+### The rest is only tested
+
+- Of two requests at once that don't fit together, one is confirmed, and so is one of two delays. A crash leaves all of a delay or none.
+- An allowed delay, change of days or time zone is accepted. A zone is refused if it brings back a day whose saved parking no longer fits. So are dates that are too far off, a household with too many cars or the same car twice, and a lot that makes no sense.
+- The right closures go on hold, and each household is shown the holds that are about it.
+- The numbers in What's left are right, and it's enough for the households that it names to agree to rides. They're compared with the slow model, and with the planner in larger neighborhoods.
+- Everything on the screens is only tested, including Riders, the reason for a hold, and a request's preview with its counts and later days. Maps are measured against their frames in Chromium, on the screen and with the print styles, but not split into sheets of paper.
+- The server is fast enough at full size. With 200 sections, 1,990 cars and a year of closures, the slowest call takes about half a second. With 20 lots and 2,000 cars cut off for a year, the slowest takes about a second, a rain delay or its refusal takes half of one, and What's left takes a tenth. The server refuses a call that computes for ten.
+
+## Limits
+
+The rules allow each of these, though it could hurt someone.
+
+- Spaces change hands between 6 pm and 7 am with no set time, so a car may come before the last one has left.
+- The screens stop showing a space at midnight after its last day, though its car has until 7 am and may still need the shuttle.
+- After 6 pm, parking is still planned for the day that's over. A household that registers then may be sent to a space that tomorrow's car is already in, or be refused for work that has ended.
+- A change to the streets, a household or the time zone can cut off a car at once, with no way left to drive to its space. A new time zone can also shorten a closure's notice.
+- Renaming a section changes the words of the moves, but isn't news and mails nobody.
+- A household that the board removes isn't told, and its space can go to another car at once.
+- If an account is given another role, its household still gets spaces. Someone who is no longer let in can't see or be mailed their moves, and a contractor can't say that they've seen them.
+- Two people can register the same home, and its cars are then counted twice.
+- Two people can delay for the same rain, if the second asks for the new days after the first has confirmed. The screen doesn't say that there has just been a delay.
+- A hold stays on a household's page until it's canceled or requested again, even after another closure has repaved that section.
+
+## Working on it
+
+    stet run --watch       # serves http://127.0.0.1:8081, and follows your edits
+    stet test              # needs Node 22.15 or later, and Chromium for the screens that have a map
+    stet test --scripts    # also times the built server, and needs Python 3 on Linux
+    stet prove
+
+In the code, a **place** is a section or a lot, and a **stay** is a car's run of days in one space.
+
+- src/state.stet has the data, and src/rules/ has what every change to it must pass. src/access.stet says who may see and do what.
+- Each change ends in src/replanning.stet, which plans the parking again. Beside it, holds.stet chooses what goes on hold, refusals.stet words a shortage, saved_parking.stet saves the rows, and announcing.stet tells the crew.
+- src/planning/ has the planner, and its checks are in safety.stet, promises.stet, reservations.stet, overrun.stet and room.stet. There, rides.stet spares rides, lacking.stet counts for What's left, sliding.stet moves the parking for a delay, and remedies.stet finds what a refused delay advises. share/travel.stet and share/places.stet say what can be reached.
+- src/guarantees.stet and src/privacy.stet have only proofs. Add each new query that a resident may use to the second.
+- Most tests are beside the code that they test. src/planning/against_model.tests compares the planner with slow_model.tests, on neighborhoods from random_plans.tests. src/random_scenes.tests has people use the whole app at random, src/limits.tests shows the limits above, and src/readme.tests follows the example.
 - site/src/ has the screens, starting from app.stet.
 
 The page uses Stet's look, tables, dialogs, menus, toasts, comboboxes and zoomable frame. The timeline is drawn by hand, since it's a chart of bars across days, which extra/data_table doesn't draw. Rain delay asks on its own screen and not in a dialog, since it lists every closure. One section is chosen with a plain select and not a combobox, since the list is usually short and the map can be clicked too. Run `stet accept` after changing a saved type.
